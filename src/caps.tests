@@ -1,0 +1,26 @@
+fn with_spikes(count: Size) -> List<Timing> {
+  List.filled_by(1000, i => if i < count { 5000 } else { 100 + i % 11 })
+}
+
+test "one slow timing in a hundred is extreme, but any more are part of the benchmark" {
+  expect Caps.around(with_spikes(10)) == Caps { low: 89, high: 121 }
+  expect Caps.around(with_spikes(11)).high > 5000
+}
+
+test "a short run's spike is extreme too" {
+  expect Caps.around([101, 9000, 100, 104, 102]) == Caps { low: 97, high: 108 }
+}
+
+test "caps stay within the range of a timing" {
+  expect Caps.around([0]) == Caps { low: 0, high: 1 }
+  expect Caps.around([Int.max_value(), 0]) == Caps { low: 0, high: Int.max_value() }
+}
+
+test "at most 2% of the timings, rounded up at each end, are outside the caps" (
+  timings: List<Timing>,
+) {
+  if timings.is_empty() { return }
+  caps = Caps.around(timings)
+  expect timings.count(timing => timing < caps.low) <= timings.size.ceil_div(100)
+  expect timings.count(timing => timing > caps.high) <= timings.size.ceil_div(100)
+}
