@@ -1,0 +1,78 @@
+// Counts and sums a block of timings in one pass of vector code.
+//
+// The sums are integers, so they don't depend on the order of the lanes. A square has to fit in a
+// lane, so spread is measured in *steps* above the low cap. A step is one unit unless the caps are
+// over 2^27 units apart, and then it's the smallest power of two that brings them that close.
+import ./caps { Caps }
+import ./timings { Timing }
+
+pub const max_block_size = 256
+const step_count_bits = 27
+
+pub data Tally {
+  capped: Size = 0,
+  ordinary: Size = 0,
+  sum: i128 = 0,  // This is in units, and so is exact for any caps.
+  steps: i128 = 0,
+  squared_steps: i128 = 0,
+}
+
+// A step is 2 to this power.
+fn step_bits(caps: Caps) -> Int {
+  claim 0 <= result <= 63 - step_count_bits
+
+  max(u64(caps.high - caps.low).bit_width() - step_count_bits, 0)
+}
+
+pub simd fn Tally.of_block(block: [Timing], caps: Caps) -> Tally {
+  require block.size <= max_block_size
+
+  (low, high, shift) = (caps.low, caps.high, step_bits(caps))
+  below_step = (u64(1) << shift) - 1
+
+  // None of these can wrap: the largest is 2^8 squares of 27 bits each.
+  var capped: u64 = 0, steps: u64 = 0, squared_steps: u64 = 0, remainders: u64 = 0
+  for timing in block {
+    kept = timing.clamp(low, high)
+    offset = u64(kept - low)
+    step_count = u64(u32.wrap(offset >> shift))  // Lanes only multiply 32 bits at a time.
+    capped = capped +% u64(kept != timing)
+    steps = steps +% step_count
+    squared_steps = squared_steps +% step_count * step_count
+    remainders = remainders +% (offset & below_step)
+  }
+
+  Tally {
+    capped: Int(capped),
+    ordinary: block.size - Int(capped),
+    sum: i128(low) * block.size + (i128(steps) << shift) + remainders,
+    steps,
+    squared_steps,
+  }
+}
+
+pub fn Tally.add(edit self, other: Tally) {
+  @capped += other.capped
+  @ordinary += other.ordinary
+  @sum += other.sum
+  @steps += other.steps
+  @squared_steps += other.squared_steps
+}
+
+pub fn Tally.size(self) -> Size { @capped + @ordinary }
+
+pub fn Tally.mean(self) -> F64 {
+  require @size() > 0
+
+  F64(@sum) / F64(@size())
+}
+
+// The sample variance, in squared units. A single timing has none to measure, and gives 0.
+pub fn Tally.variance(self, caps: Caps) -> F64 {
+  size = @size()
+  if size < 2 { return 0.0 }
+
+  // Subtracting as integers loses nothing, however small the spread is beside the mean.
+  scatter = @squared_steps * size - @steps * @steps
+  (F64(scatter) / (F64(size) * F64(size - 1))).ldexp(2 * step_bits(caps))
+}
