@@ -1,0 +1,50 @@
+// Reduces the timings of one run to a summary.
+import ./caps { Caps }
+import ./tally { Tally, max_block_size }
+import ./timings { Timing }
+
+// The mean and the variance are of the timings after warm-up, with extreme ones capped.
+pub data Run { warm_up: Size, capped: Size, ordinary: Size, caps: Caps, mean: F64, variance: F64 }
+
+pub fn Run.of(timings: [Timing]) -> Run {
+  require not timings.is_empty()
+
+  // The second half is never warm-up, so it can set the caps first. Then a spike can neither pass
+  // for warm-up nor hide it, and one pass over the timings is enough.
+  caps = Caps.around(timings[timings.size / 2..])
+  block_size = (timings.size / 100).clamp(1, max_block_size)
+  blocks = timings.chunks(block_size).map(block => Tally.of_block(block, caps))
+  first_steady = end_of_warm_up(blocks[..timings.size / block_size])
+
+  var steady = Tally {}
+  for block in blocks[first_steady..] { steady.add(block) }
+
+  Run {
+    warm_up: first_steady * block_size,
+    capped: steady.capped,
+    ordinary: steady.ordinary,
+    caps,
+    mean: steady.mean(),
+    variance: steady.variance(caps),
+  }
+}
+
+// Returns how many blocks to discard, up to half of them. This is the marginal standard error rule
+// (MSER): cut where the mean of the remaining block sums is most precise, and earliest in a tie.
+fn end_of_warm_up(blocks: [Tally]) -> Size {
+  claim result <= blocks.size / 2
+
+  var sum: i128 = 0, squares: i128 = 0
+  var best_cut: Size = 0, least_error = F64.infinity()
+  for cut, block in reverse blocks {
+    sum += block.steps
+    squares += block.steps * block.steps
+    if cut > blocks.size / 2 { continue }
+
+    kept = blocks.size - cut
+    error = F64(squares * kept - sum * sum) / (F64(kept) * F64(kept) * F64(kept))
+    if error <= least_error { (best_cut, least_error) = (cut, error) }
+  }
+
+  best_cut
+}

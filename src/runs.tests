@@ -1,0 +1,82 @@
+import random
+import ./plain
+
+fn expect_plain_answer(timings: [Timing]) {
+  run = Run.of(timings)
+  expected = plain.summarize(timings.map(timing => Int(timing)))
+  expect run.warm_up + run.capped + run.ordinary == timings.size
+  expect (run.warm_up, run.capped, run.ordinary)
+    == (expected.warm_up, expected.capped, expected.ordinary)
+  expect (run.caps.low, run.caps.high, run.mean) == (expected.low, expected.high, expected.mean)
+
+  // The plain variance rounds at each timing. Ours rounds timings to steps if the caps are wide.
+  tolerance = if expected.high - expected.low < 1 << 27 { 1e-10 } else { 1e-5 }
+  expect (run.variance - expected.variance).abs() <= tolerance * expected.variance
+}
+
+test "any timings get the plain version's summary" (timings: List<Timing>) {
+  if not timings.is_empty() { expect_plain_answer(timings) }
+}
+
+type Shape = steady | slow_start | fast_start | rising | falling | periodic | coarse_timer
+
+fn shaped_run(edit rng: random.Rng, shape: Shape, size: Size) -> List<Timing> {
+  noise = 1 << rng.below(40)
+  (turn, period) = (rng.below(size), 1 << rng.below(8))
+  List.filled_by(size, at => {
+    level = match shape {
+      :steady => 10
+      :slow_start => if at < turn { 30 } else { 10 }
+      :fast_start => if at < turn { 1 } else { 10 }
+      :rising => at
+      :falling => size - at
+      :periodic => if at % period == 0 { 50 } else { 10 }
+      :coarse_timer => return noise * (10 + Int(rng.chance(0.01)) - Int(rng.chance(0.01)))
+    }
+
+    if rng.chance(0.003) { rng.below(Int.max_value()) } else { level * noise + rng.below(noise) }
+  })
+}
+
+test "runs of every shape get the plain version's summary" (seed: u64, shape: Shape) {
+  var rng = random.new(seed)
+  size = rng.between(1, 1 << rng.between(1, 13))
+  expect_plain_answer(shaped_run(edit rng, shape, size))
+}
+
+test "so do runs at the sizes where the blocks change" {
+  size = each(1, 2, 3, 4, 5, 199, 200, 201, 25_599, 25_600, 25_601, 25_855, 70_001)
+  var rng = random.new(u64(size))
+  expect_plain_answer(shaped_run(edit rng, each(Shape.all), size))
+}
+
+// Timings of 1,000 give or take 10, after a warm-up that's twice as slow.
+fn warming_run(warm_up: Size, size: Size) -> List<Timing> {
+  var rng = random.new(1)
+  List.filled_by(size, at => rng.between(990, 1010) * if at < warm_up { 2 } else { 1 })
+}
+
+test "warm-up is discarded, to the end of its block" {
+  (warm_up, size) = each((3, 20), (150, 1000), (450, 1000), (1000, 100_000))
+  run = Run.of(warming_run(warm_up, size))
+  expect warm_up <= run.warm_up <= warm_up + size / 20
+  expect run.capped == 0 and run.mean.is_near(1000.0, 3.0)
+}
+
+test "a huge spike neither hides warm-up nor passes for it" {
+  var timings = warming_run(500, 10_000)
+  timings[each(4000, 9000)] = 1_000_000_000_000
+  run = Run.of(timings)
+  expect (run.warm_up, run.capped) == (500, 1)
+  expect run.mean.is_near(1000.0, 0.5)
+}
+
+test "identical timings have no warm-up, unless slower ones come first" {
+  expect Run.of(List.filled(500, 7)).warm_up == 0
+  expect Run.of(List.filled_by(500, at => if at < 50 { 70 } else { 7 })).warm_up == 50
+}
+
+test "a stall in one iteration out of fifty counts in full" {
+  run = Run.of(List.filled_by(10_000, at => if at % 50 == 49 { 51_000 } else { 1000 }))
+  expect (run.capped, run.mean) == (0, 2000.0)
+}
