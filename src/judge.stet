@@ -1,0 +1,117 @@
+// Compares the runs of one benchmark in two builds. Each run is one piece of evidence.
+import math
+import ./runs { Run }
+import ./student
+
+pub table Verdict | label: Str {
+  faster          | "faster"
+  slower          | "slower"
+  equivalent      | "equivalent"
+  needs_more_runs | "needs more runs"
+}
+
+// Both are percentages.
+pub type Tolerance = F64 where 0.0 <= it <= 100.0, "has to be from 0 to 100"
+pub type Confidence = F64 where 50.0 <= it < 100.0, "has to be at least 50, and below 100"
+
+pub data Policy { tolerance: Tolerance, confidence: Confidence }
+
+// The true value is within `margin` of `value`, at the policy's confidence.
+pub data Estimate { value: F64, margin: F64 }
+
+pub fn verdict(old_runs: [Run], new_runs: [Run], policy: Policy) -> Verdict {
+  // One run of a build never yields a verdict.
+  claim if old_runs.size < 2 or new_runs.size < 2 { result == :needs_more_runs }
+
+  // A build is never blamed or praised against the direction of its own mean.
+  claim if result == :slower { mean(new_runs) > mean(old_runs) }
+  claim if result == :faster { mean(new_runs) < mean(old_runs) }
+
+  // This is for the proof about swapping, which can't see inside the function.
+  claim result == decide(
+    estimate(old_runs, policy.confidence),
+    estimate(new_runs, policy.confidence),
+    policy.tolerance,
+  )
+
+  before = estimate(old_runs, policy.confidence)
+  after = estimate(new_runs, policy.confidence)
+  decide(before, after, policy.tolerance)
+}
+
+fn decide(old_mean: Estimate?, new_mean: Estimate?, tolerance: Tolerance) -> Verdict {
+  (some(before), some(after)) = (old_mean, new_mean) else return :needs_more_runs
+  if is_slower(after, before, tolerance) { return :slower }
+  if is_slower(before, after, tolerance) { return :faster }
+  if is_within(after, before, tolerance) and is_within(before, after, tolerance) {
+    return :equivalent
+  }
+
+  :needs_more_runs
+}
+
+// Whether a build is surely slower than the other, and probably by more than the tolerance.
+fn is_slower(build: Estimate, other: Estimate, tolerance: Tolerance) -> Bool {
+  gap = difference(other, build)
+  build.value > other.value and gap.value > gap.margin and gap.value > allowance(other, tolerance)
+}
+
+// Whether a build is surely no slower than the other by more than the tolerance.
+fn is_within(build: Estimate, other: Estimate, tolerance: Tolerance) -> Bool {
+  gap = difference(other, build)
+  gap.value + gap.margin <= allowance(other, tolerance)
+}
+
+fn allowance(build: Estimate, tolerance: Tolerance) -> F64 { build.value * tolerance / 100.0 }
+
+// How much longer the new build takes, or none if either has too few runs to tell.
+pub fn change(old_runs: [Run], new_runs: [Run], confidence: Confidence) -> Estimate? {
+  difference(try estimate(old_runs, confidence), try estimate(new_runs, confidence))
+}
+
+// This is Banerjee's interval. It's wider than Welch's, which is too sure of itself when one build
+// has very few runs.
+fn difference(from: Estimate, to: Estimate) -> Estimate {
+  margin = (from.margin * from.margin + to.margin * to.margin).sqrt()
+  Estimate { value: to.value - from.value, margin }
+}
+
+// Every run has the same weight, however many timings it has.
+pub fn mean(runs: [Run]) -> F64 {
+  require not runs.is_empty()
+
+  math.exact_sum(runs.map(run => run.mean)) / F64(runs.size)
+}
+
+// Estimates a build's mean. Its sums are exact, so the order of the runs can't tip a verdict.
+fn estimate(runs: [Run], confidence: Confidence) -> Estimate? {
+  claim (result is none) == (runs.size < 2)
+  claim if result is some(found) { identical(found.value, mean(runs)) }
+
+  if runs.size < 2 { return none }
+
+  (value, count) = (mean(runs), F64(runs.size))
+  between_runs = math.exact_sum(runs.map(run => (run.mean - value).powi(2))) / (count - 1.0)
+
+  // A few runs can agree by luck, more closely than their own timings allow.
+  within_runs = math.exact_sum(runs.map(variance_of_mean)) / count
+  standard_error = (max(between_runs, within_runs) / count).sqrt()
+
+  t = student.critical_value(confidence / 100.0, runs.size - 1)
+  Estimate { value, margin: t * standard_error }
+}
+
+// Rounding a timing to a whole number hides a variance of 1/12.
+fn variance_of_mean(run: Run) -> F64 {
+  (run.variance + 1.0 / 12.0) / F64(run.capped + run.ordinary)
+}
+
+// Swapping the builds swaps faster with slower, and changes no other verdict.
+pub proof fn swapping_mirrors_the_verdict(a: [Run], b: [Run], policy: Policy) {
+  claim verdict(b, a, policy) == match verdict(a, b, policy) {
+    :faster => Verdict.slower
+    :slower => Verdict.faster
+    :equivalent => Verdict.equivalent
+    :needs_more_runs => Verdict.needs_more_runs
+  }
+}

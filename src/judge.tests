@@ -1,0 +1,71 @@
+import random
+import ./caps { Caps }
+
+const usual = Policy { tolerance: 2.0, confidence: 99.0 }
+
+// Runs that each have a million timings with no spread.
+fn runs_at(means: [F64]) -> List<Run> {
+  caps = Caps { low: 0, high: Int.max_value() }
+  means.map(mean => Run { warm_up: 0, capped: 0, ordinary: 1_000_000, caps, mean, variance: 0.0 })
+}
+
+fn verdict_on(old_means: [F64], new_means: [F64]) -> Verdict {
+  verdict(runs_at(old_means), runs_at(new_means), usual)
+}
+
+test verdict_on {
+  [999.0, 1000.0, 1001.0], [1099.0, 1100.0, 1101.0] => :slower
+  [999.0, 1000.0, 1001.0], [899.0, 900.0, 901.0]    => :faster
+  [999.0, 1000.0, 1001.0], [1000.0, 1001.0, 1002.0] => :equivalent
+  [999.0, 1000.0, 1001.0], [1000.0, 1001.0, 1600.0] => :needs_more_runs
+  [900.0, 1000.0, 1100.0], [900.0, 1000.0, 1100.0]  => :needs_more_runs
+  [1000.0, 1000.0], [1019.9, 1019.9]                => :equivalent
+  [1000.0, 1000.0], [1020.1, 1020.1]                => :slower
+  [1020.1, 1020.1], [1000.0, 1000.0]                => :faster
+  [0.0, 0.0], [0.0, 0.0]                            => :needs_more_runs
+  [0.0, 0.0], [5.0, 5.0]                            => :slower
+  [1000.0], [9000.0]                                => :needs_more_runs
+  [1000.0], [1000.0, 1000.0, 1000.0]                => :needs_more_runs
+  [], [1000.0, 1000.0]                              => :needs_more_runs
+}
+
+test "the margin is the one worked out by hand" {
+  // The margins are 4.303 * 10 / sqrt(3) and 12.706 * 2.
+  found = change(runs_at([90.0, 100.0, 110.0]), runs_at([118.0, 122.0]), 95.0)
+  expect found is some(gap) and gap.value == 20.0 and gap.margin.to_fixed(2) == "35.54"
+}
+
+test "short runs that happen to agree aren't taken as precise" {
+  (before, after) = (Run.of([90, 90, 130, 80, 100, 120]), Run.of([95, 95, 140, 90, 110, 130]))
+  expect verdict([before, before], [after, after], usual) == :needs_more_runs
+  expect verdict([Run.of([5]), Run.of([5])], [Run.of([6]), Run.of([6])], usual) == :needs_more_runs
+}
+
+// Judges 1,000 pairs of builds, whose runs vary by `noise` of their mean, and counts the verdicts.
+fn trials(run_counts: (Size, Size), noise: (F64, F64), slowdown: F64, wanted: [Verdict]) -> Int {
+  var rng = random.new(7), count = 0
+  for _ in 0..1000 {
+    before = List.filled_by(run_counts.0, _ => 1000.0 * (1.0 + noise.0 * rng.normal()))
+    after = List.filled_by(run_counts.1, _ => 1000.0 * (1.0 + slowdown + noise.1 * rng.normal()))
+    count += Int(wanted.has(verdict_on(before, after)))
+  }
+
+  count
+}
+
+// At 99% confidence, 10 mistakes in 1,000 are allowed on average, and 20 is three deviations more.
+test "noise is seldom blamed on the build" {
+  run_counts = each((2, 2), (2, 20), (5, 5))
+  noise = each((0.1, 0.1), (0.1, 0.001))
+  expect trials(run_counts, noise, 0.0, [:faster, :slower]) <= 20
+}
+
+test "a slowdown just past the tolerance is seldom called equivalent or faster" {
+  noise = each(0.002, 0.02, 0.1)
+  expect trials(each((2, 2), (10, 10)), (noise, noise), 0.021, [:equivalent, :faster]) <= 10
+}
+
+test "enough runs reach the right verdict" {
+  expect trials((10, 10), (0.02, 0.02), 0.1, [:slower]) >= 990
+  expect trials((10, 10), (0.005, 0.005), 0.0, [:equivalent]) >= 990
+}
