@@ -1,0 +1,77 @@
+// Reads two builds' folders, in which each run is the file BUILD/BENCHMARK/RUN.
+import cores
+import io
+import ./judge { Policy, Verdict }
+import ./runs { Run }
+import ./timings { BadLine, Parser, Timing }
+
+type Build = old_build | new_build
+
+// A build that lacks the benchmark has no runs of it.
+pub data Benchmark { name: Text, old_runs: Runs = Runs {}, new_runs: Runs = Runs {} }
+pub data Runs { names: List<Text> = [], summaries: List<Run> = [] }
+
+pub fn Benchmark.verdict(self, policy: Policy) -> Verdict {
+  judge.verdict(@old_runs.summaries, @new_runs.summaries, policy)
+}
+
+pub data BadInput { message: Text }
+
+data RunFile { build: Build, benchmark: Text, name: Text }
+
+// Returns the benchmarks of either build, sorted by name. Each core holds one run at a time.
+pub fn read(old_folder: Path, new_folder: Path) -> List<Benchmark> {
+  var benchmarks = Map<Text, Benchmark>()
+  files = find_runs(:old_build, old_folder, edit benchmarks)
+    + find_runs(:new_build, new_folder, edit benchmarks)
+  if benchmarks.is_empty() { fail BadInput { message: "neither build has a benchmark" } }
+
+  summaries = cores.map(files, file => {
+    folder = if file.build is :old_build { old_folder } else { new_folder }
+    Run.of(read_timings("{folder}/{file.benchmark}/{file.name}"))
+  })
+
+  for at, file in files {
+    edit benchmark = benchmarks.get(file.benchmark) else panic("find_runs added it")
+    edit runs = if file.build is :old_build { benchmark.old_runs } else { benchmark.new_runs }
+    runs.names.push(file.name)
+    runs.summaries.push(summaries[at])
+  }
+
+  benchmarks.values().sorted_by(benchmark => benchmark.name[..])
+}
+
+// Lists a build's runs, and adds its benchmarks, including any whose folder is empty.
+fn find_runs(build: Build, folder: Path, edit benchmarks: Map<Text, Benchmark>) -> List<RunFile> {
+  var files = List<RunFile>()
+  for benchmark in visible_names(folder) {
+    benchmarks[benchmark] = Benchmark { name: benchmark }
+    for name in visible_names("{folder}/{benchmark}") {
+      files.push(RunFile { build, benchmark, name })
+    }
+  }
+
+  files
+}
+
+fn visible_names(folder: Path) -> List<Text> {
+  io.list_names(folder).filter(name => not name.starts_with("."))
+}
+
+fn read_timings(path: Path) -> List<Timing> {
+  file = io.open(path)
+  timings = {
+    var parser = Parser()
+    file.read_with(piece => parser.add(piece))
+    parser.finish()
+  } catch BadLine(line) {
+    fail BadInput { message: "{file.name}:{line.number}: {line.problem.message}" }
+  }
+
+  // A benchmark that crashed often leaves an empty file.
+  if timings.is_empty() {
+    fail BadInput { message: "{file.name}: the run has no timings" }
+  }
+
+  timings
+}

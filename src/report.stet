@@ -1,0 +1,77 @@
+// Lays out the results as tables.
+import unicode
+import ./builds { Benchmark, Runs }
+import ./judge { Policy }
+
+// One row for each benchmark.
+pub fn verdicts(benchmarks: [Benchmark], policy: Policy) -> Text {
+  var rows: List<List<Text>> = [
+    ["benchmark", "verdict", "change", "margin", "old mean", "new mean", "runs"],
+  ]
+
+  for benchmark in benchmarks {
+    (old_runs, new_runs) = (benchmark.old_runs, benchmark.new_runs)
+    (change, margin) = change_cells(benchmark, policy)
+    rows.push([
+      benchmark.name,
+      benchmark.verdict(policy).label,
+      change,
+      margin,
+      mean_cell(old_runs),
+      mean_cell(new_runs),
+      "{old_runs.names.size}+{new_runs.names.size}",
+    ])
+  }
+
+  unicode.format_table(rows, [:left, :left, :right, :right, :right, :right, :right])
+}
+
+// The change and its margin, as percentages of the old mean. If that's 0, they're in units.
+fn change_cells(benchmark: Benchmark, policy: Policy) -> (Text, Text) {
+  (old_runs, new_runs) = (benchmark.old_runs.summaries, benchmark.new_runs.summaries)
+  change = judge.change(old_runs, new_runs, policy.confidence) else return ("-", "-")
+  old_mean = judge.mean(old_runs)
+  (scale, suffix) = if old_mean > 0.0 { (100.0 / old_mean, "%") } else { (1.0, "") }
+  sign = if change.value < 0.0 { "-" } else { "+" }
+  (
+    "{sign}{(change.value.abs() * scale).to_fixed(2)}{suffix}",
+    "±{(change.margin * scale).to_fixed(2)}{suffix}",
+  )
+}
+
+fn mean_cell(runs: Runs) -> Text {
+  if runs.summaries.is_empty() { "-" } else { judge.mean(runs.summaries).to_fixed(2) }
+}
+
+// One row for each run, which accounts for all of its timings.
+pub fn details(benchmarks: [Benchmark]) -> Text {
+  var rows: List<List<Text>> = [
+    ["benchmark", "build", "run", "warm-up", "capped", "ordinary", "caps", "mean", "variance"],
+  ]
+
+  for benchmark in benchmarks {
+    rows.append(run_rows(benchmark.name, "old", benchmark.old_runs))
+    rows.append(run_rows(benchmark.name, "new", benchmark.new_runs))
+  }
+
+  unicode.format_table(rows, [:left, :left, :left, :right, :right, :right, :right, :right, :right])
+}
+
+fn run_rows(benchmark: Str, build: Str, runs: Runs) -> List<List<Text>> {
+  var rows = List<List<Text>>()
+  for at, run in runs.summaries {
+    rows.push([
+      benchmark,
+      build,
+      runs.names[at],
+      "{run.warm_up}",
+      "{run.capped}",
+      "{run.ordinary}",
+      "{run.caps.low}..{run.caps.high}",
+      run.mean.to_fixed(2),
+      run.variance.to_fixed(2),
+    ])
+  }
+
+  rows
+}
