@@ -1,4 +1,5 @@
 // Reads the file of one run, which has one timing on each line.
+import masks
 
 // How long one iteration took, in any unit.
 pub type Timing = Int where it >= 0
@@ -39,10 +40,12 @@ pub fn Parser.finish(take self) -> List<Timing> {
   take @timings
 }
 
-// Reads lines that each end with a newline.
+// Reads lines that each end with a newline. `add_line` gets those that the fast path leaves.
 fn Parser.add_lines(edit self, text: [u8]) {
   var start: Size = 0
-  while text[start..].find('\n') is some(size) {
+  loop {
+    start += read_bare_numbers(text[start..], edit @timings)
+    size = text[start..].find('\n') else return
     @add_line(text[start..start + size])
     start += size + 1
   }
@@ -61,4 +64,46 @@ fn Parser.add_line(edit self, line: [u8]) {
   }
 
   @timings.push(timing)
+}
+
+// Reads lines of 1 to 16 digits and nothing else, and returns how many bytes they took. It stops at
+// any other line, and near the end of the text, where its loads would go too far.
+simd fn read_bare_numbers(text: [u8], edit timings: List<Timing>) -> Size {
+  var start: Size = 0, block: Size = 0
+  while block + 64 + 8 <= text.size {
+    newlines = masks.bitmask_x64(lane => text[block + lane] == '\n')
+    others = ~(newlines | masks.bitmask_x64(lane => text[block + lane].is_digit()))
+    var line_ends = newlines & (others -% 1) & ~others  // The newlines before any other byte.
+    while line_ends != 0 {
+      end = block + masks.first_set_bit(line_ends)
+      size = end - start
+      if 1 <= size <= 8 {
+        timings.push(leading_digits(text.load_le64(start), size))
+      } else if 9 <= size <= 16 {
+        high = leading_digits(text.load_le64(start), size - 8)
+        timings.push(high * 100_000_000 + leading_digits(text.load_le64(end - 8), 8))
+      } else {
+        return start
+      }
+
+      start = end + 1
+      line_ends = masks.clear_first_set_bit(line_ends)
+    }
+
+    if others != 0 { break }
+    block += 64
+  }
+
+  start
+}
+
+// The number that the first `count` bytes of a little-endian word spell, which are all digits.
+// Each multiplication joins neighbors: digits into pairs, pairs into fours, and fours into eight.
+inline fn leading_digits(word: u64, count: Int) -> Timing {
+  require 1 <= count <= 8
+
+  digits = (word <<% (64 - 8 * count)) & 0x0f0f_0f0f_0f0f_0f0f
+  pairs = ((digits *% ((10 << 8) + 1)) >> 8) & 0x00ff_00ff_00ff_00ff
+  fours = ((pairs *% ((100 << 16) + 1)) >> 16) & 0x0000_ffff_0000_ffff
+  Int((fours *% ((10_000 << 32) + 1)) >> 32)
 }

@@ -60,3 +60,12 @@ test "a stray byte anywhere in a number is reported on its line" (seed: u64, str
 
   panic("the stray byte was accepted")
 }
+
+test "the fast path reads ordinary lines itself" {
+  digits = "9876543210987654"[..each(1..=16)]
+  text = "{digits}\n".repeat(500)
+  var timings = List<Timing>()
+  size = read_bare_numbers(text, edit timings)
+  expect size > text.size - 100 and size == timings.size * (digits.size + 1)
+  expect timings.all(timing => "{timing}" == digits)
+}
