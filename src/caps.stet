@@ -1,4 +1,5 @@
 // Decides which timings of a run are extreme.
+import masks
 import sorted
 import ./timings { Timing }
 
@@ -11,16 +12,59 @@ pub fn Caps.around(timings: [Timing]) -> Caps {
   require not timings.is_empty()
 
   tail_size = min(timings.size.ceil_div(100), (timings.size - 1) / 2)
-  low = nth_smallest(timings, tail_size)
-  high = nth_smallest(timings, timings.size - 1 - tail_size)
+  low = nth(timings, tail_size, (a, b) => a < b)
+  high = nth(timings, tail_size, (a, b) => a > b)
   margin = i128(high) - low + 1
   Caps { low: Int(max(low - margin, 0)), high: Int(min(high + margin, Int.max_value())) }
 }
 
-fn nth_smallest(timings: [Timing], rank: Size) -> Timing {
+// Returns the timing that sorting by `before` would put at `rank`. It's exact for any rank, and
+// quick for one in the first percent: a sample says where the first 2% end, and only the timings
+// before that are copied and searched.
+fn nth(timings: [Timing], rank: Size, before: fn(Timing, Timing) -> Bool) -> Timing {
   require rank < timings.size
 
-  var scratch = copy timings
-  sorted.select_nth(edit scratch, rank, (a, b) => a < b)
-  scratch[rank]
+  sample_size = min(timings.size / 16, 4096)
+  if sample_size >= 64 {
+    stride = timings.size / sample_size
+    sample = List.filled_by(sample_size, at => timings[at * stride])
+    limit = select(sample, sample_size / 50 + 4, before)
+    front = keep_few(timings, timing => before(timing, limit))
+    if rank < front.size { return select(front, rank, before) }
+
+    // A coarse timer gives many ties, so the answer is often the limit itself.
+    if rank < front.size + count_of(timings, limit) { return limit }
+  }
+
+  select(timings, rank, before)
+}
+
+fn select(take timings: List<Timing>, rank: Size, before: fn(Timing, Timing) -> Bool) -> Timing {
+  require rank < timings.size
+
+  sorted.select_nth(edit timings, rank, before)
+  timings[rank]
+}
+
+// A filter that tests 64 timings at once, for when it keeps few of them.
+simd fn keep_few(timings: [Timing], is_kept: fn(Timing) -> Bool) -> List<Timing> {
+  var kept = List<Timing>(), at: Size = 0
+  while at + 64 <= timings.size {
+    var found = masks.bitmask_x64(lane => is_kept(timings[at + lane]))
+    while found != 0 {
+      kept.push(timings[at + masks.first_set_bit(found)])
+      found = masks.clear_first_set_bit(found)
+    }
+
+    at += 64
+  }
+
+  kept.append(timings[at..].filter(is_kept))
+  kept
+}
+
+simd fn count_of(timings: [Timing], wanted: Timing) -> Size {
+  var count: Size = 0
+  for timing in timings { count += Int(timing == wanted) }
+  count
 }

@@ -1,3 +1,5 @@
+import random
+
 fn with_spikes(count: Size) -> List<Timing> {
   List.filled_by(1000, i => if i < count { 5000 } else { 100 + i % 11 })
 }
@@ -23,4 +25,20 @@ test "at most 2% of the timings, rounded up at each end, are outside the caps" (
   caps = Caps.around(timings)
   expect timings.count(timing => timing < caps.low) <= timings.size.ceil_div(100)
   expect timings.count(timing => timing > caps.high) <= timings.size.ceil_div(100)
+}
+
+test "nth agrees with a sort, at every rank near the sample's limit" {
+  var rng = random.new(3)
+  distinct_values = each(1, 3, 200, 1 << 40)
+  timings: List<Timing> = List.filled_by(each(1024, 1087), _ => rng.below(distinct_values))
+  in_order = timings.sorted()
+  for rank in 0..400 {
+    expect nth(timings, rank, (a, b) => a < b) == in_order[rank]
+    expect nth(timings, rank, (a, b) => a > b) == in_order[timings.size - 1 - rank]
+  }
+}
+
+test "a sample that only meets the fastest timings doesn't mislead it" {
+  timings: List<Timing> = List.filled_by(1600, at => if at % 16 == 0 { at } else { 5000 + at })
+  expect nth(timings, 16, (a, b) => a < b) == 256
 }
