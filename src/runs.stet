@@ -9,24 +9,53 @@ pub data Run { warm_up: Size, capped: Size, ordinary: Size, caps: Caps, mean: F6
 pub fn Run.of(timings: [Timing]) -> Run {
   require not timings.is_empty()
 
+  // Every timing is counted once: as warm-up, or else as capped if it's outside the caps, or else
+  // as ordinary.
+  claim result.warm_up + result.capped + result.ordinary == timings.size
+  claim result.warm_up <= timings.size / 2
+  claim result.capped == result.caps.count_outside(timings[result.warm_up..])
+
   // The second half is never warm-up, so it can set the caps first. Then a spike can neither pass
   // for warm-up nor hide it, and one pass over the timings is enough.
   caps = Caps.around(timings[timings.size / 2..])
   block_size = (timings.size / 100).clamp(1, max_block_size)
-  blocks = timings.chunks(block_size).map(block => Tally.of_block(block, caps))
+  blocks = tally_blocks(timings, block_size, caps)
   first_steady = end_of_warm_up(blocks[..timings.size / block_size])
+  warm_up = first_steady * block_size
 
   var steady = Tally {}
-  for block in blocks[first_steady..] { steady.add(block) }
+  for at in first_steady..blocks.size {
+    invariant is_tally_of(steady, timings[warm_up..min(at * block_size, timings.size)], caps)
+
+    steady.add(blocks[at])
+  }
 
   Run {
-    warm_up: first_steady * block_size,
+    warm_up,
     capped: steady.capped,
     ordinary: steady.ordinary,
     caps,
     mean: steady.mean(),
     variance: steady.variance(caps),
   }
+}
+
+spec fn is_tally_of(tally: Tally, timings: [Timing], caps: Caps) -> Bool {
+  tally.capped == caps.count_outside(timings) and tally.capped + tally.ordinary == timings.size
+}
+
+// The last block may be short.
+fn tally_blocks(timings: [Timing], block_size: Size, caps: Caps) -> List<Tally> {
+  require 1 <= block_size <= max_block_size
+
+  claim result.size == timings.size.ceil_div(block_size)
+  claim every at, tally in result {
+    is_tally_of(tally, timings[at * block_size..min((at + 1) * block_size, timings.size)], caps)
+  }
+
+  List.filled_by(timings.size.ceil_div(block_size), at => {
+    Tally.of_block(timings[at * block_size..min((at + 1) * block_size, timings.size)], caps)
+  })
 }
 
 // Returns how many blocks to discard, up to half of them. This is the marginal standard error rule

@@ -27,24 +27,30 @@ fn step_bits(caps: Caps) -> Int {
 pub simd fn Tally.of_block(block: [Timing], caps: Caps) -> Tally {
   require block.size <= max_block_size
 
+  claim result.capped == caps.count_outside(block)
+  claim result.capped + result.ordinary == block.size
+
   (low, high, shift) = (caps.low, caps.high, step_bits(caps))
   below_step = (u64(1) << shift) - 1
 
   // None of these can wrap: the largest is 2^8 squares of 27 bits each.
-  var capped: u64 = 0, steps: u64 = 0, squared_steps: u64 = 0, remainders: u64 = 0
-  for timing in block {
+  var steps: u64 = 0, squared_steps: u64 = 0, remainders: u64 = 0
+  var capped = 0
+  for at, timing in block {
+    invariant capped == caps.count_outside(block[..at])
+
     kept = timing.clamp(low, high)
     offset = u64(kept - low)
     step_count = u64(u32.wrap(offset >> shift))  // Lanes only multiply 32 bits at a time.
-    capped = capped +% u64(kept != timing)
+    capped += Int(kept != timing)
     steps = steps +% step_count
     squared_steps = squared_steps +% step_count * step_count
     remainders = remainders +% (offset & below_step)
   }
 
   Tally {
-    capped: Int(capped),
-    ordinary: block.size - Int(capped),
+    capped,
+    ordinary: block.size - capped,
     sum: i128(low) * block.size + (i128(steps) << shift) + remainders,
     steps,
     squared_steps,
