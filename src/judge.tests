@@ -1,5 +1,6 @@
 import random
 import ./caps { Caps }
+import ./timings { Timing }
 
 const usual = Policy { tolerance: 2.0, confidence: 99.0 }
 
@@ -68,4 +69,26 @@ test "a slowdown just past the tolerance is seldom called equivalent or faster" 
 test "enough runs reach the right verdict" {
   expect trials((10, 10), (0.02, 0.02), 0.1, [:slower]) >= 990
   expect trials((10, 10), (0.005, 0.005), 0.0, [:equivalent]) >= 990
+}
+
+// Five runs of 2,000 timings, which are near 1,000 until `change_timing` is applied.
+fn measure(seed: u64, change_timing: fn(Int, Timing) -> Timing) -> List<Run> {
+  var rng = random.new(seed)
+  List.filled_by(5, _ => {
+    Run.of(List.filled_by(2000, at => change_timing(at, rng.between(950, 1050))))
+  })
+}
+
+test "from raw timings, only a lasting slowdown is called one" {
+  before = measure(1, (_, timing) => timing)
+  long_warm_up = measure(2, (at, timing) => if at < 700 { timing * 5 } else { timing })
+  rare_spikes = measure(3, (at, timing) => if at % 400 == 399 { timing * 1000 } else { timing })
+  frequent_stalls = measure(4, (at, timing) => if at % 20 == 19 { timing * 5 } else { timing })
+  expect verdict(before, long_warm_up, usual) == :equivalent
+  expect verdict(before, rare_spikes, usual) == :equivalent
+  expect verdict(before, frequent_stalls, usual) == :slower
+}
+
+test "a long run weighs no more than a short one" {
+  expect mean([Run.of(List.filled(10_000, 100)), Run.of([200])]) == 150.0
 }

@@ -1,0 +1,95 @@
+#!/usr/bin/env python3
+"""Compares the built program, with its real vector instructions and cores, against a plain version
+in exact arithmetic. The largest runs have a million timings each."""
+import os
+import random
+import subprocess
+from fractions import Fraction
+
+LARGEST_TIMING = 2**63 - 1
+rng = random.Random(1)
+
+
+def caps_of(timings):
+    half = sorted(timings[len(timings) // 2:])
+    tail = min(-(-len(half) // 100), (len(half) - 1) // 2)
+    first, last = half[tail], half[-1 - tail]
+    margin = last - first + 1
+    return max(first - margin, 0), min(last + margin, LARGEST_TIMING)
+
+
+def warm_up_of(limited, low, high):
+    step = 1
+    while (high - low) // step >= 2**27:
+        step *= 2
+    size = max(1, min(len(limited) // 100, 256))
+    steps = [(timing - low) // step for timing in limited]
+    sums = [sum(steps[at:at + size]) for at in range(0, len(steps) - size + 1, size)]
+
+    def squared_error(cut):
+        kept = sums[cut:]
+        return Fraction(len(kept) * sum(x * x for x in kept) - sum(kept) ** 2, len(kept) ** 3)
+
+    return size * min(range(len(sums) // 2 + 1), key=squared_error)
+
+
+def check_run(row, timings):
+    low, high = caps_of(timings)
+    limited = [min(max(timing, low), high) for timing in timings]
+    warm_up = warm_up_of(limited, low, high)
+    capped = sum(timing < low or timing > high for timing in timings[warm_up:])
+    ordinary = sum(low <= timing <= high for timing in timings[warm_up:])
+    expected = [str(warm_up), str(capped), str(ordinary), f"{low}..{high}"]
+    assert row[3:7] == expected, (row, expected)
+
+    steady = limited[warm_up:]
+    count, total = len(steady), sum(steady)
+    mean = total / count
+    variance = (count * sum(x * x for x in steady) - total**2) / max(count * (count - 1), 1)
+    precision = 1e-14 if high - low < 2**27 else 1e-5
+    assert abs(float(row[7]) - mean) <= 0.00501 + mean * 1e-14, (row, mean)
+    assert abs(float(row[8]) - variance) <= 0.00501 + variance * precision, (row, variance)
+
+
+def noisy_run(size, level):
+    """A run that starts three times as slow, and has a spike in every 500 timings."""
+    def timing(at):
+        factor = (3 if at < size // 20 else 1) * (40 if rng.random() < 0.002 else 1)
+        return min(int(level * factor * rng.uniform(0.9, 1.1)), LARGEST_TIMING)
+
+    return [timing(at) for at in range(size)]
+
+
+# The size of each run, the old and new levels, the line ending, and the verdict.
+BENCHMARKS = {
+    "million": (1_000_003, 1000, 1100, "\n", "slower"),
+    "coarse": (50_000, 10, 10, "\n", "equivalent"),
+    "nine-digits": (30_001, 10**8, 9 * 10**7, "\n", "faster"),
+    "wide": (30_000, 10**15, 10**15, "\n", "equivalent"),
+    "widest": (5000, 10**18, 3 * 10**18, "\n", "slower"),
+    "windows": (20_000, 500, 500, "\r\n", "equivalent"),
+    "tiny": (3, 1000, 1000, "\n", "needs more runs"),
+}
+
+runs = {}
+for name, (size, old_level, new_level, ending, _) in BENCHMARKS.items():
+    for build, level in (("old", old_level), ("new", new_level)):
+        os.makedirs(f"{build}/{name}")
+        for run in "123":
+            runs[name, build, run] = timings = noisy_run(size, level)
+            with open(f"{build}/{name}/{run}", "w", newline="") as file:
+                file.write(ending.join(map(str, timings)))
+
+command = [os.environ["PROGRAM"], "old", "new", "--runs"]
+result = subprocess.run(command, capture_output=True, encoding="utf-8", timeout=60)
+assert result.returncode == 1, result
+verdict_rows, run_rows = (table.splitlines()[1:] for table in result.stdout.split("\n\n"))
+
+assert len(verdict_rows) == len(BENCHMARKS), result.stdout
+for line, name in zip(verdict_rows, sorted(BENCHMARKS)):
+    assert " ".join(line.split()).startswith(f"{name} {BENCHMARKS[name][-1]} "), line
+
+for line in run_rows:
+    row = line.split()
+    check_run(row, runs.pop(tuple(row[:3])))
+assert not runs, f"missing from the output: {list(runs)}"
