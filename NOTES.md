@@ -22,3 +22,17 @@ SPEC.md is a short brief. These are the choices that its owner is most likely to
 5. Warm-up and rare spikes don't decide a verdict, but a slowdown in many iterations isn't capped
    away.
 6. No benchmark, run or timing is silently left out. Input that can't be read stops the command.
+
+## Other rules
+- Blank lines, lines that start with `#`, and white space around a timing are skipped. The last line
+  needs no newline. A timing is from 0 to 2^63 - 1.
+- Names that start with a dot are ignored. Any other stray file or folder is an error, and so are a
+  run with no timings, a link that leads out of a build's folder, and two builds with no benchmarks.
+- A benchmark that one build lacks has no runs there, so it needs more runs.
+- Benchmarks and runs are printed in order of name.
+- The tolerance is a share of the faster build's mean, so that it doesn't depend on which is old.
+  The printed change is a share of the old mean, or in units if that's 0.
+- Each timing is given an extra variance of 1/12 for being a whole number, so builds whose timings
+  are all 0 need more runs.
+- If a run's caps are 2^27 units apart or more, its variance and its block sums use only the top 27
+  bits of each timing's distance from the low cap. Its counts and its mean use every bit.

@@ -2,7 +2,7 @@
 //
 // The sums are integers, so they don't depend on the order of the lanes. A square has to fit in a
 // lane, so spread is measured in *steps* above the low cap. A step is one unit unless the caps are
-// over 2^27 units apart, and then it's the smallest power of two that brings them that close.
+// at least 2^27 units apart, and then it's the smallest power of two that brings them closer.
 import ./caps { Caps }
 import ./timings { Timing }
 
