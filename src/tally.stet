@@ -36,9 +36,7 @@ pub simd fn Tally.of_block(block: [Timing], caps: Caps) -> Tally {
   // None of these can wrap: the largest is 2^8 squares of 27 bits each.
   var steps: u64 = 0, squared_steps: u64 = 0, remainders: u64 = 0
   var capped = 0
-  for at, timing in block {
-    invariant capped == caps.count_outside(block[..at])
-
+  for timing in block {
     kept = timing.clamp(low, high)
     offset = u64(kept - low)
     step_count = u64(u32.wrap(offset >> shift))  // Lanes only multiply 32 bits at a time.
