@@ -10,14 +10,26 @@ pub spec fn Caps.count_outside(self, timings: [Timing]) -> Int {
   timings.count(timing => timing < @low or timing > @high)
 }
 
-// Widens the range from the 1st to the 99th percentile by its own width on each side. The extra
-// unit allows for a coarse timer, on which both percentiles may be the same number.
+// Widens the range from the 1st to the 99th percentile.
 pub fn Caps.around(timings: [Timing]) -> Caps {
   require not timings.is_empty()
 
-  tail_size = min(timings.size.ceil_div(100), (timings.size - 1) / 2)
-  low = nth(timings, tail_size, (a, b) => a < b)
-  high = nth(timings, tail_size, (a, b) => a > b)
+  rank = tail_size(timings.size)
+  Caps.widening(nth(timings, rank, (a, b) => a < b), nth(timings, rank, (a, b) => a > b))
+}
+
+// How many of `count` timings are set aside at each end, to leave the 1st to the 99th percentile.
+pub fn tail_size(count: Size) -> Size {
+  require count > 0
+
+  min(count.ceil_div(100), (count - 1) / 2)
+}
+
+// Widens a range by its own width on each side. The extra unit allows for a coarse timer, on which
+// both ends may be the same number.
+pub fn Caps.widening(low: Timing, high: Timing) -> Caps {
+  require low <= high
+
   margin = i128(high) - low + 1
   Caps { low: Int(max(low - margin, 0)), high: Int(min(high + margin, Int.max_value())) }
 }

@@ -18,9 +18,9 @@ pub fn Run.of(timings: [Timing]) -> Run {
   // The second half is never warm-up, so it can set the caps first. Then a spike can neither pass
   // for warm-up nor hide it, and one pass over the timings is enough.
   caps = Caps.around(timings[timings.size / 2..])
-  block_size = (timings.size / 100).clamp(1, max_block_size)
+  block_size = block_size_for(timings.size)
   blocks = tally_blocks(timings, block_size, caps)
-  first_steady = end_of_warm_up(blocks[..timings.size / block_size])
+  first_steady = end_of_warm_up(blocks[..timings.size / block_size].map(block => Int(block.steps)))
   warm_up = first_steady * block_size
 
   var steady = Tally {}
@@ -39,6 +39,8 @@ pub fn Run.of(timings: [Timing]) -> Run {
     variance: steady.variance(caps),
   }
 }
+
+pub fn block_size_for(timing_count: Size) -> Size { (timing_count / 100).clamp(1, max_block_size) }
 
 spec fn is_tally_of(tally: Tally, timings: [Timing], caps: Caps) -> Bool {
   tally.capped == caps.count_outside(timings) and tally.capped + tally.ordinary == timings.size
@@ -60,17 +62,17 @@ fn tally_blocks(timings: [Timing], block_size: Size, caps: Caps) -> List<Tally> 
 
 // Returns how many blocks to discard, up to half of them. This is the marginal standard error rule
 // (MSER): cut where the mean of the remaining block sums is most precise, and earliest in a tie.
-fn end_of_warm_up(blocks: [Tally]) -> Size {
-  claim result <= blocks.size / 2
+pub fn end_of_warm_up(block_sums: [Int]) -> Size {
+  claim result <= block_sums.size / 2
 
   var sum: i128 = 0, squares: i128 = 0
   var best_cut: Size = 0, least_error = F64.infinity()
-  for cut, block in reverse blocks {
-    sum += block.steps
-    squares += block.steps * block.steps
-    if cut > blocks.size / 2 { continue }
+  for cut, block_sum in reverse block_sums {
+    sum += block_sum
+    squares += i128(block_sum) * block_sum
+    if cut > block_sums.size / 2 { continue }
 
-    kept = blocks.size - cut
+    kept = block_sums.size - cut
     error = F64(squares * kept - sum * sum) / (F64(kept) * F64(kept) * F64(kept))
     if error <= least_error { (best_cut, least_error) = (cut, error) }
   }

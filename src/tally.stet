@@ -18,7 +18,7 @@ pub data Tally {
 }
 
 // A step is 2 to this power.
-fn step_bits(caps: Caps) -> Int {
+pub fn step_bits(caps: Caps) -> Int {
   claim 0 <= result <= 63 - step_count_bits
 
   max(u64(caps.high - caps.low).bit_width() - step_count_bits, 0)

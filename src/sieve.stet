@@ -1,0 +1,174 @@
+// Summarizes a long run as its timings go by, and holds on to only a few of them.
+//
+// The caps aren't known until the run ends. But given a *core*, a range that lies within the 1st
+// and 99th percentiles, a timing near it is sure to be ordinary, and can be added to its block's
+// sums at once. The others are *held* until the end. Those of the second half then give the exact
+// percentiles, which show whether the core was right. So a bad core never gives a wrong summary.
+import masks
+import cpu/filters
+import cpu/simd512
+import ./caps { Caps }
+import ./ranks
+import ./runs { Run }
+import ./tally { Tally }
+
+pub const block_size = tally.max_block_size
+const lanes = 16
+const rows_per_block = block_size / lanes
+
+// The core is below this, so that a sieved timing is below 2^28, and a block's sums fit their
+// lanes.
+pub const core_limit = 100_000_000
+
+// Both ends are included.
+pub data Range { low: u32, high: u32 } where low <= high
+pub type Core = Range where it.high < core_limit
+
+// Takes timings as u32s. It only answers if the high cap fits in one, so the caller may pass the
+// largest u32 for any timing above that.
+pub type Sieve {
+  core: Core,
+
+  // One item for each block. The sums leave out the timings that it holds.
+  sums: List<Int> = [],
+  squares: List<u64> = [],
+  held_ends: List<Size> = [],
+
+  held: List<u32> = [],
+
+  // The *late* blocks are the last ones, and should cover the second half. They hold every timing
+  // outside the core. An earlier block only holds those outside the caps that the core would give.
+  is_late: Bool = false,
+  late: List<LateBlock> = [],
+}
+
+data LateBlock {
+  held_lanes: [u16; rows_per_block],  // A bit for each timing, which is set if it's held.
+  at_low: u16,                        // How many timings equal each end of the core.
+  at_high: u16,
+}
+
+pub fn Sieve.new(core: Core) -> Sieve { Sieve { core } }
+
+// Call this shortly before the middle of the run.
+pub fn Sieve.begin_late_blocks(edit self) { @is_late = true }
+
+pub simd fn Sieve.add_blocks(edit self, timings: [u32]) {
+  require timings.size % block_size == 0
+
+  simd512.enable()
+  widened = Caps.widening(@core.low, @core.high)
+  range = if @is_late { @core } else { Range { low: u32(widened.low), high: u32(widened.high) } }
+  var held = [u32(0); block_size + lanes], held_lanes = [u16(0); rows_per_block]
+  for start in 0..timings.size by block_size {
+    block = timings[start..start + block_size]
+    var sums = [u32(0); lanes], squares = [u64(0); lanes], held_count: Size = 0
+    for row_number in 0..rows_per_block {
+      var row = [u32(0); lanes], inside = [u32(0); lanes]
+      for k in 0..lanes { row[k] = block[row_number * lanes + k] }
+      for k in 0..lanes {
+        inside[k] = if range.has(row[k]) { row[k] } else { 0 }
+      }
+
+      for k in 0..lanes { sums[k] = sums[k] +% inside[k] }
+      for k in 0..lanes { squares[k] = squares[k] +% u64(inside[k]) * u64(inside[k]) }
+      outside = masks.bitmask_x16(k => not range.has(row[k]))
+      held_count = filters.append_selected_u32(row, outside, edit held, held_count)
+      held_lanes[row_number] = outside
+    }
+
+    var sum: u64 = 0, square_sum: u64 = 0
+    for k in 0..lanes { sum = sum +% u64(sums[k]) }
+    for k in 0..lanes { square_sum = square_sum +% squares[k] }
+    @sums.push(Int(sum))
+    @squares.push(square_sum)
+    @held.extend(held[..held_count])
+    @held_ends.push(@held.size)
+    if @is_late {
+      (at_low, at_high) = (count_of(block, range.low), count_of(block, range.high))
+      @late.push(LateBlock { held_lanes, at_low, at_high })
+    }
+  }
+}
+
+inline fn Range.has(self, timing: u32) -> Bool { timing -% @low <= @high - @low }
+
+inline fn count_of(block: [u32], wanted: u32) -> u16 {
+  require block.size == block_size
+
+  var count: u32 = 0
+  for k in 0..block_size { count = count +% u32(block[k] == wanted) }
+  u16(count)
+}
+
+// Takes the timings after the last whole block. Returns what `Run.of` would for the whole run, or
+// none if the run is short, its caps are too far apart, or the core or the late blocks were wrong.
+pub fn Sieve.finish(take self, rest: [u32]) -> Run? {
+  require rest.size < block_size
+
+  count = @sums.size * block_size + rest.size
+  if runs.block_size_for(count) != block_size { return none }
+
+  @held.extend(rest)
+  caps = try @caps(count)
+  if tally.step_bits(caps) > 0 { return none }
+
+  // With the held timings, each sum is that of its block's capped timings. They aren't measured
+  // from the low cap, as a Tally's steps are, but that changes neither the cut nor the variance.
+  (low, high) = (u32(caps.low), u32(caps.high))
+  for block in 0..@sums.size {
+    held = @held[@held_start(block)..@held_ends[block]]
+    @sums[block] += held.sum(timing => Int(timing.clamp(low, high)))
+  }
+
+  first_steady = runs.end_of_warm_up(@sums)
+  var sum = @sums[first_steady..].sum(block_sum => i128(block_sum))
+  for timing in rest { sum += timing.clamp(low, high) }
+
+  var squares = @squares[first_steady..].sum(block_squares => i128(block_squares)), capped = 0
+  for timing in @held[@held_start(first_steady)..] {
+    kept = timing.clamp(low, high)
+    squares += u64(kept) * u64(kept)
+    capped += Int(kept != timing)
+  }
+
+  warm_up = first_steady * block_size
+  ordinary = count - warm_up - capped
+  steady = Tally { capped, ordinary, sum, steps: sum, squared_steps: squares }
+  Run { warm_up, capped, ordinary, caps, mean: steady.mean(), variance: steady.variance(caps) }
+}
+
+fn Sieve.held_start(self, block: Size) -> Size {
+  if block == 0 { 0 } else { @held_ends[block - 1] }
+}
+
+// The caps of a run of `count` timings, or none if what's held isn't enough to tell.
+fn Sieve.caps(self, count: Size) -> Caps? {
+  middle = count / 2
+  middle_block = middle / block_size
+  late_at = try Size.of(middle_block - (@sums.size - @late.size))
+  in_first_half = @late[late_at].count_held_before(middle % block_size)
+  held = @held[@held_start(middle_block) + in_first_half..]
+
+  // Ties in the middle block are left out, so these are lower bounds.
+  at_low = @late[late_at + 1..].sum(block => Int(block.at_low))
+  at_high = @late[late_at + 1..].sum(block => Int(block.at_high))
+
+  // Any timing that isn't held is in the core, so the held ones beyond it have their true ranks.
+  rank = caps.tail_size(count - middle)
+  below = if @core.low == 0 { 0 } else { ranks.count_up_to(held, @core.low - 1) }
+  above = held.size - ranks.count_up_to(held, @core.high)
+  if below + at_low <= rank or above + at_high <= rank { return none }
+
+  low = if below > rank { ranks.nth(held, rank) } else { @core.low }
+  high = if above > rank { ranks.nth(held, held.size - 1 - rank) } else { @core.high }
+  Caps.widening(low, high)
+}
+
+fn LateBlock.count_held_before(self, end: Size) -> Size {
+  require end <= block_size
+
+  var count: Size = 0
+  for at in 0..end { count += (@held_lanes[at / lanes] >> (at % lanes)) & 1 }
+  count
+}
