@@ -3,6 +3,7 @@ import cores
 import io
 import ./judge { Policy, Verdict }
 import ./runs { Run }
+import ./stream
 import ./timings { BadLine, Parser, Timing }
 
 type Build = old_build | new_build
@@ -19,7 +20,7 @@ pub data BadInput { message: Text }
 
 data RunFile { build: Build, benchmark: Text, name: Text }
 
-// Returns the benchmarks of either build, sorted by name. Each core holds one run at a time.
+// Returns the benchmarks of either build, sorted by name. Each core reads one run at a time.
 pub fn read(old_folder: Path, new_folder: Path) -> List<Benchmark> {
   var benchmarks = Map<Text, Benchmark>()
   files = find_runs(:old_build, old_folder, edit benchmarks)
@@ -28,7 +29,7 @@ pub fn read(old_folder: Path, new_folder: Path) -> List<Benchmark> {
 
   summaries = cores.map(files, file => {
     folder = if file.build is :old_build { old_folder } else { new_folder }
-    Run.of(read_timings("{folder}/{file.benchmark}/{file.name}"))
+    summarize(io.open("{folder}/{file.benchmark}/{file.name}"))
   })
 
   for at, file in files {
@@ -58,8 +59,18 @@ fn visible_names(folder: Path) -> List<Text> {
   io.list_names(folder).filter(name => not name.starts_with("."))
 }
 
-fn read_timings(path: Path) -> List<Timing> {
-  file = io.open(path)
+// A run that can't be streamed is read whole, which is also how a bad line gets reported.
+fn summarize(file: io.File) -> Run {
+  stat = file.stat()
+  if stat.kind is :file {
+    streamed = stream.summarize(stat.size, (at, edit into) => file.read_at(at, edit into))
+    if streamed is some(run) { return run }
+  }
+
+  Run.of(read_timings(file))
+}
+
+fn read_timings(file: io.File) -> List<Timing> {
   timings = {
     var parser = Parser()
     file.read_with(piece => parser.add(piece))

@@ -52,23 +52,28 @@ fn Parser.add_lines(edit self, text: [u8]) {
 }
 
 fn Parser.add_line(edit self, line: [u8]) {
-  word = line.trim()
-  if word.is_empty() or word.starts_with("#") {
-    @skipped_lines += 1
-    return
-  }
-
-  timing = word.parse_digits(10) else {
-    problem: Problem = if word.all(byte => byte.is_digit()) { :too_large } else { :not_a_timing }
+  found = parse_line(line) catch problem {
     fail BadLine { number: @timings.size + @skipped_lines + 1, problem }
   }
 
-  @timings.push(timing)
+  if found is some(timing) { @timings.push(timing) } else { @skipped_lines += 1 }
+}
+
+// Returns none for a blank line or a comment.
+pub fn parse_line(line: [u8]) -> Timing? {
+  word = line.trim()
+  if word.is_empty() or word.starts_with("#") { return none }
+  if word.parse_digits(10) is some(timing) { return timing }
+  fail if word.all(byte => byte.is_digit()) { Problem.too_large } else { Problem.not_a_timing }
+}
+
+simd fn read_bare_numbers(text: [u8], edit timings: List<Timing>) -> Size {
+  each_bare_number(text, timing => timings.push(timing))
 }
 
 // Reads lines of 1 to 16 digits and nothing else, and returns how many bytes they took. It stops at
 // any other line, and near the end of the text, where its loads would go too far.
-simd fn read_bare_numbers(text: [u8], edit timings: List<Timing>) -> Size {
+pub inline fn each_bare_number(text: [u8], add: fn(Timing)) -> Size {
   var start: Size = 0, block: Size = 0
   while block + 64 + 8 <= text.size {
     newlines = masks.bitmask_x64(lane => text[block + lane] == '\n')
@@ -78,10 +83,10 @@ simd fn read_bare_numbers(text: [u8], edit timings: List<Timing>) -> Size {
       end = block + masks.first_set_bit(line_ends)
       size = end - start
       if 1 <= size <= 8 {
-        timings.push(leading_digits(text.load_le64(start), size))
+        add(leading_digits(text.load_le64(start), size))
       } else if 9 <= size <= 16 {
         high = leading_digits(text.load_le64(start), size - 8)
-        timings.push(high * 100_000_000 + leading_digits(text.load_le64(end - 8), 8))
+        add(high * 100_000_000 + leading_digits(text.load_le64(end - 8), 8))
       } else {
         return start
       }

@@ -1,0 +1,78 @@
+// Summarizes a long run in one pass over its file, without holding its timings.
+import ./batches { Reader }
+import ./caps { Caps }
+import ./ranks
+import ./runs { Run }
+import ./sieve { Core, Range, Sieve, block_size }
+import ./tally
+import ./timings { Problem }
+
+// A shorter file may have too few timings for a sieve, and takes little memory to read whole.
+const min_file_size = 256 * 1024
+const piece_size = 64 * 1024
+
+// The sample is many short pieces, since a machine is often busy for a stretch of a run.
+const sample_pieces = 32
+const sample_piece_size = 512
+
+// The core leaves out this share of the sample at each end. That's enough above 1% that chance
+// seldom takes it past a percentile.
+const sample_tail_percent = 2
+
+// The first half of the timings may take less than half of the file.
+const late_percent = 45
+
+// Returns what `Run.of` would for the timings in a file of `size` bytes, or none if the file has to
+// be read whole: it's short, it has a bad line, or its sample doesn't give a core that works.
+pub fn summarize<E>(size: Size, read_at: fn(Size, edit [u8]) -> Size fails E) -> Run? {
+  if size < min_file_size { return none }
+
+  core = try core_of(try sample(size, read_at))
+  var buffer = List.filled(piece_size + batches.padding, u8(0))
+  var sieve = Sieve(core), reader = Reader(), at: Size = 0
+  while at < size {
+    if at + piece_size > size / 100 * late_percent { sieve.begin_late_blocks() }
+
+    // A line that's cut off is read again, at the start of the next piece.
+    var end = min(piece_size, size - at)
+    if read_at(at, edit buffer[..end]) < end { return none }
+    buffer[end..end + batches.padding].fill(0)
+    if at + end == size { buffer[end] = '\n' }  // The last line needs no newline.
+
+    text = buffer[..end + batches.padding]
+    used = reader.read(text, batch => sieve.add_blocks(batch)) catch Problem(_) { return none }
+    if used == 0 { return none }
+    at += used
+  }
+
+  rest = reader.rest()
+  whole = rest.size - rest.size % block_size
+  sieve.add_blocks(rest[..whole])
+  sieve.finish(rest[whole..])
+}
+
+// Reads timings from places that are spread evenly over the second half of the file.
+fn sample<E>(size: Size, read_at: fn(Size, edit [u8]) -> Size fails E) -> List<u32>? {
+  var buffer = [u8(0); sample_piece_size + batches.padding]
+  var found = List<u32>(), reader = Reader()
+  for piece in 0..sample_pieces {
+    at = size / 2 + (size / 2 - sample_piece_size) / (sample_pieces - 1) * piece
+    if read_at(at, edit buffer[..sample_piece_size]) < sample_piece_size { return none }
+
+    (_, some(text)) = buffer.cut('\n') else continue
+    _ = reader.read(text, batch => found.extend(batch)) catch Problem(_) { return none }
+  }
+
+  found.extend(reader.rest())
+  found
+}
+
+// Returns none if the timings are too large for a sieve, or too far apart.
+fn core_of(sample: [u32]) -> Core? {
+  if sample.is_empty() { return none }
+
+  rank = sample.size * sample_tail_percent / 100
+  (low, high) = (ranks.nth(sample, rank), ranks.nth(sample, sample.size - 1 - rank))
+  if tally.step_bits(Caps.widening(low, high)) > 0 { return none }
+  Core.of(Range { low, high })
+}

@@ -1,0 +1,57 @@
+import random
+import ./timings { Timing }
+
+// Streams the text, as a file whose size was `size` when it was opened.
+fn streamed_as(text: [u8], size: Size) -> Run? {
+  summarize(size, (at, edit into) => {
+    found = text[min(at, text.size)..].first_items(into.size)
+    into[..found.size].copy_from(found)
+    found.size
+  })
+}
+
+fn streamed(text: [u8]) -> Run? { streamed_as(text, text.size) }
+
+// A run with warm-up and spikes, that's long enough to stream.
+fn long_run(level: Timing, spread: Timing) -> List<Timing> {
+  var rng = random.new(u64(level))
+  List.filled_by(min_file_size / ("{level}".size + 1) + 777, at => {
+    timing = (level + rng.below(spread)) * if at < 1000 { 3 } else { 1 }
+    if rng.chance(0.002) { timing * (1 << rng.below(20)) } else { timing }
+  })
+}
+
+fn text_of(timings: [Timing], separator: Str = "\n") -> Text {
+  timings.map(timing => "{timing}").join(separator)
+}
+
+test "a long run is streamed, and gets the summary of the whole" {
+  (level, spread) = each((7, 1), (36, 9), (9000, 1100), (3_000_000, 300_000), (90_000_000, 500))
+  timings = long_run(level, spread)
+  expect streamed(text_of(timings) + each("", "\n")) == Run.of(timings)
+}
+
+test "so is one with comments and white space" {
+  timings = long_run(1_000_000, 50_000)
+  expect streamed(text_of(timings, each("\r\n", "\n\n # 5\n\t"))) == Run.of(timings)
+}
+
+test "a file with a bad line, or a line that's longer than a piece, has to be read whole" {
+  timings = long_run(1_000_000, 50_000)
+  at = each(0, 100, timings.size * 3 / 4, timings.size)
+  line = each("1.5", "12\u{0}", "9223372036854775808", "#".repeat(piece_size))
+  expect streamed("{text_of(timings[..at])}\n{line}\n{text_of(timings[at..])}") is none
+}
+
+test "so has one that's short, or has huge timings or none" {
+  expect streamed("12\n".repeat(30_000)) is none
+  expect streamed("100000000\n".repeat(30_000)) is none
+  expect streamed(each("\n", "# 1\n", "7").repeat(min_file_size)) is none
+}
+
+test "a file that shrinks isn't taken as a shorter run, and one that grows ends where it did" {
+  timings = long_run(1_000_000, 50_000)
+  text = text_of(timings)
+  expect streamed_as(text, text.size + 1) is none
+  expect streamed_as(text + "0\n5\n", text.size) == Run.of(timings)
+}
