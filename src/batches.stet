@@ -1,56 +1,73 @@
 // Turns text into batches of timings for a sieve, which are small enough to stay in the cache.
+import chip { VectorWidth }
+import ./lines { Cursor }
 import ./timings { Timing }
 
 pub const batch_size = 2048
 
 // How many zeros to put after a text, so that vector loads can reach its last lines.
-pub const padding = 128
+pub const padding = lines.text_margin
 
-// The most text to read in one step, and so how far past a batch's end a step may go.
+// How much text is read a line at a time before vectors get another try. That may go past the end
+// of a batch, by a timing for every two bytes.
 const step_size = 1024
 
-pub type Reader { timings: List<u32> = List.filled(batch_size + step_size / 2, 0), count: Size = 0 }
+pub type Reader {
+  width: VectorWidth,
+  timings: List<u32> = List.filled(batch_size + step_size / 2, 0),
+  count: Size = 0,
+}
 
-pub fn Reader.new() -> Reader { Reader {} }
+pub fn Reader.new(width: VectorWidth) -> Reader { Reader { width } }
 
 // Reads the text's whole lines, and returns how many bytes they took. It calls `add` each time that
 // it has filled a batch, and keeps the rest for later.
 pub fn Reader.read(edit self, text: [u8], add: fn([u32])) -> Size {
-  var at: Size = 0
+  var cursor = Cursor { at: 0, count: @count }
   loop {
-    (bytes, lines) = read_bare_numbers(text[at..].first_items(step_size), edit @timings[@count..])
-    at += bytes
-    @count += lines
-    if @count >= batch_size {
+    cursor = @read_some(text, cursor)
+    if cursor.count >= batch_size {
       add(@timings[..batch_size])
-      @count -= batch_size
-      @timings.copy_items(batch_size, 0, @count)
+      cursor.count -= batch_size
+      @timings.copy_items(batch_size, 0, cursor.count)
     }
 
-    size = text[at..].find('\n') else return at
-    if timings.parse_line(text[at..at + size]) is some(timing) { @push(timing) }
-    at += size + 1
+    size = text[cursor.at..].find('\n') else break
+    if timings.parse_line(text[cursor.at..cursor.at + size]) is some(timing) {
+      @timings[cursor.count] = narrow(timing)
+      cursor.count += 1
+    }
+
+    cursor.at += size + 1
   }
+
+  @count = cursor.count
+  cursor.at
 }
 
 // The timings that haven't been in a batch.
 pub fn Reader.rest(self) -> [u32] { @timings[..@count] }
 
-fn Reader.push(edit self, timing: Timing) {
-  @timings[@count] = narrow(timing)
-  @count += 1
+// Each way of reading is slower than the one before it, and takes over where that one gives up.
+fn Reader.read_some(edit self, text: [u8], from: Cursor) -> Cursor {
+  var cursor = from
+  if @width is :bytes64 {
+    cursor = lines.read_uniform(text, edit @timings[..batch_size + lines.room_margin], cursor)
+  }
+
+  if cursor.count >= batch_size { return cursor }
+  read_bare_numbers(text, edit @timings, cursor)
 }
 
-// A sieve caps a timing that doesn't fit just as it does the largest that fits.
-inline fn narrow(timing: Timing) -> u32 { u32.of(timing) else u32.max_value() }
-
-// Returns how many bytes and lines it read.
-simd fn read_bare_numbers(text: [u8], edit out: [u32]) -> (Size, Size) {
-  var count: Size = 0
-  size = timings.each_bare_number(text, timing => {
+simd fn read_bare_numbers(text: [u8], edit out: [u32], from: Cursor) -> Cursor {
+  var count = from.count
+  size = timings.each_bare_number(text[from.at..].first_items(step_size), timing => {
     out[count] = narrow(timing)
     count += 1
   })
 
-  (size, count)
+  Cursor { at: from.at + size, count }
 }
+
+// A sieve caps a timing that doesn't fit just as it does the largest that fits.
+inline fn narrow(timing: Timing) -> u32 { u32.of(timing) else u32.max_value() }

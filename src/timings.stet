@@ -104,7 +104,7 @@ pub inline fn each_bare_number(text: [u8], add: fn(Timing)) -> Size {
 
 // The number that the first `count` bytes of a little-endian word spell, which are all digits.
 // Each multiplication joins neighbors: digits into pairs, pairs into fours, and fours into eight.
-inline fn leading_digits(word: u64, count: Int) -> Timing {
+pub inline fn leading_digits(word: u64, count: Int) -> Timing {
   require 1 <= count <= 8
 
   digits = (word <<% (64 - 8 * count)) & 0x0f0f_0f0f_0f0f_0f0f

@@ -1,0 +1,142 @@
+// Reads a vector's worth of lines at a time, if they hold up to eight digits and nothing else.
+//
+// A shuffle gives each line a lane of four or eight bytes, with its digits at the end and zeros
+// before them. Multiplications then join neighbors: digits into pairs, pairs into fours, and fours
+// into eight.
+import masks
+import cpu/simd512
+import ./timings
+
+// A reader stops when there's less than this much text left, or less room for timings.
+pub const text_margin = 128
+pub const room_margin = 32
+
+// A place in the text, which is the start of a line, and how many timings have been stored.
+pub data Cursor { at: Size, count: Size }
+
+type Digits = Int where 1 <= it <= 8
+
+// An odd line, such as a spike, takes as long to read as this many others. A reader gives up when
+// they come more often than that, after allowing for a few in a row.
+const odd_line_cost = 48
+const patience = 4 * odd_line_cost
+
+// Where everything is in 64 bytes of lines that all have the same number of digits.
+data Layout {
+  lines: Size,
+  least: [u8; 64],   // The least that each byte can be, which is '0' or a newline,
+  spread: [u8; 64],  // and how much more.
+  order: [u8; 64],   // The byte that the shuffle takes for each place in the lanes.
+  lines_before: [u8; 64],
+}
+
+const layouts: List<Layout> = List.filled_by(8, at => Layout.of(at + 1))
+
+fn Layout.of(digits: Digits) -> Layout {
+  (line_size, lane_size) = (digits + 1, if digits <= 4 { 4 } else { 8 })
+  lines = 64 / max(line_size, lane_size)
+  var least = [u8(0); 64], spread = [u8(255); 64], lines_before = [u8(0); 64]
+  var order = [u8(digits); 64]  // A newline, less the least that it can be, gives a zero.
+  for line in 0..lines {
+    for column in 0..line_size {
+      at = line * line_size + column
+      lines_before[at] = u8(line)
+      (least[at], spread[at]) = if column < digits { ('0', 9) } else { ('\n', 0) }
+      if column < digits { order[(line + 1) * lane_size - digits + column] = u8(at) }
+    }
+  }
+
+  Layout { lines, least, spread, order, lines_before }
+}
+
+// Reads lines for as long as nearly all of them are as long as the first.
+pub simd fn read_uniform(text: [u8], edit out: [u32], from: Cursor) -> Cursor {
+  if from.at + text_margin > text.size { return from }
+
+  digits = Digits.of(leading_digit_count(text, from.at)) else return from
+  if digits <= 4 {
+    read_uniform_lanes<16>(text, edit out, from, digits)
+  } else {
+    read_uniform_lanes<8>(text, edit out, from, digits)
+  }
+}
+
+inline fn read_uniform_lanes<lanes>(
+  text: [u8],
+  edit out: [u32],
+  from: Cursor,
+  digits: Digits,
+) -> Cursor {
+  layout = layouts[digits - 1]
+  (least, spread, order, lines) = (layout.least, layout.spread, layout.order, layout.lines)
+  var at = from.at, count = from.count, due = from.count - patience
+  while at + text_margin <= text.size and count + room_margin <= out.size {
+    var row = [u8(0); 64]
+    for k in 0..64 { row[k] = text[at + k] -% least[k] }
+    store_numbers<lanes>(simd512.permute_u8x64(row, order), edit out, count)
+    misfits = masks.bitmask_x64(k => row[k] > spread[k])
+    if misfits == 0 {
+      at += lines * (digits + 1)
+      count += lines
+      continue
+    }
+
+    fitting = layout.lines_before[masks.first_set_bit(misfits)]
+    at += fitting * (digits + 1)
+    count += fitting
+    due = max(due, count - patience) + odd_line_cost
+    if due > count { break }
+
+    (timing, size) = odd_line(text, at) else break
+    out[count] = timing
+    at += size
+    count += 1
+  }
+
+  Cursor { at, count }
+}
+
+// Reads a line of 1 to 9 digits, and returns its timing and its size.
+inline fn odd_line(text: [u8], at: Size) -> (u32, Size)? {
+  require at + 16 <= text.size
+
+  digits = leading_digit_count(text, at)
+  if not 1 <= digits <= 9 or text[at + digits] != '\n' { return none }
+  if digits <= 8 {
+    return (u32(timings.leading_digits(text.load_le64(at), digits)), digits + 1)
+  }
+
+  (u32(timings.leading_digits(text.load_le64(at), 8) * 10 + (text[at + 8] - '0')), digits + 1)
+}
+
+inline fn leading_digit_count(text: [u8], at: Size) -> Int {
+  require at + 16 <= text.size
+
+  (~masks.bitmask_x16(k => text[at + k].is_digit())).trailing_zeros()
+}
+
+const tens: [i8; 64] = repeated([10, 1])
+
+fn repeated(pair: [i8; 2]) -> [i8; 64] {
+  var row = [i8(0); 64]
+  for k in 0..64 { row[k] = pair[k % 2] }
+  row
+}
+
+// Stores the number that each lane's digits spell. A lane that has other bytes gets any number.
+inline fn store_numbers<lanes>(digits: [u8; 64], edit out: [u32], at: Size) {
+  require at + lanes <= out.size
+
+  pairs = simd512.mul_add_pairs_u8x64(digits, tens)
+  var fours = [i32(0); 16]
+  for k in 0..16 { fours[k] = i32(pairs[2 * k]) * 100 + i32(pairs[2 * k + 1]) }
+  if lanes == 16 {
+    for k in 0..16 { out[at + k] = u32.wrap(fours[k]) }
+  } else {
+    var packed = [i16(0); 16]
+    for k in 0..16 { packed[k] = i16.wrap(fours[k]) }
+    for k in 0..8 {
+      out[at + k] = u32.wrap(i32(packed[2 * k]) * 10_000 + i32(packed[2 * k + 1]))
+    }
+  }
+}
