@@ -52,7 +52,7 @@ pub fn Reader.rest(self) -> [u32] { @timings[..@count] }
 fn Reader.read_some(edit self, text: [u8], from: Cursor) -> Cursor {
   var cursor = from
   if @width is :bytes64 {
-    cursor = lines.read_uniform(text, edit @timings[..batch_size + lines.room_margin], cursor)
+    cursor = lines.read(text, edit @timings[..batch_size + lines.room_margin], cursor)
   }
 
   if cursor.count >= batch_size { return cursor }

@@ -4,6 +4,7 @@
 // before them. Multiplications then join neighbors: digits into pairs, pairs into fours, and fours
 // into eight.
 import masks
+import cpu/simd
 import cpu/simd512
 import ./timings
 
@@ -16,10 +17,11 @@ pub data Cursor { at: Size, count: Size }
 
 type Digits = Int where 1 <= it <= 8
 
-// An odd line, such as a spike, takes as long to read as this many others. A reader gives up when
-// they come more often than that, after allowing for a few in a row.
-const odd_line_cost = 48
-const patience = 4 * odd_line_cost
+// An odd line, such as a spike, is read by itself. A reader gives up once they come more often than
+// one in this many lines, since a slower reader that expects them is then quicker.
+const uniform_odd_one_in = 48
+const mixed_odd_one_in = 12
+const odd_lines_in_a_row = 4
 
 // Where everything is in 64 bytes of lines that all have the same number of digits.
 data Layout {
@@ -49,11 +51,23 @@ fn Layout.of(digits: Digits) -> Layout {
   Layout { lines, least, spread, order, lines_before }
 }
 
-// Reads lines for as long as nearly all of them are as long as the first.
-pub simd fn read_uniform(text: [u8], edit out: [u32], from: Cursor) -> Cursor {
-  if from.at + text_margin > text.size { return from }
+// Reads lines until the text or the room runs out, or until they no longer suit vectors.
+pub fn read(text: [u8], edit out: [u32], from: Cursor) -> Cursor {
+  usual = digits_at(text, from) else return from
+  cursor = read_uniform(text, edit out, from, usual)
+  if cursor.count + room_margin > out.size or cursor.at == from.at { return cursor }
 
-  digits = Digits.of(leading_digit_count(text, from.at)) else return from
+  other = digits_at(text, cursor) else return cursor
+  read_mixed(text, edit out, cursor, min(usual, other), max(usual, other))
+}
+
+inline fn digits_at(text: [u8], cursor: Cursor) -> Digits? {
+  if cursor.at + text_margin > text.size { return none }
+  Digits.of(leading_digit_count(text, cursor.at))
+}
+
+// Reads lines for as long as nearly all of them have this many digits.
+simd fn read_uniform(text: [u8], edit out: [u32], from: Cursor, digits: Digits) -> Cursor {
   if digits <= 4 {
     read_uniform_lanes<16>(text, edit out, from, digits)
   } else {
@@ -69,7 +83,7 @@ inline fn read_uniform_lanes<lanes>(
 ) -> Cursor {
   layout = layouts[digits - 1]
   (least, spread, order, lines) = (layout.least, layout.spread, layout.order, layout.lines)
-  var at = from.at, count = from.count, due = from.count - patience
+  var at = from.at, count = from.count, due: Size = 0
   while at + text_margin <= text.size and count + room_margin <= out.size {
     var row = [u8(0); 64]
     for k in 0..64 { row[k] = text[at + k] -% least[k] }
@@ -84,8 +98,7 @@ inline fn read_uniform_lanes<lanes>(
     fitting = layout.lines_before[masks.first_set_bit(misfits)]
     at += fitting * (digits + 1)
     count += fitting
-    due = max(due, count - patience) + odd_line_cost
-    if due > count { break }
+    if is_too_often(edit due, count, uniform_odd_one_in) { break }
 
     (timing, size) = odd_line(text, at) else break
     out[count] = timing
@@ -94,6 +107,91 @@ inline fn read_uniform_lanes<lanes>(
   }
 
   Cursor { at, count }
+}
+
+// Reads lines of different lengths, at about half the speed. Any that are shorter than `shortest`
+// or longer than `longest` only slow it down.
+simd fn read_mixed(
+  text: [u8],
+  edit out: [u32],
+  from: Cursor,
+  shortest: Digits,
+  longest: Digits,
+) -> Cursor {
+  require from.at > 0
+
+  if longest <= 4 {
+    read_mixed_lanes<16>(text, edit out, from, min(16 * (shortest + 1), 63 - longest))
+  } else {
+    read_mixed_lanes<8>(text, edit out, from, min(8 * (shortest + 1), 63 - longest))
+  }
+}
+
+// Each pass reads the lines that follow the newlines in the first `stride` of 64 bytes. The stride
+// is fixed, so that a pass needn't wait for the one before it to find its last line.
+inline fn read_mixed_lanes<lanes>(
+  text: [u8],
+  edit out: [u32],
+  from: Cursor,
+  stride: Int,
+) -> Cursor {
+  require from.at > 0, 16 <= stride < 64
+
+  lane_size = 64 / lanes
+  var places = [u8(0); 64], lane_of = [u8(0); 64], next_lane = [u8(0); 64], to_end = [u8(0); 64]
+  for k in 0..64 { places[k] = u8(k) }
+  for k in 0..64 { lane_of[k] = u8(k / lane_size) }
+  for k in 0..64 { next_lane[k] = u8(k / lane_size + 1) }
+  for k in 0..64 { to_end[k] = u8(lane_size - k % lane_size) }
+
+  in_stride = (u64(1) << stride) - 1
+  var at: Size = from.at - 1, count = from.count, due: Size = 0
+  while at + text_margin <= text.size and count + room_margin <= out.size {
+    var row = [u8(0); 64], order = [u8(0); 64]
+    newlines = masks.bitmask_x64(k => text[at + k] == '\n')
+    for k in 0..64 {
+      row[k] = if text[at + k] == '\n' { 0 } else { text[at + k] -% '0' }
+    }
+
+    // A lane takes the bytes before its line's end, but none before the newline that precedes it.
+    ends = simd512.compress_u8x64(places, newlines)
+    (before, after) = (simd512.permute_u8x64(ends, lane_of), simd512.permute_u8x64(ends, next_lane))
+    for k in 0..64 {
+      order[k] = max(after[k].saturating_sub(to_end[k]), before[k])
+    }
+
+    digits = simd512.permute_u8x64(row, order)
+    store_numbers<lanes>(digits, edit out, count)
+
+    // The subtraction wraps for a blank line, and for one that doesn't end in these bytes.
+    misfits =
+      masks.bitmask_x64(k => (digits[k] > 9) | (after[k] -% before[k] -% 2 >= u8(lane_size)))
+    (fitting, lines) =
+      (masks.first_set_bit(misfits) / lane_size, (newlines & in_stride).count_ones())
+    if fitting >= lines {
+      at += stride
+      count += lines
+      continue
+    }
+
+    at += simd.deposit_bits(u64(1) << fitting, newlines).trailing_zeros()
+    count += fitting
+    if is_too_often(edit due, count, mixed_odd_one_in) { break }
+
+    (timing, size) = odd_line(text, at + 1) else break
+    out[count] = timing
+    at += size
+    count += 1
+  }
+
+  // The next newline ends the last line that was read.
+  Cursor { at: at + text[at..].find_or_end('\n') + 1, count }
+}
+
+// Counts an odd line. `due` is the count of lines at which those so far will have been made up for.
+inline fn is_too_often(edit due: Size, count: Size, one_in: Size) -> Bool {
+  due = max(due, count) + one_in
+  due > count + odd_lines_in_a_row * one_in
 }
 
 // Reads a line of 1 to 9 digits, and returns its timing and its size.
