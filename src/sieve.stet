@@ -156,8 +156,8 @@ fn Sieve.caps(self, count: Size) -> Caps? {
 
   // Any timing that isn't held is in the core, so the held ones beyond it have their true ranks.
   rank = caps.tail_size(count - middle)
-  below = if @core.low == 0 { 0 } else { ranks.count_up_to(held, @core.low - 1) }
-  above = held.size - ranks.count_up_to(held, @core.high)
+  (below, _) = ranks.count_around(held, @core.low)
+  (_, above) = ranks.count_around(held, @core.high)
   if below + at_low <= rank or above + at_high <= rank { return none }
 
   low = if below > rank { ranks.nth(held, rank) } else { @core.low }
