@@ -28,27 +28,27 @@ pub type Core = Range where it.high < core_limit
 // largest u32 for any timing above that.
 pub type Sieve {
   core: Core,
+  has_ties: Bool,
 
   // One item for each block. The sums leave out the timings that it holds.
   sums: List<Int> = [],
   squares: List<u64> = [],
   held_ends: List<Size> = [],
 
-  held: List<u32> = [],
+  held: List<u32> = [],  // After the last block's end, it has spare room.
 
   // The *late* blocks are the last ones, and should cover the second half. They hold every timing
   // outside the core. An earlier block only holds those outside the caps that the core would give.
   is_late: Bool = false,
-  late: List<LateBlock> = [],
+
+  // One item for each late block: a bit for each timing, which is set if it's held, and with
+  // `has_ties`, how many timings equal each end of the core.
+  held_lanes: List<[u16; rows_per_block]> = [],
+  ties: List<(u16, u16)> = [],
 }
 
-data LateBlock {
-  held_lanes: [u16; rows_per_block],  // A bit for each timing, which is set if it's held.
-  at_low: u16,                        // How many timings equal each end of the core.
-  at_high: u16,
-}
-
-pub fn Sieve.new(core: Core) -> Sieve { Sieve { core } }
+// With `has_ties`, a percentile may be an end of the core. Otherwise both have to be beyond it.
+pub fn Sieve.new(core: Core, has_ties: Bool) -> Sieve { Sieve { core, has_ties } }
 
 // Call this shortly before the middle of the run.
 pub fn Sieve.begin_late_blocks(edit self) { @is_late = true }
@@ -57,38 +57,62 @@ pub simd fn Sieve.add_blocks(edit self, timings: [u32]) {
   require timings.size % block_size == 0
 
   simd512.enable()
-  widened = Caps.widening(@core.low, @core.high)
-  range = if @is_late { @core } else { Range { low: u32(widened.low), high: u32(widened.high) } }
-  var held = [u32(0); block_size + lanes], held_lanes = [u16(0); rows_per_block]
+  range = if @is_late { @core } else { @core.widened() }
+  var held_lanes = [u16(0); rows_per_block], held_count = @held_start(@sums.size)
+  @held.grow_to(held_count + timings.size + lanes, 0)
   for start in 0..timings.size by block_size {
     block = timings[start..start + block_size]
-    var sums = [u32(0); lanes], squares = [u64(0); lanes], held_count: Size = 0
-    for row_number in 0..rows_per_block {
-      var row = [u32(0); lanes], inside = [u32(0); lanes]
-      for k in 0..lanes { row[k] = block[row_number * lanes + k] }
-      for k in 0..lanes {
-        inside[k] = if range.has(row[k]) { row[k] } else { 0 }
-      }
-
-      for k in 0..lanes { sums[k] = sums[k] +% inside[k] }
-      for k in 0..lanes { squares[k] = squares[k] +% u64(inside[k]) * u64(inside[k]) }
-      outside = masks.bitmask_x16(k => not range.has(row[k]))
-      held_count = filters.append_selected_u32(row, outside, edit held, held_count)
-      held_lanes[row_number] = outside
-    }
-
-    var sum: u64 = 0, square_sum: u64 = 0
-    for k in 0..lanes { sum = sum +% u64(sums[k]) }
-    for k in 0..lanes { square_sum = square_sum +% squares[k] }
-    @sums.push(Int(sum))
-    @squares.push(square_sum)
-    @held.extend(held[..held_count])
-    @held_ends.push(@held.size)
-    if @is_late {
-      (at_low, at_high) = (count_of(block, range.low), count_of(block, range.high))
-      @late.push(LateBlock { held_lanes, at_low, at_high })
+    edit room = @held[held_count..held_count + block_size + lanes]
+    (sum, squares, count) = sieve_block(block, range, edit room, edit held_lanes)
+    held_count += count
+    @sums.push(sum)
+    @squares.push(squares)
+    @held_ends.push(held_count)
+    if @is_late { @held_lanes.push(held_lanes) }
+    if @is_late and @has_ties {
+      @ties.push((count_of(block, range.low), count_of(block, range.high)))
     }
   }
+}
+
+// Sums the timings in the range, and their squares. It puts the others in `held`, and counts them.
+inline fn sieve_block(
+  block: [u32],
+  range: Range,
+  edit held: [u32],
+  edit held_lanes: [u16; rows_per_block],
+) -> (Int, u64, Size) {
+  require block.size == block_size, held.size == block_size + lanes
+
+  // None of these can wrap: a lane adds 2^4 timings of 28 bits, and a block 2^8 of their squares.
+  var sums = [u32(0); lanes], squares = [u64(0); lanes / 2], held_count: Size = 0
+  for row_number in 0..rows_per_block {
+    var row = [u32(0); lanes], inside = [u32(0); lanes]
+    for k in 0..lanes { row[k] = block[row_number * lanes + k] }
+    outside = masks.bitmask_x16(k => not range.has(row[k]))
+    for k in 0..lanes {
+      inside[k] = if not range.has(row[k]) { 0 } else { row[k] }
+    }
+
+    for k in 0..lanes { sums[k] = sums[k] +% inside[k] }
+    for k in 0..lanes / 2 {
+      (even, odd) = (u64(inside[2 * k]), u64(inside[2 * k + 1]))
+      squares[k] = squares[k] +% even * even +% odd * odd
+    }
+
+    held_count = filters.append_selected_u32(row, outside, edit held, held_count)
+    held_lanes[row_number] = outside
+  }
+
+  var sum: u64 = 0, square_sum: u64 = 0
+  for k in 0..lanes / 2 { sum = sum +% u64(sums[2 * k]) +% u64(sums[2 * k + 1]) }
+  for k in 0..lanes / 2 { square_sum = square_sum +% squares[k] }
+  (Int(sum), square_sum, held_count)
+}
+
+fn Range.widened(self) -> Range {
+  widened = Caps.widening(@low, @high)
+  Range { low: u32(widened.low), high: u32(widened.high) }
 }
 
 inline fn Range.has(self, timing: u32) -> Bool { timing -% @low <= @high - @low }
@@ -109,6 +133,7 @@ pub fn Sieve.finish(take self, rest: [u32]) -> Run? {
   count = @sums.size * block_size + rest.size
   if runs.block_size_for(count) != block_size { return none }
 
+  @held.truncate(@held_start(@sums.size))
   @held.extend(rest)
   caps = try @caps(count)
   if tally.step_bits(caps) > 0 { return none }
@@ -146,13 +171,13 @@ fn Sieve.held_start(self, block: Size) -> Size {
 fn Sieve.caps(self, count: Size) -> Caps? {
   middle = count / 2
   middle_block = middle / block_size
-  late_at = try Size.of(middle_block - (@sums.size - @late.size))
-  in_first_half = @late[late_at].count_held_before(middle % block_size)
+  late_at = try Size.of(middle_block - (@sums.size - @held_lanes.size))
+  in_first_half = count_set_before(@held_lanes[late_at], middle % block_size)
   held = @held[@held_start(middle_block) + in_first_half..]
 
   // Ties in the middle block are left out, so these are lower bounds.
-  at_low = @late[late_at + 1..].sum(block => Int(block.at_low))
-  at_high = @late[late_at + 1..].sum(block => Int(block.at_high))
+  ties = @ties.last_items(@sums.size - middle_block - 1)
+  (at_low, at_high) = (ties.sum(pair => Int(pair.0)), ties.sum(pair => Int(pair.1)))
 
   // Any timing that isn't held is in the core, so the held ones beyond it have their true ranks.
   rank = caps.tail_size(count - middle)
@@ -165,10 +190,10 @@ fn Sieve.caps(self, count: Size) -> Caps? {
   Caps.widening(low, high)
 }
 
-fn LateBlock.count_held_before(self, end: Size) -> Size {
+fn count_set_before(bits: [u16; rows_per_block], end: Size) -> Size {
   require end <= block_size
 
   var count: Size = 0
-  for at in 0..end { count += (@held_lanes[at / lanes] >> (at % lanes)) & 1 }
+  for at in 0..end { count += (bits[at / lanes] >> (at % lanes)) & 1 }
   count
 }

@@ -2,10 +2,10 @@ import random
 import ./timings { Timing }
 
 // Sieves a run, whose late blocks start at the block that has the timing at `late_from`.
-fn sieved(timings: [Timing], core: Core, late_from: Size) -> Run? {
+fn sieved(timings: [Timing], core: Core, late_from: Size, has_ties: Bool = true) -> Run? {
   narrow = timings.map(timing => u32.of(timing) else u32.max_value())
   (late, end) = (late_from - late_from % block_size, narrow.size - narrow.size % block_size)
-  var sieve = Sieve(core)
+  var sieve = Sieve(core, has_ties)
   sieve.add_blocks(narrow[..late])
   sieve.begin_late_blocks()
   sieve.add_blocks(narrow[late..end])
@@ -37,7 +37,7 @@ test "a core within the percentiles gives the summary of the whole run" {
   expect sieved(timings, core, each(0, size / 2)) == Run.of(timings)
 }
 
-test "any core gives that summary or none" (seed: u64) {
+test "any core gives that summary or none" (seed: u64, has_ties: Bool) {
   var rng = random.new(seed)
   size = rng.between(25_500, 27_000)
   timings = noisy_run(edit rng, size, rng.below(1 << rng.below(26)), 1 << rng.below(26))
@@ -45,7 +45,9 @@ test "any core gives that summary or none" (seed: u64) {
   // These are within a few timings of the percentiles, where a miscount would show.
   rank = size / 200
   core = core_without(timings, rank + rng.between(-1, 6), rank + rng.between(-1, 6))
-  if sieved(timings, core, rng.below(size / 2 + 600)) is some(run) { expect run == Run.of(timings) }
+  if sieved(timings, core, rng.below(size / 2 + 600), has_ties) is some(run) {
+    expect run == Run.of(timings)
+  }
 }
 
 test "the second half starts at its own timing, wherever that is in a block" {
@@ -75,6 +77,8 @@ test "it has no answer for a short run, a wrong core, late blocks that are too l
   timings: List<Timing> = List.filled_by(30_000, at => 100 + at % 11)
   core = Range { low: 100, high: 110 }
   expect sieved(timings, core, 15_000) == Run.of(timings)
+  expect sieved(timings, core, 15_000, has_ties: false) is none
+  expect sieved(timings, Range { low: 101, high: 109 }, 15_000, has_ties: false) == Run.of(timings)
   expect sieved(timings[..25_599], core, 0) is none
   expect sieved(timings, Range { low: 99, high: 110 }, 0) is none
   expect sieved(timings, Range { low: 100, high: 111 }, 0) is none

@@ -32,9 +32,9 @@ pub fn summarize<E>(
 ) -> Run? {
   if size < min_file_size { return none }
 
-  core = try core_of(try sample(size, width, read_at))
+  var sieve = try sieve_for(try sample(size, width, read_at))
   var buffer = List.filled(piece_size + batches.padding, u8(0))
-  var sieve = Sieve(core), reader = Reader(width), at: Size = 0
+  var reader = Reader(width), at: Size = 0
   while at < size {
     if at + piece_size > size / 100 * late_percent { sieve.begin_late_blocks() }
 
@@ -77,11 +77,14 @@ fn sample<E>(
 }
 
 // Returns none if the timings are too large for a sieve, or too far apart.
-fn core_of(sample: [u32]) -> Core? {
+fn sieve_for(sample: [u32]) -> Sieve? {
   if sample.is_empty() { return none }
 
   rank = sample.size * sample_tail_percent / 100
   (low, high) = (ranks.nth(sample, rank), ranks.nth(sample, sample.size - 1 - rank))
   if tally.step_bits(Caps.widening(low, high)) > 0 { return none }
-  Core.of(Range { low, high })
+
+  // Counting ties takes time, so it's only done if they leave too little beyond the core.
+  beyond = min(ranks.count_around(sample, low).0, ranks.count_around(sample, high).1)
+  Sieve(try Core.of(Range { low, high }), has_ties: beyond < rank - rank / 8)
 }
