@@ -104,10 +104,9 @@ inline fn sieve_block(
     held_lanes[row_number] = outside
   }
 
-  var sum: u64 = 0, square_sum: u64 = 0
-  for k in 0..lanes / 2 { sum = sum +% u64(sums[2 * k]) +% u64(sums[2 * k + 1]) }
+  var square_sum: u64 = 0
   for k in 0..lanes / 2 { square_sum = square_sum +% squares[k] }
-  (Int(sum), square_sum, held_count)
+  (sum_of_lanes(sums), square_sum, held_count)
 }
 
 fn Range.widened(self) -> Range {
@@ -116,6 +115,14 @@ fn Range.widened(self) -> Range {
 }
 
 inline fn Range.has(self, timing: u32) -> Bool { timing -% @low <= @high - @low }
+
+inline fn Range.cap(self, timing: u32) -> u32 { timing.clamp(@low, @high) }
+
+inline fn sum_of_lanes(row: [u32; lanes]) -> Int {
+  var sum = 0
+  for k in 0..lanes { sum += row[k] }
+  sum
+}
 
 inline fn count_of(block: [u32], wanted: u32) -> u16 {
   require block.size == block_size
@@ -140,27 +147,65 @@ pub fn Sieve.finish(take self, rest: [u32]) -> Run? {
 
   // With the held timings, each sum is that of its block's capped timings. They aren't measured
   // from the low cap, as a Tally's steps are, but that changes neither the cut nor the variance.
-  (low, high) = (u32(caps.low), u32(caps.high))
-  for block in 0..@sums.size {
-    held = @held[@held_start(block)..@held_ends[block]]
-    @sums[block] += held.sum(timing => Int(timing.clamp(low, high)))
-  }
-
+  range = Range { low: u32(caps.low), high: u32(caps.high) }
+  @held.grow_by(lanes, 0)
+  add_held_sums(edit @sums, @held, @held_ends, range)
   first_steady = runs.end_of_warm_up(@sums)
-  var sum = @sums[first_steady..].sum(block_sum => i128(block_sum))
-  for timing in rest { sum += timing.clamp(low, high) }
 
-  var squares = @squares[first_steady..].sum(block_squares => i128(block_squares)), capped = 0
-  for timing in @held[@held_start(first_steady)..] {
-    kept = timing.clamp(low, high)
-    squares += u64(kept) * u64(kept)
-    capped += Int(kept != timing)
-  }
+  steady_held = @held[@held_start(first_steady)..@held.size - lanes]
+  (capped, held_squares) = count_capped_and_sum_squares(steady_held, range)
+  sum = @sums[first_steady..].sum(block_sum => i128(block_sum))
+    + rest.sum(timing => i128(range.cap(timing)))
+  squares = @squares[first_steady..].sum(block_squares => i128(block_squares)) + held_squares
 
   warm_up = first_steady * block_size
   ordinary = count - warm_up - capped
   steady = Tally { capped, ordinary, sum, steps: sum, squared_steps: squares }
   Run { warm_up, capped, ordinary, caps, mean: steady.mean(), variance: steady.variance(caps) }
+}
+
+// Adds each block's held timings to its sum, once they're capped. Most blocks hold less than a row,
+// so one row with the other lanes zeroed does for them, and `held` has a spare row at its end.
+simd fn add_held_sums(edit block_sums: [Int], held: [u32], held_ends: [Size], caps: Range) {
+  require block_sums.size == held_ends.size, caps.high < 1 << 28
+
+  simd512.enable()
+  var start: Size = 0
+  for block, end in held_ends {
+    var sums = [u32(0); lanes], at = start
+    loop {
+      (row, left) = (held[at..at + lanes], u32(min(end - at, lanes)))
+      for k in 0..lanes {
+        sums[k] = sums[k] +% if u32(k) < left { caps.cap(row[k]) } else { 0 }
+      }
+
+      at += lanes
+      if at >= end { break }
+    }
+
+    block_sums[block] += sum_of_lanes(sums)
+    start = end
+  }
+}
+
+simd fn count_capped_and_sum_squares(timings: [u32], caps: Range) -> (Size, i128) {
+  require caps.high < 1 << 28
+
+  simd512.enable()
+  var capped: Size = 0, squares: i128 = 0
+  for chunk in timings.chunks(block_size) {
+    var chunk_capped: u32 = 0, chunk_squares: u64 = 0
+    for timing in chunk {
+      kept = caps.cap(timing)
+      chunk_capped = chunk_capped +% u32(kept != timing)
+      chunk_squares = chunk_squares +% u64(kept) * u64(kept)
+    }
+
+    capped += chunk_capped
+    squares += chunk_squares
+  }
+
+  (capped, squares)
 }
 
 fn Sieve.held_start(self, block: Size) -> Size {
