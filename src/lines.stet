@@ -85,6 +85,7 @@ inline fn read_uniform_lanes<lanes>(
   (least, spread, order, lines) = (layout.least, layout.spread, layout.order, layout.lines)
   var at = from.at, count = from.count, due: Size = 0
   while at + text_margin <= text.size and count + room_margin <= out.size {
+    text.prefetch(at + 512)
     var row = [u8(0); 64]
     for k in 0..64 { row[k] = text[at + k] -% least[k] }
     store_numbers<lanes>(simd512.permute_u8x64(row, order), edit out, count)

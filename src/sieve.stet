@@ -50,6 +50,17 @@ pub type Sieve {
 // With `has_ties`, a percentile may be an end of the core. Otherwise both have to be beyond it.
 pub fn Sieve.new(core: Core, has_ties: Bool) -> Sieve { Sieve { core, has_ties } }
 
+// Makes room for a usual run of this many timings. Lists that grow would leave their old copies
+// behind, which about doubles the memory.
+pub fn Sieve.reserve(edit self, timing_count: Size) {
+  blocks = timing_count / block_size
+  @sums.reserve(blocks)
+  @squares.reserve(blocks)
+  @held_ends.reserve(blocks)
+  @held_lanes.reserve(blocks * 5 / 8)
+  @held.reserve(timing_count / 20)
+}
+
 // Call this shortly before the middle of the run.
 pub fn Sieve.begin_late_blocks(edit self) { @is_late = true }
 

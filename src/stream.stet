@@ -10,7 +10,7 @@ import ./timings { Problem }
 
 // A shorter file may have too few timings for a sieve, and takes little memory to read whole.
 const min_file_size = 256 * 1024
-const piece_size = 64 * 1024
+const piece_size = 128 * 1024
 
 // The sample is many short pieces, since a machine is often busy for a stretch of a run.
 const sample_pieces = 32
@@ -32,7 +32,7 @@ pub fn summarize<E>(
 ) -> Run? {
   if size < min_file_size { return none }
 
-  var sieve = try sieve_for(try sample(size, width, read_at))
+  var sieve = try sieve_for(try sample(size, width, read_at), size)
   var buffer = List.filled(piece_size + batches.padding, u8(0))
   var reader = Reader(width), at: Size = 0
   while at < size {
@@ -64,6 +64,7 @@ fn sample<E>(
 ) -> List<u32>? {
   var buffer = [u8(0); sample_piece_size + batches.padding]
   var found = List<u32>(), reader = Reader(width)
+  found.reserve(sample_pieces * sample_piece_size / 2)
   for piece in 0..sample_pieces {
     at = size / 2 + (size / 2 - sample_piece_size) / (sample_pieces - 1) * piece
     if read_at(at, edit buffer[..sample_piece_size]) < sample_piece_size { return none }
@@ -77,7 +78,7 @@ fn sample<E>(
 }
 
 // Returns none if the timings are too large for a sieve, or too far apart.
-fn sieve_for(sample: [u32]) -> Sieve? {
+fn sieve_for(sample: [u32], file_size: Size) -> Sieve? {
   if sample.is_empty() { return none }
 
   rank = sample.size * sample_tail_percent / 100
@@ -86,5 +87,10 @@ fn sieve_for(sample: [u32]) -> Sieve? {
 
   // Counting ties takes time, so it's only done if they leave too little beyond the core.
   beyond = min(ranks.count_around(sample, low).0, ranks.count_around(sample, high).1)
-  Sieve(try Core.of(Range { low, high }), has_ties: beyond < rank - rank / 8)
+  var sieve = Sieve(try Core.of(Range { low, high }), has_ties: beyond < rank - rank / 8)
+
+  // The sample leaves out the lines that are cut off, so this estimate is a little low.
+  expected_count = file_size / (sample_pieces * sample_piece_size) * sample.size
+  sieve.reserve(expected_count + expected_count / 16)
+  sieve
 }
