@@ -50,11 +50,7 @@ pub fn Reader.rest(self) -> [u32] { @timings[..@count] }
 
 // Each way of reading is slower than the one before it, and takes over where that one gives up.
 fn Reader.read_some(edit self, text: [u8], from: Cursor) -> Cursor {
-  var cursor = from
-  if @width is :bytes64 {
-    cursor = lines.read(text, edit @timings[..batch_size + lines.room_margin], cursor)
-  }
-
+  cursor = lines.read(text, edit @timings[..batch_size + lines.room_margin], from, @width)
   if cursor.count >= batch_size { return cursor }
   read_bare_numbers(text, edit @timings, cursor)
 }

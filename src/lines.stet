@@ -3,6 +3,7 @@
 // A shuffle gives each line a lane of four or eight bytes, with its digits at the end and zeros
 // before them. Multiplications then join neighbors: digits into pairs, pairs into fours, and fours
 // into eight.
+import chip { VectorWidth }
 import masks
 import cpu/simd
 import cpu/simd512
@@ -23,22 +24,23 @@ const uniform_odd_one_in = 48
 const mixed_odd_one_in = 12
 const odd_lines_in_a_row = 4
 
-// Where everything is in 64 bytes of lines that all have the same number of digits.
-data Layout {
+// Where everything is in a row of `n` bytes, if its lines all have the same number of digits.
+data Layout<n> {
   lines: Size,
-  least: [u8; 64],   // The least that each byte can be, which is '0' or a newline,
-  spread: [u8; 64],  // and how much more.
-  order: [u8; 64],   // The byte that the shuffle takes for each place in the lanes.
-  lines_before: [u8; 64],
+  least: [u8; n],   // The least that each byte can be, which is '0' or a newline,
+  spread: [u8; n],  // and how much more.
+  order: [u8; n],   // The byte that the shuffle takes for each place in the lanes.
+  lines_before: [u8; n],
 }
 
-const layouts: List<Layout> = List.filled_by(8, at => Layout.of(at + 1))
+const wide_layouts: List<Layout<64>> = List.filled_by(8, at => layout_of<64>(at + 1))
+const narrow_layouts: List<Layout<16>> = List.filled_by(8, at => layout_of<16>(at + 1))
 
-fn Layout.of(digits: Digits) -> Layout {
+fn layout_of<n>(digits: Digits) -> Layout<n> {
   (line_size, lane_size) = (digits + 1, if digits <= 4 { 4 } else { 8 })
-  lines = 64 / max(line_size, lane_size)
-  var least = [u8(0); 64], spread = [u8(255); 64], lines_before = [u8(0); 64]
-  var order = [u8(digits); 64]  // A newline, less the least that it can be, gives a zero.
+  lines = n / max(line_size, lane_size)
+  var least = [u8(0); n], spread = [u8(255); n], lines_before = [u8(0); n]
+  var order = [u8(digits); n]  // A newline, less the least that it can be, gives a zero.
   for line in 0..lines {
     for column in 0..line_size {
       at = line * line_size + column
@@ -52,9 +54,11 @@ fn Layout.of(digits: Digits) -> Layout {
 }
 
 // Reads lines until the text or the room runs out, or until they no longer suit vectors.
-pub fn read(text: [u8], edit out: [u32], from: Cursor) -> Cursor {
+pub fn read(text: [u8], edit out: [u32], from: Cursor, width: VectorWidth) -> Cursor {
   usual = digits_at(text, from) else return from
-  cursor = read_uniform(text, edit out, from, usual)
+  if width is not :bytes64 { return read_uniform_narrow(text, edit out, from, usual) }
+
+  cursor = read_uniform_wide(text, edit out, from, usual)
   if cursor.count + room_margin > out.size or cursor.at == from.at { return cursor }
 
   other = digits_at(text, cursor) else return cursor
@@ -66,30 +70,42 @@ inline fn digits_at(text: [u8], cursor: Cursor) -> Digits? {
   Digits.of(leading_digit_count(text, cursor.at))
 }
 
-// Reads lines for as long as nearly all of them have this many digits.
-simd fn read_uniform(text: [u8], edit out: [u32], from: Cursor, digits: Digits) -> Cursor {
+simd fn read_uniform_wide(text: [u8], edit out: [u32], from: Cursor, digits: Digits) -> Cursor {
+  layout = wide_layouts[digits - 1]
   if digits <= 4 {
-    read_uniform_lanes<16>(text, edit out, from, digits)
+    read_uniform(text, edit out, from, digits, layout, read_wide_row<16>)
   } else {
-    read_uniform_lanes<8>(text, edit out, from, digits)
+    read_uniform(text, edit out, from, digits, layout, read_wide_row<8>)
   }
 }
 
-inline fn read_uniform_lanes<lanes>(
+// Without AVX-512, a shuffle can't move a byte out of its own 16.
+simd fn read_uniform_narrow(text: [u8], edit out: [u32], from: Cursor, digits: Digits) -> Cursor {
+  layout = narrow_layouts[digits - 1]
+  if digits <= 4 {
+    read_uniform(text, edit out, from, digits, layout, read_narrow_row<4>)
+  } else {
+    read_uniform(text, edit out, from, digits, layout, read_narrow_row<2>)
+  }
+}
+
+// Reads lines for as long as nearly all of them have this many digits. `read_row` stores a row's
+// numbers, and returns a bit for each byte that doesn't fit the layout.
+inline fn read_uniform<n>(
   text: [u8],
   edit out: [u32],
   from: Cursor,
   digits: Digits,
+  layout: Layout<n>,
+  read_row: fn([u8; n], [u8; n], [u8; n], edit [u32]) -> u64,
 ) -> Cursor {
-  layout = layouts[digits - 1]
   (least, spread, order, lines) = (layout.least, layout.spread, layout.order, layout.lines)
   var at = from.at, count = from.count, due: Size = 0
   while at + text_margin <= text.size and count + room_margin <= out.size {
     text.prefetch(at + 512)
-    var row = [u8(0); 64]
-    for k in 0..64 { row[k] = text[at + k] -% least[k] }
-    store_numbers<lanes>(simd512.permute_u8x64(row, order), edit out, count)
-    misfits = masks.bitmask_x64(k => row[k] > spread[k])
+    var row = [u8(0); n]
+    for k in 0..n { row[k] = text[at + k] -% least[k] }
+    misfits = read_row(row, spread, order, edit out[count..count + 16])
     if misfits == 0 {
       at += lines * (digits + 1)
       count += lines
@@ -108,6 +124,28 @@ inline fn read_uniform_lanes<lanes>(
   }
 
   Cursor { at, count }
+}
+
+inline fn read_wide_row<lanes>(
+  row: [u8; 64],
+  spread: [u8; 64],
+  order: [u8; 64],
+  edit out: [u32],
+) -> u64 {
+  digits = simd512.permute_u8x64(row, order)
+  store_numbers<lanes, 32>(simd512.mul_add_pairs_u8x64(digits, wide_tens), edit out)
+  masks.bitmask_x64(k => row[k] > spread[k])
+}
+
+inline fn read_narrow_row<lanes>(
+  row: [u8; 16],
+  spread: [u8; 16],
+  order: [u8; 16],
+  edit out: [u32],
+) -> u64 {
+  digits = simd.shuffle_u8x16(row, order)
+  store_numbers<lanes, 8>(simd.mul_add_pairs_u8x16(digits, narrow_tens), edit out)
+  masks.bitmask_x16(k => row[k] > spread[k])
 }
 
 // Reads lines of different lengths, at about half the speed. Any that are shorter than `shortest`
@@ -162,7 +200,10 @@ inline fn read_mixed_lanes<lanes>(
     }
 
     digits = simd512.permute_u8x64(row, order)
-    store_numbers<lanes>(digits, edit out, count)
+    store_numbers<lanes, 32>(
+      simd512.mul_add_pairs_u8x64(digits, wide_tens),
+      edit out[count..count + 16],
+    )
 
     // The subtraction wraps for a blank line, and for one that doesn't end in these bytes.
     misfits =
@@ -214,28 +255,28 @@ inline fn leading_digit_count(text: [u8], at: Size) -> Int {
   (~masks.bitmask_x16(k => text[at + k].is_digit())).trailing_zeros()
 }
 
-const tens: [i8; 64] = repeated([10, 1])
+const wide_tens: [i8; 64] = tens_and_ones<64>()
+const narrow_tens: [i8; 16] = tens_and_ones<16>()
 
-fn repeated(pair: [i8; 2]) -> [i8; 64] {
-  var row = [i8(0); 64]
-  for k in 0..64 { row[k] = pair[k % 2] }
+fn tens_and_ones<n>() -> [i8; n] {
+  var row = [i8(1); n]
+  for k in 0..n by 2 { row[k] = 10 }
   row
 }
 
-// Stores the number that each lane's digits spell. A lane that has other bytes gets any number.
-inline fn store_numbers<lanes>(digits: [u8; 64], edit out: [u32], at: Size) {
-  require at + lanes <= out.size
+// Stores the number that each lane's pairs of digits spell. A lane of other bytes gets any number.
+inline fn store_numbers<lanes, n>(pairs: [i16; n], edit out: [u32]) {
+  require lanes <= out.size
 
-  pairs = simd512.mul_add_pairs_u8x64(digits, tens)
-  var fours = [i32(0); 16]
-  for k in 0..16 { fours[k] = i32(pairs[2 * k]) * 100 + i32(pairs[2 * k + 1]) }
-  if lanes == 16 {
-    for k in 0..16 { out[at + k] = u32.wrap(fours[k]) }
+  var fours = [i32(0); n / 2]
+  for k in 0..n / 2 { fours[k] = i32(pairs[2 * k]) * 100 + i32(pairs[2 * k + 1]) }
+  if lanes == n / 2 {
+    for k in 0..n / 2 { out[k] = u32.wrap(fours[k]) }
   } else {
-    var packed = [i16(0); 16]
-    for k in 0..16 { packed[k] = i16.wrap(fours[k]) }
-    for k in 0..8 {
-      out[at + k] = u32.wrap(i32(packed[2 * k]) * 10_000 + i32(packed[2 * k + 1]))
+    var packed = [i16(0); n / 2]
+    for k in 0..n / 2 { packed[k] = i16.wrap(fours[k]) }
+    for k in 0..n / 4 {
+      out[k] = u32.wrap(i32(packed[2 * k]) * 10_000 + i32(packed[2 * k + 1]))
     }
   }
 }
