@@ -1,7 +1,7 @@
 // Turns text into batches of timings for a sieve, which are small enough to stay in the cache.
 import chip { VectorWidth }
 import ./lines { Cursor }
-import ./timings { Timing }
+import ./timings
 
 pub const batch_size = 2048
 
@@ -23,9 +23,16 @@ pub fn Reader.new(width: VectorWidth) -> Reader { Reader { width } }
 // Reads the text's whole lines, and returns how many bytes they took. It calls `add` each time that
 // it has filled a batch, and keeps the rest for later.
 pub fn Reader.read(edit self, text: [u8], add: fn([u32])) -> Size {
-  var cursor = Cursor { at: 0, count: @count }
-  loop {
-    cursor = @read_some(text, cursor)
+  var cursor = Cursor { at: 0, count: @count }, next_try: Size = 0
+  while cursor.at < text.size {
+    if cursor.at >= next_try {
+      start = cursor.at
+      cursor = @read_some(text, cursor)
+
+      // Where most lines have a comment or white space, trying vectors on each would be wasted.
+      if cursor.at < start + 32 { next_try = cursor.at + step_size }
+    }
+
     if cursor.count >= batch_size {
       add(@timings[..batch_size])
       cursor.count -= batch_size
@@ -34,7 +41,7 @@ pub fn Reader.read(edit self, text: [u8], add: fn([u32])) -> Size {
 
     size = text[cursor.at..].find('\n') else break
     if timings.parse_line(text[cursor.at..cursor.at + size]) is some(timing) {
-      @timings[cursor.count] = narrow(timing)
+      @timings[cursor.count] = lines.narrow(timing)
       cursor.count += 1
     }
 
@@ -58,12 +65,9 @@ fn Reader.read_some(edit self, text: [u8], from: Cursor) -> Cursor {
 simd fn read_bare_numbers(text: [u8], edit out: [u32], from: Cursor) -> Cursor {
   var count = from.count
   size = timings.each_bare_number(text[from.at..].first_items(step_size), timing => {
-    out[count] = narrow(timing)
+    out[count] = lines.narrow(timing)
     count += 1
   })
 
   Cursor { at: from.at + size, count }
 }
-
-// A sieve caps a timing that doesn't fit just as it does the largest that fits.
-inline fn narrow(timing: Timing) -> u32 { u32.of(timing) else u32.max_value() }

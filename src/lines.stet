@@ -7,7 +7,7 @@ import chip { VectorWidth }
 import masks
 import cpu/simd
 import cpu/simd512
-import ./timings
+import ./timings { Timing }
 
 // A reader stops when there's less than this much text left, or less room for timings.
 pub const text_margin = 128
@@ -236,18 +236,17 @@ inline fn is_too_often(edit due: Size, count: Size, one_in: Size) -> Bool {
   due > count + odd_lines_in_a_row * one_in
 }
 
-// Reads a line of 1 to 9 digits, and returns its timing and its size.
+// Reads a line of 1 to 16 digits, and returns its timing and its size.
 inline fn odd_line(text: [u8], at: Size) -> (u32, Size)? {
-  require at + 16 <= text.size
+  require at + 17 <= text.size
 
   digits = leading_digit_count(text, at)
-  if not 1 <= digits <= 9 or text[at + digits] != '\n' { return none }
-  if digits <= 8 {
-    return (u32(timings.leading_digits(text.load_le64(at), digits)), digits + 1)
-  }
-
-  (u32(timings.leading_digits(text.load_le64(at), 8) * 10 + (text[at + 8] - '0')), digits + 1)
+  if digits == 0 or text[at + digits] != '\n' { return none }
+  (narrow(timings.bare_number(text, at, digits)), digits + 1)
 }
+
+// A sieve caps a timing that doesn't fit just as it does the largest that fits.
+pub inline fn narrow(timing: Timing) -> u32 { u32.of(timing) else u32.max_value() }
 
 inline fn leading_digit_count(text: [u8], at: Size) -> Int {
   require at + 16 <= text.size

@@ -7,13 +7,13 @@ fn read_with(text: Str, reader: fn([u8], edit [u32], Cursor) -> Cursor) -> (List
 }
 
 fn timings_in(text: Str) -> List<u32> {
-  text.lines().map(line => u32(line.to_int() else panic("the test's lines are numbers")))
+  text.lines().map(line => narrow(line.to_int() else panic("the test's lines are numbers")))
 }
 
 test "lines of one length are all read with vectors, along with rare spikes" {
   digits = each(1..=8)
   line = "98765432"[..digits] + "\n"
-  spike = "123456789"[..each(1..=9)] + "\n"
+  spike = "1234567890123456"[..each(1..=16)] + "\n"
   text = (line.repeat(101) + spike).repeat(10) + line
   wide =
     read_with(text, (bytes, edit out, from) => read_uniform_wide(bytes, edit out, from, digits))

@@ -82,15 +82,9 @@ pub inline fn each_bare_number(text: [u8], add: fn(Timing)) -> Size {
     while line_ends != 0 {
       end = block + masks.first_set_bit(line_ends)
       size = end - start
-      if 1 <= size <= 8 {
-        add(leading_digits(text.load_le64(start), size))
-      } else if 9 <= size <= 16 {
-        high = leading_digits(text.load_le64(start), size - 8)
-        add(high * 100_000_000 + leading_digits(text.load_le64(end - 8), 8))
-      } else {
-        return start
-      }
+      if not 1 <= size <= 16 { return start }
 
+      add(bare_number(text, start, size))
       start = end + 1
       line_ends = masks.clear_first_set_bit(line_ends)
     }
@@ -102,9 +96,19 @@ pub inline fn each_bare_number(text: [u8], add: fn(Timing)) -> Size {
   start
 }
 
+// The number that `size` digits spell. It loads eight bytes, even if there are fewer digits.
+pub inline fn bare_number(text: [u8], at: Size, size: Int) -> Timing {
+  require 1 <= size <= 16, at + max(size, 8) <= text.size
+
+  if size <= 8 { return leading_digits(text.load_le64(at), size) }
+
+  high = leading_digits(text.load_le64(at), size - 8)
+  high * 100_000_000 + leading_digits(text.load_le64(at + size - 8), 8)
+}
+
 // The number that the first `count` bytes of a little-endian word spell, which are all digits.
 // Each multiplication joins neighbors: digits into pairs, pairs into fours, and fours into eight.
-pub inline fn leading_digits(word: u64, count: Int) -> Timing {
+inline fn leading_digits(word: u64, count: Int) -> Timing {
   require 1 <= count <= 8
 
   digits = (word <<% (64 - 8 * count)) & 0x0f0f_0f0f_0f0f_0f0f
