@@ -5,8 +5,6 @@
 // sums at once. The others are *held* until the end. Those of the second half then give the exact
 // percentiles, which show whether the core was right. So a bad core never gives a wrong summary.
 import masks
-import cpu/filters
-import cpu/simd512
 import ./caps { Caps }
 import ./ranks
 import ./runs { Run }
@@ -14,7 +12,13 @@ import ./tally { Tally }
 
 pub const block_size = tally.max_block_size
 const lanes = 16
-const rows_per_block = block_size / lanes
+const words_per_block = block_size / 64
+
+// About 4% of a late block is held, so that only one word in a hundred has more than this.
+const usual_held_per_word = 6
+
+// A bit for each timing in a block.
+type BlockBits = [u64; words_per_block]
 
 // The core is below this, so that a sieved timing is below 2^28, and a block's sums fit their
 // lanes.
@@ -43,7 +47,7 @@ pub type Sieve {
 
   // One item for each late block: a bit for each timing, which is set if it's held, and with
   // `has_ties`, how many timings equal each end of the core.
-  held_lanes: List<[u16; rows_per_block]> = [],
+  held_bits: List<BlockBits> = [],
   ties: List<(u16, u16)> = [],
 }
 
@@ -57,7 +61,7 @@ pub fn Sieve.reserve(edit self, timing_count: Size) {
   @sums.reserve(blocks)
   @squares.reserve(blocks)
   @held_ends.reserve(blocks)
-  @held_lanes.reserve(blocks * 5 / 8)
+  @held_bits.reserve(blocks * 5 / 8)
   @held.reserve(timing_count / 20)
 }
 
@@ -67,57 +71,83 @@ pub fn Sieve.begin_late_blocks(edit self) { @is_late = true }
 pub simd fn Sieve.add_blocks(edit self, timings: [u32]) {
   require timings.size % block_size == 0
 
-  simd512.enable()
   range = if @is_late { @core } else { @core.widened() }
-  var held_lanes = [u16(0); rows_per_block], held_count = @held_start(@sums.size)
-  @held.grow_to(held_count + timings.size + lanes, 0)
+  var held_bits = [u64(0); words_per_block], held_count = @held_start(@sums.size)
+  @held.grow_to(held_count + timings.size + usual_held_per_word, 0)
   for start in 0..timings.size by block_size {
     block = timings[start..start + block_size]
-    edit room = @held[held_count..held_count + block_size + lanes]
-    (sum, squares, count) = sieve_block(block, range, edit room, edit held_lanes)
-    held_count += count
+    (sum, squares) = sum_inside(block, range, edit held_bits)
+    edit room = @held[held_count..held_count + block_size + usual_held_per_word]
+    held_count += if @is_late {
+      copy_marked<usual_held_per_word>(block, held_bits, edit room)
+    } else {
+      copy_marked<1>(block, held_bits, edit room)
+    }
+
     @sums.push(sum)
     @squares.push(squares)
     @held_ends.push(held_count)
-    if @is_late { @held_lanes.push(held_lanes) }
+    if @is_late { @held_bits.push(held_bits) }
     if @is_late and @has_ties {
       @ties.push((count_of(block, range.low), count_of(block, range.high)))
     }
   }
 }
 
-// Sums the timings in the range, and their squares. It puts the others in `held`, and counts them.
-inline fn sieve_block(
-  block: [u32],
-  range: Range,
-  edit held: [u32],
-  edit held_lanes: [u16; rows_per_block],
-) -> (Int, u64, Size) {
-  require block.size == block_size, held.size == block_size + lanes
+// Sums the timings in the range, and their squares, and sets a bit for each of the others.
+inline fn sum_inside(block: [u32], range: Range, edit outside: BlockBits) -> (Int, u64) {
+  require block.size == block_size
 
   // None of these can wrap: a lane adds 2^4 timings of 28 bits, and a block 2^8 of their squares.
-  var sums = [u32(0); lanes], squares = [u64(0); lanes / 2], held_count: Size = 0
-  for row_number in 0..rows_per_block {
-    var row = [u32(0); lanes], inside = [u32(0); lanes]
-    for k in 0..lanes { row[k] = block[row_number * lanes + k] }
-    outside = masks.bitmask_x16(k => not range.has(row[k]))
-    for k in 0..lanes {
-      inside[k] = if not range.has(row[k]) { 0 } else { row[k] }
+  var sums = [u32(0); lanes], squares = [u64(0); lanes / 2]
+  for word in 0..words_per_block {
+    var bits: u64 = 0
+    for row_number in 0..64 / lanes {
+      var row = [u32(0); lanes], inside = [u32(0); lanes]
+      for k in 0..lanes { row[k] = block[word * 64 + row_number * lanes + k] }
+      bits |= u64(masks.bitmask_x16(k => not range.has(row[k]))) << (row_number * lanes)
+      for k in 0..lanes {
+        inside[k] = if not range.has(row[k]) { 0 } else { row[k] }
+      }
+
+      for k in 0..lanes { sums[k] = sums[k] +% inside[k] }
+      for k in 0..lanes / 2 {
+        (even, odd) = (u64(inside[2 * k]), u64(inside[2 * k + 1]))
+        squares[k] = squares[k] +% even * even +% odd * odd
+      }
     }
 
-    for k in 0..lanes { sums[k] = sums[k] +% inside[k] }
-    for k in 0..lanes / 2 {
-      (even, odd) = (u64(inside[2 * k]), u64(inside[2 * k + 1]))
-      squares[k] = squares[k] +% even * even +% odd * odd
-    }
-
-    held_count = filters.append_selected_u32(row, outside, edit held, held_count)
-    held_lanes[row_number] = outside
+    outside[word] = bits
   }
 
   var square_sum: u64 = 0
   for k in 0..lanes / 2 { square_sum = square_sum +% squares[k] }
-  (sum_of_lanes(sums), square_sum, held_count)
+  (sum_of_lanes(sums), square_sum)
+}
+
+// Copies the timings whose bits are set, and counts them. It copies `usual` timings for each word
+// whether or not there are that many, which is quicker than a branch that can't be predicted.
+inline fn copy_marked<usual>(block: [u32], marks: BlockBits, edit to: [u32]) -> Size {
+  require block.size == block_size, to.size >= block_size + usual
+
+  var count: Size = 0
+  for word in 0..words_per_block {
+    var bits = marks[word]
+    end = count + bits.count_ones()
+    for k in 0..usual {
+      to[count + k] = block[word * 64 + masks.first_set_bit(bits) % 64]
+      bits = masks.clear_first_set_bit(bits)
+    }
+
+    for at in count + usual..end {
+      to[at] = block[word * 64 + masks.first_set_bit(bits) % 64]
+      bits = masks.clear_first_set_bit(bits)
+    }
+
+    count = end
+  }
+
+  count
 }
 
 fn Range.widened(self) -> Range {
@@ -180,7 +210,6 @@ pub fn Sieve.finish(take self, rest: [u32]) -> Run? {
 simd fn add_held_sums(edit block_sums: [Int], held: [u32], held_ends: [Size], caps: Range) {
   require block_sums.size == held_ends.size, caps.high < 1 << 28
 
-  simd512.enable()
   var start: Size = 0
   for block, end in held_ends {
     var sums = [u32(0); lanes], at = start
@@ -202,7 +231,6 @@ simd fn add_held_sums(edit block_sums: [Int], held: [u32], held_ends: [Size], ca
 simd fn count_capped_and_sum_squares(timings: [u32], caps: Range) -> (Size, i128) {
   require caps.high < 1 << 28
 
-  simd512.enable()
   var capped: Size = 0, squares: i128 = 0
   for chunk in timings.chunks(block_size) {
     var chunk_capped: u32 = 0, chunk_squares: u64 = 0
@@ -227,8 +255,8 @@ fn Sieve.held_start(self, block: Size) -> Size {
 fn Sieve.caps(self, count: Size) -> Caps? {
   middle = count / 2
   middle_block = middle / block_size
-  late_at = try Size.of(middle_block - (@sums.size - @held_lanes.size))
-  in_first_half = count_set_before(@held_lanes[late_at], middle % block_size)
+  late_at = try Size.of(middle_block - (@sums.size - @held_bits.size))
+  in_first_half = count_set_before(@held_bits[late_at], middle % block_size)
   held = @held[@held_start(middle_block) + in_first_half..]
 
   // Ties in the middle block are left out, so these are lower bounds.
@@ -237,19 +265,24 @@ fn Sieve.caps(self, count: Size) -> Caps? {
 
   // Any timing that isn't held is in the core, so the held ones beyond it have their true ranks.
   rank = caps.tail_size(count - middle)
-  (below, _) = ranks.count_around(held, @core.low)
-  (_, above) = ranks.count_around(held, @core.high)
+  (below, above) = (ranks.count_below(held, @core.low), ranks.count_above(held, @core.high))
   if below + at_low <= rank or above + at_high <= rank { return none }
 
-  low = if below > rank { ranks.nth(held, rank) } else { @core.low }
-  high = if above > rank { ranks.nth(held, held.size - 1 - rank) } else { @core.high }
+  reach = (@core.high - @core.low) / 4 + 1
+  low = if below > rank { ranks.nth(held, rank, @core.low, reach) } else { @core.low }
+  high = if above > rank {
+    ranks.nth(held, held.size - 1 - rank, @core.high, reach)
+  } else {
+    @core.high
+  }
+
   Caps.widening(low, high)
 }
 
-fn count_set_before(bits: [u16; rows_per_block], end: Size) -> Size {
+fn count_set_before(bits: BlockBits, end: Size) -> Size {
   require end <= block_size
 
   var count: Size = 0
-  for at in 0..end { count += (bits[at / lanes] >> (at % lanes)) & 1 }
+  for at in 0..end { count += Int((bits[at / 64] >> (at % 64)) & 1) }
   count
 }

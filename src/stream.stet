@@ -82,11 +82,13 @@ fn sieve_for(sample: [u32], file_size: Size) -> Sieve? {
   if sample.is_empty() { return none }
 
   rank = sample.size * sample_tail_percent / 100
-  (low, high) = (ranks.nth(sample, rank), ranks.nth(sample, sample.size - 1 - rank))
+  (guess, reach) = (sample[0], sample[0] / 2)
+  low = ranks.nth(sample, rank, guess, reach)
+  high = ranks.nth(sample, sample.size - 1 - rank, guess, reach)
   if tally.step_bits(Caps.widening(low, high)) > 0 { return none }
 
   // Counting ties takes time, so it's only done if they leave too little beyond the core.
-  beyond = min(ranks.count_around(sample, low).0, ranks.count_around(sample, high).1)
+  beyond = min(ranks.count_below(sample, low), ranks.count_above(sample, high))
   var sieve = Sieve(try Core.of(Range { low, high }), has_ties: beyond < rank - rank / 8)
 
   // The sample leaves out the lines that are cut off, so this estimate is a little low.
