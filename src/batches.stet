@@ -1,5 +1,4 @@
 // Turns text into batches of timings for a sieve, which are small enough to stay in the cache.
-import chip { VectorWidth }
 import ./lines { Cursor }
 import ./timings
 
@@ -12,13 +11,9 @@ pub const padding = lines.text_margin
 // of a batch, by a timing for every two bytes.
 const step_size = 1024
 
-pub type Reader {
-  width: VectorWidth,
-  timings: List<u32> = List.filled(batch_size + step_size / 2, 0),
-  count: Size = 0,
-}
+pub type Reader { timings: List<u32> = List.filled(batch_size + step_size / 2, 0), count: Size = 0 }
 
-pub fn Reader.new(width: VectorWidth) -> Reader { Reader { width } }
+pub fn Reader.new() -> Reader { Reader {} }
 
 // Reads the text's whole lines, and returns how many bytes they took. It calls `add` each time that
 // it has filled a batch, and keeps the rest for later.
@@ -57,7 +52,7 @@ pub fn Reader.rest(self) -> [u32] { @timings[..@count] }
 
 // Each way of reading is slower than the one before it, and takes over where that one gives up.
 fn Reader.read_some(edit self, text: [u8], from: Cursor) -> Cursor {
-  cursor = lines.read(text, edit @timings[..batch_size + lines.room_margin], from, @width)
+  cursor = lines.read(text, edit @timings[..batch_size + lines.room_margin], from)
   if cursor.count >= batch_size { return cursor }
   read_bare_numbers(text, edit @timings, cursor)
 }

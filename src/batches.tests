@@ -2,8 +2,8 @@ import random
 import ./timings { Problem }
 
 // Gives a reader the text in pieces, as a stream does, and returns all that it read.
-fn read_all(text: [u8], width: VectorWidth, piece_size: Size) -> List<u32> {
-  var reader = Reader(width), found = List<u32>(), at: Size = 0
+fn read_all(text: [u8], piece_size: Size) -> List<u32> {
+  var reader = Reader(), found = List<u32>(), at: Size = 0
   while at < text.size {
     piece = text[at..].first_items(piece_size).list() + List.filled(padding, u8(0))
     at += reader.read(piece, batch => found.extend(batch))
@@ -38,23 +38,23 @@ fn any_text(edit rng: random.Rng, line_count: Size) -> (Text, List<u32>) {
   (text, expected)
 }
 
-test "a text reads back the same, wherever it's cut" (seed: u64, width: VectorWidth) {
+test "a text reads back the same, wherever it's cut" (seed: u64) {
   var rng = random.new(seed)
   (text, expected) = any_text(edit rng, rng.below(1 << rng.between(4, 13)))
-  expect read_all(text, width, 80 + rng.below(1 << rng.between(4, 16))) == expected
+  expect read_all(text, 80 + rng.below(1 << rng.between(4, 16))) == expected
 }
 
-test "lines of one digit don't overrun a batch" (width: VectorWidth, extra: u8) {
+test "lines of one digit don't overrun a batch" (extra: u8) {
   count = 2 * batch_size + Int(extra)
-  expect read_all("1\n".repeat(extra) + "#\n" + "1\n".repeat(2 * batch_size), width, 1 << 16)
+  expect read_all("1\n".repeat(extra) + "#\n" + "1\n".repeat(2 * batch_size), 1 << 16)
     == List.filled(count, u32(1))
 }
 
-test "a stray byte is never read as part of a number" (seed: u64, stray: u8, width: VectorWidth) {
+test "a stray byte is never read as part of a number" (seed: u64, stray: u8) {
   if stray.is_digit() or stray.is_space() or stray == '#' { return }
   var rng = random.new(seed)
   (text, _) = any_text(edit rng, 200)
   var bytes = text.replace("#", "").into_bytes()
   bytes[rng.below(bytes.size - 1)] = stray
-  expect read_all(bytes, width, 1 << 16) fails Problem.not_a_timing
+  expect read_all(bytes, 1 << 16) fails Problem.not_a_timing
 }

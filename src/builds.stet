@@ -1,5 +1,4 @@
 // Reads two builds' folders, in which each run is the file BUILD/BENCHMARK/RUN.
-import chip { VectorWidth }
 import cores
 import io
 import ./judge { Policy, Verdict }
@@ -28,10 +27,9 @@ pub fn read(old_folder: Path, new_folder: Path) -> List<Benchmark> {
     + find_runs(:new_build, new_folder, edit benchmarks)
   if benchmarks.is_empty() { fail BadInput { message: "neither build has a benchmark" } }
 
-  width = Chip.vector_width()
   summaries = cores.map(files, file => {
     folder = if file.build is :old_build { old_folder } else { new_folder }
-    summarize(io.open("{folder}/{file.benchmark}/{file.name}"), width)
+    summarize(io.open("{folder}/{file.benchmark}/{file.name}"))
   })
 
   for at, file in files {
@@ -62,10 +60,10 @@ fn visible_names(folder: Path) -> List<Text> {
 }
 
 // A run that can't be streamed is read whole, which is also how a bad line gets reported.
-fn summarize(file: io.File, width: VectorWidth) -> Run {
+fn summarize(file: io.File) -> Run {
   stat = file.stat()
   if stat.kind is :file {
-    streamed = stream.summarize(stat.size, width, (at, edit into) => file.read_at(at, edit into))
+    streamed = stream.summarize(stat.size, (at, edit into) => file.read_at(at, edit into))
     if streamed is some(run) { return run }
   }
 

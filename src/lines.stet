@@ -1,17 +1,13 @@
 // Reads a vector's worth of lines at a time, if they hold up to eight digits and nothing else.
 //
-// A shuffle gives each line a lane of four or eight bytes, with its digits at the end and zeros
-// before them. Multiplications then join neighbors: digits into pairs, pairs into fours, and fours
-// into eight.
-import chip { VectorWidth }
+// Each line gets a lane of four or eight bytes, with its digits at the end and zeros before them.
+// Multiplications then join neighbors: digits into pairs, pairs into fours, and fours into eight.
 import masks
-import cpu/simd
-import cpu/simd512
 import ./timings { Timing }
 
 // A reader stops when there's less than this much text left, or less room for timings.
 pub const text_margin = 128
-pub const room_margin = 32
+pub const room_margin = 48
 
 // A place in the text, which is the start of a line, and how many timings have been stored.
 pub data Cursor { at: Size, count: Size }
@@ -20,27 +16,28 @@ type Digits = Int where 1 <= it <= 8
 
 // An odd line, such as a spike, is read by itself. A reader gives up once they come more often than
 // one in this many lines, since a slower reader that expects them is then quicker.
-const uniform_odd_one_in = 48
+const uniform_odd_one_in = 32
 const mixed_odd_one_in = 12
 const odd_lines_in_a_row = 4
 
-// Where everything is in a row of `n` bytes, if its lines all have the same number of digits.
-data Layout<n> {
+type Row = [u8; 64]
+
+// Where everything is in a row whose lines all have the same number of digits.
+data Layout {
   lines: Size,
-  least: [u8; n],   // The least that each byte can be, which is '0' or a newline,
-  spread: [u8; n],  // and how much more.
-  order: [u8; n],   // The byte that the shuffle takes for each place in the lanes.
-  lines_before: [u8; n],
+  least: Row,   // The least that each byte can be, which is '0' or a newline,
+  spread: Row,  // and how much more.
+  order: Row,   // The byte that the shuffle takes for each place in the lanes.
+  lines_before: Row,
 }
 
-const wide_layouts: List<Layout<64>> = List.filled_by(8, at => layout_of<64>(at + 1))
-const narrow_layouts: List<Layout<16>> = List.filled_by(8, at => layout_of<16>(at + 1))
+const layouts: List<Layout> = List.filled_by(8, at => Layout.of(at + 1))
 
-fn layout_of<n>(digits: Digits) -> Layout<n> {
+fn Layout.of(digits: Digits) -> Layout {
   (line_size, lane_size) = (digits + 1, if digits <= 4 { 4 } else { 8 })
-  lines = n / max(line_size, lane_size)
-  var least = [u8(0); n], spread = [u8(255); n], lines_before = [u8(0); n]
-  var order = [u8(digits); n]  // A newline, less the least that it can be, gives a zero.
+  lines = 64 / max(line_size, lane_size)
+  var least = [u8(0); 64], spread = [u8(255); 64], lines_before = [u8(0); 64]
+  var order = [u8(digits); 64]  // A newline, less the least that it can be, gives a zero.
   for line in 0..lines {
     for column in 0..line_size {
       at = line * line_size + column
@@ -54,58 +51,39 @@ fn layout_of<n>(digits: Digits) -> Layout<n> {
 }
 
 // Reads lines until the text or the room runs out, or until they no longer suit vectors.
-pub fn read(text: [u8], edit out: [u32], from: Cursor, width: VectorWidth) -> Cursor {
-  usual = digits_at(text, from) else return from
-  if width is not :bytes64 { return read_uniform_narrow(text, edit out, from, usual) }
+pub fn read(text: [u8], edit out: [u32], from: Cursor) -> Cursor {
+  if from.at + text_margin > text.size { return from }
 
-  cursor = read_uniform_wide(text, edit out, from, usual)
-  if cursor.count + room_margin > out.size or cursor.at == from.at { return cursor }
-
-  other = digits_at(text, cursor) else return cursor
-  read_mixed(text, edit out, cursor, min(usual, other), max(usual, other))
+  usual = Digits.of(leading_digit_count(text, from.at)) else return from
+  cursor = read_uniform(text, edit out, from, usual)
+  if cursor.at <= 8 or cursor.count + room_margin > out.size { return cursor }
+  read_mixed(text, edit out, cursor)
 }
 
-inline fn digits_at(text: [u8], cursor: Cursor) -> Digits? {
-  if cursor.at + text_margin > text.size { return none }
-  Digits.of(leading_digit_count(text, cursor.at))
-}
-
-simd fn read_uniform_wide(text: [u8], edit out: [u32], from: Cursor, digits: Digits) -> Cursor {
-  layout = wide_layouts[digits - 1]
+// Reads lines for as long as nearly all of them have this many digits.
+simd fn read_uniform(text: [u8], edit out: [u32], from: Cursor, digits: Digits) -> Cursor {
   if digits <= 4 {
-    read_uniform(text, edit out, from, digits, layout, read_wide_row<16>)
+    read_uniform_lanes<16>(text, edit out, from, digits)
   } else {
-    read_uniform(text, edit out, from, digits, layout, read_wide_row<8>)
+    read_uniform_lanes<8>(text, edit out, from, digits)
   }
 }
 
-// Without AVX-512, a shuffle can't move a byte out of its own 16.
-simd fn read_uniform_narrow(text: [u8], edit out: [u32], from: Cursor, digits: Digits) -> Cursor {
-  layout = narrow_layouts[digits - 1]
-  if digits <= 4 {
-    read_uniform(text, edit out, from, digits, layout, read_narrow_row<4>)
-  } else {
-    read_uniform(text, edit out, from, digits, layout, read_narrow_row<2>)
-  }
-}
-
-// Reads lines for as long as nearly all of them have this many digits. `read_row` stores a row's
-// numbers, and returns a bit for each byte that doesn't fit the layout.
-inline fn read_uniform<n>(
+inline fn read_uniform_lanes<lanes>(
   text: [u8],
   edit out: [u32],
   from: Cursor,
   digits: Digits,
-  layout: Layout<n>,
-  read_row: fn([u8; n], [u8; n], [u8; n], edit [u32]) -> u64,
 ) -> Cursor {
+  layout = layouts[digits - 1]
   (least, spread, order, lines) = (layout.least, layout.spread, layout.order, layout.lines)
   var at = from.at, count = from.count, due: Size = 0
   while at + text_margin <= text.size and count + room_margin <= out.size {
     text.prefetch(at + 512)
-    var row = [u8(0); n]
-    for k in 0..n { row[k] = text[at + k] -% least[k] }
-    misfits = read_row(row, spread, order, edit out[count..count + 16])
+    var row = [u8(0); 64]
+    for k in 0..64 { row[k] = text[at + k] -% least[k] }
+    store_numbers<lanes>(shuffle(row, order), edit out, count)
+    misfits = masks.bitmask_x64(k => row[k] > spread[k])
     if misfits == 0 {
       at += lines * (digits + 1)
       count += lines
@@ -126,98 +104,47 @@ inline fn read_uniform<n>(
   Cursor { at, count }
 }
 
-inline fn read_wide_row<lanes>(
-  row: [u8; 64],
-  spread: [u8; 64],
-  order: [u8; 64],
-  edit out: [u32],
-) -> u64 {
-  digits = simd512.permute_u8x64(row, order)
-  store_numbers<lanes, 32>(simd512.mul_add_pairs_u8x64(digits, wide_tens), edit out)
-  masks.bitmask_x64(k => row[k] > spread[k])
-}
+// A window of 64 bytes has all of any line of up to eight digits that follows a newline in its
+// first 55. A fixed stride means that a window needn't wait for the one before it.
+const stride = 55
+const max_words = 256
 
-inline fn read_narrow_row<lanes>(
-  row: [u8; 16],
-  spread: [u8; 16],
-  order: [u8; 16],
-  edit out: [u32],
-) -> u64 {
-  digits = simd.shuffle_u8x16(row, order)
-  store_numbers<lanes, 8>(simd.mul_add_pairs_u8x16(digits, narrow_tens), edit out)
-  masks.bitmask_x16(k => row[k] > spread[k])
-}
+// Reads lines of different lengths, at about a quarter of the speed. It first gathers the eight
+// bytes before each newline as a word, and then converts the words together.
+simd fn read_mixed(text: [u8], edit out: [u32], from: Cursor) -> Cursor {
+  require from.at > 8
 
-// Reads lines of different lengths, at about half the speed. Any that are shorter than `shortest`
-// or longer than `longest` only slow it down.
-simd fn read_mixed(
-  text: [u8],
-  edit out: [u32],
-  from: Cursor,
-  shortest: Digits,
-  longest: Digits,
-) -> Cursor {
-  require from.at > 0
-
-  if longest <= 4 {
-    read_mixed_lanes<16>(text, edit out, from, min(16 * (shortest + 1), 63 - longest))
-  } else {
-    read_mixed_lanes<8>(text, edit out, from, min(8 * (shortest + 1), 63 - longest))
-  }
-}
-
-// Each pass reads the lines that follow the newlines in the first `stride` of 64 bytes. The stride
-// is fixed, so that a pass needn't wait for the one before it to find its last line.
-inline fn read_mixed_lanes<lanes>(
-  text: [u8],
-  edit out: [u32],
-  from: Cursor,
-  stride: Int,
-) -> Cursor {
-  require from.at > 0, 16 <= stride < 64
-
-  lane_size = 64 / lanes
-  var places = [u8(0); 64], lane_of = [u8(0); 64], next_lane = [u8(0); 64], to_end = [u8(0); 64]
-  for k in 0..64 { places[k] = u8(k) }
-  for k in 0..64 { lane_of[k] = u8(k / lane_size) }
-  for k in 0..64 { next_lane[k] = u8(k / lane_size + 1) }
-  for k in 0..64 { to_end[k] = u8(lane_size - k % lane_size) }
-
-  in_stride = (u64(1) << stride) - 1
-  var at: Size = from.at - 1, count = from.count, due: Size = 0
+  var words = [u64(0); max_words + 32]
+  var at: Size = from.at - 1, count = from.count, due: Size = 0, most_lines = 0
   while at + text_margin <= text.size and count + room_margin <= out.size {
-    var row = [u8(0); 64], order = [u8(0); 64]
-    newlines = masks.bitmask_x64(k => text[at + k] == '\n')
-    for k in 0..64 {
-      row[k] = if text[at + k] == '\n' { 0 } else { text[at + k] -% '0' }
-    }
+    wanted = min(max_words, out.size - room_margin - count + 1)
+    var found: Size = 0, misfits: u64 = 0
+    while found < wanted and at + text_margin <= text.size {
+      newlines = masks.bitmask_x64(k => text[at + k] == '\n')
+      misfits = misfits_among(newlines, masks.bitmask_x64(k => text[at + k].is_digit()))
+      lines = (newlines & ((1 << stride) - 1)).count_ones()
 
-    // A lane takes the bytes before its line's end, but none before the newline that precedes it.
-    ends = simd512.compress_u8x64(places, newlines)
-    (before, after) = (simd512.permute_u8x64(ends, lane_of), simd512.permute_u8x64(ends, next_lane))
-    for k in 0..64 {
-      order[k] = max(after[k].saturating_sub(to_end[k]), before[k])
-    }
+      // Gathering as many for each window is quicker than a branch that can't be predicted.
+      most_lines = max(most_lines, lines)
+      gather_words(text[at - 8..at + 64], newlines, most_lines, edit words[found..found + 32])
+      if misfits != 0 {
+        fitting = newlines & (misfits -% 1) & ~misfits
+        gather_words(text[at - 8..at + 64], newlines, 32, edit words[found..found + 32])
+        found += fitting.count_ones() - 1
+        at += fitting.bit_width() - 1
+        break
+      }
 
-    digits = simd512.permute_u8x64(row, order)
-    store_numbers<lanes, 32>(
-      simd512.mul_add_pairs_u8x64(digits, wide_tens),
-      edit out[count..count + 16],
-    )
-
-    // The subtraction wraps for a blank line, and for one that doesn't end in these bytes.
-    misfits =
-      masks.bitmask_x64(k => (digits[k] > 9) | (after[k] -% before[k] -% 2 >= u8(lane_size)))
-    (fitting, lines) =
-      (masks.first_set_bit(misfits) / lane_size, (newlines & in_stride).count_ones())
-    if fitting >= lines {
+      found += lines
       at += stride
-      count += lines
-      continue
     }
 
-    at += simd.deposit_bits(u64(1) << fitting, newlines).trailing_zeros()
-    count += fitting
+    for start in 0..found by 8 {
+      store_numbers<8>(digits_in(words[start..start + 8]), edit out, count + start)
+    }
+
+    count += found
+    if misfits == 0 { continue }
     if is_too_often(edit due, count, mixed_odd_one_in) { break }
 
     (timing, size) = odd_line(text, at + 1) else break
@@ -228,6 +155,52 @@ inline fn read_mixed_lanes<lanes>(
 
   // The next newline ends the last line that was read.
   Cursor { at: at + text[at..].find_or_end('\n') + 1, count }
+}
+
+// Stores the word before each newline but the first, for at least `count` of them. The text starts
+// eight bytes before the window.
+inline fn gather_words(text: [u8], newlines: u64, count: Int, edit words: [u64]) {
+  require text.size == 72, words.size == 32
+
+  var ends = newlines
+  for start in 0..32 by 4 {
+    if start >= count { break }
+    for k in 0..4 {
+      ends = masks.clear_first_set_bit(ends)
+      words[start + k] = text.load_le64(masks.first_set_bit(ends))
+    }
+  }
+}
+
+// Marks each byte that isn't a digit or a newline, that ends a blank line, or that starts nine
+// digits.
+inline fn misfits_among(newlines: u64, digits: u64) -> u64 {
+  twos = digits & (digits >> 1)
+  fours = twos & (twos >> 2)
+  nines = fours & (fours >> 4) & (digits >> 8)
+  ~(newlines | digits) | (newlines & (newlines <<% 1)) | nines
+}
+
+// Gives each word a lane with just its own line's digits. Of digits and newlines, only a newline
+// lacks bit 4, and with the bytes swapped, the line is all that's below the lowest one.
+inline fn digits_in(words: [u64]) -> Row {
+  require words.size == 8
+
+  var own = [u64(0); 8], row = [u8(0); 64]
+  for k in 0..8 {
+    word = words[k].swap_bytes()
+    newlines = (~word >> 4) & 0x0101_0101_0101_0101
+    own[k] = word & (newlines -% 1) & ~newlines & 0x0f0f_0f0f_0f0f_0f0f
+  }
+
+  for k in 0..64 { row[k] = u8.wrap(own[k / 8] >> (56 - k % 8 * 8)) }
+  row
+}
+
+inline fn shuffle(row: Row, order: Row) -> Row {
+  var shuffled = [u8(0); 64]
+  for k in 0..64 { shuffled[k] = row[Int(order[k] & 63)] }
+  shuffled
 }
 
 // Counts an odd line. `due` is the count of lines at which those so far will have been made up for.
@@ -254,28 +227,34 @@ inline fn leading_digit_count(text: [u8], at: Size) -> Int {
   (~masks.bitmask_x16(k => text[at + k].is_digit())).trailing_zeros()
 }
 
-const wide_tens: [i8; 64] = tens_and_ones<64>()
-const narrow_tens: [i8; 16] = tens_and_ones<16>()
+const tens_and_ones: [i8; 64] = alternating(10, 1)
 
-fn tens_and_ones<n>() -> [i8; n] {
-  var row = [i8(1); n]
-  for k in 0..n by 2 { row[k] = 10 }
+fn alternating(even: i8, odd: i8) -> [i8; 64] {
+  var row = [even; 64]
+  for k in 1..64 by 2 { row[k] = odd }
   row
 }
 
-// Stores the number that each lane's pairs of digits spell. A lane of other bytes gets any number.
-inline fn store_numbers<lanes, n>(pairs: [i16; n], edit out: [u32]) {
-  require lanes <= out.size
+// Stores the number that each lane's digits spell. A lane that has other bytes gets any number.
+inline fn store_numbers<lanes>(digits: Row, edit out: [u32], at: Size) {
+  require at + lanes <= out.size
 
-  var fours = [i32(0); n / 2]
-  for k in 0..n / 2 { fours[k] = i32(pairs[2 * k]) * 100 + i32(pairs[2 * k + 1]) }
-  if lanes == n / 2 {
-    for k in 0..n / 2 { out[k] = u32.wrap(fours[k]) }
+  // The clamp changes nothing, but it's what makes this one instruction on x86-64.
+  var pairs = [i16(0); 32], fours = [i32(0); 16]
+  for k in 0..32 {
+    tens = i32(digits[2 * k]) * i32(tens_and_ones[2 * k])
+    ones = i32(digits[2 * k + 1]) * i32(tens_and_ones[2 * k + 1])
+    pairs[k] = i16((tens + ones).clamp(-32_768, 32_767))
+  }
+
+  for k in 0..16 { fours[k] = i32(pairs[2 * k]) * 100 + i32(pairs[2 * k + 1]) }
+  if lanes == 16 {
+    for k in 0..16 { out[at + k] = u32.wrap(fours[k]) }
   } else {
-    var packed = [i16(0); n / 2]
-    for k in 0..n / 2 { packed[k] = i16.wrap(fours[k]) }
-    for k in 0..n / 4 {
-      out[k] = u32.wrap(i32(packed[2 * k]) * 10_000 + i32(packed[2 * k + 1]))
+    var packed = [i16(0); 16]
+    for k in 0..16 { packed[k] = i16.wrap(fours[k]) }
+    for k in 0..8 {
+      out[at + k] = u32.wrap(i32(packed[2 * k]) * 10_000 + i32(packed[2 * k + 1]))
     }
   }
 }

@@ -15,37 +15,24 @@ test "lines of one length are all read with vectors, along with rare spikes" {
   line = "98765432"[..digits] + "\n"
   spike = "1234567890123456"[..each(1..=16)] + "\n"
   text = (line.repeat(101) + spike).repeat(10) + line
-  wide =
-    read_with(text, (bytes, edit out, from) => read_uniform_wide(bytes, edit out, from, digits))
-  narrow =
-    read_with(text, (bytes, edit out, from) => read_uniform_narrow(bytes, edit out, from, digits))
-  expect wide == (timings_in(text), "") and narrow == wide
+  found = read_with(text, (bytes, edit out, from) => read_uniform(bytes, edit out, from, digits))
+  expect found == (timings_in(text), "")
 }
 
 test "the uniform reader soon gives up on lines of two lengths" {
   text = "99\n100\n".repeat(500)
-  (found, _) =
-    read_with(text, (bytes, edit out, from) => read_uniform_wide(bytes, edit out, from, 2))
+  (found, _) = read_with(text, (bytes, edit out, from) => read_uniform(bytes, edit out, from, 2))
   expect found.size < 20
 }
 
 test "lines of any two lengths are all read with vectors, along with rare spikes" {
   pair = "98765432"[..each(1..=8)] + "\n" + "10293847"[..each(1..=8)] + "\n"
   text = (pair.repeat(51) + "123456789\n").repeat(10) + pair
-  found = read_with(text, (bytes, edit out, from) => read(bytes, edit out, from, :bytes64))
-  expect found == (timings_in(text), "")
+  expect read_with(text, read) == (timings_in(text), "")
 }
 
 test "no other byte passes for a digit or a newline" {
-  (pair, width) = each(
-    ("12\n34\n", VectorWidth.bytes64),
-    ("12\n34\n", VectorWidth.bytes32),
-    ("12\n345\n", VectorWidth.bytes64),
-    ("1234567\n1234567\n", VectorWidth.bytes64),
-    ("1234567\n1234567\n", VectorWidth.bytes32),
-    ("1234567\n12345678\n", VectorWidth.bytes64),
-  )
-
+  pair = each("12\n34\n", "12\n345\n", "1234567\n1234567\n", "1234567\n12345678\n")
   for stray in 0..256 {
     for at in 20 * pair.size..21 * pair.size {
       var text = pair.repeat(60).into_bytes(), out = List.filled(200, u32(0))
@@ -53,7 +40,7 @@ test "no other byte passes for a digit or a newline" {
       if text[at].is_digit() or text[at] == '\n' { continue }
 
       line_start = (text[..at].find_last('\n') else panic("it isn't the first line")) + 1
-      expect read(text, edit out, Cursor { at: 0, count: 0 }, width).at == line_start
+      expect read(text, edit out, Cursor { at: 0, count: 0 }).at == line_start
     }
   }
 }

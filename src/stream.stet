@@ -1,5 +1,4 @@
 // Summarizes a long run in one pass over its file, without holding its timings.
-import chip { VectorWidth }
 import ./batches { Reader }
 import ./caps { Caps }
 import ./ranks
@@ -25,16 +24,12 @@ const late_percent = 45
 
 // Returns what `Run.of` would for the timings in a file of `size` bytes, or none if the file has to
 // be read whole: it's short, it has a bad line, or its sample doesn't give a core that works.
-pub fn summarize<E>(
-  size: Size,
-  width: VectorWidth,
-  read_at: fn(Size, edit [u8]) -> Size fails E,
-) -> Run? {
+pub fn summarize<E>(size: Size, read_at: fn(Size, edit [u8]) -> Size fails E) -> Run? {
   if size < min_file_size { return none }
 
-  var sieve = try sieve_for(try sample(size, width, read_at), size)
+  var sieve = try sieve_for(try sample(size, read_at), size)
   var buffer = List.filled(piece_size + batches.padding, u8(0))
-  var reader = Reader(width), at: Size = 0
+  var reader = Reader(), at: Size = 0
   while at < size {
     if at + piece_size > size / 100 * late_percent { sieve.begin_late_blocks() }
 
@@ -57,13 +52,9 @@ pub fn summarize<E>(
 }
 
 // Reads timings from places that are spread evenly over the second half of the file.
-fn sample<E>(
-  size: Size,
-  width: VectorWidth,
-  read_at: fn(Size, edit [u8]) -> Size fails E,
-) -> List<u32>? {
+fn sample<E>(size: Size, read_at: fn(Size, edit [u8]) -> Size fails E) -> List<u32>? {
   var buffer = [u8(0); sample_piece_size + batches.padding]
-  var found = List<u32>(), reader = Reader(width)
+  var found = List<u32>(), reader = Reader()
   found.reserve(sample_pieces * sample_piece_size / 2)
   for piece in 0..sample_pieces {
     at = size / 2 + (size / 2 - sample_piece_size) / (sample_pieces - 1) * piece

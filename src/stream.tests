@@ -3,7 +3,7 @@ import ./timings { Timing }
 
 // Streams the text, as a file whose size was `size` when it was opened.
 fn streamed_as(text: [u8], size: Size) -> Run? {
-  summarize(size, :bytes64, (at, edit into) => {
+  summarize(size, (at, edit into) => {
     found = text[min(at, text.size)..].first_items(into.size)
     into[..found.size].copy_from(found)
     found.size
