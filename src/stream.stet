@@ -3,7 +3,7 @@ import ./batches { Reader }
 import ./caps { Caps }
 import ./ranks
 import ./runs { Run }
-import ./sieve { Core, Range, Sieve, block_size }
+import ./sieve { Core, Range, Sieve, block_size, core_limit }
 import ./tally
 import ./timings { Problem }
 
@@ -15,23 +15,29 @@ const piece_size = 128 * 1024
 const sample_pieces = 32
 const sample_piece_size = 512
 
-// The core leaves out this share of the sample at each end. That's enough above 1% that chance
-// seldom takes it past a percentile.
-const sample_tail_percent = 2
+// How much of the sample the core leaves out at each end, and where in the file the late blocks
+// begin, since the first half of the timings may take less than half of the bytes.
+data Plan { tail_percent: Int, late_percent: Int }
 
-// The first half of the timings may take less than half of the file.
-const late_percent = 45
+// The usual tails are enough above 1% that chance seldom takes the core past a percentile. A stall
+// or a long warm-up still can, and then the cautious plan holds about a third of the run.
+const usual = Plan { tail_percent: 2, late_percent: 45 }
+const cautious = Plan { tail_percent: 20, late_percent: 25 }
 
 // Returns what `Run.of` would for the timings in a file of `size` bytes, or none if the file has to
 // be read whole: it's short, it has a bad line, or its sample doesn't give a core that works.
 pub fn summarize<E>(size: Size, read_at: fn(Size, edit [u8]) -> Size fails E) -> Run? {
   if size < min_file_size { return none }
 
-  var sieve = try sieve_for(try sample(size, read_at), size)
+  sieve_file(size, usual, read_at) else sieve_file(size, cautious, read_at)
+}
+
+fn sieve_file<E>(size: Size, plan: Plan, read_at: fn(Size, edit [u8]) -> Size fails E) -> Run? {
+  var sieve = try sieve_for(try take_sample(size, read_at), plan, size)
   var buffer = List.filled(piece_size + batches.padding, u8(0))
   var reader = Reader(), at: Size = 0
   while at < size {
-    if at + piece_size > size / 100 * late_percent { sieve.begin_late_blocks() }
+    if at + piece_size > size / 100 * plan.late_percent { sieve.begin_late_blocks() }
 
     // A line that's cut off is read again, at the start of the next piece.
     var end = min(piece_size, size - at)
@@ -52,7 +58,7 @@ pub fn summarize<E>(size: Size, read_at: fn(Size, edit [u8]) -> Size fails E) ->
 }
 
 // Reads timings from places that are spread evenly over the second half of the file.
-fn sample<E>(size: Size, read_at: fn(Size, edit [u8]) -> Size fails E) -> List<u32>? {
+fn take_sample<E>(size: Size, read_at: fn(Size, edit [u8]) -> Size fails E) -> List<u32>? {
   var buffer = [u8(0); sample_piece_size + batches.padding]
   var found = List<u32>(), reader = Reader()
   found.reserve(sample_pieces * sample_piece_size / 2)
@@ -69,10 +75,11 @@ fn sample<E>(size: Size, read_at: fn(Size, edit [u8]) -> Size fails E) -> List<u
 }
 
 // Returns none if the timings are too large for a sieve, or too far apart.
-fn sieve_for(sample: [u32], file_size: Size) -> Sieve? {
-  if sample.is_empty() { return none }
+fn sieve_for(sample: [u32], plan: Plan, file_size: Size) -> Sieve? {
+  // If the 99th percentile is beyond any core, the caps are most likely too far apart.
+  if sample.is_empty() or ranks.count_above(sample, core_limit) > sample.size / 100 { return none }
 
-  rank = sample.size * sample_tail_percent / 100
+  rank = sample.size * plan.tail_percent / 100
   (guess, reach) = (sample[0], sample[0] / 2)
   low = ranks.nth(sample, rank, guess, reach)
   high = ranks.nth(sample, sample.size - 1 - rank, guess, reach)

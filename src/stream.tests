@@ -1,16 +1,22 @@
 import random
 import ./timings { Timing }
 
+fn read_from(text: [u8], at: Size, edit into: [u8]) -> Size {
+  found = text[min(at, text.size)..].first_items(into.size)
+  into[..found.size].copy_from(found)
+  found.size
+}
+
 // Streams the text, as a file whose size was `size` when it was opened.
 fn streamed_as(text: [u8], size: Size) -> Run? {
-  summarize(size, (at, edit into) => {
-    found = text[min(at, text.size)..].first_items(into.size)
-    into[..found.size].copy_from(found)
-    found.size
-  })
+  summarize(size, (at, edit into) => read_from(text, at, edit into))
 }
 
 fn streamed(text: [u8]) -> Run? { streamed_as(text, text.size) }
+
+fn by_usual_plan(text: [u8]) -> Run? {
+  sieve_file(text.size, usual, (at, edit into) => read_from(text, at, edit into))
+}
 
 // A run with warm-up and spikes, that's long enough to stream.
 fn long_run(level: Timing, spread: Timing) -> List<Timing> {
@@ -28,12 +34,29 @@ fn text_of(timings: [Timing], separator: Str = "\n") -> Text {
 test "a long run is streamed, and gets the summary of the whole" {
   (level, spread) = each((7, 1), (36, 9), (9000, 1100), (3_000_000, 300_000), (90_000_000, 500))
   timings = long_run(level, spread)
-  expect streamed(text_of(timings) + each("", "\n")) == Run.of(timings)
+  text = text_of(timings) + each("", "\n")
+  expect streamed(text) == Run.of(timings)
+  expect by_usual_plan(text) == Run.of(timings)
 }
 
 test "so is one with comments and white space" {
   timings = long_run(1_000_000, 50_000)
   expect streamed(text_of(timings, each("\r\n", "\n\n # 5\n\t"))) == Run.of(timings)
+}
+
+test "a stall that misleads the sample only costs a second pass" {
+  var timings = long_run(1_000_000, 50_000)
+  for edit timing in timings[timings.size - 100..] { timing *= 3 }
+  expect by_usual_plan(text_of(timings)) is none
+  expect streamed(text_of(timings)) == Run.of(timings)
+}
+
+test "so does a first half with much longer or shorter lines" {
+  (level, steady_level) = each((10, 1_000_000), (9_000_000, 10_000))
+  steady = long_run(steady_level, 500)
+  timings: List<Timing> = List.filled_by(steady.size * 4 / 5, at => level + at % 7) + steady
+  expect by_usual_plan(text_of(timings)) is none
+  expect streamed(text_of(timings)) == Run.of(timings)
 }
 
 test "a file with a bad line, or a line that's longer than a piece, has to be read whole" {
