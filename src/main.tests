@@ -121,6 +121,18 @@ test "input that can't be read stops the command, and hidden files are ignored" 
   })
 }
 
+test "a long run is counted in full, and its bad line is named" with scenarios {
+  with_tool(() => {
+    timings = "3000000\n".repeat(1024) + "1000000\n".repeat(40_000)
+    write_file("a/x/1", timings + "9000000000")
+    expect run_command("a a --runs").stdout.contains("1024       1     40000  999999..1000001")
+
+    write_file("a/x/1", timings + "1.5\n" + timings)
+    expect run_command("a a")
+      == refusal("a/x/1:41025: expected a whole number, such as a count of nanoseconds")
+  })
+}
+
 test "a reader that goes away ends the tool with 141" with scenarios {
   with_tool(() => {
     write_runs("a/x", [10])

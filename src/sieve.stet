@@ -178,6 +178,12 @@ inline fn count_of(block: [u32], wanted: u32) -> u16 {
 pub fn Sieve.finish(take self, rest: [u32]) -> Run? {
   require rest.size < block_size
 
+  // The counts add up to the run's timings, and warm-up is at most half of them.
+  claim if result is some(run) {
+    count = @sums.size * block_size + rest.size
+    run.warm_up + run.capped + run.ordinary == count and run.warm_up <= count / 2
+  }
+
   count = @sums.size * block_size + rest.size
   if runs.block_size_for(count) != block_size { return none }
 

@@ -1,4 +1,5 @@
 import random
+import ./plain
 import ./timings { Timing }
 
 fn read_from(text: [u8], at: Size, edit into: [u8]) -> Size {
@@ -39,7 +40,30 @@ test "a long run is streamed, and gets the summary of the whole" {
   expect by_usual_plan(text) == Run.of(timings)
 }
 
-test "so is one with comments and white space" {
+test "a run of any level and shape gets the plain version's summary, or none" (seed: u64) {
+  set_time_limit(120s)
+  var rng = random.new(seed)
+  level = rng.between(1, 10.pow(rng.between(1, 8)))
+  spread = 1 + level / (1 << rng.below(12))
+  size = rng.between(26_000, 30_000)
+  (warm_up, drift, spike_one_in) = (rng.below(size / 2), rng.below(2), 1 << rng.between(5, 12))
+  timings: List<Timing> = List.filled_by(size, at => {
+    timing = (level + rng.below(spread) + drift * spread * at / size)
+      * if at < warm_up { 3 } else { 1 }
+    if rng.below(spike_one_in) == 0 { rng.below(1 << rng.below(40)) } else { timing }
+  })
+
+  // Comments make the file long enough, so that the plain version's cost stays small.
+  text = timings.chunks(40).map(lines => "{text_of(lines)}\n{"#".repeat(320)}\n").join("")
+  run = streamed(text) else return
+  expected = plain.summarize(timings.map(timing => Int(timing)))
+  expect (run.warm_up, run.capped, run.ordinary)
+    == (expected.warm_up, expected.capped, expected.ordinary)
+  expect (run.caps.low, run.caps.high, run.mean) == (expected.low, expected.high, expected.mean)
+  expect (run.variance - expected.variance).abs() <= 1e-10 * expected.variance
+}
+
+test "a run with comments and white space is streamed too" {
   timings = long_run(1_000_000, 50_000)
   expect streamed(text_of(timings, each("\r\n", "\n\n # 5\n\t"))) == Run.of(timings)
 }

@@ -63,6 +63,10 @@ def noisy_run(size, level):
 # The size of each run, the old and new levels, the line ending, and the verdict.
 BENCHMARKS = {
     "million": (1_000_003, 1000, 1100, "\n", "slower"),
+    "two-or-three-digits": (100_000, 99, 100, "\n", "equivalent"),
+    "six-or-seven-digits": (60_000, 10**6, 2 * 10**6, "\n", "slower"),
+    "eight-digits": (40_000, 2 * 10**7, 10**7, "\n", "faster"),
+    "long-windows": (70_000, 500, 500, "\r\n", "equivalent"),
     "coarse": (50_000, 10, 10, "\n", "equivalent"),
     "nine-digits": (30_001, 10**8, 9 * 10**7, "\n", "faster"),
     "wide": (30_000, 10**15, 10**15, "\n", "equivalent"),
