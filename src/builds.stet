@@ -61,13 +61,8 @@ fn visible_names(folder: Path) -> List<Text> {
 
 // A run that can't be streamed is read whole, which is also how a bad line gets reported.
 fn summarize(file: io.File) -> Run {
-  stat = file.stat()
-  if stat.kind is :file {
-    streamed = stream.summarize(stat.size, (at, edit into) => file.read_at(at, edit into))
-    if streamed is some(run) { return run }
-  }
-
-  Run.of(read_timings(file))
+  streamed = stream.summarize(file.size(), (at, edit into) => file.read_at(at, edit into))
+  streamed else Run.of(read_timings(file))
 }
 
 fn read_timings(file: io.File) -> List<Timing> {
