@@ -49,19 +49,36 @@ build's runs and none of the other's, no statistic can tell that from a slowdown
    Anything else *needs more runs*, as does a build with fewer than two.
 
 ## Speed
-Finding lines, filtering for percentiles, and the block sums and tallies use SIMD, and runs are
-read on all cores. On a 2.1 GHz Xeon, 100 million timings in 20 cached files (520 MB) take about
-0.7 s on one core and 0.2 s on four. Each core holds one run, at a little over 8 bytes a timing.
+A nightly comparison of 400 cached runs of a million timings (2 GB) takes about 0.13 s and 5 MB on
+four cores of a 2.1 GHz Xeon, or 0.5 s on one. Half of that is the system copying the files. With
+AVX2 in place of AVX-512, it takes 0.2 s. To write that load and time it:
+
+    stet build bench/nightly.stet -o tmp/nightly && tmp/nightly tmp/load
+    time tmp/slowdown tmp/load/old tmp/load/new
+
+Each core takes one run at a time, and reads it in one of two ways, which give the same answer.
+- **Streamed.** A sample of the file says where the percentiles are likely to be. Vector code then
+  reads 8 or 16 lines at a time (src/lines.stet), sums the timings that are sure to be ordinary, and
+  holds the other few percent until the caps are known (src/sieve.stet). The sample only affects the
+  speed: if it misled, the run is streamed again with more held, and failing that is read whole.
+- **Whole,** at a little over 8 bytes a timing and a quarter of the speed. That's for a file under
+  256 KB, a run of under 25,600 timings, and one whose timings are often 100 million or more, or
+  whose caps are 2^27 apart.
 
 ## What's proved, and what's tested
 Proved, for every call that returns:
-- A run's warm-up, capped and ordinary counts add up to its number of timings. The capped ones are
-  exactly those after warm-up that are outside the caps, and warm-up is at most half of the run.
+- For a run that's read whole, the warm-up, capped and ordinary counts add up to its number of
+  timings. The capped ones are exactly those after warm-up that are outside the caps, and warm-up is
+  at most half of the run.
+- For a streamed run, the counts add up to the size of the sieve's blocks and what's left after
+  them, and warm-up is at most half of that.
 - If either build has fewer than two runs, the verdict is "needs more runs".
 - Swapping the two builds' runs swaps faster with slower, and changes no other verdict.
 - "Slower" always has the higher mean, and "faster" the lower.
 
 Only tested:
+- For a streamed run, that each timing reaches the sieve once, that the capped ones are exactly
+  those outside the caps, and that its summary is the one that reading it whole gives.
 - The caps, the end of warm-up, the counts, the mean and the variance match the plain version, in
   src/plain.tests. test/plain_version.py checks the built program in the same way, on runs of up to
   a million timings.
@@ -69,5 +86,5 @@ Only tested:
   assumes that runs are independent, and that their means are roughly normal.
 - Reading the folders and files, the printed tables and the exit codes.
 
-Overflow and indexes that aren't proved safe are checked at run time, apart from the sums in a
-block's vector lanes, which are sized so that they can't overflow and tested at their limit.
+Overflow and indexes that aren't proved safe are checked at run time, apart from the sums in
+vector lanes, which are sized so that they can't overflow. A block's are tested at their limit.
