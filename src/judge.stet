@@ -27,6 +27,11 @@ pub fn verdict(old_runs: [Run], new_runs: [Run], policy: Policy) -> Verdict {
   claim if result == :slower { mean(new_runs) > mean(old_runs) }
   claim if result == :faster { mean(new_runs) < mean(old_runs) }
 
+  // Each verdict is given just when the change and its margin call for it.
+  claim if change(old_runs, new_runs, policy.confidence) is some(gap) {
+    is_called_for(result, mean(old_runs), mean(new_runs), gap.margin, policy.tolerance)
+  }
+
   // This is for the proof about swapping, which can't see inside the function.
   claim result == decide(
     estimate(old_runs, policy.confidence),
@@ -39,7 +44,28 @@ pub fn verdict(old_runs: [Run], new_runs: [Run], policy: Policy) -> Verdict {
   decide(before, after, policy.tolerance)
 }
 
+// "Slower" and "faster" mean that the change is beyond both its margin and the tolerance, and
+// "equivalent" that the change and its whole margin are within the tolerance.
+spec fn is_called_for(given: Verdict, before: F64, after: F64, margin: F64, percent: F64) -> Bool {
+  (rise, most_rise) = (after - before, before * percent / 100.0)
+  (fall, most_fall) = (before - after, after * percent / 100.0)
+  (given == :slower) == (after > before and rise > margin and rise > most_rise)
+    and (given == :faster) == (after < before and fall > margin and fall > most_fall)
+    and (given == :equivalent) == (rise + margin <= most_rise and fall + margin <= most_fall)
+}
+
 fn decide(old_mean: Estimate?, new_mean: Estimate?, tolerance: Tolerance) -> Verdict {
+  claim if old_mean is some(before) and new_mean is some(after) {
+    is_called_for(result, before.value, after.value, difference(before, after).margin, tolerance)
+  }
+
+  // Noise is never taken as evidence: however wide the margins are, builds whose means differ by
+  // more than the tolerance aren't equivalent.
+  claim if result == :equivalent and old_mean is some(before) and new_mean is some(after) {
+    after.value - before.value <= before.value * tolerance / 100.0
+      and before.value - after.value <= after.value * tolerance / 100.0
+  }
+
   (some(before), some(after)) = (old_mean, new_mean) else return :needs_more_runs
   if is_slower(after, before, tolerance) { return :slower }
   if is_slower(before, after, tolerance) { return :faster }
@@ -66,12 +92,20 @@ fn allowance(build: Estimate, tolerance: Tolerance) -> F64 { build.value * toler
 
 // How much longer the new build takes, or none if either has too few runs to tell.
 pub fn change(old_runs: [Run], new_runs: [Run], confidence: Confidence) -> Estimate? {
+  claim (result is none) == (old_runs.size < 2 or new_runs.size < 2)
+  claim if estimate(old_runs, confidence) is some(before)
+      and estimate(new_runs, confidence) is some(after) {
+    identical(result, some(difference(before, after)))
+  }
+
   difference(try estimate(old_runs, confidence), try estimate(new_runs, confidence))
 }
 
 // This is Banerjee's interval. It's wider than Welch's, which is too sure of itself when one build
 // has very few runs.
 fn difference(from: Estimate, to: Estimate) -> Estimate {
+  claim not result.margin < 0.0
+
   margin = (from.margin * from.margin + to.margin * to.margin).sqrt()
   Estimate { value: to.value - from.value, margin }
 }
