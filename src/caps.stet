@@ -1,6 +1,7 @@
 // Decides which timings of a run are extreme.
 import masks
 import sorted
+import ./model
 import ./timings { Timing }
 
 // A timing outside the caps counts as if it were at the nearer one.
@@ -14,8 +15,13 @@ pub spec fn Caps.count_outside(self, timings: [Timing]) -> Int {
 pub fn Caps.around(timings: [Timing]) -> Caps {
   require not timings.is_empty()
 
+  claim model.are_caps_of(result, timings)
+
   rank = tail_size(timings.size)
-  Caps.widening(nth(timings, rank, (a, b) => a < b), nth(timings, rank, (a, b) => a > b))
+  (first, last) = (nth(timings, rank, (a, b) => a < b), nth(timings, rank, (a, b) => a > b))
+  proof model.rank_has_one_value(timings, rank, first)
+  proof model.rank_has_one_value(timings, timings.size - 1 - rank, last)
+  Caps.widening(first, last)
 }
 
 // How many of `count` timings are set aside at each end, to leave the 1st to the 99th percentile.
@@ -40,6 +46,8 @@ pub fn Caps.widening(low: Timing, high: Timing) -> Caps {
 fn nth(timings: [Timing], rank: Size, before: fn(Timing, Timing) -> Bool) -> Timing {
   require rank < timings.size
 
+  claim is_nth(timings, rank, result, before)
+
   sample_size = min(timings.size / 16, 4096)
   if sample_size >= 64 {
     stride = timings.size / sample_size
@@ -55,23 +63,72 @@ fn nth(timings: [Timing], rank: Size, before: fn(Timing, Timing) -> Bool) -> Tim
   select(timings, rank, before)
 }
 
-fn select(take timings: List<Timing>, rank: Size, before: fn(Timing, Timing) -> Bool) -> Timing {
+spec fn is_nth(
+  timings: [Timing],
+  rank: Int,
+  value: Timing,
+  before: fn(Timing, Timing) -> Bool,
+) -> Bool {
+  timings.count(timing => before(timing, value)) <= rank
+    and timings.count(timing => not before(value, timing)) > rank
+}
+
+// select_nth doesn't claim an order, so its answer is checked, and a sort stands behind it.
+fn select(timings: [Timing], rank: Size, before: fn(Timing, Timing) -> Bool) -> Timing {
   require rank < timings.size
 
-  sorted.select_nth(edit timings, rank, before)
-  timings[rank]
+  claim is_nth(timings, rank, result, before)
+
+  var moved = copy timings
+  sorted.select_nth(edit moved, rank, before)
+  found = moved[rank]
+  if timings.count(timing => before(timing, found)) <= rank
+      and timings.count(timing => not before(found, timing)) > rank {
+    return found
+  }
+
+  select_by_sorting(timings, rank, before)
+}
+
+fn select_by_sorting(timings: [Timing], rank: Size, before: fn(Timing, Timing) -> Bool) -> Timing {
+  require rank < timings.size
+
+  claim is_nth(timings, rank, result, before)
+
+  var in_order = copy timings
+  in_order.sort_with(before)
+  found = in_order[rank]
+  prove in_order[rank..].count(timing => before(timing, found)) == 0
+  prove in_order[..rank + 1].count(timing => not before(found, timing)) == rank + 1
+  prove is_nth(in_order, rank, found, before)
+  found
 }
 
 // A filter that tests 64 timings at once, for when it keeps few of them.
 simd fn keep_few(timings: [Timing], is_kept: fn(Timing) -> Bool) -> List<Timing> {
+  claim result == timings.filter(is_kept)
+
   var kept = List<Timing>(), at: Size = 0
   while at + 64 <= timings.size {
+    invariant at <= timings.size and kept == timings[..at].filter(is_kept)
+
     var found = masks.bitmask_x64(lane => is_kept(timings[at + lane]))
+    spec var from = 0
     while found != 0 {
+      invariant 0 <= from <= 64 and kept == timings[..at + from].filter(is_kept)
+      invariant every k in 0..64 {
+        has_bit(found, k) == (k >= from and is_kept(timings[at + k]))
+      }
+
+      spec next = masks.first_set_bit(found)
+      proof filter_none(timings[at + from..at + next], is_kept)
+      prove timings[..at + next].filter(is_kept) == kept
+      spec from = next + 1
       kept.push(timings[at + masks.first_set_bit(found)])
       found = masks.clear_first_set_bit(found)
     }
 
+    proof filter_none(timings[at + from..at + 64], is_kept)
     at += 64
   }
 
@@ -80,6 +137,8 @@ simd fn keep_few(timings: [Timing], is_kept: fn(Timing) -> Bool) -> List<Timing>
 }
 
 simd fn count_of(timings: [Timing], wanted: Timing) -> Size {
+  claim result == timings.count(timing => timing == wanted)
+
   var count: Size = 0
   for timing in timings { count += Int(timing == wanted) }
   count

@@ -36,6 +36,8 @@ test "nth agrees with a sort, at every rank near the sample's limit" {
     expect nth(timings, rank, (a, b) => a < b) == in_order[rank]
     expect nth(timings, rank, (a, b) => a > b) == in_order[timings.size - 1 - rank]
   }
+
+  expect select_by_sorting(timings, 10, (a, b) => a < b) == in_order[10]
 }
 
 test "a sample that only meets the fastest timings doesn't mislead it" {
