@@ -7,10 +7,6 @@ import ./timings { Timing }
 // A timing outside the caps counts as if it were at the nearer one.
 pub data Caps { low: Timing, high: Timing } where low <= high
 
-pub spec fn Caps.count_outside(self, timings: [Timing]) -> Int {
-  timings.count(timing => timing < @low or timing > @high)
-}
-
 // Widens the range from the 1st to the 99th percentile.
 pub fn Caps.around(timings: [Timing]) -> Caps {
   require not timings.is_empty()

@@ -25,6 +25,38 @@ pub spec fn are_caps_of(caps: Caps, half: [Int]) -> Bool {
     and caps.high == min(2 * last - first + 1, Int.max_value())
 }
 
+pub spec fn count_outside(timings: [Int], caps: Caps) -> Int {
+  timings.count(timing => timing < caps.low or timing > caps.high)
+}
+
+// A timing outside the caps counts as the nearer one.
+pub spec fn capped(timing: Int, caps: Caps) -> Int { min(max(timing, caps.low), caps.high) }
+
+pub spec fn capped_sum(timings: [Int], caps: Caps) -> Int {
+  timings.sum(timing => capped(timing, caps))
+}
+
+// How often a width has to be halved to fit in 27 bits.
+pub spec fn halvings(width: Int) -> Int {
+  decreases max(width, 0)
+  claim result >= 0
+
+  if width < 1 << 27 { 0 } else { 1 + halvings(width / 2) }
+}
+
+// Spread is measured by the top 27 bits of a capped timing's distance from the low cap.
+pub spec fn steps(timing: Int, caps: Caps) -> Int {
+  (capped(timing, caps) - caps.low) >> halvings(caps.high - caps.low)
+}
+
+pub spec fn step_sum(timings: [Int], caps: Caps) -> Int {
+  timings.sum(timing => steps(timing, caps))
+}
+
+pub spec fn squared_step_sum(timings: [Int], caps: Caps) -> Int {
+  timings.sum(timing => steps(timing, caps) * steps(timing, caps))
+}
+
 pub proof fn rank_has_one_value(timings: [Int], rank: Int, value: Int) {
   require is_at_rank(timings, rank, value)
 

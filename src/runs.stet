@@ -1,5 +1,6 @@
 // Reduces the timings of one run to a summary.
 import ./caps { Caps }
+import ./model
 import ./tally { Tally, max_block_size }
 import ./timings { Timing }
 
@@ -13,7 +14,7 @@ pub fn Run.of(timings: [Timing]) -> Run {
   // as ordinary.
   claim result.warm_up + result.capped + result.ordinary == timings.size
   claim result.warm_up <= timings.size / 2
-  claim result.capped == result.caps.count_outside(timings[result.warm_up..])
+  claim result.capped == model.count_outside(timings[result.warm_up..], result.caps)
 
   // The second half is never warm-up, so it can set the caps first. Then a spike can neither pass
   // for warm-up nor hide it, and one pass over the timings is enough.
@@ -25,7 +26,7 @@ pub fn Run.of(timings: [Timing]) -> Run {
 
   var steady = Tally {}
   for at in first_steady..blocks.size {
-    invariant is_tally_of(steady, timings[warm_up..min(at * block_size, timings.size)], caps)
+    invariant steady.is_of(timings[warm_up..min(at * block_size, timings.size)], caps)
 
     steady.add(blocks[at])
   }
@@ -42,17 +43,13 @@ pub fn Run.of(timings: [Timing]) -> Run {
 
 pub fn block_size_for(timing_count: Size) -> Size { (timing_count / 100).clamp(1, max_block_size) }
 
-spec fn is_tally_of(tally: Tally, timings: [Timing], caps: Caps) -> Bool {
-  tally.capped == caps.count_outside(timings) and tally.capped + tally.ordinary == timings.size
-}
-
 // The last block may be short.
 fn tally_blocks(timings: [Timing], block_size: Size, caps: Caps) -> List<Tally> {
   require 1 <= block_size <= max_block_size
 
   claim result.size == timings.size.ceil_div(block_size)
   claim every at, tally in result {
-    is_tally_of(tally, timings[at * block_size..min((at + 1) * block_size, timings.size)], caps)
+    tally.is_of(timings[at * block_size..min((at + 1) * block_size, timings.size)], caps)
   }
 
   List.filled_by(timings.size.ceil_div(block_size), at => {

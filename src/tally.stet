@@ -4,6 +4,7 @@
 // lane, so spread is measured in *steps* above the low cap. A step is one unit unless the caps are
 // at least 2^27 units apart, and then it's the smallest power of two that brings them closer.
 import ./caps { Caps }
+import ./model
 import ./timings { Timing }
 
 pub const max_block_size = 256
@@ -17,18 +18,41 @@ pub data Tally {
   squared_steps: i128 = 0,
 }
 
+// Its counts and sums are the plain ones.
+pub spec fn Tally.is_of(self, timings: [Int], caps: Caps) -> Bool {
+  @capped == model.count_outside(timings, caps)
+    and @capped + @ordinary == timings.size
+    and @sum == model.capped_sum(timings, caps)
+    and @steps == model.step_sum(timings, caps)
+    and @squared_steps == model.squared_step_sum(timings, caps)
+}
+
 // A step is 2 to this power.
 pub fn step_bits(caps: Caps) -> Int {
   claim 0 <= result <= 63 - step_count_bits
+  claim result == model.halvings(caps.high - caps.low)
+  claim (caps.high - caps.low) >> result < 1 << step_count_bits
 
+  proof halvings_by_width(u64(caps.high - caps.low))
   max(u64(caps.high - caps.low).bit_width() - step_count_bits, 0)
+}
+
+proof fn halvings_by_width(width: u64) {
+  decreases width
+  claim model.halvings(width) == max(width.bit_width() - step_count_bits, 0)
+
+  prove (width < 1 << step_count_bits) == (width.bit_width() <= step_count_bits)
+
+  if width >= 1 << step_count_bits {
+    prove u64(width / 2).bit_width() == width.bit_width() - 1
+    halvings_by_width(u64(width / 2))
+  }
 }
 
 pub simd fn Tally.of_block(block: [Timing], caps: Caps) -> Tally {
   require block.size <= max_block_size
 
-  claim result.capped == caps.count_outside(block)
-  claim result.capped + result.ordinary == block.size
+  claim result.is_of(block, caps)
 
   (low, high, shift) = (caps.low, caps.high, step_bits(caps))
   below_step = (u64(1) << shift) - 1
@@ -36,10 +60,21 @@ pub simd fn Tally.of_block(block: [Timing], caps: Caps) -> Tally {
   // None of these can wrap: the largest is 2^8 squares of 27 bits each.
   var steps: u64 = 0, squared_steps: u64 = 0, remainders: u64 = 0
   var capped = 0
-  for timing in block {
+  for at, timing in block {
+    invariant steps <= at << 27 and squared_steps <= at << 54 and remainders <= at << 36
+    invariant capped == model.count_outside(block[..at], caps)
+    invariant steps == model.step_sum(block[..at], caps)
+    invariant squared_steps == model.squared_step_sum(block[..at], caps)
+    invariant low * at + (steps << shift) + remainders == model.capped_sum(block[..at], caps)
+
     kept = timing.clamp(low, high)
     offset = u64(kept - low)
     step_count = u64(u32.wrap(offset >> shift))  // Lanes only multiply 32 bits at a time.
+    prove offset >> shift < 1 << 27
+    prove step_count == model.steps(timing, caps)
+    prove step_count * step_count <= 1 << 54
+    prove offset & below_step <= 1 << 36
+    prove offset == (step_count << shift) + (offset & below_step)
     capped += Int(kept != timing)
     steps = steps +% step_count
     squared_steps = squared_steps +% step_count * step_count
