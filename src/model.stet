@@ -4,6 +4,27 @@ import ./caps { Caps }
 import ./runs { Run }
 import ./timings { Timing }
 
+// Every field of the summary is the one that the plain version gives.
+pub spec fn is_summary(run: Run, timings: [Int]) -> Bool {
+  opaque
+
+  size = block_size_of(timings.size)
+  counts_each_once(run, timings)
+    and are_caps_of(run.caps, timings[timings.size / 2..])
+    and run.warm_up % size == 0
+    and is_best_cut(block_sums(timings, size, run.caps), run.warm_up / size)
+    and identical(run.mean, mean_of(timings[run.warm_up..], run.caps))
+    and identical(run.variance, variance_of(timings[run.warm_up..], run.caps))
+}
+
+// Every timing is counted once: as warm-up, which is at most half of the run, or else as capped if
+// it's outside the caps, or else as ordinary.
+pub spec fn counts_each_once(run: Run, timings: [Int]) -> Bool {
+  run.warm_up + run.capped + run.ordinary == timings.size
+    and run.warm_up <= timings.size / 2
+    and run.capped == count_outside(timings[run.warm_up..], run.caps)
+}
+
 // Sorting the timings would put `value` at this rank.
 pub spec fn is_at_rank(timings: [Int], rank: Int, value: Int) -> Bool {
   timings.count(timing => timing < value) <= rank < timings.count(timing => timing <= value)
@@ -57,6 +78,57 @@ pub spec fn squared_step_sum(timings: [Int], caps: Caps) -> Int {
   timings.sum(timing => steps(timing, caps) * steps(timing, caps))
 }
 
+pub spec fn block_size_of(count: Int) -> Int { max(1, min(count / 100, 256)) }
+
+// A short last block has no say in where warm-up ends.
+pub spec fn block_sums(timings: [Int], size: Int, caps: Caps) -> [Int] {
+  require size >= 1
+
+  claim result.size == timings.size / size
+
+  range_list(0, timings.size / size)
+    .map(block => { step_sum(timings[block * size..][..size], caps) })
+}
+
+// Warm-up ends at the earliest block, in the first half, that leaves the least error.
+pub spec fn is_best_cut(sums: [Int], cut: Int) -> Bool {
+  opaque
+
+  0 <= cut <= sums.size / 2
+    and (every other in 0..cut { squared_error(sums[cut..]) < squared_error(sums[other..]) })
+    and every other in cut..sums.size / 2 + 1 {
+      not squared_error(sums[other..]) < squared_error(sums[cut..])
+    }
+}
+
+// The variance of the sums, divided by their count.
+pub spec fn squared_error(sums: [Int]) -> F64 {
+  opaque
+
+  count = float(sums.size)
+  float(scatter(sums.size, sums.sum(), sums.sum(sum => sum * sum))) / (count * count * count)
+}
+
+// The variance of some numbers, times the square of their count.
+pub spec fn scatter(count: Int, sum: Int, squares: Int) -> Int { squares * count - sum * sum }
+
+pub spec fn mean_of(steady: [Int], caps: Caps) -> F64 {
+  float(capped_sum(steady, caps)) / float(steady.size)
+}
+
+pub spec fn variance_of(steady: [Int], caps: Caps) -> F64 {
+  if steady.size < 2 { return 0.0 }
+
+  spread = scatter(steady.size, step_sum(steady, caps), squared_step_sum(steady, caps))
+  in_steps = float(spread) / (float(steady.size) * float(steady.size - 1))
+  in_steps.ldexp(2 * min(halvings(caps.high - caps.low), 64))
+}
+
+// The nearest float. No sum of a run that fits in memory is beyond an i128.
+pub spec fn float(number: Int) -> F64 {
+  if i128.min_value() <= number <= i128.max_value() { F64(i128(number)) } else { 0.0 }
+}
+
 pub proof fn rank_has_one_value(timings: [Int], rank: Int, value: Int) {
   require is_at_rank(timings, rank, value)
 
@@ -83,4 +155,42 @@ pub proof fn ranks_are_those_of_a_sort(timings: [Timing], rank: Size) {
   prove in_order[..rank + 1].count(timing => timing <= value) == rank + 1
   prove is_at_rank(in_order, rank, value)
   rank_has_one_value(timings, rank, value)
+}
+
+// A run has only one summary, so every way of reading it gives the same one, to the last bit.
+pub proof fn summaries_agree(a: Run, b: Run, timings: [Int]) {
+  require is_summary(a, timings), is_summary(b, timings)
+
+  claim identical(a, b)
+
+  unfold is_summary(a, timings)
+  unfold is_summary(b, timings)
+  prove a.caps == b.caps
+  size = block_size_of(timings.size)
+  one_cut_is_best(block_sums(timings, size, a.caps), a.warm_up / size, b.warm_up / size)
+  prove a.warm_up == b.warm_up
+}
+
+proof fn one_cut_is_best(sums: [Int], a: Int, b: Int) {
+  require is_best_cut(sums, a), is_best_cut(sums, b)
+
+  claim a == b
+
+  unfold is_best_cut(sums, a)
+  unfold is_best_cut(sums, b)
+}
+
+// A slowdown in many iterations isn't capped away: of the half that sets the caps, at most 1% is
+// beyond either one, rounded up.
+pub proof fn few_are_capped(half: [Timing], caps: Caps) {
+  require 0 < half.size <= 1 << 48, are_caps_of(caps, half)
+
+  claim half.count(timing => timing > caps.high) <= (half.size + 99) / 100
+  claim half.count(timing => timing < caps.low) <= (half.size + 99) / 100
+
+  tail = tail_of(half.size)
+  ranks_are_those_of_a_sort(half, tail)
+  ranks_are_those_of_a_sort(half, half.size - 1 - tail)
+  (first, last) = (at_rank(half, tail), at_rank(half, half.size - 1 - tail))
+  prove caps.low <= first <= last <= caps.high
 }

@@ -15,13 +15,16 @@ pub fn Run.of(timings: [Timing]) -> Run {
   claim result.warm_up + result.capped + result.ordinary == timings.size
   claim result.warm_up <= timings.size / 2
   claim result.capped == model.count_outside(timings[result.warm_up..], result.caps)
+  claim model.is_summary(result, timings)
 
   // The second half is never warm-up, so it can set the caps first. Then a spike can neither pass
   // for warm-up nor hide it, and one pass over the timings is enough.
   caps = Caps.around(timings[timings.size / 2..])
   block_size = block_size_for(timings.size)
   blocks = tally_blocks(timings, block_size, caps)
-  first_steady = end_of_warm_up(blocks[..timings.size / block_size].map(block => Int(block.steps)))
+  sums = blocks[..timings.size / block_size].map(block => Int(block.steps))
+  prove sums == model.block_sums(timings, block_size, caps)
+  first_steady = end_of_warm_up(sums)
   warm_up = first_steady * block_size
 
   var steady = Tally {}
@@ -31,6 +34,8 @@ pub fn Run.of(timings: [Timing]) -> Run {
     steady.add(blocks[at])
   }
 
+  prove steady.is_of(timings[warm_up..], caps)
+  prove warm_up % block_size == 0 and warm_up / block_size == first_steady
   Run {
     warm_up,
     capped: steady.capped,
@@ -61,18 +66,51 @@ fn tally_blocks(timings: [Timing], block_size: Size, caps: Caps) -> List<Tally> 
 // (MSER): cut where the mean of the remaining block sums is most precise, and earliest in a tie.
 pub fn end_of_warm_up(block_sums: [Int]) -> Size {
   claim result <= block_sums.size / 2
+  claim model.is_best_cut(block_sums, result)
 
   var sum: i128 = 0, squares: i128 = 0
   var best_cut: Size = 0, least_error = F64.infinity()
   for cut, block_sum in reverse block_sums {
+    spec half = block_sums.size / 2
+
+    invariant sum == block_sums[cut..].sum() and squares == block_sums[cut..].sum(x => x * x)
+    invariant 0 <= best_cut <= half
+    invariant if cut > half { least_error == F64.infinity() }
+    invariant if cut <= half and block_sums.size > 0 {
+      cut <= best_cut and identical(least_error, model.squared_error(block_sums[best_cut..]))
+    }
+
+    invariant every other in cut..half + 1 {
+      if other < block_sums.size {
+        least_error <= model.squared_error(block_sums[other..])
+          and (other >= best_cut or least_error < model.squared_error(block_sums[other..]))
+      }
+    }
+
     sum += block_sum
     squares += i128(block_sum) * block_sum
     if cut > block_sums.size / 2 { continue }
 
-    kept = block_sums.size - cut
-    error = F64(squares * kept - sum * sum) / (F64(kept) * F64(kept) * F64(kept))
+    prove sum == block_sums[cut..].sum() and squares == block_sums[cut..].sum(x => x * x)
+    error = squared_error(block_sums.size - cut, sum, squares)
+    prove identical(error, model.squared_error(block_sums[cut..])) by {
+      unfold model.squared_error(block_sums[cut..])
+    }
+
     if error <= least_error { (best_cut, least_error) = (cut, error) }
   }
 
   best_cut
+}
+
+// This is checked as it runs, since the prover knows no range for a float that's made from an i128.
+type SquaredError = F64 where it >= 0.0
+
+fn squared_error(count: Size, sum: i128, squares: i128) -> SquaredError {
+  require count > 0
+
+  spec size = model.float(count)
+  claim identical(result, model.float(model.scatter(count, sum, squares)) / (size * size * size))
+
+  F64(squares * count - sum * sum) / (F64(count) * F64(count) * F64(count))
 }

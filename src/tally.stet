@@ -103,6 +103,8 @@ pub fn Tally.size(self) -> Size { @capped + @ordinary }
 pub fn Tally.mean(self) -> F64 {
   require @size() > 0
 
+  claim identical(result, model.float(@sum) / model.float(@capped + @ordinary))
+
   F64(@sum) / F64(@size())
 }
 
