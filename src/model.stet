@@ -57,6 +57,10 @@ pub spec fn capped_sum(timings: [Int], caps: Caps) -> Int {
   timings.sum(timing => capped(timing, caps))
 }
 
+pub spec fn capped_squares(timings: [Int], caps: Caps) -> Int {
+  timings.sum(timing => capped(timing, caps) * capped(timing, caps))
+}
+
 // How often a width has to be halved to fit in 27 bits.
 pub spec fn halvings(width: Int) -> Int {
   decreases max(width, 0)

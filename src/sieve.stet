@@ -5,7 +5,9 @@
 // sums at once. The others are *held* until the end. Those of the second half then give the exact
 // percentiles, which show whether the core was right. So a bad core never gives a wrong summary.
 import masks
+import ./bit_lists { positions }
 import ./caps { Caps }
+import ./model
 import ./ranks
 import ./runs { Run }
 import ./tally { Tally }
@@ -24,9 +26,35 @@ type BlockBits = [u64; words_per_block]
 // lanes.
 pub const core_limit = 100_000_000
 
+const largest_sieved = (1 << 28) - 1
+const largest_square = largest_sieved * largest_sieved
+
 // Both ends are included.
 pub data Range { low: u32, high: u32 } where low <= high
 pub type Core = Range where it.high < core_limit
+
+spec fn Range.excludes(self, timing: Int) -> Bool { timing < @low or timing > @high }
+
+spec fn Range.outside(self, timings: [u32]) -> [u32] { timings.filter(timing => @excludes(timing)) }
+
+spec fn Range.inside_sum(self, timings: [u32]) -> Int {
+  timings.sum(timing => if @excludes(timing) { 0 } else { Int(timing) })
+}
+
+spec fn Range.inside_squares(self, timings: [u32]) -> Int {
+  timings.sum(timing => if @excludes(timing) { 0 } else { Int(timing) * Int(timing) })
+}
+
+// A bit is set for each timing outside the range.
+spec fn Range.is_marked_by(self, bits: BlockBits, block: [u32]) -> Bool {
+  opaque
+
+  block.size == block_size and every word in 0..words_per_block {
+    every k in 0..64 { has_bit(bits[word], k) == @excludes(block[word * 64 + k]) }
+  }
+}
+
+spec fn Range.as_caps(self) -> Caps { Caps { low: @low, high: @high } }
 
 // Takes timings as u32s. It only answers if the high cap fits in one, so the caller may pass the
 // largest u32 for any timing above that.
@@ -49,14 +77,59 @@ pub type Sieve {
   // `has_ties`, how many timings equal each end of the core.
   held_bits: List<BlockBits> = [],
   ties: List<(u16, u16)> = [],
+
+  // Every timing that it has been given.
+  pub readonly seen: ProofOnly<List<u32>> = proof_only([]),
+}
+  claim @seen.size == @sums.size * block_size
+  claim @squares.size == @sums.size and @held_ends.size == @sums.size
+  claim @held_bits.size <= if @is_late { @sums.size } else { 0 }
+  claim @ties.size == if @has_ties { @held_bits.size } else { 0 }
+  claim are_ends_within(@held_ends, start_of(@held_ends, @held_ends.size))
+  claim start_of(@held_ends, @held_ends.size) <= @held.size
+
+  // Each timing is either in its block's sums or held.
+  claim every block in 0..@sums.size {
+    range = if block < @sums.size - @held_bits.size { @core.widened() } else { @core }
+    held = @held[start_of(@held_ends, block)..@held_ends[block]]
+    range.splits(block_of(@seen, block), @sums[block], @squares[block], held)
+  }
+  claim every late, bits in @held_bits {
+    @core.is_marked_by(bits, block_of(@seen, @sums.size - @held_bits.size + late))
+  }
+  claim every late, pair in @ties {
+    @core.has_ties(pair, block_of(@seen, @sums.size - @held_bits.size + late))
+  }
+
+spec fn block_of(timings: [u32], block: Int) -> [u32] {
+  require 0 <= block and (block + 1) * block_size <= timings.size
+
+  timings[block * block_size..(block + 1) * block_size]
+}
+
+spec fn Range.splits(self, block: [u32], sum: Int, squares: Int, held: [u32]) -> Bool {
+  opaque
+
+  sum == @inside_sum(block) and squares == @inside_squares(block) and held == @outside(block)
+}
+
+spec fn Range.has_ties(self, pair: (u16, u16), block: [u32]) -> Bool {
+  pair.0 == block.count(timing => timing == @low)
+    and pair.1 == block.count(timing => timing == @high)
 }
 
 // With `has_ties`, a percentile may be an end of the core. Otherwise both have to be beyond it.
-pub fn Sieve.new(core: Core, has_ties: Bool) -> Sieve { Sieve { core, has_ties } }
+pub fn Sieve.new(core: Core, has_ties: Bool) -> Sieve {
+  claim result.seen == []
+
+  Sieve { core, has_ties }
+}
 
 // Makes room for a usual run of this many timings. Lists that grow would leave their old copies
 // behind, which about doubles the memory.
 pub fn Sieve.reserve(edit self, timing_count: Size) {
+  claim @seen == old @seen
+
   blocks = timing_count / block_size
   @sums.reserve(blocks)
   @squares.reserve(blocks)
@@ -66,100 +139,286 @@ pub fn Sieve.reserve(edit self, timing_count: Size) {
 }
 
 // Call this shortly before the middle of the run.
-pub fn Sieve.begin_late_blocks(edit self) { @is_late = true }
+pub fn Sieve.begin_late_blocks(edit self) {
+  claim @seen == old @seen
+
+  @is_late = true
+}
 
 pub simd fn Sieve.add_blocks(edit self, timings: [u32]) {
   require timings.size % block_size == 0
 
-  range = if @is_late { @core } else { @core.widened() }
-  var held_bits = [u64(0); words_per_block], held_count = @held_start(@sums.size)
-  @held.grow_to(held_count + timings.size + usual_held_per_word, 0)
-  for start in 0..timings.size by block_size {
-    block = timings[start..start + block_size]
-    (sum, squares) = sum_inside(block, range, edit held_bits)
-    edit room = @held[held_count..held_count + block_size + usual_held_per_word]
-    held_count += if @is_late {
-      copy_marked<usual_held_per_word>(block, held_bits, edit room)
-    } else {
-      copy_marked<1>(block, held_bits, edit room)
-    }
+  claim @seen == old @seen + timings
 
-    @sums.push(sum)
-    @squares.push(squares)
-    @held_ends.push(held_count)
-    if @is_late { @held_bits.push(held_bits) }
-    if @is_late and @has_ties {
-      @ties.push((count_of(block, range.low), count_of(block, range.high)))
-    }
+  range = if @is_late { @core } else { @core.widened() }
+  @held.grow_to(start_of(@held_ends, @sums.size) + timings.size + usual_held_per_word, 0)
+  for block in 0..timings.size / block_size {
+    invariant @seen == old @seen + timings[..block * block_size]
+    invariant @is_late == old @is_late and @core == old @core
+
+    @add_block(timings[block * block_size..(block + 1) * block_size], range)
+  }
+}
+
+inline fn Sieve.add_block(edit self, block: [u32], range: Range) {
+  require block.size == block_size
+  proved require range == if @is_late { @core } else { @core.widened() }
+
+  claim @seen == old @seen + block
+  claim @is_late == old @is_late and @core == old @core
+
+  var held_bits = [u64(0); words_per_block]
+  (sum, squares) = sum_inside(block, range, edit held_bits)
+  start = start_of(@held_ends, @sums.size)
+  edit room = @held[start..start + block_size + usual_held_per_word]
+  held_count = if @is_late {
+    copy_marked<usual_held_per_word>(block, held_bits, edit room, proof_only(range))
+  } else {
+    copy_marked<1>(block, held_bits, edit room, proof_only(range))
+  }
+
+  prove range.splits(block, sum, squares, @held[start..start + held_count])
+  prove @held[..start] == (old @held)[..start]
+  @sums.push(sum)
+  @squares.push(squares)
+  @held_ends.push(start + held_count)
+  if @is_late { @held_bits.push(held_bits) }
+  if @is_late and @has_ties {
+    @ties.push((count_of(block, range.low), count_of(block, range.high)))
+  }
+
+  @seen = proof_only(@seen + block)
+  prove block_of(@seen, old @sums.size) == block
+  prove every earlier in 0..old @sums.size {
+    block_of(@seen, earlier) == block_of(old @seen, earlier)
+  }
+
+  prove every earlier in 0..old @sums.size {
+    (from, to) = (start_of(old @held_ends, earlier), (old @held_ends)[earlier])
+    start_of(@held_ends, earlier) == from and @held[from..to] == (old @held)[from..to]
   }
 }
 
 // Sums the timings in the range, and their squares, and sets a bit for each of the others.
 inline fn sum_inside(block: [u32], range: Range, edit outside: BlockBits) -> (Int, u64) {
   require block.size == block_size
+  proved require range.high <= largest_sieved
+
+  claim result.0 == range.inside_sum(block) and result.1 == range.inside_squares(block)
+  claim range.is_marked_by(outside, block)
 
   // None of these can wrap: a lane adds 2^4 timings of 28 bits, and a block 2^8 of their squares.
   var sums = [u32(0); lanes], squares = [u64(0); lanes / 2]
   for word in 0..words_per_block {
+    invariant are_lanes_of(sums, squares, block[..word * 64], range)
+    invariant every done in 0..word {
+      every k in 0..64 {
+        has_bit(outside[done], k) == range.excludes(block[done * 64 + k])
+      }
+    }
+
     var bits: u64 = 0
     for row_number in 0..64 / lanes {
-      var row = [u32(0); lanes], inside = [u32(0); lanes]
-      for k in 0..lanes { row[k] = block[word * 64 + row_number * lanes + k] }
-      bits |= u64(masks.bitmask_x16(k => not range.has(row[k]))) << (row_number * lanes)
-      for k in 0..lanes {
-        inside[k] = if not range.has(row[k]) { 0 } else { row[k] }
+      spec at = word * 64 + row_number * lanes
+
+      invariant are_lanes_of(sums, squares, block[..at], range)
+      invariant every k in 0..64 {
+        has_bit(bits, k) == (k < row_number * lanes and range.excludes(block[word * 64 + k]))
       }
 
-      for k in 0..lanes { sums[k] = sums[k] +% inside[k] }
-      for k in 0..lanes / 2 {
-        (even, odd) = (u64(inside[2 * k]), u64(inside[2 * k + 1]))
-        squares[k] = squares[k] +% even * even +% odd * odd
-      }
+      var row = [u32(0); lanes]
+      for k in 0..lanes { row[k] = block[word * 64 + row_number * lanes + k] }
+      prove block[..at + lanes] == block[..at] + row
+      row_bits = masks.bitmask_x16(k => not range.has(row[k]))
+      proof row_joins_word(bits, row_bits, row_number)
+      bits |= u64(row_bits) << (row_number * lanes)
+      add_inside(row, range, edit sums, edit squares, proof_only(block[..at]))
     }
 
     outside[word] = bits
   }
 
+  prove are_lanes_of(sums, squares, block, range)
+  proof unfold are_lanes_of(sums, squares, block, range)
   var square_sum: u64 = 0
-  for k in 0..lanes / 2 { square_sum = square_sum +% squares[k] }
+  for k in 0..lanes / 2 {
+    invariant square_sum == squares[..k].sum() and square_sum <= k * 32 * largest_square
+
+    square_sum = square_sum +% squares[k]
+  }
+
   (sum_of_lanes(sums), square_sum)
+}
+
+// The lanes add up to the sums of the timings so far, and each has no more than its share.
+spec fn are_lanes_of(
+  sums: [u32; lanes],
+  squares: [u64; lanes / 2],
+  done: [u32],
+  range: Range,
+) -> Bool {
+  opaque
+
+  sums.sum() == range.inside_sum(done)
+    and squares.sum() == range.inside_squares(done)
+    and (every k in 0..lanes { sums[k] <= done.size / lanes * largest_sieved })
+    and every k in 0..lanes / 2 { squares[k] <= done.size / lanes * 2 * largest_square }
+}
+
+inline fn add_inside(
+  row: [u32; lanes],
+  range: Range,
+  edit sums: [u32; lanes],
+  edit squares: [u64; lanes / 2],
+  done: ProofOnly<List<u32>>,
+) {
+  proved require range.high <= largest_sieved and done.size < block_size
+  proved require are_lanes_of(sums, squares, done, range)
+
+  claim are_lanes_of(sums, squares, done + row, range)
+
+  proof unfold are_lanes_of(sums, squares, done, range)
+  var inside = [u32(0); lanes]
+  for k in 0..lanes {
+    inside[k] = if not range.has(row[k]) { 0 } else { row[k] }
+  }
+
+  prove every k in 0..lanes {
+    inside[k] == if range.excludes(row[k]) { 0 } else { row[k] }
+  }
+
+  prove inside.sum() == range.inside_sum(row)
+  prove inside.sum(timing => Int(timing) * Int(timing)) == range.inside_squares(row)
+  add_lanes(edit sums, inside)
+  add_squares(edit squares, inside)
+  proof unfold are_lanes_of(sums, squares, done + row, range)
+}
+
+inline fn add_lanes(edit sums: [u32; lanes], row: [u32; lanes]) {
+  proved require every k in 0..lanes { sums[k] + row[k] <= u32.max_value() }
+
+  claim every k in 0..lanes { sums[k] == (old sums)[k] + row[k] }
+  claim sums.sum() == (old sums).sum() + row.sum()
+
+  for k in 0..lanes {
+    invariant every j in 0..lanes {
+      sums[j] == (old sums)[j] + if j < k { row[j] } else { 0 }
+    }
+
+    invariant sums.sum() == (old sums).sum() + row[..k].sum()
+
+    sums[k] = sums[k] +% row[k]
+  }
+}
+
+inline fn add_squares(edit squares: [u64; lanes / 2], row: [u32; lanes]) {
+  proved require every k in 0..lanes { row[k] <= largest_sieved }
+  proved require every k in 0..lanes / 2 { squares[k] <= 30 * largest_square }
+
+  claim every k in 0..lanes / 2 { squares[k] <= (old squares)[k] + 2 * largest_square }
+  claim squares.sum() == (old squares).sum() + row.sum(timing => Int(timing) * Int(timing))
+
+  for k in 0..lanes / 2 {
+    invariant every j in 0..lanes / 2 {
+      squares[j] <= (old squares)[j] + if j < k { 2 * largest_square } else { 0 }
+    }
+
+    invariant squares.sum()
+      == (old squares).sum() + row[..2 * k].sum(timing => Int(timing) * Int(timing))
+
+    (even, odd) = (u64(row[2 * k]), u64(row[2 * k + 1]))
+    prove even * even <= largest_square and odd * odd <= largest_square
+    prove row[..2 * k + 2] == row[..2 * k] + [row[2 * k]] + [row[2 * k + 1]]
+    squares[k] = squares[k] +% even * even +% odd * odd
+  }
+}
+
+proof fn row_joins_word(bits: u64, row: u16, row_number: Int) {
+  require 0 <= row_number < 64 / lanes
+
+  spec first = row_number * lanes
+  claim every k in 0..64 {
+    has_bit(bits | (u64(row) <<% first), k) == (has_bit(bits, k) or has_bit(row, k - first))
+  }
 }
 
 // Copies the timings whose bits are set, and counts them. It copies `usual` timings for each word
 // whether or not there are that many, which is quicker than a branch that can't be predicted.
-inline fn copy_marked<usual>(block: [u32], marks: BlockBits, edit to: [u32]) -> Size {
+inline fn copy_marked<usual>(
+  block: [u32],
+  marks: BlockBits,
+  edit to: [u32],
+  range: ProofOnly<Range>,
+) -> Size {
   require block.size == block_size, to.size >= block_size + usual
+  proved require range.is_marked_by(marks, block)
+
+  claim result <= block_size and to[..result] == range.outside(block)
 
   var count: Size = 0
   for word in 0..words_per_block {
-    var bits = marks[word]
-    end = count + bits.count_ones()
-    for k in 0..usual {
-      to[count + k] = block[word * 64 + masks.first_set_bit(bits) % 64]
-      bits = masks.clear_first_set_bit(bits)
-    }
+    invariant count <= word * 64 and to[..count] == range.outside(block[..word * 64])
 
-    for at in count + usual..end {
-      to[at] = block[word * 64 + masks.first_set_bit(bits) % 64]
-      bits = masks.clear_first_set_bit(bits)
-    }
-
-    count = end
+    timings = block[word * 64..word * 64 + 64]
+    proof bit_lists.positions_filter(marks[word], timings, 0, timing => range.excludes(timing))
+    prove block[..word * 64 + 64] == block[..word * 64] + timings
+    count = copy_word<usual>(timings, marks[word], edit to, count)
   }
 
   count
 }
 
+// Copies them to the place `from`, and returns where they end.
+inline fn copy_word<usual>(timings: [u32], marks: u64, edit to: [u32], from: Size) -> Size {
+  require timings.size == 64, from + 64 + usual <= to.size
+
+  claim result == from + marks.count_ones()
+  claim to[..result] == (old to)[..from] + positions(marks).map(k => timings[k])
+
+  spec marked = positions(marks)
+  var bits = marks
+  end = from + bits.count_ones()
+  for k in 0..usual {
+    invariant positions(bits) == marked[min(k, marked.size)..] and to[..from] == (old to)[..from]
+    invariant every j in 0..min(k, marked.size) { to[from + j] == timings[marked[j]] }
+
+    proof bit_lists.clearing_drops_the_first(bits, marked, k)
+    to[from + k] = timings[masks.first_set_bit(bits) % 64]
+    bits = masks.clear_first_set_bit(bits)
+  }
+
+  for at in from + usual..end {
+    invariant positions(bits) == marked[min(at - from, marked.size)..]
+      and to[..from] == (old to)[..from]
+    invariant every j in 0..min(at - from, marked.size) { to[from + j] == timings[marked[j]] }
+
+    proof bit_lists.clearing_drops_the_first(bits, marked, at - from)
+    to[at] = timings[masks.first_set_bit(bits) % 64]
+    bits = masks.clear_first_set_bit(bits)
+  }
+
+  prove to[from..end] == marked.map(k => timings[k])
+  end
+}
+
 fn Range.widened(self) -> Range {
+  require @high < core_limit
+
   widened = Caps.widening(@low, @high)
   Range { low: u32(widened.low), high: u32(widened.high) }
 }
 
-inline fn Range.has(self, timing: u32) -> Bool { timing -% @low <= @high - @low }
+inline fn Range.has(self, timing: u32) -> Bool {
+  claim result != @excludes(timing)
+
+  timing -% @low <= @high - @low
+}
 
 inline fn Range.cap(self, timing: u32) -> u32 { timing.clamp(@low, @high) }
 
 inline fn sum_of_lanes(row: [u32; lanes]) -> Int {
+  claim result == row.sum()
+
   var sum = 0
   for k in 0..lanes { sum += row[k] }
   sum
@@ -168,8 +427,15 @@ inline fn sum_of_lanes(row: [u32; lanes]) -> Int {
 inline fn count_of(block: [u32], wanted: u32) -> u16 {
   require block.size == block_size
 
+  claim result == block.count(timing => timing == wanted)
+
   var count: u32 = 0
-  for k in 0..block_size { count = count +% u32(block[k] == wanted) }
+  for k in 0..block_size {
+    invariant count == block[..k].count(timing => timing == wanted)
+
+    count = count +% u32(block[k] == wanted)
+  }
+
   u16(count)
 }
 
@@ -187,7 +453,7 @@ pub fn Sieve.finish(take self, rest: [u32]) -> Run? {
   count = @sums.size * block_size + rest.size
   if runs.block_size_for(count) != block_size { return none }
 
-  @held.truncate(@held_start(@sums.size))
+  @held.truncate(start_of(@held_ends, @sums.size))
   @held.extend(rest)
   caps = try @caps(count)
   if tally.step_bits(caps) > 0 { return none }
@@ -199,7 +465,7 @@ pub fn Sieve.finish(take self, rest: [u32]) -> Run? {
   add_held_sums(edit @sums, @held, @held_ends, range)
   first_steady = runs.end_of_warm_up(@sums)
 
-  steady_held = @held[@held_start(first_steady)..@held.size - lanes]
+  steady_held = @held[start_of(@held_ends, first_steady)..@held.size - lanes]
   (capped, held_squares) = count_capped_and_sum_squares(steady_held, range)
   sum = @sums[first_steady..].sum(block_sum => i128(block_sum))
     + rest.sum(timing => i128(range.cap(timing)))
@@ -211,37 +477,95 @@ pub fn Sieve.finish(take self, rest: [u32]) -> Run? {
   Run { warm_up, capped, ordinary, caps, mean: steady.mean(), variance: steady.variance(caps) }
 }
 
-// Adds each block's held timings to its sum, once they're capped. Most blocks hold less than a row,
-// so one row with the other lanes zeroed does for them, and `held` has a spare row at its end.
+// Adds each block's held timings to its sum, once they're capped. `held` has a spare row at its
+// end.
 simd fn add_held_sums(edit block_sums: [Int], held: [u32], held_ends: [Size], caps: Range) {
   require block_sums.size == held_ends.size, caps.high < 1 << 28
+  proved require are_ends_within(held_ends, held.size)
+
+  claim every block, end in held_ends {
+    block_sums[block]
+      == (old block_sums)[block]
+        + model.capped_sum(held[start_of(held_ends, block)..end], caps.as_caps())
+  }
 
   var start: Size = 0
   for block, end in held_ends {
-    var sums = [u32(0); lanes], at = start
-    loop {
-      (row, left) = (held[at..at + lanes], u32(min(end - at, lanes)))
-      for k in 0..lanes {
-        sums[k] = sums[k] +% if u32(k) < left { caps.cap(row[k]) } else { 0 }
-      }
-
-      at += lanes
-      if at >= end { break }
+    invariant start == start_of(held_ends, block)
+    invariant every later in block..held_ends.size { block_sums[later] == (old block_sums)[later] }
+    invariant every done in 0..block {
+      block_sums[done]
+        == (old block_sums)[done]
+          + model.capped_sum(held[start_of(held_ends, done)..held_ends[done]], caps.as_caps())
     }
 
-    block_sums[block] += sum_of_lanes(sums)
+    block_sums[block] += sum_capped(held, start, end, caps)
     start = end
+  }
+}
+
+// Most blocks hold less than a row, so one row with the other lanes zeroed does for them.
+inline fn sum_capped(held: [u32], start: Size, end: Size, caps: Range) -> Int {
+  proved require start <= end <= min(start + block_size, held.size) and caps.high <= largest_sieved
+
+  claim result == model.capped_sum(held[start..end], caps.as_caps())
+
+  var sums = [u32(0); lanes], at = start
+  loop {
+    invariant start <= at <= end and (at == start or at < end) and (at - start) % lanes == 0
+    invariant sums.sum() == model.capped_sum(held[start..at], caps.as_caps())
+    invariant every k in 0..lanes { sums[k] <= (at - start) / lanes * largest_sieved }
+
+    (row, left) = (held[at..at + lanes], u32(min(end - at, lanes)))
+    var kept = [u32(0); lanes]
+    for k in 0..lanes {
+      invariant every j in 0..lanes {
+        kept[j] <= if j < k { largest_sieved } else { 0 }
+      }
+
+      invariant kept.sum() == model.capped_sum(row[..min(k, left)], caps.as_caps())
+
+      kept[k] = if u32(k) < left { caps.cap(row[k]) } else { 0 }
+    }
+
+    add_lanes(edit sums, kept)
+    prove held[start..at + left] == held[start..at] + row[..left]
+    at += lanes
+    if at >= end { break }
+  }
+
+  sum_of_lanes(sums)
+}
+
+// Where a block's held timings start.
+fn start_of(held_ends: [Size], block: Size) -> Size {
+  require block <= held_ends.size
+
+  if block == 0 { 0 } else { held_ends[block - 1] }
+}
+
+spec fn are_ends_within(held_ends: [Size], limit: Int) -> Bool {
+  every block, end in held_ends {
+    start_of(held_ends, block) <= end <= min(start_of(held_ends, block) + block_size, limit)
   }
 }
 
 simd fn count_capped_and_sum_squares(timings: [u32], caps: Range) -> (Size, i128) {
   require caps.high < 1 << 28
 
+  claim result.0 == model.count_outside(timings, caps.as_caps())
+  claim result.1 == model.capped_squares(timings, caps.as_caps())
+
   var capped: Size = 0, squares: i128 = 0
   for chunk in timings.chunks(block_size) {
     var chunk_capped: u32 = 0, chunk_squares: u64 = 0
-    for timing in chunk {
+    for at, timing in chunk {
+      invariant chunk_capped == model.count_outside(chunk[..at], caps.as_caps())
+      invariant chunk_squares == model.capped_squares(chunk[..at], caps.as_caps())
+      invariant chunk_squares <= at * largest_square
+
       kept = caps.cap(timing)
+      prove kept * kept <= largest_square
       chunk_capped = chunk_capped +% u32(kept != timing)
       chunk_squares = chunk_squares +% u64(kept) * u64(kept)
     }
@@ -253,17 +577,13 @@ simd fn count_capped_and_sum_squares(timings: [u32], caps: Range) -> (Size, i128
   (capped, squares)
 }
 
-fn Sieve.held_start(self, block: Size) -> Size {
-  if block == 0 { 0 } else { @held_ends[block - 1] }
-}
-
 // The caps of a run of `count` timings, or none if what's held isn't enough to tell.
 fn Sieve.caps(self, count: Size) -> Caps? {
   middle = count / 2
   middle_block = middle / block_size
   late_at = try Size.of(middle_block - (@sums.size - @held_bits.size))
   in_first_half = count_set_before(@held_bits[late_at], middle % block_size)
-  held = @held[@held_start(middle_block) + in_first_half..]
+  held = @held[start_of(@held_ends, middle_block) + in_first_half..]
 
   // Ties in the middle block are left out, so these are lower bounds.
   ties = @ties.last_items(@sums.size - middle_block - 1)
@@ -287,6 +607,8 @@ fn Sieve.caps(self, count: Size) -> Caps? {
 
 fn count_set_before(bits: BlockBits, end: Size) -> Size {
   require end <= block_size
+
+  claim result == range_list(0, end).count(at => has_bit(bits[at / 64], at % 64))
 
   var count: Size = 0
   for at in 0..end { count += Int((bits[at / 64] >> (at % 64)) & 1) }
