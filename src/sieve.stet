@@ -4,6 +4,8 @@
 // and 99th percentiles, a timing near it is sure to be ordinary, and can be added to its block's
 // sums at once. The others are *held* until the end. Those of the second half then give the exact
 // percentiles, which show whether the core was right. So a bad core never gives a wrong summary.
+part proofs/sieve
+
 import masks
 import ./bit_lists { positions }
 import ./caps { Caps }
@@ -444,37 +446,92 @@ inline fn count_of(block: [u32], wanted: u32) -> u16 {
 pub fn Sieve.finish(take self, rest: [u32]) -> Run? {
   require rest.size < block_size
 
-  // The counts add up to the run's timings, and warm-up is at most half of them.
   claim if result is some(run) {
-    count = @sums.size * block_size + rest.size
-    run.warm_up + run.capped + run.ordinary == count and run.warm_up <= count / 2
+    model.is_summary(run, @seen + rest)
+      and model.counts_each_once(run, @seen + rest)
+      and run.caps.high <= largest_sieved
   }
 
   count = @sums.size * block_size + rest.size
   if runs.block_size_for(count) != block_size { return none }
 
-  @held.truncate(start_of(@held_ends, @sums.size))
-  @held.extend(rest)
-  caps = try @caps(count)
+  @hold_rest(rest)
+  caps = try @caps(rest)
   if tally.step_bits(caps) > 0 { return none }
 
   // With the held timings, each sum is that of its block's capped timings. They aren't measured
   // from the low cap, as a Tally's steps are, but that changes neither the cut nor the variance.
   range = Range { low: u32(caps.low), high: u32(caps.high) }
-  @held.grow_by(lanes, 0)
-  add_held_sums(edit @sums, @held, @held_ends, range)
-  first_steady = runs.end_of_warm_up(@sums)
-
-  steady_held = @held[start_of(@held_ends, first_steady)..@held.size - lanes]
-  (capped, held_squares) = count_capped_and_sum_squares(steady_held, range)
-  sum = @sums[first_steady..].sum(block_sum => i128(block_sum))
-    + rest.sum(timing => i128(range.cap(timing)))
-  squares = @squares[first_steady..].sum(block_squares => i128(block_squares)) + held_squares
-
+  prove range.as_caps() == caps
+  sums = @capped_sums(range)
+  first_steady = runs.end_of_warm_up(sums)
   warm_up = first_steady * block_size
-  ordinary = count - warm_up - capped
-  steady = Tally { capped, ordinary, sum, steps: sum, squared_steps: squares }
+  steady = @tally_from(first_steady, sums, rest, range)
+
+  spec all = @seen + rest
+  proof cut_ignores_the_low_cap(sums, @seen, rest, caps, first_steady)
+  proof variance_ignores_the_low_cap(all[warm_up..], caps)
+  prove all[warm_up..] == @seen[warm_up..] + rest
+  prove model.block_size_of(all.size) == block_size
+  (capped, ordinary) = (steady.capped, steady.ordinary)
   Run { warm_up, capped, ordinary, caps, mean: steady.mean(), variance: steady.variance(caps) }
+}
+
+// After the blocks' held timings come `rest` and a spare row.
+spec fn Sieve.holds_rest(self, rest: [u32]) -> Bool {
+  end = start_of(@held_ends, @sums.size)
+  @held.size == end + rest.size + lanes and @held[end..end + rest.size] == rest
+}
+
+fn Sieve.hold_rest(edit self, rest: [u32]) {
+  claim @holds_rest(rest) and @seen == old @seen
+
+  @held.truncate(start_of(@held_ends, @sums.size))
+  @held.extend(rest)
+  @held.grow_by(lanes, 0)
+  prove every block, end in @held_ends {
+    @held[start_of(@held_ends, block)..end] == (old @held)[start_of(@held_ends, block)..end]
+  }
+}
+
+fn Sieve.capped_sums(self, range: Range) -> List<Int> {
+  proved require @is_covered_by(range.as_caps())
+
+  claim are_capped_sums(result, @seen, range.as_caps())
+
+  var sums = copy @sums
+  add_held_sums(edit sums, @held, @held_ends, range)
+  prove every block in 0..sums.size {
+    sums[block] == model.capped_sum(block_of(@seen, block), range.as_caps())
+  } by {
+    block_adds_up(self, block, range.as_caps())
+  }
+
+  sums
+}
+
+// Tallies the timings from a block to the end of the run, with steps that are measured from 0.
+fn Sieve.tally_from(self, block: Size, sums: [Int], rest: [u32], range: Range) -> Tally {
+  require block <= @sums.size, range.high <= largest_sieved
+  proved require @holds_rest(rest) and @is_covered_by(range.as_caps())
+  proved require are_capped_sums(sums, @seen, range.as_caps())
+
+  spec timings = @seen[block * block_size..] + rest
+  claim result.capped == model.count_outside(timings, range.as_caps())
+  claim result.capped + result.ordinary == timings.size
+  claim result.sum == model.capped_sum(timings, range.as_caps()) and result.steps == result.sum
+  claim result.squared_steps == model.capped_squares(timings, range.as_caps())
+
+  held = @held[start_of(@held_ends, block)..@held.size - lanes]
+  prove held == @held_from(block) + rest
+  proof blocks_add_up(self, block, range.as_caps())
+  proof sums_add_up(sums, @seen, range.as_caps(), block)
+  (capped, held_squares) = count_capped_and_sum_squares(held, range)
+  sum = sums[block..].sum(block_sum => i128(block_sum))
+    + rest.sum(timing => i128(range.cap(timing)))
+  squares = @squares[block..].sum(block_squares => i128(block_squares)) + held_squares
+  ordinary = (@sums.size - block) * block_size + rest.size - capped
+  Tally { capped, ordinary, sum, steps: sum, squared_steps: squares }
 }
 
 // Adds each block's held timings to its sum, once they're capped. `held` has a spare row at its
@@ -577,32 +634,104 @@ simd fn count_capped_and_sum_squares(timings: [u32], caps: Range) -> (Size, i128
   (capped, squares)
 }
 
-// The caps of a run of `count` timings, or none if what's held isn't enough to tell.
-fn Sieve.caps(self, count: Size) -> Caps? {
+// The caps of the run, or none if what's held isn't enough to tell.
+fn Sieve.caps(self, rest: [u32]) -> Caps? {
+  require rest.size < block_size, @sums.size > 0
+  proved require @holds_rest(rest)
+
+  spec half = (@seen + rest)[(@seen.size + rest.size) / 2..]
+  claim if result is some(found) { model.are_caps_of(found, half) and @is_covered_by(found) }
+
+  count = @sums.size * block_size + rest.size
   middle = count / 2
-  middle_block = middle / block_size
-  late_at = try Size.of(middle_block - (@sums.size - @held_bits.size))
-  in_first_half = count_set_before(@held_bits[late_at], middle % block_size)
-  held = @held[start_of(@held_ends, middle_block) + in_first_half..]
+  prove half == @seen[middle..] + rest
+  held = @held[(try @held_start_at(middle))..@held.size - lanes]
+  prove held == @core.outside(@seen[middle..]) + rest
+  prove @core.keeps_tails(held, half)
 
   // Ties in the middle block are left out, so these are lower bounds.
-  ties = @ties.last_items(@sums.size - middle_block - 1)
+  later_blocks = @sums.size - middle / block_size - 1
+  ties = @ties.last_items(later_blocks)
   (at_low, at_high) = (ties.sum(pair => Int(pair.0)), ties.sum(pair => Int(pair.1)))
+  spec tied_from = (@sums.size - ties.size) * block_size
+  proof ties_add_up(self, ties.size)
+  prove half == @seen[middle..tied_from] + @seen[tied_from..] + rest
+  prove at_low <= half.count(timing => timing == @core.low)
+  prove at_high <= half.count(timing => timing == @core.high)
 
-  // Any timing that isn't held is in the core, so the held ones beyond it have their true ranks.
   rank = caps.tail_size(count - middle)
-  (below, above) = (ranks.count_below(held, @core.low), ranks.count_above(held, @core.high))
-  if below + at_low <= rank or above + at_high <= rank { return none }
+  prove rank == model.tail_of(half.size)
+  percentiles = try percentiles_from(held, @core, rank, (at_low, at_high), proof_only(half))
+  Caps.widening(percentiles.low, percentiles.high)
+}
 
-  reach = (@core.high - @core.low) / 4 + 1
-  low = if below > rank { ranks.nth(held, rank, @core.low, reach) } else { @core.low }
-  high = if above > rank {
-    ranks.nth(held, held.size - 1 - rank, @core.high, reach)
-  } else {
-    @core.high
+// Where the held timings start that come from this place in the run on, if it's in a late block.
+fn Sieve.held_start_at(self, at: Size) -> Size? {
+  require at < @sums.size * block_size
+
+  spec end = start_of(@held_ends, @sums.size)
+  claim if result is some(start) {
+    start <= end and @held[start..end] == @core.outside(@seen[at..])
   }
 
-  Caps.widening(low, high)
+  block = at / block_size
+  late_at = try Size.of(block - (@sums.size - @held_bits.size))
+  spec earlier = @seen[block * block_size..at]
+  proof {
+    late_blocks_hold_all(self, block)
+    bits_count_the_held(@core, @held_bits[late_at], block_of(@seen, block), at % block_size)
+    prove earlier == block_of(@seen, block)[..at % block_size]
+    prove @seen[block * block_size..] == earlier + @seen[at..]
+    prove @held_from(block) == @core.outside(earlier) + @core.outside(@seen[at..])
+    prove @held_from(block)[@core.outside(earlier).size..] == @core.outside(@seen[at..])
+  }
+
+  start_of(@held_ends, block) + count_set_before(@held_bits[late_at], at % block_size)
+}
+
+// The timings at this rank from either end of the second half, or none if the core was wrong. Any
+// timing that isn't held is in the core, so the held ones beyond it have their true ranks.
+fn percentiles_from(
+  held: [u32],
+  core: Core,
+  rank: Size,
+  ties: (Int, Int),
+  half: ProofOnly<List<u32>>,
+) -> Range? {
+  proved require core.keeps_tails(held, half)
+  proved require ties.0 <= half.count(timing => timing == core.low)
+  proved require ties.1 <= half.count(timing => timing == core.high)
+
+  claim if result is some(found) {
+    found.low == model.at_rank(half, rank)
+      and found.high == model.at_rank(half, half.size - 1 - rank)
+      and found.low <= core.low
+      and core.high <= found.high
+  }
+
+  (below, above) = (ranks.count_below(held, core.low), ranks.count_above(held, core.high))
+  if below + ties.0 <= rank or above + ties.1 <= rank { return none }
+
+  reach = (core.high - core.low) / 4 + 1
+  low = if below > rank { ranks.nth(held, rank, core.low, reach) } else { core.low }
+  high = if above > rank {
+    ranks.nth(held, held.size - 1 - rank, core.high, reach)
+  } else {
+    core.high
+  }
+
+  proof {
+    tails_keep_ranks(core, held, half, core.low)
+    tails_keep_ranks(core, held, half, core.high)
+    ties_fill_ranks(half, core.low)
+    ties_fill_ranks(half, core.high)
+    if below > rank { low_rank_is_held(core, held, half, rank, low) }
+    if above > rank { high_rank_is_held(core, held, half, rank, high) }
+    model.rank_has_one_value(half, rank, low)
+    model.rank_has_one_value(half, half.size - 1 - rank, high)
+  }
+
+  Range { low, high }
 }
 
 fn count_set_before(bits: BlockBits, end: Size) -> Size {
