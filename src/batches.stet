@@ -1,6 +1,6 @@
 // Turns text into batches of timings for a sieve, which are small enough to stay in the cache.
 import ./lines { Cursor }
-import ./timings
+import ./timings { Timing }
 
 pub const batch_size = 2048
 
@@ -11,7 +11,11 @@ pub const padding = lines.text_margin
 // of a batch, by a timing for every two bytes.
 const step_size = 1024
 
-pub type Reader { timings: List<u32> = List.filled(batch_size + step_size / 2, 0), count: Size = 0 }
+pub type Reader {
+  timings: List<u32> = List.filled(batch_size + step_size / 2, 0),
+  count: Size = 0,
+  bare: List<Timing> = [],  // Scratch space for `read_bare_numbers`.
+}
 
 pub fn Reader.new() -> Reader { Reader {} }
 
@@ -54,15 +58,18 @@ pub fn Reader.rest(self) -> [u32] { @timings[..@count] }
 fn Reader.read_some(edit self, text: [u8], from: Cursor) -> Cursor {
   cursor = lines.read(text, edit @timings[..batch_size + lines.room_margin], from)
   if cursor.count >= batch_size { return cursor }
-  read_bare_numbers(text, edit @timings, cursor)
+  read_bare_numbers(text, edit @timings, cursor, edit @bare)
 }
 
-simd fn read_bare_numbers(text: [u8], edit out: [u32], from: Cursor) -> Cursor {
-  var count = from.count
-  size = timings.each_bare_number(text[from.at..].first_items(step_size), timing => {
-    out[count] = lines.narrow(timing)
-    count += 1
-  })
-
-  Cursor { at: from.at + size, count }
+simd fn read_bare_numbers(
+  text: [u8],
+  edit out: [u32],
+  from: Cursor,
+  edit bare: List<Timing>,
+) -> Cursor {
+  bare.clear()
+  size = timings.read_bare_numbers(text[from.at..].first_items(step_size), edit bare)
+  edit room = out[from.count..from.count + bare.size]
+  for at, timing in bare { room[at] = lines.narrow(timing) }
+  Cursor { at: from.at + size, count: from.count + bare.size }
 }

@@ -1,5 +1,6 @@
 // Reads the file of one run, which has one timing on each line.
 import masks
+import ./line_model { is_bare, spells, timings_in }
 
 // How long one iteration took, in any unit.
 pub type Timing = Int where it >= 0
@@ -61,57 +62,144 @@ fn Parser.add_line(edit self, line: [u8]) {
 
 // Returns none for a blank line or a comment.
 pub fn parse_line(line: [u8]) -> Timing? {
+  claim succeeds == line_model.is_valid(line)
+  claim if succeeds {
+    line_model.timings_on(line) == if result is some(timing) { [timing] } else { [] }
+  }
+
   word = line.trim()
   if word.is_empty() or word.starts_with("#") { return none }
   if word.parse_digits(10) is some(timing) { return timing }
   fail if word.all(byte => byte.is_digit()) { Problem.too_large } else { Problem.not_a_timing }
 }
 
-simd fn read_bare_numbers(text: [u8], edit timings: List<Timing>) -> Size {
-  each_bare_number(text, timing => timings.push(timing))
-}
-
 // Reads lines of 1 to 16 digits and nothing else, and returns how many bytes they took. It stops at
 // any other line, and near the end of the text, where its loads would go too far.
-pub inline fn each_bare_number(text: [u8], add: fn(Timing)) -> Size {
+pub simd fn read_bare_numbers(text: [u8], edit timings: List<Timing>) -> Size {
+  spec before = old timings
+  claim result <= text.size and before.is_prefix_of(timings)
+  claim spells(text[..result], timings[before.size..])
+
+  proof line_model.nothing_is_spelled()
   var start: Size = 0, block: Size = 0
   while block + 64 + 8 <= text.size {
+    invariant start <= block <= text.size and every at in start..block { text[at].is_digit() }
+    invariant before.is_prefix_of(timings) and spells(text[..start], timings[before.size..])
+
     newlines = masks.bitmask_x64(lane => text[block + lane] == '\n')
     others = ~(newlines | masks.bitmask_x64(lane => text[block + lane].is_digit()))
-    var line_ends = newlines & (others -% 1) & ~others  // The newlines before any other byte.
+    spec first_other = masks.first_set_bit(others)
+    prove every k in 0..64 {
+      has_bit(others, k) == not (text[block + k] == '\n' or text[block + k].is_digit())
+    }
+
+    prove every at in block..block + first_other { text[at] == '\n' or text[at].is_digit() } by {
+      prove not has_bit(others, at - block)
+    }
+
+    var line_ends = bits_before(newlines, others)
     while line_ends != 0 {
+      invariant start <= block + first_other and every at in start..block { text[at].is_digit() }
+      invariant before.is_prefix_of(timings) and spells(text[..start], timings[before.size..])
+      invariant every k in 0..64 {
+        has_bit(line_ends, k)
+          == (start <= block + k and k < first_other and text[block + k] == '\n')
+      }
+
       end = block + masks.first_set_bit(line_ends)
       size = end - start
       if not 1 <= size <= 16 { return start }
 
-      add(bare_number(text, start, size))
+      prove every at in start..end { text[at].is_digit() } by {
+        prove not has_bit(line_ends, at - block)
+      }
+
+      timing = bare_number(text, start, size)
+      proof line_model.bare_line(text[start..end])
+      proof line_model.spellings_join(
+        text[..start],
+        timings[before.size..],
+        text[start..end] + ['\n'],
+        [timing],
+      )
+      prove text[..end + 1] == text[..start] + (text[start..end] + ['\n'])
+      prove (timings + [timing])[before.size..] == timings[before.size..] + [timing]
+      timings.push(timing)
       start = end + 1
       line_ends = masks.clear_first_set_bit(line_ends)
     }
 
     if others != 0 { break }
+    prove every at in start..block + 64 { text[at].is_digit() } by {
+      prove not has_bit(line_ends, at - block)
+    }
+
     block += 64
   }
 
   start
 }
 
+// The bits of `mask` that come before any of `stops`.
+pub inline fn bits_before(mask: u64, stops: u64) -> u64 {
+  claim every k in 0..64 {
+    has_bit(result, k) == (has_bit(mask, k) and k < masks.first_set_bit(stops))
+  }
+
+  mask & (stops -% 1) & ~stops
+}
+
 // The number that `size` digits spell. It loads eight bytes, even if there are fewer digits.
 pub inline fn bare_number(text: [u8], at: Size, size: Int) -> Timing {
   require 1 <= size <= 16, at + max(size, 8) <= text.size
+  proved require is_bare(text[at..at + size])
 
-  if size <= 8 { return leading_digits(text.load_le64(at), size) }
+  claim result == value_of_digits(text[at..at + size], 10)
 
-  high = leading_digits(text.load_le64(at), size - 8)
-  high * 100_000_000 + leading_digits(text.load_le64(at + size - 8), 8)
+  if size <= 8 { return leading_digits(text, at, size) }
+
+  middle = at + size - 8
+  prove text[at..at + size] == text[at..middle] + text[middle..middle + 8]
+  proof line_model.digits_join(text[at..middle], text[middle..middle + 8])
+  leading_digits(text, at, size - 8) * 100_000_000 + leading_digits(text, middle, 8)
 }
 
-// The number that the first `count` bytes of a little-endian word spell, which are all digits.
-// Each multiplication joins neighbors: digits into pairs, pairs into fours, and fours into eight.
-inline fn leading_digits(word: u64, count: Int) -> Timing {
+// The number that up to eight digits spell.
+inline fn leading_digits(text: [u8], at: Size, count: Int) -> Timing {
+  require 1 <= count <= 8, at + 8 <= text.size
+  proved require is_bare(text[at..at + count])
+
+  spec digits = text[at..at + count]
+  claim result == value_of_digits(digits, 10)
+
+  word = text.load_le64(at)
+  aligned = right_aligned(word, count)
+  proof loaded_word_has_bytes(text, at)
+  prove every power in 0..8 {
+    byte_of(aligned, 7 - power) == line_model.digit_at(digits, power)
+  }
+
+  proof line_model.value_by_digits(digits)
+  join_digits(aligned)
+}
+
+// Moves a word's first `count` digits to its end, with zeros before them, and keeps their values.
+inline fn right_aligned(word: u64, count: Int) -> u64 {
   require 1 <= count <= 8
 
-  digits = (word <<% (64 - 8 * count)) & 0x0f0f_0f0f_0f0f_0f0f
+  claim every k in 0..8 {
+    byte_of(result, k) == if k >= 8 - count { byte_of(word, k - (8 - count)) % 16 } else { 0 }
+  }
+
+  (word <<% (64 - 8 * count)) & 0x0f0f_0f0f_0f0f_0f0f
+}
+
+// Each multiplication joins neighbors: digits into pairs, pairs into fours, and fours into eight.
+inline fn join_digits(digits: u64) -> Timing {
+  proved require every k in 0..8 { byte_of(digits, k) <= 9 }
+
+  claim result == line_model.number_of(power => byte_of(digits, 7 - power))
+
   pairs = ((digits *% ((10 << 8) + 1)) >> 8) & 0x00ff_00ff_00ff_00ff
   fours = ((pairs *% ((100 << 16) + 1)) >> 16) & 0x0000_ffff_0000_ffff
   Int((fours *% ((10_000 << 32) + 1)) >> 32)
