@@ -2,9 +2,12 @@
 import cores
 import io
 import ./judge { Policy, Verdict }
+import ./line_model { is_readable, timings_in }
 import ./runs { Run }
 import ./stream
 import ./timings { BadLine, Parser, Timing }
+
+const piece_size = 64 * 1024
 
 type Build = old_build | new_build
 
@@ -66,11 +69,19 @@ fn summarize(file: io.File) -> Run {
 }
 
 fn read_timings(file: io.File) -> List<Timing> {
-  timings = {
-    var parser = Parser()
-    file.read_with(piece => parser.add(piece))
-    parser.finish()
-  } catch BadLine(line) {
+  claim every contents: List<u8> {
+    if succeeds and io.holds(file.name, contents) {
+      is_readable(contents) and result == timings_in(contents) and result.size > 0
+    }
+  }
+
+  claim every contents: List<u8> {
+    if fails BadInput(_) and io.holds(file.name, contents) {
+      not is_readable(contents) or timings_in(contents).size == 0
+    }
+  }
+
+  timings = parse(file) catch BadLine(line) {
     fail BadInput { message: "{file.name}:{line.number}: {line.problem.message}" }
   }
 
@@ -80,4 +91,49 @@ fn read_timings(file: io.File) -> List<Timing> {
   }
 
   timings
+}
+
+// Reads up to the size that the file had at the start, and fails if it has become shorter.
+fn parse(file: io.File) -> List<Timing> {
+  claim never uses files except [files.read]
+  claim every contents: List<u8> {
+    if succeeds and io.holds(file.name, contents) {
+      is_readable(contents) and result == timings_in(contents)
+    }
+  }
+
+  claim every contents: List<u8> {
+    if fails BadLine(_) and io.holds(file.name, contents) { not is_readable(contents) }
+  }
+
+  size = file.size()
+  var buffer = List.filled(min(size, piece_size), u8(0))
+  var parser = Parser(), at: Size = 0
+  while at < size {
+    invariant at <= size
+    invariant every contents: List<u8> {
+      if io.holds(file.name, contents) { contents.size == size and parser.text() == contents[..at] }
+    }
+
+    end = min(buffer.size, size - at)
+    if file.read_at(at, edit buffer[..end]) < end { fail file.error(:busy) }
+    spec text = parser.text() + buffer[..end]
+    prove every contents: List<u8> {
+      if io.holds(file.name, contents) { text == contents[..at + end] }
+    }
+
+    prove every contents: List<u8> {
+      if io.holds(file.name, contents) and line_model.has_bad_line(text) {
+        not is_readable(contents)
+      }
+    } by {
+      line_model.bad_line_stays(text, contents[at + end..])
+      prove contents == text + contents[at + end..]
+    }
+
+    parser.add(buffer[..end])
+    at += end
+  }
+
+  parser.finish()
 }

@@ -1,6 +1,6 @@
 // Reads the file of one run, which has one timing on each line.
 import masks
-import ./line_model { is_bare, spells, timings_in }
+import ./line_model { has_bad_line, is_bare, spells, timings_in }
 
 // How long one iteration took, in any unit.
 pub type Timing = Int where it >= 0
@@ -17,47 +17,112 @@ pub type Parser {
   timings: List<Timing> = [],
   skipped_lines: Size = 0,
   unfinished_line: List<u8> = [],
+  finished_lines: ProofOnly<List<u8>> = proof_only([]),
+}
+  claim spells(@finished_lines, @timings) and not @unfinished_line.has('\n')
+
+// All that it has been given.
+pub spec fn Parser.text(self) -> [u8] { @finished_lines + @unfinished_line }
+
+pub fn Parser.new() -> Parser {
+  claim result.text() == []
+
+  proof line_model.nothing_is_spelled()
+  Parser {}
 }
 
-pub fn Parser.new() -> Parser { Parser {} }
-
 pub fn Parser.add(edit self, piece: [u8]) {
+  spec all = (old self).text() + piece
+  claim if succeeds { @text() == all } else { has_bad_line(all) }
+
   (end_of_first, some(rest)) = piece.cut('\n') else {
     @unfinished_line.extend(piece)
     return
   }
 
   @unfinished_line.extend(end_of_first)
-  @add_line(replace(edit @unfinished_line, []))
+  prove all == @finished_lines + @unfinished_line + ['\n'] + rest
+  @add_line(replace(edit @unfinished_line, []), proof_only(rest))
 
-  whole_size = if rest.find_last('\n') is some(last) { last + 1 } else { 0 }
-  @add_lines(rest[..whole_size])
+  prove all == @finished_lines + rest
+  whole_size = @add_lines(rest)
   @unfinished_line.extend(rest[whole_size..])
 }
 
 // Returns the timings in the file's order. The last line needs no newline.
 pub fn Parser.finish(take self) -> List<Timing> {
-  @add_line(replace(edit @unfinished_line, []))
+  claim succeeds == line_model.is_readable(@text())
+  claim if succeeds { result == timings_in(@text()) }
+
+  spec all = @text()
+  proof line_model.last_newline_is_optional(all)
+  proof if has_bad_line(all + ['\n']) { line_model.bad_line_stays(all + ['\n'], []) }
+  @add_line(replace(edit @unfinished_line, []), proof_only([]))
+  prove @finished_lines == all + ['\n']
+  proof unfold spells(@finished_lines, @timings)
   take @timings
 }
 
-// Reads lines that each end with a newline. `add_line` gets those that the fast path leaves.
-fn Parser.add_lines(edit self, text: [u8]) {
+// Reads the lines that end with a newline, and returns how many bytes they took. `add_line` gets
+// those that the fast path leaves.
+fn Parser.add_lines(edit self, text: [u8]) -> Size {
+  claim @unfinished_line == old @unfinished_line
+  claim if fails { has_bad_line(old @finished_lines + text) }
+  claim if succeeds {
+    result <= text.size
+      and @finished_lines == old @finished_lines + text[..result]
+      and not text[result..].has('\n')
+  }
+
   var start: Size = 0
   loop {
-    start += read_bare_numbers(text[start..], edit @timings)
-    size = text[start..].find('\n') else return
-    @add_line(text[start..start + size])
-    start += size + 1
+    invariant start <= text.size and @finished_lines == old @finished_lines + text[..start]
+    invariant @unfinished_line == old @unfinished_line
+
+    start += @add_bare_numbers(text[start..])
+    prove @finished_lines == old @finished_lines + text[..start]
+    size = text[start..].find('\n') else return start
+    end = start + size
+    prove old @finished_lines + text
+      == @finished_lines + text[start..end] + ['\n'] + text[end + 1..]
+    @add_line(text[start..end], proof_only(text[end + 1..]))
+    start = end + 1
   }
 }
 
-fn Parser.add_line(edit self, line: [u8]) {
+inline fn Parser.add_bare_numbers(edit self, text: [u8]) -> Size {
+  claim result <= text.size and @finished_lines == old @finished_lines + text[..result]
+  claim @unfinished_line == old @unfinished_line
+
+  size = read_bare_numbers(text, edit @timings)
+  spec added = @timings[old @timings.size..]
+  prove @timings == old @timings + added
+  proof line_model.spellings_join(@finished_lines, old @timings, text[..size], added)
+  @finished_lines = proof_only(@finished_lines + text[..size])
+  size
+}
+
+fn Parser.add_line(edit self, line: [u8], later_text: ProofOnly<List<u8>>) {
+  proved require not line.has('\n')
+
+  spec lines = old @finished_lines + line + ['\n']
+  claim if succeeds { @finished_lines == lines } else { has_bad_line(lines + later_text) }
+  claim @unfinished_line == old @unfinished_line
+
   found = parse_line(line) catch problem {
+    proof line_model.bad_line_spoils(@finished_lines, @timings, line, later_text)
     fail BadLine { number: @timings.size + @skipped_lines + 1, problem }
   }
 
+  proof line_model.one_line(line)
+  proof line_model.spellings_join(
+    @finished_lines,
+    @timings,
+    line + ['\n'],
+    line_model.timings_on(line),
+  )
   if found is some(timing) { @timings.push(timing) } else { @skipped_lines += 1 }
+  @finished_lines = proof_only(lines)
 }
 
 // Returns none for a blank line or a comment.
