@@ -2,7 +2,10 @@
 //
 // Each line gets a lane of four or eight bytes, with its digits at the end and zeros before them.
 // Multiplications then join neighbors: digits into pairs, pairs into fours, and fours into eight.
+part proofs/lines
+
 import masks
+import ./line_model { digit_at, is_bare, spells, timings_in }
 import ./timings { Timing }
 
 // A reader stops when there's less than this much text left, or less room for timings.
@@ -11,6 +14,25 @@ pub const room_margin = 48
 
 // A place in the text, which is the start of a line, and how many timings have been stored.
 pub data Cursor { at: Size, count: Size }
+
+pub spec fn narrowed(timings: [Int]) -> [Int] {
+  timings.map(timing => min(timing, u32.max_value()))
+}
+
+// The text is whole lines that `parse_line` accepts, and `found` is their timings.
+pub spec fn has_read(text: [u8], found: [Int]) -> Bool {
+  opaque
+
+  spells(text, timings_in(text)) and found == narrowed(timings_in(text))
+}
+
+// A reader has added the timings of the lines that it passed over, and has kept the earlier ones.
+pub spec fn Cursor.follows(self, from: Cursor, text: [u8], before: [u32], out: [u32]) -> Bool {
+  from.at <= @at <= text.size
+    and from.count <= @count <= out.size == before.size
+    and out[..from.count] == before[..from.count]
+    and has_read(text[from.at..@at], out[from.count..@count])
+}
 
 type Digits = Int where 1 <= it <= 8
 
@@ -24,6 +46,7 @@ type Row = [u8; 64]
 
 // Where everything is in a row whose lines all have the same number of digits.
 data Layout {
+  digits: Digits,
   lines: Size,
   least: Row,   // The least that each byte can be, which is '0' or a newline,
   spread: Row,  // and how much more.
@@ -34,8 +57,8 @@ data Layout {
 const layouts: List<Layout> = List.filled_by(8, at => Layout.of(at + 1))
 
 fn Layout.of(digits: Digits) -> Layout {
-  (line_size, lane_size) = (digits + 1, if digits <= 4 { 4 } else { 8 })
-  lines = 64 / max(line_size, lane_size)
+  line_size = digits + 1
+  lines = 64 / max(line_size, lane_size(digits))
   var least = [u8(0); 64], spread = [u8(255); 64], lines_before = [u8(0); 64]
   var order = [u8(digits); 64]  // A newline, less the least that it can be, gives a zero.
   for line in 0..lines {
@@ -43,15 +66,23 @@ fn Layout.of(digits: Digits) -> Layout {
       at = line * line_size + column
       lines_before[at] = u8(line)
       (least[at], spread[at]) = if column < digits { ('0', 9) } else { ('\n', 0) }
-      if column < digits { order[(line + 1) * lane_size - digits + column] = u8(at) }
+      if column < digits {
+        order[(line + 1) * lane_size(digits) - digits + column] = u8(at)
+      }
     }
   }
 
-  Layout { lines, least, spread, order, lines_before }
+  Layout { digits, lines, least, spread, order, lines_before }
+}
+
+fn lane_size(digits: Digits) -> Int {
+  if digits <= 4 { 4 } else { 8 }
 }
 
 // Reads lines until the text or the room runs out, or until they no longer suit vectors.
 pub fn read(text: [u8], edit out: [u32], from: Cursor) -> Cursor {
+  require from.at <= text.size, from.count <= out.size
+
   if from.at + text_margin > text.size { return from }
 
   usual = Digits.of(leading_digit_count(text, from.at)) else return from
@@ -62,6 +93,10 @@ pub fn read(text: [u8], edit out: [u32], from: Cursor) -> Cursor {
 
 // Reads lines for as long as nearly all of them have this many digits.
 simd fn read_uniform(text: [u8], edit out: [u32], from: Cursor, digits: Digits) -> Cursor {
+  proved require from.at <= text.size and from.count <= out.size
+
+  claim result.follows(from, text, old out, out)
+
   if digits <= 4 {
     read_uniform_lanes<16>(text, edit out, from, digits)
   } else {
@@ -75,15 +110,40 @@ inline fn read_uniform_lanes<lanes>(
   from: Cursor,
   digits: Digits,
 ) -> Cursor {
+  proved require from.at <= text.size and from.count <= out.size
+  proved require lanes * lane_size(digits) == 64
+
+  claim result.follows(from, text, old out, out)
+
   layout = layouts[digits - 1]
+  proof layout_is_right(digits)
+  proof nothing_is_read()
   (least, spread, order, lines) = (layout.least, layout.spread, layout.order, layout.lines)
   var at = from.at, count = from.count, due: Size = 0
   while at + text_margin <= text.size and count + room_margin <= out.size {
+    invariant Cursor { at, count }.follows(from, text, old out, out)
+
+    spec earlier = out[from.count..count]
     text.prefetch(at + 512)
     var row = [u8(0); 64]
     for k in 0..64 { row[k] = text[at + k] -% least[k] }
-    store_numbers<lanes>(shuffle(row, order), edit out, count)
+    shuffled = shuffle(row, order)
+    store_numbers<lanes>(shuffled, edit out, count)
     misfits = masks.bitmask_x64(k => row[k] > spread[k])
+    spec fit = if misfits == 0 {
+      layout.lines
+    } else {
+      layout.lines_before[masks.first_set_bit(misfits)]
+    }
+
+    spec end = at + fit * (digits + 1)
+    proof {
+      uniform_window(text, at, layout, row, shuffled, misfits, out[count..count + lanes])
+      prove out[count..count + lanes][..fit] == out[count..count + fit]
+      reading_goes_on(text, from.at, at, end, earlier, out[count..count + fit])
+      prove out[from.count..count + fit] == earlier + out[count..count + fit]
+    }
+
     if misfits == 0 {
       at += lines * (digits + 1)
       count += lines
@@ -96,7 +156,10 @@ inline fn read_uniform_lanes<lanes>(
     if is_too_often(edit due, count, uniform_odd_one_in) { break }
 
     (timing, size) = odd_line(text, at) else break
+    spec so_far = out[from.count..count]
+    proof reading_goes_on(text, from.at, at, at + size, so_far, [timing])
     out[count] = timing
+    prove out[from.count..count + 1] == so_far + [timing]
     at += size
     count += 1
   }
@@ -198,6 +261,8 @@ inline fn digits_in(words: [u64]) -> Row {
 }
 
 inline fn shuffle(row: Row, order: Row) -> Row {
+  claim every k in 0..64 { result[k] == row[Int(order[k] & 63)] }
+
   var shuffled = [u8(0); 64]
   for k in 0..64 { shuffled[k] = row[Int(order[k] & 63)] }
   shuffled
@@ -213,8 +278,13 @@ inline fn is_too_often(edit due: Size, count: Size, one_in: Size) -> Bool {
 inline fn odd_line(text: [u8], at: Size) -> (u32, Size)? {
   require at + 17 <= text.size
 
+  claim if result is some((timing, size)) {
+    2 <= size <= 17 and has_read(text[at..at + size], [timing])
+  }
+
   digits = leading_digit_count(text, at)
   if digits == 0 or text[at + digits] != '\n' { return none }
+  proof bare_line_is_read(text, at, at + digits)
   (narrow(timings.bare_number(text, at, digits)), digits + 1)
 }
 
@@ -224,7 +294,14 @@ pub inline fn narrow(timing: Timing) -> u32 { u32.of(timing) else u32.max_value(
 inline fn leading_digit_count(text: [u8], at: Size) -> Int {
   require at + 16 <= text.size
 
-  (~masks.bitmask_x16(k => text[at + k].is_digit())).trailing_zeros()
+  claim 0 <= result <= 16 and every k in 0..result { text[at + k].is_digit() }
+
+  digits = masks.bitmask_x16(k => text[at + k].is_digit())
+  prove every k in 0..16 {
+    if k < (~digits).trailing_zeros() { has_bit(digits, k) }
+  }
+
+  (~digits).trailing_zeros()
 }
 
 const tens_and_ones: [i8; 64] = alternating(10, 1)
@@ -235,19 +312,30 @@ fn alternating(even: i8, odd: i8) -> [i8; 64] {
   row
 }
 
+// The digit that's worth 10 to this power, in a row whose lanes have `size` bytes.
+spec fn lane_digit(row: Row, size: Int, lane: Int, power: Int) -> Int {
+  if power < size and row.get((lane + 1) * size - 1 - power) is some(digit) { digit } else { 0 }
+}
+
+spec fn is_digit_lane(row: Row, size: Int, lane: Int) -> Bool {
+  every power in 0..8 { lane_digit(row, size, lane, power) <= 9 }
+}
+
+spec fn are_numbers_in(numbers: [u32], row: Row, size: Int) -> Bool {
+  every lane, number in numbers {
+    if is_digit_lane(row, size, lane) {
+      number == line_model.number_of(power => lane_digit(row, size, lane, power))
+    }
+  }
+}
+
 // Stores the number that each lane's digits spell. A lane that has other bytes gets any number.
 inline fn store_numbers<lanes>(digits: Row, edit out: [u32], at: Size) {
   require at + lanes <= out.size
 
-  // The clamp changes nothing, but it's what makes this one instruction on x86-64.
-  var pairs = [i16(0); 32], fours = [i32(0); 16]
-  for k in 0..32 {
-    tens = i32(digits[2 * k]) * i32(tens_and_ones[2 * k])
-    ones = i32(digits[2 * k + 1]) * i32(tens_and_ones[2 * k + 1])
-    pairs[k] = i16((tens + ones).clamp(-32_768, 32_767))
-  }
+  claim out[..at] == (old out)[..at] and are_numbers_in(out[at..at + lanes], digits, 64 / lanes)
 
-  for k in 0..16 { fours[k] = i32(pairs[2 * k]) * 100 + i32(pairs[2 * k + 1]) }
+  fours = join_fours(digits)
   if lanes == 16 {
     for k in 0..16 { out[at + k] = u32.wrap(fours[k]) }
   } else {
@@ -257,4 +345,27 @@ inline fn store_numbers<lanes>(digits: Row, edit out: [u32], at: Size) {
       out[at + k] = u32.wrap(i32(packed[2 * k]) * 10_000 + i32(packed[2 * k + 1]))
     }
   }
+}
+
+inline fn join_fours(digits: Row) -> [i32; 16] {
+  claim every k in 0..16 {
+    (a, b, c, d) = (digits[4 * k], digits[4 * k + 1], digits[4 * k + 2], digits[4 * k + 3])
+    if a <= 9 and b <= 9 and c <= 9 and d <= 9 {
+      result[k] == 1000 * Int(a) + 100 * Int(b) + 10 * Int(c) + d
+    }
+  }
+
+  // The clamp changes nothing, but it's what makes this one instruction on x86-64.
+  var pairs = [i16(0); 32], fours = [i32(0); 16]
+  for k in 0..32 {
+    invariant every j in 0..k { pairs[j] == 10 * Int(digits[2 * j]) + digits[2 * j + 1] }
+
+    prove tens_and_ones[2 * k] == 10 and tens_and_ones[2 * k + 1] == 1
+    tens = i32(digits[2 * k]) * i32(tens_and_ones[2 * k])
+    ones = i32(digits[2 * k + 1]) * i32(tens_and_ones[2 * k + 1])
+    pairs[k] = i16((tens + ones).clamp(-32_768, 32_767))
+  }
+
+  for k in 0..16 { fours[k] = i32(pairs[2 * k]) * 100 + i32(pairs[2 * k + 1]) }
+  fours
 }

@@ -6,7 +6,7 @@ fn read_with(text: Str, reader: fn([u8], edit [u32], Cursor) -> Cursor) -> (List
   (out[..end.count].list(), text[end.at..])
 }
 
-fn timings_in(text: Str) -> List<u32> {
+fn numbers_in(text: Str) -> List<u32> {
   text.lines().map(line => narrow(line.to_int() else panic("the test's lines are numbers")))
 }
 
@@ -16,7 +16,7 @@ test "lines of one length are all read with vectors, along with rare spikes" {
   spike = "1234567890123456"[..each(1..=16)] + "\n"
   text = (line.repeat(101) + spike).repeat(10) + line
   found = read_with(text, (bytes, edit out, from) => read_uniform(bytes, edit out, from, digits))
-  expect found == (timings_in(text), "")
+  expect found == (numbers_in(text), "")
 }
 
 test "the uniform reader soon gives up on lines of two lengths" {
@@ -28,7 +28,7 @@ test "the uniform reader soon gives up on lines of two lengths" {
 test "lines of any two lengths are all read with vectors, along with rare spikes" {
   pair = "98765432"[..each(1..=8)] + "\n" + "10293847"[..each(1..=8)] + "\n"
   text = (pair.repeat(51) + "123456789\n").repeat(10) + pair
-  expect read_with(text, read) == (timings_in(text), "")
+  expect read_with(text, read) == (numbers_in(text), "")
 }
 
 test "no other byte passes for a digit or a newline" {
