@@ -44,3 +44,57 @@ proof fn clearing_counts_down(mask: u64) {
 
   claim masks.clear_first_set_bit(mask).count_ones() == mask.count_ones() - 1
 }
+
+// No bit is set between two neighbors in the list, or after the last.
+pub proof fn none_between(mask: u64, index: Int) {
+  require 0 <= index < positions(mask).size
+  decreases mask
+
+  spec all = positions(mask)
+  spec next = if index + 1 < all.size { all[index + 1] } else { 64 }
+  claim all[index] < next and every k in all[index] + 1..next { not has_bit(mask, k) }
+
+  rest = masks.clear_first_set_bit(mask)
+  prove all == [masks.first_set_bit(mask)] + positions(rest)
+  if index > 0 {
+    none_between(rest, index - 1)
+    prove has_bit(rest, all[index])
+    prove all[index] > masks.first_set_bit(mask)
+    prove every k in all[index] + 1..next { not has_bit(mask, k) } by { prove not has_bit(rest, k) }
+  } else {
+    prove next == masks.first_set_bit(rest)
+    prove every k in all[index] + 1..next { not has_bit(mask, k) } by { prove not has_bit(rest, k) }
+  }
+}
+
+// The bits below a limit are the first ones in the list.
+pub proof fn low_bits_come_first(mask: u64, low: u64, limit: Int) {
+  require every k in 0..64 { has_bit(low, k) == (has_bit(mask, k) and k < limit) }
+  decreases mask
+
+  spec all = positions(mask)
+  spec count = low.count_ones()
+  claim count <= all.size and (count == 0 or all[count - 1] < limit)
+  claim count == all.size or all[count] >= limit
+
+  prove count == positions(low).size
+  if low != 0 {
+    first = masks.first_set_bit(low)
+    prove has_bit(mask, first) and first < limit
+    prove masks.first_set_bit(mask) == first by { prove has_bit(low, masks.first_set_bit(mask)) }
+    low_bits_come_first(masks.clear_first_set_bit(mask), masks.clear_first_set_bit(low), limit)
+    prove all == [first] + positions(masks.clear_first_set_bit(mask))
+    clearing_counts_down(low)
+  } else if mask != 0 {
+    prove not has_bit(low, masks.first_set_bit(mask))
+  }
+}
+
+pub proof fn width_follows_the_last(mask: u64, last: Int) {
+  require has_bit(mask, last), every k in last + 1..64 { not has_bit(mask, k) }
+
+  claim mask.bit_width() == last + 1
+
+  prove mask != 0 and has_bit(mask, mask.bit_width() - 1)
+  prove last < mask.bit_width()
+}

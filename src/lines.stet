@@ -2,9 +2,10 @@
 //
 // Each line gets a lane of four or eight bytes, with its digits at the end and zeros before them.
 // Multiplications then join neighbors: digits into pairs, pairs into fours, and fours into eight.
-part proofs/lines
+part proofs/lines, proofs/mixed_lines
 
 import masks
+import ./bit_lists { positions }
 import ./line_model { digit_at, is_bare, spells, timings_in }
 import ./timings { Timing }
 
@@ -82,13 +83,22 @@ fn lane_size(digits: Digits) -> Int {
 // Reads lines until the text or the room runs out, or until they no longer suit vectors.
 pub fn read(text: [u8], edit out: [u32], from: Cursor) -> Cursor {
   require from.at <= text.size, from.count <= out.size
+  require from.at == 0 or text[from.at - 1] == '\n'
 
+  claim result.follows(from, text, old out, out)
+
+  proof nothing_is_read()
   if from.at + text_margin > text.size { return from }
 
   usual = Digits.of(leading_digit_count(text, from.at)) else return from
   cursor = read_uniform(text, edit out, from, usual)
   if cursor.at <= 8 or cursor.count + room_margin > out.size { return cursor }
-  read_mixed(text, edit out, cursor)
+
+  spec between = out
+  proof reading_ends_a_line(text[from.at..cursor.at], out[from.count..cursor.count])
+  end = read_mixed(text, edit out, cursor)
+  proof cursors_follow(text, from, cursor, end, old out, between, out)
+  end
 }
 
 // Reads lines for as long as nearly all of them have this many digits.
@@ -176,48 +186,157 @@ const max_words = 256
 // bytes before each newline as a word, and then converts the words together.
 simd fn read_mixed(text: [u8], edit out: [u32], from: Cursor) -> Cursor {
   require from.at > 8
+  proved require from.at <= text.size and from.count <= out.size and text[from.at - 1] == '\n'
 
+  claim result.follows(from, text, old out, out)
+
+  proof nothing_is_read()
+  proof newline_is_next(text, from.at - 1, from.at - 1)
   var words = [u64(0); max_words + 32]
   var at: Size = from.at - 1, count = from.count, due: Size = 0, most_lines = 0
   while at + text_margin <= text.size and count + room_margin <= out.size {
+    invariant from.at - 1 <= at and is_near_newline(text, at)
+    invariant from.count <= count <= out.size and out[..from.count] == (old out)[..from.count]
+    invariant has_read(text[from.at..next_line(text, at)], out[from.count..count])
+
+    spec (start, earlier) = (next_line(text, at), out[from.count..count])
     wanted = min(max_words, out.size - room_margin - count + 1)
-    var found: Size = 0, misfits: u64 = 0
-    while found < wanted and at + text_margin <= text.size {
-      newlines = masks.bitmask_x64(k => text[at + k] == '\n')
-      misfits = misfits_among(newlines, masks.bitmask_x64(k => text[at + k].is_digit()))
-      lines = (newlines & ((1 << stride) - 1)).count_ones()
-
-      // Gathering as many for each window is quicker than a branch that can't be predicted.
-      most_lines = max(most_lines, lines)
-      gather_words(text[at - 8..at + 64], newlines, most_lines, edit words[found..found + 32])
-      if misfits != 0 {
-        fitting = newlines & (misfits -% 1) & ~misfits
-        gather_words(text[at - 8..at + 64], newlines, 32, edit words[found..found + 32])
-        found += fitting.count_ones() - 1
-        at += fitting.bit_width() - 1
-        break
-      }
-
-      found += lines
-      at += stride
-    }
-
-    for start in 0..found by 8 {
-      store_numbers<8>(digits_in(words[start..start + 8]), edit out, count + start)
-    }
-
+    (found, is_at_odd_line) = gather_lines(text, edit at, wanted, edit words, edit most_lines)
+    store_words(words, found, edit out, count)
+    proof reading_goes_on(
+      text,
+      from.at,
+      start,
+      next_line(text, at),
+      earlier,
+      out[count..count + found],
+    )
+    prove out[from.count..count + found] == earlier + out[count..count + found]
     count += found
-    if misfits == 0 { continue }
+    if not is_at_odd_line { continue }
     if is_too_often(edit due, count, mixed_odd_one_in) { break }
 
     (timing, size) = odd_line(text, at + 1) else break
+    spec so_far = out[from.count..count]
+    proof reading_goes_on(text, from.at, at + 1, at + 1 + size, so_far, [timing])
+    proof reading_ends_a_line(text[at + 1..at + 1 + size], [timing])
+    proof newline_is_next(text, at + size, at + size)
     out[count] = timing
+    prove out[from.count..count + 1] == so_far + [timing]
     at += size
     count += 1
   }
 
   // The next newline ends the last line that was read.
+  proof unfold next_line(text, at)
   Cursor { at: at + text[at..].find_or_end('\n') + 1, count }
+}
+
+// Gathers a word for each line, until it has about as many as are wanted. Returns how many, and
+// whether it stopped at the newline before an odd line.
+inline fn gather_lines(
+  text: [u8],
+  edit at: Size,
+  wanted: Int,
+  edit words: [u64; max_words + 32],
+  edit most_lines: Int,
+) -> (Size, Bool) {
+  proved require at >= 8 and is_near_newline(text, at) and 0 < wanted <= max_words
+
+  spec start = next_line(text, old at)
+  claim result.0 < wanted + 32 and at >= old at and is_near_newline(text, at)
+  claim start <= next_line(text, at)
+    and are_words_of(text[start..next_line(text, at)], words[..result.0])
+  claim if result.1 { next_line(text, at) == at + 1 }
+
+  proof no_words(text[start..start], words[..0])
+  var found: Size = 0
+  while found < wanted and at + text_margin <= text.size {
+    invariant found < wanted + 32 and at >= old at and is_near_newline(text, at)
+    invariant start <= next_line(text, at)
+      and are_words_of(text[start..next_line(text, at)], words[..found])
+
+    spec (middle, earlier) = (next_line(text, at), words[..found])
+    (lines, step, is_odd) = gather_window(text, at, edit words[found..found + 32], edit most_lines)
+    proof words_go_on(
+      text,
+      start,
+      middle,
+      next_line(text, at + step),
+      earlier,
+      words[found..found + lines],
+    )
+    prove words[..found + lines] == earlier + words[found..found + lines]
+    found += lines
+    at += step
+    if is_odd { return (found, true) }
+  }
+
+  (found, false)
+}
+
+// Returns how many lines the window gave, how far to move on, and whether an odd line stopped it.
+inline fn gather_window(
+  text: [u8],
+  at: Size,
+  edit words: [u64],
+  edit most_lines: Int,
+) -> (Size, Size, Bool) {
+  require words.size == 32, at >= 8, at + 64 <= text.size
+  proved require is_near_newline(text, at)
+
+  claim result.0 <= 32 and gives_lines(text, at, at + result.1, words[..result.0])
+  claim if result.2 { next_line(text, at + result.1) == at + result.1 + 1 }
+
+  newlines = masks.bitmask_x64(k => text[at + k] == '\n')
+  digits = masks.bitmask_x64(k => text[at + k].is_digit())
+  misfits = misfits_among(newlines, digits)
+  in_stride = newlines & ((1 << stride) - 1)
+  lines = in_stride.count_ones()
+  proof masks_describe(text, at, newlines, digits, misfits)
+
+  // Gathering as many for each window is quicker than a branch that can't be predicted.
+  most_lines = max(most_lines, lines)
+  gather_words(text[at - 8..at + 64], newlines, most_lines, edit words)
+  if misfits == 0 {
+    prove every k in 0..64 {
+      has_bit(in_stride, k) == (has_bit(newlines, k) and k < stride)
+    }
+
+    proof window_fits(text, at, newlines, in_stride, words, min(most_lines, 32))
+    return (lines, stride, false)
+  }
+
+  fitting = timings.bits_before(newlines, misfits)
+  gather_words(text[at - 8..at + 64], newlines, 32, edit words)
+  proof window_stops(text, at, newlines, masks.first_set_bit(misfits), fitting, words)
+  (fitting.count_ones() - 1, fitting.bit_width() - 1, true)
+}
+
+// Stores the numbers of the first `count` words, and up to seven more.
+inline fn store_words(words: [u64], count: Size, edit out: [u32], at: Size) {
+  require count <= words.size, at + count <= out.size
+  proved require every word in words[..count] { is_digit_word(word) }
+
+  claim out[..at] == (old out)[..at]
+  claim out[at..at + count] == words[..count].map(word => word_number(word))
+
+  for group in 0..(count + 7) / 8 {
+    invariant out[..at] == (old out)[..at]
+    invariant every done in 0..min(8 * group, count) { out[at + done] == word_number(words[done]) }
+
+    start = 8 * group
+    spec before = out
+    row = digits_in(words[start..start + 8])
+    store_numbers<8>(row, edit out, at + start)
+    prove every done in 0..start { out[at + done] == before[at + done] }
+    prove every done in start..min(start + 8, count) {
+      out[at + done] == word_number(words[done])
+    } by {
+      lane_has_the_word(row, done - start, words[done])
+      prove out[at + start..at + start + 8][done - start] == out[at + done]
+    }
+  }
 }
 
 // Stores the word before each newline but the first, for at least `count` of them. The text starts
@@ -225,11 +344,23 @@ simd fn read_mixed(text: [u8], edit out: [u32], from: Cursor) -> Cursor {
 inline fn gather_words(text: [u8], newlines: u64, count: Int, edit words: [u64]) {
   require text.size == 72, words.size == 32
 
+  claim are_gathered(words, text, newlines, min(count, 32))
+
+  spec all = positions(newlines)
   var ends = newlines
-  for start in 0..32 by 4 {
+  for group in 0..8 {
+    invariant positions(ends) == all[min(4 * group, all.size)..]
+    invariant are_gathered(words, text, newlines, 4 * group)
+
+    start = 4 * group
     if start >= count { break }
     for k in 0..4 {
+      invariant positions(ends) == all[min(start + k, all.size)..]
+      invariant are_gathered(words, text, newlines, start + k)
+
+      proof bit_lists.clearing_drops_the_first(ends, all, start + k)
       ends = masks.clear_first_set_bit(ends)
+      proof bit_lists.clearing_drops_the_first(ends, all, start + k + 1)
       words[start + k] = text.load_le64(masks.first_set_bit(ends))
     }
   }
@@ -238,26 +369,41 @@ inline fn gather_words(text: [u8], newlines: u64, count: Int, edit words: [u64])
 // Marks each byte that isn't a digit or a newline, that ends a blank line, or that starts nine
 // digits.
 inline fn misfits_among(newlines: u64, digits: u64) -> u64 {
+  claim are_misfits(result, newlines, digits)
+
   twos = digits & (digits >> 1)
   fours = twos & (twos >> 2)
   nines = fours & (fours >> 4) & (digits >> 8)
   ~(newlines | digits) | (newlines & (newlines <<% 1)) | nines
 }
 
-// Gives each word a lane with just its own line's digits. Of digits and newlines, only a newline
-// lacks bit 4, and with the bytes swapped, the line is all that's below the lowest one.
+// Gives each word a lane with just its own line's digits.
 inline fn digits_in(words: [u64]) -> Row {
   require words.size == 8
 
-  var own = [u64(0); 8], row = [u8(0); 64]
-  for k in 0..8 {
-    word = words[k].swap_bytes()
-    newlines = (~word >> 4) & 0x0101_0101_0101_0101
-    own[k] = word & (newlines -% 1) & ~newlines & 0x0f0f_0f0f_0f0f_0f0f
+  claim every lane in 0..8 {
+    every power in 0..8 {
+      lane_digit(result, 8, lane, power) == word_digit(words[lane], power)
+    }
   }
 
-  for k in 0..64 { row[k] = u8.wrap(own[k / 8] >> (56 - k % 8 * 8)) }
+  var own = [u64(0); 8], row = [u8(0); 64]
+  for k in 0..8 { own[k] = own_digits(words[k]) }
+  for k in 0..64 {
+    invariant every j in 0..k { row[j] == byte_of(own[j / 8], 7 - j % 8) }
+
+    row[k] = u8.wrap(own[k / 8] >> (56 - k % 8 * 8))
+  }
+
   row
+}
+
+// Of digits and newlines, only a newline lacks bit 4, and with the bytes swapped, a word's own line
+// is all that's below the lowest one.
+inline fn own_digits(word: u64) -> u64 {
+  swapped = word.swap_bytes()
+  newlines = (~swapped >> 4) & 0x0101_0101_0101_0101
+  swapped & (newlines -% 1) & ~newlines & 0x0f0f_0f0f_0f0f_0f0f
 }
 
 inline fn shuffle(row: Row, order: Row) -> Row {

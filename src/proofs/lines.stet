@@ -53,6 +53,23 @@ pub proof fn reading_goes_on(text: [u8], from: Int, at: Int, to: Int, found: [In
   readings_join(text[from..at], found, text[at..to], more)
 }
 
+pub proof fn cursors_follow(
+  text: [u8],
+  a: Cursor,
+  b: Cursor,
+  c: Cursor,
+  at_a: [u32],
+  at_b: [u32],
+  at_c: [u32],
+) {
+  require b.follows(a, text, at_a, at_b), c.follows(b, text, at_b, at_c)
+
+  claim c.follows(a, text, at_a, at_c)
+
+  reading_goes_on(text, a.at, b.at, c.at, at_b[a.count..b.count], at_c[b.count..c.count])
+  prove at_c[a.count..c.count] == at_b[a.count..b.count] + at_c[b.count..c.count]
+}
+
 proof fn bare_line_is_read(text: [u8], start: Int, end: Int) {
   require 0 <= start <= end < text.size, is_bare(text[start..end]), text[end] == '\n'
 
