@@ -1,5 +1,6 @@
 // Turns text into batches of timings for a sieve, which are small enough to stay in the cache.
-import ./lines { Cursor }
+import ./line_model
+import ./lines { Cursor, has_read }
 import ./timings { Timing }
 
 pub const batch_size = 2048
@@ -16,49 +17,88 @@ pub type Reader {
   count: Size = 0,
   bare: List<Timing> = [],  // Scratch space for `read_bare_numbers`.
 }
+  claim @count <= @timings.size
 
-pub fn Reader.new() -> Reader { Reader {} }
+pub fn Reader.new() -> Reader {
+  claim result.found() == []
 
-// Reads the text's whole lines, and returns how many bytes they took. It calls `add` each time that
-// it has filled a batch, and keeps the rest for later.
-pub fn Reader.read(edit self, text: [u8], add: fn([u32])) -> Size {
-  var cursor = Cursor { at: 0, count: @count }, next_try: Size = 0
-  while cursor.at < text.size {
+  Reader {}
+}
+
+// The timings that it has read, and that haven't been dropped.
+pub fn Reader.found(self) -> [u32] { @timings[..@count] }
+
+pub fn Reader.drop_first(edit self, count: Size) {
+  require count <= @found().size
+
+  claim @found() == (old self).found()[count..]
+
+  @count -= count
+  @timings.copy_items(count, 0, @count)
+}
+
+// Reads the text's whole lines, and returns how many bytes they took. It stops early once it has
+// found a batch.
+pub fn Reader.read(edit self, text: [u8]) -> Size {
+  spec earlier = (old self).found()
+  claim if fails { line_model.has_bad_line(text) }
+  claim if succeeds {
+    result <= text.size
+      and earlier.is_prefix_of(@found())
+      and has_read(text[..result], @found()[earlier.size..])
+      and (@found().size >= batch_size or not text[result..].has('\n'))
+  }
+
+  proof lines.nothing_is_read()
+  start = Cursor { at: 0, count: @count }
+  var cursor = start, next_try: Size = 0
+  while cursor.count < batch_size {
+    invariant cursor.follows(start, text, old @timings, @timings) and @count == old @count
+    decreases text.size - cursor.at
+
     if cursor.at >= next_try {
-      start = cursor.at
-      cursor = @read_some(text, cursor)
+      spec between = @timings
+      from = cursor
+      proof lines.reading_ends_a_line(text[..from.at], @timings[start.count..from.count])
+      cursor = read_some(text, edit @timings, from, edit @bare)
+      proof lines.cursors_follow(text, start, from, cursor, old @timings, between, @timings)
 
       // Where most lines have a comment or white space, trying vectors on each would be wasted.
-      if cursor.at < start + 32 { next_try = cursor.at + step_size }
-    }
-
-    if cursor.count >= batch_size {
-      add(@timings[..batch_size])
-      cursor.count -= batch_size
-      @timings.copy_items(batch_size, 0, cursor.count)
+      if cursor.at < from.at + 32 { next_try = cursor.at + step_size }
+      if cursor.count >= batch_size { break }
     }
 
     size = text[cursor.at..].find('\n') else break
-    if timings.parse_line(text[cursor.at..cursor.at + size]) is some(timing) {
-      @timings[cursor.count] = lines.narrow(timing)
-      cursor.count += 1
+    spec (before, line_start) = (@timings, cursor)
+    proof if not line_model.is_valid(text[cursor.at..cursor.at + size]) {
+      lines.bad_line_follows(text, cursor.at, cursor.at + size, @timings[start.count..cursor.count])
     }
 
-    cursor.at += size + 1
+    cursor = read_line(text, edit @timings, cursor, size)
+    proof lines.cursors_follow(text, start, line_start, cursor, old @timings, before, @timings)
   }
 
   @count = cursor.count
   cursor.at
 }
 
-// The timings that haven't been in a batch.
-pub fn Reader.rest(self) -> [u32] { @timings[..@count] }
-
 // Each way of reading is slower than the one before it, and takes over where that one gives up.
-fn Reader.read_some(edit self, text: [u8], from: Cursor) -> Cursor {
-  cursor = lines.read(text, edit @timings[..batch_size + lines.room_margin], from)
+fn read_some(text: [u8], edit out: [u32], from: Cursor, edit bare: List<Timing>) -> Cursor {
+  proved require from.at <= text.size and from.count < batch_size
+  proved require from.at == 0 or text[from.at - 1] == '\n'
+
+  claim result.follows(from, text, old out, out)
+
+  cursor = lines.read(text, edit out[..batch_size + lines.room_margin], from)
+  prove out[from.count..cursor.count]
+    == out[..batch_size + lines.room_margin][from.count..cursor.count]
+  prove cursor.follows(from, text, old out, out)
   if cursor.count >= batch_size { return cursor }
-  read_bare_numbers(text, edit @timings, cursor, edit @bare)
+
+  spec between = out
+  end = read_bare_numbers(text, edit out, cursor, edit bare)
+  proof lines.cursors_follow(text, from, cursor, end, old out, between, out)
+  end
 }
 
 simd fn read_bare_numbers(
@@ -67,9 +107,36 @@ simd fn read_bare_numbers(
   from: Cursor,
   edit bare: List<Timing>,
 ) -> Cursor {
+  claim result.follows(from, text, old out, out)
+
   bare.clear()
-  size = timings.read_bare_numbers(text[from.at..].first_items(step_size), edit bare)
+  step = text[from.at..].first_items(step_size)
+  size = timings.read_bare_numbers(step, edit bare)
   edit room = out[from.count..from.count + bare.size]
   for at, timing in bare { room[at] = lines.narrow(timing) }
+  prove step[..size] == text[from.at..from.at + size] and bare[0..] == bare
+  proof lines.spelled_is_read(step[..size], bare)
+  prove out[from.count..from.count + bare.size] == lines.narrowed(bare)
   Cursor { at: from.at + size, count: from.count + bare.size }
+}
+
+inline fn read_line(text: [u8], edit out: [u32], from: Cursor, size: Size) -> Cursor {
+  proved require from.at + size < text.size and from.count <= out.size
+  proved require text[from.at + size] == '\n' and not text[from.at..from.at + size].has('\n')
+
+  spec line = text[from.at..from.at + size]
+  claim succeeds == line_model.is_valid(line)
+  claim if succeeds {
+    result.at > from.at and result.follows(from, text, old out, out)
+  }
+
+  found = timings.parse_line(text[from.at..from.at + size])
+  at = from.at + size + 1
+  proof line_model.one_line(line)
+  prove text[from.at..at] == line + ['\n']
+  proof lines.spelled_is_read(text[from.at..at], line_model.timings_on(line))
+  timing = found else return Cursor { at, count: from.count }
+  out[from.count] = lines.narrow(timing)
+  prove out[from.count..from.count + 1] == lines.narrowed([timing])
+  Cursor { at, count: from.count + 1 }
 }

@@ -6,10 +6,14 @@ fn read_all(text: [u8], piece_size: Size) -> List<u32> {
   var reader = Reader(), found = List<u32>(), at: Size = 0
   while at < text.size {
     piece = text[at..].first_items(piece_size).list() + List.filled(padding, u8(0))
-    at += reader.read(piece, batch => found.extend(batch))
+    at += reader.read(piece)
+    if reader.found().size >= batch_size {
+      found.extend(reader.found()[..batch_size])
+      reader.drop_first(batch_size)
+    }
   }
 
-  found.extend(reader.rest())
+  found.extend(reader.found())
   found
 }
 

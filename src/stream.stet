@@ -1,6 +1,7 @@
 // Summarizes a long run in one pass over its file, without holding its timings.
-import ./batches { Reader }
+import ./batches { Reader, batch_size }
 import ./caps { Caps }
+import ./lines { has_read }
 import ./ranks
 import ./runs { Run }
 import ./sieve { Core, Range, Sieve, block_size, core_limit }
@@ -46,15 +47,53 @@ fn sieve_file<E>(size: Size, plan: Plan, read_at: fn(Size, edit [u8]) -> Size fa
     if at + end == size { buffer[end] = '\n' }  // The last line needs no newline.
 
     text = buffer[..end + batches.padding]
-    used = reader.read(text, batch => sieve.add_blocks(batch)) catch Problem(_) { return none }
+    used = pour(text, edit reader, edit sieve) catch Problem(_) { return none }
     if used == 0 { return none }
     at += used
   }
 
-  rest = reader.rest()
+  rest = reader.found()
   whole = rest.size - rest.size % block_size
   sieve.add_blocks(rest[..whole])
   sieve.finish(rest[whole..])
+}
+
+// Reads the text's whole lines, and returns how many bytes they took. Each batch goes to the sieve,
+// and the reader keeps what's left over.
+fn pour(text: [u8], edit reader: Reader, edit sieve: Sieve) -> Size {
+  spec earlier = (old sieve).seen + (old reader).found()
+  claim if succeeds {
+    all = sieve.seen + reader.found()
+    result <= text.size
+      and earlier.is_prefix_of(all)
+      and has_read(text[..result], all[earlier.size..])
+      and not text[result..].has('\n')
+  }
+
+  proof lines.nothing_is_read()
+  var used: Size = 0
+  loop {
+    spec so_far = sieve.seen + reader.found()
+
+    invariant used <= text.size
+      and earlier.is_prefix_of(so_far)
+      and has_read(text[..used], so_far[earlier.size..])
+
+    spec (before, kept) = (sieve.seen + reader.found(), reader.found())
+    size = reader.read(text[used..])
+    spec added = reader.found()[kept.size..]
+    spec all = sieve.seen + reader.found()
+    prove all == before + added
+    prove all[earlier.size..] == before[earlier.size..] + added
+    prove text[used..][..size] == text[used..used + size]
+    proof lines.reading_goes_on(text, 0, used, used + size, before[earlier.size..], added)
+    used += size
+    if reader.found().size < batch_size { return used }
+
+    sieve.add_blocks(reader.found()[..batch_size])
+    reader.drop_first(batch_size)
+    prove sieve.seen + reader.found() == all
+  }
 }
 
 // Reads timings from places that are spread evenly over the second half of the file.
@@ -67,10 +106,11 @@ fn take_sample<E>(size: Size, read_at: fn(Size, edit [u8]) -> Size fails E) -> L
     if read_at(at, edit buffer[..sample_piece_size]) < sample_piece_size { return none }
 
     (_, some(text)) = buffer.cut('\n') else continue
-    _ = reader.read(text, batch => found.extend(batch)) catch Problem(_) { return none }
+    _ = reader.read(text) catch Problem(_) { return none }
+    found.extend(reader.found())
+    reader.drop_first(reader.found().size)
   }
 
-  found.extend(reader.rest())
   found
 }
 

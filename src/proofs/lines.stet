@@ -70,6 +70,17 @@ pub proof fn cursors_follow(
   prove at_c[a.count..c.count] == at_b[a.count..b.count] + at_c[b.count..c.count]
 }
 
+pub proof fn bad_line_follows(text: [u8], at: Int, end: Int, found: [Int]) {
+  require 0 <= at <= end < text.size, has_read(text[..at], found)
+  require text[end] == '\n', not text[at..end].has('\n'), not line_model.is_valid(text[at..end])
+
+  claim line_model.has_bad_line(text)
+
+  unfold has_read(text[..at], found)
+  line_model.bad_line_spoils(text[..at], timings_in(text[..at]), text[at..end], text[end + 1..])
+  prove text == text[..at] + text[at..end] + ['\n'] + text[end + 1..]
+}
+
 proof fn bare_line_is_read(text: [u8], start: Int, end: Int) {
   require 0 <= start <= end < text.size, is_bare(text[start..end]), text[end] == '\n'
 
