@@ -3,6 +3,7 @@ import cores
 import io
 import ./judge { Policy, Verdict }
 import ./line_model { is_readable, timings_in }
+import ./model
 import ./runs { Run }
 import ./stream
 import ./timings { BadLine, Parser, Timing }
@@ -64,8 +65,22 @@ fn visible_names(folder: Path) -> List<Text> {
 
 // A run that can't be streamed is read whole, which is also how a bad line gets reported.
 fn summarize(file: io.File) -> Run {
-  streamed = stream.summarize(file.size(), (at, edit into) => file.read_at(at, edit into))
-  streamed else Run.of(read_timings(file))
+  claim never uses files except [files.read]
+
+  // However it's read, a run gets the plain version's summary, and a file with a bad line gets
+  // none.
+  claim every contents: List<u8> {
+    if succeeds and io.holds(file.name, contents) { model.is_summary_of_file(result, contents) }
+  }
+
+  // A file is only refused if it has a bad line or no timings.
+  claim every contents: List<u8> {
+    if fails BadInput(_) and io.holds(file.name, contents) {
+      not is_readable(contents) or timings_in(contents).size == 0
+    }
+  }
+
+  stream.summarize(file, file.size()) else Run.of(read_timings(file))
 }
 
 fn read_timings(file: io.File) -> List<Timing> {

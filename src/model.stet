@@ -1,8 +1,15 @@
 // What a run's summary has to be: README.md's "How it decides", in exact arithmetic. It's never
 // compiled. Both ways of reading a run are proved against it, so it must share no code with them.
 import ./caps { Caps }
+import ./line_model { is_readable, timings_in }
 import ./runs { Run }
 import ./timings { Timing }
+
+// The file has no bad line, each of its timings is counted once, and this is their summary.
+pub spec fn is_summary_of_file(run: Run, contents: [u8]) -> Bool {
+  timings = timings_in(contents)
+  is_readable(contents) and counts_each_once(run, timings) and is_summary(run, timings)
+}
 
 // Every field of the summary is the one that the plain version gives.
 pub spec fn is_summary(run: Run, timings: [Int]) -> Bool {
@@ -40,9 +47,11 @@ pub spec fn tail_of(count: Int) -> Int { min((count + 99) / 100, (count - 1) / 2
 
 // The caps are the range of the rest, widened on each side by its own width plus 1.
 pub spec fn are_caps_of(caps: Caps, half: [Int]) -> Bool {
-  (first, last) =
-    (at_rank(half, tail_of(half.size)), at_rank(half, half.size - 1 - tail_of(half.size)))
-  caps.low == max(2 * first - last - 1, 0)
+  (low_rank, high_rank) = (tail_of(half.size), half.size - 1 - tail_of(half.size))
+  (first, last) = (at_rank(half, low_rank), at_rank(half, high_rank))
+  is_at_rank(half, low_rank, first)
+    and is_at_rank(half, high_rank, last)
+    and caps.low == max(2 * first - last - 1, 0)
     and caps.high == min(2 * last - first + 1, Int.max_value())
 }
 
@@ -187,14 +196,12 @@ proof fn one_cut_is_best(sums: [Int], a: Int, b: Int) {
 // A slowdown in many iterations isn't capped away: of the half that sets the caps, at most 1% is
 // beyond either one, rounded up.
 pub proof fn few_are_capped(half: [Timing], caps: Caps) {
-  require 0 < half.size <= 1 << 48, are_caps_of(caps, half)
+  require are_caps_of(caps, half)
 
   claim half.count(timing => timing > caps.high) <= (half.size + 99) / 100
   claim half.count(timing => timing < caps.low) <= (half.size + 99) / 100
 
   tail = tail_of(half.size)
-  ranks_are_those_of_a_sort(half, tail)
-  ranks_are_those_of_a_sort(half, half.size - 1 - tail)
   (first, last) = (at_rank(half, tail), at_rank(half, half.size - 1 - tail))
   prove caps.low <= first <= last <= caps.high
 }

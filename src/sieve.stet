@@ -703,7 +703,9 @@ fn percentiles_from(
   proved require ties.1 <= half.count(timing => timing == core.high)
 
   claim if result is some(found) {
-    found.low == model.at_rank(half, rank)
+    model.is_at_rank(half, rank, found.low)
+      and model.is_at_rank(half, half.size - 1 - rank, found.high)
+      and found.low == model.at_rank(half, rank)
       and found.high == model.at_rank(half, half.size - 1 - rank)
       and found.low <= core.low
       and core.high <= found.high

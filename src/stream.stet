@@ -1,7 +1,12 @@
 // Summarizes a long run in one pass over its file, without holding its timings.
+part proofs/stream
+
+import io
 import ./batches { Reader, batch_size }
 import ./caps { Caps }
-import ./lines { has_read }
+import ./line_model { timings_in }
+import ./lines { has_read, narrowed }
+import ./model
 import ./ranks
 import ./runs { Run }
 import ./sieve { Core, Range, Sieve, block_size, core_limit }
@@ -27,35 +32,120 @@ const cautious = Plan { tail_percent: 20, late_percent: 25 }
 
 // Returns what `Run.of` would for the timings in a file of `size` bytes, or none if the file has to
 // be read whole: it's short, it has a bad line, or its sample doesn't give a core that works.
-pub fn summarize<E>(size: Size, read_at: fn(Size, edit [u8]) -> Size fails E) -> Run? {
+pub fn summarize(file: io.File, size: Size) -> Run? {
+  claim never uses files except [files.read]
+  claim every contents: List<u8> {
+    if succeeds
+        and result is some(run)
+        and io.holds(file.name, contents)
+        and contents.size == size {
+      model.is_summary_of_file(run, contents)
+    }
+  }
+
   if size < min_file_size { return none }
 
-  sieve_file(size, usual, read_at) else sieve_file(size, cautious, read_at)
+  sieve_file(file, size, usual) else sieve_file(file, size, cautious)
 }
 
-fn sieve_file<E>(size: Size, plan: Plan, read_at: fn(Size, edit [u8]) -> Size fails E) -> Run? {
-  var sieve = try sieve_for(try take_sample(size, read_at), plan, size)
+fn sieve_file(file: io.File, size: Size, plan: Plan) -> Run? {
+  claim every contents: List<u8> {
+    if succeeds
+        and result is some(run)
+        and io.holds(file.name, contents)
+        and contents.size == size {
+      model.is_summary_of_file(run, contents)
+    }
+  }
+
+  var sieve = try sieve_for(try take_sample(file, size), plan, size)
   var buffer = List.filled(piece_size + batches.padding, u8(0))
   var reader = Reader(), at: Size = 0
+  spec var text: [u8] = []
+  proof lines.nothing_is_read()
   while at < size {
+    invariant at <= size + 1 and buffer.size == piece_size + batches.padding
+    invariant has_read(text, sieve.seen + reader.found())
+    invariant every contents: List<u8> {
+      if io.holds(file.name, contents) and contents.size == size {
+        text == (contents + ['\n'])[..at]
+      }
+    }
+
     if at + piece_size > size / 100 * plan.late_percent { sieve.begin_late_blocks() }
 
     // A line that's cut off is read again, at the start of the next piece.
-    var end = min(piece_size, size - at)
-    if read_at(at, edit buffer[..end]) < end { return none }
-    buffer[end..end + batches.padding].fill(0)
-    if at + end == size { buffer[end] = '\n' }  // The last line needs no newline.
+    end = min(piece_size, size - at)
+    if file.read_at(at, edit buffer[..end]) < end { return none }
+    spec piece = buffer[..end] + if at + end == size { ['\n'] } else { [] }
+    prove every contents: List<u8> {
+      if io.holds(file.name, contents) and contents.size == size {
+        piece == (contents + ['\n'])[at..at + piece.size]
+      }
+    }
 
-    text = buffer[..end + batches.padding]
-    used = pour(text, edit reader, edit sieve) catch Problem(_) { return none }
-    if used == 0 { return none }
+    used = try pour_piece(
+      edit buffer[..end + batches.padding],
+      at + end == size,
+      edit reader,
+      edit sieve,
+      proof_only(text),
+    )
+    spec text = text + piece[..used]
     at += used
   }
 
   rest = reader.found()
   whole = rest.size - rest.size % block_size
+  spec found = sieve.seen + rest
   sieve.add_blocks(rest[..whole])
-  sieve.finish(rest[whole..])
+  prove sieve.seen + rest[whole..] == found
+  run = try sieve.finish(rest[whole..])
+  prove every contents: List<u8> {
+    if io.holds(file.name, contents) and contents.size == size {
+      model.is_summary_of_file(run, contents)
+    }
+  } by {
+    summary_is_the_files(run, found, text, contents)
+  }
+
+  run
+}
+
+// Pads a piece of the file, and pours it. Returns none if it has a bad line, or no whole one.
+fn pour_piece(
+  edit padded: [u8],
+  is_last: Bool,
+  edit reader: Reader,
+  edit sieve: Sieve,
+  earlier_text: ProofOnly<List<u8>>,
+) -> Size? {
+  require padded.size >= batches.padding
+  proved require has_read(earlier_text, sieve.seen + reader.found())
+
+  spec piece = (old padded)[..old padded.size - batches.padding] + if is_last { ['\n'] } else { [] }
+  claim if result is some(used) {
+    0 < used <= piece.size and has_read(earlier_text + piece[..used], sieve.seen + reader.found())
+  }
+
+  end = padded.size - batches.padding
+  padded[end..].fill(0)
+  if is_last { padded[end] = '\n' }  // The last line needs no newline.
+
+  spec earlier = sieve.seen + reader.found()
+  used = pour(padded, edit reader, edit sieve) catch Problem(_) { return none }
+  if used == 0 { return none }
+
+  spec added = (sieve.seen + reader.found())[earlier.size..]
+  proof {
+    lines.reading_ends_a_line(padded[..used], added)
+    prove used <= piece.size
+    prove padded[..used] == piece[..used]
+    lines.readings_join(earlier_text, earlier, piece[..used], added)
+    prove sieve.seen + reader.found() == earlier + added
+  }
+
+  used
 }
 
 // Reads the text's whole lines, and returns how many bytes they took. Each batch goes to the sieve,
@@ -97,13 +187,13 @@ fn pour(text: [u8], edit reader: Reader, edit sieve: Sieve) -> Size {
 }
 
 // Reads timings from places that are spread evenly over the second half of the file.
-fn take_sample<E>(size: Size, read_at: fn(Size, edit [u8]) -> Size fails E) -> List<u32>? {
+fn take_sample(file: io.File, size: Size) -> List<u32>? {
   var buffer = [u8(0); sample_piece_size + batches.padding]
   var found = List<u32>(), reader = Reader()
   found.reserve(sample_pieces * sample_piece_size / 2)
   for piece in 0..sample_pieces {
     at = size / 2 + (size / 2 - sample_piece_size) / (sample_pieces - 1) * piece
-    if read_at(at, edit buffer[..sample_piece_size]) < sample_piece_size { return none }
+    if file.read_at(at, edit buffer[..sample_piece_size]) < sample_piece_size { return none }
 
     (_, some(text)) = buffer.cut('\n') else continue
     _ = reader.read(text) catch Problem(_) { return none }
@@ -116,6 +206,8 @@ fn take_sample<E>(size: Size, read_at: fn(Size, edit [u8]) -> Size fails E) -> L
 
 // Returns none if the timings are too large for a sieve, or too far apart.
 fn sieve_for(sample: [u32], plan: Plan, file_size: Size) -> Sieve? {
+  claim if result is some(sieve) { sieve.seen == [] }
+
   // If the 99th percentile is beyond any core, the caps are most likely too far apart.
   if sample.is_empty() or ranks.count_above(sample, core_limit) > sample.size / 100 { return none }
 

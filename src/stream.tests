@@ -1,23 +1,21 @@
 import random
+import system { FakeDisk }
 import ./plain
 import ./timings { Timing }
 
-fn read_from(text: [u8], at: Size, edit into: [u8]) -> Size {
-  found = text[min(at, text.size)..].first_items(into.size)
-  into[..found.size].copy_from(found)
-  found.size
+with Fs, Disk, FileInfo, FileControl = FakeDisk.new()
+
+fn file_of(text: [u8]) -> io.File {
+  io.save("run", text, durable: false)
+  io.open("run")
 }
 
 // Streams the text, as a file whose size was `size` when it was opened.
-fn streamed_as(text: [u8], size: Size) -> Run? {
-  summarize(size, (at, edit into) => read_from(text, at, edit into))
-}
+fn streamed_as(text: [u8], size: Size) -> Run? { summarize(file_of(text), size) }
 
 fn streamed(text: [u8]) -> Run? { streamed_as(text, text.size) }
 
-fn by_usual_plan(text: [u8]) -> Run? {
-  sieve_file(text.size, usual, (at, edit into) => read_from(text, at, edit into))
-}
+fn by_usual_plan(text: [u8]) -> Run? { sieve_file(file_of(text), text.size, usual) }
 
 // A run with warm-up and spikes, that's long enough to stream.
 fn long_run(level: Timing, spread: Timing) -> List<Timing> {

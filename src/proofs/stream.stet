@@ -1,0 +1,80 @@
+// Why it does no harm that a sieve is given the largest u32 in place of any larger timing.
+part of stream
+
+proof fn narrowing_keeps_sums(timings: [Int], caps: Caps) {
+  require caps.high < u32.max_value()
+  decreases timings.size
+
+  spec narrow = narrowed(timings)
+  claim model.count_outside(narrow, caps) == model.count_outside(timings, caps)
+  claim model.capped_sum(narrow, caps) == model.capped_sum(timings, caps)
+  claim model.step_sum(narrow, caps) == model.step_sum(timings, caps)
+  claim model.squared_step_sum(narrow, caps) == model.squared_step_sum(timings, caps)
+
+  if timings.size > 0 {
+    last = timings.size - 1
+    narrowing_keeps_sums(timings[..last], caps)
+    prove narrow == narrowed(timings[..last]) + [narrow[last]]
+    prove model.capped(narrow[last], caps) == model.capped(timings[last], caps)
+  }
+}
+
+proof fn narrowing_keeps_ranks(timings: [Int], rank: Int, value: Int) {
+  require model.is_at_rank(narrowed(timings), rank, value), value < u32.max_value()
+
+  claim model.is_at_rank(timings, rank, value) and model.at_rank(timings, rank) == value
+
+  prove narrowed(timings).count(timing => timing < value) == timings.count(timing => timing < value)
+  prove narrowed(timings).count(timing => timing <= value)
+    == timings.count(timing => timing <= value)
+
+  model.rank_has_one_value(timings, rank, value)
+}
+
+proof fn narrowing_keeps_caps(half: [Int], caps: Caps) {
+  require model.are_caps_of(caps, narrowed(half)), caps.high < u32.max_value()
+
+  claim model.are_caps_of(caps, half)
+
+  (low_rank, high_rank) = (model.tail_of(half.size), half.size - 1 - model.tail_of(half.size))
+  (first, last) =
+    (model.at_rank(narrowed(half), low_rank), model.at_rank(narrowed(half), high_rank))
+  prove first <= last
+  narrowing_keeps_ranks(half, low_rank, first)
+  narrowing_keeps_ranks(half, high_rank, last)
+}
+
+proof fn narrowing_keeps_the_summary(run: Run, timings: [Int]) {
+  require model.is_summary(run, narrowed(timings)), run.caps.high < u32.max_value()
+
+  claim model.is_summary(run, timings)
+
+  (narrow, size) = (narrowed(timings), model.block_size_of(timings.size))
+  unfold model.is_summary(run, narrow)
+  prove narrow[timings.size / 2..] == narrowed(timings[timings.size / 2..])
+  narrowing_keeps_caps(timings[timings.size / 2..], run.caps)
+  prove narrow[run.warm_up..] == narrowed(timings[run.warm_up..])
+  narrowing_keeps_sums(timings[run.warm_up..], run.caps)
+  prove every block in 0..timings.size / size {
+    model.block_sums(narrow, size, run.caps)[block]
+      == model.block_sums(timings, size, run.caps)[block]
+  } by {
+    prove narrow[block * size..][..size] == narrowed(timings[block * size..][..size])
+    narrowing_keeps_sums(timings[block * size..][..size], run.caps)
+  }
+
+  prove model.block_sums(narrow, size, run.caps) == model.block_sums(timings, size, run.caps)
+  unfold model.is_summary(run, timings)
+}
+
+proof fn summary_is_the_files(run: Run, found: [Int], text: [u8], contents: [u8]) {
+  require has_read(text, found), text == contents or text == contents + ['\n']
+  require model.is_summary(run, found), run.caps.high < u32.max_value()
+
+  claim model.is_summary_of_file(run, contents)
+
+  lines.reading_ends_a_line(text, found)
+  line_model.last_newline_is_optional(contents)
+  narrowing_keeps_the_summary(run, timings_in(contents))
+  unfold model.is_summary(run, timings_in(contents))
+}
