@@ -24,33 +24,99 @@ pub data BadInput { message: Text }
 
 data RunFile { build: Build, benchmark: Text, name: Text }
 
+data Summarized { file: RunFile, run: Run }
+
 // Returns the benchmarks of either build, sorted by name. Each core reads one run at a time.
 pub fn read(old_folder: Path, new_folder: Path) -> List<Benchmark> {
-  var benchmarks = Map<Text, Benchmark>()
-  files = find_runs(:old_build, old_folder, edit benchmarks)
-    + find_runs(:new_build, new_folder, edit benchmarks)
-  if benchmarks.is_empty() { fail BadInput { message: "neither build has a benchmark" } }
+  claim never uses files except [files.read]
 
-  summaries = cores.map(files, file => {
+  // Each summary came from the file of its own build, benchmark and name.
+  claim if succeeds {
+    every benchmark in result {
+      are_read_from(benchmark.old_runs, old_folder, benchmark.name)
+        and are_read_from(benchmark.new_runs, new_folder, benchmark.name)
+    }
+  }
+
+  var names = Set<Text>()
+  files =
+    find_runs(:old_build, old_folder, edit names) + find_runs(:new_build, new_folder, edit names)
+  if names.is_empty() { fail BadInput { message: "neither build has a benchmark" } }
+
+  summarized = cores.map(files, file => {
     folder = if file.build is :old_build { old_folder } else { new_folder }
-    summarize(io.open("{folder}/{file.benchmark}/{file.name}"))
+    Summarized { file, run: read_run(folder, file.benchmark, file.name) }
   })
 
-  for at, file in files {
-    edit benchmark = benchmarks.get(file.benchmark) else panic("find_runs added it")
-    edit runs = if file.build is :old_build { benchmark.old_runs } else { benchmark.new_runs }
-    runs.names.push(file.name)
-    runs.summaries.push(summaries[at])
+  prove every item in summarized {
+    folder = if item.file.build is :old_build { old_folder } else { new_folder }
+    was_read(item.run, folder, item.file.benchmark, item.file.name)
+  }
+
+  group(names, summarized)
+}
+
+spec fn was_read(summary: Run, folder: Path, benchmark: Str, name: Str) -> Bool {
+  any read_run(its_folder, its_benchmark, its_name) returned run {
+    its_folder == folder
+      and its_benchmark == benchmark
+      and its_name == name
+      and identical(run, summary)
+  }
+}
+
+spec fn are_read_from(runs: Runs, folder: Path, benchmark: Str) -> Bool {
+  runs.names.size == runs.summaries.size
+    and every at, name in runs.names { was_read(runs.summaries[at], folder, benchmark, name) }
+}
+
+// Puts each run under its own benchmark and build.
+fn group(names: Set<Text>, summarized: [Summarized]) -> List<Benchmark> {
+  claim every benchmark in result {
+    names.has(benchmark.name) and benchmark.has_own_runs(summarized)
+  }
+
+  claim every name in names {
+    any benchmark in result { benchmark.name == name }
+  }
+
+  claim every item in summarized { names.has(item.file.benchmark) }
+  claim result.size == names.size
+
+  var benchmarks = Map<Text, Benchmark>()
+  for name in names { benchmarks[name] = Benchmark { name } }
+  for at, item in summarized {
+    invariant every name, benchmark in benchmarks {
+      benchmark.name == name and benchmark.has_own_runs(summarized[..at])
+    }
+
+    invariant every name: Text { benchmarks.has(name) == names.has(name) }
+
+    edit benchmark = benchmarks.get(item.file.benchmark) else panic("find_runs added it")
+    edit runs = if item.file.build is :old_build { benchmark.old_runs } else { benchmark.new_runs }
+    runs.names.push(item.file.name)
+    runs.summaries.push(item.run)
   }
 
   benchmarks.values().sorted_by(benchmark => benchmark.name[..])
 }
 
+spec fn Benchmark.has_own_runs(self, summarized: [Summarized]) -> Bool {
+  @old_runs.are_those_of(summarized, :old_build, @name)
+    and @new_runs.are_those_of(summarized, :new_build, @name)
+}
+
+// They're all the runs of this build and benchmark, each once and in order, and no others.
+spec fn Runs.are_those_of(self, summarized: [Summarized], build: Build, benchmark: Str) -> Bool {
+  own = summarized.filter(item => item.file.build == build and item.file.benchmark == benchmark)
+  @names == own.map(item => item.file.name) and identical(@summaries, own.map(item => item.run))
+}
+
 // Lists a build's runs, and adds its benchmarks, including any whose folder is empty.
-fn find_runs(build: Build, folder: Path, edit benchmarks: Map<Text, Benchmark>) -> List<RunFile> {
+fn find_runs(build: Build, folder: Path, edit benchmarks: Set<Text>) -> List<RunFile> {
   var files = List<RunFile>()
   for benchmark in visible_names(folder) {
-    benchmarks[benchmark] = Benchmark { name: benchmark }
+    benchmarks.add(benchmark)
     for name in visible_names("{folder}/{benchmark}") {
       files.push(RunFile { build, benchmark, name })
     }
@@ -62,6 +128,18 @@ fn find_runs(build: Build, folder: Path, edit benchmarks: Map<Text, Benchmark>) 
 fn visible_names(folder: Path) -> List<Text> {
   io.list_names(folder).filter(name => not name.starts_with("."))
 }
+
+fn read_run(folder: Path, benchmark: Str, name: Str) -> Run {
+  claim every contents: List<u8> {
+    if succeeds and io.holds(run_path(folder, benchmark, name).display(), contents) {
+      model.is_summary_of_file(result, contents)
+    }
+  }
+
+  summarize(io.open(run_path(folder, benchmark, name)))
+}
+
+fn run_path(folder: Path, benchmark: Str, name: Str) -> Path { "{folder}/{benchmark}/{name}" }
 
 // A run that can't be streamed is read whole, which is also how a bad line gets reported.
 fn summarize(file: io.File) -> Run {
