@@ -1,4 +1,6 @@
 // Reads two builds' folders, in which each run is the file BUILD/BENCHMARK/RUN.
+part proofs/builds
+
 import cores
 import io
 import ./judge { Policy, Verdict }
@@ -38,6 +40,11 @@ pub fn read(old_folder: Path, new_folder: Path) -> List<Benchmark> {
     }
   }
 
+  // No benchmark or run that the folders list is left out.
+  claim if succeeds {
+    covers(result, :old_build, old_folder) and covers(result, :new_build, new_folder)
+  }
+
   var names = Set<Text>()
   files =
     find_runs(:old_build, old_folder, edit names) + find_runs(:new_build, new_folder, edit names)
@@ -53,7 +60,43 @@ pub fn read(old_folder: Path, new_folder: Path) -> List<Benchmark> {
     was_read(item.run, folder, item.file.benchmark, item.file.name)
   }
 
-  group(names, summarized)
+  prove summarized.map(item => item.file) == files
+  benchmarks = group(names, summarized)
+  prove every build: Build {
+    every benchmark: Text {
+      every runs: List<Text> {
+        if has_files(names, files, build, benchmark, runs) {
+          has_runs(benchmarks, build, benchmark, runs)
+        }
+      }
+    }
+  } by {
+    files_become_runs(names, summarized, benchmarks, build, benchmark, runs)
+  }
+
+  benchmarks
+}
+
+// They have each benchmark that the build's folder listed, and each run that it listed for that.
+spec fn covers(benchmarks: [Benchmark], build: Build, folder: Path) -> Bool {
+  any visible_names(path) returned listed {
+    path == folder and every benchmark in listed {
+      any run_names(its_folder, its_benchmark) returned runs {
+        its_folder == folder
+          and its_benchmark == benchmark
+          and has_runs(benchmarks, build, benchmark, runs)
+      }
+    }
+  }
+}
+
+spec fn has_runs(benchmarks: [Benchmark], build: Build, name: Text, runs: [Text]) -> Bool {
+  opaque
+
+  any benchmark in benchmarks {
+    own = if build is :old_build { benchmark.old_runs } else { benchmark.new_runs }
+    benchmark.name == name and every run in runs { own.names.has(run) }
+  }
 }
 
 spec fn was_read(summary: Run, folder: Path, benchmark: Str, name: Str) -> Bool {
@@ -114,16 +157,29 @@ spec fn Runs.are_those_of(self, summarized: [Summarized], build: Build, benchmar
 
 // Lists a build's runs, and adds its benchmarks, including any whose folder is empty.
 fn find_runs(build: Build, folder: Path, edit benchmarks: Set<Text>) -> List<RunFile> {
+  claim every name in old benchmarks { benchmarks.has(name) }
+  claim if succeeds { are_listed(benchmarks, result, build, folder) }
+
   var files = List<RunFile>()
-  for benchmark in visible_names(folder) {
-    benchmarks.add(benchmark)
-    for name in visible_names("{folder}/{benchmark}") {
-      files.push(RunFile { build, benchmark, name })
+  listed = visible_names(folder)
+  for at, benchmark in listed {
+    invariant every name in old benchmarks { benchmarks.has(name) }
+    invariant every done in 0..at {
+      any run_names(its_folder, its_benchmark) returned runs {
+        its_folder == folder
+          and its_benchmark == listed[done]
+          and has_files(benchmarks, files, build, listed[done], runs)
+      }
     }
+
+    benchmarks.add(benchmark)
+    files.append(run_names(folder, benchmark).map(name => RunFile { build, benchmark, name }))
   }
 
   files
 }
+
+fn run_names(folder: Path, benchmark: Str) -> List<Text> { visible_names("{folder}/{benchmark}") }
 
 fn visible_names(folder: Path) -> List<Text> {
   io.list_names(folder).filter(name => not name.starts_with("."))

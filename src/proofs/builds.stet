@@ -1,0 +1,53 @@
+// Why every run that a folder lists ends up under its benchmark.
+part of builds
+
+spec fn are_listed(names: Set<Text>, files: [RunFile], build: Build, folder: Path) -> Bool {
+  any visible_names(path) returned listed {
+    path == folder and every benchmark in listed {
+      any run_names(its_folder, its_benchmark) returned runs {
+        its_folder == folder
+          and its_benchmark == benchmark
+          and has_files(names, files, build, benchmark, runs)
+      }
+    }
+  }
+}
+
+spec fn has_files(
+  names: Set<Text>,
+  files: [RunFile],
+  build: Build,
+  benchmark: Text,
+  runs: [Text],
+) -> Bool {
+  names.has(benchmark) and every name in runs { files.has(RunFile { build, benchmark, name }) }
+}
+
+proof fn files_become_runs(
+  names: Set<Text>,
+  summarized: [Summarized],
+  benchmarks: [Benchmark],
+  build: Build,
+  name: Text,
+  runs: [Text],
+) {
+  require every benchmark in benchmarks { benchmark.has_own_runs(summarized) }
+  require every each in names {
+    any benchmark in benchmarks { benchmark.name == each }
+  }
+
+  require has_files(names, summarized.map(item => item.file), build, name, runs)
+
+  claim has_runs(benchmarks, build, name, runs)
+
+  unfold has_runs(benchmarks, build, name, runs)
+  if benchmarks.first_where(each => each.name == name) is some(benchmark) {
+    own = if build is :old_build { benchmark.old_runs } else { benchmark.new_runs }
+    prove own.are_those_of(summarized, build, name)
+    prove every item in summarized {
+      if item.file.build == build and item.file.benchmark == name { own.names.has(item.file.name) }
+    }
+
+    prove every run in runs { own.names.has(run) }
+  }
+}
