@@ -19,6 +19,11 @@ pub data Benchmark { name: Text, old_runs: Runs = Runs {}, new_runs: Runs = Runs
 pub data Runs { names: List<Text> = [], summaries: List<Run> = [] }
 
 pub fn Benchmark.verdict(self, policy: Policy) -> Verdict {
+  // The builds aren't mixed up on their way to the judge.
+  claim if result == :slower {
+    judge.mean(@new_runs.summaries) > judge.mean(@old_runs.summaries)
+  }
+
   judge.verdict(@old_runs.summaries, @new_runs.summaries, policy)
 }
 
@@ -214,23 +219,29 @@ fn summarize(file: io.File) -> Run {
     }
   }
 
-  stream.summarize(file, file.size()) else Run.of(read_timings(file))
+  size = file.size()
+  stream.summarize(file, size) else Run.of(read_timings(file, size))
 }
 
-fn read_timings(file: io.File) -> List<Timing> {
+// The file has these contents, as far as its reads have shown.
+spec fn is_contents(file: io.File, size: Size, contents: [u8]) -> Bool {
+  io.holds(file.name, contents) and contents.size == size
+}
+
+fn read_timings(file: io.File, size: Size) -> List<Timing> {
   claim every contents: List<u8> {
-    if succeeds and io.holds(file.name, contents) {
+    if succeeds and is_contents(file, size, contents) {
       is_readable(contents) and result == timings_in(contents) and result.size > 0
     }
   }
 
   claim every contents: List<u8> {
-    if fails BadInput(_) and io.holds(file.name, contents) {
+    if fails BadInput(_) and is_contents(file, size, contents) {
       not is_readable(contents) or timings_in(contents).size == 0
     }
   }
 
-  timings = parse(file) catch BadLine(line) {
+  timings = parse(file, size) catch BadLine(line) {
     fail BadInput { message: "{file.name}:{line.number}: {line.problem.message}" }
   }
 
@@ -243,36 +254,35 @@ fn read_timings(file: io.File) -> List<Timing> {
 }
 
 // Reads up to the size that the file had at the start, and fails if it has become shorter.
-fn parse(file: io.File) -> List<Timing> {
+fn parse(file: io.File, size: Size) -> List<Timing> {
   claim never uses files except [files.read]
   claim every contents: List<u8> {
-    if succeeds and io.holds(file.name, contents) {
+    if succeeds and is_contents(file, size, contents) {
       is_readable(contents) and result == timings_in(contents)
     }
   }
 
   claim every contents: List<u8> {
-    if fails BadLine(_) and io.holds(file.name, contents) { not is_readable(contents) }
+    if fails BadLine(_) and is_contents(file, size, contents) { not is_readable(contents) }
   }
 
-  size = file.size()
   var buffer = List.filled(min(size, piece_size), u8(0))
   var parser = Parser(), at: Size = 0
   while at < size {
     invariant at <= size
     invariant every contents: List<u8> {
-      if io.holds(file.name, contents) { contents.size == size and parser.text() == contents[..at] }
+      if is_contents(file, size, contents) { parser.text() == contents[..at] }
     }
 
     end = min(buffer.size, size - at)
     if file.read_at(at, edit buffer[..end]) < end { fail file.error(:busy) }
     spec text = parser.text() + buffer[..end]
     prove every contents: List<u8> {
-      if io.holds(file.name, contents) { text == contents[..at + end] }
+      if is_contents(file, size, contents) { text == contents[..at + end] }
     }
 
     prove every contents: List<u8> {
-      if io.holds(file.name, contents) and line_model.has_bad_line(text) {
+      if is_contents(file, size, contents) and line_model.has_bad_line(text) {
         not is_readable(contents)
       }
     } by {

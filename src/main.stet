@@ -28,6 +28,15 @@ Options is cli.Cli {
 }
 
 fn exit_code(benchmarks: [Benchmark], policy: Policy) -> u8 {
+  // A slowdown is never hidden behind another code, and success needs a verdict on everything.
+  claim every benchmark in benchmarks {
+    if benchmark.verdict(policy) == :slower { result == 1 }
+  }
+
+  claim every benchmark in benchmarks {
+    if benchmark.verdict(policy) == :needs_more_runs { result != 0 }
+  }
+
   verdicts = benchmarks.map(benchmark => benchmark.verdict(policy))
   if verdicts.has(:slower) { 1 } else if verdicts.has(:needs_more_runs) { 3 } else { 0 }
 }

@@ -71,6 +71,30 @@ test "--runs accounts for each run's timings" with scenarios {
   })
 }
 
+test "each run is printed under its own benchmark, build and name" with scenarios {
+  with_tool(() => {
+    // Names are shared between the builds and the benchmarks, and each run has its own mean.
+    files = ["a/x/1", "a/x/2", "b/x/1", "a/y/2", "b/y/1", "b/y/2", "b/y/3", "b/z/x"]
+    for at, file in files { write_file(file, "{100 + at}\n") }
+
+    (_, some(details)) = run_command("a b --runs").stdout.cut_text("\n\n") else {
+      panic("--runs prints two tables")
+    }
+
+    rows = details.lines()[1..].map(line => line.words().list())
+    expect rows.map(row => "{row[0]} {row[1]} {row[2]} {row[7]}") == [
+      "x old 1 100.00",
+      "x old 2 101.00",
+      "x new 1 102.00",
+      "y old 2 103.00",
+      "y new 1 104.00",
+      "y new 2 105.00",
+      "y new 3 106.00",
+      "z new x 107.00",
+    ]
+  })
+}
+
 test "the options move the verdict and the exit code" with scenarios {
   with_tool(() => {
     write_runs("a/x", [1000, 1010, 1020])
