@@ -53,13 +53,13 @@ pub fn Reader.read(edit self, text: [u8]) -> Size {
   start = Cursor { at: 0, count: @count }
   var cursor = start, next_try: Size = 0
   while cursor.count < batch_size {
-    invariant cursor.follows(start, text, old @timings, @timings) and @count == old @count
+    // Every line before the cursor has given its timing, once.
+    invariant cursor.follows(start, text, old @timings, @timings)
     decreases text.size - cursor.at
 
     if cursor.at >= next_try {
       spec between = @timings
       from = cursor
-      proof lines.reading_ends_a_line(text[..from.at], @timings[start.count..from.count])
       cursor = read_some(text, edit @timings, from, edit @bare)
       proof lines.cursors_follow(text, start, from, cursor, old @timings, between, @timings)
 
@@ -90,9 +90,6 @@ fn read_some(text: [u8], edit out: [u32], from: Cursor, edit bare: List<Timing>)
   claim result.follows(from, text, old out, out)
 
   cursor = lines.read(text, edit out[..batch_size + lines.room_margin], from)
-  prove out[from.count..cursor.count]
-    == out[..batch_size + lines.room_margin][from.count..cursor.count]
-  prove cursor.follows(from, text, old out, out)
   if cursor.count >= batch_size { return cursor }
 
   spec between = out
@@ -114,9 +111,6 @@ simd fn read_bare_numbers(
   size = timings.read_bare_numbers(step, edit bare)
   edit room = out[from.count..from.count + bare.size]
   for at, timing in bare { room[at] = lines.narrow(timing) }
-  prove step[..size] == text[from.at..from.at + size] and bare[0..] == bare
-  proof lines.spelled_is_read(step[..size], bare)
-  prove out[from.count..from.count + bare.size] == lines.narrowed(bare)
   Cursor { at: from.at + size, count: from.count + bare.size }
 }
 
@@ -133,10 +127,7 @@ inline fn read_line(text: [u8], edit out: [u32], from: Cursor, size: Size) -> Cu
   found = timings.parse_line(text[from.at..from.at + size])
   at = from.at + size + 1
   proof line_model.one_line(line)
-  prove text[from.at..at] == line + ['\n']
-  proof lines.spelled_is_read(text[from.at..at], line_model.timings_on(line))
   timing = found else return Cursor { at, count: from.count }
   out[from.count] = lines.narrow(timing)
-  prove out[from.count..from.count + 1] == lines.narrowed([timing])
   Cursor { at, count: from.count + 1 }
 }

@@ -30,12 +30,10 @@ pub proof fn positions_filter(mask: u64, items: [u32], from: Int, is_marked: fn(
   claim positions(mask).map(k => items[k]) == items[from..].filter(is_marked)
 
   first = masks.first_set_bit(mask)
-  prove first >= from
   filter_none(items[from..first], is_marked)
   if mask != 0 {
     positions_filter(masks.clear_first_set_bit(mask), items, first + 1, is_marked)
     prove items[from..] == items[from..first] + [items[first]] + items[first + 1..]
-    prove items[from..].filter(is_marked) == [items[first]] + items[first + 1..].filter(is_marked)
   }
 }
 
@@ -56,15 +54,7 @@ pub proof fn none_between(mask: u64, index: Int) {
 
   rest = masks.clear_first_set_bit(mask)
   prove all == [masks.first_set_bit(mask)] + positions(rest)
-  if index > 0 {
-    none_between(rest, index - 1)
-    prove has_bit(rest, all[index])
-    prove all[index] > masks.first_set_bit(mask)
-    prove every k in all[index] + 1..next { not has_bit(mask, k) } by { prove not has_bit(rest, k) }
-  } else {
-    prove next == masks.first_set_bit(rest)
-    prove every k in all[index] + 1..next { not has_bit(mask, k) } by { prove not has_bit(rest, k) }
-  }
+  if index > 0 { none_between(rest, index - 1) }
 }
 
 // The bits below a limit are the first ones in the list.
@@ -84,7 +74,6 @@ pub proof fn low_bits_come_first(mask: u64, low: u64, limit: Int) {
     prove masks.first_set_bit(mask) == first by { prove has_bit(low, masks.first_set_bit(mask)) }
     low_bits_come_first(masks.clear_first_set_bit(mask), masks.clear_first_set_bit(low), limit)
     prove all == [first] + positions(masks.clear_first_set_bit(mask))
-    clearing_counts_down(low)
   } else if mask != 0 {
     prove not has_bit(low, masks.first_set_bit(mask))
   }
@@ -96,5 +85,4 @@ pub proof fn width_follows_the_last(mask: u64, last: Int) {
   claim mask.bit_width() == last + 1
 
   prove mask != 0 and has_bit(mask, mask.bit_width() - 1)
-  prove last < mask.bit_width()
 }

@@ -65,7 +65,6 @@ pub fn read(old_folder: Path, new_folder: Path) -> List<Benchmark> {
     was_read(item.run, folder, item.file.benchmark, item.file.name)
   }
 
-  prove summarized.map(item => item.file) == files
   benchmarks = group(names, summarized)
   prove every build: Build {
     every benchmark: Text {
@@ -168,7 +167,6 @@ fn find_runs(build: Build, folder: Path, edit benchmarks: Set<Text>) -> List<Run
   var files = List<RunFile>()
   listed = visible_names(folder)
   for at, benchmark in listed {
-    invariant every name in old benchmarks { benchmarks.has(name) }
     invariant every done in 0..at {
       any run_names(its_folder, its_benchmark) returned runs {
         its_folder == folder
@@ -269,7 +267,6 @@ fn parse(file: io.File, size: Size) -> List<Timing> {
   var buffer = List.filled(min(size, piece_size), u8(0))
   var parser = Parser(), at: Size = 0
   while at < size {
-    invariant at <= size
     invariant every contents: List<u8> {
       if is_contents(file, size, contents) { parser.text() == contents[..at] }
     }

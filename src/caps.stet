@@ -94,9 +94,6 @@ fn select_by_sorting(timings: [Timing], rank: Size, before: fn(Timing, Timing) -
   var in_order = copy timings
   in_order.sort_with(before)
   found = in_order[rank]
-  prove in_order[rank..].count(timing => before(timing, found)) == 0
-  prove in_order[..rank + 1].count(timing => not before(found, timing)) == rank + 1
-  prove is_nth(in_order, rank, found, before)
   found
 }
 

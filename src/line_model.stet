@@ -65,19 +65,13 @@ pub proof fn nothing_is_spelled() { claim spells([], []) }
 proof fn newline_splits(before: [u8], after: [u8]) {
   claim is_readable(before + ['\n'] + after) == (is_readable(before) and is_readable(after))
   claim timings_in(before + ['\n'] + after) == timings_in(before) + timings_in(after)
-
-  parts_join(before, '\n', after)
-  unfold is_readable(before + ['\n'] + after)
-  unfold timings_in(before + ['\n'] + after)
 }
 
 pub proof fn last_newline_is_optional(text: [u8]) {
   claim is_readable(text + ['\n']) == is_readable(text)
   claim timings_in(text + ['\n']) == timings_in(text)
 
-  newline_splits(text, [])
   nothing_is_spelled()
-  unfold spells([], [])
 }
 
 pub proof fn one_line(line: [u8]) {
@@ -86,9 +80,7 @@ pub proof fn one_line(line: [u8]) {
   claim is_readable(line) == is_valid(line)
   claim if is_valid(line) { spells(line + ['\n'], timings_on(line)) }
 
-  parts_one(line, '\n')
   last_newline_is_optional(line)
-  prove timings_in(line) == timings_on(line)
 }
 
 proof fn more_follows(text: [u8], timings: [Int], more: [u8]) {
@@ -97,15 +89,11 @@ proof fn more_follows(text: [u8], timings: [Int], more: [u8]) {
   claim is_readable(text + more) == is_readable(more)
   claim timings_in(text + more) == timings + timings_in(more)
 
-  unfold spells(text, timings)
   if text.size == 0 {
     nothing_is_spelled()
-    unfold spells([], [])
   } else {
     before = text[..text.size - 1]
-    prove text == before + ['\n']
     last_newline_is_optional(before)
-    newline_splits(before, more)
   }
 }
 
@@ -115,9 +103,6 @@ pub proof fn spellings_join(text: [u8], timings: [Int], more: [u8], others: [Int
   claim spells(text + more, timings + others)
 
   more_follows(text, timings, more)
-  unfold spells(text, timings)
-  unfold spells(more, others)
-  unfold spells(text + more, timings + others)
 }
 
 pub proof fn bad_line_spoils(text: [u8], timings: [Int], line: [u8], more: [u8]) {
@@ -127,10 +112,6 @@ pub proof fn bad_line_spoils(text: [u8], timings: [Int], line: [u8], more: [u8])
   claim has_bad_line(all)
 
   one_line(line)
-  more_follows(text, timings, line)
-  end = text.size + line.size
-  prove all[end] == '\n' and all[..end] == text + line
-  unfold has_bad_line(all)
 }
 
 pub proof fn bad_line_stays(text: [u8], more: [u8]) {
@@ -138,11 +119,9 @@ pub proof fn bad_line_stays(text: [u8], more: [u8]) {
 
   claim not is_readable(text + more)
 
-  unfold has_bad_line(text)
   prove every end in 0..text.size {
     if text[end] == '\n' and not is_readable(text[..end]) { not is_readable(text + more) }
   } by {
-    prove text + more == text[..end] + ['\n'] + (text[end + 1..] + more)
     newline_splits(text[..end], text[end + 1..] + more)
   }
 }
@@ -153,9 +132,6 @@ pub proof fn bare_line(line: [u8]) {
   claim spells(line + ['\n'], [value_of_digits(line, 10)])
 
   digits_are_bounded(line)
-  prove 10.power(line.size) <= 10.power(16)
-  prove line.trim() == line
-  prove timings_on(line) == [value_of_digits(line, 10)]
   one_line(line)
 }
 
@@ -177,7 +153,6 @@ pub proof fn value_by_digits(digits: [u8]) {
   if digits.size > 0 {
     front = digits[..digits.size - 1]
     value_by_digits(front)
-    prove every power in 0..8 { digit_at(front, power) == digit_at(digits, power + 1) }
   }
 }
 
@@ -187,8 +162,5 @@ pub proof fn digits_join(high: [u8], low: [u8]) {
   claim value_of_digits(high + low, 10)
     == value_of_digits(high, 10) * 10.power(low.size) + value_of_digits(low, 10)
 
-  if low.size > 0 {
-    digits_join(high, low[..low.size - 1])
-    prove (high + low)[..high.size + low.size - 1] == high + low[..low.size - 1]
-  }
+  if low.size > 0 { digits_join(high, low[..low.size - 1]) }
 }

@@ -87,7 +87,6 @@ pub fn read(text: [u8], edit out: [u32], from: Cursor) -> Cursor {
 
   claim result.follows(from, text, old out, out)
 
-  proof nothing_is_read()
   if from.at + text_margin > text.size { return from }
 
   usual = Digits.of(leading_digit_count(text, from.at)) else return from
@@ -95,7 +94,6 @@ pub fn read(text: [u8], edit out: [u32], from: Cursor) -> Cursor {
   if cursor.at <= 8 or cursor.count + room_margin > out.size { return cursor }
 
   spec between = out
-  proof reading_ends_a_line(text[from.at..cursor.at], out[from.count..cursor.count])
   end = read_mixed(text, edit out, cursor)
   proof cursors_follow(text, from, cursor, end, old out, between, out)
   end
@@ -127,7 +125,6 @@ inline fn read_uniform_lanes<lanes>(
 
   layout = layouts[digits - 1]
   proof layout_is_right(digits)
-  proof nothing_is_read()
   (least, spread, order, lines) = (layout.least, layout.spread, layout.order, layout.lines)
   var at = from.at, count = from.count, due: Size = 0
   while at + text_margin <= text.size and count + room_margin <= out.size {
@@ -149,7 +146,6 @@ inline fn read_uniform_lanes<lanes>(
     spec end = at + fit * (digits + 1)
     proof {
       uniform_window(text, at, layout, row, shuffled, misfits, out[count..count + lanes])
-      prove out[count..count + lanes][..fit] == out[count..count + fit]
       reading_goes_on(text, from.at, at, end, earlier, out[count..count + fit])
       prove out[from.count..count + fit] == earlier + out[count..count + fit]
     }
@@ -169,7 +165,6 @@ inline fn read_uniform_lanes<lanes>(
     spec so_far = out[from.count..count]
     proof reading_goes_on(text, from.at, at, at + size, so_far, [timing])
     out[count] = timing
-    prove out[from.count..count + 1] == so_far + [timing]
     at += size
     count += 1
   }
@@ -191,12 +186,13 @@ simd fn read_mixed(text: [u8], edit out: [u32], from: Cursor) -> Cursor {
   claim result.follows(from, text, old out, out)
 
   proof nothing_is_read()
-  proof newline_is_next(text, from.at - 1, from.at - 1)
   var words = [u64(0); max_words + 32]
   var at: Size = from.at - 1, count = from.count, due: Size = 0, most_lines = 0
   while at + text_margin <= text.size and count + room_margin <= out.size {
     invariant from.at - 1 <= at and is_near_newline(text, at)
     invariant from.count <= count <= out.size and out[..from.count] == (old out)[..from.count]
+
+    // `at` may be inside the last line that was read.
     invariant has_read(text[from.at..next_line(text, at)], out[from.count..count])
 
     spec (start, earlier) = (next_line(text, at), out[from.count..count])
@@ -211,7 +207,6 @@ simd fn read_mixed(text: [u8], edit out: [u32], from: Cursor) -> Cursor {
       earlier,
       out[count..count + found],
     )
-    prove out[from.count..count + found] == earlier + out[count..count + found]
     count += found
     if not is_at_odd_line { continue }
     if is_too_often(edit due, count, mixed_odd_one_in) { break }
@@ -219,10 +214,7 @@ simd fn read_mixed(text: [u8], edit out: [u32], from: Cursor) -> Cursor {
     (timing, size) = odd_line(text, at + 1) else break
     spec so_far = out[from.count..count]
     proof reading_goes_on(text, from.at, at + 1, at + 1 + size, so_far, [timing])
-    proof reading_ends_a_line(text[at + 1..at + 1 + size], [timing])
-    proof newline_is_next(text, at + size, at + size)
     out[count] = timing
-    prove out[from.count..count + 1] == so_far + [timing]
     at += size
     count += 1
   }
@@ -253,6 +245,8 @@ inline fn gather_lines(
   var found: Size = 0
   while found < wanted and at + text_margin <= text.size {
     invariant found < wanted + 32 and at >= old at and is_near_newline(text, at)
+
+    // There's a word for each line so far.
     invariant start <= next_line(text, at)
       and are_words_of(text[start..next_line(text, at)], words[..found])
 
@@ -266,7 +260,6 @@ inline fn gather_lines(
       earlier,
       words[found..found + lines],
     )
-    prove words[..found + lines] == earlier + words[found..found + lines]
     found += lines
     at += step
     if is_odd { return (found, true) }
@@ -299,10 +292,6 @@ inline fn gather_window(
   most_lines = max(most_lines, lines)
   gather_words(text[at - 8..at + 64], newlines, most_lines, edit words)
   if misfits == 0 {
-    prove every k in 0..64 {
-      has_bit(in_stride, k) == (has_bit(newlines, k) and k < stride)
-    }
-
     proof window_fits(text, at, newlines, in_stride, words, min(most_lines, 32))
     return (lines, stride, false)
   }
@@ -322,20 +311,9 @@ inline fn store_words(words: [u64], count: Size, edit out: [u32], at: Size) {
   claim out[at..at + count] == words[..count].map(word => word_number(word))
 
   for group in 0..(count + 7) / 8 {
-    invariant out[..at] == (old out)[..at]
-    invariant every done in 0..min(8 * group, count) { out[at + done] == word_number(words[done]) }
-
     start = 8 * group
-    spec before = out
     row = digits_in(words[start..start + 8])
     store_numbers<8>(row, edit out, at + start)
-    prove every done in 0..start { out[at + done] == before[at + done] }
-    prove every done in start..min(start + 8, count) {
-      out[at + done] == word_number(words[done])
-    } by {
-      lane_has_the_word(row, done - start, words[done])
-      prove out[at + start..at + start + 8][done - start] == out[at + done]
-    }
   }
 }
 
@@ -350,7 +328,6 @@ inline fn gather_words(text: [u8], newlines: u64, count: Int, edit words: [u64])
   var ends = newlines
   for group in 0..8 {
     invariant positions(ends) == all[min(4 * group, all.size)..]
-    invariant are_gathered(words, text, newlines, 4 * group)
 
     start = 4 * group
     if start >= count { break }
@@ -358,7 +335,6 @@ inline fn gather_words(text: [u8], newlines: u64, count: Int, edit words: [u64])
       invariant positions(ends) == all[min(start + k, all.size)..]
       invariant are_gathered(words, text, newlines, start + k)
 
-      proof bit_lists.clearing_drops_the_first(ends, all, start + k)
       ends = masks.clear_first_set_bit(ends)
       proof bit_lists.clearing_drops_the_first(ends, all, start + k + 1)
       words[start + k] = text.load_le64(masks.first_set_bit(ends))
@@ -442,12 +418,7 @@ inline fn leading_digit_count(text: [u8], at: Size) -> Int {
 
   claim 0 <= result <= 16 and every k in 0..result { text[at + k].is_digit() }
 
-  digits = masks.bitmask_x16(k => text[at + k].is_digit())
-  prove every k in 0..16 {
-    if k < (~digits).trailing_zeros() { has_bit(digits, k) }
-  }
-
-  (~digits).trailing_zeros()
+  (~masks.bitmask_x16(k => text[at + k].is_digit())).trailing_zeros()
 }
 
 const tens_and_ones: [i8; 64] = alternating(10, 1)
@@ -504,9 +475,6 @@ inline fn join_fours(digits: Row) -> [i32; 16] {
   // The clamp changes nothing, but it's what makes this one instruction on x86-64.
   var pairs = [i16(0); 32], fours = [i32(0); 16]
   for k in 0..32 {
-    invariant every j in 0..k { pairs[j] == 10 * Int(digits[2 * j]) + digits[2 * j + 1] }
-
-    prove tens_and_ones[2 * k] == 10 and tens_and_ones[2 * k + 1] == 1
     tens = i32(digits[2 * k]) * i32(tens_and_ones[2 * k])
     ones = i32(digits[2 * k + 1]) * i32(tens_and_ones[2 * k + 1])
     pairs[k] = i16((tens + ones).clamp(-32_768, 32_767))

@@ -146,13 +146,6 @@ pub proof fn rank_has_one_value(timings: [Int], rank: Int, value: Int) {
   require is_at_rank(timings, rank, value)
 
   claim at_rank(timings, rank) == value
-
-  prove timings.has(value)
-  prove every other in timings {
-    if is_at_rank(timings, rank, other) { other == value }
-  }
-
-  unfold at_rank(timings, rank)
 }
 
 // Counting gives the same percentiles as sorting does.
@@ -164,9 +157,6 @@ pub proof fn ranks_are_those_of_a_sort(timings: [Timing], rank: Size) {
 
   in_order = timings.sorted()
   value = in_order[rank]
-  prove in_order[rank..].count(timing => timing < value) == 0
-  prove in_order[..rank + 1].count(timing => timing <= value) == rank + 1
-  prove is_at_rank(in_order, rank, value)
   rank_has_one_value(timings, rank, value)
 }
 
@@ -176,21 +166,14 @@ pub proof fn summaries_agree(a: Run, b: Run, timings: [Int]) {
 
   claim identical(a, b)
 
-  unfold is_summary(a, timings)
-  unfold is_summary(b, timings)
-  prove a.caps == b.caps
   size = block_size_of(timings.size)
   one_cut_is_best(block_sums(timings, size, a.caps), a.warm_up / size, b.warm_up / size)
-  prove a.warm_up == b.warm_up
 }
 
 proof fn one_cut_is_best(sums: [Int], a: Int, b: Int) {
   require is_best_cut(sums, a), is_best_cut(sums, b)
 
   claim a == b
-
-  unfold is_best_cut(sums, a)
-  unfold is_best_cut(sums, b)
 }
 
 // A slowdown in many iterations isn't capped away: of the half that sets the caps, at most 1% is
@@ -200,8 +183,4 @@ pub proof fn few_are_capped(half: [Timing], caps: Caps) {
 
   claim half.count(timing => timing > caps.high) <= (half.size + 99) / 100
   claim half.count(timing => timing < caps.low) <= (half.size + 99) / 100
-
-  tail = tail_of(half.size)
-  (first, last) = (at_rank(half, tail), at_rank(half, half.size - 1 - tail))
-  prove caps.low <= first <= last <= caps.high
 }

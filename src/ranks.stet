@@ -13,7 +13,6 @@ pub fn nth(timings: [u32], rank: Size, guess: u32, reach: u32) -> u32 {
   if count_below(timings, low) > rank { low = 0 }
   if count_up_to(timings, high) <= rank { high = u32.max_value() }
   while low < high {
-    invariant low <= high
     invariant timings.count(timing => timing < low)
       <= rank
       < timings.count(timing => timing <= high)
@@ -47,11 +46,9 @@ simd fn count_up_to(timings: [u32], limit: u32) -> Size {
     var counts = [u32(0); 32], at: Size = 0
     while at + 32 <= chunk.size {
       invariant at <= chunk.size and counts.sum() == chunk[..at].count(timing => timing <= limit)
-      invariant every lane in 0..32 { counts[lane] <= at }
 
       for k in 0..32 {
         invariant counts.sum() == chunk[..at + k].count(timing => timing <= limit)
-        invariant every lane in 0..32 { counts[lane] <= at + Int(lane < k) }
 
         counts[k] = counts[k] +% u32(chunk[at + k] <= limit)
       }
@@ -63,7 +60,6 @@ simd fn count_up_to(timings: [u32], limit: u32) -> Size {
     for k in 0..32 {
       invariant count == counts[..k].sum()
 
-      prove counts[..k + 1].sum() <= counts.sum()
       count = count +% counts[k]
     }
 
@@ -73,7 +69,6 @@ simd fn count_up_to(timings: [u32], limit: u32) -> Size {
       count = count +% u32(timing <= limit)
     }
 
-    prove count == chunk.count(timing => timing <= limit)
     total += count
   }
 

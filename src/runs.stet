@@ -91,11 +91,8 @@ pub fn end_of_warm_up(block_sums: [Int]) -> Size {
     squares += i128(block_sum) * block_sum
     if cut > block_sums.size / 2 { continue }
 
-    prove sum == block_sums[cut..].sum() and squares == block_sums[cut..].sum(x => x * x)
     error = squared_error(block_sums.size - cut, sum, squares)
-    prove identical(error, model.squared_error(block_sums[cut..])) by {
-      unfold model.squared_error(block_sums[cut..])
-    }
+    prove identical(error, model.squared_error(block_sums[cut..]))
 
     if error <= least_error { (best_cut, least_error) = (cut, error) }
   }

@@ -155,9 +155,6 @@ pub simd fn Sieve.add_blocks(edit self, timings: [u32]) {
   range = if @is_late { @core } else { @core.widened() }
   @held.grow_to(start_of(@held_ends, @sums.size) + timings.size + usual_held_per_word, 0)
   for block in 0..timings.size / block_size {
-    invariant @seen == old @seen + timings[..block * block_size]
-    invariant @is_late == old @is_late and @core == old @core
-
     @add_block(timings[block * block_size..(block + 1) * block_size], range)
   }
 }
@@ -194,11 +191,6 @@ inline fn Sieve.add_block(edit self, block: [u32], range: Range) {
   prove every earlier in 0..old @sums.size {
     block_of(@seen, earlier) == block_of(old @seen, earlier)
   }
-
-  prove every earlier in 0..old @sums.size {
-    (from, to) = (start_of(old @held_ends, earlier), (old @held_ends)[earlier])
-    start_of(@held_ends, earlier) == from and @held[from..to] == (old @held)[from..to]
-  }
 }
 
 // Sums the timings in the range, and their squares, and sets a bit for each of the others.
@@ -212,13 +204,6 @@ inline fn sum_inside(block: [u32], range: Range, edit outside: BlockBits) -> (In
   // None of these can wrap: a lane adds 2^4 timings of 28 bits, and a block 2^8 of their squares.
   var sums = [u32(0); lanes], squares = [u64(0); lanes / 2]
   for word in 0..words_per_block {
-    invariant are_lanes_of(sums, squares, block[..word * 64], range)
-    invariant every done in 0..word {
-      every k in 0..64 {
-        has_bit(outside[done], k) == range.excludes(block[done * 64 + k])
-      }
-    }
-
     var bits: u64 = 0
     for row_number in 0..64 / lanes {
       spec at = word * 64 + row_number * lanes
@@ -230,9 +215,7 @@ inline fn sum_inside(block: [u32], range: Range, edit outside: BlockBits) -> (In
 
       var row = [u32(0); lanes]
       for k in 0..lanes { row[k] = block[word * 64 + row_number * lanes + k] }
-      prove block[..at + lanes] == block[..at] + row
       row_bits = masks.bitmask_x16(k => not range.has(row[k]))
-      proof row_joins_word(bits, row_bits, row_number)
       bits |= u64(row_bits) << (row_number * lanes)
       add_inside(row, range, edit sums, edit squares, proof_only(block[..at]))
     }
@@ -240,8 +223,6 @@ inline fn sum_inside(block: [u32], range: Range, edit outside: BlockBits) -> (In
     outside[word] = bits
   }
 
-  prove are_lanes_of(sums, squares, block, range)
-  proof unfold are_lanes_of(sums, squares, block, range)
   var square_sum: u64 = 0
   for k in 0..lanes / 2 {
     invariant square_sum == squares[..k].sum() and square_sum <= k * 32 * largest_square
@@ -279,7 +260,6 @@ inline fn add_inside(
 
   claim are_lanes_of(sums, squares, done + row, range)
 
-  proof unfold are_lanes_of(sums, squares, done, range)
   var inside = [u32(0); lanes]
   for k in 0..lanes {
     inside[k] = if not range.has(row[k]) { 0 } else { row[k] }
@@ -293,7 +273,6 @@ inline fn add_inside(
   prove inside.sum(timing => Int(timing) * Int(timing)) == range.inside_squares(row)
   add_lanes(edit sums, inside)
   add_squares(edit squares, inside)
-  proof unfold are_lanes_of(sums, squares, done + row, range)
 }
 
 inline fn add_lanes(edit sums: [u32; lanes], row: [u32; lanes]) {
@@ -302,15 +281,7 @@ inline fn add_lanes(edit sums: [u32; lanes], row: [u32; lanes]) {
   claim every k in 0..lanes { sums[k] == (old sums)[k] + row[k] }
   claim sums.sum() == (old sums).sum() + row.sum()
 
-  for k in 0..lanes {
-    invariant every j in 0..lanes {
-      sums[j] == (old sums)[j] + if j < k { row[j] } else { 0 }
-    }
-
-    invariant sums.sum() == (old sums).sum() + row[..k].sum()
-
-    sums[k] = sums[k] +% row[k]
-  }
+  for k in 0..lanes { sums[k] = sums[k] +% row[k] }
 }
 
 inline fn add_squares(edit squares: [u64; lanes / 2], row: [u32; lanes]) {
@@ -321,26 +292,11 @@ inline fn add_squares(edit squares: [u64; lanes / 2], row: [u32; lanes]) {
   claim squares.sum() == (old squares).sum() + row.sum(timing => Int(timing) * Int(timing))
 
   for k in 0..lanes / 2 {
-    invariant every j in 0..lanes / 2 {
-      squares[j] <= (old squares)[j] + if j < k { 2 * largest_square } else { 0 }
-    }
-
     invariant squares.sum()
       == (old squares).sum() + row[..2 * k].sum(timing => Int(timing) * Int(timing))
 
     (even, odd) = (u64(row[2 * k]), u64(row[2 * k + 1]))
-    prove even * even <= largest_square and odd * odd <= largest_square
-    prove row[..2 * k + 2] == row[..2 * k] + [row[2 * k]] + [row[2 * k + 1]]
     squares[k] = squares[k] +% even * even +% odd * odd
-  }
-}
-
-proof fn row_joins_word(bits: u64, row: u16, row_number: Int) {
-  require 0 <= row_number < 64 / lanes
-
-  spec first = row_number * lanes
-  claim every k in 0..64 {
-    has_bit(bits | (u64(row) <<% first), k) == (has_bit(bits, k) or has_bit(row, k - first))
   }
 }
 
@@ -363,7 +319,6 @@ inline fn copy_marked<usual>(
 
     timings = block[word * 64..word * 64 + 64]
     proof bit_lists.positions_filter(marks[word], timings, 0, timing => range.excludes(timing))
-    prove block[..word * 64 + 64] == block[..word * 64] + timings
     count = copy_word<usual>(timings, marks[word], edit to, count)
   }
 
@@ -432,12 +387,7 @@ inline fn count_of(block: [u32], wanted: u32) -> u16 {
   claim result == block.count(timing => timing == wanted)
 
   var count: u32 = 0
-  for k in 0..block_size {
-    invariant count == block[..k].count(timing => timing == wanted)
-
-    count = count +% u32(block[k] == wanted)
-  }
-
+  for k in 0..block_size { count = count +% u32(block[k] == wanted) }
   u16(count)
 }
 
@@ -489,9 +439,6 @@ fn Sieve.hold_rest(edit self, rest: [u32]) {
   @held.truncate(start_of(@held_ends, @sums.size))
   @held.extend(rest)
   @held.grow_by(lanes, 0)
-  prove every block, end in @held_ends {
-    @held[start_of(@held_ends, block)..end] == (old @held)[start_of(@held_ends, block)..end]
-  }
 }
 
 fn Sieve.capped_sums(self, range: Range) -> List<Int> {
@@ -549,12 +496,6 @@ simd fn add_held_sums(edit block_sums: [Int], held: [u32], held_ends: [Size], ca
   var start: Size = 0
   for block, end in held_ends {
     invariant start == start_of(held_ends, block)
-    invariant every later in block..held_ends.size { block_sums[later] == (old block_sums)[later] }
-    invariant every done in 0..block {
-      block_sums[done]
-        == (old block_sums)[done]
-          + model.capped_sum(held[start_of(held_ends, done)..held_ends[done]], caps.as_caps())
-    }
 
     block_sums[block] += sum_capped(held, start, end, caps)
     start = end
@@ -569,24 +510,18 @@ inline fn sum_capped(held: [u32], start: Size, end: Size, caps: Range) -> Int {
 
   var sums = [u32(0); lanes], at = start
   loop {
-    invariant start <= at <= end and (at == start or at < end) and (at - start) % lanes == 0
     invariant sums.sum() == model.capped_sum(held[start..at], caps.as_caps())
     invariant every k in 0..lanes { sums[k] <= (at - start) / lanes * largest_sieved }
 
     (row, left) = (held[at..at + lanes], u32(min(end - at, lanes)))
     var kept = [u32(0); lanes]
     for k in 0..lanes {
-      invariant every j in 0..lanes {
-        kept[j] <= if j < k { largest_sieved } else { 0 }
-      }
-
       invariant kept.sum() == model.capped_sum(row[..min(k, left)], caps.as_caps())
 
       kept[k] = if u32(k) < left { caps.cap(row[k]) } else { 0 }
     }
 
     add_lanes(edit sums, kept)
-    prove held[start..at + left] == held[start..at] + row[..left]
     at += lanes
     if at >= end { break }
   }
@@ -644,10 +579,8 @@ fn Sieve.caps(self, rest: [u32]) -> Caps? {
 
   count = @sums.size * block_size + rest.size
   middle = count / 2
-  prove half == @seen[middle..] + rest
   held = @held[(try @held_start_at(middle))..@held.size - lanes]
   prove held == @core.outside(@seen[middle..]) + rest
-  prove @core.keeps_tails(held, half)
 
   // Ties in the middle block are left out, so these are lower bounds.
   later_blocks = @sums.size - middle / block_size - 1
@@ -656,11 +589,8 @@ fn Sieve.caps(self, rest: [u32]) -> Caps? {
   spec tied_from = (@sums.size - ties.size) * block_size
   proof ties_add_up(self, ties.size)
   prove half == @seen[middle..tied_from] + @seen[tied_from..] + rest
-  prove at_low <= half.count(timing => timing == @core.low)
-  prove at_high <= half.count(timing => timing == @core.high)
 
   rank = caps.tail_size(count - middle)
-  prove rank == model.tail_of(half.size)
   percentiles = try percentiles_from(held, @core, rank, (at_low, at_high), proof_only(half))
   Caps.widening(percentiles.low, percentiles.high)
 }
@@ -680,10 +610,7 @@ fn Sieve.held_start_at(self, at: Size) -> Size? {
   proof {
     late_blocks_hold_all(self, block)
     bits_count_the_held(@core, @held_bits[late_at], block_of(@seen, block), at % block_size)
-    prove earlier == block_of(@seen, block)[..at % block_size]
     prove @seen[block * block_size..] == earlier + @seen[at..]
-    prove @held_from(block) == @core.outside(earlier) + @core.outside(@seen[at..])
-    prove @held_from(block)[@core.outside(earlier).size..] == @core.outside(@seen[at..])
   }
 
   start_of(@held_ends, block) + count_set_before(@held_bits[late_at], at % block_size)
@@ -730,7 +657,6 @@ fn percentiles_from(
     if below > rank { low_rank_is_held(core, held, half, rank, low) }
     if above > rank { high_rank_is_held(core, held, half, rank, high) }
     model.rank_has_one_value(half, rank, low)
-    model.rank_has_one_value(half, half.size - 1 - rank, high)
   }
 
   Range { low, high }

@@ -78,11 +78,6 @@ fn sieve_file(file: io.File, size: Size, plan: Plan) -> Run? {
     end = min(piece_size, size - at)
     if file.read_at(at, edit buffer[..end]) < end { return none }
     spec piece = buffer[..end] + if at + end == size { ['\n'] } else { [] }
-    prove every contents: List<u8> {
-      if io.holds(file.name, contents) and contents.size == size {
-        piece == (contents + ['\n'])[at..at + piece.size]
-      }
-    }
 
     used = try pour_piece(
       edit buffer[..end + batches.padding],
@@ -138,11 +133,7 @@ fn pour_piece(
 
   spec added = (sieve.seen + reader.found())[earlier.size..]
   proof {
-    lines.reading_ends_a_line(padded[..used], added)
-    prove used <= piece.size
-    prove padded[..used] == piece[..used]
     lines.readings_join(earlier_text, earlier, piece[..used], added)
-    prove sieve.seen + reader.found() == earlier + added
   }
 
   used
@@ -160,7 +151,6 @@ fn pour(text: [u8], edit reader: Reader, edit sieve: Sieve) -> Size {
       and not text[result..].has('\n')
   }
 
-  proof lines.nothing_is_read()
   var used: Size = 0
   loop {
     spec so_far = sieve.seen + reader.found()
@@ -172,17 +162,12 @@ fn pour(text: [u8], edit reader: Reader, edit sieve: Sieve) -> Size {
     spec (before, kept) = (sieve.seen + reader.found(), reader.found())
     size = reader.read(text[used..])
     spec added = reader.found()[kept.size..]
-    spec all = sieve.seen + reader.found()
-    prove all == before + added
-    prove all[earlier.size..] == before[earlier.size..] + added
-    prove text[used..][..size] == text[used..used + size]
     proof lines.reading_goes_on(text, 0, used, used + size, before[earlier.size..], added)
     used += size
     if reader.found().size < batch_size { return used }
 
     sieve.add_blocks(reader.found()[..batch_size])
     reader.drop_first(batch_size)
-    prove sieve.seen + reader.found() == all
   }
 }
 

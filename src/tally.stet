@@ -41,12 +41,7 @@ proof fn halvings_by_width(width: u64) {
   decreases width
   claim model.halvings(width) == max(width.bit_width() - step_count_bits, 0)
 
-  prove (width < 1 << step_count_bits) == (width.bit_width() <= step_count_bits)
-
-  if width >= 1 << step_count_bits {
-    prove u64(width / 2).bit_width() == width.bit_width() - 1
-    halvings_by_width(u64(width / 2))
-  }
+  if width >= 1 << step_count_bits { halvings_by_width(u64(width / 2)) }
 }
 
 pub simd fn Tally.of_block(block: [Timing], caps: Caps) -> Tally {
@@ -62,7 +57,6 @@ pub simd fn Tally.of_block(block: [Timing], caps: Caps) -> Tally {
   var capped = 0
   for at, timing in block {
     invariant steps <= at << 27 and squared_steps <= at << 54 and remainders <= at << 36
-    invariant capped == model.count_outside(block[..at], caps)
     invariant steps == model.step_sum(block[..at], caps)
     invariant squared_steps == model.squared_step_sum(block[..at], caps)
     invariant low * at + (steps << shift) + remainders == model.capped_sum(block[..at], caps)
@@ -73,7 +67,6 @@ pub simd fn Tally.of_block(block: [Timing], caps: Caps) -> Tally {
     prove offset >> shift < 1 << 27
     prove step_count == model.steps(timing, caps)
     prove step_count * step_count <= 1 << 54
-    prove offset & below_step <= 1 << 36
     prove offset == (step_count << shift) + (offset & below_step)
     capped += Int(kept != timing)
     steps = steps +% step_count

@@ -27,7 +27,6 @@ pub spec fn Parser.text(self) -> [u8] { @finished_lines + @unfinished_line }
 pub fn Parser.new() -> Parser {
   claim result.text() == []
 
-  proof line_model.nothing_is_spelled()
   Parser {}
 }
 
@@ -41,10 +40,8 @@ pub fn Parser.add(edit self, piece: [u8]) {
   }
 
   @unfinished_line.extend(end_of_first)
-  prove all == @finished_lines + @unfinished_line + ['\n'] + rest
   @add_line(replace(edit @unfinished_line, []), proof_only(rest))
 
-  prove all == @finished_lines + rest
   whole_size = @add_lines(rest)
   @unfinished_line.extend(rest[whole_size..])
 }
@@ -76,15 +73,9 @@ fn Parser.add_lines(edit self, text: [u8]) -> Size {
 
   var start: Size = 0
   loop {
-    invariant start <= text.size and @finished_lines == old @finished_lines + text[..start]
-    invariant @unfinished_line == old @unfinished_line
-
     start += @add_bare_numbers(text[start..])
-    prove @finished_lines == old @finished_lines + text[..start]
     size = text[start..].find('\n') else return start
     end = start + size
-    prove old @finished_lines + text
-      == @finished_lines + text[start..end] + ['\n'] + text[end + 1..]
     @add_line(text[start..end], proof_only(text[end + 1..]))
     start = end + 1
   }
@@ -96,7 +87,6 @@ inline fn Parser.add_bare_numbers(edit self, text: [u8]) -> Size {
 
   size = read_bare_numbers(text, edit @timings)
   spec added = @timings[old @timings.size..]
-  prove @timings == old @timings + added
   proof line_model.spellings_join(@finished_lines, old @timings, text[..size], added)
   @finished_lines = proof_only(@finished_lines + text[..size])
   size
@@ -149,6 +139,8 @@ pub simd fn read_bare_numbers(text: [u8], edit timings: List<Timing>) -> Size {
   var start: Size = 0, block: Size = 0
   while block + 64 + 8 <= text.size {
     invariant start <= block <= text.size and every at in start..block { text[at].is_digit() }
+
+    // The lines before `start` have been read.
     invariant before.is_prefix_of(timings) and spells(text[..start], timings[before.size..])
 
     newlines = masks.bitmask_x64(lane => text[block + lane] == '\n')
@@ -158,14 +150,10 @@ pub simd fn read_bare_numbers(text: [u8], edit timings: List<Timing>) -> Size {
       has_bit(others, k) == not (text[block + k] == '\n' or text[block + k].is_digit())
     }
 
-    prove every at in block..block + first_other { text[at] == '\n' or text[at].is_digit() } by {
-      prove not has_bit(others, at - block)
-    }
+    prove every at in block..block + first_other { text[at] == '\n' or text[at].is_digit() }
 
     var line_ends = bits_before(newlines, others)
     while line_ends != 0 {
-      invariant start <= block + first_other and every at in start..block { text[at].is_digit() }
-      invariant before.is_prefix_of(timings) and spells(text[..start], timings[before.size..])
       invariant every k in 0..64 {
         has_bit(line_ends, k)
           == (start <= block + k and k < first_other and text[block + k] == '\n')
@@ -175,10 +163,6 @@ pub simd fn read_bare_numbers(text: [u8], edit timings: List<Timing>) -> Size {
       size = end - start
       if not 1 <= size <= 16 { return start }
 
-      prove every at in start..end { text[at].is_digit() } by {
-        prove not has_bit(line_ends, at - block)
-      }
-
       timing = bare_number(text, start, size)
       proof line_model.bare_line(text[start..end])
       proof line_model.spellings_join(
@@ -187,17 +171,12 @@ pub simd fn read_bare_numbers(text: [u8], edit timings: List<Timing>) -> Size {
         text[start..end] + ['\n'],
         [timing],
       )
-      prove text[..end + 1] == text[..start] + (text[start..end] + ['\n'])
-      prove (timings + [timing])[before.size..] == timings[before.size..] + [timing]
       timings.push(timing)
       start = end + 1
       line_ends = masks.clear_first_set_bit(line_ends)
     }
 
     if others != 0 { break }
-    prove every at in start..block + 64 { text[at].is_digit() } by {
-      prove not has_bit(line_ends, at - block)
-    }
 
     block += 64
   }
@@ -224,7 +203,6 @@ pub inline fn bare_number(text: [u8], at: Size, size: Int) -> Timing {
   if size <= 8 { return leading_digits(text, at, size) }
 
   middle = at + size - 8
-  prove text[at..at + size] == text[at..middle] + text[middle..middle + 8]
   proof line_model.digits_join(text[at..middle], text[middle..middle + 8])
   leading_digits(text, at, size - 8) * 100_000_000 + leading_digits(text, middle, 8)
 }

@@ -40,14 +40,11 @@ proof fn files_become_runs(
 
   claim has_runs(benchmarks, build, name, runs)
 
-  unfold has_runs(benchmarks, build, name, runs)
   if benchmarks.first_where(each => each.name == name) is some(benchmark) {
     own = if build is :old_build { benchmark.old_runs } else { benchmark.new_runs }
     prove own.are_those_of(summarized, build, name)
     prove every item in summarized {
       if item.file.build == build and item.file.benchmark == name { own.names.has(item.file.name) }
     }
-
-    prove every run in runs { own.names.has(run) }
   }
 }

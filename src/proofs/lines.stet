@@ -1,21 +1,12 @@
 // Why the vector readers read what `parse_line` does.
 part of lines
 
-pub proof fn nothing_is_read() {
-  claim has_read([], [])
-
-  line_model.nothing_is_spelled()
-  unfold spells([], [])
-  unfold has_read([], [])
-}
+pub proof fn nothing_is_read() { claim has_read([], []) }
 
 pub proof fn spelled_is_read(text: [u8], timings: [Int]) {
   require spells(text, timings)
 
   claim has_read(text, narrowed(timings))
-
-  unfold spells(text, timings)
-  unfold has_read(text, narrowed(timings))
 }
 
 pub proof fn readings_join(text: [u8], found: [Int], more: [u8], others: [Int]) {
@@ -23,11 +14,7 @@ pub proof fn readings_join(text: [u8], found: [Int], more: [u8], others: [Int]) 
 
   claim has_read(text + more, found + others)
 
-  unfold has_read(text, found)
-  unfold has_read(more, others)
   line_model.spellings_join(text, timings_in(text), more, timings_in(more))
-  spelled_is_read(text + more, timings_in(text) + timings_in(more))
-  prove narrowed(timings_in(text) + timings_in(more)) == found + others
 }
 
 // What has been read is whole lines.
@@ -36,9 +23,6 @@ pub proof fn reading_ends_a_line(text: [u8], found: [Int]) {
 
   claim text.size == 0 or text[text.size - 1] == '\n'
   claim line_model.is_readable(text) and found == narrowed(timings_in(text))
-
-  unfold has_read(text, found)
-  unfold spells(text, timings_in(text))
 }
 
 // The same as `readings_join`, for two stretches of one text.
@@ -47,8 +31,6 @@ pub proof fn reading_goes_on(text: [u8], from: Int, at: Int, to: Int, found: [In
   require has_read(text[from..at], found), has_read(text[at..to], more)
 
   claim has_read(text[from..to], found + more)
-
-  prove text[from..to] == text[from..at] + text[at..to]
 
   readings_join(text[from..at], found, text[at..to], more)
 }
@@ -67,7 +49,6 @@ pub proof fn cursors_follow(
   claim c.follows(a, text, at_a, at_c)
 
   reading_goes_on(text, a.at, b.at, c.at, at_b[a.count..b.count], at_c[b.count..c.count])
-  prove at_c[a.count..c.count] == at_b[a.count..b.count] + at_c[b.count..c.count]
 }
 
 pub proof fn bad_line_follows(text: [u8], at: Int, end: Int, found: [Int]) {
@@ -76,9 +57,7 @@ pub proof fn bad_line_follows(text: [u8], at: Int, end: Int, found: [Int]) {
 
   claim line_model.has_bad_line(text)
 
-  unfold has_read(text[..at], found)
   line_model.bad_line_spoils(text[..at], timings_in(text[..at]), text[at..end], text[end + 1..])
-  prove text == text[..at] + text[at..end] + ['\n'] + text[end + 1..]
 }
 
 proof fn bare_line_is_read(text: [u8], start: Int, end: Int) {
@@ -88,9 +67,6 @@ proof fn bare_line_is_read(text: [u8], start: Int, end: Int) {
   claim has_read(text[start..end + 1], [min(timing, u32.max_value())])
 
   line_model.bare_line(text[start..end])
-  prove text[start..end + 1] == text[start..end] + ['\n']
-  spelled_is_read(text[start..end + 1], [timing])
-  prove narrowed([timing]) == [min(timing, u32.max_value())]
 }
 
 // All that the reader relies on.
@@ -125,7 +101,7 @@ spec fn Layout.has_place(self, line: Int, place: Int) -> Bool {
 }
 
 proof fn layout_is_right(digits: Digits) {
-  claim layouts[digits - 1].digits == digits and layouts[digits - 1].is_right() by { cases digits }
+  claim layouts[digits - 1].digits == digits and layouts[digits - 1].is_right()
 }
 
 // `row` is the window's bytes, less the least that each can be.
@@ -153,19 +129,6 @@ proof fn uniform_line(window: [u8], layout: Layout, row: Row, shuffled: Row, lin
 
   unfold layout.is_right()
   prove every column in 0..layout.digits { layout.has_column(line, column) }
-  prove every column in 0..layout.digits {
-    '0' <= digits[column] <= '9' and row[start + column] == digits[column] - '0'
-  } by {
-    prove layout.has_column(line, column)
-  }
-
-  prove layout.has_column(line, layout.digits) and layout.has_column(0, layout.digits)
-  prove row[layout.digits] == 0
-  prove every power in 0..8 {
-    lane_digit(shuffled, size, line, power) == digit_at(digits, power)
-  } by {
-    if power < size { prove layout.has_place(line, size - 1 - power) }
-  }
 }
 
 proof fn uniform_lines(window: [u8], layout: Layout, row: Row, shuffled: Row, found: [u32]) {
@@ -178,7 +141,6 @@ proof fn uniform_lines(window: [u8], layout: Layout, row: Row, shuffled: Row, fo
 
   claim has_read(window[..found.size * (layout.digits + 1)], found)
 
-  nothing_is_read()
   if found.size > 0 {
     line = found.size - 1
     start = line * (layout.digits + 1)
@@ -186,11 +148,8 @@ proof fn uniform_lines(window: [u8], layout: Layout, row: Row, shuffled: Row, fo
     uniform_lines(window, layout, row, shuffled, found[..line])
     uniform_line(window, layout, row, shuffled, line)
     line_model.value_by_digits(window[start..end])
-    prove is_digit_lane(shuffled, lane_size(layout.digits), line)
-    prove found[line] == value_of_digits(window[start..end], 10)
     bare_line_is_read(window, start, end)
     reading_goes_on(window, 0, start, end + 1, found[..line], [found[line]])
-    prove found == found[..line] + [found[line]]
   }
 }
 
@@ -222,11 +181,5 @@ proof fn uniform_window(
     and 0 <= size <= 64
     and has_read(text[at..at + size], numbers[..fit])
 
-  unfold layout.is_right()
-  prove 0 <= fit <= layout.lines <= numbers.size
-  prove 0 <= size <= masks.first_set_bit(misfits)
-  prove every k in 0..size { row[k] <= layout.spread[k] } by { prove not has_bit(misfits, k) }
-  prove are_numbers_in(numbers[..fit], shuffled, lane_size(layout.digits))
   uniform_lines(text[at..at + 64], layout, row, shuffled, numbers[..fit])
-  prove text[at..at + 64][..size] == text[at..at + size]
 }

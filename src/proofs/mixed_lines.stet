@@ -25,8 +25,6 @@ proof fn newline_is_next(text: [u8], at: Int, end: Int) {
   require every k in at..end { text[k].is_digit() }
 
   claim next_line(text, at) == end + 1 and is_near_newline(text, at)
-
-  unfold next_line(text, at)
 }
 
 spec fn word_digit(word: u64, power: Int) -> Int {
@@ -58,9 +56,6 @@ proof fn no_words(lines: [u8], words: [u64]) {
   require lines.size == 0, words.size == 0
 
   claim are_words_of(lines, words)
-
-  nothing_is_read()
-  prove lines == [] and words.map(word => word_number(word)) == []
 }
 
 proof fn words_go_on(text: [u8], from: Int, at: Int, to: Int, words: [u64], more: [u64]) {
@@ -77,14 +72,6 @@ proof fn words_go_on(text: [u8], from: Int, at: Int, to: Int, words: [u64], more
     words.map(word => word_number(word)),
     more.map(word => word_number(word)),
   )
-}
-
-proof fn lane_has_the_word(row: Row, lane: Int, word: u64) {
-  require is_digit_word(word)
-  require every power in 0..8 { lane_digit(row, 8, lane, power) == word_digit(word, power) }
-
-  claim is_digit_lane(row, 8, lane)
-  claim line_model.number_of(power => lane_digit(row, 8, lane, power)) == word_number(word)
 }
 
 proof fn word_ends_with_digits(word: u64, count: Int) {
@@ -114,18 +101,11 @@ proof fn word_has_the_line(text: [u8], before: Int, end: Int, word: u64) {
   claim are_words_of(text[before + 1..end + 1], [word])
 
   digits = text[before + 1..end]
-  prove is_bare(digits)
   word_ends_with_digits(word, digits.size)
-  prove every power in 0..8 { word_digit(word, power) == digit_at(digits, power) } by {
-    unfold word_digit(word, power)
-    prove byte_of(word, 7 - power) == text[end - 1 - power]
-  }
 
   prove is_digit_word(word)
   line_model.value_by_digits(digits)
-  prove word_number(word) == value_of_digits(digits, 10) <= u32.max_value()
   bare_line_is_read(text, before + 1, end)
-  prove [word].map(each => word_number(each)) == [value_of_digits(digits, 10)]
 }
 
 spec fn starts_nine(digits: u64, k: Int) -> Bool {
@@ -180,13 +160,10 @@ proof fn masks_describe(text: [u8], at: Int, newlines: u64, digits: u64, misfits
   claim is_window(text, at, newlines, masks.first_set_bit(misfits))
 
   first = next_line(text, at) - 1 - at
-  prove has_bit(newlines, first) and not has_bit(digits, first)
   prove every k in 0..first { has_bit(digits, k) and not has_bit(newlines, k) }
   prove masks.first_set_bit(newlines) == first
   prove every k in 0..first + 1 { not starts_nine(digits, k) }
-  prove every k in 0..first + 1 { not has_bit(misfits, k) }
   prove every k in 0..masks.first_set_bit(misfits) { fits(text[at..at + 64], k) } by {
-    prove not has_bit(misfits, k)
     prove not starts_nine(digits, k)
   }
 }
@@ -197,10 +174,6 @@ proof fn digits_run_out(text: [u8], at: Int, newlines: u64, limit: Int, from: In
   require every k in from..to { not has_bit(newlines, k) }
 
   claim to <= from + 8 and every k in at + from..at + to { text[k].is_digit() }
-
-  prove every k in at + from..at + to { text[k].is_digit() } by {
-    prove fits(text[at..at + 64], k - at) and not has_bit(newlines, k - at)
-  }
 
   if to > from + 8 {
     prove fits(text[at..at + 64], from) and text[at + from].is_digit()
@@ -248,11 +221,9 @@ proof fn words_are_lines(text: [u8], at: Int, newlines: u64, limit: Int, words: 
   } else {
     (before, end, word) = (at + ends[count - 1], at + ends[count], words[count - 1])
     words_are_lines(text, at, newlines, limit, words, count - 1)
-    prove word == text[at - 8..at + 64].load_le64(ends[count])
     loaded_word_has_bytes(text[at - 8..at + 64], ends[count])
     word_has_the_line(text, before, end, word)
     words_go_on(text, at + ends[0] + 1, before + 1, end + 1, words[..count - 1], [word])
-    prove words[..count] == words[..count - 1] + [word]
   }
 }
 
@@ -278,11 +249,9 @@ proof fn window_fits(
   ends = positions(newlines)
   bit_lists.low_bits_come_first(newlines, in_stride, stride)
   prove ends.size > 0 and ends[0] == masks.first_set_bit(newlines)
-  prove count > 0
   bit_lists.none_between(newlines, count - 1)
   end = if count < ends.size { ends[count] } else { 64 }
   digits_run_out(text, at, newlines, 64, stride, end)
-  prove count < ends.size and has_bit(newlines, end)
   newline_is_next(text, at + stride, at + end)
   newlines_are_apart(text, at, newlines, 64, count)
   words_are_lines(text, at, newlines, 64, words, count)

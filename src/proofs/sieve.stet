@@ -37,7 +37,6 @@ proof fn block_adds_up(sieve: Sieve, block: Int, caps: Caps) {
     sieve.core
   }
 
-  unfold range.splits(timings, sieve.sums[block], sieve.squares[block], held)
   held_make_up_the_rest(range, timings, caps)
 }
 
@@ -75,20 +74,7 @@ proof fn late_blocks_hold_all(sieve: Sieve, from: Int) {
 
   claim sieve.held_from(from) == sieve.core.outside(sieve.seen[from * block_size..])
 
-  if from < sieve.sums.size {
-    late_blocks_hold_all(sieve, from + 1)
-    held = sieve.held[start_of(sieve.held_ends, from)..sieve.held_ends[from]]
-    unfold sieve.core.splits(
-      block_of(sieve.seen, from),
-      sieve.sums[from],
-      sieve.squares[from],
-      held,
-    )
-    prove held == sieve.core.outside(block_of(sieve.seen, from))
-    prove sieve.seen[from * block_size..]
-      == block_of(sieve.seen, from) + sieve.seen[(from + 1) * block_size..]
-    prove sieve.held_from(from) == held + sieve.held_from(from + 1)
-  }
+  if from < sieve.sums.size { late_blocks_hold_all(sieve, from + 1) }
 }
 
 proof fn ties_add_up(sieve: Sieve, blocks: Int) {
@@ -100,14 +86,7 @@ proof fn ties_add_up(sieve: Sieve, blocks: Int) {
   claim ties.sum(pair => Int(pair.0)) == timings.count(timing => timing == sieve.core.low)
   claim ties.sum(pair => Int(pair.1)) == timings.count(timing => timing == sieve.core.high)
 
-  if blocks > 0 {
-    ties_add_up(sieve, blocks - 1)
-    block = sieve.sums.size - blocks
-    prove sieve.core.has_ties(ties[0], block_of(sieve.seen, block))
-    prove ties == [ties[0]] + sieve.ties[sieve.ties.size - (blocks - 1)..]
-    prove timings
-      == block_of(sieve.seen, block) + sieve.seen[(sieve.sums.size - (blocks - 1)) * block_size..]
-  }
+  if blocks > 0 { ties_add_up(sieve, blocks - 1) }
 }
 
 proof fn bits_count_the_held(range: Range, bits: BlockBits, block: [u32], end: Int) {
@@ -117,13 +96,7 @@ proof fn bits_count_the_held(range: Range, bits: BlockBits, block: [u32], end: I
   claim range_list(0, end).count(at => has_bit(bits[at / 64], at % 64))
     == range.outside(block[..end]).size
 
-  if end > 0 {
-    bits_count_the_held(range, bits, block, end - 1)
-    unfold range.is_marked_by(bits, block)
-    prove has_bit(bits[(end - 1) / 64], (end - 1) % 64)
-      == range.excludes(block[(end - 1) / 64 * 64 + (end - 1) % 64])
-    prove block[..end] == block[..end - 1] + [block[end - 1]]
-  }
+  if end > 0 { bits_count_the_held(range, bits, block, end - 1) }
 }
 
 // `held` has all of the timings that are beyond the core, and may have others.
@@ -161,12 +134,8 @@ proof fn low_rank_is_held(core: Range, held: [u32], timings: [u32], rank: Int, v
 
   claim value < core.low and model.is_at_rank(timings, rank, value)
 
-  prove value < core.low
-
   tails_keep_ranks(core, held, timings, value)
   tails_keep_ranks(core, held, timings, value + 1)
-  prove held.count(timing => timing <= value) == held.count(timing => timing < value + 1)
-  prove timings.count(timing => timing <= value) == timings.count(timing => timing < value + 1)
 }
 
 proof fn high_rank_is_held(core: Range, held: [u32], timings: [u32], rank: Int, value: Int) {
@@ -175,7 +144,6 @@ proof fn high_rank_is_held(core: Range, held: [u32], timings: [u32], rank: Int, 
 
   claim value > core.high and model.is_at_rank(timings, timings.size - 1 - rank, value)
 
-  counts_from_the_top(held, value)
   counts_from_the_top(timings, value)
   prove value > core.high
   tails_keep_ranks(core, held, timings, value)
@@ -208,11 +176,7 @@ proof fn sums_add_up(sums: [Int], timings: [u32], caps: Caps, from: Int) {
 
   claim sums[from..].sum() == model.capped_sum(timings[from * block_size..], caps)
 
-  if from < sums.size {
-    sums_add_up(sums, timings, caps, from + 1)
-    prove timings[from * block_size..]
-      == block_of(timings, from) + timings[(from + 1) * block_size..]
-  }
+  if from < sums.size { sums_add_up(sums, timings, caps, from + 1) }
 }
 
 proof fn steps_are_units(timings: [Int], caps: Caps) {
@@ -224,19 +188,7 @@ proof fn steps_are_units(timings: [Int], caps: Caps) {
   claim model.squared_step_sum(timings, caps)
     == model.capped_squares(timings, caps) - 2 * caps.low * sum + timings.size * caps.low * caps.low
 
-  if timings.size > 0 {
-    steps_are_units(timings[..timings.size - 1], caps)
-    last = timings[timings.size - 1]
-    prove model.steps(last, caps) == model.capped(last, caps) - caps.low
-  }
-}
-
-proof fn scatter_ignores_an_offset(count: Int, sum: Int, squares: Int, offset: Int) {
-  claim model.scatter(
-    count,
-    sum - count * offset,
-    squares - 2 * offset * sum + count * offset * offset,
-  ) == model.scatter(count, sum, squares)
+  if timings.size > 0 { steps_are_units(timings[..timings.size - 1], caps) }
 }
 
 proof fn variance_ignores_the_low_cap(timings: [Int], caps: Caps) {
@@ -254,12 +206,6 @@ proof fn variance_ignores_the_low_cap(timings: [Int], caps: Caps) {
     )
 
   steps_are_units(timings, caps)
-  scatter_ignores_an_offset(
-    timings.size,
-    model.capped_sum(timings, caps),
-    model.capped_squares(timings, caps),
-    caps.low,
-  )
 }
 
 proof fn sums_less_an_offset(sums: [Int], lowered: [Int], offset: Int) {
@@ -281,9 +227,6 @@ proof fn error_ignores_an_offset(sums: [Int], lowered: [Int], offset: Int) {
   claim identical(model.squared_error(lowered), model.squared_error(sums))
 
   sums_less_an_offset(sums, lowered, offset)
-  scatter_ignores_an_offset(sums.size, sums.sum(), sums.sum(sum => sum * sum), offset)
-  unfold model.squared_error(lowered)
-  unfold model.squared_error(sums)
 }
 
 proof fn cut_ignores_the_low_cap(sums: [Int], seen: [u32], rest: [u32], caps: Caps, cut: Int) {
@@ -294,7 +237,6 @@ proof fn cut_ignores_the_low_cap(sums: [Int], seen: [u32], rest: [u32], caps: Ca
   claim model.is_best_cut(lowered, cut)
 
   prove every block in 0..sums.size { lowered[block] == sums[block] - block_size * caps.low } by {
-    prove (seen + rest)[block * block_size..][..block_size] == block_of(seen, block)
     steps_are_units(block_of(seen, block), caps)
   }
 
@@ -303,7 +245,4 @@ proof fn cut_ignores_the_low_cap(sums: [Int], seen: [u32], rest: [u32], caps: Ca
   } by {
     error_ignores_an_offset(sums[from..], lowered[from..], block_size * caps.low)
   }
-
-  unfold model.is_best_cut(sums, cut)
-  unfold model.is_best_cut(lowered, cut)
 }

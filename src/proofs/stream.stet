@@ -25,10 +25,6 @@ proof fn narrowing_keeps_ranks(timings: [Int], rank: Int, value: Int) {
   claim model.is_at_rank(timings, rank, value) and model.at_rank(timings, rank) == value
 
   prove narrowed(timings).count(timing => timing < value) == timings.count(timing => timing < value)
-  prove narrowed(timings).count(timing => timing <= value)
-    == timings.count(timing => timing <= value)
-
-  model.rank_has_one_value(timings, rank, value)
 }
 
 proof fn narrowing_keeps_caps(half: [Int], caps: Caps) {
@@ -41,7 +37,6 @@ proof fn narrowing_keeps_caps(half: [Int], caps: Caps) {
     (model.at_rank(narrowed(half), low_rank), model.at_rank(narrowed(half), high_rank))
   prove first <= last
   narrowing_keeps_ranks(half, low_rank, first)
-  narrowing_keeps_ranks(half, high_rank, last)
 }
 
 proof fn narrowing_keeps_the_summary(run: Run, timings: [Int]) {
@@ -51,7 +46,6 @@ proof fn narrowing_keeps_the_summary(run: Run, timings: [Int]) {
 
   (narrow, size) = (narrowed(timings), model.block_size_of(timings.size))
   unfold model.is_summary(run, narrow)
-  prove narrow[timings.size / 2..] == narrowed(timings[timings.size / 2..])
   narrowing_keeps_caps(timings[timings.size / 2..], run.caps)
   prove narrow[run.warm_up..] == narrowed(timings[run.warm_up..])
   narrowing_keeps_sums(timings[run.warm_up..], run.caps)
@@ -62,9 +56,6 @@ proof fn narrowing_keeps_the_summary(run: Run, timings: [Int]) {
     prove narrow[block * size..][..size] == narrowed(timings[block * size..][..size])
     narrowing_keeps_sums(timings[block * size..][..size], run.caps)
   }
-
-  prove model.block_sums(narrow, size, run.caps) == model.block_sums(timings, size, run.caps)
-  unfold model.is_summary(run, timings)
 }
 
 proof fn summary_is_the_files(run: Run, found: [Int], text: [u8], contents: [u8]) {
@@ -73,8 +64,6 @@ proof fn summary_is_the_files(run: Run, found: [Int], text: [u8], contents: [u8]
 
   claim model.is_summary_of_file(run, contents)
 
-  lines.reading_ends_a_line(text, found)
   line_model.last_newline_is_optional(contents)
   narrowing_keeps_the_summary(run, timings_in(contents))
-  unfold model.is_summary(run, timings_in(contents))
 }
