@@ -28,6 +28,7 @@ SPEC.md is a short brief. These are the choices that its owner is most likely to
   needs no newline. A timing is from 0 to 2^63 - 1.
 - Names that start with a dot are ignored. Any other stray file or folder is an error, and so are a
   run with no timings, a link that leads out of a build's folder, and two builds with no benchmarks.
+- A run is read up to the size that its file had when it was opened. One that shrinks is an error.
 - A benchmark that one build lacks has no runs there, so it needs more runs.
 - Benchmarks and runs are printed in order of name.
 - The tolerance is a share of the faster build's mean, so that it doesn't depend on which is old.

@@ -49,7 +49,7 @@ build's runs and none of the other's, no statistic can tell that from a slowdown
    Anything else *needs more runs*, as does a build with fewer than two.
 
 ## Speed
-A nightly comparison of 400 cached runs of a million timings (2 GB) takes about 0.13 s and 5 MB on
+A nightly comparison of 400 cached runs of a million timings (2 GB) takes about 0.13 s and 6 MB on
 four cores of a 2.1 GHz Xeon, or 0.5 s on one. Half of that is the system copying the files. With
 AVX2 in place of AVX-512, it takes 0.2 s. To write that load and time it:
 
@@ -66,25 +66,49 @@ Each core takes one run at a time, and reads it in one of two ways, which give t
   whose caps are 2^27 apart.
 
 ## What's proved, and what's tested
-Proved, for every call that returns:
-- For a run that's read whole, the warm-up, capped and ordinary counts add up to its number of
-  timings. The capped ones are exactly those after warm-up that are outside the caps, and warm-up is
-  at most half of the run.
-- For a streamed run, the counts add up to the size of the sieve's blocks and what's left after
-  them, and warm-up is at most half of that.
-- If either build has fewer than two runs, the verdict is "needs more runs".
+The proofs are against two short models that share no code with the program: src/line_model.stet
+says what a file holds, and src/model.stet is steps 1 and 2 above, with the mean and the variance.
+The longer proofs are in src/proofs/.
+
+**Proved of each run,** whether it's streamed or read whole, if its file doesn't change meanwhile:
+- Every line's timing is read once and in order, by whichever reader takes it. A file with a bad
+  line gets no summary, and one is only refused if it has a bad line, has no timings or can't be
+  read.
+- The warm-up, capped and ordinary counts add up to the file's number of timings. The capped ones
+  are exactly those after warm-up that are outside the caps, and warm-up is at most half of the run.
+- The caps come from the percentiles that sorting would give. At most 1% of the second half, rounded
+  up, is beyond either cap.
+- The end of warm-up, the mean and the variance are the model's. Its sums are exact, so no wrapping
+  in a vector lane changes them. It rounds them to floats to divide, and so compares cuts as floats.
+- Only one summary fits a run, so streaming it and reading it whole agree to the last bit.
+
+**Proved of the folders:** every benchmark and run that they list is in the result, and each summary
+is under the build, benchmark and name that it was read for. Forming a path from those names, and
+skipping the names that start with a dot, are only tested.
+
+**Proved of a verdict:**
+- If either build has fewer than two runs, it's "needs more runs".
+- Otherwise it's "slower" or "faster" just when the change is beyond both its margin and the
+  tolerance, and "equivalent" just when the change and its whole margin are within the tolerance.
+  That the margin is wide enough is only tested.
+- "Slower" always has the higher mean, and "faster" the lower. Builds whose means differ by more
+  than the tolerance are never "equivalent", whatever their noise.
 - Swapping the two builds' runs swaps faster with slower, and changes no other verdict.
-- "Slower" always has the higher mean, and "faster" the lower.
+- The code that's chosen for the exit is 1 if any benchmark is slower, and isn't 0 if any needs more
+  runs.
 
-Only tested:
-- For a streamed run, that each timing reaches the sieve once, that the capped ones are exactly
-  those outside the caps, and that its summary is the one that reading it whole gives.
-- The caps, the end of warm-up, the counts, the mean and the variance match the plain version, in
-  src/plain.tests. test/plain_version.py checks the built program in the same way, on runs of up to
-  a million timings.
-- The margins, the t values, and how seldom simulated noise gets a wrong verdict. The confidence
-  assumes that runs are independent, and that their means are roughly normal.
-- Reading the folders and files, the printed tables and the exit codes.
+**Checked at run time:** the proofs cover the calls that return. Overflow and indexes that aren't
+proved safe stop the command, and so would a warm-up error that's negative or not a number. The
+library's `select_nth` doesn't promise an order, so its answer is checked, and a sort stands behind
+it.
 
-Overflow and indexes that aren't proved safe are checked at run time, apart from the sums in
-vector lanes, which are sized so that they can't overflow. A block's are tested at their limit.
+**Only tested:**
+- That ordinary runs are streamed, and ordinary lines are read with vectors. Code that always fell
+  back would satisfy the proofs.
+- That the models say what this page does. The program is also compared with a plain version in
+  src/plain.tests, and once built, with test/plain_version.py on runs of up to a million timings.
+- A build's mean, the margins, the t values, and how seldom simulated noise gets a wrong verdict.
+  The confidence assumes that runs are independent, and that their means are roughly normal.
+- That warm-up and rare spikes don't decide a verdict, and that frequent stalls do.
+- A file that shrinks or grows while it's read, and the line number and wording of an error.
+- The options, the printed tables and their order, and the exit codes of the whole command.
