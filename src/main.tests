@@ -1,5 +1,6 @@
 // These tests run the real main on a simulated machine.
-import server/scenarios { CommandResult, run_command, start_command, write_file }
+import file_details
+import server/scenarios { CommandResult, main_host, run_command, start_command, write_file }
 
 fn with_tool(scene: fn()) { scenarios.run(main, autostart: false, scene) }
 
@@ -142,6 +143,31 @@ test "input that can't be read stops the command, and hidden files are ignored" 
 
     write_file("a/stray.txt", "12\n")
     expect run_command("a b") == refusal("a/stray.txt: it isn't a folder")
+  })
+}
+
+type Link = symbolic | hard
+
+// Gives the folder's run 1 another name.
+fn add_link(link: Link, folder: Path, name: Str) {
+  main_host().edit_disk(disk => {
+    with Fs, Disk, FileInfo, FileControl = edit disk {
+      match link {
+        :symbolic => file_details.make_symlink("1", "{folder}/{name}")
+        :hard => file_details.make_hard_link("{folder}/1", "{folder}/{name}")
+      }
+    }
+  })
+}
+
+test "a link to a run isn't a second run" with scenarios {
+  link = each(Link.all)
+  with_tool(() => {
+    write_runs("a/x", [1000])
+    write_runs("b/x", [2000])
+    add_link(link, "a/x", "latest")
+    add_link(link, "b/x", "latest")
+    expect run_command("a b") == refusal("a/x/latest: it's the same file as the run 1")
   })
 }
 

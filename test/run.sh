@@ -33,6 +33,15 @@ rm old/parse/2 old/parse/3
 expect_exit 3 "$PROGRAM" old new
 expect_text out 'parse      needs more runs'
 
+ln -s 1 old/parse/latest
+expect_exit 2 "$PROGRAM" old new
+expect_text err "old/parse/latest: it's the same file as the run 1"
+rm old/parse/latest
+
+ln new/parse/1 new/parse/4
+expect_exit 2 "$PROGRAM" old new
+expect_text err "new/parse/4: it's the same file as the run 1"
+
 expect_exit 2 "$PROGRAM" old missing
 expect_text err 'no such file or folder'
 
