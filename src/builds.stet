@@ -50,6 +50,14 @@ pub fn read(old_folder: Path, new_folder: Path) -> List<Benchmark> {
     covers(result, :old_build, old_folder) and covers(result, :new_build, new_folder)
   }
 
+  // No run is counted twice, under any name.
+  claim if succeeds {
+    every benchmark in result {
+      are_separate_files(benchmark.old_runs.names, old_folder, benchmark.name)
+        and are_separate_files(benchmark.new_runs.names, new_folder, benchmark.name)
+    }
+  }
+
   var names = Set<Text>()
   files =
     find_runs(:old_build, old_folder, edit names) + find_runs(:new_build, new_folder, edit names)
@@ -115,6 +123,19 @@ spec fn was_read(summary: Run, folder: Path, benchmark: Str, name: Str) -> Bool 
 spec fn are_read_from(runs: Runs, folder: Path, benchmark: Str) -> Bool {
   runs.names.size == runs.summaries.size
     and every at, name in runs.names { was_read(runs.summaries[at], folder, benchmark, name) }
+}
+
+// The system has said of each two of these runs that they're different files.
+spec fn are_separate_files(runs: [Text], folder: Path, benchmark: Str) -> Bool {
+  every at, run in runs {
+    every earlier in runs[..at] {
+      any io.stat(path) returned some(file) {
+        path == run_path(folder, benchmark, run) and any io.stat(other_path) returned some(other) {
+          other_path == run_path(folder, benchmark, earlier) and not file.is_same_file(other)
+        }
+      }
+    }
+  }
 }
 
 // Puts each run under its own benchmark and build.
