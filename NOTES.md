@@ -15,7 +15,7 @@ SPEC.md is a short brief. These are the choices that its owner is most likely to
 
 ## Rules that must always hold
 1. Every timing is counted once, as warm-up, capped or ordinary, exactly as in the plain version.
-2. One run of a build never yields a verdict, however many timings it has.
+2. One run of a build never yields a verdict, however many timings or names it has.
 3. Swapping the builds swaps faster with slower, and changes no other verdict.
 4. Differences between repeated runs aren't blamed on the build, and noise is never taken as
    evidence that two builds are equivalent.
@@ -28,6 +28,8 @@ SPEC.md is a short brief. These are the choices that its owner is most likely to
   needs no newline. A timing is from 0 to 2^63 - 1.
 - Names that start with a dot are ignored. Any other stray file or folder is an error, and so are a
   run with no timings, a link that leads out of a build's folder, and two builds with no benchmarks.
+- Two names for one file in a benchmark's folder, such as a `latest` link or a hard link, are an
+  error. Separate files with the same contents are separate runs.
 - A run is read up to the size that its file had when it was opened. One that shrinks is an error.
 - A benchmark that one build lacks has no runs there, so it needs more runs.
 - Benchmarks and runs are printed in order of name.

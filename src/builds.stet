@@ -86,6 +86,11 @@ pub fn read(old_folder: Path, new_folder: Path) -> List<Benchmark> {
     files_become_runs(names, summarized, benchmarks, build, benchmark, runs)
   }
 
+  for benchmark in benchmarks {
+    refuse_repeats(benchmark.old_runs.names, old_folder, benchmark.name)
+    refuse_repeats(benchmark.new_runs.names, new_folder, benchmark.name)
+  }
+
   benchmarks
 }
 
@@ -178,6 +183,30 @@ spec fn Benchmark.has_own_runs(self, summarized: [Summarized]) -> Bool {
 spec fn Runs.are_those_of(self, summarized: [Summarized], build: Build, benchmark: Str) -> Bool {
   own = summarized.filter(item => item.file.build == build and item.file.benchmark == benchmark)
   @names == own.map(item => item.file.name) and identical(@summaries, own.map(item => item.run))
+}
+
+// A link to a run, such as `latest`, would pass for a second run that agrees with it exactly. Equal
+// contents are allowed, since a count of instructions can be the same each time.
+fn refuse_repeats(runs: [Text], folder: Path, benchmark: Str) {
+  claim if succeeds { are_separate_files(runs, folder, benchmark) }
+
+  var run_by_file = Map<(Int, Int), Text>()
+  for at, run in runs {
+    invariant every earlier in runs[..at] {
+      any io.stat(its_path) returned some(seen) {
+        its_path == run_path(folder, benchmark, earlier)
+          and run_by_file.has((seen.device, seen.inode))
+      }
+    }
+
+    path = run_path(folder, benchmark, run)
+    file = io.stat(path) else fail io.error(path, :missing)
+    if run_by_file.get((file.device, file.inode)) is some(earlier) {
+      fail BadInput { message: "{path.display()}: it's the same file as the run {earlier}" }
+    }
+
+    run_by_file[(file.device, file.inode)] = run
+  }
 }
 
 // Lists a build's runs, and adds its benchmarks, including any whose folder is empty.

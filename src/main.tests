@@ -171,6 +171,18 @@ test "a link to a run isn't a second run" with scenarios {
   })
 }
 
+test "a linked run is refused in either build, but equal runs aren't" with scenarios {
+  (link, build) = (each(Link.all), each("a", "b"))
+  with_tool(() => {
+    write_runs("a/x", [1000, 1000, 1000])
+    write_runs("b/x", [1000, 1000, 1000])
+    expect run_command("a b").exit_code == 0
+
+    add_link(link, "./{build}/x", "latest")
+    expect run_command("a b") == refusal("{build}/x/latest: it's the same file as the run 1")
+  })
+}
+
 test "a long run is counted in full, and its bad line is named" with scenarios {
   with_tool(() => {
     timings = "3000000\n".repeat(1024) + "1000000\n".repeat(40_000)
