@@ -19,6 +19,9 @@ pub data Benchmark { name: Text, old_runs: Runs = Runs {}, new_runs: Runs = Runs
 pub data Runs { names: List<Text> = [], summaries: List<Run> = [] }
 
 pub fn Benchmark.verdict(self, policy: Policy) -> Verdict {
+  // It's the judge's verdict, so all that's proved of that holds here too.
+  claim result == judge.verdict(@old_runs.summaries, @new_runs.summaries, policy)
+
   // The builds aren't mixed up on their way to the judge.
   claim if result == :slower {
     judge.mean(@new_runs.summaries) > judge.mean(@old_runs.summaries)

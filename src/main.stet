@@ -37,6 +37,11 @@ fn exit_code(benchmarks: [Benchmark], policy: Policy) -> u8 {
     if benchmark.verdict(policy) == :needs_more_runs { result != 0 }
   }
 
+  // Nor is there a false alarm.
+  claim result == 0
+    or (result == 1 and benchmarks.any(benchmark => benchmark.verdict(policy) == :slower))
+    or (result == 3 and benchmarks.any(benchmark => benchmark.verdict(policy) == :needs_more_runs))
+
   verdicts = benchmarks.map(benchmark => benchmark.verdict(policy))
   if verdicts.has(:slower) { 1 } else if verdicts.has(:needs_more_runs) { 3 } else { 0 }
 }
