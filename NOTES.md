@@ -3,15 +3,35 @@
 ## Open questions
 SPEC.md is a short brief. These are the choices that its owner is most likely to want a say in.
 
+- **Should a run that hasn't settled get a verdict?** It does, with no warning, which falls short of
+  rule 5. Warm-up that lasts past the middle of a run counts in the mean: if the old build is three
+  times as slow for its first 60%, a new one that's really 20% slower is "faster". So does warm-up
+  that's small beside the noise: 30% slower for the first 40%, among stalls of 50 times in 2% of the
+  iterations, is "slower" by 6%. A test for drift could say "needs more runs", but would also say
+  that of a build that really slows down as it runs.
 - **What does the input look like?** A build is a folder, with a folder for each benchmark and a
   file for each run. Timings are whole numbers, so that sums are exact and vector code can agree
   with the plain version to the last digit. Fractions are refused.
-- **What is extreme?** About 1% of a run's second half at either end, at most. Tighter caps would
-  steady a noisy run, but would hide a build that is slow in one iteration out of twenty.
+- **What is extreme?** At most 1% of a run's second half at either end, rounded up. Tighter caps
+  would steady a noisy run, but would hide more. These already hide a stall of 1,000 times in 0.8% of
+  the iterations, so a build that takes nine times as long in all is "equivalent". In runs of 40
+  timings, they hide a stall in one iteration out of twenty. And the line is sharp: going from 0.99%
+  to 1.01% of stalls of 10 times is "slower" by 9%. Should a verdict be withheld when the builds'
+  capped time differs a lot?
 - **How small a change is "equivalent", and how sure is a verdict?** 2% and 99%, and both are
   options. The confidence is for each benchmark, and isn't raised when there are many.
 - **Can one run be judged against several?** No. SPEC.md only rules out one run for each build, but
   a single run says nothing about how its own build varies, so each build needs two.
+- **Is a copy of a run another run?** Yes, so one run and a backup such as `1~` can get a verdict,
+  and a folder can be compared with itself. Refusing equal contents would also refuse counts of
+  instructions, which may never vary.
+- **Should a name that starts with a dot be skipped without a word?** It is, for the sake of
+  `.DS_Store` and `.git`. So a benchmark called `.NET startup` is left out, despite rule 6, and the
+  command can exit with 0. It could name what it skips.
+- **Should a run that's unfinished be refused?** It isn't. One that's cut off inside a number gets a
+  short last timing, one that grows is read in part, and one that's overwritten in place while it's
+  read can be a mix of both. Requiring a last newline, and an unchanged size and time, would catch
+  most of that.
 
 ## Rules that must always hold
 1. Every timing is counted once, as warm-up, capped or ordinary, exactly as in the plain version.
@@ -25,9 +45,11 @@ SPEC.md is a short brief. These are the choices that its owner is most likely to
 
 ## Other rules
 - Blank lines, lines that start with `#`, and white space around a timing are skipped. The last line
-  needs no newline. A timing is from 0 to 2^63 - 1.
-- Names that start with a dot are ignored. Any other stray file or folder is an error, and so are a
-  run with no timings, a link that leads out of a build's folder, and two builds with no benchmarks.
+  needs no newline. A timing is from 0 to 2^63 - 1. A byte-order mark makes a bad line.
+- Names that start with a dot are ignored. Every other file in a benchmark's folder is a run.
+- A file in place of a benchmark is an error, and so are a folder or a pipe in place of a run, a run
+  with no timings, a link that leads out of the folder that it's in, and two builds with no
+  benchmarks.
 - Two names for one file in a benchmark's folder, such as a `latest` link or a hard link, are an
   error. Separate files with the same contents are separate runs.
 - A run is read up to the size that its file had when it was opened. One that shrinks is an error.

@@ -29,8 +29,14 @@ parse      slower   +9.98%  ±0.81%   1002.00   1102.00   3+3
 It exits with 1 if any benchmark is slower, or else with 3 if any needs more runs, or else with 0.
 An error exits with 2.
 
-Start a new process for each run, and alternate the builds. If the machine was busy for all of one
-build's runs and none of the other's, no statistic can tell that from a slowdown.
+For a verdict that you can trust:
+- Start a new process for each run, and alternate the builds. If the machine was busy for all of one
+  build's runs and none of the other's, no statistic can tell that from a slowdown.
+- Make each run more than twice as long as its warm-up. A longer warm-up counts in the mean, with no
+  warning, and so can one that's small beside the noise.
+- Take at least 200 timings in a run. With fewer, the caps can hide a stall that's more common than
+  1 in 100.
+- Let the runs finish first, and keep copies of them elsewhere. A copy counts as another run.
 
 ## How it decides
 1. **Caps.** It sets aside the fastest and slowest 1% of a run's second half, rounded up, leaving
@@ -72,8 +78,8 @@ The longer proofs are in src/proofs/.
 
 **Proved of each run,** whether it's streamed or read whole, if its file doesn't change meanwhile:
 - Every line's timing is read once and in order, by whichever reader takes it. A file with a bad
-  line gets no summary, and one is only refused if it has a bad line, has no timings or can't be
-  read.
+  line gets no summary, and a file's contents are only refused for a bad line or for having no
+  timings. That a good file doesn't get a read error is only tested.
 - The warm-up, capped and ordinary counts add up to the file's number of timings. The capped ones
   are exactly those after warm-up that are outside the caps, and warm-up is at most half of the run.
 - The caps come from the percentiles that sorting would give. At most 1% of the second half, rounded
@@ -84,7 +90,8 @@ The longer proofs are in src/proofs/.
 
 **Proved of the folders:** every benchmark and run that they list is in the result, and each summary
 is under the build, benchmark and name that it was read for. Forming a path from those names, and
-skipping the names that start with a dot, are only tested.
+skipping the names that start with a dot, are only tested. No file counts as two runs of a build's
+benchmark, even through a link: that's checked on every call, and the check is proved to miss none.
 
 **Proved of a verdict:**
 - If either build has fewer than two runs, it's "needs more runs".
@@ -94,8 +101,8 @@ skipping the names that start with a dot, are only tested.
 - "Slower" always has the higher mean, and "faster" the lower. Builds whose means differ by more
   than the tolerance are never "equivalent", whatever their noise.
 - Swapping the two builds' runs swaps faster with slower, and changes no other verdict.
-- The code that's chosen for the exit is 1 if any benchmark is slower, and isn't 0 if any needs more
-  runs.
+- The code that's chosen for the exit is 1 if any benchmark is slower, or else 3 if any needs more
+  runs, or else 0.
 
 **Checked at run time:** the proofs cover the calls that return. Overflow and indexes that aren't
 proved safe stop the command, and so would a warm-up error that's negative or not a number. The
@@ -109,6 +116,7 @@ it.
   src/plain.tests, and once built, with test/plain_version.py on runs of up to a million timings.
 - A build's mean, the margins, the t values, and how seldom simulated noise gets a wrong verdict.
   The confidence assumes that runs are independent, and that their means are roughly normal.
-- That warm-up and rare spikes don't decide a verdict, and that frequent stalls do.
+- That rare spikes and a clear warm-up in the first half don't decide a verdict, and that frequent
+  stalls do.
 - A file that shrinks or grows while it's read, and the line number and wording of an error.
 - The options, the printed tables and their order, and the exit codes of the whole command.
