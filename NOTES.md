@@ -13,8 +13,8 @@ SPEC.md is a short brief. These are the choices that its owner is most likely to
   file for each run. Timings are whole numbers, so that sums are exact and vector code can agree
   with the plain version to the last digit. Fractions are refused.
 - **What is extreme?** At most 1% of a run's second half at either end, rounded up. Tighter caps
-  would steady a noisy run, but would hide more. These already hide a stall of 1,000 times in 0.8% of
-  the iterations, so a build that takes nine times as long in all is "equivalent". In runs of 40
+  would steady a noisy run, but would hide more. These already hide a stall of 1,000 times in 0.8%
+  of the iterations, so a build that takes nine times as long in all is "equivalent". In runs of 40
   timings, they hide a stall in one iteration out of twenty. And the line is sharp: going from 0.99%
   to 1.01% of stalls of 10 times is "slower" by 9%. Should a verdict be withheld when the builds'
   capped time differs a lot?

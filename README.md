@@ -34,8 +34,8 @@ For a verdict that you can trust:
   build's runs and none of the other's, no statistic can tell that from a slowdown.
 - Make each run more than twice as long as its warm-up. A longer warm-up counts in the mean, with no
   warning, and so can one that's small beside the noise.
-- Take at least 200 timings in a run. With fewer, the caps can hide a stall that's more common than
-  1 in 100.
+- Take thousands of timings in a run. In a short one, the caps can hide a stall that's much more
+  common than 1 in 100.
 - Let the runs finish first, and keep copies of them elsewhere. A copy counts as another run.
 
 ## How it decides
