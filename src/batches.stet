@@ -49,7 +49,6 @@ pub fn Reader.read(edit self, text: [u8]) -> Size {
       and (@found().size >= batch_size or not text[result..].has('\n'))
   }
 
-  proof lines.nothing_is_read()
   start = Cursor { at: 0, count: @count }
   var cursor = start, next_try: Size = 0
   while cursor.count < batch_size {

@@ -327,9 +327,6 @@ fn parse(file: io.File, size: Size) -> List<Timing> {
     end = min(buffer.size, size - at)
     if file.read_at(at, edit buffer[..end]) < end { fail file.error(:busy) }
     spec text = parser.text() + buffer[..end]
-    prove every contents: List<u8> {
-      if is_contents(file, size, contents) { text == contents[..at + end] }
-    }
 
     prove every contents: List<u8> {
       if is_contents(file, size, contents) and line_model.has_bad_line(text) {
@@ -337,7 +334,6 @@ fn parse(file: io.File, size: Size) -> List<Timing> {
       }
     } by {
       line_model.bad_line_stays(text, contents[at + end..])
-      prove contents == text + contents[at + end..]
     }
 
     parser.add(buffer[..end])

@@ -147,7 +147,6 @@ inline fn read_uniform_lanes<lanes>(
     proof {
       uniform_window(text, at, layout, row, shuffled, misfits, out[count..count + lanes])
       reading_goes_on(text, from.at, at, end, earlier, out[count..count + fit])
-      prove out[from.count..count + fit] == earlier + out[count..count + fit]
     }
 
     if misfits == 0 {
@@ -185,10 +184,10 @@ simd fn read_mixed(text: [u8], edit out: [u32], from: Cursor) -> Cursor {
 
   claim result.follows(from, text, old out, out)
 
-  proof nothing_is_read()
   var words = [u64(0); max_words + 32]
   var at: Size = from.at - 1, count = from.count, due: Size = 0, most_lines = 0
   while at + text_margin <= text.size and count + room_margin <= out.size {
+    // A newline is always close ahead, so a window never starts in a line that's too long.
     invariant from.at - 1 <= at and is_near_newline(text, at)
     invariant from.count <= count <= out.size and out[..from.count] == (old out)[..from.count]
 
@@ -241,9 +240,9 @@ inline fn gather_lines(
     and are_words_of(text[start..next_line(text, at)], words[..result.0])
   claim if result.1 { next_line(text, at) == at + 1 }
 
-  proof no_words(text[start..start], words[..0])
   var found: Size = 0
   while found < wanted and at + text_margin <= text.size {
+    // A window adds at most 32 words, which is why `words` has that much spare room.
     invariant found < wanted + 32 and at >= old at and is_near_newline(text, at)
 
     // There's a word for each line so far.

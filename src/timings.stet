@@ -135,7 +135,6 @@ pub simd fn read_bare_numbers(text: [u8], edit timings: List<Timing>) -> Size {
   claim result <= text.size and before.is_prefix_of(timings)
   claim spells(text[..result], timings[before.size..])
 
-  proof line_model.nothing_is_spelled()
   var start: Size = 0, block: Size = 0
   while block + 64 + 8 <= text.size {
     invariant start <= block <= text.size and every at in start..block { text[at].is_digit() }
@@ -146,9 +145,6 @@ pub simd fn read_bare_numbers(text: [u8], edit timings: List<Timing>) -> Size {
     newlines = masks.bitmask_x64(lane => text[block + lane] == '\n')
     others = ~(newlines | masks.bitmask_x64(lane => text[block + lane].is_digit()))
     spec first_other = masks.first_set_bit(others)
-    prove every k in 0..64 {
-      has_bit(others, k) == not (text[block + k] == '\n' or text[block + k].is_digit())
-    }
 
     prove every at in block..block + first_other { text[at] == '\n' or text[at].is_digit() }
 

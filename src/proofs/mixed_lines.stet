@@ -159,10 +159,6 @@ proof fn masks_describe(text: [u8], at: Int, newlines: u64, digits: u64, misfits
 
   claim is_window(text, at, newlines, masks.first_set_bit(misfits))
 
-  first = next_line(text, at) - 1 - at
-  prove every k in 0..first { has_bit(digits, k) and not has_bit(newlines, k) }
-  prove masks.first_set_bit(newlines) == first
-  prove every k in 0..first + 1 { not starts_nine(digits, k) }
   prove every k in 0..masks.first_set_bit(misfits) { fits(text[at..at + 64], k) } by {
     prove not starts_nine(digits, k)
   }

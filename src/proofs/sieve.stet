@@ -144,17 +144,10 @@ proof fn high_rank_is_held(core: Range, held: [u32], timings: [u32], rank: Int, 
 
   claim value > core.high and model.is_at_rank(timings, timings.size - 1 - rank, value)
 
-  counts_from_the_top(timings, value)
   prove value > core.high
+
   tails_keep_ranks(core, held, timings, value)
   tails_keep_ranks(core, held, timings, value - 1)
-}
-
-proof fn counts_from_the_top(timings: [u32], value: Int) {
-  claim timings.count(timing => timing <= value)
-    == timings.size - timings.count(timing => timing > value)
-  claim timings.count(timing => timing < value)
-    == timings.size - timings.count(timing => timing > value - 1)
 }
 
 proof fn ties_fill_ranks(timings: [u32], value: Int) {
