@@ -203,3 +203,30 @@ test "a reader that goes away ends the tool with 141" with scenarios {
     expect process.wait_for_exit(1m) == 141
   })
 }
+
+// Writes three runs, each 1 slower than the one before.
+fn write_three(folder: Str, size: Size, timing_at: fn(Int) -> Int) {
+  for run in 0..3 {
+    write_file("{folder}/{run + 1}", List.filled_by(size, at => "{timing_at(at) + run}\n").join(""))
+  }
+}
+
+// Of 40 timings, the first 60% are warm-up.
+fn slow_to_warm(at: Int) -> Int {
+  if at < 24 { 3000 } else { 1000 }
+}
+
+test "a verdict that the late means contradict is withheld" with scenarios {
+  with_tool(() => {
+    write_three("old/parse", 40, slow_to_warm)
+    write_three("new/parse", 40, _ => 1200)
+    stdout = """
+      benchmark  verdict           change   margin  old mean  new mean  runs
+      parse      needs more runs  -45.43%  ±40.85%   2201.00   1201.00   3+3
+
+      parse: not settled, late mean 1001.00 to 1201.00
+
+      """
+    expect run_command("old new") == CommandResult { exit_code: 3, stdout }
+  })
+}
