@@ -1,5 +1,6 @@
 // These tests run the real main on a simulated machine.
 import file_details
+import random
 import server/scenarios { CommandResult, main_host, run_command, start_command, write_file }
 
 fn with_tool(scene: fn()) { scenarios.run(main, autostart: false, scene) }
@@ -228,5 +229,34 @@ test "a verdict that the late means contradict is withheld" with scenarios {
 
       """
     expect run_command("old new") == CommandResult { exit_code: 3, stdout }
+  })
+}
+
+// What a new build takes once it's warm, where the old one takes 1,000.
+table Truth  | level: Int {
+  faster     | 800
+  equivalent | 1000
+  slower     | 1200
+}
+
+// The verdict on the only benchmark of two builds.
+fn printed_verdict(builds: Str) -> Text {
+  row = run_command(builds).stdout.lines()[1]
+  if row.contains("needs more runs") { "needs more runs" } else { row.words().list()[1] }
+}
+
+test "no warm-up that ends before the last quarter gives a wrong verdict" (seed: u64, truth: Truth)
+    with scenarios {
+  with_tool(() => {
+    var rng = random.new(seed), is_early = true
+    for (build, level) in [("old", 1000), ("new", truth.level)] {
+      size = rng.between(40, 700)
+      (warm_up, cold) = (rng.below(size * 7 / 10), rng.between(100, 5000))
+      write_three("{build}/x", size, at => if at < warm_up { cold } else { level })
+      if warm_up > size * 4 / 10 { is_early = false }
+    }
+
+    verdict = printed_verdict("old new")
+    expect verdict == truth.name or (verdict == "needs more runs" and not is_early)
   })
 }
