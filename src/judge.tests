@@ -7,7 +7,15 @@ const usual = Policy { tolerance: 2.0, confidence: 99.0 }
 // Runs that each have a million timings with no spread.
 fn runs_at(means: [F64]) -> List<Run> {
   caps = Caps { low: 0, high: Int.max_value() }
-  means.map(mean => Run { warm_up: 0, capped: 0, ordinary: 1_000_000, caps, mean, variance: 0.0 })
+  means.map(mean => Run {
+    warm_up: 0,
+    capped: 0,
+    ordinary: 1_000_000,
+    caps,
+    mean,
+    variance: 0.0,
+    late_mean: mean,
+  })
 }
 
 fn verdict_on(old_means: [F64], new_means: [F64]) -> Verdict {

@@ -22,6 +22,7 @@ pub spec fn is_summary(run: Run, timings: [Int]) -> Bool {
     and is_best_cut(block_sums(timings, size, run.caps), run.warm_up / size)
     and identical(run.mean, mean_of(timings[run.warm_up..], run.caps))
     and identical(run.variance, variance_of(timings[run.warm_up..], run.caps))
+    and identical(run.late_mean, mean_of(timings[end_of_quarters(timings.size, 3)..], run.caps))
 }
 
 // Every timing is counted once: as warm-up, which is at most half of the run, or else as capped if
@@ -92,6 +93,16 @@ pub spec fn squared_step_sum(timings: [Int], caps: Caps) -> Int {
 }
 
 pub spec fn block_size_of(count: Int) -> Int { max(1, min(count / 100, 256)) }
+
+// How many timings are in the first quarters of a run's full blocks, rounded down to a block.
+pub spec fn end_of_quarters(count: Int, quarters: Int) -> Int {
+  require count >= 0, 0 <= quarters <= 3
+
+  claim 0 <= result <= count
+
+  size = block_size_of(count)
+  count / size * quarters / 4 * size
+}
 
 // A short last block has no say in where warm-up ends.
 pub spec fn block_sums(timings: [Int], size: Int, caps: Caps) -> [Int] {

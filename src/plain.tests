@@ -9,6 +9,7 @@ pub data Summary {
   high: Int,
   mean: F64 = 0.0,
   variance: F64 = 0.0,
+  late_mean: F64 = 0.0,
 }
 
 pub fn summarize(timings: [Int]) -> Summary {
@@ -35,8 +36,15 @@ pub fn summarize(timings: [Int]) -> Summary {
     summary.variance = deviations.sum(deviation => deviation * deviation) / F64(steady.size - 1)
   }
 
+  block_size = block_size_of(timings)
+  full_blocks = timings.size / block_size
+  summary.late_mean = mean_of(limited[full_blocks * 3 / 4 * block_size..])
   summary
 }
+
+fn mean_of(timings: [Int]) -> F64 { F64(timings.sum(timing => i128(timing))) / F64(timings.size) }
+
+fn block_size_of(timings: [Int]) -> Int { max(1, min(timings.size / 100, 256)) }
 
 fn caps_of(timings: [Int]) -> (Int, Int) {
   var middle = timings[timings.size / 2..].sorted()
@@ -52,7 +60,7 @@ fn warm_up_of(limited: [Int], low: Int, high: Int) -> Int {
   var step = 1
   while (high - low) / step >= 2.pow(27) { step *= 2 }
 
-  block_size = max(1, min(limited.size / 100, 256))
+  block_size = block_size_of(limited)
   var sums = List.filled(limited.size / block_size, i128(0))
   for at in 0..sums.size * block_size { sums[at / block_size] += (limited[at] - low) / step }
 

@@ -5,7 +5,15 @@ import ./tally { Tally, max_block_size }
 import ./timings { Timing }
 
 // The mean and the variance are of the timings after warm-up, with extreme ones capped.
-pub data Run { warm_up: Size, capped: Size, ordinary: Size, caps: Caps, mean: F64, variance: F64 }
+pub data Run {
+  warm_up: Size,
+  capped: Size,
+  ordinary: Size,
+  caps: Caps,
+  mean: F64,
+  variance: F64,
+  late_mean: F64,  // Of the capped timings after three quarters of the full blocks.
+}
 
 pub fn Run.of(timings: [Timing]) -> Run {
   require not timings.is_empty()
@@ -34,6 +42,17 @@ pub fn Run.of(timings: [Timing]) -> Run {
     steady.add(blocks[at])
   }
 
+  last_quarter = sums.size * 3 / 4
+  var late = Tally {}
+  for at in last_quarter..blocks.size {
+    spec end = min(at * block_size, timings.size)
+
+    invariant late.is_of(timings[last_quarter * block_size..end], caps)
+
+    late.add(blocks[at])
+  }
+
+  prove late.is_of(timings[model.end_of_quarters(timings.size, 3)..], caps)
   prove steady.is_of(timings[warm_up..], caps)
   prove warm_up % block_size == 0 and warm_up / block_size == first_steady
   Run {
@@ -43,6 +62,7 @@ pub fn Run.of(timings: [Timing]) -> Run {
     caps,
     mean: steady.mean(),
     variance: steady.variance(caps),
+    late_mean: late.mean(),
   }
 }
 

@@ -8,6 +8,7 @@ fn expect_plain_answer(timings: [Timing]) {
   expect (run.warm_up, run.capped, run.ordinary)
     == (expected.warm_up, expected.capped, expected.ordinary)
   expect (run.caps.low, run.caps.high, run.mean) == (expected.low, expected.high, expected.mean)
+  expect run.late_mean == expected.late_mean
 
   // The plain variance rounds at each timing. Ours rounds timings to steps if the caps are wide.
   tolerance = if expected.high - expected.low < 1 << 27 { 1e-10 } else { 1e-5 }
@@ -79,4 +80,11 @@ test "identical timings have no warm-up, unless slower ones come first" {
 test "a stall in one iteration out of fifty counts in full" {
   run = Run.of(List.filled_by(10_000, at => if at % 50 == 49 { 51_000 } else { 1000 }))
   expect (run.capped, run.mean) == (0, 2000.0)
+}
+
+test "the late mean starts at a block, is capped, and includes a short last block" {
+  // There are 101 full blocks of 3, so it's of the timings from 75 * 3 to 304.
+  expect Run.of(List.filled_by(305, at => at)).late_mean == 264.5
+  expect Run.of(List.filled_by(40, at => if at == 35 { 9000 } else { 10 })).late_mean == 10.1
+  expect Run.of([7]).late_mean == 7.0
 }

@@ -417,14 +417,23 @@ pub fn Sieve.finish(take self, rest: [u32]) -> Run? {
   first_steady = runs.end_of_warm_up(sums)
   warm_up = first_steady * block_size
   steady = @tally_from(first_steady, sums, rest, range)
+  last_quarter = @sums.size * 3 / 4
 
   spec all = @seen + rest
   proof cut_ignores_the_low_cap(sums, @seen, rest, caps, first_steady)
   proof variance_ignores_the_low_cap(all[warm_up..], caps)
   prove all[warm_up..] == @seen[warm_up..] + rest
   prove model.block_size_of(all.size) == block_size
-  (capped, ordinary) = (steady.capped, steady.ordinary)
-  Run { warm_up, capped, ordinary, caps, mean: steady.mean(), variance: steady.variance(caps) }
+  prove all[model.end_of_quarters(all.size, 3)..] == @seen[last_quarter * block_size..] + rest
+  Run {
+    warm_up,
+    capped: steady.capped,
+    ordinary: steady.ordinary,
+    caps,
+    mean: steady.mean(),
+    variance: steady.variance(caps),
+    late_mean: @tally_from(last_quarter, sums, rest, range).mean(),
+  }
 }
 
 // After the blocks' held timings come `rest` and a spare row.

@@ -49,6 +49,9 @@ proof fn narrowing_keeps_the_summary(run: Run, timings: [Int]) {
   narrowing_keeps_caps(timings[timings.size / 2..], run.caps)
   prove narrow[run.warm_up..] == narrowed(timings[run.warm_up..])
   narrowing_keeps_sums(timings[run.warm_up..], run.caps)
+  last_quarter = model.end_of_quarters(timings.size, 3)
+  prove narrow[last_quarter..] == narrowed(timings[last_quarter..])
+  narrowing_keeps_sums(timings[last_quarter..], run.caps)
   prove every block in 0..timings.size / size {
     model.block_sums(narrow, size, run.caps)[block]
       == model.block_sums(timings, size, run.caps)[block]
