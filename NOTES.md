@@ -3,12 +3,6 @@
 ## Open questions
 SPEC.md is a short brief. These are the choices that its owner is most likely to want a say in.
 
-- **Should a run that hasn't settled get a verdict?** It does, with no warning, which falls short of
-  rule 5. Warm-up that lasts past the middle of a run counts in the mean: if the old build is three
-  times as slow for its first 60%, a new one that's really 20% slower is "faster". So does warm-up
-  that's small beside the noise: 30% slower for the first 40%, among stalls of 50 times in 2% of the
-  iterations, is "slower" by 6%. A test for drift could say "needs more runs", but would also say
-  that of a build that really slows down as it runs.
 - **What does the input look like?** A build is a folder, with a folder for each benchmark and a
   file for each run. Timings are whole numbers, so that sums are exact and vector code can agree
   with the plain version to the last digit. Fractions are refused.
@@ -36,12 +30,15 @@ SPEC.md is a short brief. These are the choices that its owner is most likely to
 ## Rules that must always hold
 1. Every timing is counted once, as warm-up, capped or ordinary, exactly as in the plain version.
 2. One run of a build never yields a verdict, however many timings or names it has.
-3. Swapping the builds swaps faster with slower, and changes no other verdict.
+3. Swapping the builds swaps faster with slower, and changes no other verdict. It withholds the same
+   verdicts, for the same reasons.
 4. Differences between repeated runs aren't blamed on the build, and noise is never taken as
    evidence that two builds are equivalent.
 5. Warm-up and rare spikes don't decide a verdict, but a slowdown in many iterations isn't capped
    away.
 6. No benchmark, run or timing is silently left out. Input that can't be read stops the command.
+7. Withholding only ever turns a verdict into "needs more runs", and always says why.
+8. No verdict stands that the late means contradict, by the rules in README.md.
 
 ## Other rules
 - Blank lines, lines that start with `#`, and white space around a timing are skipped. The last line

@@ -53,6 +53,11 @@ For a verdict that you can trust:
 4. **Verdict.** A build is *slower* or *faster* if the change is beyond both its margin and the
    tolerance, and *equivalent* if the change and its whole margin are within the tolerance.
    Anything else *needs more runs*, as does a build with fewer than two.
+5. **Withholding.** Any other verdict becomes *needs more runs*, with a line that says why, if:
+   - **Not settled.** The builds' *late means* don't say the same. They say slower or faster if they
+     differ by more than the tolerance, as a share of the lower one, and else equivalent. A run's
+     late mean is of its capped timings after the first three quarters of its full blocks, rounded
+     down.
 
 ## Speed
 A nightly comparison of 400 cached runs of a million timings (2 GB) takes about 0.13 s and 6 MB on

@@ -6,6 +6,7 @@ import io
 import ./judge { Policy, Verdict }
 import ./line_model { is_readable, timings_in }
 import ./model
+import ./rulings { Ruling }
 import ./runs { Run }
 import ./stream
 import ./timings { BadLine, Parser, Timing }
@@ -18,16 +19,22 @@ type Build = old_build | new_build
 pub data Benchmark { name: Text, old_runs: Runs = Runs {}, new_runs: Runs = Runs {} }
 pub data Runs { names: List<Text> = [], summaries: List<Run> = [] }
 
-pub fn Benchmark.verdict(self, policy: Policy) -> Verdict {
-  // It's the judge's verdict, so all that's proved of that holds here too.
-  claim result == judge.verdict(@old_runs.summaries, @new_runs.summaries, policy)
+pub fn Benchmark.ruling(self, policy: Policy) -> Ruling {
+  // All that's proved of a ruling holds here too.
+  claim result == Ruling.of(@old_runs.summaries, @new_runs.summaries, policy)
 
   // The builds aren't mixed up on their way to the judge.
-  claim if result == :slower {
+  claim if result.verdict == :slower {
     judge.mean(@new_runs.summaries) > judge.mean(@old_runs.summaries)
   }
 
-  judge.verdict(@old_runs.summaries, @new_runs.summaries, policy)
+  Ruling.of(@old_runs.summaries, @new_runs.summaries, policy)
+}
+
+pub fn Benchmark.verdict(self, policy: Policy) -> Verdict {
+  claim result == @ruling(policy).verdict
+
+  @ruling(policy).verdict
 }
 
 pub data BadInput { message: Text }

@@ -59,6 +59,8 @@ fn main() -> u8 {
 
   policy = Policy { tolerance: options.tolerance, confidence: options.confidence }
   var output = report.verdicts(benchmarks, policy)
+  doubts = report.doubts(benchmarks, policy)
+  if not doubts.is_empty() { output.add("\n{doubts}") }
   if options.runs { output.add("\n{report.details(benchmarks)}") }
   io.with_stdout(add => add(output)) catch e {
     return report_error("the output is incomplete: {e.text()}")

@@ -232,6 +232,45 @@ test "a verdict that the late means contradict is withheld" with scenarios {
   })
 }
 
+test "late means may differ by the tolerance, and no more" with scenarios {
+  with_tool(() => {
+    for (name, late) in [("at", 1099), ("past", 1100)] {
+      write_three("old/{name}", 40, _ => 999)
+      write_three("new/{name}", 40, at => if at < 30 { 999 } else { late })
+    }
+
+    stdout = """
+      benchmark  verdict          change  margin  old mean  new mean  runs
+      at         equivalent       +2.50%  ±4.01%   1000.00   1025.00   3+3
+      past       needs more runs  +2.53%  ±4.05%   1000.00   1025.25   3+3
+
+      past: not settled, late mean 1000.00 to 1101.00
+
+      """
+    expect run_command("old new -t 10") == CommandResult { exit_code: 3, stdout }
+    swapped = run_command("new old -t 10").stdout
+    expect swapped.ends_with("3+3\n\npast: not settled, late mean 1101.00 to 1000.00\n")
+  })
+}
+
+test "a benchmark that needed more runs anyway gets no reason" with scenarios {
+  with_tool(() => {
+    write_three("old/parse", 40, slow_to_warm)
+    write_three("new/parse", 40, _ => 1200)
+    result = run_command("old new -c 99.9")
+    expect (result.exit_code, result.stdout.lines().size) == (3, 2)
+  })
+}
+
+test "a name can't break its reason's line" with scenarios {
+  with_tool(() => {
+    write_three("old/a\nb", 40, slow_to_warm)
+    write_three("new/a\nb", 40, _ => 1200)
+    expect run_command("old new").stdout.lines()[3..]
+      == ["a\u{fffd}b: not settled, late mean 1001.00 to 1201.00"]
+  })
+}
+
 // What a new build takes once it's warm, where the old one takes 1,000.
 table Truth  | level: Int {
   faster     | 800

@@ -43,6 +43,21 @@ fn mean_cell(runs: Runs) -> Text {
   if runs.summaries.is_empty() { "-" } else { judge.mean(runs.summaries).to_fixed(2) }
 }
 
+// One line for each reason that a verdict was withheld.
+pub fn doubts(benchmarks: [Benchmark], policy: Policy) -> Text {
+  var rows = List<List<Text>>()
+  for benchmark in benchmarks {
+    for doubt in benchmark.ruling(policy).doubts {
+      before = doubt.mean(benchmark.old_runs.summaries).to_fixed(2)
+      after = doubt.mean(benchmark.new_runs.summaries).to_fixed(2)
+      rows.push(["{benchmark.name}: {doubt.label}, {doubt.mean_label} {before} to {after}"])
+    }
+  }
+
+  // As a table of one column, it replaces a name's control characters as the other tables do.
+  unicode.format_table(rows, [:left])
+}
+
 // One row for each run, which accounts for all of its timings.
 pub fn details(benchmarks: [Benchmark]) -> Text {
   var rows: List<List<Text>> = [

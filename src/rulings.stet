@@ -1,0 +1,87 @@
+// Withholds a verdict of the judge's if the runs' other means contradict it.
+import ./judge { Policy, Tolerance, Verdict }
+import ./runs { Run }
+
+// A reason to withhold a verdict, and the mean that it rests on.
+pub table Doubt | label: Str    | mean_label: Str {
+  not_settled   | "not settled" | "late mean"
+}
+
+// The verdict that's given out. If it has any doubts, they're why the judge's was withheld.
+pub data Ruling { verdict: Verdict, doubts: List<Doubt> }
+
+pub fn Ruling.of(old_runs: [Run], new_runs: [Run], policy: Policy) -> Ruling {
+  spec judged = judge.verdict(old_runs, new_runs, policy)
+
+  // Withholding only ever turns a verdict into "needs more runs", and always says why.
+  claim result.verdict == judged or result.verdict == :needs_more_runs
+  claim (result.verdict == judged) == result.doubts.is_empty()
+
+  // One run of a build never yields a verdict.
+  claim if old_runs.size < 2 or new_runs.size < 2 { result.verdict == :needs_more_runs }
+
+  // A verdict is withheld for a reason just when that reason's means contradict it.
+  claim if judged != :needs_more_runs {
+    (before, after) = (Doubt.not_settled.mean(old_runs), Doubt.not_settled.mean(new_runs))
+    result.doubts.has(:not_settled) != is_borne_out(judged, before, after, policy.tolerance)
+  }
+
+  verdict = judge.verdict(old_runs, new_runs, policy)
+  if verdict == :needs_more_runs { return Ruling { verdict, doubts: [] } }
+
+  var doubts = List<Doubt>()
+  if late_verdict(old_runs, new_runs, policy.tolerance) != verdict { doubts.push(:not_settled) }
+
+  Ruling { verdict: if doubts.is_empty() { verdict } else { :needs_more_runs }, doubts }
+}
+
+// Two means say "slower" or "faster" if they differ by more than the tolerance, as a share of the
+// lower one, and else "equivalent".
+spec fn is_borne_out(verdict: Verdict, before: F64, after: F64, percent: F64) -> Bool {
+  has_risen = after > before and after - before > before * percent / 100.0
+  has_fallen = after < before and before - after > after * percent / 100.0
+  match verdict {
+    :slower => has_risen
+    :faster => has_fallen
+    :equivalent => not has_risen and not has_fallen
+    :needs_more_runs => false
+  }
+}
+
+// What the late means say, with no margin.
+fn late_verdict(old_runs: [Run], new_runs: [Run], tolerance: Tolerance) -> Verdict {
+  (before, after) = (Doubt.not_settled.mean(old_runs), Doubt.not_settled.mean(new_runs))
+  if is_beyond(after, before, tolerance) { return :slower }
+  if is_beyond(before, after, tolerance) { return :faster }
+
+  :equivalent
+}
+
+fn is_beyond(mean: F64, other: F64, tolerance: Tolerance) -> Bool {
+  mean > other and mean - other > other * tolerance / 100.0
+}
+
+// A build's mean of the kind that this doubt rests on.
+pub fn Doubt.mean(self, runs: [Run]) -> F64 {
+  require not runs.is_empty()
+
+  judge.mean(match self {
+    :not_settled => with_late_means(runs)
+  })
+}
+
+fn with_late_means(runs: [Run]) -> List<Run> { runs.map(run => Run { ..run, mean: run.late_mean }) }
+
+// Swapping the builds withholds the same verdicts, for the same reasons. So it still swaps faster
+// with slower, and changes no other verdict.
+pub proof fn swapping_mirrors_the_ruling(a: [Run], b: [Run], policy: Policy) {
+  claim Ruling.of(b, a, policy).doubts == Ruling.of(a, b, policy).doubts
+  claim Ruling.of(b, a, policy).verdict == match Ruling.of(a, b, policy).verdict {
+    :faster => Verdict.slower
+    :slower => Verdict.faster
+    :equivalent => Verdict.equivalent
+    :needs_more_runs => Verdict.needs_more_runs
+  }
+
+  judge.swapping_mirrors_the_verdict(a, b, policy)
+}
