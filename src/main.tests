@@ -299,3 +299,31 @@ test "no warm-up that ends before the last quarter gives a wrong verdict" (seed:
     expect verdict == truth.name or (verdict == "needs more runs" and not is_early)
   })
 }
+
+// One timing in 20 stalls, which the caps of a run of 40 hide.
+fn stall_at(at: Int, stall: Int = 20_000) -> Int {
+  if at % 20 == 9 { stall } else { 0 }
+}
+
+test "a verdict that the uncapped means contradict is withheld" with scenarios {
+  with_tool(() => {
+    write_three("old/parse", 40, _ => 1000)
+    write_three("new/parse", 40, at => 1000 + stall_at(at))
+    stdout = """
+      benchmark  verdict          change  margin  old mean  new mean  runs
+      parse      needs more runs  +0.00%  ±0.81%   1001.00   1001.03   3+3
+
+      parse: stalls, uncapped mean 1001.00 to 2001.00
+
+      benchmark  build  run  warm-up  capped  ordinary        caps     mean  variance
+      parse      old    1          0       0        40   999..1001  1000.00      0.00
+      parse      old    2          0       0        40  1000..1002  1001.00      0.00
+      parse      old    3          0       0        40  1001..1003  1002.00      0.00
+      parse      new    1         10       1        29   999..1001  1000.03      0.03
+      parse      new    2         10       1        29  1000..1002  1001.03      0.03
+      parse      new    3         10       1        29  1001..1003  1002.03      0.03
+
+      """
+    expect run_command("old new -r") == CommandResult { exit_code: 3, stdout }
+  })
+}
