@@ -327,3 +327,17 @@ test "a verdict that the uncapped means contradict is withheld" with scenarios {
     expect run_command("old new -r") == CommandResult { exit_code: 3, stdout }
   })
 }
+
+test "stalls that double the time of every run never pass" (seed: u64, truth: Truth)
+    with scenarios {
+  with_tool(() => {
+    var rng = random.new(seed)
+    size = rng.between(40, 700)
+    period = rng.between(2, size / 2)
+    (phase, stall) = (rng.below(period), (3000 * period) << rng.below(40))
+    write_three("steady/x", size, _ => 1000)
+    write_three("stalling/x", size, at => if at % period == phase { stall } else { truth.level })
+    expect printed_verdict("steady stalling") is "slower" | "needs more runs"
+    expect printed_verdict("stalling steady") is "faster" | "needs more runs"
+  })
+}
