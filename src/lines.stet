@@ -20,19 +20,36 @@ pub spec fn narrowed(timings: [Int]) -> [Int] {
   timings.map(timing => min(timing, u32.max_value()))
 }
 
-// The text is whole lines that `parse_line` accepts, and `found` is their timings.
-pub spec fn has_read(text: [u8], found: [Int]) -> Bool {
+// A timing is *large* if narrowing makes it the largest u32.
+pub spec fn large_among(timings: [Int]) -> [Int] {
+  timings.filter(timing => timing >= u32.max_value())
+}
+
+// The text is whole lines that `parse_line` accepts. `found` is their timings, narrowed, and
+// `large` is the large ones as written.
+pub spec fn has_read(text: [u8], found: [Int], large: [Int]) -> Bool {
   opaque
 
-  spells(text, timings_in(text)) and found == narrowed(timings_in(text))
+  spells(text, timings_in(text))
+    and found == narrowed(timings_in(text))
+    and large == large_among(timings_in(text))
 }
 
 // A reader has added the timings of the lines that it passed over, and has kept the earlier ones.
-pub spec fn Cursor.follows(self, from: Cursor, text: [u8], before: [u32], out: [u32]) -> Bool {
+pub spec fn Cursor.follows(
+  self,
+  from: Cursor,
+  text: [u8],
+  before: [u32],
+  out: [u32],
+  large_before: [Int],
+  large: [Int],
+) -> Bool {
   from.at <= @at <= text.size
     and from.count <= @count <= out.size == before.size
     and out[..from.count] == before[..from.count]
-    and has_read(text[from.at..@at], out[from.count..@count])
+    and large_before.is_prefix_of(large)
+    and has_read(text[from.at..@at], out[from.count..@count], large[large_before.size..])
 }
 
 type Digits = Int where 1 <= it <= 8
@@ -81,56 +98,74 @@ fn lane_size(digits: Digits) -> Int {
 }
 
 // Reads lines until the text or the room runs out, or until they no longer suit vectors.
-pub fn read(text: [u8], edit out: [u32], from: Cursor) -> Cursor {
+pub fn read(text: [u8], edit out: [u32], edit large: List<Timing>, from: Cursor) -> Cursor {
   require from.at <= text.size, from.count <= out.size
   require from.at == 0 or text[from.at - 1] == '\n'
 
-  claim result.follows(from, text, old out, out)
+  claim result.follows(from, text, old out, out, old large, large)
 
   if from.at + text_margin > text.size { return from }
 
   usual = Digits.of(leading_digit_count(text, from.at)) else return from
-  cursor = read_uniform(text, edit out, from, usual)
+  cursor = read_uniform(text, edit out, edit large, from, usual)
   if cursor.at <= 8 or cursor.count + room_margin > out.size { return cursor }
 
-  spec between = out
-  end = read_mixed(text, edit out, cursor)
-  proof cursors_follow(text, from, cursor, end, old out, between, out)
+  spec (between, large_between) = (out, large)
+  end = read_mixed(text, edit out, edit large, cursor)
+  proof cursors_follow(
+    text,
+    from,
+    cursor,
+    end,
+    old out,
+    between,
+    out,
+    old large,
+    large_between,
+    large,
+  )
   end
 }
 
 // Reads lines for as long as nearly all of them have this many digits.
-simd fn read_uniform(text: [u8], edit out: [u32], from: Cursor, digits: Digits) -> Cursor {
+simd fn read_uniform(
+  text: [u8],
+  edit out: [u32],
+  edit large: List<Timing>,
+  from: Cursor,
+  digits: Digits,
+) -> Cursor {
   proved require from.at <= text.size and from.count <= out.size
 
-  claim result.follows(from, text, old out, out)
+  claim result.follows(from, text, old out, out, old large, large)
 
   if digits <= 4 {
-    read_uniform_lanes<16>(text, edit out, from, digits)
+    read_uniform_lanes<16>(text, edit out, edit large, from, digits)
   } else {
-    read_uniform_lanes<8>(text, edit out, from, digits)
+    read_uniform_lanes<8>(text, edit out, edit large, from, digits)
   }
 }
 
 inline fn read_uniform_lanes<lanes>(
   text: [u8],
   edit out: [u32],
+  edit large: List<Timing>,
   from: Cursor,
   digits: Digits,
 ) -> Cursor {
   proved require from.at <= text.size and from.count <= out.size
   proved require lanes * lane_size(digits) == 64
 
-  claim result.follows(from, text, old out, out)
+  claim result.follows(from, text, old out, out, old large, large)
 
   layout = layouts[digits - 1]
   proof layout_is_right(digits)
   (least, spread, order, lines) = (layout.least, layout.spread, layout.order, layout.lines)
   var at = from.at, count = from.count, due: Size = 0
   while at + text_margin <= text.size and count + room_margin <= out.size {
-    invariant Cursor { at, count }.follows(from, text, old out, out)
+    invariant Cursor { at, count }.follows(from, text, old out, out, old large, large)
 
-    spec earlier = out[from.count..count]
+    spec (earlier, kept) = (out[from.count..count], large[old large.size..])
     text.prefetch(at + 512)
     var row = [u8(0); 64]
     for k in 0..64 { row[k] = text[at + k] -% least[k] }
@@ -146,7 +181,7 @@ inline fn read_uniform_lanes<lanes>(
     spec end = at + fit * (digits + 1)
     proof {
       uniform_window(text, at, layout, row, shuffled, misfits, out[count..count + lanes])
-      reading_goes_on(text, from.at, at, end, earlier, out[count..count + fit])
+      reading_goes_on(text, from.at, at, end, earlier, out[count..count + fit], kept, [])
     }
 
     if misfits == 0 {
@@ -160,9 +195,18 @@ inline fn read_uniform_lanes<lanes>(
     count += fitting
     if is_too_often(edit due, count, uniform_odd_one_in) { break }
 
-    (timing, size) = odd_line(text, at) else break
+    (timing, size) = odd_line(text, at, edit large) else break
     spec so_far = out[from.count..count]
-    proof reading_goes_on(text, from.at, at, at + size, so_far, [timing])
+    proof reading_goes_on(
+      text,
+      from.at,
+      at,
+      at + size,
+      so_far,
+      [timing],
+      kept,
+      large[old large.size + kept.size..],
+    )
     out[count] = timing
     at += size
     count += 1
@@ -178,11 +222,11 @@ const max_words = 256
 
 // Reads lines of different lengths, at about a quarter of the speed. It first gathers the eight
 // bytes before each newline as a word, and then converts the words together.
-simd fn read_mixed(text: [u8], edit out: [u32], from: Cursor) -> Cursor {
+simd fn read_mixed(text: [u8], edit out: [u32], edit large: List<Timing>, from: Cursor) -> Cursor {
   require from.at > 8
   proved require from.at <= text.size and from.count <= out.size and text[from.at - 1] == '\n'
 
-  claim result.follows(from, text, old out, out)
+  claim result.follows(from, text, old out, out, old large, large)
 
   var words = [u64(0); max_words + 32]
   var at: Size = from.at - 1, count = from.count, due: Size = 0, most_lines = 0
@@ -190,11 +234,17 @@ simd fn read_mixed(text: [u8], edit out: [u32], from: Cursor) -> Cursor {
     // A newline is always close ahead, so a window never starts in a line that's too long.
     invariant from.at - 1 <= at and is_near_newline(text, at)
     invariant from.count <= count <= out.size and out[..from.count] == (old out)[..from.count]
+    invariant (old large).is_prefix_of(large)
 
     // `at` may be inside the last line that was read.
-    invariant has_read(text[from.at..next_line(text, at)], out[from.count..count])
+    invariant has_read(
+      text[from.at..next_line(text, at)],
+      out[from.count..count],
+      large[old large.size..],
+    )
 
     spec (start, earlier) = (next_line(text, at), out[from.count..count])
+    spec kept = large[old large.size..]
     wanted = min(max_words, out.size - room_margin - count + 1)
     (found, is_at_odd_line) = gather_lines(text, edit at, wanted, edit words, edit most_lines)
     store_words(words, found, edit out, count)
@@ -205,14 +255,25 @@ simd fn read_mixed(text: [u8], edit out: [u32], from: Cursor) -> Cursor {
       next_line(text, at),
       earlier,
       out[count..count + found],
+      kept,
+      [],
     )
     count += found
     if not is_at_odd_line { continue }
     if is_too_often(edit due, count, mixed_odd_one_in) { break }
 
-    (timing, size) = odd_line(text, at + 1) else break
+    (timing, size) = odd_line(text, at + 1, edit large) else break
     spec so_far = out[from.count..count]
-    proof reading_goes_on(text, from.at, at + 1, at + 1 + size, so_far, [timing])
+    proof reading_goes_on(
+      text,
+      from.at,
+      at + 1,
+      at + 1 + size,
+      so_far,
+      [timing],
+      kept,
+      large[old large.size + kept.size..],
+    )
     out[count] = timing
     at += size
     count += 1
@@ -396,21 +457,33 @@ inline fn is_too_often(edit due: Size, count: Size, one_in: Size) -> Bool {
 }
 
 // Reads a line of 1 to 16 digits, and returns its timing and its size.
-inline fn odd_line(text: [u8], at: Size) -> (u32, Size)? {
+inline fn odd_line(text: [u8], at: Size, edit large: List<Timing>) -> (u32, Size)? {
   require at + 17 <= text.size
 
   claim if result is some((timing, size)) {
-    2 <= size <= 17 and has_read(text[at..at + size], [timing])
+    2 <= size <= 17
+      and (old large).is_prefix_of(large)
+      and has_read(text[at..at + size], [timing], large[old large.size..])
+  } else {
+    large == old large
   }
 
   digits = leading_digit_count(text, at)
   if digits == 0 or text[at + digits] != '\n' { return none }
   proof bare_line_is_read(text, at, at + digits)
-  (narrow(timings.bare_number(text, at, digits)), digits + 1)
+  (narrow(timings.bare_number(text, at, digits), edit large), digits + 1)
 }
 
-// A sieve caps a timing that doesn't fit just as it does the largest that fits.
-pub inline fn narrow(timing: Timing) -> u32 { u32.of(timing) else u32.max_value() }
+// A sieve caps a timing that doesn't fit just as it does the largest that fits. Only the uncapped
+// mean needs the rest of its bits, so it's kept in `large` for that.
+pub inline fn narrow(timing: Timing, edit large: List<Timing>) -> u32 {
+  claim result == min(timing, u32.max_value()) and large == old large + large_among([timing])
+
+  if timing < u32.max_value() { return u32(timing) }
+
+  large.push(timing)
+  u32.max_value()
+}
 
 inline fn leading_digit_count(text: [u8], at: Size) -> Int {
   require at + 16 <= text.size

@@ -1,13 +1,19 @@
-// Returns the timings that a reader finds by itself, and the text that it leaves.
-fn read_with(text: Str, reader: fn([u8], edit [u32], Cursor) -> Cursor) -> (List<u32>, Text) {
+// Returns the timings that a reader finds by itself, the large ones, and the text that it leaves.
+fn read_with(
+  text: Str,
+  reader: fn([u8], edit [u32], edit List<Timing>, Cursor) -> Cursor,
+) -> (List<u32>, List<Timing>, Text) {
   padded = text.bytes.list() + List.filled(text_margin, u8(0))
-  var out = List.filled(text.size + room_margin, u32(0))
-  end = reader(padded, edit out, Cursor { at: 0, count: 0 })
-  (out[..end.count].list(), text[end.at..])
+  var out = List.filled(text.size + room_margin, u32(0)), large = List<Timing>()
+  end = reader(padded, edit out, edit large, Cursor { at: 0, count: 0 })
+  (out[..end.count].list(), large, text[end.at..])
 }
 
-fn numbers_in(text: Str) -> List<u32> {
-  text.lines().map(line => narrow(line.to_int() else panic("the test's lines are numbers")))
+// What `read_with` returns if the reader takes all of the text.
+fn all_of(text: Str) -> (List<u32>, List<Timing>, Text) {
+  numbers: List<Timing> = text.lines().map(line => line.to_int() else panic("it's a number"))
+  limit = (1 << 32) - 1
+  (numbers.map(number => u32(min(number, limit))), numbers.filter(number => number >= limit), "")
 }
 
 test "lines of one length are all read with vectors, along with rare spikes" {
@@ -15,20 +21,26 @@ test "lines of one length are all read with vectors, along with rare spikes" {
   line = "98765432"[..digits] + "\n"
   spike = "1234567890123456"[..each(1..=16)] + "\n"
   text = (line.repeat(101) + spike).repeat(10) + line
-  found = read_with(text, (bytes, edit out, from) => read_uniform(bytes, edit out, from, digits))
-  expect found == (numbers_in(text), "")
+  found = read_with(
+    text,
+    (bytes, edit out, edit large, from) => read_uniform(bytes, edit out, edit large, from, digits),
+  )
+  expect found == all_of(text)
 }
 
 test "the uniform reader soon gives up on lines of two lengths" {
   text = "99\n100\n".repeat(500)
-  (found, _) = read_with(text, (bytes, edit out, from) => read_uniform(bytes, edit out, from, 2))
+  (found, _, _) = read_with(
+    text,
+    (bytes, edit out, edit large, from) => read_uniform(bytes, edit out, edit large, from, 2),
+  )
   expect found.size < 20
 }
 
 test "lines of any two lengths are all read with vectors, along with rare spikes" {
   pair = "98765432"[..each(1..=8)] + "\n" + "10293847"[..each(1..=8)] + "\n"
-  text = (pair.repeat(51) + "123456789\n").repeat(10) + pair
-  expect read_with(text, read) == (numbers_in(text), "")
+  text = (pair.repeat(51) + each("123456789\n", "12345678901\n")).repeat(10) + pair
+  expect read_with(text, read) == all_of(text)
 }
 
 test "no other byte passes for a digit or a newline" {
@@ -40,7 +52,8 @@ test "no other byte passes for a digit or a newline" {
       if text[at].is_digit() or text[at] == '\n' { continue }
 
       line_start = (text[..at].find_last('\n') else panic("it isn't the first line")) + 1
-      expect read(text, edit out, Cursor { at: 0, count: 0 }).at == line_start
+      var large = List<Timing>()
+      expect read(text, edit out, edit large, Cursor { at: 0, count: 0 }).at == line_start
     }
   }
 }

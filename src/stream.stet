@@ -11,7 +11,7 @@ import ./ranks
 import ./runs { Run }
 import ./sieve { Core, Range, Sieve, block_size, core_limit }
 import ./tally
-import ./timings { Problem }
+import ./timings { Problem, Timing }
 
 // A shorter file may have too few timings for a sieve, and takes little memory to read whole.
 const min_file_size = 256 * 1024
@@ -62,17 +62,25 @@ fn sieve_file(file: io.File, size: Size, plan: Plan) -> Run? {
   var buffer = List.filled(piece_size + batches.padding, u8(0))
   var reader = Reader(), at: Size = 0
   spec var text: [u8] = []
+  spec var forgotten: [Timing] = []
   proof lines.nothing_is_read()
   while at < size {
     invariant at <= size + 1 and buffer.size == piece_size + batches.padding
-    invariant has_read(text, sieve.seen + reader.found())
+    invariant has_read(text, sieve.seen + reader.found(), forgotten + reader.large)
     invariant every contents: List<u8> {
       if io.holds(file.name, contents) and contents.size == size {
         text == (contents + ['\n'])[..at]
       }
     }
 
-    if at + piece_size > size / 100 * plan.late_percent { sieve.begin_late_blocks() }
+    spec kept = reader.large
+    if at + piece_size > size / 100 * plan.late_percent {
+      sieve.begin_late_blocks()
+    } else {
+      reader.forget_dropped()  // A warm-up can have any number of large timings.
+    }
+
+    spec forgotten = forgotten + kept[..kept.size - reader.large.size]
 
     // A line that's cut off is read again, at the start of the next piece.
     end = min(piece_size, size - at)
@@ -85,6 +93,7 @@ fn sieve_file(file: io.File, size: Size, plan: Plan) -> Run? {
       edit reader,
       edit sieve,
       proof_only(text),
+      proof_only(forgotten),
     )
     spec text = text + piece[..used]
     at += used
@@ -101,7 +110,7 @@ fn sieve_file(file: io.File, size: Size, plan: Plan) -> Run? {
       model.is_summary_of_file(run, contents)
     }
   } by {
-    summary_is_the_files(run, found, text, contents)
+    summary_is_the_files(run, found, forgotten + reader.large, text, contents)
   }
 
   run
@@ -114,13 +123,19 @@ fn pour_piece(
   edit reader: Reader,
   edit sieve: Sieve,
   earlier_text: ProofOnly<List<u8>>,
+  forgotten: ProofOnly<List<Timing>>,
 ) -> Size? {
   require padded.size >= batches.padding
-  proved require has_read(earlier_text, sieve.seen + reader.found())
+  proved require has_read(earlier_text, sieve.seen + reader.found(), forgotten + reader.large)
 
   spec piece = (old padded)[..old padded.size - batches.padding] + if is_last { ['\n'] } else { [] }
   claim if result is some(used) {
-    0 < used <= piece.size and has_read(earlier_text + piece[..used], sieve.seen + reader.found())
+    0 < used <= piece.size
+      and has_read(
+        earlier_text + piece[..used],
+        sieve.seen + reader.found(),
+        forgotten + reader.large,
+      )
   }
 
   end = padded.size - batches.padding
@@ -133,7 +148,14 @@ fn pour_piece(
 
   spec added = (sieve.seen + reader.found())[earlier.size..]
   proof {
-    lines.readings_join(earlier_text, earlier, piece[..used], added)
+    lines.readings_join(
+      earlier_text,
+      earlier,
+      piece[..used],
+      added,
+      forgotten + old reader.large,
+      reader.large[old reader.large.size..],
+    )
   }
 
   used
@@ -147,7 +169,8 @@ fn pour(text: [u8], edit reader: Reader, edit sieve: Sieve) -> Size {
     all = sieve.seen + reader.found()
     result <= text.size
       and earlier.is_prefix_of(all)
-      and has_read(text[..result], all[earlier.size..])
+      and (old reader.large).is_prefix_of(reader.large)
+      and has_read(text[..result], all[earlier.size..], reader.large[old reader.large.size..])
       and not text[result..].has('\n')
   }
 
@@ -157,12 +180,22 @@ fn pour(text: [u8], edit reader: Reader, edit sieve: Sieve) -> Size {
 
     invariant used <= text.size
       and earlier.is_prefix_of(so_far)
-      and has_read(text[..used], so_far[earlier.size..])
+      and (old reader.large).is_prefix_of(reader.large)
+      and has_read(text[..used], so_far[earlier.size..], reader.large[old reader.large.size..])
 
-    spec (before, kept) = (sieve.seen + reader.found(), reader.found())
+    spec (before, kept, large) = (sieve.seen + reader.found(), reader.found(), reader.large)
     size = reader.read(text[used..])
     spec added = reader.found()[kept.size..]
-    proof lines.reading_goes_on(text, 0, used, used + size, before[earlier.size..], added)
+    proof lines.reading_goes_on(
+      text,
+      0,
+      used,
+      used + size,
+      before[earlier.size..],
+      added,
+      large[old reader.large.size..],
+      reader.large[large.size..],
+    )
     used += size
     if reader.found().size < batch_size { return used }
 

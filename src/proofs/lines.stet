@@ -1,38 +1,54 @@
 // Why the vector readers read what `parse_line` does.
 part of lines
 
-pub proof fn nothing_is_read() { claim has_read([], []) }
+pub proof fn nothing_is_read() { claim has_read([], [], []) }
 
 pub proof fn spelled_is_read(text: [u8], timings: [Int]) {
   require spells(text, timings)
 
-  claim has_read(text, narrowed(timings))
+  claim has_read(text, narrowed(timings), large_among(timings))
 }
 
-pub proof fn readings_join(text: [u8], found: [Int], more: [u8], others: [Int]) {
-  require has_read(text, found), has_read(more, others)
+pub proof fn readings_join(
+  text: [u8],
+  found: [Int],
+  more: [u8],
+  others: [Int],
+  large: [Int],
+  more_large: [Int],
+) {
+  require has_read(text, found, large), has_read(more, others, more_large)
 
-  claim has_read(text + more, found + others)
+  claim has_read(text + more, found + others, large + more_large)
 
   line_model.spellings_join(text, timings_in(text), more, timings_in(more))
 }
 
 // What has been read is whole lines.
-pub proof fn reading_ends_a_line(text: [u8], found: [Int]) {
-  require has_read(text, found)
+pub proof fn reading_ends_a_line(text: [u8], found: [Int], large: [Int]) {
+  require has_read(text, found, large)
 
   claim text.size == 0 or text[text.size - 1] == '\n'
   claim line_model.is_readable(text) and found == narrowed(timings_in(text))
 }
 
 // The same as `readings_join`, for two stretches of one text.
-pub proof fn reading_goes_on(text: [u8], from: Int, at: Int, to: Int, found: [Int], more: [Int]) {
+pub proof fn reading_goes_on(
+  text: [u8],
+  from: Int,
+  at: Int,
+  to: Int,
+  found: [Int],
+  more: [Int],
+  large: [Int],
+  more_large: [Int],
+) {
   require 0 <= from <= at <= to <= text.size
-  require has_read(text[from..at], found), has_read(text[at..to], more)
+  require has_read(text[from..at], found, large), has_read(text[at..to], more, more_large)
 
-  claim has_read(text[from..to], found + more)
+  claim has_read(text[from..to], found + more, large + more_large)
 
-  readings_join(text[from..at], found, text[at..to], more)
+  readings_join(text[from..at], found, text[at..to], more, large, more_large)
 }
 
 pub proof fn cursors_follow(
@@ -43,16 +59,29 @@ pub proof fn cursors_follow(
   at_a: [u32],
   at_b: [u32],
   at_c: [u32],
+  large_at_a: [Int],
+  large_at_b: [Int],
+  large_at_c: [Int],
 ) {
-  require b.follows(a, text, at_a, at_b), c.follows(b, text, at_b, at_c)
+  require b.follows(a, text, at_a, at_b, large_at_a, large_at_b)
+  require c.follows(b, text, at_b, at_c, large_at_b, large_at_c)
 
-  claim c.follows(a, text, at_a, at_c)
+  claim c.follows(a, text, at_a, at_c, large_at_a, large_at_c)
 
-  reading_goes_on(text, a.at, b.at, c.at, at_b[a.count..b.count], at_c[b.count..c.count])
+  reading_goes_on(
+    text,
+    a.at,
+    b.at,
+    c.at,
+    at_b[a.count..b.count],
+    at_c[b.count..c.count],
+    large_at_b[large_at_a.size..],
+    large_at_c[large_at_b.size..],
+  )
 }
 
-pub proof fn bad_line_follows(text: [u8], at: Int, end: Int, found: [Int]) {
-  require 0 <= at <= end < text.size, has_read(text[..at], found)
+pub proof fn bad_line_follows(text: [u8], at: Int, end: Int, found: [Int], large: [Int]) {
+  require 0 <= at <= end < text.size, has_read(text[..at], found, large)
   require text[end] == '\n', not text[at..end].has('\n'), not line_model.is_valid(text[at..end])
 
   claim line_model.has_bad_line(text)
@@ -64,7 +93,7 @@ proof fn bare_line_is_read(text: [u8], start: Int, end: Int) {
   require 0 <= start <= end < text.size, is_bare(text[start..end]), text[end] == '\n'
 
   spec timing = value_of_digits(text[start..end], 10)
-  claim has_read(text[start..end + 1], [min(timing, u32.max_value())])
+  claim has_read(text[start..end + 1], [min(timing, u32.max_value())], large_among([timing]))
 
   line_model.bare_line(text[start..end])
 }
@@ -139,7 +168,7 @@ proof fn uniform_lines(window: [u8], layout: Layout, row: Row, shuffled: Row, fo
   require are_numbers_in(found, shuffled, lane_size(layout.digits))
   decreases found.size
 
-  claim has_read(window[..found.size * (layout.digits + 1)], found)
+  claim has_read(window[..found.size * (layout.digits + 1)], found, [])
 
   if found.size > 0 {
     line = found.size - 1
@@ -149,7 +178,7 @@ proof fn uniform_lines(window: [u8], layout: Layout, row: Row, shuffled: Row, fo
     uniform_line(window, layout, row, shuffled, line)
     line_model.value_by_digits(window[start..end])
     bare_line_is_read(window, start, end)
-    reading_goes_on(window, 0, start, end + 1, found[..line], [found[line]])
+    reading_goes_on(window, 0, start, end + 1, found[..line], [found[line]], [], [])
   }
 }
 
@@ -179,7 +208,7 @@ proof fn uniform_window(
   spec size = fit * (layout.digits + 1)
   claim 0 <= fit <= numbers.size
     and 0 <= size <= 64
-    and has_read(text[at..at + size], numbers[..fit])
+    and has_read(text[at..at + size], numbers[..fit], [])
 
   uniform_lines(text[at..at + 64], layout, row, shuffled, numbers[..fit])
 }

@@ -41,7 +41,7 @@ spec fn word_number(word: u64) -> Int { line_model.number_of(power => word_digit
 
 spec fn are_words_of(lines: [u8], words: [u64]) -> Bool {
   (every word in words { is_digit_word(word) })
-    and has_read(lines, words.map(word => word_number(word)))
+    and has_read(lines, words.map(word => word_number(word)), [])
 }
 
 // The words are the lines between the next newline from one place, and the next from another.
@@ -71,6 +71,8 @@ proof fn words_go_on(text: [u8], from: Int, at: Int, to: Int, words: [u64], more
     to,
     words.map(word => word_number(word)),
     more.map(word => word_number(word)),
+    [],
+    [],
   )
 }
 

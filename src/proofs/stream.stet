@@ -61,8 +61,8 @@ proof fn narrowing_keeps_the_summary(run: Run, timings: [Int]) {
   }
 }
 
-proof fn summary_is_the_files(run: Run, found: [Int], text: [u8], contents: [u8]) {
-  require has_read(text, found), text == contents or text == contents + ['\n']
+proof fn summary_is_the_files(run: Run, found: [Int], large: [Int], text: [u8], contents: [u8]) {
+  require has_read(text, found, large), text == contents or text == contents + ['\n']
   require model.is_summary(run, found), run.caps.high < u32.max_value()
 
   claim model.is_summary_of_file(run, contents)
