@@ -15,6 +15,7 @@ fn runs_at(means: [F64]) -> List<Run> {
     mean,
     variance: 0.0,
     late_mean: mean,
+    uncapped_mean: mean,
   })
 }
 

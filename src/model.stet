@@ -13,6 +13,13 @@ pub spec fn is_summary_of_file(run: Run, contents: [u8]) -> Bool {
 
 // Every field of the summary is the one that the plain version gives.
 pub spec fn is_summary(run: Run, timings: [Int]) -> Bool {
+  half = timings[end_of_quarters(timings.size, 2)..]
+  is_capped_summary(run, timings)
+    and identical(run.uncapped_mean, float(half.sum()) / float(half.size))
+}
+
+// The same, for the fields to which it makes no difference how far a timing is beyond its cap.
+pub spec fn is_capped_summary(run: Run, timings: [Int]) -> Bool {
   opaque
 
   size = block_size_of(timings.size)

@@ -10,6 +10,7 @@ pub data Summary {
   mean: F64 = 0.0,
   variance: F64 = 0.0,
   late_mean: F64 = 0.0,
+  uncapped_mean: F64 = 0.0,
 }
 
 pub fn summarize(timings: [Int]) -> Summary {
@@ -39,6 +40,7 @@ pub fn summarize(timings: [Int]) -> Summary {
   block_size = block_size_of(timings)
   full_blocks = timings.size / block_size
   summary.late_mean = mean_of(limited[full_blocks * 3 / 4 * block_size..])
+  summary.uncapped_mean = mean_of(timings[full_blocks / 2 * block_size..])
   summary
 }
 

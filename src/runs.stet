@@ -12,7 +12,8 @@ pub data Run {
   caps: Caps,
   mean: F64,
   variance: F64,
-  late_mean: F64,  // Of the capped timings after three quarters of the full blocks.
+  late_mean: F64,      // Of the capped timings after three quarters of the full blocks.
+  uncapped_mean: F64,  // Of the timings as written, after half of the full blocks.
 }
 
 pub fn Run.of(timings: [Timing]) -> Run {
@@ -52,6 +53,9 @@ pub fn Run.of(timings: [Timing]) -> Run {
     late.add(blocks[at])
   }
 
+  second_half = timings[sums.size / 2 * block_size..]
+
+  prove sums.size / 2 * block_size == model.end_of_quarters(timings.size, 2)
   prove late.is_of(timings[model.end_of_quarters(timings.size, 3)..], caps)
   prove steady.is_of(timings[warm_up..], caps)
   prove warm_up % block_size == 0 and warm_up / block_size == first_steady
@@ -63,6 +67,7 @@ pub fn Run.of(timings: [Timing]) -> Run {
     mean: steady.mean(),
     variance: steady.variance(caps),
     late_mean: late.mean(),
+    uncapped_mean: F64(second_half.sum(timing => i128(timing))) / F64(second_half.size),
   }
 }
 

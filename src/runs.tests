@@ -8,7 +8,7 @@ fn expect_plain_answer(timings: [Timing]) {
   expect (run.warm_up, run.capped, run.ordinary)
     == (expected.warm_up, expected.capped, expected.ordinary)
   expect (run.caps.low, run.caps.high, run.mean) == (expected.low, expected.high, expected.mean)
-  expect run.late_mean == expected.late_mean
+  expect (run.late_mean, run.uncapped_mean) == (expected.late_mean, expected.uncapped_mean)
 
   // The plain variance rounds at each timing. Ours rounds timings to steps if the caps are wide.
   tolerance = if expected.high - expected.low < 1 << 27 { 1e-10 } else { 1e-5 }
@@ -87,4 +87,11 @@ test "the late mean starts at a block, is capped, and includes a short last bloc
   expect Run.of(List.filled_by(305, at => at)).late_mean == 264.5
   expect Run.of(List.filled_by(40, at => if at == 35 { 9000 } else { 10 })).late_mean == 10.1
   expect Run.of([7]).late_mean == 7.0
+}
+
+test "the uncapped mean starts at a block, and takes timings of any size in full" {
+  // It's of the timings from 50 * 3 to 304.
+  expect Run.of(List.filled_by(305, at => at)).uncapped_mean == 227.0
+  expect Run.of(List.filled_by(40, at => if at == 35 { 9000 } else { 10 })).uncapped_mean == 459.5
+  expect Run.of(List.filled(40, Int.max_value())).uncapped_mean == F64(Int.max_value())
 }

@@ -13,6 +13,7 @@ import ./model
 import ./ranks
 import ./runs { Run }
 import ./tally { Tally }
+import ./timings { Timing }
 
 pub const block_size = tally.max_block_size
 const lanes = 16
@@ -59,7 +60,7 @@ spec fn Range.is_marked_by(self, bits: BlockBits, block: [u32]) -> Bool {
 spec fn Range.as_caps(self) -> Caps { Caps { low: @low, high: @high } }
 
 // Takes timings as u32s. It only answers if the high cap fits in one, so the caller may pass the
-// largest u32 for any timing above that.
+// largest u32 for any timing above that, and give `finish` those *large* timings as written.
 pub type Sieve {
   core: Core,
   has_ties: Bool,
@@ -391,15 +392,17 @@ inline fn count_of(block: [u32], wanted: u32) -> u16 {
   u16(count)
 }
 
-// Takes the timings after the last whole block. Returns what `Run.of` would for the whole run, or
-// none if the run is short, its caps are too far apart, or the core or the late blocks were wrong.
-pub fn Sieve.finish(take self, rest: [u32]) -> Run? {
+// Takes the timings after the last whole block, and the large timings, from the first late block or
+// earlier. Returns what `Run.of` would for the whole run, or none if the run is short, its caps are
+// too far apart, or the core or the late blocks were wrong.
+pub fn Sieve.finish(take self, rest: [u32], large: [Timing]) -> Run? {
   require rest.size < block_size
 
   claim if result is some(run) {
-    model.is_summary(run, @seen + rest)
+    model.is_capped_summary(run, @seen + rest)
       and model.counts_each_once(run, @seen + rest)
       and run.caps.high <= largest_sieved
+      and has_restored_mean(run, @seen + rest, large)
   }
 
   count = @sums.size * block_size + rest.size
@@ -417,13 +420,14 @@ pub fn Sieve.finish(take self, rest: [u32]) -> Run? {
   first_steady = runs.end_of_warm_up(sums)
   warm_up = first_steady * block_size
   steady = @tally_from(first_steady, sums, rest, range)
-  last_quarter = @sums.size * 3 / 4
+  (middle, last_quarter) = (@sums.size / 2, @sums.size * 3 / 4)
 
   spec all = @seen + rest
   proof cut_ignores_the_low_cap(sums, @seen, rest, caps, first_steady)
   proof variance_ignores_the_low_cap(all[warm_up..], caps)
   prove all[warm_up..] == @seen[warm_up..] + rest
   prove model.block_size_of(all.size) == block_size
+  prove all[model.end_of_quarters(all.size, 2)..] == @seen[middle * block_size..] + rest
   prove all[model.end_of_quarters(all.size, 3)..] == @seen[last_quarter * block_size..] + rest
   Run {
     warm_up,
@@ -433,6 +437,7 @@ pub fn Sieve.finish(take self, rest: [u32]) -> Run? {
     mean: steady.mean(),
     variance: steady.variance(caps),
     late_mean: @tally_from(last_quarter, sums, rest, range).mean(),
+    uncapped_mean: F64(@uncapped_sum_from(middle, rest, large)) / F64(count - middle * block_size),
   }
 }
 
@@ -488,6 +493,39 @@ fn Sieve.tally_from(self, block: Size, sums: [Int], rest: [u32], range: Range) -
   squares = @squares[block..].sum(block_squares => i128(block_squares)) + held_squares
   ordinary = (@sums.size - block) * block_size + rest.size - capped
   Tally { capped, ordinary, sum, steps: sum, squared_steps: squares }
+}
+
+// Sums the timings as they were written, from a block to the end of the run.
+fn Sieve.uncapped_sum_from(self, block: Size, rest: [u32], large: [Timing]) -> i128 {
+  require block <= @sums.size
+  proved require @holds_rest(rest)
+
+  spec narrow = @seen[block * block_size..] + rest
+  claim narrow.count(timing => timing == u32.max_value()) <= large.size
+  claim result == restored_sum(narrow, large)
+
+  held = @held[start_of(@held_ends, block)..@held.size - lanes]
+  prove held == @held_from(block) + rest
+  proof uncapped_blocks_add_up(self, block)
+  large_count = ranks.count_above(held, u32.max_value() - 1)
+  @sums[block..].sum(block_sum => i128(block_sum))
+    + held.sum(timing => i128(timing))
+    + large[large.size - large_count..].sum(timing => i128(timing) - u32.max_value())
+}
+
+pub spec fn has_restored_mean(run: Run, narrow: [Int], large: [Int]) -> Bool {
+  half = narrow[model.end_of_quarters(narrow.size, 2)..]
+  half.count(timing => timing == u32.max_value()) <= large.size
+    and identical(
+      run.uncapped_mean,
+      model.float(restored_sum(half, large)) / model.float(half.size),
+    )
+}
+
+// The sum of a run's last timings, with what narrowing took from the large ones.
+pub spec fn restored_sum(narrow: [Int], large: [Int]) -> Int {
+  count = narrow.count(timing => timing == u32.max_value())
+  narrow.sum() + large[max(large.size - count, 0)..].sum(timing => timing - u32.max_value())
 }
 
 // Adds each block's held timings to its sum, once they're capped. `held` has a spare row at its

@@ -1,5 +1,4 @@
 import random
-import ./timings { Timing }
 
 // Sieves a run, whose late blocks start at the block that has the timing at `late_from`.
 fn sieved(timings: [Timing], core: Core, late_from: Size, has_ties: Bool = true) -> Run? {
@@ -9,7 +8,7 @@ fn sieved(timings: [Timing], core: Core, late_from: Size, has_ties: Bool = true)
   sieve.add_blocks(narrow[..late])
   sieve.begin_late_blocks()
   sieve.add_blocks(narrow[late..end])
-  sieve.finish(narrow[end..])
+  sieve.finish(narrow[end..], timings.filter(timing => timing >= u32.max_value()))
 }
 
 // The range that's left of the second half without this many timings at each end.

@@ -5,11 +5,11 @@ import io
 import ./batches { Reader, batch_size }
 import ./caps { Caps }
 import ./line_model { timings_in }
-import ./lines { has_read, narrowed }
+import ./lines { has_read, large_among, narrowed }
 import ./model
 import ./ranks
 import ./runs { Run }
-import ./sieve { Core, Range, Sieve, block_size, core_limit }
+import ./sieve { Core, Range, Sieve, block_size, core_limit, has_restored_mean, restored_sum }
 import ./tally
 import ./timings { Problem, Timing }
 
@@ -104,13 +104,13 @@ fn sieve_file(file: io.File, size: Size, plan: Plan) -> Run? {
   spec found = sieve.seen + rest
   sieve.add_blocks(rest[..whole])
   prove sieve.seen + rest[whole..] == found
-  run = try sieve.finish(rest[whole..])
+  run = try sieve.finish(rest[whole..], reader.large)
   prove every contents: List<u8> {
     if io.holds(file.name, contents) and contents.size == size {
       model.is_summary_of_file(run, contents)
     }
   } by {
-    summary_is_the_files(run, found, forgotten + reader.large, text, contents)
+    summary_is_the_files(run, found, forgotten, reader.large, text, contents)
   }
 
   run

@@ -58,8 +58,23 @@ test "a run of any level and shape gets the plain version's summary, or none" (s
   expect (run.warm_up, run.capped, run.ordinary)
     == (expected.warm_up, expected.capped, expected.ordinary)
   expect (run.caps.low, run.caps.high, run.mean) == (expected.low, expected.high, expected.mean)
-  expect run.late_mean == expected.late_mean
+  expect (run.late_mean, run.uncapped_mean) == (expected.late_mean, expected.uncapped_mean)
   expect (run.variance - expected.variance).abs() <= 1e-10 * expected.variance
+}
+
+test "a run with timings beyond 32 bits is streamed, and they count in full" {
+  var timings = long_run(each(1_000_000, 999_990), 20)
+
+  // They're in the warm-up, on both sides of the uncapped mean's start, and in the short last
+  // block.
+  middle = timings.size / block_size / 2 * block_size
+  large = each((1 << 32) - 3, 10.pow(15), Int.max_value() - 9)
+  timings[..3000].fill(large + 9)
+  for extra, at in [middle - 1, middle, middle + 1, middle + 999, timings.size - 1] {
+    timings[at] = large + extra
+  }
+
+  expect streamed(text_of(timings, each("\n", "\r\n"))) == Run.of(timings)
 }
 
 test "a run with comments and white space is streamed too" {

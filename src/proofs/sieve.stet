@@ -61,6 +61,41 @@ proof fn blocks_add_up(sieve: Sieve, from: Int, caps: Caps) {
   }
 }
 
+// With no caps, the held timings make up the rest too, and every large one is among them.
+proof fn uncapped_blocks_add_up(sieve: Sieve, from: Int) {
+  require 0 <= from <= sieve.sums.size
+  decreases sieve.sums.size - from
+
+  spec (seen, held) = (sieve.seen[from * block_size..], sieve.held_from(from))
+  claim seen.sum() == sieve.sums[from..].sum() + held.sum()
+  claim seen.count(timing => timing == u32.max_value())
+    == held.count(timing => timing == u32.max_value())
+
+  if from < sieve.sums.size {
+    uncapped_blocks_add_up(sieve, from + 1)
+    is_early = from < sieve.sums.size - sieve.held_bits.size
+    range = if is_early { sieve.core.widened() } else { sieve.core }
+    block = block_of(sieve.seen, from)
+    uncapped_held_make_up_the_rest(range, block)
+    prove seen == block + sieve.seen[(from + 1) * block_size..]
+    prove held == range.outside(block) + sieve.held_from(from + 1)
+  }
+}
+
+proof fn uncapped_held_make_up_the_rest(range: Range, block: [u32]) {
+  require range.high < u32.max_value()
+  decreases block.size
+
+  spec held = range.outside(block)
+  claim block.sum() == range.inside_sum(block) + held.sum()
+  claim block.count(timing => timing == u32.max_value())
+    == held.count(timing => timing == u32.max_value())
+
+  if block.size > 0 {
+    uncapped_held_make_up_the_rest(range, block[..block.size - 1])
+  }
+}
+
 spec fn Sieve.held_from(self, block: Int) -> [u32] {
   require 0 <= block <= @sums.size
 

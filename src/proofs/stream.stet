@@ -40,12 +40,12 @@ proof fn narrowing_keeps_caps(half: [Int], caps: Caps) {
 }
 
 proof fn narrowing_keeps_the_summary(run: Run, timings: [Int]) {
-  require model.is_summary(run, narrowed(timings)), run.caps.high < u32.max_value()
+  require model.is_capped_summary(run, narrowed(timings)), run.caps.high < u32.max_value()
 
-  claim model.is_summary(run, timings)
+  claim model.is_capped_summary(run, timings)
 
   (narrow, size) = (narrowed(timings), model.block_size_of(timings.size))
-  unfold model.is_summary(run, narrow)
+  unfold model.is_capped_summary(run, narrow)
   narrowing_keeps_caps(timings[timings.size / 2..], run.caps)
   prove narrow[run.warm_up..] == narrowed(timings[run.warm_up..])
   narrowing_keeps_sums(timings[run.warm_up..], run.caps)
@@ -61,12 +61,46 @@ proof fn narrowing_keeps_the_summary(run: Run, timings: [Int]) {
   }
 }
 
-proof fn summary_is_the_files(run: Run, found: [Int], large: [Int], text: [u8], contents: [u8]) {
-  require has_read(text, found, large), text == contents or text == contents + ['\n']
-  require model.is_summary(run, found), run.caps.high < u32.max_value()
+// The large timings from any place on are the last ones, so they restore the sum from there.
+proof fn large_ones_restore_the_sum(written: [Int], from: Int, forgotten: [Int], large: [Int]) {
+  require 0 <= from <= written.size, forgotten + large == large_among(written)
+  require narrowed(written)[from..].count(timing => timing == u32.max_value()) <= large.size
+
+  claim restored_sum(narrowed(written)[from..], large) == written[from..].sum()
+
+  own = large_among(written[from..])
+  narrowing_takes_from_large_ones(written[from..])
+  prove narrowed(written)[from..] == narrowed(written[from..])
+  prove large_among(written) == large_among(written[..from]) + own
+  prove large[large.size - own.size..] == own
+}
+
+proof fn narrowing_takes_from_large_ones(written: [Int]) {
+  decreases written.size
+
+  spec (narrow, large) = (narrowed(written), large_among(written))
+  claim narrow.count(timing => timing == u32.max_value()) == large.size
+  claim narrow.sum() + large.sum(timing => timing - u32.max_value()) == written.sum()
+
+  if written.size > 0 { narrowing_takes_from_large_ones(written[..written.size - 1]) }
+}
+
+proof fn summary_is_the_files(
+  run: Run,
+  found: [Int],
+  forgotten: [Int],
+  large: [Int],
+  text: [u8],
+  contents: [u8],
+) {
+  require has_read(text, found, forgotten + large), text == contents or text == contents + ['\n']
+  require model.is_capped_summary(run, found), run.caps.high < u32.max_value()
+  require has_restored_mean(run, found, large)
 
   claim model.is_summary_of_file(run, contents)
 
   line_model.last_newline_is_optional(contents)
-  narrowing_keeps_the_summary(run, timings_in(contents))
+  written = timings_in(contents)
+  narrowing_keeps_the_summary(run, written)
+  large_ones_restore_the_sum(written, model.end_of_quarters(written.size, 2), forgotten, large)
 }
