@@ -6,12 +6,6 @@ SPEC.md is a short brief. These are the choices that its owner is most likely to
 - **What does the input look like?** A build is a folder, with a folder for each benchmark and a
   file for each run. Timings are whole numbers, so that sums are exact and vector code can agree
   with the plain version to the last digit. Fractions are refused.
-- **What is extreme?** At most 1% of a run's second half at either end, rounded up. Tighter caps
-  would steady a noisy run, but would hide more. These already hide a stall of 1,000 times in 0.8%
-  of the iterations, so a build that takes nine times as long in all is "equivalent". In runs of 40
-  timings, they hide a stall in one iteration out of twenty. And the line is sharp: going from 0.99%
-  to 1.01% of stalls of 10 times is "slower" by 9%. Should a verdict be withheld when the builds'
-  capped time differs a lot?
 - **How small a change is "equivalent", and how sure is a verdict?** 2% and 99%, and both are
   options. The confidence is for each benchmark, and isn't raised when there are many.
 - **Can one run be judged against several?** No. SPEC.md only rules out one run for each build, but
@@ -38,7 +32,7 @@ SPEC.md is a short brief. These are the choices that its owner is most likely to
    away.
 6. No benchmark, run or timing is silently left out. Input that can't be read stops the command.
 7. Withholding only ever turns a verdict into "needs more runs", and always says why.
-8. No verdict stands that the late means contradict, by the rules in README.md.
+8. No verdict stands that the late means or the uncapped means contradict, by the rules in README.md.
 
 ## Other rules
 - Blank lines, lines that start with `#`, and white space around a timing are skipped. The last line

@@ -58,6 +58,11 @@ For a verdict that you can trust:
      differ by more than the tolerance, as a share of the lower one, and else equivalent. A run's
      late mean is of its capped timings after the first three quarters of its full blocks, rounded
      down.
+   - **Stalls.** Steps 3 and 4, with each run's *uncapped mean* in place of its mean, give slower or
+     faster, and that isn't the verdict. The uncapped mean is of the timings as written, after the
+     first half of the full blocks, rounded down.
+
+   Both means go on to the run's last timing, and a build's is the mean of its runs'.
 
 ## Speed
 A nightly comparison of 400 cached runs of a million timings (2 GB) takes about 0.13 s and 6 MB on

@@ -328,6 +328,81 @@ test "a verdict that the uncapped means contradict is withheld" with scenarios {
   })
 }
 
+test "swapped builds are withheld too, with the reasons in the table's order" with scenarios {
+  with_tool(() => {
+    write_three("old/parse", 40, slow_to_warm)
+    write_three("new/parse", 40, _ => 1200)
+    write_three("old/alloc", 40, _ => 1000)
+    write_three("new/alloc", 40, at => 900 + stall_at(at))
+    stdout = """
+      benchmark  verdict           change   margin  old mean  new mean  runs
+      alloc      needs more runs  +11.09%   ±0.90%    901.03   1001.00   3+3
+      parse      needs more runs  +83.26%  ±74.86%   1201.00   2201.00   3+3
+
+      alloc: stalls, uncapped mean 1901.00 to 1001.00
+      parse: not settled, late mean 1201.00 to 1001.00
+
+      """
+    expect run_command("new old") == CommandResult { exit_code: 3, stdout }
+  })
+}
+
+test "a benchmark can have both reasons" with scenarios {
+  with_tool(() => {
+    write_three("old/parse", 40, slow_to_warm)
+    write_three("new/parse", 40, at => 1200 + stall_at(at, 10_000_000_000))
+    stdout = """
+      benchmark  verdict           change   margin  old mean  new mean  runs
+      parse      needs more runs  -45.43%  ±40.85%   2201.00   1201.03   3+3
+
+      parse: not settled, late mean 1001.00 to 1201.00
+      parse: stalls, uncapped mean 1401.00 to 500001201.00
+
+      """
+    expect run_command("old new") == CommandResult { exit_code: 3, stdout }
+  })
+}
+
+test "a slowdown stands if the other means agree, even with stalls or drift" with scenarios {
+  with_tool(() => {
+    for name in ["alloc", "leak", "parse"] { write_three("old/{name}", 40, _ => 1000) }
+    write_three("new/alloc", 40, at => 1100 + stall_at(at))
+    write_three("new/leak", 40, at => 1000 + 10 * at)
+    write_three("new/parse", 40, slow_to_warm)
+    stdout = """
+      benchmark  verdict            change   margin  old mean  new mean  runs
+      alloc      slower             +9.99%   ±0.81%   1001.00   1101.03   3+3
+      leak       slower            +29.47%   ±7.59%   1001.00   1296.00   3+3
+      parse      needs more runs  +119.88%  ±89.81%   1001.00   2201.00   3+3
+
+      parse: not settled, late mean 1001.00 to 1001.00
+
+      """
+    expect run_command("old new") == CommandResult { exit_code: 1, stdout }
+  })
+}
+
+test "stalls in both builds, a lone spike and a slow start withhold nothing" with scenarios {
+  with_tool(() => {
+    for build in ["old", "new"] {
+      write_three("{build}/both", 40, at => 1000 + stall_at(at))
+      write_three("{build}/spike", 40, _ => 1000)
+    }
+
+    write_file("new/spike/2", "1001\n".repeat(33) + "50000\n" + "1001\n".repeat(6))
+    write_three("old/start", 40, _ => 1000)
+    write_three("new/start", 40, at => if at < 4 { 900_000 } else { 1000 })
+    stdout = """
+      benchmark  verdict     change  margin  old mean  new mean  runs
+      both       equivalent  +0.00%  ±0.81%   1001.03   1001.03   3+3
+      spike      equivalent  +0.00%  ±0.81%   1001.00   1001.01   3+3
+      start      equivalent  +0.00%  ±0.81%   1001.00   1001.00   3+3
+
+      """
+    expect run_command("old new") == CommandResult { exit_code: 0, stdout }
+  })
+}
+
 test "stalls that double the time of every run never pass" (seed: u64, truth: Truth)
     with scenarios {
   with_tool(() => {

@@ -5,6 +5,7 @@ import ./runs { Run }
 // A reason to withhold a verdict, and the mean that it rests on.
 pub table Doubt | label: Str    | mean_label: Str {
   not_settled   | "not settled" | "late mean"
+  stalls        | "stalls"      | "uncapped mean"
 }
 
 // The verdict that's given out. If it has any doubts, they're why the judge's was withheld.
@@ -26,11 +27,21 @@ pub fn Ruling.of(old_runs: [Run], new_runs: [Run], policy: Policy) -> Ruling {
     result.doubts.has(:not_settled) != is_borne_out(judged, before, after, policy.tolerance)
   }
 
+  claim if judged != :needs_more_runs {
+    uncapped = uncapped_verdict(old_runs, new_runs, policy)
+    result.doubts.has(:stalls)
+      == ((uncapped == :slower and judged != :slower)
+        or (uncapped == :faster and judged != :faster))
+  }
+
   verdict = judge.verdict(old_runs, new_runs, policy)
   if verdict == :needs_more_runs { return Ruling { verdict, doubts: [] } }
 
   var doubts = List<Doubt>()
   if late_verdict(old_runs, new_runs, policy.tolerance) != verdict { doubts.push(:not_settled) }
+
+  uncapped = uncapped_verdict(old_runs, new_runs, policy)
+  if uncapped is :slower | :faster and uncapped != verdict { doubts.push(:stalls) }
 
   Ruling { verdict: if doubts.is_empty() { verdict } else { :needs_more_runs }, doubts }
 }
@@ -61,16 +72,27 @@ fn is_beyond(mean: F64, other: F64, tolerance: Tolerance) -> Bool {
   mean > other and mean - other > other * tolerance / 100.0
 }
 
+fn uncapped_verdict(old_runs: [Run], new_runs: [Run], policy: Policy) -> Verdict {
+  claim if result == :slower { Doubt.stalls.mean(new_runs) > Doubt.stalls.mean(old_runs) }
+  claim if result == :faster { Doubt.stalls.mean(new_runs) < Doubt.stalls.mean(old_runs) }
+
+  judge.verdict(Doubt.stalls.view(old_runs), Doubt.stalls.view(new_runs), policy)
+}
+
 // A build's mean of the kind that this doubt rests on.
 pub fn Doubt.mean(self, runs: [Run]) -> F64 {
   require not runs.is_empty()
 
-  judge.mean(match self {
-    :not_settled => with_late_means(runs)
-  })
+  judge.mean(@view(runs))
 }
 
-fn with_late_means(runs: [Run]) -> List<Run> { runs.map(run => Run { ..run, mean: run.late_mean }) }
+// The runs, each with that kind of mean in place of its own.
+fn Doubt.view(self, runs: [Run]) -> List<Run> {
+  match self {
+    :not_settled => runs.map(run => Run { ..run, mean: run.late_mean })
+    :stalls => runs.map(run => Run { ..run, mean: run.uncapped_mean })
+  }
+}
 
 // Swapping the builds withholds the same verdicts, for the same reasons. So it still swaps faster
 // with slower, and changes no other verdict.
@@ -84,4 +106,5 @@ pub proof fn swapping_mirrors_the_ruling(a: [Run], b: [Run], policy: Policy) {
   }
 
   judge.swapping_mirrors_the_verdict(a, b, policy)
+  judge.swapping_mirrors_the_verdict(Doubt.stalls.view(a), Doubt.stalls.view(b), policy)
 }
