@@ -416,3 +416,19 @@ test "stalls that double the time of every run never pass" (seed: u64, truth: Tr
     expect printed_verdict("stalling steady") is "faster" | "needs more runs"
   })
 }
+
+test "a benchmark that's skipped is named" with scenarios {
+  with_tool(() => {
+    write_three("old/.NET startup", 4, _ => 1000)
+    write_three("new/.NET startup", 4, _ => 2000)
+    write_three("old/parse", 4, _ => 1000)
+    write_three("new/parse", 4, _ => 1000)
+    stdout = """
+      benchmark  verdict     change  margin  old mean  new mean  runs
+      parse      equivalent  +0.00%  ±0.81%   1001.00   1001.00   3+3
+
+      """
+    stderr = "slowdown: skipped old/.NET startup\nslowdown: skipped new/.NET startup\n"
+    expect run_command("old new") == CommandResult { exit_code: 0, stdout, stderr }
+  })
+}
