@@ -432,3 +432,28 @@ test "a benchmark that's skipped is named" with scenarios {
     expect run_command("old new") == CommandResult { exit_code: 0, stdout, stderr }
   })
 }
+
+test "every name in a build is either counted or named once" (seed: u64) with scenarios {
+  with_tool(() => {
+    var rng = random.new(seed), files = Set<(Text, Text, Text)>()
+    names: List<Text> = ["x", "y.z", "1~", "_a", "#b", "-c", ".x", "..d", ".e."]
+    for build in ["old", "new"] {
+      files.add((build, "x", "x"))
+      for _ in 0..rng.below(12) {
+        files.add((build, names[rng.below(names.size)], names[rng.below(names.size)]))
+      }
+    }
+
+    for (build, benchmark, run) in files { write_file("{build}/{benchmark}/{run}", "1\n") }
+
+    result = run_command("old new --runs")
+    rows = result.stdout.lines().map(line => line.words().list().first_items(3).join(" "))
+    for (build, benchmark, run) in files {
+      skipped = "slowdown: skipped {build}/{benchmark}"
+      times_named =
+        result.stderr.lines().count(line => line == skipped or line == "{skipped}/{run}")
+      times_counted = rows.count(row => row == "{benchmark} {build} {run}")
+      expect times_named + times_counted == 1
+    }
+  })
+}
