@@ -13,9 +13,6 @@ SPEC.md is a short brief. These are the choices that its owner is most likely to
 - **Is a copy of a run another run?** Yes, so one run and a backup such as `1~` can get a verdict,
   and a folder can be compared with itself. Refusing equal contents would also refuse counts of
   instructions, which may never vary.
-- **Should a name that starts with a dot be skipped without a word?** It is, for the sake of
-  `.DS_Store` and `.git`. So a benchmark called `.NET startup` is left out, despite rule 6, and the
-  command can exit with 0. It could name what it skips.
 - **Should a run that's unfinished be refused?** It isn't. One that's cut off inside a number gets a
   short last timing, one that grows is read in part, and one that's overwritten in place while it's
   read can be a mix of both. Requiring a last newline, and an unchanged size and time, would catch
@@ -37,7 +34,9 @@ SPEC.md is a short brief. These are the choices that its owner is most likely to
 ## Other rules
 - Blank lines, lines that start with `#`, and white space around a timing are skipped. The last line
   needs no newline. A timing is from 0 to 2^63 - 1. A byte-order mark makes a bad line.
-- Names that start with a dot are ignored. Every other file in a benchmark's folder is a run.
+- Every file in a benchmark's folder is a run, unless it's skipped. A skipped folder isn't entered.
+- Skipped names come in the order they were found, the old build's first, and ahead of any error. A
+  path is named once, even if it's given as both builds.
 - A file in place of a benchmark is an error, and so are a folder or a pipe in place of a run, a run
   with no timings, a link that leads out of the folder that it's in, and two builds with no
   benchmarks.

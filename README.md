@@ -29,6 +29,9 @@ parse      slower   +9.98%  ±0.81%   1002.00   1102.00   3+3
 It exits with 1 if any benchmark is slower, or else with 3 if any needs more runs, or else with 0.
 An error exits with 2.
 
+A benchmark or a run whose name starts with a dot is skipped, and named on standard error, as in
+`slowdown: skipped old/.NET startup`. That doesn't change the exit code.
+
 For a verdict that you can trust:
 - Start a new process for each run, and alternate the builds. If the machine was busy for all of one
   build's runs and none of the other's, no statistic can tell that from a slowdown.

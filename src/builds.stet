@@ -43,8 +43,9 @@ data RunFile { build: Build, benchmark: Text, name: Text }
 
 data Summarized { file: RunFile, run: Run }
 
-// Returns the benchmarks of either build, sorted by name. Each core reads one run at a time.
-pub fn read(old_folder: Path, new_folder: Path) -> List<Benchmark> {
+// Returns the benchmarks of either build, sorted by name. Each core reads one run at a time. It
+// adds the path of each name that it skips to `skipped`, even if it then fails.
+pub fn read(old_folder: Path, new_folder: Path, edit skipped: Set<Text>) -> List<Benchmark> {
   claim never uses files except [files.read]
 
   // Each summary came from the file of its own build, benchmark and name.
@@ -69,8 +70,8 @@ pub fn read(old_folder: Path, new_folder: Path) -> List<Benchmark> {
   }
 
   var names = Set<Text>()
-  files =
-    find_runs(:old_build, old_folder, edit names) + find_runs(:new_build, new_folder, edit names)
+  files = find_runs(:old_build, old_folder, edit names, edit skipped)
+    + find_runs(:new_build, new_folder, edit names, edit skipped)
   if names.is_empty() { fail BadInput { message: "neither build has a benchmark" } }
 
   summarized = cores.map(files, file => {
@@ -106,9 +107,9 @@ pub fn read(old_folder: Path, new_folder: Path) -> List<Benchmark> {
 
 // They have each benchmark that the build's folder listed, and each run that it listed for that.
 spec fn covers(benchmarks: [Benchmark], build: Build, folder: Path) -> Bool {
-  any visible_names(path) returned listed {
+  any visible_names(path, _) returned listed {
     path == folder and every benchmark in listed {
-      any run_names(its_folder, its_benchmark) returned runs {
+      any run_names(its_folder, its_benchmark, _) returned runs {
         its_folder == folder
           and its_benchmark == benchmark
           and has_runs(benchmarks, build, benchmark, runs)
@@ -220,15 +221,20 @@ fn refuse_repeats(runs: [Text], folder: Path, benchmark: Str) {
 }
 
 // Lists a build's runs, and adds its benchmarks, including any whose folder is empty.
-fn find_runs(build: Build, folder: Path, edit benchmarks: Set<Text>) -> List<RunFile> {
+fn find_runs(
+  build: Build,
+  folder: Path,
+  edit benchmarks: Set<Text>,
+  edit skipped: Set<Text>,
+) -> List<RunFile> {
   claim every name in old benchmarks { benchmarks.has(name) }
   claim if succeeds { are_listed(benchmarks, result, build, folder) }
 
   var files = List<RunFile>()
-  listed = visible_names(folder)
+  listed = visible_names(folder, edit skipped)
   for at, benchmark in listed {
     invariant every done in 0..at {
-      any run_names(its_folder, its_benchmark) returned runs {
+      any run_names(its_folder, its_benchmark, _) returned runs {
         its_folder == folder
           and its_benchmark == listed[done]
           and has_files(benchmarks, files, build, listed[done], runs)
@@ -236,16 +242,29 @@ fn find_runs(build: Build, folder: Path, edit benchmarks: Set<Text>) -> List<Run
     }
 
     benchmarks.add(benchmark)
-    files.append(run_names(folder, benchmark).map(name => RunFile { build, benchmark, name }))
+    names = run_names(folder, benchmark, edit skipped)
+    files.append(names.map(name => RunFile { build, benchmark, name }))
   }
 
   files
 }
 
-fn run_names(folder: Path, benchmark: Str) -> List<Text> { visible_names("{folder}/{benchmark}") }
+fn run_names(folder: Path, benchmark: Str, edit skipped: Set<Text>) -> List<Text> {
+  visible_names("{folder}/{benchmark}", edit skipped)
+}
 
-fn visible_names(folder: Path) -> List<Text> {
-  io.list_names(folder).filter(name => not name.starts_with("."))
+fn visible_names(folder: Path, edit skipped: Set<Text>) -> List<Text> {
+  var visible = List<Text>()
+  for name in io.list_names(folder) {
+    if name.starts_with(".") {
+      path: Path = "{folder}/{name}"
+      skipped.add(path.display().replace("//", "/"))  // A build may be given as old/.
+    } else {
+      visible.push(name)
+    }
+  }
+
+  visible
 }
 
 fn read_run(folder: Path, benchmark: Str, name: Str) -> Run {

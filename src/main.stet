@@ -48,14 +48,23 @@ fn exit_code(benchmarks: [Benchmark], policy: Policy) -> u8 {
 
 fn report_error(message: Str) -> u8 { io.report(2, "slowdown: {system.unquoted_line(message)}") }
 
+fn report_skipped(paths: Set<Text>) {
+  for path in paths { Log.line("slowdown: skipped {system.unquoted_line(path)}") }
+}
+
 fn main() -> u8 {
   options = cli.read<Options>("slowdown") catch e { return cli.report(e) }
-  benchmarks = builds.read(options.old_folder.path(), options.new_folder.path()) catch e {
+  (old_folder, new_folder) = (options.old_folder.path(), options.new_folder.path())
+  var skipped = Set<Text>()
+  benchmarks = builds.read(old_folder, new_folder, edit skipped) catch e {
+    report_skipped(skipped)  // They may be why neither build has a benchmark.
     return match e {
       BadInput(bad) => report_error(bad.message)
       io.Error(reason) => report_error(reason.unquoted())
     }
   }
+
+  report_skipped(skipped)
 
   policy = Policy { tolerance: options.tolerance, confidence: options.confidence }
   var output = report.verdicts(benchmarks, policy)

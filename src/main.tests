@@ -122,28 +122,30 @@ test "a change from a mean of 0 is shown in units" with scenarios {
   })
 }
 
-fn refusal(message: Str) -> CommandResult {
-  CommandResult { exit_code: 2, stderr: "slowdown: {message}\n" }
+fn refusal(message: Str, skipped: [Str] = []) -> CommandResult {
+  notices = skipped.map(path => "slowdown: skipped {path}\n").join("")
+  CommandResult { exit_code: 2, stderr: "{notices}slowdown: {message}\n" }
 }
 
-test "input that can't be read stops the command, and hidden files are ignored" with scenarios {
+test "input that can't be read stops the command, and hidden files are skipped" with scenarios {
   with_tool(() => {
     write_file("a/.DS_Store", "junk")
-    expect run_command("a b") == refusal("b: no such file or folder")
-    expect run_command("a a") == refusal("neither build has a benchmark")
+    expect run_command("a b") == refusal("b: no such file or folder", ["a/.DS_Store"])
+    expect run_command("a a") == refusal("neither build has a benchmark", ["a/.DS_Store"])
 
     write_file("b/x/.1.swp", "junk")
+    hidden = ["a/.DS_Store", "b/x/.1.swp"]
     expect run_command("a b").exit_code == 3
 
     write_file("b/x/1", "# crashed\n")
-    expect run_command("a b") == refusal("b/x/1: the run has no timings")
+    expect run_command("a b") == refusal("b/x/1: the run has no timings", hidden)
 
     write_file("b/x/1", "12\n1.5\n")
     expect run_command("a b")
-      == refusal("b/x/1:2: expected a whole number, such as a count of nanoseconds")
+      == refusal("b/x/1:2: expected a whole number, such as a count of nanoseconds", hidden)
 
     write_file("a/stray.txt", "12\n")
-    expect run_command("a b") == refusal("a/stray.txt: it isn't a folder")
+    expect run_command("a b") == refusal("a/stray.txt: it isn't a folder", ["a/.DS_Store"])
   })
 }
 

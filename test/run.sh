@@ -29,6 +29,12 @@ expect_text out 'parse      slower'
 expect_exit 0 "$PROGRAM" new/ "$PWD/old"
 expect_text out 'parse      faster'
 
+mkdir 'old/.NET startup'
+ln -s nowhere new/parse/.latest
+expect_exit 1 "$PROGRAM" old/ new
+expect_text err 'slowdown: skipped old/.NET startup'
+expect_text err 'slowdown: skipped new/parse/.latest'
+
 rm old/parse/2 old/parse/3
 expect_exit 3 "$PROGRAM" old new
 expect_text out 'parse      needs more runs'

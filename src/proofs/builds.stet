@@ -2,9 +2,9 @@
 part of builds
 
 spec fn are_listed(names: Set<Text>, files: [RunFile], build: Build, folder: Path) -> Bool {
-  any visible_names(path) returned listed {
+  any visible_names(path, _) returned listed {
     path == folder and every benchmark in listed {
-      any run_names(its_folder, its_benchmark) returned runs {
+      any run_names(its_folder, its_benchmark, _) returned runs {
         its_folder == folder
           and its_benchmark == benchmark
           and has_files(names, files, build, benchmark, runs)
