@@ -23,12 +23,15 @@ pub fn Ruling.of(old_runs: [Run], new_runs: [Run], policy: Policy) -> Ruling {
 
   // A verdict is withheld for a reason just when that reason's means contradict it.
   claim if judged != :needs_more_runs {
-    (before, after) = (Doubt.not_settled.mean(old_runs), Doubt.not_settled.mean(new_runs))
+    before = judge.mean(old_runs.map(run => Run { ..run, mean: run.late_mean }))
+    after = judge.mean(new_runs.map(run => Run { ..run, mean: run.late_mean }))
     result.doubts.has(:not_settled) != is_borne_out(judged, before, after, policy.tolerance)
   }
 
   claim if judged != :needs_more_runs {
-    uncapped = uncapped_verdict(old_runs, new_runs, policy)
+    before = old_runs.map(run => Run { ..run, mean: run.uncapped_mean })
+    after = new_runs.map(run => Run { ..run, mean: run.uncapped_mean })
+    uncapped = judge.verdict(before, after, policy)
     result.doubts.has(:stalls)
       == ((uncapped == :slower and judged != :slower)
         or (uncapped == :faster and judged != :faster))
@@ -40,7 +43,7 @@ pub fn Ruling.of(old_runs: [Run], new_runs: [Run], policy: Policy) -> Ruling {
   var doubts = List<Doubt>()
   if late_verdict(old_runs, new_runs, policy.tolerance) != verdict { doubts.push(:not_settled) }
 
-  uncapped = uncapped_verdict(old_runs, new_runs, policy)
+  uncapped = judge.verdict(Doubt.stalls.view(old_runs), Doubt.stalls.view(new_runs), policy)
   if uncapped is :slower | :faster and uncapped != verdict { doubts.push(:stalls) }
 
   Ruling { verdict: if doubts.is_empty() { verdict } else { :needs_more_runs }, doubts }
@@ -70,13 +73,6 @@ fn late_verdict(old_runs: [Run], new_runs: [Run], tolerance: Tolerance) -> Verdi
 
 fn is_beyond(mean: F64, other: F64, tolerance: Tolerance) -> Bool {
   mean > other and mean - other > other * tolerance / 100.0
-}
-
-fn uncapped_verdict(old_runs: [Run], new_runs: [Run], policy: Policy) -> Verdict {
-  claim if result == :slower { Doubt.stalls.mean(new_runs) > Doubt.stalls.mean(old_runs) }
-  claim if result == :faster { Doubt.stalls.mean(new_runs) < Doubt.stalls.mean(old_runs) }
-
-  judge.verdict(Doubt.stalls.view(old_runs), Doubt.stalls.view(new_runs), policy)
 }
 
 // A build's mean of the kind that this doubt rests on.
