@@ -18,11 +18,15 @@ def caps_of(timings):
     return max(first - margin, 0), min(last + margin, LARGEST_TIMING)
 
 
+def block_size_of(timings):
+    return max(1, min(len(timings) // 100, 256))
+
+
 def warm_up_of(limited, low, high):
     step = 1
     while (high - low) // step >= 2**27:
         step *= 2
-    size = max(1, min(len(limited) // 100, 256))
+    size = block_size_of(limited)
     steps = [(timing - low) // step for timing in limited]
     sums = [sum(steps[at:at + size]) for at in range(0, len(steps) - size + 1, size)]
 
@@ -51,6 +55,22 @@ def check_run(row, timings):
     assert abs(float(row[8]) - variance) <= 0.00501 + variance * precision, (row, variance)
 
 
+def after_quarters(timings, quarters):
+    size = block_size_of(timings)
+    return timings[len(timings) // size * quarters // 4 * size:]
+
+
+def late_mean(timings):
+    low, high = caps_of(timings)
+    late = after_quarters(timings, 3)
+    return Fraction(sum(min(max(timing, low), high) for timing in late), len(late))
+
+
+def uncapped_mean(timings):
+    half = after_quarters(timings, 2)
+    return Fraction(sum(half), len(half))
+
+
 def noisy_run(size, level):
     """A run that starts three times as slow, and has a spike in every 500 timings."""
     def timing(at):
@@ -73,6 +93,18 @@ BENCHMARKS = {
     "widest": (5000, 10**18, 3 * 10**18, "\n", "slower"),
     "windows": (20_000, 500, 500, "\r\n", "equivalent"),
     "tiny": (3, 1000, 1000, "\n", "needs more runs"),
+    "cold": (200_003, 1000, 1200, "\n", "needs more runs"),
+    "stalling": (200_003, 1000, 1000, "\n", "needs more runs"),
+    "stalling-longest": (200_003, 5000, 5000, "\n", "needs more runs"),
+}
+
+# For each verdict that's withheld, the build whose timings are changed, how, and the reason.
+NOT_SETTLED = ("not settled, late mean", late_mean)
+STALLS = ("stalls, uncapped mean", uncapped_mean)
+WITHHELD = {
+    "cold": ("old", lambda at, timing: 3000 if at < 120_000 else timing, NOT_SETTLED),
+    "stalling": ("new", lambda at, timing: timing if at % 200 else timing * 10**7, STALLS),
+    "stalling-longest": ("old", lambda at, timing: timing if at % 200 else LARGEST_TIMING, STALLS),
 }
 
 runs = {}
@@ -80,18 +112,30 @@ for name, (size, old_level, new_level, ending, _) in BENCHMARKS.items():
     for build, level in (("old", old_level), ("new", new_level)):
         os.makedirs(f"{build}/{name}")
         for run in "123":
-            runs[name, build, run] = timings = noisy_run(size, level)
+            timings = noisy_run(size, level)
+            changed_build, change, _ = WITHHELD.get(name, (None, None, None))
+            if build == changed_build:
+                timings = [change(at, timing) for at, timing in enumerate(timings)]
+            runs[name, build, run] = timings
             with open(f"{build}/{name}/{run}", "w", newline="") as file:
                 file.write(ending.join(map(str, timings)))
 
 command = [os.environ["PROGRAM"], "old", "new", "--runs"]
 result = subprocess.run(command, capture_output=True, encoding="utf-8", timeout=60)
 assert result.returncode == 1, result
-verdict_rows, run_rows = (table.splitlines()[1:] for table in result.stdout.split("\n\n"))
+(_, *verdict_rows), reasons, (_, *run_rows) = map(str.splitlines, result.stdout.split("\n\n"))
 
 assert len(verdict_rows) == len(BENCHMARKS), result.stdout
 for line, name in zip(verdict_rows, sorted(BENCHMARKS)):
     assert " ".join(line.split()).startswith(f"{name} {BENCHMARKS[name][-1]} "), line
+
+assert len(reasons) == len(WITHHELD), result.stdout
+for line, name in zip(reasons, sorted(WITHHELD)):
+    label, mean_of = WITHHELD[name][-1]
+    assert line.startswith(f"{name}: {label} "), line
+    for build, figure in (("old", line.split()[-3]), ("new", line.split()[-1])):
+        mean = sum(mean_of(runs[name, build, run]) for run in "123") / 3
+        assert abs(float(figure) - mean) <= 0.00501 + mean * 1e-14, (line, float(mean))
 
 for line in run_rows:
     row = line.split()
