@@ -1,22 +1,9 @@
 # Notes
 
 ## Open questions
-SPEC.md is a short brief. These are the choices that its owner is most likely to want a say in.
-
-- **What does the input look like?** A build is a folder, with a folder for each benchmark and a
-  file for each run. Timings are whole numbers, so that sums are exact and vector code can agree
-  with the plain version to the last digit. Fractions are refused.
-- **How small a change is "equivalent", and how sure is a verdict?** 2% and 99%, and both are
-  options. The confidence is for each benchmark, and isn't raised when there are many.
-- **Can one run be judged against several?** No. SPEC.md only rules out one run for each build, but
-  a single run says nothing about how its own build varies, so each build needs two.
-- **Is a copy of a run another run?** Yes, so one run and a backup such as `1~` can get a verdict,
-  and a folder can be compared with itself. Refusing equal contents would also refuse counts of
-  instructions, which may never vary.
-- **Should a run that's unfinished be refused?** It isn't. One that's cut off inside a number gets a
-  short last timing, one that grows is read in part, and one that's overwritten in place while it's
-  read can be a mix of both. Requiring a last newline, and an unchanged size and time, would catch
-  most of that.
+- **Should "faster" stand when stalls use up the whole gain?** It does, since the uncapped means only
+  withhold a verdict if they say slower or faster. A build that goes from 1000 to 900, but adds a
+  stall of 2000 to 2 of its 40 timings, takes as long as before, and is "faster".
 
 ## Rules that must always hold
 1. Every timing is counted once, as warm-up, capped or ordinary, exactly as in the plain version.
@@ -25,15 +12,16 @@ SPEC.md is a short brief. These are the choices that its owner is most likely to
    verdicts, for the same reasons.
 4. Differences between repeated runs aren't blamed on the build, and noise is never taken as
    evidence that two builds are equivalent.
-5. Warm-up and rare spikes don't decide a verdict, but a slowdown in many iterations isn't capped
-   away.
+5. Warm-up that ends before the last quarter, and rare spikes, can withhold a verdict but don't
+   decide one. A slowdown in many iterations isn't capped away.
 6. No benchmark, run or timing is silently left out. Input that can't be read stops the command.
 7. Withholding only ever turns a verdict into "needs more runs", and always says why.
 8. No verdict stands that the late means or the uncapped means contradict, by the rules in README.md.
 
 ## Other rules
 - Blank lines, lines that start with `#`, and white space around a timing are skipped. The last line
-  needs no newline. A timing is from 0 to 2^63 - 1. A byte-order mark makes a bad line.
+  needs no newline. A timing is from 0 to 2^63 - 1. A fraction or a byte-order mark makes a bad
+  line.
 - Every file in a benchmark's folder is a run, unless it's skipped. A skipped folder isn't entered.
 - Skipped names come in the order they were found, the old build's first, and ahead of any error. A
   path is named once, even if it's given as both builds.
@@ -43,11 +31,13 @@ SPEC.md is a short brief. These are the choices that its owner is most likely to
 - Two names for one file in a benchmark's folder, such as a `latest` link or a hard link, are an
   error. Separate files with the same contents are separate runs.
 - A run is read up to the size that its file had when it was opened. One that shrinks is an error.
+  An unfinished run is read as it is, even if it's cut off inside a number.
 - A benchmark that one build lacks has no runs there, so it needs more runs.
+- The confidence is for each benchmark, and isn't raised when there are many.
 - Benchmarks and runs are printed in order of name.
 - The tolerance is a share of the faster build's mean, so that it doesn't depend on which is old.
   The printed change is a share of the old mean, or in units if that's 0.
 - Each timing is given an extra variance of 1/12 for being a whole number, so builds whose timings
   are all 0 need more runs.
 - If a run's caps are 2^27 units apart or more, its variance and its block sums use only the top 27
-  bits of each timing's distance from the low cap. Its counts and its mean use every bit.
+  bits of each timing's distance from the low cap. Its counts and its three means use every bit.

@@ -35,11 +35,29 @@ A benchmark or a run whose name starts with a dot is skipped, and named on stand
 For a verdict that you can trust:
 - Start a new process for each run, and alternate the builds. If the machine was busy for all of one
   build's runs and none of the other's, no statistic can tell that from a slowdown.
-- Make each run more than twice as long as its warm-up. A longer warm-up counts in the mean, with no
-  warning, and so can one that's small beside the noise.
-- Take thousands of timings in a run. In a short one, the caps can hide a stall that's much more
-  common than 1 in 100.
+- Make each run more than twice as long as its warm-up. A longer warm-up counts in the mean, and so
+  can one that's small beside the noise.
+- Take thousands of timings in a run. In a short one, the caps can keep a stall out of the mean even
+  if it's much more common than 1 in 100.
 - Let the runs finish first, and keep copies of them elsewhere. A copy counts as another run.
+
+## When a verdict is withheld
+A verdict that would mislead becomes "needs more runs", for the exit code too. A line after the
+table gives each reason, with the old build's figure and the new one's. More runs alone may not help.
+
+    parse: not settled, late mean 1001.00 to 1201.00
+    parse: stalls, uncapped mean 1401.00 to 500001201.00
+
+- **Not settled:** the last quarter of the runs doesn't bear the verdict out. Make each run longer,
+  or warm up before you start timing. If a build keeps slowing down as it runs, look for a leak.
+  Noise can also cause this when the change is close to the tolerance, and longer runs help there too.
+- **Stalls:** the timings that the caps leave out make one build slower, which is the one with the
+  higher figure. Use `--runs` to see which runs have capped timings, and find what pauses them, such
+  as garbage collection or I/O. If it's the machine, run both builds again on a quiet one. If it's
+  the build, fix it, or judge the cost by the two figures.
+
+Two things can still mislead, with no line: warm-up that reaches the last quarter of a run, and
+stalls that vary too much between runs to be told from noise.
 
 ## How it decides
 1. **Caps.** It sets aside the fastest and slowest 1% of a run's second half, rounded up, leaving
@@ -78,16 +96,17 @@ AVX2 in place of AVX-512, it takes 0.2 s. To write that load and time it:
 Each core takes one run at a time, and reads it in one of two ways, which give the same answer.
 - **Streamed.** A sample of the file says where the percentiles are likely to be. Vector code then
   reads 8 or 16 lines at a time (src/lines.stet), sums the timings that are sure to be ordinary, and
-  holds the other few percent until the caps are known (src/sieve.stet). The sample only affects the
-  speed: if it misled, the run is streamed again with more held, and failing that is read whole.
+  holds the other few percent until the caps are known (src/sieve.stet). A timing beyond 32 bits is
+  also kept in full, for the uncapped mean. The sample only affects the speed: if it misled, the run
+  is streamed again with more held, and failing that is read whole.
 - **Whole,** at a little over 8 bytes a timing and a quarter of the speed. That's for a file under
   256 KB, a run of under 25,600 timings, and one whose timings are often 100 million or more, or
   whose caps are 2^27 apart.
 
 ## What's proved, and what's tested
 The proofs are against two short models that share no code with the program: src/line_model.stet
-says what a file holds, and src/model.stet is steps 1 and 2 above, with the mean and the variance.
-The longer proofs are in src/proofs/.
+says what a file holds, and src/model.stet is steps 1 and 2 above, with a run's three means and
+its variance. The longer proofs are in src/proofs/.
 
 **Proved of each run,** whether it's streamed or read whole, if its file doesn't change meanwhile:
 - Every line's timing is read once and in order, by whichever reader takes it. A file with a bad
@@ -97,23 +116,30 @@ The longer proofs are in src/proofs/.
   are exactly those after warm-up that are outside the caps, and warm-up is at most half of the run.
 - The caps come from the percentiles that sorting would give. At most 1% of the second half, rounded
   up, is beyond either cap.
-- The end of warm-up, the mean and the variance are the model's. Its sums are exact, so no wrapping
-  in a vector lane changes them. It rounds them to floats to divide, and so compares cuts as floats.
+- The end of warm-up, the mean, the variance, the late mean and the uncapped mean are the model's.
+  Its sums are exact, however large a timing is, so no wrapping in a vector lane changes them. It
+  rounds them to floats to divide, and so compares cuts as floats.
 - Only one summary fits a run, so streaming it and reading it whole agree to the last bit.
 
 **Proved of the folders:** every benchmark and run that they list is in the result, and each summary
 is under the build, benchmark and name that it was read for. Forming a path from those names, and
-skipping the names that start with a dot, are only tested. No file counts as two runs of a build's
-benchmark, even through a link: that's checked on every call, and the check is proved to miss none.
+skipping and reporting the names that start with a dot, are only tested. No file counts as two runs
+of a build's benchmark, even through a link: that's checked on every call, and the check is proved
+to miss none.
 
 **Proved of a verdict:**
 - If either build has fewer than two runs, it's "needs more runs".
-- Otherwise it's "slower" or "faster" just when the change is beyond both its margin and the
-  tolerance, and "equivalent" just when the change and its whole margin are within the tolerance.
-  That the margin is wide enough is only tested.
+- Otherwise, unless it's withheld, it's "slower" or "faster" just when the change is beyond both its
+  margin and the tolerance, and "equivalent" just when the change and its whole margin are within
+  the tolerance. That the margin is wide enough is only tested.
+- It's withheld for each reason just when step 5 says, so none stands that the late means or the
+  uncapped means contradict.
+- Withholding only ever turns a verdict into "needs more runs", and a verdict has a reason just when
+  it was withheld. Printing the reasons is only tested.
 - "Slower" always has the higher mean, and "faster" the lower. Builds whose means differ by more
   than the tolerance are never "equivalent", whatever their noise.
-- Swapping the two builds' runs swaps faster with slower, and changes no other verdict.
+- Swapping the two builds' runs swaps faster with slower, and changes no other verdict. It withholds
+  the same verdicts, for the same reasons.
 - The code that's chosen for the exit is 1 if any benchmark is slower, or else 3 if any needs more
   runs, or else 0.
 
@@ -130,6 +156,7 @@ it.
 - A build's mean, the margins, the t values, and how seldom simulated noise gets a wrong verdict.
   The confidence assumes that runs are independent, and that their means are roughly normal.
 - That rare spikes and a clear warm-up in the first half don't decide a verdict, and that frequent
-  stalls do.
+  stalls do. That a longer warm-up, short of the last quarter, gives no wrong verdict, and that
+  stalls which double the time of every run never pass.
 - A file that shrinks or grows while it's read, and the line number and wording of an error.
-- The options, the printed tables and their order, and the exit codes of the whole command.
+- The options, the printed tables and reasons, their order, and the exit codes of the whole command.
