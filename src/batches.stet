@@ -165,7 +165,6 @@ simd fn read_bare_numbers(
   size = timings.read_bare_numbers(step, edit bare)
   edit room = out[from.count..from.count + bare.size]
   for at, timing in bare {
-    invariant room[..at] == lines.narrowed(bare[..at])
     invariant large == old large + lines.large_among(bare[..at])
 
     room[at] = lines.narrow(timing, edit large)

@@ -234,7 +234,6 @@ simd fn read_mixed(text: [u8], edit out: [u32], edit large: List<Timing>, from: 
     // A newline is always close ahead, so a window never starts in a line that's too long.
     invariant from.at - 1 <= at and is_near_newline(text, at)
     invariant from.count <= count <= out.size and out[..from.count] == (old out)[..from.count]
-    invariant (old large).is_prefix_of(large)
 
     // `at` may be inside the last line that was read.
     invariant has_read(

@@ -179,8 +179,6 @@ proof fn high_rank_is_held(core: Range, held: [u32], timings: [u32], rank: Int, 
 
   claim value > core.high and model.is_at_rank(timings, timings.size - 1 - rank, value)
 
-  prove value > core.high
-
   tails_keep_ranks(core, held, timings, value)
   tails_keep_ranks(core, held, timings, value - 1)
 }

@@ -45,7 +45,6 @@ proof fn narrowing_keeps_the_summary(run: Run, timings: [Int]) {
   claim model.is_capped_summary(run, timings)
 
   (narrow, size) = (narrowed(timings), model.block_size_of(timings.size))
-  unfold model.is_capped_summary(run, narrow)
   narrowing_keeps_caps(timings[timings.size / 2..], run.caps)
   prove narrow[run.warm_up..] == narrowed(timings[run.warm_up..])
   narrowing_keeps_sums(timings[run.warm_up..], run.caps)
@@ -70,8 +69,6 @@ proof fn large_ones_restore_the_sum(written: [Int], from: Int, forgotten: [Int],
 
   own = large_among(written[from..])
   narrowing_takes_from_large_ones(written[from..])
-  prove narrowed(written)[from..] == narrowed(written[from..])
-  prove large_among(written) == large_among(written[..from]) + own
   prove large[large.size - own.size..] == own
 }
 
