@@ -1,9 +1,9 @@
 # Notes
 
 ## Open questions
-- **Should "faster" stand when stalls use up the whole gain?** It does, since the uncapped means only
-  withhold a verdict if they say slower or faster. A build that goes from 1000 to 900, but adds a
-  stall of 2000 to 2 of its 40 timings, takes as long as before, and is "faster".
+- **Should "faster" stand when stalls use up the whole gain?** It does, since the uncapped means
+  only withhold a verdict if they say slower or faster. A build that goes from 1000 to 900, but adds
+  a stall of 2000 to 2 of its 40 timings, takes as long as before, and is "faster".
 
 ## Rules that must always hold
 1. Every timing is counted once, as warm-up, capped or ordinary, exactly as in the plain version.
@@ -16,7 +16,8 @@
    decide one. A slowdown in many iterations isn't capped away.
 6. No benchmark, run or timing is silently left out. Input that can't be read stops the command.
 7. Withholding only ever turns a verdict into "needs more runs", and always says why.
-8. No verdict stands that the late means or the uncapped means contradict, by the rules in README.md.
+8. No verdict stands that the late means or the uncapped means contradict, by the rules in
+   README.md.
 
 ## Other rules
 - Blank lines, lines that start with `#`, and white space around a timing are skipped. The last line

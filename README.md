@@ -43,14 +43,16 @@ For a verdict that you can trust:
 
 ## When a verdict is withheld
 A verdict that would mislead becomes "needs more runs", for the exit code too. A line after the
-table gives each reason, with the old build's figure and the new one's. More runs alone may not help.
+table gives each reason, with the old build's figure and the new one's. More runs alone may not
+help.
 
     parse: not settled, late mean 1001.00 to 1201.00
     parse: stalls, uncapped mean 1401.00 to 500001201.00
 
 - **Not settled:** the last quarter of the runs doesn't bear the verdict out. Make each run longer,
   or warm up before you start timing. If a build keeps slowing down as it runs, look for a leak.
-  Noise can also cause this when the change is close to the tolerance, and longer runs help there too.
+  Noise can also cause this when the change is close to the tolerance, and longer runs help there
+  too.
 - **Stalls:** the timings that the caps leave out make one build slower, which is the one with the
   higher figure. Use `--runs` to see which runs have capped timings, and find what pauses them, such
   as garbage collection or I/O. If it's the machine, run both builds again on a quiet one. If it's
