@@ -1,9 +1,8 @@
 # Notes
 
 ## Open questions
-- **Should "faster" stand when stalls use up the whole gain?** It does, since the uncapped means
-  only withhold a verdict if they say slower or faster. A build that goes from 1000 to 900, but adds
-  a stall of 2000 to 2 of its 40 timings, takes as long as before, and is "faster".
+- **Should two bad runs in one build be named?** They aren't, since leaving out either one
+  keeps the spread high. With means of 1000, 1001, 999, 1000, 1500 and 1500, no run is odd.
 
 ## Rules that must always hold
 1. Every timing is counted once, as warm-up, capped or ordinary, exactly as in the plain version.
@@ -18,6 +17,11 @@
 7. Withholding only ever turns a verdict into "needs more runs", and always says why.
 8. No verdict stands that the late means or the uncapped means contradict, by the rules in
    README.md.
+9. Each estimate in a plan is the least that will do: its goal meets its rule, and no lower one
+   does. The count for a verdict is never `0+0`.
+10. Asking for a plan changes no verdict, no other line and no exit code. An odd run still counts in
+    everything.
+11. Swapping the builds swaps the two sides of each count in a plan, and finds the same runs odd.
 
 ## Other rules
 - Blank lines, lines that start with `#`, and white space around a timing are skipped. The last line
@@ -42,3 +46,5 @@
   are all 0 need more runs.
 - If a run's caps are 2^27 units apart or more, its variance and its block sums use only the top 27
   bits of each timing's distance from the low cap. Its counts and its three means use every bit.
+- An odd run is called by its file's name, and not by its position.
+- No margin is 0, so precision takes `too many` runs if the tolerance or either mean is 0.
