@@ -124,15 +124,29 @@ fn estimate(runs: [Run], confidence: Confidence) -> Estimate? {
 
   if runs.size < 2 { return none }
 
-  (value, count) = (mean(runs), F64(runs.size))
-  between_runs = math.exact_sum(runs.map(run => (run.mean - value).powi(2))) / (count - 1.0)
+  t = t_value(runs.size, confidence)
+  Estimate { value: mean(runs), margin: t * standard_error(spread(runs), runs.size) }
+}
+
+// How many standard errors a build's margin is.
+pub fn t_value(run_count: Size, confidence: Confidence) -> F64 {
+  require run_count >= 2
+
+  student.critical_value(confidence / 100.0, run_count - 1)
+}
+
+pub fn standard_error(variance: F64, run_count: Size) -> F64 { (variance / F64(run_count)).sqrt() }
+
+// The variance that a build's margin rests on.
+pub fn spread(runs: [Run]) -> F64 {
+  require runs.size >= 2
+
+  (center, count) = (mean(runs), F64(runs.size))
+  between_runs = math.exact_sum(runs.map(run => (run.mean - center).powi(2))) / (count - 1.0)
 
   // A few runs can agree by luck, more closely than their own timings allow.
   within_runs = math.exact_sum(runs.map(variance_of_mean)) / count
-  standard_error = (max(between_runs, within_runs) / count).sqrt()
-
-  t = student.critical_value(confidence / 100.0, runs.size - 1)
-  Estimate { value, margin: t * standard_error }
+  max(between_runs, within_runs)
 }
 
 // Rounding a timing to a whole number hides a variance of 1/12.

@@ -1,23 +1,6 @@
 import random
-import ./caps { Caps }
+import ./samples { runs_at, usual }
 import ./timings { Timing }
-
-const usual = Policy { tolerance: 2.0, confidence: 99.0 }
-
-// Runs that each have a million timings with no spread.
-fn runs_at(means: [F64]) -> List<Run> {
-  caps = Caps { low: 0, high: Int.max_value() }
-  means.map(mean => Run {
-    warm_up: 0,
-    capped: 0,
-    ordinary: 1_000_000,
-    caps,
-    mean,
-    variance: 0.0,
-    late_mean: mean,
-    uncapped_mean: mean,
-  })
-}
 
 fn verdict_on(old_means: [F64], new_means: [F64]) -> Verdict {
   verdict(runs_at(old_means), runs_at(new_means), usual)
@@ -43,6 +26,13 @@ test "the margin is the one worked out by hand" {
   // The margins are 4.303 * 10 / sqrt(3) and 12.706 * 2.
   found = change(runs_at([90.0, 100.0, 110.0]), runs_at([118.0, 122.0]), 95.0)
   expect found is some(gap) and gap.value == 20.0 and gap.margin.to_fixed(2) == "35.54"
+}
+
+test "a spread is the variance of the means, or what the runs' own variances allow" {
+  runs = runs_at([90.0, 100.0, 110.0])
+  expect spread(runs) == 100.0
+  expect spread(runs.map(run => Run { ..run, ordinary: 10, variance: 5000.0 })).to_fixed(2)
+    == "500.01"
 }
 
 test "short runs that happen to agree aren't taken as precise" {
