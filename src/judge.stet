@@ -54,7 +54,7 @@ spec fn is_called_for(given: Verdict, before: F64, after: F64, margin: F64, perc
     and (given == :equivalent) == (rise + margin <= most_rise and fall + margin <= most_fall)
 }
 
-fn decide(old_mean: Estimate?, new_mean: Estimate?, tolerance: Tolerance) -> Verdict {
+pub fn decide(old_mean: Estimate?, new_mean: Estimate?, tolerance: Tolerance) -> Verdict {
   claim if old_mean is some(before) and new_mean is some(after) {
     is_called_for(result, before.value, after.value, difference(before, after).margin, tolerance)
   }
@@ -103,7 +103,7 @@ pub fn change(old_runs: [Run], new_runs: [Run], confidence: Confidence) -> Estim
 
 // This is Banerjee's interval. It's wider than Welch's, which is too sure of itself when one build
 // has very few runs.
-fn difference(from: Estimate, to: Estimate) -> Estimate {
+pub fn difference(from: Estimate, to: Estimate) -> Estimate {
   claim not result.margin < 0.0
 
   margin = (from.margin * from.margin + to.margin * to.margin).sqrt()
