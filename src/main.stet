@@ -16,6 +16,7 @@ data Options {
   new_folder: cli.File,
   tolerance: Tolerance = 2.0,     // the largest change that counts as equivalent
   confidence: Confidence = 99.0,  // how sure each verdict has to be
+  plan: Bool,                     // also print how many more runs to take
   runs: Bool,                     // also print each run's counts, mean and variance
 }
 
@@ -24,6 +25,7 @@ Options is cli.Cli {
   new_folder as "NEW",
   tolerance as "-t --tolerance PERCENT",
   confidence as "-c --confidence PERCENT",
+  plan as "-p --plan",
   runs as "-r --runs"
 }
 
@@ -70,6 +72,8 @@ fn main() -> u8 {
   var output = report.verdicts(benchmarks, policy)
   doubts = report.doubts(benchmarks, policy)
   if not doubts.is_empty() { output.add("\n{doubts}") }
+  plan = if options.plan { report.plan(benchmarks, policy) } else { "" }
+  if not plan.is_empty() { output.add("\n{plan}") }
   if options.runs { output.add("\n{report.details(benchmarks)}") }
   io.with_stdout(add => add(output)) catch e {
     return report_error("the output is incomplete: {e.text()}")

@@ -459,3 +459,126 @@ test "every name in a build is either counted or named once" (seed: u64) with sc
     }
   })
 }
+
+// Writes a run for each level, which is all 8 of its timings.
+fn write_flat(folder: Str, levels: [Int]) {
+  for run, level in levels { write_file("{folder}/{run + 1}", "{level}\n".repeat(8)) }
+}
+
+test "--plan has a row for each benchmark that needs more runs" with scenarios {
+  with_tool(() => {
+    write_flat("old/load", [1000, 1001, 1002])
+    write_flat("new/load", [1200, 1201, 1202])
+    write_flat("old/parse", [970, 1000, 1030])
+    write_flat("new/parse", [1070, 1100, 1130])
+    write_flat("old/sort", [490, 500, 510])
+    write_flat("new/sort", [492, 502, 512])
+    stdout = """
+      benchmark  verdict           change   margin  old mean  new mean  runs
+      load       slower           +19.98%   ±0.81%   1001.00   1201.00   3+3
+      parse      needs more runs  +10.00%  ±24.31%   1000.00   1100.00   3+3
+      sort       needs more runs   +0.40%  ±16.21%    500.00    502.00   3+3
+
+      benchmark  more for a verdict  more for precision
+      parse                     2+2             121+121
+      sort                    22+22               54+54
+
+      """
+    expect run_command("old new --plan") == CommandResult { exit_code: 1, stdout }
+  })
+}
+
+test "a count may be 0+0 for precision, or too many for either" with scenarios {
+  with_tool(() => {
+    write_flat("old/close", [999, 1000, 1001])
+    write_flat("new/close", [1017, 1018, 1019])
+    write_flat("old/edge", [990, 1000, 1010])
+    write_flat("new/edge", [1010, 1020, 1030])
+    write_flat("old/wild", [700, 1000, 1300])
+    write_flat("new/wild", [1100, 1400, 1700])
+    stdout = """
+      benchmark  verdict           change    margin  old mean  new mean  runs
+      close      needs more runs   +1.80%    ±0.81%   1000.00   1018.00   3+3
+      edge       needs more runs   +2.00%    ±8.10%   1000.00   1020.00   3+3
+      wild       needs more runs  +40.00%  ±243.11%   1000.00   1400.00   3+3
+
+      benchmark  more for a verdict  more for precision
+      close                     4+4                 0+0
+      edge                 too many               15+15
+      wild                      9+9            too many
+
+      """
+    expect run_command("old new --plan") == CommandResult { exit_code: 3, stdout }
+  })
+}
+
+test "a plan uses the given tolerance and confidence" with scenarios {
+  with_tool(() => {
+    write_flat("old/four", [1000, 1001, 999, 1400])
+    write_flat("new/four", [1000, 1001, 999, 1000])
+    write_flat("old/parse", [970, 1000, 1030])
+    write_flat("new/parse", [1070, 1100, 1130])
+    stdout = """
+      benchmark  verdict           change   margin  old mean  new mean  runs
+      four       needs more runs   -9.09%  ±28.93%   1100.00   1000.00   4+4
+      parse      needs more runs  +10.00%  ±10.54%   1000.00   1100.00   3+3
+
+      benchmark  more for a verdict  more for precision
+      four                    14+14             245+245
+      parse                     1+1               11+11
+
+      """
+    expect run_command("old new -t 5 -c 95 --plan") == CommandResult { exit_code: 3, stdout }
+  })
+}
+
+test "nothing is added if no benchmark needs more runs" with scenarios {
+  with_tool(() => {
+    write_flat("old/parse", [1000, 1000, 1000, 1000, 1006])
+    write_flat("new/parse", [900, 901, 899])
+    stdout = """
+      benchmark  verdict   change  margin  old mean  new mean  runs
+      parse      faster   -10.11%  ±0.80%   1001.20    900.00   5+3
+
+      """
+    expect run_command("old new --plan") == CommandResult { exit_code: 0, stdout }
+  })
+}
+
+test "a plan comes after the reasons, and before the runs" with scenarios {
+  with_tool(() => {
+    for run in 1..=2 {
+      write_file("old/parse/{run}", "1000\n".repeat(40))
+      write_file(
+        "new/parse/{run}",
+        ("1000\n".repeat(10) + "21000\n" + "1000\n".repeat(9)).repeat(2),
+      )
+      write_file("old/sort/{run}", "900\n1100\n".repeat(4))
+      write_file("new/sort/{run}", "950\n1150\n".repeat(4))
+    }
+
+    stdout = """
+      benchmark  verdict          change    margin  old mean  new mean  runs
+      parse      needs more runs  +0.00%    ±0.35%   1000.00   1000.03   2+2
+      sort       needs more runs  +5.00%  ±240.60%   1000.00   1050.00   2+2
+
+      parse: stalls, uncapped mean 1000.00 to 2000.00
+
+      benchmark  more for a verdict  more for precision
+      parse                withheld                   -
+      sort                    10+10             192+192
+
+      benchmark  build  run  warm-up  capped  ordinary       caps     mean  variance
+      parse      old    1          0       0        40  999..1001  1000.00      0.00
+      parse      old    2          0       0        40  999..1001  1000.00      0.00
+      parse      new    1         11       1        28  999..1001  1000.03      0.03
+      parse      new    2         11       1        28  999..1001  1000.03      0.03
+      sort       old    1          0       0         8  699..1301  1000.00  11428.57
+      sort       old    2          0       0         8  699..1301  1000.00  11428.57
+      sort       new    1          0       0         8  749..1351  1050.00  11428.57
+      sort       new    2          0       0         8  749..1351  1050.00  11428.57
+
+      """
+    expect run_command("old new --plan -r") == CommandResult { exit_code: 3, stdout }
+  })
+}

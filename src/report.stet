@@ -2,6 +2,7 @@
 import unicode
 import ./builds { Benchmark, Runs }
 import ./judge { Policy }
+import ./plans { Counts, Plan, Planner }
 
 // One row for each benchmark.
 pub fn verdicts(benchmarks: [Benchmark], policy: Policy) -> Text {
@@ -56,6 +57,33 @@ pub fn doubts(benchmarks: [Benchmark], policy: Policy) -> Text {
 
   // As a table of one column, it replaces a name's control characters as the other tables do.
   unicode.format_table(rows, [:left])
+}
+
+// One row for each benchmark that needs more runs. It's empty if none does.
+pub fn plan(benchmarks: [Benchmark], policy: Policy) -> Text {
+  if benchmarks.all(benchmark => benchmark.verdict(policy) != :needs_more_runs) { return "" }
+
+  planner = Planner(policy)
+  var rows: List<List<Text>> = [["benchmark", "more for a verdict", "more for precision"]]
+  for benchmark in benchmarks {
+    found = planner.plan(benchmark.old_runs.summaries, benchmark.new_runs.summaries) else continue
+    (for_verdict, for_precision) = plan_cells(found)
+    rows.push([benchmark.name, for_verdict, for_precision])
+  }
+
+  unicode.format_table(rows, [:left, :right, :right])
+}
+
+fn plan_cells(found: Plan) -> (Text, Text) {
+  match found {
+    :at_least(counts) => ("at least {counts_cell(counts)}", "-")
+    :withheld => ("withheld", "-")
+    :estimated(for_verdict, for_precision) => (counts_cell(for_verdict), counts_cell(for_precision))
+  }
+}
+
+fn counts_cell(counts: Counts?) -> Text {
+  if counts is some(more) { "{more.of_old}+{more.of_new}" } else { "too many" }
 }
 
 // One row for each run, which accounts for all of its timings.
