@@ -150,7 +150,7 @@ pub fn spread(runs: [Run]) -> F64 {
 }
 
 // Rounding a timing to a whole number hides a variance of 1/12.
-fn variance_of_mean(run: Run) -> F64 {
+pub fn variance_of_mean(run: Run) -> F64 {
   (run.variance + 1.0 / 12.0) / F64(run.capped + run.ordinary)
 }
 

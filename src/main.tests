@@ -582,3 +582,91 @@ test "a plan comes after the reasons, and before the runs" with scenarios {
     expect run_command("old new --plan -r") == CommandResult { exit_code: 3, stdout }
   })
 }
+
+test "swapping the builds swaps the counts, and finds the same run odd" with scenarios {
+  with_tool(() => {
+    write_flat("old/parse", [1000, 1010, 990, 1005, 995, 1002, 998, 1000])
+    write_flat("new/parse", [1090, 1110])
+    write_flat("old/sort", [1000, 1004, 996, 1002, 998])
+    write_flat("new/sort", [1100, 1104, 1650, 1096, 1102, 1098])
+    forward = """
+      benchmark  verdict           change   margin  old mean  new mean  runs
+      parse      needs more runs  +10.00%  ±63.66%   1000.00   1100.00   8+2
+      sort       needs more runs  +19.17%  ±36.97%   1000.00   1191.67   5+6
+
+      benchmark  more for a verdict  more for precision
+      parse                     0+1               12+18
+      sort                      8+7            too many
+
+      sort: new run 3 is odd, mean 1650.00 against 1100.00
+
+      """
+    expect run_command("old new -p") == CommandResult { exit_code: 3, stdout: forward }
+
+    backward = """
+      benchmark  verdict           change   margin  old mean  new mean  runs
+      parse      needs more runs   -9.09%  ±57.87%   1100.00   1000.00   2+8
+      sort       needs more runs  -16.08%  ±31.02%   1191.67   1000.00   6+5
+
+      benchmark  more for a verdict  more for precision
+      parse                     1+0               18+12
+      sort                      7+8            too many
+
+      sort: old run 3 is odd, mean 1650.00 against 1100.00
+
+      """
+    expect run_command("new old -p") == CommandResult { exit_code: 3, stdout: backward }
+  })
+}
+
+test "too few runs get no estimate, but the other build's odd run is named" with scenarios {
+  with_tool(() => {
+    write_flat("new/added", [700, 710])
+    write_flat("old/once", [1000])
+    write_flat("new/once", [1100])
+    write_flat("old/parse", [1000, 1001, 999, 1000, 400])
+    write_flat("new/parse", [1100])
+    stdout = """
+      benchmark  verdict          change  margin  old mean  new mean  runs
+      added      needs more runs       -       -         -    705.00   0+2
+      once       needs more runs       -       -   1000.00   1100.00   1+1
+      parse      needs more runs       -       -    880.00   1100.00   5+1
+
+      benchmark  more for a verdict  more for precision
+      added            at least 2+0                   -
+      once             at least 1+1                   -
+      parse            at least 0+1                   -
+
+      parse: old run 5 is odd, mean 400.00 against 1000.00
+
+      """
+    expect run_command("old new --plan") == CommandResult { exit_code: 3, stdout }
+  })
+}
+
+test "odd runs go by their files' names, in the table's order, old before new" with scenarios {
+  with_tool(() => {
+    for folder in ["old/x", "new/x", "old/y"] {
+      write_flat(folder, [1000, 1000, 1000, 1000])
+      write_file("{folder}/0\nlate", "1500\n")
+    }
+
+    expect run_command("old new -p").stdout.lines()[8..] == [
+      "x: old run 0\u{fffd}late is odd, mean 1500.00 against 1000.00",
+      "x: new run 0\u{fffd}late is odd, mean 1500.00 against 1000.00",
+      "y: old run 0\u{fffd}late is odd, mean 1500.00 against 1000.00",
+    ]
+  })
+}
+
+test "a withheld benchmark's odd run is named" with scenarios {
+  with_tool(() => {
+    write_flat("old/x", [1000, 1000, 1006, 1000, 1000])
+    write_three("new/x", 40, at => 1000 + stall_at(at))
+    expect run_command("old new -p").stdout.lines()[6..] == [
+      "x                    withheld                   -",
+      "",
+      "x: old run 3 is odd, mean 1006.00 against 1000.00",
+    ]
+  })
+}

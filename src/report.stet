@@ -2,6 +2,7 @@
 import unicode
 import ./builds { Benchmark, Runs }
 import ./judge { Policy }
+import ./odd_runs
 import ./plans { Counts, Plan, Planner }
 
 // One row for each benchmark.
@@ -59,19 +60,24 @@ pub fn doubts(benchmarks: [Benchmark], policy: Policy) -> Text {
   unicode.format_table(rows, [:left])
 }
 
-// One row for each benchmark that needs more runs. It's empty if none does.
+// One row for each benchmark that needs more runs, and then their odd runs. It's empty if none
+// does.
 pub fn plan(benchmarks: [Benchmark], policy: Policy) -> Text {
   if benchmarks.all(benchmark => benchmark.verdict(policy) != :needs_more_runs) { return "" }
 
   planner = Planner(policy)
   var rows: List<List<Text>> = [["benchmark", "more for a verdict", "more for precision"]]
+  var odd_lines = List<List<Text>>()
   for benchmark in benchmarks {
     found = planner.plan(benchmark.old_runs.summaries, benchmark.new_runs.summaries) else continue
     (for_verdict, for_precision) = plan_cells(found)
     rows.push([benchmark.name, for_verdict, for_precision])
+    odd_lines.append(odd_rows(benchmark.name, "old", benchmark.old_runs))
+    odd_lines.append(odd_rows(benchmark.name, "new", benchmark.new_runs))
   }
 
-  unicode.format_table(rows, [:left, :right, :right])
+  counts = unicode.format_table(rows, [:left, :right, :right])
+  if odd_lines.is_empty() { counts } else { "{counts}\n{unicode.format_table(odd_lines, [:left])}" }
 }
 
 fn plan_cells(found: Plan) -> (Text, Text) {
@@ -84,6 +90,17 @@ fn plan_cells(found: Plan) -> (Text, Text) {
 
 fn counts_cell(counts: Counts?) -> Text {
   if counts is some(more) { "{more.of_old}+{more.of_new}" } else { "too many" }
+}
+
+fn odd_rows(benchmark: Str, build: Str, runs: Runs) -> List<List<Text>> {
+  var rows = List<List<Text>>()
+  for at in odd_runs.find(runs.summaries) {
+    mean = runs.summaries[at].mean.to_fixed(2)
+    others = judge.mean(odd_runs.others(runs.summaries, at)).to_fixed(2)
+    rows.push(["{benchmark}: {build} run {runs.names[at]} is odd, mean {mean} against {others}"])
+  }
+
+  rows
 }
 
 // One row for each run, which accounts for all of its timings.
