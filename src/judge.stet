@@ -46,7 +46,13 @@ pub fn verdict(old_runs: [Run], new_runs: [Run], policy: Policy) -> Verdict {
 
 // "Slower" and "faster" mean that the change is beyond both its margin and the tolerance, and
 // "equivalent" that the change and its whole margin are within the tolerance.
-spec fn is_called_for(given: Verdict, before: F64, after: F64, margin: F64, percent: F64) -> Bool {
+pub spec fn is_called_for(
+  given: Verdict,
+  before: F64,
+  after: F64,
+  margin: F64,
+  percent: F64,
+) -> Bool {
   (rise, most_rise) = (after - before, before * percent / 100.0)
   (fall, most_fall) = (before - after, after * percent / 100.0)
   (given == :slower) == (after > before and rise > margin and rise > most_rise)

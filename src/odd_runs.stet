@@ -4,6 +4,13 @@ import ./runs { Run }
 
 // Returns the positions of the odd runs, without which the spread falls below a tenth.
 pub fn find(runs: [Run]) -> List<Size> {
+  // No run is blamed unless it's odd.
+  claim every at in result {
+    runs.size >= 5
+      and at < runs.size
+      and judge.spread(runs[..at] + runs[at + 1..]) < judge.spread(runs) / 10.0
+  }
+
   if runs.size < 5 { return [] }
 
   (mean, spread) = (judge.mean(runs), judge.spread(runs))
