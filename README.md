@@ -24,6 +24,7 @@ parse      slower   +9.98%  ±0.81%   1002.00   1102.00   3+3
 |-|-|
 | `-t`, `--tolerance PERCENT` | The largest change that counts as equivalent. The default is 2. |
 | `-c`, `--confidence PERCENT` | How sure each verdict has to be. The default is 99. |
+| `-p`, `--plan` | Also print how many more runs to take, and which runs are odd. |
 | `-r`, `--runs` | Also print each run's warm-up, capped and ordinary counts, caps, mean and variance. |
 
 It exits with 1 if any benchmark is slower, or else with 3 if any needs more runs, or else with 0.
@@ -58,8 +59,49 @@ help.
   as garbage collection or I/O. If it's the machine, run both builds again on a quiet one. If it's
   the build, fix it, or judge the cost by the two figures.
 
-Two things can still mislead, with no line: warm-up that reaches the last quarter of a run, and
-stalls that vary too much between runs to be told from noise.
+Three things can still mislead, with no line:
+- Warm-up that reaches the last quarter of a run.
+- Stalls that vary too much between runs to be told from noise.
+- Stalls that use up the whole gain, since "faster" then stands. A build that goes from 1000 to 900,
+  but adds a stall of 2000 to 2 of its 40 timings, takes as long as before, and is "faster".
+
+## How many more runs to take
+`--plan` adds a row for each benchmark that needs more runs. The counts are further runs, old+new.
+
+    benchmark  more for a verdict  more for precision
+    parse                     0+1               12+18
+    sort                      8+7            too many
+
+    sort: new run 3 is odd, mean 1650.00 against 1100.00
+
+Each count reaches the lowest *goal* that will do, from 2 to 2000 runs. A build with fewer is
+brought up to the goal, and one with more keeps them all. Its mean stays as it is today, and so does
+its *spread*, which is the variance of its runs' means, or the least that their own variances allow,
+whichever is greater.
+- **More for a verdict:** today's change would be faster, slower or equivalent, with the margin at
+  that goal.
+- **More for precision:** the margin would be at most half of the tolerance, as a share of the lower
+  mean. That settles most changes, whatever this one turns out to be. It may be the smaller count,
+  or `0+0`.
+
+Where no goal will do, the cell is `too many`. There's no estimate for a verdict that's `withheld`,
+or if a build has fewer than two runs. Then `at least 2+0` gives what brings both to two.
+
+**Take the planned runs in one go,** and then ask once. If you add a run and ask again until there's
+a verdict, each try is another chance for noise to pass as a change, and unchanged benchmarks are
+called faster or slower much more often than the confidence says.
+
+**Find out why a run is odd before you replace it.** In a build with five or more runs, a run is
+*odd* if the spread of the others is less than a tenth of the spread with it. Its line gives its
+mean and theirs, and it still counts in everything. The machine may have been busy, but the build
+may really be slow now and then, and replacing the run would hide that. If the two means are close,
+it's the run's own variance that's odd, which `--runs` shows.
+
+A plan has its limits:
+- The counts suppose that the means and spreads stay put. New runs move them, so the count for a
+  verdict often falls short.
+- A verdict can still be withheld once the runs are taken.
+- Two bad runs in one build can hide each other, so that neither is odd.
 
 ## How it decides
 1. **Caps.** It sets aside the fastest and slowest 1% of a run's second half, rounded up, leaving
@@ -94,6 +136,8 @@ AVX2 in place of AVX-512, it takes 0.2 s. To write that load and time it:
 
     stet build bench/nightly.stet -o tmp/nightly && tmp/nightly tmp/load
     time tmp/slowdown tmp/load/old tmp/load/new
+
+A plan for 1,000 noisy benchmarks adds about 0.2 s.
 
 Each core takes one run at a time, and reads it in one of two ways, which give the same answer.
 - **Streamed.** A sample of the file says where the percentiles are likely to be. Vector code then
@@ -145,6 +189,14 @@ to miss none.
 - The code that's chosen for the exit is 1 if any benchmark is slower, or else 3 if any needs more
   runs, or else 0.
 
+**Proved of a plan,** taking a build's mean, its spread and the t values as given:
+- A benchmark has one just when it needs more runs. It's "withheld" just when its verdict is, and
+  "at least" what brings both builds to two just when either has fewer.
+- Each estimate is the least that will do: its goal meets its rule, and no lower one does. It's "too
+  many" just when no goal from 2 to 2000 will. The count for a verdict is never `0+0`.
+- Swapping the two builds' runs swaps the two sides of each count.
+- Each run that's found odd is odd. That none is missed is only tested.
+
 **Checked at run time:** the proofs cover the calls that return. Overflow and indexes that aren't
 proved safe stop the command, and so would a warm-up error that's negative or not a number. The
 library's `select_nth` doesn't promise an order, so its answer is checked, and a sort stands behind
@@ -155,10 +207,14 @@ it.
   back would satisfy the proofs.
 - That the models say what this page does. The program is also compared with a plain version in
   src/plain.tests, and once built, with test/plain_version.py on runs of up to a million timings.
-- A build's mean, the margins, the t values, and how seldom simulated noise gets a wrong verdict.
-  The confidence assumes that runs are independent, and that their means are roughly normal.
+- A build's mean and spread, the margins, the t values, and how seldom simulated noise gets a wrong
+  verdict. The confidence assumes that runs are independent, and that their means are roughly
+  normal.
 - That rare spikes and a clear warm-up in the first half don't decide a verdict, and that frequent
   stalls do. That a longer warm-up, short of the last quarter, gives no wrong verdict, and that
   stalls which double the time of every run never pass.
+- That a plan is printed as it was worked out, that it changes no other line and no exit code, and
+  that swapped builds have the same runs named odd. test/plan.py compares the built program with a
+  plain version on 1,000 benchmarks.
 - A file that shrinks or grows while it's read, and the line number and wording of an error.
 - The options, the printed tables and reasons, their order, and the exit codes of the whole command.
