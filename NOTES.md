@@ -1,12 +1,12 @@
 # Notes
 
 ## Open questions
-- **Should two bad runs in one build be named?** They aren't, since leaving out either one
-  keeps the spread high. With means of 1000, 1001, 999, 1000, 1500 and 1500, no run is odd.
+None.
 
 ## Rules that must always hold
 1. Every timing is counted once, as warm-up, capped or ordinary, exactly as in the plain version.
-2. One run of a build never yields a verdict, however many timings or names it has.
+2. One run of a build never yields a verdict, however many timings or names it has, or however many
+   of the build's folders lead to it.
 3. Swapping the builds swaps faster with slower, and changes no other verdict. It withholds the same
    verdicts, for the same reasons.
 4. Differences between repeated runs aren't blamed on the build, and noise is never taken as
@@ -22,29 +22,33 @@
 10. Asking for a plan changes no verdict, no other line and no exit code. An odd run still counts in
     everything.
 11. Swapping the builds swaps the two sides of each count in a plan, and finds the same runs odd.
+12. Moving a run to another of its build's folders changes no verdict, no count in a plan and no
+    exit code.
 
 ## Other rules
 - Blank lines, lines that start with `#`, and white space around a timing are skipped. The last line
   needs no newline. A timing is from 0 to 2^63 - 1. A fraction or a byte-order mark makes a bad
   line.
 - Every file in a benchmark's folder is a run, unless it's skipped. A skipped folder isn't entered.
-- Skipped names come in the order they were found, the old build's first, and ahead of any error. A
-  path is named once, even if it's given as both builds.
+- Skipped names come in the folders' order, all of the old build's first, and ahead of any error. A
+  path is named once, even if its folder is given twice.
 - A file in place of a benchmark is an error, and so are a folder or a pipe in place of a run, a run
-  with no timings, a link that leads out of the folder that it's in, and two builds with no
-  benchmarks.
-- Two names for one file in a benchmark's folder, such as a `latest` link or a hard link, are an
-  error. Separate files with the same contents are separate runs.
+  with no timings, a link that leads out of the folder that it's in, a build's folder that's
+  missing, and two builds with no benchmark in any of their folders.
+- Two names for one file among a build's runs of a benchmark, such as a `latest` link or a hard
+  link, are an error, even in different folders. So a folder with runs can't be given twice for one
+  build. The error gives the earlier run's path if it's in another folder, and else its file's name.
+  Separate files with the same contents are separate runs, and the two builds may share a folder.
 - A run is read up to the size that its file had when it was opened. One that shrinks is an error.
   An unfinished run is read as it is, even if it's cut off inside a number.
 - A benchmark that one build lacks has no runs there, so it needs more runs.
 - The confidence is for each benchmark, and isn't raised when there are many.
-- Benchmarks and runs are printed in order of name.
+- Benchmarks are printed in order of name, and a build's runs by folder number and then by name.
 - The tolerance is a share of the faster build's mean, so that it doesn't depend on which is old.
   The printed change is a share of the old mean, or in units if that's 0.
 - Each timing is given an extra variance of 1/12 for being a whole number, so builds whose timings
   are all 0 need more runs.
 - If a run's caps are 2^27 units apart or more, its variance and its block sums use only the top 27
   bits of each timing's distance from the low cap. Its counts and its three means use every bit.
-- An odd run is called by its file's name, and not by its position.
+- An odd run is called by the name that `--runs` gives it, and not by its position.
 - No margin is 0, so precision takes `too many` runs if the tolerance or either mean is 0.
