@@ -1,4 +1,4 @@
-// Reads two builds' folders, in which each run is the file BUILD/BENCHMARK/RUN.
+// Reads two builds. Each has a list of folders, in which a run is the file FOLDER/BENCHMARK/RUN.
 part proofs/builds
 
 import cores
@@ -17,7 +17,15 @@ type Build = old_build | new_build
 
 // A build that lacks the benchmark has no runs of it.
 pub data Benchmark { name: Text, old_runs: Runs = Runs {}, new_runs: Runs = Runs {} }
-pub data Runs { names: List<Text> = [], summaries: List<Run> = [] }
+pub data Runs { names: List<RunName> = [], summaries: List<Run> = [] }
+
+// Folders often reuse a file's name, so a run also goes by its folder's position in the build's
+// list.
+pub data RunName { folder_at: Size, file: Text }
+
+pub fn RunName.label(self) -> Text {
+  if @folder_at == 0 { @file } else { "{@folder_at + 1}/{@file}" }
+}
 
 pub fn Benchmark.ruling(self, policy: Policy) -> Ruling {
   // All that's proved of a ruling holds here too.
@@ -39,119 +47,134 @@ pub fn Benchmark.verdict(self, policy: Policy) -> Verdict {
 
 pub data BadInput { message: Text }
 
-data RunFile { build: Build, benchmark: Text, name: Text }
+data RunFile { build: Build, benchmark: Text, name: RunName }
 
 data Summarized { file: RunFile, run: Run }
 
 // Returns the benchmarks of either build, sorted by name. Each core reads one run at a time. It
 // adds the path of each name that it skips to `skipped`, even if it then fails.
-pub fn read(old_folder: Path, new_folder: Path, edit skipped: Set<Text>) -> List<Benchmark> {
+pub fn read(old_folders: [Path], new_folders: [Path], edit skipped: Set<Text>) -> List<Benchmark> {
   claim never uses files except [files.read]
 
-  // Each summary came from the file of its own build, benchmark and name.
+  // Each summary came from the file of its own build, folder, benchmark and name.
   claim if succeeds {
     every benchmark in result {
-      are_read_from(benchmark.old_runs, old_folder, benchmark.name)
-        and are_read_from(benchmark.new_runs, new_folder, benchmark.name)
+      are_read_from(benchmark.old_runs, old_folders, benchmark.name)
+        and are_read_from(benchmark.new_runs, new_folders, benchmark.name)
     }
   }
 
   // No benchmark or run that the folders list is left out.
   claim if succeeds {
-    covers(result, :old_build, old_folder) and covers(result, :new_build, new_folder)
+    covers(result, :old_build, old_folders) and covers(result, :new_build, new_folders)
   }
 
-  // No run is counted twice, under any name.
+  // No run is counted twice, under any name or in any folder.
   claim if succeeds {
     every benchmark in result {
-      are_separate_files(benchmark.old_runs.names, old_folder, benchmark.name)
-        and are_separate_files(benchmark.new_runs.names, new_folder, benchmark.name)
+      are_separate_files(benchmark.old_runs.names, old_folders, benchmark.name)
+        and are_separate_files(benchmark.new_runs.names, new_folders, benchmark.name)
     }
   }
 
   var names = Set<Text>()
-  files = find_runs(:old_build, old_folder, edit names, edit skipped)
-    + find_runs(:new_build, new_folder, edit names, edit skipped)
+  files = find_runs(:old_build, old_folders, edit names, edit skipped)
+    + find_runs(:new_build, new_folders, edit names, edit skipped)
   if names.is_empty() { fail BadInput { message: "neither build has a benchmark" } }
 
   summarized = cores.map(files, file => {
-    folder = if file.build is :old_build { old_folder } else { new_folder }
-    Summarized { file, run: read_run(folder, file.benchmark, file.name) }
+    folders = if file.build is :old_build { old_folders } else { new_folders }
+    Summarized { file, run: read_run(folders[file.name.folder_at], file.benchmark, file.name.file) }
   })
 
   prove every item in summarized {
-    folder = if item.file.build is :old_build { old_folder } else { new_folder }
-    was_read(item.run, folder, item.file.benchmark, item.file.name)
+    folders = if item.file.build is :old_build { old_folders } else { new_folders }
+    was_read(item.run, folders, item.file.benchmark, item.file.name)
   }
 
   benchmarks = group(names, summarized)
   prove every build: Build {
     every benchmark: Text {
-      every runs: List<Text> {
-        if has_files(names, files, build, benchmark, runs) {
-          has_runs(benchmarks, build, benchmark, runs)
+      every folder_at: Size {
+        every runs: List<Text> {
+          if has_files(names, files, build, benchmark, folder_at, runs) {
+            has_runs(benchmarks, build, benchmark, folder_at, runs)
+          }
         }
       }
     }
   } by {
-    files_become_runs(names, summarized, benchmarks, build, benchmark, runs)
+    files_become_runs(names, summarized, benchmarks, build, benchmark, folder_at, runs)
   }
 
   for benchmark in benchmarks {
-    refuse_repeats(benchmark.old_runs.names, old_folder, benchmark.name)
-    refuse_repeats(benchmark.new_runs.names, new_folder, benchmark.name)
+    refuse_repeats(benchmark.old_runs.names, old_folders, benchmark.name)
+    refuse_repeats(benchmark.new_runs.names, new_folders, benchmark.name)
   }
 
   benchmarks
 }
 
-// They have each benchmark that the build's folder listed, and each run that it listed for that.
-spec fn covers(benchmarks: [Benchmark], build: Build, folder: Path) -> Bool {
-  any visible_names(path, _) returned listed {
-    path == folder and every benchmark in listed {
-      any run_names(its_folder, its_benchmark, _) returned runs {
-        its_folder == folder
-          and its_benchmark == benchmark
-          and has_runs(benchmarks, build, benchmark, runs)
-      }
-    }
-  }
-}
-
-spec fn has_runs(benchmarks: [Benchmark], build: Build, name: Text, runs: [Text]) -> Bool {
-  opaque
-
-  any benchmark in benchmarks {
-    own = if build is :old_build { benchmark.old_runs } else { benchmark.new_runs }
-    benchmark.name == name and every run in runs { own.names.has(run) }
-  }
-}
-
-spec fn was_read(summary: Run, folder: Path, benchmark: Str, name: Str) -> Bool {
-  any read_run(its_folder, its_benchmark, its_name) returned run {
-    its_folder == folder
-      and its_benchmark == benchmark
-      and its_name == name
-      and identical(run, summary)
-  }
-}
-
-spec fn are_read_from(runs: Runs, folder: Path, benchmark: Str) -> Bool {
-  runs.names.size == runs.summaries.size
-    and every at, name in runs.names { was_read(runs.summaries[at], folder, benchmark, name) }
-}
-
-// The system has said of each two of these runs that they're different files.
-spec fn are_separate_files(runs: [Text], folder: Path, benchmark: Str) -> Bool {
-  every at, run in runs {
-    every earlier in runs[..at] {
-      any io.stat(path) returned some(file) {
-        path == run_path(folder, benchmark, run) and any io.stat(other_path) returned some(other) {
-          other_path == run_path(folder, benchmark, earlier) and not file.is_same_file(other)
+// They have each benchmark that any of the build's folders listed, and each run that it listed for
+// that.
+spec fn covers(benchmarks: [Benchmark], build: Build, folders: [Path]) -> Bool {
+  every folder_at, folder in folders {
+    any visible_names(path, _) returned listed {
+      path == folder and every benchmark in listed {
+        any run_names(its_folder, its_benchmark, _) returned runs {
+          its_folder == folder
+            and its_benchmark == benchmark
+            and has_runs(benchmarks, build, benchmark, folder_at, runs)
         }
       }
     }
   }
+}
+
+spec fn has_runs(
+  benchmarks: [Benchmark],
+  build: Build,
+  name: Text,
+  folder_at: Size,
+  runs: [Text],
+) -> Bool {
+  opaque
+
+  any benchmark in benchmarks {
+    own = if build is :old_build { benchmark.old_runs } else { benchmark.new_runs }
+    benchmark.name == name and every file in runs { own.names.has(RunName { folder_at, file }) }
+  }
+}
+
+spec fn was_read(summary: Run, folders: [Path], benchmark: Str, name: RunName) -> Bool {
+  name.folder_at < folders.size and any read_run(its_folder, its_benchmark, its_name) returned run {
+    its_folder == folders[name.folder_at]
+      and its_benchmark == benchmark
+      and its_name == name.file
+      and identical(run, summary)
+  }
+}
+
+spec fn are_read_from(runs: Runs, folders: [Path], benchmark: Str) -> Bool {
+  runs.names.size == runs.summaries.size
+    and every at, name in runs.names { was_read(runs.summaries[at], folders, benchmark, name) }
+}
+
+// The system has said of each two of these runs that they're different files.
+spec fn are_separate_files(runs: [RunName], folders: [Path], benchmark: Str) -> Bool {
+  every at, run in runs {
+    every earlier in runs[..at] {
+      any io.stat(path) returned some(file) {
+        is_path_of(path, folders, benchmark, run) and any io.stat(other_path) returned some(other) {
+          is_path_of(other_path, folders, benchmark, earlier) and not file.is_same_file(other)
+        }
+      }
+    }
+  }
+}
+
+spec fn is_path_of(path: Path, folders: [Path], benchmark: Str, run: RunName) -> Bool {
+  run.folder_at < folders.size and path == run_path(folders[run.folder_at], benchmark, run.file)
 }
 
 // Puts each run under its own benchmark and build.
@@ -196,39 +219,63 @@ spec fn Runs.are_those_of(self, summarized: [Summarized], build: Build, benchmar
   @names == own.map(item => item.file.name) and identical(@summaries, own.map(item => item.run))
 }
 
-// A link to a run, such as `latest`, would pass for a second run that agrees with it exactly. Equal
-// contents are allowed, since a count of instructions can be the same each time.
-fn refuse_repeats(runs: [Text], folder: Path, benchmark: Str) {
-  claim if succeeds { are_separate_files(runs, folder, benchmark) }
+// A link to a run, such as `latest`, would pass for a second run that agrees with it exactly, and
+// so would a folder that's given twice. Equal contents are allowed, since a count of instructions
+// can be the same each time.
+fn refuse_repeats(runs: [RunName], folders: [Path], benchmark: Str) {
+  claim if succeeds { are_separate_files(runs, folders, benchmark) }
 
-  var run_by_file = Map<(Int, Int), Text>()
+  var run_by_file = Map<(Int, Int), RunName>()
   for at, run in runs {
     invariant every earlier in runs[..at] {
       any io.stat(its_path) returned some(seen) {
-        its_path == run_path(folder, benchmark, earlier)
+        is_path_of(its_path, folders, benchmark, earlier)
           and run_by_file.has((seen.device, seen.inode))
       }
     }
 
-    path = run_path(folder, benchmark, run)
+    path = run_path(folders[run.folder_at], benchmark, run.file)
     file = io.stat(path) else fail io.error(path, :missing)
     if run_by_file.get((file.device, file.inode)) is some(earlier) {
-      fail BadInput { message: "{path.display()}: it's the same file as the run {earlier}" }
+      earlier_path = run_path(folders[earlier.folder_at], benchmark, earlier.file)
+      other = if earlier.folder_at == run.folder_at { earlier.file } else { earlier_path.display() }
+      fail BadInput { message: "{path.display()}: it's the same file as the run {other}" }
     }
 
     run_by_file[(file.device, file.inode)] = run
   }
 }
 
-// Lists a build's runs, and adds its benchmarks, including any whose folder is empty.
+// Lists a build's runs in the order of its folders, and adds its benchmarks, including any that has
+// no runs.
 fn find_runs(
   build: Build,
-  folder: Path,
+  folders: [Path],
   edit benchmarks: Set<Text>,
   edit skipped: Set<Text>,
 ) -> List<RunFile> {
   claim every name in old benchmarks { benchmarks.has(name) }
-  claim if succeeds { are_listed(benchmarks, result, build, folder) }
+  claim if succeeds {
+    every at, folder in folders { are_listed(benchmarks, result, build, folder, at) }
+  }
+
+  var files = List<RunFile>()
+  for at, folder in folders {
+    files.append(find_in_folder(build, folder, at, edit benchmarks, edit skipped))
+  }
+
+  files
+}
+
+fn find_in_folder(
+  build: Build,
+  folder: Path,
+  folder_at: Size,
+  edit benchmarks: Set<Text>,
+  edit skipped: Set<Text>,
+) -> List<RunFile> {
+  claim every name in old benchmarks { benchmarks.has(name) }
+  claim if succeeds { are_listed(benchmarks, result, build, folder, folder_at) }
 
   var files = List<RunFile>()
   listed = visible_names(folder, edit skipped)
@@ -237,13 +284,13 @@ fn find_runs(
       any run_names(its_folder, its_benchmark, _) returned runs {
         its_folder == folder
           and its_benchmark == listed[done]
-          and has_files(benchmarks, files, build, listed[done], runs)
+          and has_files(benchmarks, files, build, listed[done], folder_at, runs)
       }
     }
 
     benchmarks.add(benchmark)
     names = run_names(folder, benchmark, edit skipped)
-    files.append(names.map(name => RunFile { build, benchmark, name }))
+    files.append(names.map(file => RunFile { build, benchmark, name: RunName { folder_at, file } }))
   }
 
   files

@@ -14,6 +14,8 @@ import ./report
 data Options {
   old_folder: cli.File,
   new_folder: cli.File,
+  more_old: List<cli.File>,       // a further folder of the old build's runs
+  more_new: List<cli.File>,       // a further folder of the new build's runs
   tolerance: Tolerance = 2.0,     // the largest change that counts as equivalent
   confidence: Confidence = 99.0,  // how sure each verdict has to be
   plan: Bool,                     // also print how many more runs to take
@@ -23,6 +25,8 @@ data Options {
 Options is cli.Cli {
   old_folder as "OLD",
   new_folder as "NEW",
+  more_old as "--more-old FOLDER",
+  more_new as "--more-new FOLDER",
   tolerance as "-t --tolerance PERCENT",
   confidence as "-c --confidence PERCENT",
   plan as "-p --plan",
@@ -56,9 +60,10 @@ fn report_skipped(paths: Set<Text>) {
 
 fn main() -> u8 {
   options = cli.read<Options>("slowdown") catch e { return cli.report(e) }
-  (old_folder, new_folder) = (options.old_folder.path(), options.new_folder.path())
+  old_folders = [options.old_folder.path()] + options.more_old.map(folder => folder.path())
+  new_folders = [options.new_folder.path()] + options.more_new.map(folder => folder.path())
   var skipped = Set<Text>()
-  benchmarks = builds.read(old_folder, new_folder, edit skipped) catch e {
+  benchmarks = builds.read(old_folders, new_folders, edit skipped) catch e {
     report_skipped(skipped)  // They may be why neither build has a benchmark.
     return match e {
       BadInput(bad) => report_error(bad.message)

@@ -670,3 +670,151 @@ test "a withheld benchmark's odd run is named" with scenarios {
     ]
   })
 }
+
+test "a build's runs are those in all of its folders, which may reuse names" with scenarios {
+  with_tool(() => {
+    write_flat("old/parse", [990, 1010])
+    write_flat("new/parse", [1090, 1110])
+    write_flat("old2/parse", [995, 1000, 1005])
+    write_flat("new2/parse", [1094, 1101, 1105])
+    stdout = """
+      benchmark  verdict   change  margin  old mean  new mean  runs
+      parse      slower   +10.00%  ±2.33%   1000.00   1100.00   5+5
+
+      """
+    expect run_command("old new --more-old old2 --more-new new2")
+      == CommandResult { exit_code: 1, stdout }
+  })
+}
+
+test "runs are listed by their folder's number, and then by name" with scenarios {
+  with_tool(() => {
+    write_file("old/parse/a", "1000\n".repeat(8))
+    write_file("old/parse/z", "1002\n".repeat(8))
+    write_file("extra/parse/a", "1001\n".repeat(8))
+    write_file("new/parse/m", "1001\n".repeat(8))
+    write_file("wed/parse/10", "1003\n".repeat(8))
+    write_file("wed/parse/9", "1000\n".repeat(8))
+    write_file("tue/parse/a", "1002\n".repeat(8))
+    stdout = """
+      benchmark  verdict     change  margin  old mean  new mean  runs
+      parse      equivalent  +0.05%  ±0.69%   1001.00   1001.50   3+4
+
+      benchmark  build  run   warm-up  capped  ordinary        caps     mean  variance
+      parse      old    a           0       0         8   999..1001  1000.00      0.00
+      parse      old    z           0       0         8  1001..1003  1002.00      0.00
+      parse      old    2/a         0       0         8  1000..1002  1001.00      0.00
+      parse      new    m           0       0         8  1000..1002  1001.00      0.00
+      parse      new    2/10        0       0         8  1002..1004  1003.00      0.00
+      parse      new    2/9         0       0         8   999..1001  1000.00      0.00
+      parse      new    3/a         0       0         8  1001..1003  1002.00      0.00
+
+      """
+    expect run_command("--more-new wed old new --more-old extra -r --more-new tue")
+      == CommandResult { exit_code: 0, stdout }
+  })
+}
+
+test "an odd run in a further folder is called by that folder's number" with scenarios {
+  with_tool(() => {
+    write_flat("old/sort", [1000, 1001, 999, 1000, 1000])
+    write_flat("new/sort", [1100, 1101])
+    write_flat("tue/sort", [1099, 1100])
+    write_flat("wed/sort", [1650])
+    stdout = """
+      benchmark  verdict           change   margin  old mean  new mean  runs
+      sort       needs more runs  +21.00%  ±50.65%   1000.00   1210.00   5+5
+
+      benchmark  more for a verdict  more for precision
+      sort                      8+8            too many
+
+      sort: new run 3/1 is odd, mean 1650.00 against 1100.00
+
+      """
+    expect run_command("old new --more-new tue --more-new wed -p")
+      == CommandResult { exit_code: 3, stdout }
+  })
+}
+
+test "a folder may have benchmarks that the others lack" with scenarios {
+  with_tool(() => {
+    write_flat("old/parse", [1000, 1001, 1002])
+    write_flat("new/sort", [500, 501])
+    write_flat("old2/hash", [70, 71])
+    write_flat("new2/parse", [900, 901, 902])
+    stdout = """
+      benchmark  verdict          change  margin  old mean  new mean  runs
+      hash       needs more runs       -       -     70.50         -   2+0
+      parse      faster           -9.99%  ±0.81%   1001.00    901.00   3+3
+      sort       needs more runs       -       -         -    500.50   0+2
+
+      benchmark  more for a verdict  more for precision
+      hash             at least 0+2                   -
+      sort             at least 2+0                   -
+
+      """
+    expect run_command("old new --more-old old2 --more-new new2 --plan")
+      == CommandResult { exit_code: 3, stdout }
+  })
+}
+
+test "a further folder's runs count for withholding" with scenarios {
+  with_tool(() => {
+    write_flat("old/parse", [1000, 1001, 1002])
+    for run, file in ["new/parse/1", "tue/parse/1", "tue/parse/2"] {
+      line = "{1000 + run}\n"
+      write_file(file, line.repeat(30) + "{41_000 + run}\n" + line.repeat(9))
+    }
+
+    stdout = """
+      benchmark  verdict          change  margin  old mean  new mean  runs
+      parse      needs more runs  +0.00%  ±0.81%   1001.00   1001.02   3+3
+
+      parse: stalls, uncapped mean 1001.00 to 3001.00
+
+      benchmark  more for a verdict  more for precision
+      parse                withheld                   -
+
+      """
+    expect run_command("old new --more-new tue -p") == CommandResult { exit_code: 3, stdout }
+  })
+}
+
+test "a folder with no benchmarks still has its number" with scenarios {
+  with_tool(() => {
+    for folder in ["old", "new", "idle"] { write_file("{folder}/.keep", "") }
+    write_flat("old2/parse", [1000, 1001, 1002])
+    write_flat("new2/parse", [900, 901, 902])
+    write_file("new2/parse/.4", "5000\n")
+    stdout = """
+      benchmark  verdict  change  margin  old mean  new mean  runs
+      parse      faster   -9.99%  ±0.81%   1001.00    901.00   3+3
+
+      benchmark  build  run  warm-up  capped  ordinary        caps     mean  variance
+      parse      old    2/1        0       0         8   999..1001  1000.00      0.00
+      parse      old    2/2        0       0         8  1000..1002  1001.00      0.00
+      parse      old    2/3        0       0         8  1001..1003  1002.00      0.00
+      parse      new    3/1        0       0         8    899..901   900.00      0.00
+      parse      new    3/2        0       0         8    900..902   901.00      0.00
+      parse      new    3/3        0       0         8    901..903   902.00      0.00
+
+      """
+    skipped = ["old/.keep", "new/.keep", "idle/.keep", "new2/parse/.4"]
+    stderr = skipped.map(path => "slowdown: skipped {path}\n").join("")
+    expect run_command("old new --more-old old2 --more-new idle --more-new new2 -r")
+      == CommandResult { exit_code: 0, stdout, stderr }
+  })
+}
+
+test "an error in a further folder gives the real path" with scenarios {
+  option = each("--more-old", "--more-new")
+  with_tool(() => {
+    write_flat("old/parse", [1000, 1001, 1002])
+    write_flat("new/parse", [1000, 1001, 1002])
+    expect run_command("old new {option} nowhere") == refusal("nowhere: no such file or folder")
+
+    write_file("tue/parse/1", "1000\n1000\nfailed\n")
+    expect run_command("old new {option} tue")
+      == refusal("tue/parse/1:3: expected a whole number, such as a count of nanoseconds")
+  })
+}

@@ -95,9 +95,9 @@ fn counts_cell(counts: Counts?) -> Text {
 fn odd_rows(benchmark: Str, build: Str, runs: Runs) -> List<List<Text>> {
   var rows = List<List<Text>>()
   for at in odd_runs.find(runs.summaries) {
-    mean = runs.summaries[at].mean.to_fixed(2)
+    (name, mean) = (runs.names[at].label(), runs.summaries[at].mean.to_fixed(2))
     others = judge.mean(odd_runs.others(runs.summaries, at)).to_fixed(2)
-    rows.push(["{benchmark}: {build} run {runs.names[at]} is odd, mean {mean} against {others}"])
+    rows.push(["{benchmark}: {build} run {name} is odd, mean {mean} against {others}"])
   }
 
   rows
@@ -123,7 +123,7 @@ fn run_rows(benchmark: Str, build: Str, runs: Runs) -> List<List<Text>> {
     rows.push([
       benchmark,
       build,
-      runs.names[at],
+      runs.names[at].label(),
       "{run.warm_up}",
       "{run.capped}",
       "{run.ordinary}",

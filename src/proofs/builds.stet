@@ -1,13 +1,19 @@
 // Why every run that a folder lists ends up under its benchmark.
 part of builds
 
-spec fn are_listed(names: Set<Text>, files: [RunFile], build: Build, folder: Path) -> Bool {
+spec fn are_listed(
+  names: Set<Text>,
+  files: [RunFile],
+  build: Build,
+  folder: Path,
+  folder_at: Size,
+) -> Bool {
   any visible_names(path, _) returned listed {
     path == folder and every benchmark in listed {
       any run_names(its_folder, its_benchmark, _) returned runs {
         its_folder == folder
           and its_benchmark == benchmark
-          and has_files(names, files, build, benchmark, runs)
+          and has_files(names, files, build, benchmark, folder_at, runs)
       }
     }
   }
@@ -18,9 +24,12 @@ spec fn has_files(
   files: [RunFile],
   build: Build,
   benchmark: Text,
+  folder_at: Size,
   runs: [Text],
 ) -> Bool {
-  names.has(benchmark) and every name in runs { files.has(RunFile { build, benchmark, name }) }
+  names.has(benchmark) and every file in runs {
+    files.has(RunFile { build, benchmark, name: RunName { folder_at, file } })
+  }
 }
 
 proof fn files_become_runs(
@@ -29,6 +38,7 @@ proof fn files_become_runs(
   benchmarks: [Benchmark],
   build: Build,
   name: Text,
+  folder_at: Size,
   runs: [Text],
 ) {
   require every benchmark in benchmarks { benchmark.has_own_runs(summarized) }
@@ -36,9 +46,9 @@ proof fn files_become_runs(
     any benchmark in benchmarks { benchmark.name == each }
   }
 
-  require has_files(names, summarized.map(item => item.file), build, name, runs)
+  require has_files(names, summarized.map(item => item.file), build, name, folder_at, runs)
 
-  claim has_runs(benchmarks, build, name, runs)
+  claim has_runs(benchmarks, build, name, folder_at, runs)
 
   if benchmarks.first_where(each => each.name == name) is some(benchmark) {
     own = if build is :old_build { benchmark.old_runs } else { benchmark.new_runs }
