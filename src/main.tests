@@ -818,3 +818,16 @@ test "an error in a further folder gives the real path" with scenarios {
       == refusal("tue/parse/1:3: expected a whole number, such as a count of nanoseconds")
   })
 }
+
+test "a folder can't be given twice for one build, but a copy counts" with scenarios {
+  build = each("old", "new")
+  with_tool(() => {
+    for folder in ["old", "new", "tue"] { write_flat("{folder}/x", [1000]) }
+    expect run_command("old new --more-{build} {build}")
+      == refusal("{build}/x/1: it's the same file as the run {build}/x/1")
+    expect run_command("old new --more-{build} tue --more-{build} ./tue")
+      == refusal("./tue/x/1: it's the same file as the run tue/x/1")
+
+    expect run_command("old new --more-old tue --more-new tue").stdout.ends_with(" 2+2\n")
+  })
+}

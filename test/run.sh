@@ -47,6 +47,22 @@ rm old/parse/latest
 ln new/parse/1 new/parse/4
 expect_exit 2 "$PROGRAM" old new
 expect_text err "new/parse/4: it's the same file as the run 1"
+rm new/parse/4
+
+mkdir -p tue/parse wed/parse
+seq 1000 1009 | tee tue/parse/1 > wed/parse/1
+expect_exit 1 "$PROGRAM" --more-old tue/ old new --more-old="$PWD/wed"
+expect_text out ' 3+3'
+expect_exit 0 "$PROGRAM" new --more-new tue old --more-new wed
+expect_text out ' 3+3'
+
+ln -s tue latest
+expect_exit 2 "$PROGRAM" old new --more-old tue --more-old latest
+expect_text err "latest/parse/1: it's the same file as the run tue/parse/1"
+
+ln new/parse/3 wed/parse/2
+expect_exit 2 "$PROGRAM" old new --more-new wed
+expect_text err "wed/parse/2: it's the same file as the run new/parse/3"
 
 expect_exit 2 "$PROGRAM" old missing
 expect_text err 'no such file or folder'
