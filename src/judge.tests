@@ -91,3 +91,15 @@ test "from raw timings, only a lasting slowdown is called one" {
 test "a long run weighs no more than a short one" {
   expect mean([Run.of(List.filled(10_000, 100)), Run.of([200])]) == 150.0
 }
+
+// Moving a run to another folder changes its place in the list, and one bit could tip a verdict.
+test "the order of the runs changes no bit of their mean or spread" (seed: u64) {
+  var rng = random.new(seed)
+  (scale, own_scale) = (1e18.pow(rng.float()), 1e36.pow(rng.float()))
+  var runs = runs_at(List.filled_by(rng.between(2, 60), _ => scale.pow(rng.float())))
+  for edit run in runs { run.variance = own_scale.pow(rng.float()) }
+
+  before = (mean(runs).bits(), spread(runs).bits())
+  rng.shuffle(edit runs)
+  expect (mean(runs).bits(), spread(runs).bits()) == before
+}

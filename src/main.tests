@@ -831,3 +831,69 @@ test "a folder can't be given twice for one build, but a copy counts" with scena
     expect run_command("old new --more-old tue --more-new tue").stdout.ends_with(" 2+2\n")
   })
 }
+
+test "skipped names come in the folders' order, all of the old build's first" with scenarios {
+  with_tool(() => {
+    skipped: List<Str> = ["old/x/.1", "wed/.x", "tue/x/.1", "new/.x", "fri/x/.1"]
+    for path in skipped { write_file(path, "") }
+    expect run_command("--more-new fri old new --more-old wed --more-old tue").stderr
+      == skipped.map(path => "slowdown: skipped {path}\n").join("")
+  })
+}
+
+test "folder 10 comes after folder 9" with scenarios {
+  with_tool(() => {
+    for day in 1..=11 { write_flat("day{day}/x", [1000]) }
+    options = List.filled_by(10, at => "--more-new day{at + 2}").join(" ")
+    rows = run_command("day1 day1 --runs {options}").stdout.lines()[4..]
+    expect rows.map(row => row.words().list()[2]).join(" ")
+      == "1 1 2/1 3/1 4/1 5/1 6/1 7/1 8/1 9/1 10/1 11/1"
+  })
+}
+
+// A run of 40 noisy timings, which may be slow to warm up, or stall, or be slow throughout.
+fn random_run(edit rng: random.Rng, level: Int, noise: Int, warm_up: Int, stall: Int) -> Text {
+  own_level = level + rng.below(noise) + if rng.chance(0.05) { 500 } else { 0 }
+  timings = List.filled_by(40, at => {
+    own_level + rng.below(noise) + stall_at(at, stall) + if at < warm_up { 2000 } else { 0 }
+  })
+
+  timings.map(timing => "{timing}\n").join("")
+}
+
+test "moving runs among a build's folders changes only what they're called" (seed: u64)
+    with scenarios {
+  with_tool(() => {
+    var rng = random.new(seed), new_names = Map<Text, Text>()
+    for build in ["old", "new"] {
+      for suffix in ["", "1", "2", "3"] { write_file("{build}{suffix}/x/.keep", "") }
+      for benchmark in ["x", "y", "z"] {
+        (level, noise) = (Truth.all[rng.below(3)].level, 1 << rng.below(8))
+        (warm_up, stall) = (24 * Int(rng.chance(0.1)), 20_000 * Int(rng.chance(0.2)))
+        var run_counts = [0; 3]
+        for run in 0..rng.below(10) {
+          timings = random_run(edit rng, level, noise, warm_up, stall)
+          write_file("{build}/{benchmark}/{run}", timings)
+
+          at = rng.below(3)
+          run_counts[at] += 1
+          write_file("{build}{at + 1}/{benchmark}/{run_counts[at]}", timings)
+          (words, prefix) = ("{benchmark}: {build} run", ["", "2/", "3/"][at])
+          new_names["{words} {run}"] = "{words} {prefix}{run_counts[at]}"
+        }
+      }
+    }
+
+    together = run_command("old new -p")
+    apart =
+      run_command("old1 new1 -p --more-old old2 --more-old old3 --more-new new2 --more-new new3")
+    expect apart.exit_code == together.exit_code and apart.exit_code is 0 | 1 | 3
+
+    renamed = together.stdout.lines().map(line => {
+      (run, some(rest)) = line.cut_text(" is odd") else return "{line}"
+      "{new_names.get(run) else panic("every run was moved")} is odd{rest}"
+    })
+
+    expect apart.stdout == renamed.join("\n") + "\n"
+  })
+}
