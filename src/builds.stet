@@ -93,6 +93,14 @@ pub fn read(old_folders: [Path], new_folders: [Path], edit skipped: Set<Text>) -
   }
 
   benchmarks = group(names, summarized)
+  prove every benchmark in benchmarks {
+    are_read_from(benchmark.old_runs, old_folders, benchmark.name)
+  }
+
+  prove every benchmark in benchmarks {
+    are_read_from(benchmark.new_runs, new_folders, benchmark.name)
+  }
+
   prove every build: Build {
     every benchmark: Text {
       every folder_at: Size {
@@ -107,11 +115,10 @@ pub fn read(old_folders: [Path], new_folders: [Path], edit skipped: Set<Text>) -
     files_become_runs(names, summarized, benchmarks, build, benchmark, folder_at, runs)
   }
 
-  for benchmark in benchmarks {
-    refuse_repeats(benchmark.old_runs.names, old_folders, benchmark.name)
-    refuse_repeats(benchmark.new_runs.names, new_folders, benchmark.name)
-  }
+  prove covers(benchmarks, :old_build, old_folders)
+  prove covers(benchmarks, :new_build, new_folders)
 
+  refuse_all_repeats(benchmarks, old_folders, new_folders)
   benchmarks
 }
 
@@ -217,6 +224,20 @@ spec fn Benchmark.has_own_runs(self, summarized: [Summarized]) -> Bool {
 spec fn Runs.are_those_of(self, summarized: [Summarized], build: Build, benchmark: Str) -> Bool {
   own = summarized.filter(item => item.file.build == build and item.file.benchmark == benchmark)
   @names == own.map(item => item.file.name) and identical(@summaries, own.map(item => item.run))
+}
+
+fn refuse_all_repeats(benchmarks: [Benchmark], old_folders: [Path], new_folders: [Path]) {
+  claim if succeeds {
+    every benchmark in benchmarks {
+      are_separate_files(benchmark.old_runs.names, old_folders, benchmark.name)
+        and are_separate_files(benchmark.new_runs.names, new_folders, benchmark.name)
+    }
+  }
+
+  for benchmark in benchmarks {
+    refuse_repeats(benchmark.old_runs.names, old_folders, benchmark.name)
+    refuse_repeats(benchmark.new_runs.names, new_folders, benchmark.name)
+  }
 }
 
 // A link to a run, such as `latest`, would pass for a second run that agrees with it exactly, and
