@@ -115,6 +115,7 @@ pub fn read(old_folders: [Path], new_folders: [Path], edit skipped: Set<Text>) -
     files_become_runs(names, summarized, benchmarks, build, benchmark, folder_at, runs)
   }
 
+  // So what find_runs listed of each folder is still there after grouping.
   prove covers(benchmarks, :old_build, old_folders)
   prove covers(benchmarks, :new_build, new_folders)
 
