@@ -22,6 +22,7 @@ parse      slower   +9.98%  ±0.81%   1002.00   1102.00   3+3
 
 | Option | Meaning |
 |-|-|
+| `--more-old FOLDER`, `--more-new FOLDER` | A further folder of that build's runs. Each may be given any number of times. |
 | `-t`, `--tolerance PERCENT` | The largest change that counts as equivalent. The default is 2. |
 | `-c`, `--confidence PERCENT` | How sure each verdict has to be. The default is 99. |
 | `-p`, `--plan` | Also print how many more runs to take, and which runs are odd. |
@@ -90,6 +91,17 @@ or if a build has fewer than two runs. Then `at least 2+0` gives what brings bot
 **Take the planned runs in one go,** and then ask once. If you add a run and ask again until there's
 a verdict, each try is another chance for noise to pass as a change, and unchanged benchmarks are
 called faster or slower much more often than the confidence says.
+
+**Leave them in a fresh folder,** laid out like the first, and name it with `--more-old` or
+`--more-new`. They may be numbered from 1 again.
+
+    slowdown mon/old mon/new --more-old tue/old --more-new tue/new
+
+A build's runs are those in all of its folders, and they all weigh the same. A folder may have
+benchmarks that the others lack, or none at all. A build's first folder is number 1, and its further
+ones follow in the order given. A run in a further folder is called by that number, a slash and its
+name, such as `2/1`, in `--runs` and in a line on an odd run. It's an error if two of a build's
+folders lead to the same run, as when one is given twice.
 
 **Find out why a run is odd before you replace it.** In a build with five or more runs, a run is
 *odd* if the spread of the others is less than a tenth of the spread with it. Its line gives its
@@ -167,11 +179,12 @@ its variance. The longer proofs are in src/proofs/.
   rounds them to floats to divide, and so compares cuts as floats.
 - Only one summary fits a run, so streaming it and reading it whole agree to the last bit.
 
-**Proved of the folders:** every benchmark and run that they list is in the result, and each summary
-is under the build, benchmark and name that it was read for. Forming a path from those names, and
-skipping and reporting the names that start with a dot, are only tested. No file counts as two runs
-of a build's benchmark, even through a link: that's checked on every call, and the check is proved
-to miss none.
+**Proved of the folders,** however many a build has: every benchmark and run that they list is in
+the result, and each summary is under the build, folder, benchmark and name that it was read for.
+Taking the folders from the command line, forming a path from those names, and skipping and
+reporting the names that start with a dot, are only tested. No file counts as two runs of a build's
+benchmark, even through a link or another folder: that's checked on every call, and the check is
+proved to miss none.
 
 **Proved of a verdict:**
 - If either build has fewer than two runs, it's "needs more runs".
@@ -216,5 +229,8 @@ it.
 - That a plan is printed as it was worked out, that it changes no other line and no exit code, and
   that swapped builds have the same runs named odd. test/plan.py compares the built program with a
   plain version on 1,000 benchmarks.
+- That moving a run to another of its build's folders changes no verdict, no count in a plan and no
+  exit code. That rests on the library's exact sum, which isn't proved to ignore order.
 - A file that shrinks or grows while it's read, and the line number and wording of an error.
-- The options, the printed tables and reasons, their order, and the exit codes of the whole command.
+- The options, the printed tables, run names and reasons, their order, and the exit codes of the
+  whole command.
