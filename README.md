@@ -60,9 +60,13 @@ help.
   as garbage collection or I/O. If it's the machine, run both builds again on a quiet one. If it's
   the build, fix it, or judge the cost by the two figures.
 
-Three things can still mislead, with no line:
-- Warm-up that reaches the last quarter of a run.
-- Stalls that vary too much between runs to be told from noise.
+These can still mislead, with no line:
+- Warm-up that reaches the last quarter of a run, or that passes its middle when the runs differ
+  from each other by about the tolerance or more.
+- Stalls that vary too much between runs to be told from noise. With three runs, a fifth either way
+  is too much.
+- Rare stalls that come only in the first half of a run.
+- Stalls in about 1 timing in 100, which the caps may hide in one build and not in the other.
 - Stalls that use up the whole gain, since "faster" then stands. A build that goes from 1000 to 900,
   but adds a stall of 2000 to 2 of its 40 timings, takes as long as before, and is "faster".
 
@@ -162,70 +166,74 @@ Each core takes one run at a time, and reads it in one of two ways, which give t
   whose caps are 2^27 apart.
 
 ## What's proved, and what's tested
-The proofs are against two short models that share no code with the program: src/line_model.stet
-says what a file holds, and src/model.stet is steps 1 and 2 above, with a run's three means and
-its variance. The longer proofs are in src/proofs/.
+The proofs below are about following the rules on this page, and not about whether those rules reach
+the true answer. They suppose that no file changes while the command runs. Means and margins are
+floating-point numbers, so a change of exactly the tolerance may count as beyond it.
 
-**Proved of each run,** whether it's streamed or read whole, if its file doesn't change meanwhile:
-- Every line's timing is read once and in order, by whichever reader takes it. A file with a bad
-  line gets no summary, and a file's contents are only refused for a bad line or for having no
-  timings. That a good file doesn't get a read error is only tested.
+**Proved of each run,** whether it's streamed or read whole. These proofs are against two short
+models that share no code with the program: src/line_model.stet says what a file holds, and
+src/model.stet gives steps 1 and 2. The longer proofs are in src/proofs/.
+- Every line's timing is read once and in order. A file with a bad line gets no summary, and a
+  file's contents are only refused for a bad line or for having no timings. That a good file doesn't
+  get a read error is only tested.
 - The warm-up, capped and ordinary counts add up to the file's number of timings. The capped ones
   are exactly those after warm-up that are outside the caps, and warm-up is at most half of the run.
 - The caps come from the percentiles that sorting would give. At most 1% of the second half, rounded
   up, is beyond either cap.
 - The end of warm-up, the mean, the variance, the late mean and the uncapped mean are the model's.
-  Its sums are exact, however large a timing is, so no wrapping in a vector lane changes them. It
-  rounds them to floats to divide, and so compares cuts as floats.
-- Only one summary fits a run, so streaming it and reading it whole agree to the last bit.
+  The means come from exact sums, however large a timing is. Warm-up and the variance do too, unless
+  the caps are 2^27 or more apart, when they drop each timing's lowest bits.
+- Streaming a run and reading it whole agree to the last bit.
 
-**Proved of the folders,** however many a build has: every benchmark and run that they list is in
-the result, and each summary is under the build, folder, benchmark and name that it was read for.
-Taking the folders from the command line, forming a path from those names, and skipping and
-reporting the names that start with a dot, are only tested. No file counts as two runs of a build's
-benchmark, even through a link or another folder: that's checked on every call, and the check is
-proved to miss none.
+**Proved of the folders,** however many a build has. Listing a folder, skipping the names that start
+with a dot, and forming a run's path are only tested.
+- Once a benchmark or a run has been listed, it's never left out.
+- Each run's summary is under its own build, folder, benchmark and name.
+- No file counts as two runs of a build's benchmark, even through a link or another folder. That's
+  checked on every call, and the check is proved to miss none.
 
-**Proved of a verdict:**
+**Proved of a verdict.** Here and in a plan, the proofs take each build's means, spread and margin
+from the program. Working those out from the runs, which is step 3, is only tested.
 - If either build has fewer than two runs, it's "needs more runs".
 - Otherwise, unless it's withheld, it's "slower" or "faster" just when the change is beyond both its
   margin and the tolerance, and "equivalent" just when the change and its whole margin are within
-  the tolerance. That the margin is wide enough is only tested.
-- It's withheld for each reason just when step 5 says, so none stands that the late means or the
-  uncapped means contradict.
+  the tolerance.
+- It's withheld for each reason just when step 5 says. That doesn't catch every long warm-up or
+  stall: "When a verdict is withheld" lists what can still mislead.
 - Withholding only ever turns a verdict into "needs more runs", and a verdict has a reason just when
-  it was withheld. Printing the reasons is only tested.
+  it was withheld.
 - "Slower" always has the higher mean, and "faster" the lower. Builds whose means differ by more
   than the tolerance are never "equivalent", whatever their noise.
 - Swapping the two builds' runs swaps faster with slower, and changes no other verdict. It withholds
   the same verdicts, for the same reasons.
-- The code that's chosen for the exit is 1 if any benchmark is slower, or else 3 if any needs more
-  runs, or else 0.
+- The verdicts give exit code 1 if any benchmark is slower, or else 3 if any needs more runs, or
+  else 0.
 
-**Proved of a plan,** taking a build's mean, its spread and the t values as given:
-- A benchmark has one just when it needs more runs. It's "withheld" just when its verdict is, and
-  "at least" what brings both builds to two just when either has fewer.
+**Proved of a plan:**
+- A benchmark has a plan just when it needs more runs.
+- The plan says "withheld" just when the verdict was. It says "at least" just when a build has fewer
+  than two runs, and then its counts bring both to two.
 - Each estimate is the least that will do: its goal meets its rule, and no lower one does. It's "too
   many" just when no goal from 2 to 2000 will. The count for a verdict is never `0+0`.
 - Swapping the two builds' runs swaps the two sides of each count.
-- Each run that's found odd is odd. That none is missed is only tested.
+- A run is only called odd if it meets the rule for that. That none is missed is only tested.
 
-**Checked at run time:** the proofs cover the calls that return. Overflow and indexes that aren't
-proved safe stop the command, and so would a warm-up error that's negative or not a number. The
-library's `select_nth` doesn't promise an order, so its answer is checked, and a sort stands behind
-it.
+**Checked at run time:** it isn't proved that the command always reaches an answer. An overflow, an
+index out of range or an impossible figure in the search for warm-up would stop it. A percentile
+from the library's quick search is checked, and if it's wrong, the timings are sorted instead.
 
 **Only tested:**
 - That ordinary runs are streamed, and ordinary lines are read with vectors. Code that always fell
   back would satisfy the proofs.
 - That the models say what this page does. The program is also compared with a plain version in
   src/plain.tests, and once built, with test/plain_version.py on runs of up to a million timings.
-- A build's mean and spread, the margins, the t values, and how seldom simulated noise gets a wrong
-  verdict. The confidence assumes that runs are independent, and that their means are roughly
-  normal.
+- How seldom simulated noise gets a wrong verdict. The confidence assumes that runs are independent,
+  and that their means are roughly normal.
 - That rare spikes and a clear warm-up in the first half don't decide a verdict, and that frequent
-  stalls do. That a longer warm-up, short of the last quarter, gives no wrong verdict, and that
-  stalls which double the time of every run never pass.
+  stalls do.
+- That a longer warm-up, short of the last quarter, gives no wrong verdict, and that evenly spaced
+  stalls which double a run's time never pass. Both are tested only on runs that closely agree, and
+  both can fail on runs that differ.
 - That a plan is printed as it was worked out, that it changes no other line and no exit code, and
   that swapped builds have the same runs named odd. test/plan.py compares the built program with a
   plain version on 1,000 benchmarks.
