@@ -419,6 +419,36 @@ test "stalls that double the time of every run never pass" (seed: u64, truth: Tr
   })
 }
 
+fn write_alike(folder: Str, run_count: Size, size: Size, timing_at: fn(Int) -> Int) {
+  timings = List.filled_by(size, at => "{timing_at(at)}\n").join("")
+  for run in 1..=run_count { write_file("{folder}/{run}", timings) }
+}
+
+// One timing in 50 takes 20 times as long, which is too common to be capped.
+fn slow_path(at: Int, level: Int) -> Int {
+  if at % 50 == 49 { 20 * level } else { level }
+}
+
+test "capped spikes don't make a slower build faster" with scenarios {
+  with_tool(() => {
+    write_alike("old/parse", 6, 2000, at => if at % 125 == 0 {
+      1_000_000
+    } else {
+      slow_path(at, 1000)
+    })
+
+    write_alike("new/parse", 6, 2000, at => slow_path(at, 1050))
+    stdout = """
+      benchmark  verdict           change   margin  old mean  new mean  runs
+      parse      needs more runs  -13.32%  ±11.18%   1671.72   1449.00   6+6
+
+      parse: spikes, ordinary mean 1386.77 to 1449.00
+
+      """
+    expect run_command("old new") == CommandResult { exit_code: 3, stdout }
+  })
+}
+
 test "a benchmark that's skipped is named" with scenarios {
   with_tool(() => {
     write_three("old/.NET startup", 4, _ => 1000)
