@@ -1,0 +1,49 @@
+import random
+import ./samples { usual }
+import ./timings { Timing }
+
+// What a new build takes, as a percentage of the old one.
+table Truth  | percent: Int {
+  faster     | 95
+  equivalent | 100
+  slower     | 105
+}
+
+// How a benchmark's own timings vary. The more they do, the more a capped spike counts for.
+type Shape = steady | slow_path | skewed
+
+// Timings that repeat every 50, so that each part of a run takes as long as any other.
+fn pattern_of(edit rng: random.Rng, shape: Shape) -> List<Int> {
+  slow = rng.between(2000, 30_000)
+  List.filled_by(50, at => match shape {
+    :steady => rng.between(990, 1010)
+    :slow_path => if at == 49 { slow } else { 1000 }
+    :skewed => (1000.0 * rng.normal().exp()).to_int() else panic("it's a small number")
+  })
+}
+
+// Runs of the pattern, in which one timing in each `period` also has a spike that the caps catch.
+fn spiky_runs(edit rng: random.Rng, pattern: [Int], percent: Int, period: Int?) -> List<Run> {
+  (spike, first) = (10_000_000 << rng.below(36), rng.below(100))
+  run = Run.of(List.filled_by(5000, at => {
+    has_spike = period is some(gap) and at % gap == first
+    pattern[at % 50] * percent + if has_spike { spike } else { 0 }
+  }))
+
+  List.filled(20, run)
+}
+
+test "rare spikes can withhold a verdict, but don't change it" (
+  seed: u64,
+  truth: Truth,
+  shape: Shape,
+) {
+  var rng = random.new(seed)
+  pattern = pattern_of(edit rng, shape)
+  periods: List<Int?> = [none, 127, 199, 499]
+  (old_period, new_period) = (periods[rng.below(4)], periods[rng.below(4)])
+  old_runs = spiky_runs(edit rng, pattern, 100, old_period)
+  new_runs = spiky_runs(edit rng, pattern, truth.percent, new_period)
+  verdict = Ruling.of(old_runs, new_runs, usual).verdict
+  expect verdict.name == truth.name or verdict == :needs_more_runs
+}
