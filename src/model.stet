@@ -30,6 +30,7 @@ pub spec fn is_capped_summary(run: Run, timings: [Int]) -> Bool {
     and identical(run.mean, mean_of(timings[run.warm_up..], run.caps))
     and identical(run.variance, variance_of(timings[run.warm_up..], run.caps))
     and identical(run.late_mean, mean_of(timings[end_of_quarters(timings.size, 3)..], run.caps))
+    and identical(run.ordinary_mean, ordinary_mean_of(timings[run.warm_up..], run.caps))
 }
 
 // Every timing is counted once: as warm-up, which is at most half of the run, or else as capped if
@@ -72,6 +73,11 @@ pub spec fn capped(timing: Int, caps: Caps) -> Int { min(max(timing, caps.low), 
 
 pub spec fn capped_sum(timings: [Int], caps: Caps) -> Int {
   timings.sum(timing => capped(timing, caps))
+}
+
+// The sum of just the timings that are within the caps.
+pub spec fn ordinary_sum(timings: [Int], caps: Caps) -> Int {
+  timings.sum(timing => if timing < caps.low or timing > caps.high { 0 } else { timing })
 }
 
 pub spec fn capped_squares(timings: [Int], caps: Caps) -> Int {
@@ -145,6 +151,10 @@ pub spec fn scatter(count: Int, sum: Int, squares: Int) -> Int { squares * count
 
 pub spec fn mean_of(steady: [Int], caps: Caps) -> F64 {
   float(capped_sum(steady, caps)) / float(steady.size)
+}
+
+pub spec fn ordinary_mean_of(steady: [Int], caps: Caps) -> F64 {
+  float(ordinary_sum(steady, caps)) / float(steady.size - count_outside(steady, caps))
 }
 
 pub spec fn variance_of(steady: [Int], caps: Caps) -> F64 {

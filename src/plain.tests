@@ -11,6 +11,7 @@ pub data Summary {
   variance: F64 = 0.0,
   late_mean: F64 = 0.0,
   uncapped_mean: F64 = 0.0,
+  ordinary_mean: F64 = 0.0,
 }
 
 pub fn summarize(timings: [Int]) -> Summary {
@@ -41,6 +42,7 @@ pub fn summarize(timings: [Int]) -> Summary {
   full_blocks = timings.size / block_size
   summary.late_mean = mean_of(limited[full_blocks * 3 / 4 * block_size..])
   summary.uncapped_mean = mean_of(timings[full_blocks / 2 * block_size..])
+  summary.ordinary_mean = mean_of(timings[warm_up..].filter(timing => low <= timing <= high))
   summary
 }
 

@@ -1,6 +1,5 @@
 import random
 import ./samples { usual }
-import ./timings { Timing }
 
 // What a new build takes, as a percentage of the old one.
 table Truth  | percent: Int {

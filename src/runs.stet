@@ -14,6 +14,7 @@ pub data Run {
   variance: F64,
   late_mean: F64,      // Of the capped timings after three quarters of the full blocks.
   uncapped_mean: F64,  // Of the timings as written, after half of the full blocks.
+  ordinary_mean: F64,  // Of just the ordinary timings. There are some, since they set the caps.
 }
 
 pub fn Run.of(timings: [Timing]) -> Run {
@@ -68,6 +69,7 @@ pub fn Run.of(timings: [Timing]) -> Run {
     variance: steady.variance(caps),
     late_mean: late.mean(),
     uncapped_mean: F64(second_half.sum(timing => i128(timing))) / F64(second_half.size),
+    ordinary_mean: steady.ordinary_mean(),
   }
 }
 

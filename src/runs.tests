@@ -9,6 +9,7 @@ fn expect_plain_answer(timings: [Timing]) {
     == (expected.warm_up, expected.capped, expected.ordinary)
   expect (run.caps.low, run.caps.high, run.mean) == (expected.low, expected.high, expected.mean)
   expect (run.late_mean, run.uncapped_mean) == (expected.late_mean, expected.uncapped_mean)
+  expect run.ordinary_mean == expected.ordinary_mean
 
   // The plain variance rounds at each timing. Ours rounds timings to steps if the caps are wide.
   tolerance = if expected.high - expected.low < 1 << 27 { 1e-10 } else { 1e-5 }
@@ -94,4 +95,29 @@ test "the uncapped mean starts at a block, and takes timings of any size in full
   expect Run.of(List.filled_by(305, at => at)).uncapped_mean == 227.0
   expect Run.of(List.filled_by(40, at => if at == 35 { 9000 } else { 10 })).uncapped_mean == 459.5
   expect Run.of(List.filled(40, Int.max_value())).uncapped_mean == F64(Int.max_value())
+}
+
+test "the ordinary mean leaves out warm-up, dips and spikes, but not a timing at a cap" {
+  // The caps are 999 and 1001.
+  var timings: List<Timing> = List.filled_by(1000, at => if at < 196 { 3000 } else { 1000 })
+  for at, timing in [0, 998, 999, 1001, 1001, 1002, Int.max_value()] {
+    timings[600 + 50 * at] = timing
+  }
+
+  run = Run.of(timings)
+  expect (run.warm_up, run.capped, run.ordinary) == (200, 4, 796)
+  expect run.ordinary_mean == 796_001.0 / 796.0
+}
+
+test "the ordinary mean uses every bit, however wide the caps are" {
+  run = Run.of(List.filled_by(1000, at => if at == 700 {
+    1 << 60
+  } else if at % 2 == 0 {
+    1
+  } else {
+    (1 << 40) + 3
+  }))
+
+  expect (run.warm_up, run.capped) == (0, 1)
+  expect run.ordinary_mean == F64(499 + 500 * ((1 << 40) + 3)) / 999.0
 }

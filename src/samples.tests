@@ -17,5 +17,6 @@ pub fn runs_at(means: [F64]) -> List<Run> {
     variance: 0.0,
     late_mean: mean,
     uncapped_mean: mean,
+    ordinary_mean: mean,
   })
 }

@@ -438,6 +438,7 @@ pub fn Sieve.finish(take self, rest: [u32], large: [Timing]) -> Run? {
     variance: steady.variance(caps),
     late_mean: @tally_from(last_quarter, sums, rest, range).mean(),
     uncapped_mean: F64(@uncapped_sum_from(middle, rest, large)) / F64(count - middle * block_size),
+    ordinary_mean: steady.ordinary_mean(),
   }
 }
 
@@ -482,6 +483,7 @@ fn Sieve.tally_from(self, block: Size, sums: [Int], rest: [u32], range: Range) -
   claim result.capped + result.ordinary == timings.size
   claim result.sum == model.capped_sum(timings, range.as_caps()) and result.steps == result.sum
   claim result.squared_steps == model.capped_squares(timings, range.as_caps())
+  claim result.ordinary_sum == model.ordinary_sum(timings, range.as_caps())
 
   held = @held[start_of(@held_ends, block)..@held.size - lanes]
   prove held == @held_from(block) + rest
@@ -492,7 +494,9 @@ fn Sieve.tally_from(self, block: Size, sums: [Int], rest: [u32], range: Range) -
     + rest.sum(timing => i128(range.cap(timing)))
   squares = @squares[block..].sum(block_squares => i128(block_squares)) + held_squares
   ordinary = (@sums.size - block) * block_size + rest.size - capped
-  Tally { capped, ordinary, sum, steps: sum, squared_steps: squares }
+  ordinary_sum = @sums[block..].sum(block_sum => i128(block_sum))
+    + held.sum(timing => if range.has(timing) { i128(timing) } else { 0 })
+  Tally { capped, ordinary, sum, ordinary_sum, steps: sum, squared_steps: squares }
 }
 
 // Sums the timings as they were written, from a block to the end of the run.

@@ -59,6 +59,7 @@ test "a run of any level and shape gets the plain version's summary, or none" (s
     == (expected.warm_up, expected.capped, expected.ordinary)
   expect (run.caps.low, run.caps.high, run.mean) == (expected.low, expected.high, expected.mean)
   expect (run.late_mean, run.uncapped_mean) == (expected.late_mean, expected.uncapped_mean)
+  expect run.ordinary_mean == expected.ordinary_mean
   expect (run.variance - expected.variance).abs() <= 1e-10 * expected.variance
 }
 

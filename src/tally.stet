@@ -13,7 +13,8 @@ const step_count_bits = 27
 pub data Tally {
   capped: Size = 0,
   ordinary: Size = 0,
-  sum: i128 = 0,  // This is in units, and so is exact for any caps.
+  sum: i128 = 0,           // This is in units, and so is exact for any caps.
+  ordinary_sum: i128 = 0,  // So is this.
   steps: i128 = 0,
   squared_steps: i128 = 0,
 }
@@ -23,6 +24,7 @@ pub spec fn Tally.is_of(self, timings: [Int], caps: Caps) -> Bool {
   @capped == model.count_outside(timings, caps)
     and @capped + @ordinary == timings.size
     and @sum == model.capped_sum(timings, caps)
+    and @ordinary_sum == model.ordinary_sum(timings, caps)
     and @steps == model.step_sum(timings, caps)
     and @squared_steps == model.squared_step_sum(timings, caps)
 }
@@ -54,12 +56,15 @@ pub simd fn Tally.of_block(block: [Timing], caps: Caps) -> Tally {
 
   // None of these can wrap: the largest is 2^8 squares of 27 bits each.
   var steps: u64 = 0, squared_steps: u64 = 0, remainders: u64 = 0
-  var capped = 0
+  var capped = 0, too_high = 0
   for at, timing in block {
     invariant steps <= at << 27 and squared_steps <= at << 54 and remainders <= at << 36
     invariant steps == model.step_sum(block[..at], caps)
     invariant squared_steps == model.squared_step_sum(block[..at], caps)
     invariant low * at + (steps << shift) + remainders == model.capped_sum(block[..at], caps)
+    invariant 0 <= too_high <= capped
+    invariant model.capped_sum(block[..at], caps)
+      == model.ordinary_sum(block[..at], caps) + low * (capped - too_high) + high * too_high
 
     kept = timing.clamp(low, high)
     offset = u64(kept - low)
@@ -69,15 +74,18 @@ pub simd fn Tally.of_block(block: [Timing], caps: Caps) -> Tally {
     prove step_count * step_count <= 1 << 54
     prove offset == (step_count << shift) + (offset & below_step)
     capped += Int(kept != timing)
+    too_high += Int(timing > high)
     steps = steps +% step_count
     squared_steps = squared_steps +% step_count * step_count
     remainders = remainders +% (offset & below_step)
   }
 
+  sum = i128(low) * block.size + (i128(steps) << shift) + remainders
   Tally {
     capped,
     ordinary: block.size - capped,
-    sum: i128(low) * block.size + (i128(steps) << shift) + remainders,
+    sum,
+    ordinary_sum: sum - i128(low) * (capped - too_high) - i128(high) * too_high,
     steps,
     squared_steps,
   }
@@ -87,6 +95,7 @@ pub fn Tally.add(edit self, other: Tally) {
   @capped += other.capped
   @ordinary += other.ordinary
   @sum += other.sum
+  @ordinary_sum += other.ordinary_sum
   @steps += other.steps
   @squared_steps += other.squared_steps
 }
@@ -99,6 +108,14 @@ pub fn Tally.mean(self) -> F64 {
   claim identical(result, model.float(@sum) / model.float(@capped + @ordinary))
 
   F64(@sum) / F64(@size())
+}
+
+pub fn Tally.ordinary_mean(self) -> F64 {
+  require @ordinary > 0
+
+  claim identical(result, model.float(@ordinary_sum) / model.float(@ordinary))
+
+  F64(@ordinary_sum) / F64(@ordinary)
 }
 
 // The sample variance, in squared units. A single timing has none to measure, and gives 0.

@@ -34,4 +34,6 @@ test "blocks add up to what one timing at a time gives" (seed: u64, size: u8) {
   expect total.ordinary == timings.count(timing => caps.low <= timing <= caps.high)
   expect total.capped == timings.count(timing => timing < caps.low or timing > caps.high)
   expect total.sum == timings.sum(timing => i128(min(max(timing, caps.low), caps.high)))
+  expect total.ordinary_sum
+    == timings.filter(timing => caps.low <= timing <= caps.high).sum(timing => i128(timing))
 }

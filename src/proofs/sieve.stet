@@ -9,6 +9,8 @@ proof fn held_make_up_the_rest(range: Range, timings: [u32], caps: Caps) {
   spec held = range.outside(timings)
   claim model.count_outside(timings, caps) == model.count_outside(held, caps)
   claim model.capped_sum(timings, caps) == range.inside_sum(timings) + model.capped_sum(held, caps)
+  claim model.ordinary_sum(timings, caps)
+    == range.inside_sum(timings) + model.ordinary_sum(held, caps)
   claim model.capped_squares(timings, caps)
     == range.inside_squares(timings) + model.capped_squares(held, caps)
 
@@ -28,6 +30,7 @@ proof fn block_adds_up(sieve: Sieve, block: Int, caps: Caps) {
   spec held = sieve.held[start_of(sieve.held_ends, block)..sieve.held_ends[block]]
   claim model.count_outside(timings, caps) == model.count_outside(held, caps)
   claim model.capped_sum(timings, caps) == sieve.sums[block] + model.capped_sum(held, caps)
+  claim model.ordinary_sum(timings, caps) == sieve.sums[block] + model.ordinary_sum(held, caps)
   claim model.capped_squares(timings, caps)
     == sieve.squares[block] + model.capped_squares(held, caps)
 
@@ -48,6 +51,8 @@ proof fn blocks_add_up(sieve: Sieve, from: Int, caps: Caps) {
   spec timings = sieve.seen[from * block_size..]
   spec held = sieve.held_from(from)
   claim model.count_outside(timings, caps) == model.count_outside(held, caps)
+  claim model.ordinary_sum(timings, caps)
+    == sieve.sums[from..].sum() + model.ordinary_sum(held, caps)
   claim model.capped_squares(timings, caps)
     == sieve.squares[from..].sum() + model.capped_squares(held, caps)
 

@@ -8,6 +8,7 @@ proof fn narrowing_keeps_sums(timings: [Int], caps: Caps) {
   spec narrow = narrowed(timings)
   claim model.count_outside(narrow, caps) == model.count_outside(timings, caps)
   claim model.capped_sum(narrow, caps) == model.capped_sum(timings, caps)
+  claim model.ordinary_sum(narrow, caps) == model.ordinary_sum(timings, caps)
   claim model.step_sum(narrow, caps) == model.step_sum(timings, caps)
   claim model.squared_step_sum(narrow, caps) == model.squared_step_sum(timings, caps)
 
