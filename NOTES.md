@@ -15,8 +15,8 @@ None.
    decide one. A slowdown in many iterations isn't capped away.
 6. No benchmark, run or timing is silently left out. Input that can't be read stops the command.
 7. Withholding only ever turns a verdict into "needs more runs", and always says why.
-8. No verdict stands that the late means or the uncapped means contradict, by the rules in
-   README.md.
+8. No verdict stands that the late means or the ordinary means fail to bear out, or that the
+   uncapped means contradict, by the rules in README.md.
 9. Each estimate in a plan is the least that will do: its goal meets its rule, and no lower one
    does. The count for a verdict is never `0+0`.
 10. Asking for a plan changes no verdict, no other line and no exit code. An odd run still counts in
@@ -49,6 +49,6 @@ None.
 - Each timing is given an extra variance of 1/12 for being a whole number, so builds whose timings
   are all 0 need more runs.
 - If a run's caps are 2^27 units apart or more, its variance and its block sums use only the top 27
-  bits of each timing's distance from the low cap. Its counts and its three means use every bit.
+  bits of each timing's distance from the low cap. Its counts and its four means use every bit.
 - An odd run is called by the name that `--runs` gives it, and not by its position.
 - No margin is 0, so precision takes `too many` runs if the tolerance or either mean is 0.

@@ -50,6 +50,7 @@ help.
 
     parse: not settled, late mean 1001.00 to 1201.00
     parse: stalls, uncapped mean 1401.00 to 500001201.00
+    parse: spikes, ordinary mean 1386.77 to 1449.00
 
 - **Not settled:** the last quarter of the runs doesn't bear the verdict out. Make each run longer,
   or warm up before you start timing. If a build keeps slowing down as it runs, look for a leak.
@@ -59,6 +60,10 @@ help.
   higher figure. Use `--runs` to see which runs have capped timings, and find what pauses them, such
   as garbage collection or I/O. If it's the machine, run both builds again on a quiet one. If it's
   the build, fix it, or judge the cost by the two figures.
+- **Spikes:** without the capped timings, the runs don't bear the verdict out. The two figures
+  compare the builds without them. Use `--runs` to see which runs have capped timings. If the
+  machine was busy, run both builds again on a quiet one. If one build still has more, they're its
+  own: fix them, or count them as a cost of that build.
 
 These can still mislead, with no line:
 - Warm-up that reaches the last quarter of a run, or that passes its middle when the runs differ
@@ -67,6 +72,8 @@ These can still mislead, with no line:
   is too much.
 - Rare stalls that come only in the first half of a run.
 - Stalls in about 1 timing in 100, which the caps may hide in one build and not in the other.
+- A burst of spikes that fills more than 1% of a run's second half. It isn't capped, so it counts as
+  ordinary, even if it's under 1% of the whole run.
 - Stalls that use up the whole gain, since "faster" then stands. A build that goes from 1000 to 900,
   but adds a stall of 2000 to 2 of its 40 timings, takes as long as before, and is "faster".
 
@@ -122,8 +129,8 @@ A plan has its limits:
 ## How it decides
 1. **Caps.** It sets aside the fastest and slowest 1% of a run's second half, rounded up, leaving
    at least one timing. The caps are the range of the rest, widened on each side by its own width
-   plus 1. A timing outside them counts as the nearer cap. So a stall that's rarer than 1 in 100
-   barely moves the mean, and shows in the `capped` count.
+   plus 1. A timing outside them counts as the nearer cap, and shows in the `capped` count. If the
+   timings vary widely, so that the caps are far from the mean, even rare spikes can move it a lot.
 2. **Warm-up.** It sums the capped timings in blocks of a hundredth of the run, from 1 to 256
    timings each. Warm-up ends at the earliest block that minimizes the variance of the remaining
    sums divided by their count (the MSER rule), and is at most half of the run. A short last block
@@ -142,8 +149,10 @@ A plan has its limits:
    - **Stalls.** Steps 3 and 4, with each run's *uncapped mean* in place of its mean, give slower or
      faster, and that isn't the verdict. The uncapped mean is of the timings as written, after the
      first half of the full blocks, rounded down.
+   - **Spikes.** The builds' *ordinary means* don't say the same. A run's ordinary mean is of just
+     the timings that `--runs` counts as ordinary.
 
-   Both means go on to the run's last timing, and a build's is the mean of its runs'.
+   All three go on to the run's last timing, and a build's is the mean of its runs'.
 
 ## Speed
 A nightly comparison of 400 cached runs of a million timings (2 GB) takes about 0.13 s and 6 MB on
@@ -180,9 +189,9 @@ src/model.stet gives steps 1 and 2. The longer proofs are in src/proofs/.
   are exactly those after warm-up that are outside the caps, and warm-up is at most half of the run.
 - The caps come from the percentiles that sorting would give. At most 1% of the second half, rounded
   up, is beyond either cap.
-- The end of warm-up, the mean, the variance, the late mean and the uncapped mean are the model's.
-  The means come from exact sums, however large a timing is. Warm-up and the variance do too, unless
-  the caps are 2^27 or more apart, when they drop each timing's lowest bits.
+- The end of warm-up, the mean, the variance, and the late, uncapped and ordinary means are the
+  model's. The means come from exact sums, however large a timing is. Warm-up and the variance do
+  too, unless the caps are 2^27 or more apart, when they drop each timing's lowest bits.
 - Streaming a run and reading it whole agree to the last bit.
 
 **Proved of the folders,** however many a build has. Listing a folder, skipping the names that start
@@ -198,8 +207,8 @@ from the program. Working those out from the runs, which is step 3, is only test
 - Otherwise, unless it's withheld, it's "slower" or "faster" just when the change is beyond both its
   margin and the tolerance, and "equivalent" just when the change and its whole margin are within
   the tolerance.
-- It's withheld for each reason just when step 5 says. That doesn't catch every long warm-up or
-  stall: "When a verdict is withheld" lists what can still mislead.
+- It's withheld for each reason just when step 5 says. That doesn't catch every long warm-up, stall
+  or spike: "When a verdict is withheld" lists what can still mislead.
 - Withholding only ever turns a verdict into "needs more runs", and a verdict has a reason just when
   it was withheld.
 - "Slower" always has the higher mean, and "faster" the lower. Builds whose means differ by more
@@ -229,8 +238,9 @@ from the library's quick search is checked, and if it's wrong, the timings are s
   src/plain.tests, and once built, with test/plain_version.py on runs of up to a million timings.
 - How seldom simulated noise gets a wrong verdict. The confidence assumes that runs are independent,
   and that their means are roughly normal.
-- That rare spikes and a clear warm-up in the first half don't decide a verdict, and that frequent
-  stalls do.
+- That evenly spaced spikes, in up to 1 timing of 127, give no wrong verdict on builds that are the
+  same or 5% apart, whether the timings are steady, skewed or have a slow path.
+- That a clear warm-up in the first half doesn't decide a verdict, and that frequent stalls do.
 - That a longer warm-up, short of the last quarter, gives no wrong verdict, and that evenly spaced
   stalls which double a run's time never pass. Both are tested only on runs that closely agree, and
   both can fail on runs that differ.

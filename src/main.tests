@@ -349,7 +349,7 @@ test "swapped builds are withheld too, with the reasons in the table's order" wi
   })
 }
 
-test "a benchmark can have both reasons" with scenarios {
+test "a benchmark can have two reasons" with scenarios {
   with_tool(() => {
     write_three("old/parse", 40, slow_to_warm)
     write_three("new/parse", 40, at => 1200 + stall_at(at, 10_000_000_000))
@@ -446,6 +446,41 @@ test "capped spikes don't make a slower build faster" with scenarios {
 
       """
     expect run_command("old new") == CommandResult { exit_code: 3, stdout }
+  })
+}
+
+test "a benchmark can have all three reasons, which change no run's figures" with scenarios {
+  with_tool(() => {
+    write_alike("old/parse", 3, 1000, at => if at % 50 == 0 and at < 750 {
+      1_000_000
+    } else {
+      slow_path(at, 1000)
+    })
+
+    write_alike("new/parse", 3, 1000, at => if at == 600 {
+      1_000_000_000_000
+    } else {
+      slow_path(at, 1050)
+    })
+
+    stdout = """
+      benchmark  verdict           change   margin  old mean  new mean  runs
+      parse      needs more runs  -22.50%  ±10.83%   1921.23   1488.90   3+3
+
+      parse: not settled, late mean 1380.00 to 1449.00
+      parse: stalls, uncapped mean 11370.00 to 2000001446.90
+      parse: spikes, ordinary mean 1389.34 to 1449.40
+
+      benchmark  build  run  warm-up  capped  ordinary      caps     mean     variance
+      parse      old    1         10      14       976  0..39001  1921.23  26892712.60
+      parse      old    2         10      14       976  0..39001  1921.23  26892712.60
+      parse      old    3         10      14       976  0..39001  1921.23  26892712.60
+      parse      new    1          0       1       999  0..40951  1488.90   9368874.59
+      parse      new    2          0       1       999  0..40951  1488.90   9368874.59
+      parse      new    3          0       1       999  0..40951  1488.90   9368874.59
+
+      """
+    expect run_command("old new -c 80 -r") == CommandResult { exit_code: 3, stdout }
   })
 }
 

@@ -1,4 +1,4 @@
-// Withholds a verdict of the judge's if the runs' other means contradict it.
+// Withholds a verdict of the judge's if the runs' other means don't support it.
 import ./judge { Policy, Tolerance, Verdict }
 import ./runs { Run }
 
@@ -6,6 +6,7 @@ import ./runs { Run }
 pub table Doubt | label: Str    | mean_label: Str {
   not_settled   | "not settled" | "late mean"
   stalls        | "stalls"      | "uncapped mean"
+  spikes        | "spikes"      | "ordinary mean"
 }
 
 // The verdict that's given out. If it has any doubts, they're why the judge's was withheld.
@@ -37,14 +38,25 @@ pub fn Ruling.of(old_runs: [Run], new_runs: [Run], policy: Policy) -> Ruling {
         or (uncapped == :faster and judged != :faster))
   }
 
+  claim if judged != :needs_more_runs {
+    before = judge.mean(old_runs.map(run => Run { ..run, mean: run.ordinary_mean }))
+    after = judge.mean(new_runs.map(run => Run { ..run, mean: run.ordinary_mean }))
+    result.doubts.has(:spikes) != is_borne_out(judged, before, after, policy.tolerance)
+  }
+
   verdict = judge.verdict(old_runs, new_runs, policy)
   if verdict == :needs_more_runs { return Ruling { verdict, doubts: [] } }
 
   var doubts = List<Doubt>()
-  if late_verdict(old_runs, new_runs, policy.tolerance) != verdict { doubts.push(:not_settled) }
+  if not Doubt.not_settled.bears_out(verdict, old_runs, new_runs, policy.tolerance) {
+    doubts.push(:not_settled)
+  }
 
   uncapped = judge.verdict(Doubt.stalls.view(old_runs), Doubt.stalls.view(new_runs), policy)
   if uncapped is :slower | :faster and uncapped != verdict { doubts.push(:stalls) }
+  if not Doubt.spikes.bears_out(verdict, old_runs, new_runs, policy.tolerance) {
+    doubts.push(:spikes)
+  }
 
   Ruling { verdict: if doubts.is_empty() { verdict } else { :needs_more_runs }, doubts }
 }
@@ -62,13 +74,19 @@ spec fn is_borne_out(verdict: Verdict, before: F64, after: F64, percent: F64) ->
   }
 }
 
-// What the late means say, with no margin.
-fn late_verdict(old_runs: [Run], new_runs: [Run], tolerance: Tolerance) -> Verdict {
-  (before, after) = (Doubt.not_settled.mean(old_runs), Doubt.not_settled.mean(new_runs))
-  if is_beyond(after, before, tolerance) { return :slower }
-  if is_beyond(before, after, tolerance) { return :faster }
+// Whether the means that this doubt rests on say the same as a verdict, with no margin.
+fn Doubt.bears_out(
+  self,
+  verdict: Verdict,
+  old_runs: [Run],
+  new_runs: [Run],
+  tolerance: Tolerance,
+) -> Bool {
+  (before, after) = (@mean(old_runs), @mean(new_runs))
+  if is_beyond(after, before, tolerance) { return verdict == :slower }
+  if is_beyond(before, after, tolerance) { return verdict == :faster }
 
-  :equivalent
+  verdict == :equivalent
 }
 
 fn is_beyond(mean: F64, other: F64, tolerance: Tolerance) -> Bool {
@@ -87,6 +105,7 @@ fn Doubt.view(self, runs: [Run]) -> List<Run> {
   match self {
     :not_settled => runs.map(run => Run { ..run, mean: run.late_mean })
     :stalls => runs.map(run => Run { ..run, mean: run.uncapped_mean })
+    :spikes => runs.map(run => Run { ..run, mean: run.ordinary_mean })
   }
 }
 

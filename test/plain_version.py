@@ -71,6 +71,17 @@ def uncapped_mean(timings):
     return Fraction(sum(half), len(half))
 
 
+def ordinary_mean(timings):
+    low, high = caps_of(timings)
+    warm_up = warm_up_of([min(max(timing, low), high) for timing in timings], low, high)
+    ordinary = [timing for timing in timings[warm_up:] if low <= timing <= high]
+    return Fraction(sum(ordinary), len(ordinary))
+
+
+def with_slow_path_and_spikes(at, timing):
+    return 10**12 if at % 200 == 0 else timing * 20 if at % 50 == 49 else timing
+
+
 def noisy_run(size, level):
     """A run that starts three times as slow, and has a spike in every 500 timings."""
     def timing(at):
@@ -96,15 +107,18 @@ BENCHMARKS = {
     "cold": (200_003, 1000, 1200, "\n", "needs more runs"),
     "stalling": (200_003, 1000, 1000, "\n", "needs more runs"),
     "stalling-longest": (200_003, 5000, 5000, "\n", "needs more runs"),
+    "spiky": (200_003, 1000, 1500, "\n", "needs more runs"),
 }
 
 # For each verdict that's withheld, the build whose timings are changed, how, and the reason.
 NOT_SETTLED = ("not settled, late mean", late_mean)
 STALLS = ("stalls, uncapped mean", uncapped_mean)
+SPIKES = ("spikes, ordinary mean", ordinary_mean)
 WITHHELD = {
     "cold": ("old", lambda at, timing: 3000 if at < 120_000 else timing, NOT_SETTLED),
     "stalling": ("new", lambda at, timing: timing if at % 200 else timing * 10**7, STALLS),
     "stalling-longest": ("old", lambda at, timing: timing if at % 200 else LARGEST_TIMING, STALLS),
+    "spiky": ("old", with_slow_path_and_spikes, SPIKES),
 }
 
 runs = {}
