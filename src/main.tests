@@ -214,6 +214,11 @@ fn write_three(folder: Str, size: Size, timing_at: fn(Int) -> Int) {
   }
 }
 
+fn write_alike(folder: Str, run_count: Size, size: Size, timing_at: fn(Int) -> Int) {
+  timings = List.filled_by(size, at => "{timing_at(at)}\n").join("")
+  for run in 1..=run_count { write_file("{folder}/{run}", timings) }
+}
+
 // Of 40 timings, the first 60% are warm-up.
 fn slow_to_warm(at: Int) -> Int {
   if at < 24 { 3000 } else { 1000 }
@@ -252,6 +257,24 @@ test "late means may differ by the tolerance, and no more" with scenarios {
     expect run_command("old new -t 10") == CommandResult { exit_code: 3, stdout }
     swapped = run_command("new old -t 10").stdout
     expect swapped.ends_with("3+3\n\npast: not settled, late mean 1101.00 to 1000.00\n")
+  })
+}
+
+test "warm-up doesn't make a verdict out of runs that differ" with scenarios {
+  with_tool(() => {
+    for run, level in [1000, 1000, 1000, 1000, 1300] {
+      write_file("old/parse/{run + 1}", "{3 * level}\n".repeat(600) + "{level}\n".repeat(400))
+    }
+
+    write_alike("new/parse", 5, 1000, _ => 1030)
+    stdout = """
+      benchmark  verdict           change   margin  old mean  new mean  runs
+      parse      needs more runs  -55.83%  ±26.06%   2332.00   1030.00   5+5
+
+      parse: not settled, late mean 1060.00 to 1030.00
+
+      """
+    expect run_command("old new") == CommandResult { exit_code: 3, stdout }
   })
 }
 
@@ -417,11 +440,6 @@ test "stalls that double the time of every run never pass" (seed: u64, truth: Tr
     expect printed_verdict("steady stalling") is "slower" | "needs more runs"
     expect printed_verdict("stalling steady") is "faster" | "needs more runs"
   })
-}
-
-fn write_alike(folder: Str, run_count: Size, size: Size, timing_at: fn(Int) -> Int) {
-  timings = List.filled_by(size, at => "{timing_at(at)}\n").join("")
-  for run in 1..=run_count { write_file("{folder}/{run}", timings) }
 }
 
 // One timing in 50 takes 20 times as long, which is too common to be capped.
