@@ -46,3 +46,29 @@ test "rare spikes can withhold a verdict, but don't change it" (
   verdict = Ruling.of(old_runs, new_runs, usual).verdict
   expect verdict.name == truth.name or verdict == :needs_more_runs
 }
+
+// Runs of 200 timings that are `cold` times as slow at first, and then settle at these levels.
+fn warming_runs(levels: [Int], warm_up: Int, cold: Int) -> List<Run> {
+  levels.map(level => Run.of(List.filled_by(200, at => if at < warm_up {
+    cold * level
+  } else {
+    level
+  })))
+}
+
+test "warm-up that ends before the last quarter is never most of a change that stands" (seed: u64) {
+  var rng = random.new(seed)
+  noise = 1 << rng.below(9)
+  cold_levels = List.filled_by(10, _ => 1000 + rng.below(noise))
+  level = rng.between(800, 1200)
+  warm_levels = List.filled_by(10, _ => level + rng.below(noise))
+  cold = warming_runs(cold_levels, rng.between(90, 150), rng.between(2, 5))
+  warm = warming_runs(warm_levels, 0, 1)
+
+  // Both are in units. Only the first is a difference between the builds.
+  true_change = F64(warm_levels.sum() - cold_levels.sum()) / 10.0
+  change = judge.mean(warm) - judge.mean(cold)
+  for ruling in [Ruling.of(cold, warm, usual), Ruling.of(warm, cold, usual)] {
+    if ruling.verdict is :slower | :faster { expect true_change / change > 0.499_999 }
+  }
+}
