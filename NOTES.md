@@ -11,8 +11,9 @@ None.
    verdicts, for the same reasons.
 4. Differences between repeated runs aren't blamed on the build, and noise is never taken as
    evidence that two builds are equivalent.
-5. Warm-up that ends before the last quarter, and rare spikes, can withhold a verdict but don't
-   decide one. A slowdown in many iterations isn't capped away.
+5. Warm-up that ends before the last quarter, and rare spikes, can withhold a verdict. They don't
+   decide one unless they make up at most half of the change, come together, or the spikes escape or
+   move the caps. A slowdown in many iterations isn't capped away.
 6. No benchmark, run or timing is silently left out. Input that can't be read stops the command.
 7. Withholding only ever turns a verdict into "needs more runs", and always says why.
 8. No verdict stands that the late means or the ordinary means fail to bear out, or that the
@@ -46,6 +47,8 @@ None.
 - Benchmarks are printed in order of name, and a build's runs by folder number and then by name.
 - The tolerance is a share of the faster build's mean, so that it doesn't depend on which is old.
   The printed change is a share of the old mean, or in units if that's 0.
+- So that exactly half of a change bears it out despite rounding, late or ordinary means may fall
+  short of half by 10^-15 of the sum of the slower build's mean and its mean of that kind.
 - Each timing is given an extra variance of 1/12 for being a whole number, so builds whose timings
   are all 0 need more runs.
 - If a run's caps are 2^27 units apart or more, its variance and its block sums use only the top 27

@@ -54,8 +54,8 @@ help.
 
 - **Not settled:** the last quarter of the runs doesn't bear the verdict out. Make each run longer,
   or warm up before you start timing. If a build keeps slowing down as it runs, look for a leak.
-  Noise can also cause this when the change is close to the tolerance, and longer runs help there
-  too.
+  Noise can also cause this when the change is close to the tolerance or to its margin, and longer
+  runs help there too.
 - **Stalls:** the timings that the caps leave out make one build slower, which is the one with the
   higher figure. Use `--runs` to see which runs have capped timings, and find what pauses them, such
   as garbage collection or I/O. If it's the machine, run both builds again on a quiet one. If it's
@@ -66,12 +66,15 @@ help.
   own: fix them, or count them as a cost of that build.
 
 These can still mislead, with no line:
-- Warm-up that reaches the last quarter of a run, or that passes its middle when the runs differ
-  from each other by about the tolerance or more.
+- Warm-up or spikes that make up at most half of a change, which can still tip it past its margin.
+- Warm-up that reaches the last quarter of a run.
+- Warm-up that passes the middle of a run and spikes, both at once. The late mean includes the capped
+  spikes, and the ordinary mean the rest of the warm-up, so each can seem to bear the other out.
 - Stalls that vary too much between runs to be told from noise. With three runs, a fifth either way
   is too much.
 - Rare stalls that come only in the first half of a run.
-- Stalls in about 1 timing in 100, which the caps may hide in one build and not in the other.
+- Stalls in about 1 timing in 100, which the caps may hide in one build and not in the other. Rare
+  spikes count toward that share, so they can widen the caps to take in a rare slow path.
 - A burst of spikes that fills more than 1% of a run's second half. It isn't capped, so it counts as
   ordinary, even if it's under 1% of the whole run.
 - Stalls that use up the whole gain, since "faster" then stands. A build that goes from 1000 to 900,
@@ -142,17 +145,20 @@ A plan has its limits:
    tolerance, and *equivalent* if the change and its whole margin are within the tolerance.
    Anything else *needs more runs*, as does a build with fewer than two.
 5. **Withholding.** Any other verdict becomes *needs more runs*, with a line that says why, if:
-   - **Not settled.** The builds' *late means* don't say the same. They say slower or faster if they
-     differ by more than the tolerance, as a share of the lower one, and else equivalent. A run's
-     late mean is of its capped timings after the first three quarters of its full blocks, rounded
-     down.
+   - **Not settled.** The builds' *late means* don't bear it out. A run's late mean is of its capped
+     timings after the first three quarters of its full blocks, rounded down.
    - **Stalls.** Steps 3 and 4, with each run's *uncapped mean* in place of its mean, give slower or
      faster, and that isn't the verdict. The uncapped mean is of the timings as written, after the
      first half of the full blocks, rounded down.
-   - **Spikes.** The builds' *ordinary means* don't say the same. A run's ordinary mean is of just
+   - **Spikes.** The builds' *ordinary means* don't bear it out. A run's ordinary mean is of just
      the timings that `--runs` counts as ordinary.
 
    All three go on to the run's last timing, and a build's is the mean of its runs'.
+
+   Two means *bear out* a verdict if they say the same, with no margin. They say slower or faster if
+   they differ by more than the tolerance, as a share of the lower one, and else equivalent. For
+   slower or faster, they also have to differ by at least half as much as the builds' means do, in
+   units.
 
 ## Speed
 A nightly comparison of 400 cached runs of a million timings (2 GB) takes about 0.13 s and 6 MB on
@@ -241,9 +247,11 @@ from the library's quick search is checked, and if it's wrong, the timings are s
 - That evenly spaced spikes, in up to 1 timing of 127, give no wrong verdict on builds that are the
   same or 5% apart, whether the timings are steady, skewed or have a slow path.
 - That a clear warm-up in the first half doesn't decide a verdict, and that frequent stalls do.
-- That a longer warm-up, short of the last quarter, gives no wrong verdict, and that evenly spaced
-  stalls which double a run's time never pass. Both are tested only on runs that closely agree, and
-  both can fail on runs that differ.
+- That a longer warm-up, short of the last quarter, is never most of a change that stands, and gives
+  no wrong verdict on runs that closely agree.
+- That exactly half of a change bears it out, however the means are rounded.
+- That evenly spaced stalls which double a run's time never pass. That's tested only on runs that
+  closely agree, and can fail on runs that differ.
 - That a plan is printed as it was worked out, that it changes no other line and no exit code, and
   that swapped builds have the same runs named odd. test/plan.py compares the built program with a
   plain version on 1,000 benchmarks.

@@ -278,6 +278,30 @@ test "warm-up doesn't make a verdict out of runs that differ" with scenarios {
   })
 }
 
+test "late means may show exactly half of a change, and no less" with scenarios {
+  with_tool(() => {
+    for (name, swapped, early) in [("at", "back", 1260), ("under", "under-back", 1264)] {
+      for folder in ["old/{name}", "new/{swapped}"] { write_alike(folder, 3, 40, _ => 1000) }
+      for folder in ["new/{name}", "old/{swapped}"] {
+        write_alike(folder, 3, 40, at => if at < 25 { early } else { 1100 })
+      }
+    }
+
+    stdout = """
+      benchmark   verdict           change  margin  old mean  new mean  runs
+      at          slower           +20.00%  ±7.11%   1000.00   1200.00   3+3
+      back        faster           -16.67%  ±5.92%   1200.00   1000.00   3+3
+      under       needs more runs  +20.25%  ±7.29%   1000.00   1202.50   3+3
+      under-back  needs more runs  -16.84%  ±6.06%   1202.50   1000.00   3+3
+
+      under: not settled, late mean 1000.00 to 1100.00
+      under-back: not settled, late mean 1100.00 to 1000.00
+
+      """
+    expect run_command("old new") == CommandResult { exit_code: 1, stdout }
+  })
+}
+
 test "a benchmark that needed more runs anyway gets no reason" with scenarios {
   with_tool(() => {
     write_three("old/parse", 40, slow_to_warm)
@@ -464,6 +488,48 @@ test "capped spikes don't make a slower build faster" with scenarios {
 
       """
     expect run_command("old new") == CommandResult { exit_code: 3, stdout }
+  })
+}
+
+test "spikes that hide a change, or make most of one, withhold its verdict and its plan"
+    with scenarios {
+  with_tool(() => {
+    write_alike("old/hidden", 8, 400, at => if at % 100 == 0 { 3100 } else { 1000 + at % 2 * 1000 })
+    write_alike("new/hidden", 8, 400, at => 1021 + at % 2 * 1000)
+    write_alike("old/real", 2, 400, at => 1000 + at % 2 * 1000)
+    write_alike("new/real", 2, 400, at => if at % 100 == 0 {
+      1_000_000
+    } else {
+      1100 + at % 2 * 1100
+    })
+
+    for (name, level) in [("mostly", 1030), ("same", 1000)] {
+      write_alike("old/{name}", 3, 400, at => slow_path(at, 1000))
+      write_alike("new/{name}", 3, 400, at => if at % 100 == 0 {
+        1_000_000
+      } else {
+        slow_path(at, level)
+      })
+    }
+
+    stdout = """
+      benchmark  verdict           change  margin  old mean  new mean  runs
+      hidden     needs more runs   +0.39%  ±0.60%   1515.16   1521.00   8+8
+      mostly     needs more runs  +24.77%  ±8.74%   1380.00   1721.88   3+3
+      real       slower           +11.11%  ±1.79%   1500.00   1666.67   2+2
+      same       needs more runs  +21.14%  ±8.56%   1380.00   1671.72   3+3
+
+      hidden: spikes, ordinary mean 1503.82 to 1521.00
+      mostly: spikes, ordinary mean 1380.00 to 1428.37
+      same: spikes, ordinary mean 1380.00 to 1386.77
+
+      benchmark  more for a verdict  more for precision
+      hidden               withheld                   -
+      mostly               withheld                   -
+      same                 withheld                   -
+
+      """
+    expect run_command("old new -t 1 -c 50 --plan") == CommandResult { exit_code: 1, stdout }
   })
 }
 

@@ -22,11 +22,12 @@ pub fn Ruling.of(old_runs: [Run], new_runs: [Run], policy: Policy) -> Ruling {
   // One run of a build never yields a verdict.
   claim if old_runs.size < 2 or new_runs.size < 2 { result.verdict == :needs_more_runs }
 
-  // A verdict is withheld for a reason just when that reason's means contradict it.
+  // A verdict is withheld for a reason just when that reason's means don't support it.
   claim if judged != :needs_more_runs {
+    own = (judge.mean(old_runs), judge.mean(new_runs))
     before = judge.mean(old_runs.map(run => Run { ..run, mean: run.late_mean }))
     after = judge.mean(new_runs.map(run => Run { ..run, mean: run.late_mean }))
-    result.doubts.has(:not_settled) != is_borne_out(judged, before, after, policy.tolerance)
+    result.doubts.has(:not_settled) != is_borne_out(judged, own, before, after, policy.tolerance)
   }
 
   claim if judged != :needs_more_runs {
@@ -39,9 +40,10 @@ pub fn Ruling.of(old_runs: [Run], new_runs: [Run], policy: Policy) -> Ruling {
   }
 
   claim if judged != :needs_more_runs {
+    own = (judge.mean(old_runs), judge.mean(new_runs))
     before = judge.mean(old_runs.map(run => Run { ..run, mean: run.ordinary_mean }))
     after = judge.mean(new_runs.map(run => Run { ..run, mean: run.ordinary_mean }))
-    result.doubts.has(:spikes) != is_borne_out(judged, before, after, policy.tolerance)
+    result.doubts.has(:spikes) != is_borne_out(judged, own, before, after, policy.tolerance)
   }
 
   verdict = judge.verdict(old_runs, new_runs, policy)
@@ -62,19 +64,30 @@ pub fn Ruling.of(old_runs: [Run], new_runs: [Run], policy: Policy) -> Ruling {
 }
 
 // Two means say "slower" or "faster" if they differ by more than the tolerance, as a share of the
-// lower one, and else "equivalent".
-spec fn is_borne_out(verdict: Verdict, before: F64, after: F64, percent: F64) -> Bool {
-  has_risen = after > before and after - before > before * percent / 100.0
-  has_fallen = after < before and before - after > after * percent / 100.0
+// lower one, and else "equivalent". To bear out a change, they also have to differ by at least half
+// as much as the builds' own means, but for rounding.
+spec fn is_borne_out(
+  verdict: Verdict,
+  own: (F64, F64),
+  before: F64,
+  after: F64,
+  percent: F64,
+) -> Bool {
+  opaque
+
+  (rise, fall) = (after - before, before - after)
+  has_risen = after > before and rise > before * percent / 100.0
+  has_fallen = after < before and fall > after * percent / 100.0
   match verdict {
-    :slower => has_risen
-    :faster => has_fallen
+    :slower => has_risen and rise >= (own.1 - own.0) / 2.0 - (after + own.1) * 1e-15
+    :faster => has_fallen and fall >= (own.0 - own.1) / 2.0 - (before + own.0) * 1e-15
     :equivalent => not has_risen and not has_fallen
     :needs_more_runs => false
   }
 }
 
-// Whether the means that this doubt rests on say the same as a verdict, with no margin.
+// Whether the means that this doubt rests on say the same as a verdict, with no margin, and show at
+// least half of any change.
 fn Doubt.bears_out(
   self,
   verdict: Verdict,
@@ -82,11 +95,29 @@ fn Doubt.bears_out(
   new_runs: [Run],
   tolerance: Tolerance,
 ) -> Bool {
+  require not old_runs.is_empty(), not new_runs.is_empty()
+
+  spec own = (judge.mean(old_runs), judge.mean(new_runs))
+  claim result == is_borne_out(verdict, own, @mean(old_runs), @mean(new_runs), tolerance)
+
   (before, after) = (@mean(old_runs), @mean(new_runs))
-  if is_beyond(after, before, tolerance) { return verdict == :slower }
-  if is_beyond(before, after, tolerance) { return verdict == :faster }
+  if is_beyond(after, before, tolerance) {
+    return verdict == :slower and @shows_half(new_runs, old_runs)
+  }
+
+  if is_beyond(before, after, tolerance) {
+    return verdict == :faster and @shows_half(old_runs, new_runs)
+  }
 
   verdict == :equivalent
+}
+
+fn Doubt.shows_half(self, slower: [Run], faster: [Run]) -> Bool {
+  half = (judge.mean(slower) - judge.mean(faster)) / 2.0
+
+  // Exactly half will do, so this allows for the most that rounding the four means can lose.
+  rounding = (@mean(slower) + judge.mean(slower)) * 1e-15
+  @mean(slower) - @mean(faster) >= half - rounding
 }
 
 fn is_beyond(mean: F64, other: F64, tolerance: Tolerance) -> Bool {

@@ -1,5 +1,5 @@
 import random
-import ./samples { usual }
+import ./samples { runs_at, usual }
 
 // What a new build takes, as a percentage of the old one.
 table Truth  | percent: Int {
@@ -70,5 +70,41 @@ test "warm-up that ends before the last quarter is never most of a change that s
   change = judge.mean(warm) - judge.mean(cold)
   for ruling in [Ruling.of(cold, warm, usual), Ruling.of(warm, cold, usual)] {
     if ruling.verdict is :slower | :faster { expect true_change / change > 0.499_999 }
+  }
+}
+
+// Runs whose means are these sums of 21 timings, which few floats hold exactly. This doubt's means
+// come from `others`.
+fn Doubt.runs_with(self, sums: [Int], others: [Int]) -> List<Run> {
+  var runs = runs_at(sums.map(sum => F64(sum) / 21.0))
+  for at, edit run in runs {
+    mean = F64(others[at]) / 21.0
+    if self == :spikes { run.ordinary_mean = mean } else { run.late_mean = mean }
+  }
+
+  runs
+}
+
+test "exactly half of a change bears it out, however the means round, and less doesn't" (
+  seed: u64,
+) {
+  var rng = random.new(seed)
+  (level, run_count) = (10.pow(rng.between(4, 12)), rng.between(3, 9))
+  sums = List.filled_by(run_count, _ => level + rng.below(50))
+  rises = List.filled_by(run_count, _ => level / 3 + rng.below(50))
+  (doubt, shortfall) = (each(Doubt.not_settled, Doubt.spikes), each(0, 1))
+  faster = doubt.runs_with(sums, sums)
+  slower = doubt.runs_with(
+    List.filled_by(run_count, at => sums[at] + 2 * rises[at] + if at == 0 { shortfall } else { 0 }),
+    List.filled_by(run_count, at => sums[at] + rises[at]),
+  )
+
+  doubts: List<Doubt> = if shortfall == 0 { [] } else { [doubt] }
+  for (old_runs, new_runs, judged) in [
+    (faster, slower, Verdict.slower),
+    (slower, faster, Verdict.faster),
+  ] {
+    verdict = if shortfall == 0 { judged } else { :needs_more_runs }
+    expect Ruling.of(old_runs, new_runs, usual) == Ruling { verdict, doubts }
   }
 }
