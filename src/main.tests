@@ -661,6 +661,49 @@ test "a count may be 0+0 for precision, or too many for either" with scenarios {
   })
 }
 
+test "exactly the tolerance isn't beyond it, for a verdict, late means or a plan" with scenarios {
+  with_tool(() => {
+    for (name, old_level, new_level) in [
+      ("at", 3000, 3069),
+      ("back", 3069, 3000),
+      ("past", 3000, 3070),
+    ] {
+      write_alike("old/{name}", 3, 1000, _ => old_level)
+      write_alike("new/{name}", 3, 1000, _ => new_level)
+    }
+
+    write_alike("old/late", 3, 1000, _ => 3000)
+    write_alike("new/late", 3, 1000, at => if at < 750 { 3000 } else { 3069 })
+    stdout = """
+      benchmark  verdict          change  margin  old mean  new mean  runs
+      at         needs more runs  +2.30%  ±0.00%   3000.00   3069.00   3+3
+      back       needs more runs  -2.25%  ±0.00%   3069.00   3000.00   3+3
+      late       equivalent       +0.57%  ±0.18%   3000.00   3017.25   3+3
+      past       slower           +2.33%  ±0.00%   3000.00   3070.00   3+3
+
+      benchmark  more for a verdict  more for precision
+      at                   too many                 0+0
+      back                 too many                 0+0
+
+      """
+    expect run_command("old new -t 2.3 --plan") == CommandResult { exit_code: 1, stdout }
+  })
+}
+
+test "nor is it if a mean is what's rounded" with scenarios {
+  with_tool(() => {
+    write_alike("old/parse", 2, 40, _ => 52)
+    write_alike("new/parse", 4, 40, _ => 57)
+    write_file("new/parse/5", "58\n".repeat(40))
+    stdout = """
+      benchmark  verdict           change  margin  old mean  new mean  runs
+      parse      needs more runs  +10.00%  ±4.33%     52.00     57.20   2+5
+
+      """
+    expect run_command("old new -t 10") == CommandResult { exit_code: 3, stdout }
+  })
+}
+
 test "a plan uses the given tolerance and confidence" with scenarios {
   with_tool(() => {
     write_flat("old/four", [1000, 1001, 999, 1400])
