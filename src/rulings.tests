@@ -108,3 +108,35 @@ test "exactly half of a change bears it out, however the means round, and less d
     expect Ruling.of(old_runs, new_runs, usual) == Ruling { verdict, doubts }
   }
 }
+
+// Three runs a build, whose means go from one figure to the other. Given a doubt, only its means
+// do.
+fn ruling_on(from: F64, to: F64, doubt: Doubt?, policy: Policy) -> Ruling {
+  old_runs = runs_at([from, from, from])
+  new_runs = match doubt {
+    none => runs_at([to, to, to])
+    some(:not_settled) => old_runs.map(run => Run { ..run, late_mean: to })
+    some(:stalls) => old_runs.map(run => Run { ..run, uncapped_mean: to })
+    some(:spikes) => old_runs.map(run => Run { ..run, ordinary_mean: to })
+  }
+
+  Ruling.of(old_runs, new_runs, policy)
+}
+
+test "every kind of mean is beyond the tolerance only past a billionth of it" (seed: u64) {
+  var rng = random.new(seed)
+  (hundredths, scale) = (rng.between(1, 10_000), rng.between(1, 1000))
+  policy = Policy { ..usual, tolerance: F64(hundredths) / 100.0 }
+
+  // Before they're rounded, the means differ by the tolerance and this many ten-billionths of it.
+  excess = each(0, 9, 11)
+  (sum, rise) = (scale * 10.pow(14), scale * hundredths * (10.pow(10) + excess))
+  (low, high) = (F64(sum) / 7e6, F64(sum + rise) / 7e6)
+  for (from, to, beyond) in [(low, high, Verdict.slower), (high, low, Verdict.faster)] {
+    verdict = if excess > 10 { beyond } else { :needs_more_runs }
+    expect ruling_on(from, to, none, policy) == Ruling { verdict, doubts: [] }
+    for doubt in Doubt.all {
+      expect ruling_on(from, to, doubt, policy).doubts.has(doubt) == (excess > 10)
+    }
+  }
+}
