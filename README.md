@@ -143,7 +143,9 @@ A plan has its limits:
    Runs are never taken to agree more closely than their own variances allow.
 4. **Verdict.** A build is *slower* or *faster* if the change is beyond both its margin and the
    tolerance, and *equivalent* if the change and its whole margin are within the tolerance.
-   Anything else *needs more runs*, as does a build with fewer than two.
+   Anything else *needs more runs*, as does a build with fewer than two. To allow for rounding, a
+   change is *beyond* the tolerance only if it exceeds it by more than a billionth of the tolerance.
+   That goes for every kind of mean, and for a plan.
 5. **Withholding.** Any other verdict becomes *needs more runs*, with a line that says why, if:
    - **Not settled.** The builds' *late means* don't bear it out. A run's late mean is of its capped
      timings after the first three quarters of its full blocks, rounded down.
@@ -156,9 +158,9 @@ A plan has its limits:
    All three go on to the run's last timing, and a build's is the mean of its runs'.
 
    Two means *bear out* a verdict if they say the same, with no margin. They say slower or faster if
-   they differ by more than the tolerance, as a share of the lower one, and else equivalent. For
+   their change is beyond the tolerance, as a share of the lower one, and else equivalent. For
    slower or faster, they also have to differ by at least half as much as the builds' means do, in
-   units.
+   units. Exactly half will do.
 
 ## Speed
 A nightly comparison of 400 cached runs of a million timings (2 GB) takes about 0.13 s and 6 MB on
@@ -183,7 +185,7 @@ Each core takes one run at a time, and reads it in one of two ways, which give t
 ## What's proved, and what's tested
 The proofs below are about following the rules on this page, and not about whether those rules reach
 the true answer. They suppose that no file changes while the command runs. Means and margins are
-floating-point numbers, so a change of exactly the tolerance may count as beyond it.
+floating-point numbers, good to about 15 digits, and the proofs are about those numbers as rounded.
 
 **Proved of each run,** whether it's streamed or read whole. These proofs are against two short
 models that share no code with the program: src/line_model.stet says what a file holds, and
@@ -249,7 +251,8 @@ from the library's quick search is checked, and if it's wrong, the timings are s
 - That a clear warm-up in the first half doesn't decide a verdict, and that frequent stalls do.
 - That a longer warm-up, short of the last quarter, is never most of a change that stands, and gives
   no wrong verdict on runs that closely agree.
-- That exactly half of a change bears it out, however the means are rounded.
+- That rounding neither takes exactly the tolerance beyond it, nor leaves exactly half of a change
+  short of half. The first can fail if the tolerance is below about 0.0001%.
 - That evenly spaced stalls which double a run's time never pass. That's tested only on runs that
   closely agree, and can fail on runs that differ.
 - That a plan is printed as it was worked out, that it changes no other line and no exit code, and

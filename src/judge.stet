@@ -55,9 +55,15 @@ pub spec fn is_called_for(
 ) -> Bool {
   (rise, most_rise) = (after - before, before * percent / 100.0)
   (fall, most_fall) = (before - after, after * percent / 100.0)
-  (given == :slower) == (after > before and rise > margin and rise > most_rise)
-    and (given == :faster) == (after < before and fall > margin and fall > most_fall)
+  (given == :slower) == (rise > margin and has_risen(before, after, percent))
+    and (given == :faster) == (fall > margin and has_risen(after, before, percent))
     and (given == :equivalent) == (rise + margin <= most_rise and fall + margin <= most_fall)
+}
+
+// A rise is beyond the tolerance if it exceeds it by more than a billionth of the tolerance.
+pub spec fn has_risen(from: F64, to: F64, percent: F64) -> Bool {
+  most = from * percent / 100.0
+  to > from and to - from - most > most * 1e-9
 }
 
 pub fn decide(old_mean: Estimate?, new_mean: Estimate?, tolerance: Tolerance) -> Verdict {
@@ -85,16 +91,23 @@ pub fn decide(old_mean: Estimate?, new_mean: Estimate?, tolerance: Tolerance) ->
 // Whether a build is surely slower than the other, and probably by more than the tolerance.
 fn is_slower(build: Estimate, other: Estimate, tolerance: Tolerance) -> Bool {
   gap = difference(other, build)
-  build.value > other.value and gap.value > gap.margin and gap.value > allowance(other, tolerance)
+  gap.value > gap.margin and is_beyond(build.value, other.value, tolerance)
+}
+
+// Whether a mean is above the other by more than the tolerance. The billionth keeps rounding from
+// taking a change of exactly the tolerance past it.
+pub fn is_beyond(mean: F64, other: F64, tolerance: Tolerance) -> Bool {
+  allowed = allowance(other, tolerance)
+  mean > other and mean - other - allowed > allowed * 1e-9
 }
 
 // Whether a build is surely no slower than the other by more than the tolerance.
 fn is_within(build: Estimate, other: Estimate, tolerance: Tolerance) -> Bool {
   gap = difference(other, build)
-  gap.value + gap.margin <= allowance(other, tolerance)
+  gap.value + gap.margin <= allowance(other.value, tolerance)
 }
 
-fn allowance(build: Estimate, tolerance: Tolerance) -> F64 { build.value * tolerance / 100.0 }
+fn allowance(mean: F64, tolerance: Tolerance) -> F64 { mean * tolerance / 100.0 }
 
 // How much longer the new build takes, or none if either has too few runs to tell.
 pub fn change(old_runs: [Run], new_runs: [Run], confidence: Confidence) -> Estimate? {

@@ -63,9 +63,9 @@ pub fn Ruling.of(old_runs: [Run], new_runs: [Run], policy: Policy) -> Ruling {
   Ruling { verdict: if doubts.is_empty() { verdict } else { :needs_more_runs }, doubts }
 }
 
-// Two means say "slower" or "faster" if they differ by more than the tolerance, as a share of the
-// lower one, and else "equivalent". To bear out a change, they also have to differ by at least half
-// as much as the builds' own means, but for rounding.
+// Two means say "slower" or "faster" if their change is beyond the tolerance, and else
+// "equivalent". To bear out a change, they also have to differ by at least half as much as the
+// builds' own means, but for rounding.
 spec fn is_borne_out(
   verdict: Verdict,
   own: (F64, F64),
@@ -76,8 +76,8 @@ spec fn is_borne_out(
   opaque
 
   (rise, fall) = (after - before, before - after)
-  has_risen = after > before and rise > before * percent / 100.0
-  has_fallen = after < before and fall > after * percent / 100.0
+  has_risen = judge.has_risen(before, after, percent)
+  has_fallen = judge.has_risen(after, before, percent)
   match verdict {
     :slower => has_risen and rise >= (own.1 - own.0) / 2.0 - (after + own.1) * 1e-15
     :faster => has_fallen and fall >= (own.0 - own.1) / 2.0 - (before + own.0) * 1e-15
@@ -101,11 +101,11 @@ fn Doubt.bears_out(
   claim result == is_borne_out(verdict, own, @mean(old_runs), @mean(new_runs), tolerance)
 
   (before, after) = (@mean(old_runs), @mean(new_runs))
-  if is_beyond(after, before, tolerance) {
+  if judge.is_beyond(after, before, tolerance) {
     return verdict == :slower and @shows_half(new_runs, old_runs)
   }
 
-  if is_beyond(before, after, tolerance) {
+  if judge.is_beyond(before, after, tolerance) {
     return verdict == :faster and @shows_half(old_runs, new_runs)
   }
 
@@ -118,10 +118,6 @@ fn Doubt.shows_half(self, slower: [Run], faster: [Run]) -> Bool {
   // Exactly half will do, so this allows for the most that rounding the four means can lose.
   rounding = (@mean(slower) + judge.mean(slower)) * 1e-15
   @mean(slower) - @mean(faster) >= half - rounding
-}
-
-fn is_beyond(mean: F64, other: F64, tolerance: Tolerance) -> Bool {
-  mean > other and mean - other > other * tolerance / 100.0
 }
 
 // A build's mean of the kind that this doubt rests on.
