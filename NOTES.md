@@ -10,7 +10,8 @@ None.
 3. Swapping the builds swaps faster with slower, and changes no other verdict. It withholds the same
    verdicts, for the same reasons.
 4. Differences between repeated runs aren't blamed on the build, and noise is never taken as
-   evidence that two builds are equivalent.
+   evidence that two builds are equivalent. That supposes that the builds' runs are about equally
+   long, and that each day or machine has as many of one as of the other. Neither is checked.
 5. Warm-up that ends before the last quarter, and rare spikes, can withhold a verdict. They don't
    decide one unless they make up at most half of the change, come together, or the spikes escape or
    move the caps. A slowdown in many iterations isn't capped away.

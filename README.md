@@ -41,6 +41,8 @@ For a verdict that you can trust:
   can one that's small beside the noise.
 - Take thousands of timings in a run. In a short one, the caps can keep a stall out of the mean even
   if it's much more common than 1 in 100.
+- Make both builds' runs about equally long, since the caps hide more of a short one. If both take
+  1000, and 10000 in every 20th timing, runs of 2,000 timings are 45% "slower" than runs of 40.
 - Let the runs finish first, and keep copies of them elsewhere. A copy counts as another run.
 
 ## When a verdict is withheld
@@ -110,6 +112,12 @@ called faster or slower much more often than the confidence says.
 `--more-new`. They may be numbered from 1 again.
 
     slowdown mon/old mon/new --more-old tue/old --more-new tue/new
+
+**Only combine runs from different days or machines if each day or machine has as many runs of one
+build as of the other,** whatever the plan says. Otherwise a slow day counts against the build that
+ran more on it: taking a plan's `0+7` on a day that's 10% slower can make an unchanged build
+"slower" by 7%. So take an uneven plan's runs on the same day and machine as the first ones, or else
+start again with as many of each build.
 
 A build's runs are those in all of its folders, and they all weigh the same. A folder may have
 benchmarks that the others lack, or none at all. A build's first folder is number 1, and its further
