@@ -1,7 +1,11 @@
 # Notes
 
 ## Open questions
-None.
+Should rare spikes be kept from deciding a verdict in these two cases too? The rule for bearing out
+lets both stand, so for now README.md lists them as limits.
+- They move the caps. Both builds take 1000, and 20000 in 1 timing of 125, which is capped. With a
+  spike in 1 old timing of 300, the old caps take the slow path in, and it's "faster" by 22%.
+- They come with a long warm-up, which is in the ordinary mean while they're in the late mean.
 
 ## Rules that must always hold
 1. Every timing is counted once, as warm-up, capped or ordinary, exactly as in the plain version.
@@ -13,8 +17,8 @@ None.
    evidence that two builds are equivalent. That supposes that the builds' runs are about equally
    long, and that each day or machine has as many of one as of the other. Neither is checked.
 5. Warm-up that ends before the last quarter, and rare spikes, can withhold a verdict. They don't
-   decide one unless they make up at most half of the change, come together, or the spikes escape or
-   move the caps. A slowdown in many iterations isn't capped away.
+   decide one unless they make up at most half of the change, both happen at once, or the spikes
+   escape or move the caps. A slowdown in many iterations isn't capped away.
 6. No benchmark, run or timing is silently left out. Input that can't be read stops the command.
 7. Withholding only ever turns a verdict into "needs more runs", and always says why.
 8. No verdict stands that the late means or the ordinary means fail to bear out, or that the

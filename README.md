@@ -68,10 +68,10 @@ help.
   own: fix them, or count them as a cost of that build.
 
 These can still mislead, with no line:
-- Warm-up or spikes that make up at most half of a change, which can still tip it past its margin.
+- Warm-up or spikes that make up at most half of a change, which can still tip it.
 - Warm-up that reaches the last quarter of a run.
-- Warm-up that passes the middle of a run and spikes, both at once. The late mean includes the capped
-  spikes, and the ordinary mean the rest of the warm-up, so each can seem to bear the other out.
+- Spikes in runs whose warm-up passes the middle. The late mean includes the capped spikes, and the
+  ordinary mean what's left of the warm-up, so both can bear out a change that isn't there.
 - Stalls that vary too much between runs to be told from noise. With three runs, a fifth either way
   is too much.
 - Rare stalls that come only in the first half of a run.
@@ -223,8 +223,10 @@ from the program. Working those out from the runs, which is step 3, is only test
 - Otherwise, unless it's withheld, it's "slower" or "faster" just when the change is beyond both its
   margin and the tolerance, and "equivalent" just when the change and its whole margin are within
   the tolerance.
-- It's withheld for each reason just when step 5 says. That doesn't catch every long warm-up, stall
-  or spike: "When a verdict is withheld" lists what can still mislead.
+- It's withheld for each reason just when step 5 says. So no verdict stands that the late means or
+  the ordinary means fail to bear out, where "half" allows for rounding in their 15th digit. That
+  doesn't catch every long warm-up, stall or spike: "When a verdict is withheld" lists what can
+  still mislead.
 - Withholding only ever turns a verdict into "needs more runs", and a verdict has a reason just when
   it was withheld.
 - "Slower" always has the higher mean, and "faster" the lower. Builds whose means differ by more
@@ -244,8 +246,9 @@ from the program. Working those out from the runs, which is step 3, is only test
 - A run is only called odd if it meets the rule for that. That none is missed is only tested.
 
 **Checked at run time:** it isn't proved that the command always reaches an answer. An overflow, an
-index out of range or an impossible figure in the search for warm-up would stop it. A percentile
-from the library's quick search is checked, and if it's wrong, the timings are sorted instead.
+index out of range, an impossible figure in the search for warm-up or a run with no ordinary timing
+would stop it. A percentile from the library's quick search is checked, and if it's wrong, the
+timings are sorted instead.
 
 **Only tested:**
 - That ordinary runs are streamed, and ordinary lines are read with vectors. Code that always fell
