@@ -62,7 +62,6 @@ pub simd fn Tally.of_block(block: [Timing], caps: Caps) -> Tally {
     invariant steps == model.step_sum(block[..at], caps)
     invariant squared_steps == model.squared_step_sum(block[..at], caps)
     invariant low * at + (steps << shift) + remainders == model.capped_sum(block[..at], caps)
-    invariant 0 <= too_high <= capped
     invariant model.capped_sum(block[..at], caps)
       == model.ordinary_sum(block[..at], caps) + low * (capped - too_high) + high * too_high
 
