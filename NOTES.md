@@ -1,50 +1,40 @@
 # Notes
 
-## Open questions
-Should rare spikes be kept from deciding a verdict in these two cases too? The rule for bearing out
-lets both stand, so for now README.md lists them as limits.
-- They move the caps. Both builds take 1000, and 20000 in 1 timing of 125, which is capped. With a
-  spike in 1 old timing of 300, the old caps take the slow path in, and it's "faster" by 22%.
-- They come with a long warm-up, which is in the ordinary mean while they're in the late mean.
-
 ## Rules that must always hold
-1. Every timing is counted once, as warm-up, capped or ordinary, exactly as in the plain version.
+1. Every timing is counted once, as warm-up, capped or ordinary, exactly as in the plain version. No
+   benchmark or run is silently left out, and input that can't be read stops the command.
 2. One run of a build never yields a verdict, however many timings or names it has, or however many
    of the build's folders lead to it.
-3. Swapping the builds swaps faster with slower, and changes no other verdict. It withholds the same
-   verdicts, for the same reasons.
+3. Swapping the builds swaps faster with slower, and the two sides of each count in a plan. It
+   changes no other verdict, no reason for withholding one, and no finding that a run is odd.
 4. Differences between repeated runs aren't blamed on the build, and noise is never taken as
    evidence that two builds are equivalent. That supposes that the builds' runs are about equally
    long, and that each day or machine has as many of one as of the other. Neither is checked.
 5. Warm-up that ends before the last quarter, and rare spikes, can withhold a verdict. They don't
    decide one unless they make up at most half of the change, both happen at once, or the spikes
    escape or move the caps. A slowdown in many iterations isn't capped away.
-6. No benchmark, run or timing is silently left out. Input that can't be read stops the command.
-7. Withholding only ever turns a verdict into "needs more runs", and always says why.
-8. No verdict stands that the late means or the ordinary means fail to bear out, or that the
-   uncapped means contradict, by the rules in README.md.
-9. Each estimate in a plan is the least that will do: its goal meets its rule, and no lower one
+6. A verdict is withheld if the late means or the ordinary means fail to bear it out, or if the
+   uncapped means contradict it, by the rules in README.md. Withholding only ever turns a verdict
+   into "needs more runs", and always says why.
+7. Each estimate in a plan is the least that will do: its goal meets its rule, and no lower one
    does. The count for a verdict is never `0+0`.
-10. Asking for a plan changes no verdict, no other line and no exit code. An odd run still counts in
-    everything.
-11. Swapping the builds swaps the two sides of each count in a plan, and finds the same runs odd.
-12. Moving a run to another of its build's folders changes no verdict, no count in a plan and no
-    exit code.
+8. Asking for a plan changes no verdict, no other line and no exit code. An odd run still counts in
+   everything.
+9. Moving a run to another of its build's folders changes no verdict, no count in a plan and no exit
+   code.
 
 ## Other rules
 - Blank lines, lines that start with `#`, and white space around a timing are skipped. The last line
   needs no newline. A timing is from 0 to 2^63 - 1. A fraction or a byte-order mark makes a bad
   line.
-- Every file in a benchmark's folder is a run, unless it's skipped. A skipped folder isn't entered.
-- Skipped names come in the folders' order, all of the old build's first, and ahead of any error. A
-  path is named once, even if its folder is given twice.
+- Every file in a benchmark's folder is a run, unless it's skipped.
+- A skipped folder isn't entered. Skipped names come in the folders' order, all of the old build's
+  first, and ahead of any error. A path is named once, even if its folder is given twice.
 - A file in place of a benchmark is an error, and so are a folder or a pipe in place of a run, a run
   with no timings, a link that leads out of the folder that it's in, a build's folder that's
   missing, and two builds with no benchmark in any of their folders.
-- Two names for one file among a build's runs of a benchmark, such as a `latest` link or a hard
-  link, are an error, even in different folders. So a folder with runs can't be given twice for one
-  build. The error gives the earlier run's path if it's in another folder, and else its file's name.
-  Separate files with the same contents are separate runs, and the two builds may share a folder.
+- The error for two names of one run, such as a `latest` link or a hard link, gives the earlier
+  run's path if it's in another folder, and else its file's name. The two builds may share a folder.
 - A run is read up to the size that its file had when it was opened. One that shrinks is an error.
   An unfinished run is read as it is, even if it's cut off inside a number.
 - A benchmark that one build lacks has no runs there, so it needs more runs.
@@ -58,5 +48,4 @@ lets both stand, so for now README.md lists them as limits.
   are all 0 need more runs.
 - If a run's caps are 2^27 units apart or more, its variance and its block sums use only the top 27
   bits of each timing's distance from the low cap. Its counts and its four means use every bit.
-- An odd run is called by the name that `--runs` gives it, and not by its position.
 - No margin is 0, so precision takes `too many` runs if the tolerance or either mean is 0.
