@@ -2,31 +2,23 @@
 import file_details
 import random
 import server/scenarios { CommandResult, main_host, run_command, start_command, write_file }
+import ./command/fixtures {
+  Truth, slow_path, slow_to_warm, stall_at, write_close_runs, write_equal_runs, write_flat_runs,
+  write_spiky_runs,
+}
 
 fn with_tool(scene: fn()) { scenarios.run(main, autostart: false, scene) }
 
-// Writes a run for each level. It has 10 slow timings, and then 90 within 1 of the level, apart
-// from one spike.
-fn write_runs(folder: Str, levels: [Int]) {
-  for run, level in levels {
-    timings = List.filled_by(100, at => {
-      if at < 10 { level * 3 } else if at == 70 { level * 50 } else { level - 1 + at % 3 }
-    })
-
-    write_file("{folder}/{run + 1}", timings.map(timing => "{timing}\n").join(""))
-  }
-}
-
 fn write_suite() {
-  write_runs("a/parse", [1000, 1002, 1004])
-  write_runs("b/parse", [1100, 1102, 1104])
-  write_runs("a/hash", [500, 500, 501])
-  write_runs("b/hash", [500, 501, 501])
-  write_runs("a/busy", [700, 701, 702])
-  write_runs("b/busy", [700, 701, 1100])
-  write_runs("a/once", [100])
-  write_runs("b/once", [900])
-  write_runs("b/added", [40, 40])
+  write_spiky_runs("a/parse", [1000, 1002, 1004])
+  write_spiky_runs("b/parse", [1100, 1102, 1104])
+  write_spiky_runs("a/hash", [500, 500, 501])
+  write_spiky_runs("b/hash", [500, 501, 501])
+  write_spiky_runs("a/busy", [700, 701, 702])
+  write_spiky_runs("b/busy", [700, 701, 1100])
+  write_spiky_runs("a/once", [100])
+  write_spiky_runs("b/once", [900])
+  write_spiky_runs("b/added", [40, 40])
 }
 
 test "every benchmark of either build gets a verdict" with scenarios {
@@ -58,7 +50,7 @@ test "every benchmark of either build gets a verdict" with scenarios {
 
 test "--runs accounts for each run's timings" with scenarios {
   with_tool(() => {
-    write_runs("a/x", [1000])
+    write_spiky_runs("a/x", [1000])
     write_file("b/x/first", "90\n10\n12\n14\n")
     stdout = """
       benchmark  verdict          change  margin  old mean  new mean  runs
@@ -99,8 +91,8 @@ test "each run is printed under its own benchmark, build and name" with scenario
 
 test "the options move the verdict and the exit code" with scenarios {
   with_tool(() => {
-    write_runs("a/x", [1000, 1010, 1020])
-    write_runs("b/x", [1050, 1060, 1070])
+    write_spiky_runs("a/x", [1000, 1010, 1020])
+    write_spiky_runs("b/x", [1050, 1060, 1070])
     expect run_command("a b").exit_code == 3
     expect run_command("a b --confidence 95").exit_code == 1
     expect run_command("b a --confidence 95").exit_code == 0
@@ -166,8 +158,8 @@ fn add_link(link: Link, folder: Path, name: Str) {
 test "a link to a run isn't a second run" with scenarios {
   link = each(Link.all)
   with_tool(() => {
-    write_runs("a/x", [1000])
-    write_runs("b/x", [2000])
+    write_spiky_runs("a/x", [1000])
+    write_spiky_runs("b/x", [2000])
     add_link(link, "a/x", "latest")
     add_link(link, "b/x", "latest")
     expect run_command("a b") == refusal("a/x/latest: it's the same file as the run 1")
@@ -177,8 +169,8 @@ test "a link to a run isn't a second run" with scenarios {
 test "a linked run is refused in either build, but equal runs aren't" with scenarios {
   (link, build) = (each(Link.all), each("a", "b"))
   with_tool(() => {
-    write_runs("a/x", [1000, 1000, 1000])
-    write_runs("b/x", [1000, 1000, 1000])
+    write_spiky_runs("a/x", [1000, 1000, 1000])
+    write_spiky_runs("b/x", [1000, 1000, 1000])
     expect run_command("a b").exit_code == 0
 
     add_link(link, "./{build}/x", "latest")
@@ -200,34 +192,17 @@ test "a long run is counted in full, and its bad line is named" with scenarios {
 
 test "a reader that goes away ends the tool with 141" with scenarios {
   with_tool(() => {
-    write_runs("a/x", [10])
+    write_spiky_runs("a/x", [10])
     process = start_command("a a")
     process.close_output()
     expect process.wait_for_exit(1m) == 141
   })
 }
 
-// Writes three runs, each 1 slower than the one before.
-fn write_three(folder: Str, size: Size, timing_at: fn(Int) -> Int) {
-  for run in 0..3 {
-    write_file("{folder}/{run + 1}", List.filled_by(size, at => "{timing_at(at) + run}\n").join(""))
-  }
-}
-
-fn write_alike(folder: Str, run_count: Size, size: Size, timing_at: fn(Int) -> Int) {
-  timings = List.filled_by(size, at => "{timing_at(at)}\n").join("")
-  for run in 1..=run_count { write_file("{folder}/{run}", timings) }
-}
-
-// Of 40 timings, the first 60% are warm-up.
-fn slow_to_warm(at: Int) -> Int {
-  if at < 24 { 3000 } else { 1000 }
-}
-
 test "a verdict that the late means contradict is withheld" with scenarios {
   with_tool(() => {
-    write_three("old/parse", 40, slow_to_warm)
-    write_three("new/parse", 40, _ => 1200)
+    write_close_runs("old/parse", 40, slow_to_warm)
+    write_close_runs("new/parse", 40, _ => 1200)
     stdout = """
       benchmark  verdict           change   margin  old mean  new mean  runs
       parse      needs more runs  -45.43%  ±40.85%   2201.00   1201.00   3+3
@@ -242,8 +217,8 @@ test "a verdict that the late means contradict is withheld" with scenarios {
 test "late means may differ by the tolerance, and no more" with scenarios {
   with_tool(() => {
     for (name, late) in [("at", 1099), ("past", 1100)] {
-      write_three("old/{name}", 40, _ => 999)
-      write_three("new/{name}", 40, at => if at < 30 { 999 } else { late })
+      write_close_runs("old/{name}", 40, _ => 999)
+      write_close_runs("new/{name}", 40, at => if at < 30 { 999 } else { late })
     }
 
     stdout = """
@@ -266,7 +241,7 @@ test "warm-up doesn't make a verdict out of runs that differ" with scenarios {
       write_file("old/parse/{run + 1}", "{3 * level}\n".repeat(600) + "{level}\n".repeat(400))
     }
 
-    write_alike("new/parse", 5, 1000, _ => 1030)
+    write_equal_runs("new/parse", 5, 1000, _ => 1030)
     stdout = """
       benchmark  verdict           change   margin  old mean  new mean  runs
       parse      needs more runs  -55.83%  ±26.06%   2332.00   1030.00   5+5
@@ -281,9 +256,9 @@ test "warm-up doesn't make a verdict out of runs that differ" with scenarios {
 test "late means may show exactly half of a change, and no less" with scenarios {
   with_tool(() => {
     for (name, swapped, early) in [("at", "back", 1260), ("under", "under-back", 1264)] {
-      for folder in ["old/{name}", "new/{swapped}"] { write_alike(folder, 3, 40, _ => 1000) }
+      for folder in ["old/{name}", "new/{swapped}"] { write_equal_runs(folder, 3, 40, _ => 1000) }
       for folder in ["new/{name}", "old/{swapped}"] {
-        write_alike(folder, 3, 40, at => if at < 25 { early } else { 1100 })
+        write_equal_runs(folder, 3, 40, at => if at < 25 { early } else { 1100 })
       }
     }
 
@@ -304,8 +279,8 @@ test "late means may show exactly half of a change, and no less" with scenarios 
 
 test "a benchmark that needed more runs anyway gets no reason" with scenarios {
   with_tool(() => {
-    write_three("old/parse", 40, slow_to_warm)
-    write_three("new/parse", 40, _ => 1200)
+    write_close_runs("old/parse", 40, slow_to_warm)
+    write_close_runs("new/parse", 40, _ => 1200)
     result = run_command("old new -c 99.9")
     expect (result.exit_code, result.stdout.lines().size) == (3, 2)
   })
@@ -313,18 +288,11 @@ test "a benchmark that needed more runs anyway gets no reason" with scenarios {
 
 test "a name can't break its reason's line" with scenarios {
   with_tool(() => {
-    write_three("old/a\nb", 40, slow_to_warm)
-    write_three("new/a\nb", 40, _ => 1200)
+    write_close_runs("old/a\nb", 40, slow_to_warm)
+    write_close_runs("new/a\nb", 40, _ => 1200)
     expect run_command("old new").stdout.lines()[3..]
       == ["a\u{fffd}b: not settled, late mean 1001.00 to 1201.00"]
   })
-}
-
-// What a new build takes once it's warm, where the old one takes 1,000.
-table Truth  | level: Int {
-  faster     | 800
-  equivalent | 1000
-  slower     | 1200
 }
 
 // The verdict on the only benchmark of two builds.
@@ -340,7 +308,7 @@ test "no warm-up that ends before the last quarter gives a wrong verdict" (seed:
     for (build, level) in [("old", 1000), ("new", truth.level)] {
       size = rng.between(40, 700)
       (warm_up, cold) = (rng.below(size * 7 / 10), rng.between(100, 5000))
-      write_three("{build}/x", size, at => if at < warm_up { cold } else { level })
+      write_close_runs("{build}/x", size, at => if at < warm_up { cold } else { level })
       if warm_up > size * 4 / 10 { is_early = false }
     }
 
@@ -349,15 +317,10 @@ test "no warm-up that ends before the last quarter gives a wrong verdict" (seed:
   })
 }
 
-// One timing in 20 stalls, which the caps of a run of 40 hide.
-fn stall_at(at: Int, stall: Int = 20_000) -> Int {
-  if at % 20 == 9 { stall } else { 0 }
-}
-
 test "a verdict that the uncapped means contradict is withheld" with scenarios {
   with_tool(() => {
-    write_three("old/parse", 40, _ => 1000)
-    write_three("new/parse", 40, at => 1000 + stall_at(at))
+    write_close_runs("old/parse", 40, _ => 1000)
+    write_close_runs("new/parse", 40, at => 1000 + stall_at(at))
     stdout = """
       benchmark  verdict          change  margin  old mean  new mean  runs
       parse      needs more runs  +0.00%  ±0.81%   1001.00   1001.03   3+3
@@ -379,10 +342,10 @@ test "a verdict that the uncapped means contradict is withheld" with scenarios {
 
 test "swapped builds are withheld too, with the reasons in the table's order" with scenarios {
   with_tool(() => {
-    write_three("old/parse", 40, slow_to_warm)
-    write_three("new/parse", 40, _ => 1200)
-    write_three("old/alloc", 40, _ => 1000)
-    write_three("new/alloc", 40, at => 900 + stall_at(at))
+    write_close_runs("old/parse", 40, slow_to_warm)
+    write_close_runs("new/parse", 40, _ => 1200)
+    write_close_runs("old/alloc", 40, _ => 1000)
+    write_close_runs("new/alloc", 40, at => 900 + stall_at(at))
     stdout = """
       benchmark  verdict           change   margin  old mean  new mean  runs
       alloc      needs more runs  +11.09%   ±0.90%    901.03   1001.00   3+3
@@ -398,8 +361,8 @@ test "swapped builds are withheld too, with the reasons in the table's order" wi
 
 test "a benchmark can have two reasons" with scenarios {
   with_tool(() => {
-    write_three("old/parse", 40, slow_to_warm)
-    write_three("new/parse", 40, at => 1200 + stall_at(at, 10_000_000_000))
+    write_close_runs("old/parse", 40, slow_to_warm)
+    write_close_runs("new/parse", 40, at => 1200 + stall_at(at, 10_000_000_000))
     stdout = """
       benchmark  verdict           change   margin  old mean  new mean  runs
       parse      needs more runs  -45.43%  ±40.85%   2201.00   1201.03   3+3
@@ -414,10 +377,10 @@ test "a benchmark can have two reasons" with scenarios {
 
 test "a slowdown stands if the other means agree, even with stalls or drift" with scenarios {
   with_tool(() => {
-    for name in ["alloc", "leak", "parse"] { write_three("old/{name}", 40, _ => 1000) }
-    write_three("new/alloc", 40, at => 1100 + stall_at(at))
-    write_three("new/leak", 40, at => 1000 + 10 * at)
-    write_three("new/parse", 40, slow_to_warm)
+    for name in ["alloc", "leak", "parse"] { write_close_runs("old/{name}", 40, _ => 1000) }
+    write_close_runs("new/alloc", 40, at => 1100 + stall_at(at))
+    write_close_runs("new/leak", 40, at => 1000 + 10 * at)
+    write_close_runs("new/parse", 40, slow_to_warm)
     stdout = """
       benchmark  verdict            change   margin  old mean  new mean  runs
       alloc      slower             +9.99%   ±0.81%   1001.00   1101.03   3+3
@@ -434,13 +397,13 @@ test "a slowdown stands if the other means agree, even with stalls or drift" wit
 test "stalls in both builds, a lone spike and a slow start withhold nothing" with scenarios {
   with_tool(() => {
     for build in ["old", "new"] {
-      write_three("{build}/both", 40, at => 1000 + stall_at(at))
-      write_three("{build}/spike", 40, _ => 1000)
+      write_close_runs("{build}/both", 40, at => 1000 + stall_at(at))
+      write_close_runs("{build}/spike", 40, _ => 1000)
     }
 
     write_file("new/spike/2", "1001\n".repeat(33) + "50000\n" + "1001\n".repeat(6))
-    write_three("old/start", 40, _ => 1000)
-    write_three("new/start", 40, at => if at < 4 { 900_000 } else { 1000 })
+    write_close_runs("old/start", 40, _ => 1000)
+    write_close_runs("new/start", 40, at => if at < 4 { 900_000 } else { 1000 })
     stdout = """
       benchmark  verdict     change  margin  old mean  new mean  runs
       both       equivalent  +0.00%  ±0.81%   1001.03   1001.03   3+3
@@ -459,27 +422,27 @@ test "stalls that double the time of every run never pass" (seed: u64, truth: Tr
     size = rng.between(40, 700)
     period = rng.between(2, size / 2)
     (phase, stall) = (rng.below(period), (3000 * period) << rng.below(40))
-    write_three("steady/x", size, _ => 1000)
-    write_three("stalling/x", size, at => if at % period == phase { stall } else { truth.level })
+    write_close_runs("steady/x", size, _ => 1000)
+    write_close_runs("stalling/x", size, at => if at % period == phase {
+      stall
+    } else {
+      truth.level
+    })
+
     expect printed_verdict("steady stalling") is "slower" | "needs more runs"
     expect printed_verdict("stalling steady") is "faster" | "needs more runs"
   })
 }
 
-// One timing in 50 takes 20 times as long, which is too common to be capped.
-fn slow_path(at: Int, level: Int) -> Int {
-  if at % 50 == 49 { 20 * level } else { level }
-}
-
 test "capped spikes don't make a slower build faster" with scenarios {
   with_tool(() => {
-    write_alike("old/parse", 6, 2000, at => if at % 125 == 0 {
+    write_equal_runs("old/parse", 6, 2000, at => if at % 125 == 0 {
       1_000_000
     } else {
       slow_path(at, 1000)
     })
 
-    write_alike("new/parse", 6, 2000, at => slow_path(at, 1050))
+    write_equal_runs("new/parse", 6, 2000, at => slow_path(at, 1050))
     stdout = """
       benchmark  verdict           change   margin  old mean  new mean  runs
       parse      needs more runs  -13.32%  ±11.18%   1671.72   1449.00   6+6
@@ -494,18 +457,23 @@ test "capped spikes don't make a slower build faster" with scenarios {
 test "spikes that hide a change, or make most of one, withhold its verdict and its plan"
     with scenarios {
   with_tool(() => {
-    write_alike("old/hidden", 8, 400, at => if at % 100 == 0 { 3100 } else { 1000 + at % 2 * 1000 })
-    write_alike("new/hidden", 8, 400, at => 1021 + at % 2 * 1000)
-    write_alike("old/real", 2, 400, at => 1000 + at % 2 * 1000)
-    write_alike("new/real", 2, 400, at => if at % 100 == 0 {
+    write_equal_runs("old/hidden", 8, 400, at => if at % 100 == 0 {
+      3100
+    } else {
+      1000 + at % 2 * 1000
+    })
+
+    write_equal_runs("new/hidden", 8, 400, at => 1021 + at % 2 * 1000)
+    write_equal_runs("old/real", 2, 400, at => 1000 + at % 2 * 1000)
+    write_equal_runs("new/real", 2, 400, at => if at % 100 == 0 {
       1_000_000
     } else {
       1100 + at % 2 * 1100
     })
 
     for (name, level) in [("mostly", 1030), ("same", 1000)] {
-      write_alike("old/{name}", 3, 400, at => slow_path(at, 1000))
-      write_alike("new/{name}", 3, 400, at => if at % 100 == 0 {
+      write_equal_runs("old/{name}", 3, 400, at => slow_path(at, 1000))
+      write_equal_runs("new/{name}", 3, 400, at => if at % 100 == 0 {
         1_000_000
       } else {
         slow_path(at, level)
@@ -535,13 +503,13 @@ test "spikes that hide a change, or make most of one, withhold its verdict and i
 
 test "a benchmark can have all three reasons, which change no run's figures" with scenarios {
   with_tool(() => {
-    write_alike("old/parse", 3, 1000, at => if at % 50 == 0 and at < 750 {
+    write_equal_runs("old/parse", 3, 1000, at => if at % 50 == 0 and at < 750 {
       1_000_000
     } else {
       slow_path(at, 1000)
     })
 
-    write_alike("new/parse", 3, 1000, at => if at == 600 {
+    write_equal_runs("new/parse", 3, 1000, at => if at == 600 {
       1_000_000_000_000
     } else {
       slow_path(at, 1050)
@@ -570,10 +538,10 @@ test "a benchmark can have all three reasons, which change no run's figures" wit
 
 test "a benchmark that's skipped is named" with scenarios {
   with_tool(() => {
-    write_three("old/.NET startup", 4, _ => 1000)
-    write_three("new/.NET startup", 4, _ => 2000)
-    write_three("old/parse", 4, _ => 1000)
-    write_three("new/parse", 4, _ => 1000)
+    write_close_runs("old/.NET startup", 4, _ => 1000)
+    write_close_runs("new/.NET startup", 4, _ => 2000)
+    write_close_runs("old/parse", 4, _ => 1000)
+    write_close_runs("new/parse", 4, _ => 1000)
     stdout = """
       benchmark  verdict     change  margin  old mean  new mean  runs
       parse      equivalent  +0.00%  ±0.81%   1001.00   1001.00   3+3
@@ -609,19 +577,14 @@ test "every name in a build is either counted or named once" (seed: u64) with sc
   })
 }
 
-// Writes a run for each level, which is all 8 of its timings.
-fn write_flat(folder: Str, levels: [Int]) {
-  for run, level in levels { write_file("{folder}/{run + 1}", "{level}\n".repeat(8)) }
-}
-
 test "--plan has a row for each benchmark that needs more runs" with scenarios {
   with_tool(() => {
-    write_flat("old/load", [1000, 1001, 1002])
-    write_flat("new/load", [1200, 1201, 1202])
-    write_flat("old/parse", [970, 1000, 1030])
-    write_flat("new/parse", [1070, 1100, 1130])
-    write_flat("old/sort", [490, 500, 510])
-    write_flat("new/sort", [492, 502, 512])
+    write_flat_runs("old/load", [1000, 1001, 1002])
+    write_flat_runs("new/load", [1200, 1201, 1202])
+    write_flat_runs("old/parse", [970, 1000, 1030])
+    write_flat_runs("new/parse", [1070, 1100, 1130])
+    write_flat_runs("old/sort", [490, 500, 510])
+    write_flat_runs("new/sort", [492, 502, 512])
     stdout = """
       benchmark  verdict           change   margin  old mean  new mean  runs
       load       slower           +19.98%   ±0.81%   1001.00   1201.00   3+3
@@ -639,12 +602,12 @@ test "--plan has a row for each benchmark that needs more runs" with scenarios {
 
 test "a count may be 0+0 for precision, or too many for either" with scenarios {
   with_tool(() => {
-    write_flat("old/close", [999, 1000, 1001])
-    write_flat("new/close", [1017, 1018, 1019])
-    write_flat("old/edge", [990, 1000, 1010])
-    write_flat("new/edge", [1010, 1020, 1030])
-    write_flat("old/wild", [700, 1000, 1300])
-    write_flat("new/wild", [1100, 1400, 1700])
+    write_flat_runs("old/close", [999, 1000, 1001])
+    write_flat_runs("new/close", [1017, 1018, 1019])
+    write_flat_runs("old/edge", [990, 1000, 1010])
+    write_flat_runs("new/edge", [1010, 1020, 1030])
+    write_flat_runs("old/wild", [700, 1000, 1300])
+    write_flat_runs("new/wild", [1100, 1400, 1700])
     stdout = """
       benchmark  verdict           change    margin  old mean  new mean  runs
       close      needs more runs   +1.80%    ±0.81%   1000.00   1018.00   3+3
@@ -668,12 +631,12 @@ test "exactly the tolerance isn't beyond it, for a verdict, late means or a plan
       ("back", 3069, 3000),
       ("past", 3000, 3070),
     ] {
-      write_alike("old/{name}", 3, 1000, _ => old_level)
-      write_alike("new/{name}", 3, 1000, _ => new_level)
+      write_equal_runs("old/{name}", 3, 1000, _ => old_level)
+      write_equal_runs("new/{name}", 3, 1000, _ => new_level)
     }
 
-    write_alike("old/late", 3, 1000, _ => 3000)
-    write_alike("new/late", 3, 1000, at => if at < 750 { 3000 } else { 3069 })
+    write_equal_runs("old/late", 3, 1000, _ => 3000)
+    write_equal_runs("new/late", 3, 1000, at => if at < 750 { 3000 } else { 3069 })
     stdout = """
       benchmark  verdict          change  margin  old mean  new mean  runs
       at         needs more runs  +2.30%  ±0.00%   3000.00   3069.00   3+3
@@ -692,8 +655,8 @@ test "exactly the tolerance isn't beyond it, for a verdict, late means or a plan
 
 test "nor is it if a mean is what's rounded" with scenarios {
   with_tool(() => {
-    write_alike("old/parse", 2, 40, _ => 52)
-    write_alike("new/parse", 4, 40, _ => 57)
+    write_equal_runs("old/parse", 2, 40, _ => 52)
+    write_equal_runs("new/parse", 4, 40, _ => 57)
     write_file("new/parse/5", "58\n".repeat(40))
     stdout = """
       benchmark  verdict           change  margin  old mean  new mean  runs
@@ -706,10 +669,10 @@ test "nor is it if a mean is what's rounded" with scenarios {
 
 test "a plan uses the given tolerance and confidence" with scenarios {
   with_tool(() => {
-    write_flat("old/four", [1000, 1001, 999, 1400])
-    write_flat("new/four", [1000, 1001, 999, 1000])
-    write_flat("old/parse", [970, 1000, 1030])
-    write_flat("new/parse", [1070, 1100, 1130])
+    write_flat_runs("old/four", [1000, 1001, 999, 1400])
+    write_flat_runs("new/four", [1000, 1001, 999, 1000])
+    write_flat_runs("old/parse", [970, 1000, 1030])
+    write_flat_runs("new/parse", [1070, 1100, 1130])
     stdout = """
       benchmark  verdict           change   margin  old mean  new mean  runs
       four       needs more runs   -9.09%  ±28.93%   1100.00   1000.00   4+4
@@ -726,8 +689,8 @@ test "a plan uses the given tolerance and confidence" with scenarios {
 
 test "nothing is added if no benchmark needs more runs" with scenarios {
   with_tool(() => {
-    write_flat("old/parse", [1000, 1000, 1000, 1000, 1006])
-    write_flat("new/parse", [900, 901, 899])
+    write_flat_runs("old/parse", [1000, 1000, 1000, 1000, 1006])
+    write_flat_runs("new/parse", [900, 901, 899])
     stdout = """
       benchmark  verdict   change  margin  old mean  new mean  runs
       parse      faster   -10.11%  ±0.80%   1001.20    900.00   5+3
@@ -777,10 +740,10 @@ test "a plan comes after the reasons, and before the runs" with scenarios {
 
 test "swapping the builds swaps the counts, and finds the same run odd" with scenarios {
   with_tool(() => {
-    write_flat("old/parse", [1000, 1010, 990, 1005, 995, 1002, 998, 1000])
-    write_flat("new/parse", [1090, 1110])
-    write_flat("old/sort", [1000, 1004, 996, 1002, 998])
-    write_flat("new/sort", [1100, 1104, 1650, 1096, 1102, 1098])
+    write_flat_runs("old/parse", [1000, 1010, 990, 1005, 995, 1002, 998, 1000])
+    write_flat_runs("new/parse", [1090, 1110])
+    write_flat_runs("old/sort", [1000, 1004, 996, 1002, 998])
+    write_flat_runs("new/sort", [1100, 1104, 1650, 1096, 1102, 1098])
     forward = """
       benchmark  verdict           change   margin  old mean  new mean  runs
       parse      needs more runs  +10.00%  ±63.66%   1000.00   1100.00   8+2
@@ -813,11 +776,11 @@ test "swapping the builds swaps the counts, and finds the same run odd" with sce
 
 test "too few runs get no estimate, but the other build's odd run is named" with scenarios {
   with_tool(() => {
-    write_flat("new/added", [700, 710])
-    write_flat("old/once", [1000])
-    write_flat("new/once", [1100])
-    write_flat("old/parse", [1000, 1001, 999, 1000, 400])
-    write_flat("new/parse", [1100])
+    write_flat_runs("new/added", [700, 710])
+    write_flat_runs("old/once", [1000])
+    write_flat_runs("new/once", [1100])
+    write_flat_runs("old/parse", [1000, 1001, 999, 1000, 400])
+    write_flat_runs("new/parse", [1100])
     stdout = """
       benchmark  verdict          change  margin  old mean  new mean  runs
       added      needs more runs       -       -         -    705.00   0+2
@@ -839,7 +802,7 @@ test "too few runs get no estimate, but the other build's odd run is named" with
 test "odd runs go by their files' names, in the table's order, old before new" with scenarios {
   with_tool(() => {
     for folder in ["old/x", "new/x", "old/y"] {
-      write_flat(folder, [1000, 1000, 1000, 1000])
+      write_flat_runs(folder, [1000, 1000, 1000, 1000])
       write_file("{folder}/0\nlate", "1500\n")
     }
 
@@ -853,8 +816,8 @@ test "odd runs go by their files' names, in the table's order, old before new" w
 
 test "a withheld benchmark's odd run is named" with scenarios {
   with_tool(() => {
-    write_flat("old/x", [1000, 1000, 1006, 1000, 1000])
-    write_three("new/x", 40, at => 1000 + stall_at(at))
+    write_flat_runs("old/x", [1000, 1000, 1006, 1000, 1000])
+    write_close_runs("new/x", 40, at => 1000 + stall_at(at))
     expect run_command("old new -p").stdout.lines()[6..] == [
       "x                    withheld                   -",
       "",
@@ -865,10 +828,10 @@ test "a withheld benchmark's odd run is named" with scenarios {
 
 test "a build's runs are those in all of its folders, which may reuse names" with scenarios {
   with_tool(() => {
-    write_flat("old/parse", [990, 1010])
-    write_flat("new/parse", [1090, 1110])
-    write_flat("old2/parse", [995, 1000, 1005])
-    write_flat("new2/parse", [1094, 1101, 1105])
+    write_flat_runs("old/parse", [990, 1010])
+    write_flat_runs("new/parse", [1090, 1110])
+    write_flat_runs("old2/parse", [995, 1000, 1005])
+    write_flat_runs("new2/parse", [1094, 1101, 1105])
     stdout = """
       benchmark  verdict   change  margin  old mean  new mean  runs
       parse      slower   +10.00%  ±2.33%   1000.00   1100.00   5+5
@@ -909,10 +872,10 @@ test "runs are listed by their folder's number, and then by name" with scenarios
 
 test "an odd run in a further folder is called by that folder's number" with scenarios {
   with_tool(() => {
-    write_flat("old/sort", [1000, 1001, 999, 1000, 1000])
-    write_flat("new/sort", [1100, 1101])
-    write_flat("tue/sort", [1099, 1100])
-    write_flat("wed/sort", [1650])
+    write_flat_runs("old/sort", [1000, 1001, 999, 1000, 1000])
+    write_flat_runs("new/sort", [1100, 1101])
+    write_flat_runs("tue/sort", [1099, 1100])
+    write_flat_runs("wed/sort", [1650])
     stdout = """
       benchmark  verdict           change   margin  old mean  new mean  runs
       sort       needs more runs  +21.00%  ±50.65%   1000.00   1210.00   5+5
@@ -930,10 +893,10 @@ test "an odd run in a further folder is called by that folder's number" with sce
 
 test "a folder may have benchmarks that the others lack" with scenarios {
   with_tool(() => {
-    write_flat("old/parse", [1000, 1001, 1002])
-    write_flat("new/sort", [500, 501])
-    write_flat("old2/hash", [70, 71])
-    write_flat("new2/parse", [900, 901, 902])
+    write_flat_runs("old/parse", [1000, 1001, 1002])
+    write_flat_runs("new/sort", [500, 501])
+    write_flat_runs("old2/hash", [70, 71])
+    write_flat_runs("new2/parse", [900, 901, 902])
     stdout = """
       benchmark  verdict          change  margin  old mean  new mean  runs
       hash       needs more runs       -       -     70.50         -   2+0
@@ -952,7 +915,7 @@ test "a folder may have benchmarks that the others lack" with scenarios {
 
 test "a further folder's runs count for withholding" with scenarios {
   with_tool(() => {
-    write_flat("old/parse", [1000, 1001, 1002])
+    write_flat_runs("old/parse", [1000, 1001, 1002])
     for run, file in ["new/parse/1", "tue/parse/1", "tue/parse/2"] {
       line = "{1000 + run}\n"
       write_file(file, line.repeat(30) + "{41_000 + run}\n" + line.repeat(9))
@@ -975,8 +938,8 @@ test "a further folder's runs count for withholding" with scenarios {
 test "a folder with no benchmarks still has its number" with scenarios {
   with_tool(() => {
     for folder in ["old", "new", "idle"] { write_file("{folder}/.keep", "") }
-    write_flat("old2/parse", [1000, 1001, 1002])
-    write_flat("new2/parse", [900, 901, 902])
+    write_flat_runs("old2/parse", [1000, 1001, 1002])
+    write_flat_runs("new2/parse", [900, 901, 902])
     write_file("new2/parse/.4", "5000\n")
     stdout = """
       benchmark  verdict  change  margin  old mean  new mean  runs
@@ -1001,8 +964,8 @@ test "a folder with no benchmarks still has its number" with scenarios {
 test "an error in a further folder gives the real path" with scenarios {
   option = each("--more-old", "--more-new")
   with_tool(() => {
-    write_flat("old/parse", [1000, 1001, 1002])
-    write_flat("new/parse", [1000, 1001, 1002])
+    write_flat_runs("old/parse", [1000, 1001, 1002])
+    write_flat_runs("new/parse", [1000, 1001, 1002])
     expect run_command("old new {option} nowhere") == refusal("nowhere: no such file or folder")
 
     write_file("tue/parse/1", "1000\n1000\nfailed\n")
@@ -1014,7 +977,7 @@ test "an error in a further folder gives the real path" with scenarios {
 test "a folder can't be given twice for one build, but a copy counts" with scenarios {
   build = each("old", "new")
   with_tool(() => {
-    for folder in ["old", "new", "tue"] { write_flat("{folder}/x", [1000]) }
+    for folder in ["old", "new", "tue"] { write_flat_runs("{folder}/x", [1000]) }
     expect run_command("old new --more-{build} {build}")
       == refusal("{build}/x/1: it's the same file as the run {build}/x/1")
     expect run_command("old new --more-{build} tue --more-{build} ./tue")
@@ -1035,7 +998,7 @@ test "skipped names come in the folders' order, all of the old build's first" wi
 
 test "folder 10 comes after folder 9" with scenarios {
   with_tool(() => {
-    for day in 1..=11 { write_flat("day{day}/x", [1000]) }
+    for day in 1..=11 { write_flat_runs("day{day}/x", [1000]) }
     options = List.filled_by(10, at => "--more-new day{at + 2}").join(" ")
     rows = run_command("day1 day1 --runs {options}").stdout.lines()[4..]
     expect rows.map(row => row.words().list()[2]).join(" ")
