@@ -1,5 +1,5 @@
-// Writes made-up runs, for the tests of the whole command.
-import server/scenarios { write_file }
+// Made-up runs and expected results, for the tests of the whole command.
+import server/scenarios { CommandResult, write_file }
 
 // Writes a run for each level, and names them from 1. A timing depends on its run's level, and on
 // its place in the run.
@@ -52,4 +52,10 @@ pub table Truth | level: Int {
   faster        | 800
   equivalent    | 1000
   slower        | 1200
+}
+
+// What the command gives for an error, after it has named these skipped paths.
+pub fn refusal(message: Str, skipped: [Str] = []) -> CommandResult {
+  notices = skipped.map(path => "slowdown: skipped {path}\n").join("")
+  CommandResult { exit_code: 2, stderr: "{notices}slowdown: {message}\n" }
 }
