@@ -162,6 +162,26 @@ test "an error in a further folder gives the real path" with scenarios {
   })
 }
 
+test "the two builds may share a folder" with scenarios {
+  with_tool(() => {
+    write_flat_runs("old/parse", [1000, 1001, 1002])
+    stdout = """
+      benchmark  verdict     change  margin  old mean  new mean  runs
+      parse      equivalent  +0.00%  ±0.81%   1001.00   1001.00   3+3
+
+      """
+    expect run_command("old old") == CommandResult { exit_code: 0, stdout }
+  })
+}
+
+test "a repeated folder is refused, even if its build has enough runs without it" with scenarios {
+  with_tool(() => {
+    for build in ["old", "new"] { write_flat_runs("{build}/parse", [1000, 1001]) }
+    expect run_command("old new --more-new new")
+      == refusal("new/parse/1: it's the same file as the run new/parse/1")
+  })
+}
+
 test "a folder can't be given twice for one build, but a copy counts" with scenarios {
   build = each("old", "new")
   with_tool(() => {

@@ -3,7 +3,32 @@ import file_details
 import random
 import server/scenarios { CommandResult, main_host, run_command, write_file }
 import /src/main { with_tool }
-import ./fixtures { refusal, write_close_runs, write_spiky_runs }
+import ./fixtures { refusal, write_close_runs, write_flat_runs, write_spiky_runs }
+
+test "comments, blank lines and white space aren't timings" with scenarios {
+  with_tool(() => {
+    write_file("old/parse/1", "# nanoseconds\n1000\n\n1000\n# 9999\n1000\n1000\n")
+    write_file("old/parse/2", "1001\r\n1001\r\n\r\n1001\r\n1001\r\n")
+    write_file("old/parse/3", "1002\n".repeat(4))
+    write_file("new/parse/1", " 1100\n1100\t\n  # 5\n001100\n1100")
+    write_file("new/parse/2", "1101\n".repeat(4))
+    write_file("new/parse/3", "1102\n".repeat(4))
+    stdout = """
+      benchmark  verdict  change  margin  old mean  new mean  runs
+      parse      slower   +9.99%  ±0.81%   1001.00   1101.00   3+3
+
+      benchmark  build  run  warm-up  capped  ordinary        caps     mean  variance
+      parse      old    1          0       0         4   999..1001  1000.00      0.00
+      parse      old    2          0       0         4  1000..1002  1001.00      0.00
+      parse      old    3          0       0         4  1001..1003  1002.00      0.00
+      parse      new    1          0       0         4  1099..1101  1100.00      0.00
+      parse      new    2          0       0         4  1100..1102  1101.00      0.00
+      parse      new    3          0       0         4  1101..1103  1102.00      0.00
+
+      """
+    expect run_command("old new -r") == CommandResult { exit_code: 1, stdout }
+  })
+}
 
 test "input that can't be read stops the command, and hidden files are skipped" with scenarios {
   with_tool(() => {
@@ -24,6 +49,18 @@ test "input that can't be read stops the command, and hidden files are skipped" 
 
     write_file("a/stray.txt", "12\n")
     expect run_command("a b") == refusal("a/stray.txt: it isn't a folder", ["a/.DS_Store"])
+  })
+}
+
+test "one run with no timings, or with one beyond 63 bits, stops the command" with scenarios {
+  with_tool(() => {
+    for build in ["old", "new"] { write_flat_runs("{build}/parse", [1000, 1001]) }
+    write_file("new/parse/3", "# crashed\n\n")
+    expect run_command("old new") == refusal("new/parse/3: the run has no timings")
+
+    write_file("new/parse/3", "1002\n")
+    write_file("old/parse/3", "9223372036854775807\n9223372036854775808\n")
+    expect run_command("old new") == refusal("old/parse/3:2: the timing doesn't fit in 63 bits")
   })
 }
 

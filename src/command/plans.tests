@@ -50,6 +50,23 @@ test "a count may be 0+0 for precision, or too many for either" with scenarios {
   })
 }
 
+test "builds whose timings are all 0 need too many runs" with scenarios {
+  with_tool(() => {
+    for folder in ["old/idle", "new/idle", "old/wake"] { write_flat_runs(folder, [0, 0, 0]) }
+    write_flat_runs("new/wake", [7, 7, 7])
+    stdout = """
+      benchmark  verdict          change  margin  old mean  new mean  runs
+      idle       needs more runs   +0.00   ±0.83      0.00      0.00   3+3
+      wake       slower            +7.00   ±0.83      0.00      7.00   3+3
+
+      benchmark  more for a verdict  more for precision
+      idle                 too many            too many
+
+      """
+    expect run_command("old new -p") == CommandResult { exit_code: 1, stdout }
+  })
+}
+
 test "a plan uses the given tolerance and confidence" with scenarios {
   with_tool(() => {
     write_flat_runs("old/four", [1000, 1001, 999, 1400])
@@ -194,6 +211,35 @@ test "odd runs go by their files' names, in the table's order, old before new" w
       "x: new run 0\u{fffd}late is odd, mean 1500.00 against 1000.00",
       "y: old run 0\u{fffd}late is odd, mean 1500.00 against 1000.00",
     ]
+  })
+}
+
+test "a run can be odd for its own variance, with the same mean as the others" with scenarios {
+  with_tool(() => {
+    write_flat_runs("old/sort", [1000, 1001, 999, 1000, 1000])
+    write_file("old/sort/4", "800\n1200\n".repeat(4))
+    write_flat_runs("new/sort", [1000, 1001, 999])
+    stdout = """
+      benchmark  verdict          change  margin  old mean  new mean  runs
+      sort       needs more runs  +0.00%  ±6.98%   1000.00   1000.00   5+3
+
+      benchmark  more for a verdict  more for precision
+      sort                    18+20               75+77
+
+      sort: old run 4 is odd, mean 1000.00 against 1000.00
+
+      benchmark  build  run  warm-up  capped  ordinary        caps     mean  variance
+      sort       old    1          0       0         8   999..1001  1000.00      0.00
+      sort       old    2          0       0         8  1000..1002  1001.00      0.00
+      sort       old    3          0       0         8   998..1000   999.00      0.00
+      sort       old    4          0       0         8   399..1601  1000.00  45714.29
+      sort       old    5          0       0         8   999..1001  1000.00      0.00
+      sort       new    1          0       0         8   999..1001  1000.00      0.00
+      sort       new    2          0       0         8  1000..1002  1001.00      0.00
+      sort       new    3          0       0         8   998..1000   999.00      0.00
+
+      """
+    expect run_command("old new --plan -r") == CommandResult { exit_code: 3, stdout }
   })
 }
 

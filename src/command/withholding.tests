@@ -2,7 +2,10 @@
 import random
 import server/scenarios { CommandResult, run_command, write_file }
 import /src/main { with_tool }
-import ./fixtures { Truth, slow_path, slow_to_warm, stall_at, write_close_runs, write_equal_runs }
+import ./fixtures {
+  Truth, slow_path, slow_to_warm, stall_at, write_close_runs, write_equal_runs, write_flat_runs,
+  write_runs,
+}
 
 // The verdict on the only benchmark of two builds.
 fn printed_verdict(builds: Str) -> Text {
@@ -100,6 +103,31 @@ test "a verdict that the uncapped means contradict is withheld" with scenarios {
       parse      new    1         10       1        29   999..1001  1000.03      0.03
       parse      new    2         10       1        29  1000..1002  1001.03      0.03
       parse      new    3         10       1        29  1001..1003  1002.03      0.03
+
+      """
+    expect run_command("old new -r") == CommandResult { exit_code: 3, stdout }
+  })
+}
+
+test "a stall beyond 32 bits counts in full in a run that's long enough to stream" with scenarios {
+  with_tool(() => {
+    write_flat_runs("old/scan", [10_000_300, 10_000_301])
+    write_runs("new/scan", [10_000_000, 10_000_003], 30_001, (level, at) => match at {
+      5 | 20_000 => 9_000_000_000
+      else => if at < 1000 { 30_000_000 } else { level + at % 7 * 100 }
+    })
+
+    stdout = """
+      benchmark  verdict          change  margin     old mean     new mean  runs
+      scan       needs more runs  +0.00%  ±0.00%  10000300.50  10000301.54   2+2
+
+      scan: stalls, uncapped mean 10000300.50 to 10593583.35
+
+      benchmark  build  run  warm-up  capped  ordinary                caps         mean  variance
+      scan       old    1          0       0         8  10000299..10000301  10000300.00      0.00
+      scan       old    2          0       0         8  10000300..10000302  10000301.00      0.00
+      scan       new    1       1024       1     28976   9999399..10001201  10000300.04  40024.56
+      scan       new    2       1024       1     28976   9999402..10001204  10000303.04  40024.56
 
       """
     expect run_command("old new -r") == CommandResult { exit_code: 3, stdout }
