@@ -1,23 +1,8 @@
 import random
-import ./plain
-
-fn expect_plain_answer(timings: [Timing]) {
-  run = Run.of(timings)
-  expected = plain.summarize(timings.map(timing => Int(timing)))
-  expect run.warm_up + run.capped + run.ordinary == timings.size
-  expect (run.warm_up, run.capped, run.ordinary)
-    == (expected.warm_up, expected.capped, expected.ordinary)
-  expect (run.caps.low, run.caps.high, run.mean) == (expected.low, expected.high, expected.mean)
-  expect (run.late_mean, run.uncapped_mean) == (expected.late_mean, expected.uncapped_mean)
-  expect run.ordinary_mean == expected.ordinary_mean
-
-  // The plain variance rounds at each timing. Ours rounds timings to steps if the caps are wide.
-  tolerance = if expected.high - expected.low < 1 << 27 { 1e-10 } else { 1e-5 }
-  expect (run.variance - expected.variance).abs() <= tolerance * expected.variance
-}
+import ./checks { expect_plain_summary }
 
 test "any timings get the plain version's summary" (timings: List<Timing>) {
-  if not timings.is_empty() { expect_plain_answer(timings) }
+  if not timings.is_empty() { expect_plain_summary(Run.of(timings), timings) }
 }
 
 type Shape = steady | slow_start | fast_start | rising | falling | periodic | coarse_timer
@@ -43,13 +28,15 @@ fn shaped_run(edit rng: random.Rng, shape: Shape, size: Size) -> List<Timing> {
 test "runs of every shape get the plain version's summary" (seed: u64, shape: Shape) {
   var rng = random.new(seed)
   size = rng.between(1, 1 << rng.between(1, 13))
-  expect_plain_answer(shaped_run(edit rng, shape, size))
+  timings = shaped_run(edit rng, shape, size)
+  expect_plain_summary(Run.of(timings), timings)
 }
 
-test "so do runs at the sizes where the blocks change" {
+test "runs at the sizes where the blocks change get the plain version's summary" {
   size = each(1, 2, 3, 4, 5, 199, 200, 201, 25_599, 25_600, 25_601, 25_855, 70_001)
   var rng = random.new(u64(size))
-  expect_plain_answer(shaped_run(edit rng, each(Shape.all), size))
+  timings = shaped_run(edit rng, each(Shape.all), size)
+  expect_plain_summary(Run.of(timings), timings)
 }
 
 // Timings of 1,000 give or take 10, after a warm-up that's twice as slow.

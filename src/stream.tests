@@ -1,6 +1,6 @@
 import random
 import system { FakeDisk }
-import ./plain
+import ./checks { expect_plain_summary }
 import ./timings { Timing }
 
 with Fs, Disk, FileInfo, FileControl = FakeDisk.new()
@@ -54,13 +54,8 @@ test "a run of any level and shape gets the plain version's summary, or none" (s
   // Comments make the file long enough, so that the plain version's cost stays small.
   text = timings.chunks(40).map(lines => "{text_of(lines)}\n{"#".repeat(320)}\n").join("")
   run = streamed(text) else return
-  expected = plain.summarize(timings.map(timing => Int(timing)))
-  expect (run.warm_up, run.capped, run.ordinary)
-    == (expected.warm_up, expected.capped, expected.ordinary)
-  expect (run.caps.low, run.caps.high, run.mean) == (expected.low, expected.high, expected.mean)
-  expect (run.late_mean, run.uncapped_mean) == (expected.late_mean, expected.uncapped_mean)
-  expect run.ordinary_mean == expected.ordinary_mean
-  expect (run.variance - expected.variance).abs() <= 1e-10 * expected.variance
+  expect run.caps.high - run.caps.low < 1 << 27
+  expect_plain_summary(run, timings)
 }
 
 test "a run with timings beyond 32 bits is streamed, and they count in full" {
@@ -90,7 +85,7 @@ test "a stall that misleads the sample only costs a second pass" {
   expect streamed(text_of(timings)) == Run.of(timings)
 }
 
-test "so does a first half with much longer or shorter lines" {
+test "a first half with much longer or shorter lines only costs a second pass" {
   (level, steady_level) = each((10, 1_000_000), (9_000_000, 10_000))
   steady = long_run(steady_level, 500)
   timings: List<Timing> = List.filled_by(steady.size * 4 / 5, at => level + at % 7) + steady
@@ -105,7 +100,7 @@ test "a file with a bad line, or a line that's longer than a piece, has to be re
   expect streamed("{text_of(timings[..at])}\n{line}\n{text_of(timings[at..])}") is none
 }
 
-test "so has one that's short, or has huge timings or none" {
+test "a file that's short, or has huge timings or none, has to be read whole" {
   expect streamed("12\n".repeat(30_000)) is none
   expect streamed("100000000\n".repeat(30_000)) is none
   expect streamed(each("\n", "# 1\n", "7").repeat(min_file_size)) is none

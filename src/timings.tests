@@ -1,4 +1,5 @@
 import random
+import ./texts { any_text }
 
 fn parse(text: [u8], piece_size: Size = 4096) -> List<Timing> {
   var parser = Parser()
@@ -19,36 +20,17 @@ test "it names the first line that isn't a timing" {
   expect parse("9223372036854775808") fails BadLine { number: 1, problem: :too_large }
 }
 
-// A file of numbers of every length with other lines among them, and the timings that it holds.
-fn any_file(edit rng: random.Rng, line_count: Size) -> (Text, List<Timing>) {
-  var text = "", timings = List<Timing>()
-  most_digits = rng.between(1, 18)
-  for _ in 0..line_count {
-    timing = rng.below(10.pow(rng.between(1, most_digits)))
-    match rng.below(40) {
-      0 => text.add("\n# 12\n{timing}\n")
-      1 => text.add(" {timing}\r\n")
-      2 => text.add("{timing.zero_pad(70)}\n")
-      else => text.add("{timing}\n")
-    }
-
-    timings.push(timing)
-  }
-
-  (text, timings)
-}
-
 test "a file reads back the same, wherever it's cut" (seed: u64, line_count: u8) {
   var rng = random.new(seed)
-  (text, timings) = any_file(edit rng, line_count)
+  (text, timings) = any_text(edit rng, :many, line_count)
   for piece_size in [1, rng.between(2, 300), 4096] { expect parse(text, piece_size) == timings }
 }
 
 test "a stray byte anywhere in a number is reported on its line" (seed: u64, stray: u8) {
   if stray.is_digit() or stray.is_space() or stray == '#' { return }
   var rng = random.new(seed)
-  (before, _) = any_file(edit rng, rng.below(50))
-  (after, _) = any_file(edit rng, 50)
+  (before, _) = any_text(edit rng, :many, rng.below(50))
+  (after, _) = any_text(edit rng, :many, 50)
   var line = List.filled(rng.between(1, 18), u8('7'))
   line[rng.below(line.size)] = stray
 
