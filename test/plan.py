@@ -54,7 +54,9 @@ def cells(builds):
         return math.hypot(*(t_value(n - 1) * (s / n) ** 0.5 for n, s in zip(sizes, spreads)))
 
     def has_verdict(goal):
-        return high - low > max(margin(goal), low / 50) or high - low + margin(goal) <= low / 50
+        change, tolerance = high - low, low / 50
+        is_beyond = change - tolerance > tolerance * 1e-9
+        return (is_beyond and change > margin(goal)) or change + margin(goal) <= tolerance
 
     def lowest(rule):
         return counts(next(filter(rule, range(2, 2001)))) if rule(2000) else "too many"
