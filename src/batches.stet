@@ -16,7 +16,7 @@ pub type Reader {
   timings: List<u32> = List.filled(batch_size + step_size / 2, 0),
   count: Size = 0,
   pub readonly large: List<Timing> = [],  // The latest large timings, even if they were dropped.
-  bare: List<Timing> = [],                // Scratch space for `read_bare_numbers`.
+  bare: List<Timing> = [],                // Scratch space for `read_step`.
 }
   claim @count <= @timings.size
 
@@ -135,7 +135,7 @@ fn read_some(
   if cursor.count >= batch_size { return cursor }
 
   spec (between, large_between) = (out, large)
-  end = read_bare_numbers(text, edit out, edit large, cursor, edit bare)
+  end = read_step(text, edit out, edit large, cursor, edit bare)
   proof lines.cursors_follow(
     text,
     from,
@@ -151,7 +151,8 @@ fn read_some(
   end
 }
 
-simd fn read_bare_numbers(
+// Reads up to a step of the text, a line at a time, for as long as its lines are bare numbers.
+simd fn read_step(
   text: [u8],
   edit out: [u32],
   edit large: List<Timing>,

@@ -54,11 +54,12 @@ pub spec fn Cursor.follows(
 
 type Digits = Int where 1 <= it <= 8
 
-// An odd line, such as a spike, is read by itself. A reader gives up once they come more often than
-// one in this many lines, since a slower reader that expects them is then quicker.
-const uniform_odd_one_in = 32
-const mixed_odd_one_in = 12
-const odd_lines_in_a_row = 4
+// An *irregular* line, such as a spike, doesn't fit the lanes, and is read by itself. A reader
+// gives up once they come more often than one in this many lines, since a slower reader that
+// expects them is then quicker.
+const uniform_irregular_one_in = 32
+const mixed_irregular_one_in = 12
+const irregular_lines_in_a_row = 4
 
 type Row = [u8; 64]
 
@@ -193,9 +194,9 @@ inline fn read_uniform_lanes<lanes>(
     fitting = layout.lines_before[masks.first_set_bit(misfits)]
     at += fitting * (digits + 1)
     count += fitting
-    if is_too_often(edit due, count, uniform_odd_one_in) { break }
+    if is_too_often(edit due, count, uniform_irregular_one_in) { break }
 
-    (timing, size) = odd_line(text, at, edit large) else break
+    (timing, size) = irregular_line(text, at, edit large) else break
     spec so_far = out[from.count..count]
     proof reading_goes_on(
       text,
@@ -245,7 +246,7 @@ simd fn read_mixed(text: [u8], edit out: [u32], edit large: List<Timing>, from: 
     spec (start, earlier) = (next_line(text, at), out[from.count..count])
     spec kept = large[old large.size..]
     wanted = min(max_words, out.size - room_margin - count + 1)
-    (found, is_at_odd_line) = gather_lines(text, edit at, wanted, edit words, edit most_lines)
+    (found, is_at_irregular_line) = gather_lines(text, edit at, wanted, edit words, edit most_lines)
     store_words(words, found, edit out, count)
     proof reading_goes_on(
       text,
@@ -258,10 +259,10 @@ simd fn read_mixed(text: [u8], edit out: [u32], edit large: List<Timing>, from: 
       [],
     )
     count += found
-    if not is_at_odd_line { continue }
-    if is_too_often(edit due, count, mixed_odd_one_in) { break }
+    if not is_at_irregular_line { continue }
+    if is_too_often(edit due, count, mixed_irregular_one_in) { break }
 
-    (timing, size) = odd_line(text, at + 1, edit large) else break
+    (timing, size) = irregular_line(text, at + 1, edit large) else break
     spec so_far = out[from.count..count]
     proof reading_goes_on(
       text,
@@ -284,7 +285,7 @@ simd fn read_mixed(text: [u8], edit out: [u32], edit large: List<Timing>, from: 
 }
 
 // Gathers a word for each line, until it has about as many as are wanted. Returns how many, and
-// whether it stopped at the newline before an odd line.
+// whether it stopped at the newline before an irregular line.
 inline fn gather_lines(
   text: [u8],
   edit at: Size,
@@ -310,7 +311,8 @@ inline fn gather_lines(
       and are_words_of(text[start..next_line(text, at)], words[..found])
 
     spec (middle, earlier) = (next_line(text, at), words[..found])
-    (lines, step, is_odd) = gather_window(text, at, edit words[found..found + 32], edit most_lines)
+    (lines, step, is_irregular) =
+      gather_window(text, at, edit words[found..found + 32], edit most_lines)
     proof words_go_on(
       text,
       start,
@@ -321,13 +323,14 @@ inline fn gather_lines(
     )
     found += lines
     at += step
-    if is_odd { return (found, true) }
+    if is_irregular { return (found, true) }
   }
 
   (found, false)
 }
 
-// Returns how many lines the window gave, how far to move on, and whether an odd line stopped it.
+// Returns how many lines the window gave, how far to move on, and whether an irregular line stopped
+// it.
 inline fn gather_window(
   text: [u8],
   at: Size,
@@ -449,14 +452,15 @@ inline fn shuffle(row: Row, order: Row) -> Row {
   shuffled
 }
 
-// Counts an odd line. `due` is the count of lines at which those so far will have been made up for.
+// Counts an irregular line. `due` is the count of lines at which those so far will have been made
+// up for.
 inline fn is_too_often(edit due: Size, count: Size, one_in: Size) -> Bool {
   due = max(due, count) + one_in
-  due > count + odd_lines_in_a_row * one_in
+  due > count + irregular_lines_in_a_row * one_in
 }
 
 // Reads a line of 1 to 16 digits, and returns its timing and its size.
-inline fn odd_line(text: [u8], at: Size, edit large: List<Timing>) -> (u32, Size)? {
+inline fn irregular_line(text: [u8], at: Size, edit large: List<Timing>) -> (u32, Size)? {
   require at + 17 <= text.size
 
   claim if result is some((timing, size)) {

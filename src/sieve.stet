@@ -19,7 +19,7 @@ pub const block_size = tally.max_block_size
 const lanes = 16
 const words_per_block = block_size / 64
 
-// About 4% of a late block is held, so that only one word in a hundred has more than this.
+// About 4% of a strict block is held, so that only one word in a hundred has more than this.
 const usual_held_per_word = 6
 
 // A bit for each timing in a block.
@@ -72,11 +72,11 @@ pub type Sieve {
 
   held: List<u32> = [],  // After the last block's end, it has spare room.
 
-  // The *late* blocks are the last ones, and should cover the second half. They hold every timing
+  // The *strict* blocks are the last ones, and should cover the second half. They hold every timing
   // outside the core. An earlier block only holds those outside the caps that the core would give.
-  is_late: Bool = false,
+  is_strict: Bool = false,
 
-  // One item for each late block: a bit for each timing, which is set if it's held, and with
+  // One item for each strict block: a bit for each timing, which is set if it's held, and with
   // `has_ties`, how many timings equal each end of the core.
   held_bits: List<BlockBits> = [],
   ties: List<(u16, u16)> = [],
@@ -86,7 +86,7 @@ pub type Sieve {
 }
   claim @seen.size == @sums.size * block_size
   claim @squares.size == @sums.size and @held_ends.size == @sums.size
-  claim @held_bits.size <= if @is_late { @sums.size } else { 0 }
+  claim @held_bits.size <= if @is_strict { @sums.size } else { 0 }
   claim @ties.size == if @has_ties { @held_bits.size } else { 0 }
   claim are_ends_within(@held_ends, start_of(@held_ends, @held_ends.size))
   claim start_of(@held_ends, @held_ends.size) <= @held.size
@@ -97,11 +97,11 @@ pub type Sieve {
     held = @held[start_of(@held_ends, block)..@held_ends[block]]
     range.splits(block_of(@seen, block), @sums[block], @squares[block], held)
   }
-  claim every late, bits in @held_bits {
-    @core.is_marked_by(bits, block_of(@seen, @sums.size - @held_bits.size + late))
+  claim every at, bits in @held_bits {
+    @core.is_marked_by(bits, block_of(@seen, @sums.size - @held_bits.size + at))
   }
-  claim every late, pair in @ties {
-    @core.has_ties(pair, block_of(@seen, @sums.size - @held_bits.size + late))
+  claim every at, pair in @ties {
+    @core.has_ties(pair, block_of(@seen, @sums.size - @held_bits.size + at))
   }
 
 spec fn block_of(timings: [u32], block: Int) -> [u32] {
@@ -142,10 +142,10 @@ pub fn Sieve.reserve(edit self, timing_count: Size) {
 }
 
 // Call this shortly before the middle of the run.
-pub fn Sieve.begin_late_blocks(edit self) {
+pub fn Sieve.begin_strict_blocks(edit self) {
   claim @seen == old @seen
 
-  @is_late = true
+  @is_strict = true
 }
 
 pub simd fn Sieve.add_blocks(edit self, timings: [u32]) {
@@ -153,7 +153,7 @@ pub simd fn Sieve.add_blocks(edit self, timings: [u32]) {
 
   claim @seen == old @seen + timings
 
-  range = if @is_late { @core } else { @core.widened() }
+  range = if @is_strict { @core } else { @core.widened() }
   @held.grow_to(start_of(@held_ends, @sums.size) + timings.size + usual_held_per_word, 0)
   for block in 0..timings.size / block_size {
     @add_block(timings[block * block_size..(block + 1) * block_size], range)
@@ -162,16 +162,16 @@ pub simd fn Sieve.add_blocks(edit self, timings: [u32]) {
 
 inline fn Sieve.add_block(edit self, block: [u32], range: Range) {
   require block.size == block_size
-  proved require range == if @is_late { @core } else { @core.widened() }
+  proved require range == if @is_strict { @core } else { @core.widened() }
 
   claim @seen == old @seen + block
-  claim @is_late == old @is_late and @core == old @core
+  claim @is_strict == old @is_strict and @core == old @core
 
   var held_bits = [u64(0); words_per_block]
   (sum, squares) = sum_inside(block, range, edit held_bits)
   start = start_of(@held_ends, @sums.size)
   edit room = @held[start..start + block_size + usual_held_per_word]
-  held_count = if @is_late {
+  held_count = if @is_strict {
     copy_marked<usual_held_per_word>(block, held_bits, edit room, proof_only(range))
   } else {
     copy_marked<1>(block, held_bits, edit room, proof_only(range))
@@ -182,8 +182,8 @@ inline fn Sieve.add_block(edit self, block: [u32], range: Range) {
   @sums.push(sum)
   @squares.push(squares)
   @held_ends.push(start + held_count)
-  if @is_late { @held_bits.push(held_bits) }
-  if @is_late and @has_ties {
+  if @is_strict { @held_bits.push(held_bits) }
+  if @is_strict and @has_ties {
     @ties.push((count_of(block, range.low), count_of(block, range.high)))
   }
 
@@ -392,9 +392,9 @@ inline fn count_of(block: [u32], wanted: u32) -> u16 {
   u16(count)
 }
 
-// Takes the timings after the last whole block, and the large timings, from the first late block or
-// earlier. Returns what `Run.of` would for the whole run, or none if the run is short, its caps are
-// too far apart, or the core or the late blocks were wrong.
+// Takes the timings after the last whole block, and the large timings, from the first strict block
+// or earlier. Returns what `Run.of` would for the whole run, or none if the run is short, its caps
+// are too far apart, or the core or the strict blocks were wrong.
 pub fn Sieve.finish(take self, rest: [u32], large: [Timing]) -> Run? {
   require rest.size < block_size
 
@@ -646,7 +646,7 @@ fn Sieve.caps(self, rest: [u32]) -> Caps? {
   Caps.widening(percentiles.low, percentiles.high)
 }
 
-// Where the held timings start that come from this place in the run on, if it's in a late block.
+// Where the held timings start that come from this place in the run on, if it's in a strict block.
 fn Sieve.held_start_at(self, at: Size) -> Size? {
   require at < @sums.size * block_size
 
@@ -656,15 +656,15 @@ fn Sieve.held_start_at(self, at: Size) -> Size? {
   }
 
   block = at / block_size
-  late_at = try Size.of(block - (@sums.size - @held_bits.size))
+  strict_at = try Size.of(block - (@sums.size - @held_bits.size))
   spec earlier = @seen[block * block_size..at]
   proof {
-    late_blocks_hold_all(self, block)
-    bits_count_the_held(@core, @held_bits[late_at], block_of(@seen, block), at % block_size)
+    strict_blocks_hold_all(self, block)
+    bits_count_the_held(@core, @held_bits[strict_at], block_of(@seen, block), at % block_size)
     prove @seen[block * block_size..] == earlier + @seen[at..]
   }
 
-  start_of(@held_ends, block) + count_set_before(@held_bits[late_at], at % block_size)
+  start_of(@held_ends, block) + count_set_before(@held_bits[strict_at], at % block_size)
 }
 
 // The timings at this rank from either end of the second half, or none if the core was wrong. Any

@@ -1,13 +1,13 @@
 import random
 
-// Sieves a run, whose late blocks start at the block that has the timing at `late_from`.
-fn sieved(timings: [Timing], core: Core, late_from: Size, has_ties: Bool = true) -> Run? {
+// Sieves a run, whose strict blocks start at the block that has the timing at `strict_from`.
+fn sieved(timings: [Timing], core: Core, strict_from: Size, has_ties: Bool = true) -> Run? {
   narrow = timings.map(timing => u32.of(timing) else u32.max_value())
-  (late, end) = (late_from - late_from % block_size, narrow.size - narrow.size % block_size)
+  (strict, end) = (strict_from - strict_from % block_size, narrow.size - narrow.size % block_size)
   var sieve = Sieve(core, has_ties)
-  sieve.add_blocks(narrow[..late])
-  sieve.begin_late_blocks()
-  sieve.add_blocks(narrow[late..end])
+  sieve.add_blocks(narrow[..strict])
+  sieve.begin_strict_blocks()
+  sieve.add_blocks(narrow[strict..end])
   sieve.finish(narrow[end..], timings.filter(timing => timing >= u32.max_value()))
 }
 
@@ -72,7 +72,7 @@ test "the largest core doesn't overflow a lane" {
   expect sieved(timings, Range { low: u32(low), high: u32(high) }, 12_000) == Run.of(timings)
 }
 
-test "it has no answer for a short run, a wrong core, late blocks that are too late, or wide caps" {
+test "it has no answer for a short run, a wrong core, too few strict blocks, or wide caps" {
   timings: List<Timing> = List.filled_by(30_000, at => 100 + at % 11)
   core = Range { low: 100, high: 110 }
   expect sieved(timings, core, 15_000) == Run.of(timings)

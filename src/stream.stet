@@ -21,14 +21,14 @@ const piece_size = 128 * 1024
 const sample_pieces = 32
 const sample_piece_size = 512
 
-// How much of the sample the core leaves out at each end, and where in the file the late blocks
+// How much of the sample the core leaves out at each end, and where in the file the strict blocks
 // begin, since the first half of the timings may take less than half of the bytes.
-data Plan { tail_percent: Int, late_percent: Int }
+data Attempt { tail_percent: Int, strict_percent: Int }
 
 // The usual tails are enough above 1% that chance seldom takes the core past a percentile. A stall
-// or a long warm-up still can, and then the cautious plan holds about a third of the run.
-const usual = Plan { tail_percent: 2, late_percent: 45 }
-const cautious = Plan { tail_percent: 20, late_percent: 25 }
+// or a long warm-up still can, and then the cautious attempt holds about a third of the run.
+const usual = Attempt { tail_percent: 2, strict_percent: 45 }
+const cautious = Attempt { tail_percent: 20, strict_percent: 25 }
 
 // Returns what `Run.of` would for the timings in a file of `size` bytes, or none if the file has to
 // be read whole: it's short, it has a bad line, or its sample doesn't give a core that works.
@@ -48,7 +48,7 @@ pub fn summarize(file: io.File, size: Size) -> Run? {
   sieve_file(file, size, usual) else sieve_file(file, size, cautious)
 }
 
-fn sieve_file(file: io.File, size: Size, plan: Plan) -> Run? {
+fn sieve_file(file: io.File, size: Size, attempt: Attempt) -> Run? {
   claim every contents: List<u8> {
     if succeeds
         and result is some(run)
@@ -58,7 +58,7 @@ fn sieve_file(file: io.File, size: Size, plan: Plan) -> Run? {
     }
   }
 
-  var sieve = try sieve_for(try take_sample(file, size), plan, size)
+  var sieve = try sieve_for(try take_sample(file, size), attempt, size)
   var buffer = List.filled(piece_size + batches.padding, u8(0))
   var reader = Reader(), at: Size = 0
   spec var text: [u8] = []
@@ -74,8 +74,8 @@ fn sieve_file(file: io.File, size: Size, plan: Plan) -> Run? {
     }
 
     spec kept = reader.large
-    if at + piece_size > size / 100 * plan.late_percent {
-      sieve.begin_late_blocks()
+    if at + piece_size > size / 100 * attempt.strict_percent {
+      sieve.begin_strict_blocks()
     } else {
       reader.forget_dropped()  // A warm-up can have any number of large timings.
     }
@@ -223,13 +223,13 @@ fn take_sample(file: io.File, size: Size) -> List<u32>? {
 }
 
 // Returns none if the timings are too large for a sieve, or too far apart.
-fn sieve_for(sample: [u32], plan: Plan, file_size: Size) -> Sieve? {
+fn sieve_for(sample: [u32], attempt: Attempt, file_size: Size) -> Sieve? {
   claim if result is some(sieve) { sieve.seen == [] }
 
   // If the 99th percentile is beyond any core, the caps are most likely too far apart.
   if sample.is_empty() or ranks.count_above(sample, core_limit) > sample.size / 100 { return none }
 
-  rank = sample.size * plan.tail_percent / 100
+  rank = sample.size * attempt.tail_percent / 100
   (guess, reach) = (sample[0], sample[0] / 2)
   low = ranks.nth(sample, rank, guess, reach)
   high = ranks.nth(sample, sample.size - 1 - rank, guess, reach)

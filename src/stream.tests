@@ -15,7 +15,7 @@ fn streamed_as(text: [u8], size: Size) -> Run? { summarize(file_of(text), size) 
 
 fn streamed(text: [u8]) -> Run? { streamed_as(text, text.size) }
 
-fn by_usual_plan(text: [u8]) -> Run? { sieve_file(file_of(text), text.size, usual) }
+fn by_usual_attempt(text: [u8]) -> Run? { sieve_file(file_of(text), text.size, usual) }
 
 // A run with warm-up and spikes, that's long enough to stream.
 fn long_run(level: Timing, spread: Timing) -> List<Timing> {
@@ -35,7 +35,7 @@ test "a long run is streamed, and gets the summary of the whole" {
   timings = long_run(level, spread)
   text = text_of(timings) + each("", "\n")
   expect streamed(text) == Run.of(timings)
-  expect by_usual_plan(text) == Run.of(timings)
+  expect by_usual_attempt(text) == Run.of(timings)
 }
 
 test "a run of any level and shape gets the plain version's summary, or none" (seed: u64) {
@@ -81,7 +81,7 @@ test "a run with comments and white space is streamed too" {
 test "a stall that misleads the sample only costs a second pass" {
   var timings = long_run(1_000_000, 50_000)
   for edit timing in timings[timings.size - 100..] { timing *= 3 }
-  expect by_usual_plan(text_of(timings)) is none
+  expect by_usual_attempt(text_of(timings)) is none
   expect streamed(text_of(timings)) == Run.of(timings)
 }
 
@@ -89,7 +89,7 @@ test "a first half with much longer or shorter lines only costs a second pass" {
   (level, steady_level) = each((10, 1_000_000), (9_000_000, 10_000))
   steady = long_run(steady_level, 500)
   timings: List<Timing> = List.filled_by(steady.size * 4 / 5, at => level + at % 7) + steady
-  expect by_usual_plan(text_of(timings)) is none
+  expect by_usual_attempt(text_of(timings)) is none
   expect streamed(text_of(timings)) == Run.of(timings)
 }
 

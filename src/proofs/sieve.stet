@@ -107,14 +107,14 @@ spec fn Sieve.held_from(self, block: Int) -> [u32] {
   @held[start_of(@held_ends, block)..start_of(@held_ends, @sums.size)]
 }
 
-// From any late block on, the sieve holds every timing outside the core, and may count the ties.
-proof fn late_blocks_hold_all(sieve: Sieve, from: Int) {
+// From any strict block on, the sieve holds every timing outside the core, and may count the ties.
+proof fn strict_blocks_hold_all(sieve: Sieve, from: Int) {
   require sieve.sums.size - sieve.held_bits.size <= from <= sieve.sums.size
   decreases sieve.sums.size - from
 
   claim sieve.held_from(from) == sieve.core.outside(sieve.seen[from * block_size..])
 
-  if from < sieve.sums.size { late_blocks_hold_all(sieve, from + 1) }
+  if from < sieve.sums.size { strict_blocks_hold_all(sieve, from + 1) }
 }
 
 proof fn ties_add_up(sieve: Sieve, blocks: Int) {
