@@ -19,7 +19,9 @@ pub data Policy { tolerance: Tolerance, confidence: Confidence }
 // The true value is within `margin` of `value`, at the policy's confidence.
 pub data Estimate { value: F64, margin: F64 }
 
-pub fn verdict(old_runs: [Run], new_runs: [Run], policy: Policy) -> Verdict {
+// What the runs' means and margins call for. It isn't given out as it is, since a `Ruling` may
+// withhold it.
+pub fn tentative_verdict(old_runs: [Run], new_runs: [Run], policy: Policy) -> Verdict {
   // One run of a build never yields a verdict.
   claim if old_runs.size < 2 or new_runs.size < 2 { result == :needs_more_runs }
 
@@ -175,7 +177,7 @@ pub fn variance_of_mean(run: Run) -> F64 {
 
 // Swapping the builds swaps faster with slower, and changes no other verdict.
 pub proof fn swapping_mirrors_the_verdict(a: [Run], b: [Run], policy: Policy) {
-  claim verdict(b, a, policy) == match verdict(a, b, policy) {
+  claim tentative_verdict(b, a, policy) == match tentative_verdict(a, b, policy) {
     :faster => Verdict.slower
     :slower => Verdict.faster
     :equivalent => Verdict.equivalent

@@ -3,7 +3,7 @@ import ./samples { runs_at, usual }
 import ./timings { Timing }
 
 fn verdict_on(old_means: [F64], new_means: [F64]) -> Verdict {
-  verdict(runs_at(old_means), runs_at(new_means), usual)
+  tentative_verdict(runs_at(old_means), runs_at(new_means), usual)
 }
 
 test verdict_on {
@@ -37,8 +37,9 @@ test "a spread is the variance of the means, or what the runs' own variances all
 
 test "short runs that happen to agree aren't taken as precise" {
   (before, after) = (Run.of([90, 90, 130, 80, 100, 120]), Run.of([95, 95, 140, 90, 110, 130]))
-  expect verdict([before, before], [after, after], usual) == :needs_more_runs
-  expect verdict([Run.of([5]), Run.of([5])], [Run.of([6]), Run.of([6])], usual) == :needs_more_runs
+  expect tentative_verdict([before, before], [after, after], usual) == :needs_more_runs
+  expect tentative_verdict([Run.of([5]), Run.of([5])], [Run.of([6]), Run.of([6])], usual)
+    == :needs_more_runs
 }
 
 // Judges 1,000 pairs of builds, whose runs vary by `noise` of their mean, and counts the verdicts.
@@ -83,9 +84,9 @@ test "from raw timings, only a lasting slowdown is called one" {
   long_warm_up = measure(2, (at, timing) => if at < 700 { timing * 5 } else { timing })
   rare_spikes = measure(3, (at, timing) => if at % 400 == 399 { timing * 1000 } else { timing })
   frequent_stalls = measure(4, (at, timing) => if at % 20 == 19 { timing * 5 } else { timing })
-  expect verdict(before, long_warm_up, usual) == :equivalent
-  expect verdict(before, rare_spikes, usual) == :equivalent
-  expect verdict(before, frequent_stalls, usual) == :slower
+  expect tentative_verdict(before, long_warm_up, usual) == :equivalent
+  expect tentative_verdict(before, rare_spikes, usual) == :equivalent
+  expect tentative_verdict(before, frequent_stalls, usual) == :slower
 }
 
 test "a long run weighs no more than a short one" {

@@ -34,10 +34,10 @@ pub fn Planner.new(policy: Policy) -> Planner {
 // Returns none if the benchmark has its verdict.
 pub fn Planner.plan(self, old_runs: [Run], new_runs: [Run]) -> Plan? {
   spec given = Ruling.of(old_runs, new_runs, @policy).verdict
-  spec judged = judge.verdict(old_runs, new_runs, @policy)
+  spec tentative = judge.tentative_verdict(old_runs, new_runs, @policy)
 
   claim (result is none) == (given != :needs_more_runs)
-  claim (result is some(:withheld)) == (given != judged)
+  claim (result is some(:withheld)) == (given != tentative)
   claim (result is some(:at_least(_))) == (old_runs.size < 2 or new_runs.size < 2)
   claim if result is some(:at_least(counts)) { reaches(counts, 2, old_runs, new_runs) }
 

@@ -44,7 +44,7 @@ fn Aim.is_met_today(self, old_runs: [Run], new_runs: [Run], policy: Policy) -> B
   change = judge.change(old_runs, new_runs, policy.confidence) else panic("each has two runs")
   percent = 100.0 * change.margin / min(judge.mean(old_runs), judge.mean(new_runs))
   match self {
-    :verdict => judge.verdict(old_runs, new_runs, policy) != :needs_more_runs
+    :verdict => judge.tentative_verdict(old_runs, new_runs, policy) != :needs_more_runs
     :precision => percent <= policy.tolerance / 2.0
   }
 }

@@ -50,9 +50,9 @@ pub fn doubts(benchmarks: [Benchmark], policy: Policy) -> Text {
   var rows = List<List<Text>>()
   for benchmark in benchmarks {
     for doubt in benchmark.ruling(policy).doubts {
-      before = doubt.mean(benchmark.old_runs.summaries).to_fixed(2)
-      after = doubt.mean(benchmark.new_runs.summaries).to_fixed(2)
-      rows.push(["{benchmark.name}: {doubt.label}, {doubt.mean_label} {before} to {after}"])
+      means = doubt.mean_kind.means(benchmark.old_runs.summaries, benchmark.new_runs.summaries)
+      figures = "{means.before.to_fixed(2)} to {means.after.to_fixed(2)}"
+      rows.push(["{benchmark.name}: {doubt.label}, {doubt.mean_kind.label} {figures}"])
     }
   }
 

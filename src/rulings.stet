@@ -1,138 +1,119 @@
-// Withholds a verdict of the judge's if the runs' other means don't support it.
+// Withholds the judge's tentative verdict if the runs' other means don't support it.
 import ./judge { Policy, Tolerance, Verdict }
+import ./means { MeanKind, Means }
 import ./runs { Run }
 
-// A reason to withhold a verdict, and the mean that it rests on.
-pub table Doubt | label: Str    | mean_label: Str {
-  not_settled   | "not settled" | "late mean"
-  stalls        | "stalls"      | "uncapped mean"
-  spikes        | "spikes"      | "ordinary mean"
+// A reason to withhold a verdict, and the kind of mean that it rests on.
+pub table Doubt | label: Str    | mean_kind: MeanKind {
+  not_settled   | "not settled" | :late
+  stalls        | "stalls"      | :uncapped
+  spikes        | "spikes"      | :ordinary
 }
 
-// The verdict that's given out. If it has any doubts, they're why the judge's was withheld.
+// The verdict that's given out. If it has any doubts, they're why the tentative one was withheld.
 pub data Ruling { verdict: Verdict, doubts: List<Doubt> }
 
 pub fn Ruling.of(old_runs: [Run], new_runs: [Run], policy: Policy) -> Ruling {
-  spec judged = judge.verdict(old_runs, new_runs, policy)
+  spec tentative = judge.tentative_verdict(old_runs, new_runs, policy)
 
   // Withholding only ever turns a verdict into "needs more runs", and always says why.
-  claim result.verdict == judged or result.verdict == :needs_more_runs
-  claim (result.verdict == judged) == result.doubts.is_empty()
+  claim result.verdict == tentative or result.verdict == :needs_more_runs
+  claim (result.verdict == tentative) == result.doubts.is_empty()
 
   // One run of a build never yields a verdict.
   claim if old_runs.size < 2 or new_runs.size < 2 { result.verdict == :needs_more_runs }
 
   // A verdict is withheld for a reason just when that reason's means don't support it.
-  claim if judged != :needs_more_runs {
-    own = (judge.mean(old_runs), judge.mean(new_runs))
+  claim if tentative != :needs_more_runs {
+    own = Means { before: judge.mean(old_runs), after: judge.mean(new_runs) }
     before = judge.mean(old_runs.map(run => Run { ..run, mean: run.late_mean }))
     after = judge.mean(new_runs.map(run => Run { ..run, mean: run.late_mean }))
-    result.doubts.has(:not_settled) != is_borne_out(judged, own, before, after, policy.tolerance)
+    result.doubts.has(:not_settled)
+      != is_borne_out(tentative, own, Means { before, after }, policy.tolerance)
   }
 
-  claim if judged != :needs_more_runs {
+  claim if tentative != :needs_more_runs {
     before = old_runs.map(run => Run { ..run, mean: run.uncapped_mean })
     after = new_runs.map(run => Run { ..run, mean: run.uncapped_mean })
-    uncapped = judge.verdict(before, after, policy)
+    uncapped = judge.tentative_verdict(before, after, policy)
     result.doubts.has(:stalls)
-      == ((uncapped == :slower and judged != :slower)
-        or (uncapped == :faster and judged != :faster))
+      == ((uncapped == :slower and tentative != :slower)
+        or (uncapped == :faster and tentative != :faster))
   }
 
-  claim if judged != :needs_more_runs {
-    own = (judge.mean(old_runs), judge.mean(new_runs))
+  claim if tentative != :needs_more_runs {
+    own = Means { before: judge.mean(old_runs), after: judge.mean(new_runs) }
     before = judge.mean(old_runs.map(run => Run { ..run, mean: run.ordinary_mean }))
     after = judge.mean(new_runs.map(run => Run { ..run, mean: run.ordinary_mean }))
-    result.doubts.has(:spikes) != is_borne_out(judged, own, before, after, policy.tolerance)
+    result.doubts.has(:spikes)
+      != is_borne_out(tentative, own, Means { before, after }, policy.tolerance)
   }
 
-  verdict = judge.verdict(old_runs, new_runs, policy)
+  verdict = judge.tentative_verdict(old_runs, new_runs, policy)
   if verdict == :needs_more_runs { return Ruling { verdict, doubts: [] } }
 
-  var doubts = List<Doubt>()
-  if not Doubt.not_settled.bears_out(verdict, old_runs, new_runs, policy.tolerance) {
-    doubts.push(:not_settled)
-  }
-
-  uncapped = judge.verdict(Doubt.stalls.view(old_runs), Doubt.stalls.view(new_runs), policy)
-  if uncapped is :slower | :faster and uncapped != verdict { doubts.push(:stalls) }
-  if not Doubt.spikes.bears_out(verdict, old_runs, new_runs, policy.tolerance) {
-    doubts.push(:spikes)
-  }
-
+  doubts = Doubt.all.filter(doubt => doubt.applies(verdict, old_runs, new_runs, policy))
   Ruling { verdict: if doubts.is_empty() { verdict } else { :needs_more_runs }, doubts }
 }
 
-// Two means say "slower" or "faster" if their change is beyond the tolerance, and else
-// "equivalent". To bear out a change, they also have to differ by at least half as much as the
-// builds' own means, but for rounding.
-spec fn is_borne_out(
-  verdict: Verdict,
-  own: (F64, F64),
-  before: F64,
-  after: F64,
-  percent: F64,
-) -> Bool {
-  opaque
+// Late and ordinary means have to bear a verdict out. Uncapped means only count against it if they
+// have a contrary verdict of their own, beyond their margin.
+fn Doubt.applies(self, verdict: Verdict, old_runs: [Run], new_runs: [Run], policy: Policy) -> Bool {
+  require not old_runs.is_empty(), not new_runs.is_empty()
 
-  (rise, fall) = (after - before, before - after)
-  has_risen = judge.has_risen(before, after, percent)
-  has_fallen = judge.has_risen(after, before, percent)
-  match verdict {
-    :slower => has_risen and rise >= (own.1 - own.0) / 2.0 - (after + own.1) * 1e-15
-    :faster => has_fallen and fall >= (own.0 - own.1) / 2.0 - (before + own.0) * 1e-15
-    :equivalent => not has_risen and not has_fallen
-    :needs_more_runs => false
+  (old_view, new_view) = (@mean_kind.view(old_runs), @mean_kind.view(new_runs))
+  match self {
+    :not_settled | :spikes => {
+      own = Means.of(old_runs, new_runs)
+      not bears_out(Means.of(old_view, new_view), verdict, own, policy.tolerance)
+    }
+    :stalls => contradicts(judge.tentative_verdict(old_view, new_view, policy), verdict)
   }
 }
 
-// Whether the means that this doubt rests on say the same as a verdict, with no margin, and show at
-// least half of any change.
-fn Doubt.bears_out(
-  self,
-  verdict: Verdict,
-  old_runs: [Run],
-  new_runs: [Run],
-  tolerance: Tolerance,
-) -> Bool {
-  require not old_runs.is_empty(), not new_runs.is_empty()
+fn contradicts(other: Verdict, verdict: Verdict) -> Bool {
+  other is :slower | :faster and other != verdict
+}
 
-  spec own = (judge.mean(old_runs), judge.mean(new_runs))
-  claim result == is_borne_out(verdict, own, @mean(old_runs), @mean(new_runs), tolerance)
+// Whether other means say the same as a verdict, with no margin, and show at least half of any
+// change in the builds' own means.
+fn bears_out(other: Means, verdict: Verdict, own: Means, tolerance: Tolerance) -> Bool {
+  claim result == is_borne_out(verdict, own, other, tolerance)
 
-  (before, after) = (@mean(old_runs), @mean(new_runs))
-  if judge.is_beyond(after, before, tolerance) {
-    return verdict == :slower and @shows_half(new_runs, old_runs)
+  if judge.is_beyond(other.after, other.before, tolerance) {
+    return verdict == :slower and shows_half_of_rise(other, own)
   }
 
-  if judge.is_beyond(before, after, tolerance) {
-    return verdict == :faster and @shows_half(old_runs, new_runs)
+  if judge.is_beyond(other.before, other.after, tolerance) {
+    return verdict == :faster and shows_half_of_rise(other.swapped(), own.swapped())
   }
 
   verdict == :equivalent
 }
 
-fn Doubt.shows_half(self, slower: [Run], faster: [Run]) -> Bool {
-  half = (judge.mean(slower) - judge.mean(faster)) / 2.0
+fn shows_half_of_rise(other: Means, own: Means) -> Bool {
+  half = (own.after - own.before) / 2.0
 
   // Exactly half will do, so this allows for the most that rounding the four means can lose.
-  rounding = (@mean(slower) + judge.mean(slower)) * 1e-15
-  @mean(slower) - @mean(faster) >= half - rounding
+  rounding = (other.after + own.after) * 1e-15
+  other.after - other.before >= half - rounding
 }
 
-// A build's mean of the kind that this doubt rests on.
-pub fn Doubt.mean(self, runs: [Run]) -> F64 {
-  require not runs.is_empty()
+// Two means say "slower" or "faster" if their change is beyond the tolerance, and else
+// "equivalent". To bear out a change, they also have to differ by at least half as much as the
+// builds' own means, but for rounding.
+spec fn is_borne_out(verdict: Verdict, own: Means, other: Means, percent: F64) -> Bool {
+  opaque
 
-  judge.mean(@view(runs))
-}
-
-// The runs, each with that kind of mean in place of its own.
-fn Doubt.view(self, runs: [Run]) -> List<Run> {
-  match self {
-    :not_settled => runs.map(run => Run { ..run, mean: run.late_mean })
-    :stalls => runs.map(run => Run { ..run, mean: run.uncapped_mean })
-    :spikes => runs.map(run => Run { ..run, mean: run.ordinary_mean })
+  (rise, own_rise) = (other.after - other.before, own.after - own.before)
+  (fall, own_fall) = (other.before - other.after, own.before - own.after)
+  has_risen = judge.has_risen(other.before, other.after, percent)
+  has_fallen = judge.has_risen(other.after, other.before, percent)
+  match verdict {
+    :slower => has_risen and rise >= own_rise / 2.0 - (other.after + own.after) * 1e-15
+    :faster => has_fallen and fall >= own_fall / 2.0 - (other.before + own.before) * 1e-15
+    :equivalent => not has_risen and not has_fallen
+    :needs_more_runs => false
   }
 }
 
@@ -148,5 +129,5 @@ pub proof fn swapping_mirrors_the_ruling(a: [Run], b: [Run], policy: Policy) {
   }
 
   judge.swapping_mirrors_the_verdict(a, b, policy)
-  judge.swapping_mirrors_the_verdict(Doubt.stalls.view(a), Doubt.stalls.view(b), policy)
+  judge.swapping_mirrors_the_verdict(MeanKind.uncapped.view(a), MeanKind.uncapped.view(b), policy)
 }
