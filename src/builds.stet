@@ -3,10 +3,8 @@ part proofs/builds
 
 import cores
 import io
-import ./judge { Policy, Verdict }
 import ./line_model { is_readable, timings_in }
 import ./model
-import ./rulings { Ruling }
 import ./runs { Run }
 import ./stream
 import ./timings { BadLine, Parser, Timing }
@@ -25,24 +23,6 @@ pub data RunName { folder_at: Size, file: Text }
 
 pub fn RunName.label(self) -> Text {
   if @folder_at == 0 { @file } else { "{@folder_at + 1}/{@file}" }
-}
-
-pub fn Benchmark.ruling(self, policy: Policy) -> Ruling {
-  // All that's proved of a ruling holds here too.
-  claim result == Ruling.of(@old_runs.summaries, @new_runs.summaries, policy)
-
-  // The builds aren't mixed up on their way to the judge.
-  claim if result.verdict == :slower {
-    judge.mean(@new_runs.summaries) > judge.mean(@old_runs.summaries)
-  }
-
-  Ruling.of(@old_runs.summaries, @new_runs.summaries, policy)
-}
-
-pub fn Benchmark.verdict(self, policy: Policy) -> Verdict {
-  claim result == @ruling(policy).verdict
-
-  @ruling(policy).verdict
 }
 
 pub data BadInput { message: Text }

@@ -4,7 +4,8 @@
 import cli
 import io
 import system
-import ./builds { BadInput, Benchmark }
+import ./builds { BadInput }
+import ./comparisons { Comparison }
 import ./judge { Confidence, Policy, Tolerance }
 import ./report
 
@@ -33,23 +34,24 @@ Options is cli.Cli {
   runs as "-r --runs"
 }
 
-fn exit_code(benchmarks: [Benchmark], policy: Policy) -> u8 {
+fn exit_code(comparison: Comparison) -> u8 {
+  spec rulings = comparison.findings.map(finding => finding.ruling)
+
   // A slowdown is never hidden behind another code, and success needs a verdict on everything.
-  claim every benchmark in benchmarks {
-    if benchmark.verdict(policy) == :slower { result == 1 }
+  claim every ruling in rulings {
+    if ruling.verdict == :slower { result == 1 }
   }
 
-  claim every benchmark in benchmarks {
-    if benchmark.verdict(policy) == :needs_more_runs { result != 0 }
+  claim every ruling in rulings {
+    if ruling.verdict == :needs_more_runs { result != 0 }
   }
 
   // Nor is there a false alarm.
   claim result == 0
-    or (result == 1 and benchmarks.any(benchmark => benchmark.verdict(policy) == :slower))
-    or (result == 3 and benchmarks.any(benchmark => benchmark.verdict(policy) == :needs_more_runs))
+    or (result == 1 and rulings.any(ruling => ruling.verdict == :slower))
+    or (result == 3 and rulings.any(ruling => ruling.verdict == :needs_more_runs))
 
-  verdicts = benchmarks.map(benchmark => benchmark.verdict(policy))
-  if verdicts.has(:slower) { 1 } else if verdicts.has(:needs_more_runs) { 3 } else { 0 }
+  if comparison.has(:slower) { 1 } else if comparison.has(:needs_more_runs) { 3 } else { 0 }
 }
 
 fn report_error(message: Str) -> u8 { io.report(2, "slowdown: {system.unquoted_line(message)}") }
@@ -74,15 +76,16 @@ fn main() -> u8 {
   report_skipped(skipped)
 
   policy = Policy { tolerance: options.tolerance, confidence: options.confidence }
-  var output = report.verdicts(benchmarks, policy)
-  doubts = report.doubts(benchmarks, policy)
+  comparison = Comparison.of(benchmarks, policy)
+  var output = report.verdicts(comparison)
+  doubts = report.doubts(comparison)
   if not doubts.is_empty() { output.add("\n{doubts}") }
-  plan = if options.plan { report.plan(benchmarks, policy) } else { "" }
+  plan = if options.plan { report.plan(comparison) } else { "" }
   if not plan.is_empty() { output.add("\n{plan}") }
-  if options.runs { output.add("\n{report.details(benchmarks)}") }
+  if options.runs { output.add("\n{report.details(comparison)}") }
   io.with_stdout(add => add(output)) catch e {
     return report_error("the output is incomplete: {e.text()}")
   }
 
-  exit_code(benchmarks, policy)
+  exit_code(comparison)
 }

@@ -31,13 +31,14 @@ pub fn Planner.new(policy: Policy) -> Planner {
   Planner { policy, t_values }
 }
 
-// Returns none if the benchmark has its verdict.
-pub fn Planner.plan(self, old_runs: [Run], new_runs: [Run]) -> Plan? {
-  spec given = Ruling.of(old_runs, new_runs, @policy).verdict
+// Takes the ruling on these runs, and returns none if that gives the benchmark its verdict.
+pub fn Planner.plan(self, old_runs: [Run], new_runs: [Run], ruling: Ruling) -> Plan? {
+  proved require ruling == Ruling.of(old_runs, new_runs, @policy)
+
   spec tentative = judge.tentative_verdict(old_runs, new_runs, @policy)
 
-  claim (result is none) == (given != :needs_more_runs)
-  claim (result is some(:withheld)) == (given != tentative)
+  claim (result is none) == (ruling.verdict != :needs_more_runs)
+  claim (result is some(:withheld)) == (ruling.verdict != tentative)
   claim (result is some(:at_least(_))) == (old_runs.size < 2 or new_runs.size < 2)
   claim if result is some(:at_least(counts)) { reaches(counts, 2, old_runs, new_runs) }
 
@@ -50,7 +51,6 @@ pub fn Planner.plan(self, old_runs: [Run], new_runs: [Run]) -> Plan? {
   // Nobody who needs more runs for a verdict is told to take none.
   claim if result is some(:estimated(some(counts), _)) { counts.of_old + counts.of_new > 0 }
 
-  ruling = Ruling.of(old_runs, new_runs, @policy)
   if ruling.verdict != :needs_more_runs { return none }
   if not ruling.doubts.is_empty() { return :withheld }
   if old_runs.size < 2 or new_runs.size < 2 { return :at_least(counts_for(2, old_runs, new_runs)) }
@@ -164,12 +164,14 @@ spec fn margin_at(goal: Int, runs: [Run], confidence: Confidence) -> F64 {
 
 // Swapping the builds swaps the two sides of each count, and changes nothing else.
 pub proof fn swapping_mirrors_the_plan(planner: Planner, a: [Run], b: [Run]) {
-  claim match planner.plan(a, b) {
-    none => planner.plan(b, a) is none
-    some(:withheld) => planner.plan(b, a) is some(:withheld)
-    some(:at_least(counts)) => planner.plan(b, a) == some(Plan.at_least(swapped(counts)))
+  spec forward = planner.plan(a, b, Ruling.of(a, b, planner.policy))
+  spec backward = planner.plan(b, a, Ruling.of(b, a, planner.policy))
+  claim match forward {
+    none => backward is none
+    some(:withheld) => backward is some(:withheld)
+    some(:at_least(counts)) => backward == some(Plan.at_least(swapped(counts)))
     some(:estimated(for_verdict, for_precision)) => {
-      planner.plan(b, a) == some(
+      backward == some(
         Plan.estimated(
           for_verdict.map(counts => swapped(counts)),
           for_precision.map(counts => swapped(counts)),

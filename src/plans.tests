@@ -3,8 +3,12 @@ import ./samples { runs_at, usual }
 
 fn more(of_old: Size, of_new: Size) -> Counts { Counts { of_old, of_new } }
 
+fn plan_for(old_runs: [Run], new_runs: [Run]) -> Plan? {
+  Planner(usual).plan(old_runs, new_runs, Ruling.of(old_runs, new_runs, usual))
+}
+
 fn plan_on(old_means: [F64], new_means: [F64]) -> Plan? {
-  Planner(usual).plan(runs_at(old_means), runs_at(new_means))
+  plan_for(runs_at(old_means), runs_at(new_means))
 }
 
 test plan_on {
@@ -21,7 +25,7 @@ test plan_on {
 test "a withheld verdict gets no estimate" {
   steady = runs_at([999.0, 1000.0, 1001.0])
   stalling = steady.map(run => Run { ..run, uncapped_mean: 2000.0 })
-  expect Planner(usual).plan(steady, stalling) == :withheld
+  expect plan_for(steady, stalling) == :withheld
 }
 
 // Runs whose spread comes from their own variance, so it's the same however many there are.

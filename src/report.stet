@@ -1,22 +1,23 @@
 // Lays out the results as tables.
 import unicode
 import ./builds { Benchmark, Runs }
+import ./comparisons { Comparison, Finding }
 import ./judge { Policy }
 import ./odd_runs
 import ./plans { Counts, Plan, Planner }
 
 // One row for each benchmark.
-pub fn verdicts(benchmarks: [Benchmark], policy: Policy) -> Text {
+pub fn verdicts(comparison: Comparison) -> Text {
   var rows: List<List<Text>> = [
     ["benchmark", "verdict", "change", "margin", "old mean", "new mean", "runs"],
   ]
 
-  for benchmark in benchmarks {
+  for Finding { benchmark, ruling } in comparison.findings {
     (old_runs, new_runs) = (benchmark.old_runs, benchmark.new_runs)
-    (change, margin) = change_cells(benchmark, policy)
+    (change, margin) = change_cells(benchmark, comparison.policy)
     rows.push([
       benchmark.name,
-      benchmark.verdict(policy).label,
+      ruling.verdict.label,
       change,
       margin,
       mean_cell(old_runs),
@@ -46,10 +47,10 @@ fn mean_cell(runs: Runs) -> Text {
 }
 
 // One line for each reason that a verdict was withheld.
-pub fn doubts(benchmarks: [Benchmark], policy: Policy) -> Text {
+pub fn doubts(comparison: Comparison) -> Text {
   var rows = List<List<Text>>()
-  for benchmark in benchmarks {
-    for doubt in benchmark.ruling(policy).doubts {
+  for Finding { benchmark, ruling } in comparison.findings {
+    for doubt in ruling.doubts {
       means = doubt.mean_kind.means(benchmark.old_runs.summaries, benchmark.new_runs.summaries)
       figures = "{means.before.to_fixed(2)} to {means.after.to_fixed(2)}"
       rows.push(["{benchmark.name}: {doubt.label}, {doubt.mean_kind.label} {figures}"])
@@ -62,14 +63,15 @@ pub fn doubts(benchmarks: [Benchmark], policy: Policy) -> Text {
 
 // One row for each benchmark that needs more runs, and then their odd runs. It's empty if none
 // does.
-pub fn plan(benchmarks: [Benchmark], policy: Policy) -> Text {
-  if benchmarks.all(benchmark => benchmark.verdict(policy) != :needs_more_runs) { return "" }
+pub fn plan(comparison: Comparison) -> Text {
+  if not comparison.has(:needs_more_runs) { return "" }
 
-  planner = Planner(policy)
+  planner = Planner(comparison.policy)
   var rows: List<List<Text>> = [["benchmark", "more for a verdict", "more for precision"]]
   var odd_lines = List<List<Text>>()
-  for benchmark in benchmarks {
-    found = planner.plan(benchmark.old_runs.summaries, benchmark.new_runs.summaries) else continue
+  for Finding { benchmark, ruling } in comparison.findings {
+    found =
+      planner.plan(benchmark.old_runs.summaries, benchmark.new_runs.summaries, ruling) else continue
     (for_verdict, for_precision) = plan_cells(found)
     rows.push([benchmark.name, for_verdict, for_precision])
     odd_lines.append(odd_rows(benchmark.name, "old", benchmark.old_runs))
@@ -104,12 +106,12 @@ fn odd_rows(benchmark: Str, build: Str, runs: Runs) -> List<List<Text>> {
 }
 
 // One row for each run, which accounts for all of its timings.
-pub fn details(benchmarks: [Benchmark]) -> Text {
+pub fn details(comparison: Comparison) -> Text {
   var rows: List<List<Text>> = [
     ["benchmark", "build", "run", "warm-up", "capped", "ordinary", "caps", "mean", "variance"],
   ]
 
-  for benchmark in benchmarks {
+  for Finding { benchmark, .. } in comparison.findings {
     rows.append(run_rows(benchmark.name, "old", benchmark.old_runs))
     rows.append(run_rows(benchmark.name, "new", benchmark.new_runs))
   }

@@ -1,0 +1,37 @@
+// Rules on each benchmark once, for the tables and the exit code to share.
+import ./builds { Benchmark }
+import ./judge { Policy, Verdict }
+import ./rulings { Ruling }
+
+pub data Finding { benchmark: Benchmark, ruling: Ruling }
+
+pub type Comparison { pub readonly policy: Policy, pub readonly findings: List<Finding> }
+  // Each ruling is its own benchmark's, so all that's proved of a ruling holds here too.
+  claim every finding in @findings {
+    (old_runs, new_runs) = (finding.benchmark.old_runs, finding.benchmark.new_runs)
+    finding.ruling == Ruling.of(old_runs.summaries, new_runs.summaries, @policy)
+  }
+
+pub fn Comparison.of(take benchmarks: List<Benchmark>, policy: Policy) -> Comparison {
+  claim identical(result.policy, policy)
+  claim identical(result.findings.map(finding => finding.benchmark), old benchmarks)
+
+  var findings = List<Finding>()
+  for benchmark in take benchmarks { findings.push(Finding.of(benchmark, policy)) }
+  Comparison { policy, findings }
+}
+
+fn Finding.of(take benchmark: Benchmark, policy: Policy) -> Finding {
+  // The builds aren't mixed up on their way to the judge.
+  claim if result.ruling.verdict == :slower {
+    judge.mean(result.benchmark.new_runs.summaries)
+      > judge.mean(result.benchmark.old_runs.summaries)
+  }
+
+  ruling = Ruling.of(benchmark.old_runs.summaries, benchmark.new_runs.summaries, policy)
+  Finding { benchmark, ruling }
+}
+
+pub fn Comparison.has(self, verdict: Verdict) -> Bool {
+  @findings.any(finding => finding.ruling.verdict == verdict)
+}
