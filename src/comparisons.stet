@@ -1,5 +1,5 @@
 // Rules on each benchmark once, for the tables and the exit code to share.
-import ./builds { Benchmark }
+import ./benchmarks { Benchmark }
 import ./judge { Policy, Verdict }
 import ./rulings { Ruling }
 

@@ -4,6 +4,7 @@
 import cli
 import io
 import system
+import ./benchmarks
 import ./builds { BadInput }
 import ./comparisons { Comparison }
 import ./judge { Confidence, Policy, Tolerance }
@@ -65,7 +66,7 @@ fn main() -> u8 {
   old_folders = [options.old_folder.path()] + options.more_old.map(folder => folder.path())
   new_folders = [options.new_folder.path()] + options.more_new.map(folder => folder.path())
   var skipped = Set<Text>()
-  benchmarks = builds.read(old_folders, new_folders, edit skipped) catch e {
+  found = benchmarks.read(old_folders, new_folders, edit skipped) catch e {
     report_skipped(skipped)  // They may be why neither build has a benchmark.
     return match e {
       BadInput(bad) => report_error(bad.message)
@@ -76,7 +77,7 @@ fn main() -> u8 {
   report_skipped(skipped)
 
   policy = Policy { tolerance: options.tolerance, confidence: options.confidence }
-  comparison = Comparison.of(benchmarks, policy)
+  comparison = Comparison.of(found, policy)
   var output = report.verdicts(comparison)
   doubts = report.doubts(comparison)
   if not doubts.is_empty() { output.add("\n{doubts}") }

@@ -1,6 +1,6 @@
 // Lays out the results as tables.
 import unicode
-import ./builds { Benchmark, Runs }
+import ./benchmarks { Benchmark, Runs }
 import ./comparisons { Comparison, Finding }
 import ./judge { Policy }
 import ./odd_runs

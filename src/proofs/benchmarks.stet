@@ -1,36 +1,5 @@
 // Why every run that a folder lists ends up under its benchmark.
-part of builds
-
-spec fn are_listed(
-  names: Set<Text>,
-  files: [RunFile],
-  build: Build,
-  folder: Path,
-  folder_at: Size,
-) -> Bool {
-  any visible_names(path, _) returned listed {
-    path == folder and every benchmark in listed {
-      any run_names(its_folder, its_benchmark, _) returned runs {
-        its_folder == folder
-          and its_benchmark == benchmark
-          and has_files(names, files, build, benchmark, folder_at, runs)
-      }
-    }
-  }
-}
-
-spec fn has_files(
-  names: Set<Text>,
-  files: [RunFile],
-  build: Build,
-  benchmark: Text,
-  folder_at: Size,
-  runs: [Text],
-) -> Bool {
-  names.has(benchmark) and every file in runs {
-    files.has(RunFile { build, benchmark, name: RunName { folder_at, file } })
-  }
-}
+part of benchmarks
 
 proof fn files_become_runs(
   names: Set<Text>,
