@@ -2,87 +2,69 @@
 part proofs/benchmarks
 
 import cores
-import ./builds { BadInput, Build, RunName }
+import ./builds { BadInput, Build, Folders, PerBuild, RunName }
 import ./listing { RunFile, find_runs, has_files }
 import ./repeats { are_separate_files, refuse_repeats }
 import ./run_files { read_run }
 import ./runs { Run }
 
 // A build that lacks the benchmark has no runs of it.
-pub data Benchmark { name: Text, old_runs: Runs = Runs {}, new_runs: Runs = Runs {} }
+pub data Benchmark { name: Text, runs: PerBuild<Runs> = PerBuild(Runs {}, Runs {}) }
 pub data Runs { names: List<RunName> = [], summaries: List<Run> = [] }
+
+pub fn Benchmark.summaries(self, build: Build) -> [Run] { @runs.of(build).summaries }
 
 data Summarized { file: RunFile, run: Run }
 
-// Returns the benchmarks of either build, sorted by name. Each core reads one run at a time. It
-// adds the path of each name that it skips to `skipped`, even if it then fails.
-pub fn read(old_folders: [Path], new_folders: [Path], edit skipped: Set<Text>) -> List<Benchmark> {
+// Returns the benchmarks of either build, sorted by name. It adds the path of each name that it
+// skips to `skipped`, even if it then fails.
+pub fn read(folders: Folders, edit skipped: Set<Text>) -> List<Benchmark> {
   claim never uses files except [files.read]
 
   // Each summary came from the file of its own build, folder, benchmark and name.
   claim if succeeds {
-    every benchmark in result {
-      are_read_from(benchmark.old_runs, old_folders, benchmark.name)
-        and are_read_from(benchmark.new_runs, new_folders, benchmark.name)
-    }
+    every benchmark in result { benchmark.is_read_from(folders) }
   }
 
   // No benchmark or run that the folders list is left out.
   claim if succeeds {
-    covers(result, :old_build, old_folders) and covers(result, :new_build, new_folders)
+    every build: Build { covers(result, build, folders.of(build)) }
   }
 
   // No run is counted twice, under any name or in any folder.
   claim if succeeds {
-    every benchmark in result {
-      are_separate_files(benchmark.old_runs.names, old_folders, benchmark.name)
-        and are_separate_files(benchmark.new_runs.names, new_folders, benchmark.name)
-    }
+    every benchmark in result { benchmark.has_separate_files(folders) }
   }
 
   var names = Set<Text>()
-  files = find_runs(:old_build, old_folders, edit names, edit skipped)
-    + find_runs(:new_build, new_folders, edit names, edit skipped)
+  files = find_runs(folders, edit names, edit skipped)
   if names.is_empty() { fail BadInput { message: "neither build has a benchmark" } }
 
+  benchmarks = read_files(names, files, folders)
+  for benchmark in benchmarks { benchmark.refuse_repeats(folders) }
+  benchmarks
+}
+
+// Summarizes the files, one at a time on each core, and groups them.
+fn read_files(names: Set<Text>, files: [RunFile], folders: Folders) -> List<Benchmark> {
+  claim if succeeds {
+    every benchmark in result { benchmark.is_read_from(folders) }
+  }
+
+  claim if succeeds { keeps_all(names, files, result) }
+
   summarized = cores.map(files, file => {
-    folders = if file.build is :old_build { old_folders } else { new_folders }
-    Summarized { file, run: read_run(folders[file.name.folder_at], file.benchmark, file.name.file) }
+    folder = folders.of(file.build)[file.name.folder_at]
+    Summarized { file, run: read_run(folder, file.benchmark, file.name.file) }
   })
 
   prove every item in summarized {
-    folders = if item.file.build is :old_build { old_folders } else { new_folders }
-    was_read(item.run, folders, item.file.benchmark, item.file.name)
+    was_read(item.run, folders.of(item.file.build), item.file.benchmark, item.file.name)
   }
 
   benchmarks = group(names, summarized)
-  prove every benchmark in benchmarks {
-    are_read_from(benchmark.old_runs, old_folders, benchmark.name)
-  }
-
-  prove every benchmark in benchmarks {
-    are_read_from(benchmark.new_runs, new_folders, benchmark.name)
-  }
-
-  prove every build: Build {
-    every benchmark: Text {
-      every folder_at: Size {
-        every runs: List<Text> {
-          if has_files(names, files, build, benchmark, folder_at, runs) {
-            has_runs(benchmarks, build, benchmark, folder_at, runs)
-          }
-        }
-      }
-    }
-  } by {
-    files_become_runs(names, summarized, benchmarks, build, benchmark, folder_at, runs)
-  }
-
-  // So what find_runs listed of each folder is still there after grouping.
-  prove covers(benchmarks, :old_build, old_folders)
-  prove covers(benchmarks, :new_build, new_folders)
-
-  refuse_all_repeats(benchmarks, old_folders, new_folders)
+  proof grouping_keeps_all(names, summarized, benchmarks)
+  proof grouping_keeps_sources(summarized, benchmarks)
   benchmarks
 }
 
@@ -112,7 +94,7 @@ spec fn has_runs(
   opaque
 
   any benchmark in benchmarks {
-    own = if build is :old_build { benchmark.old_runs } else { benchmark.new_runs }
+    own = benchmark.runs.of(build)
     benchmark.name == name and every file in runs { own.names.has(RunName { folder_at, file }) }
   }
 }
@@ -126,9 +108,19 @@ spec fn was_read(summary: Run, folders: [Path], benchmark: Str, name: RunName) -
   }
 }
 
-spec fn are_read_from(runs: Runs, folders: [Path], benchmark: Str) -> Bool {
-  runs.names.size == runs.summaries.size
-    and every at, name in runs.names { was_read(runs.summaries[at], folders, benchmark, name) }
+spec fn Benchmark.is_read_from(self, folders: Folders) -> Bool {
+  every build: Build {
+    own = @runs.of(build)
+    own.names.size == own.summaries.size and every at, name in own.names {
+      was_read(own.summaries[at], folders.of(build), @name, name)
+    }
+  }
+}
+
+spec fn Benchmark.has_separate_files(self, folders: Folders) -> Bool {
+  every build: Build {
+    are_separate_files(@runs.of(build).names, folders.of(build), @name)
+  }
 }
 
 // Puts each run under its own benchmark and build.
@@ -154,7 +146,7 @@ fn group(names: Set<Text>, summarized: [Summarized]) -> List<Benchmark> {
     invariant every name: Text { benchmarks.has(name) == names.has(name) }
 
     edit benchmark = benchmarks.get(item.file.benchmark) else panic("find_runs added it")
-    edit runs = if item.file.build is :old_build { benchmark.old_runs } else { benchmark.new_runs }
+    edit runs = benchmark.runs.of(item.file.build)
     runs.names.push(item.file.name)
     runs.summaries.push(item.run)
   }
@@ -163,8 +155,7 @@ fn group(names: Set<Text>, summarized: [Summarized]) -> List<Benchmark> {
 }
 
 spec fn Benchmark.has_own_runs(self, summarized: [Summarized]) -> Bool {
-  @old_runs.are_those_of(summarized, :old_build, @name)
-    and @new_runs.are_those_of(summarized, :new_build, @name)
+  every build: Build { @runs.of(build).are_those_of(summarized, build, @name) }
 }
 
 // They're all the runs of this build and benchmark, each once and in order, and no others.
@@ -173,16 +164,10 @@ spec fn Runs.are_those_of(self, summarized: [Summarized], build: Build, benchmar
   @names == own.map(item => item.file.name) and identical(@summaries, own.map(item => item.run))
 }
 
-fn refuse_all_repeats(benchmarks: [Benchmark], old_folders: [Path], new_folders: [Path]) {
-  claim if succeeds {
-    every benchmark in benchmarks {
-      are_separate_files(benchmark.old_runs.names, old_folders, benchmark.name)
-        and are_separate_files(benchmark.new_runs.names, new_folders, benchmark.name)
-    }
-  }
+fn Benchmark.refuse_repeats(self, folders: Folders) {
+  claim if succeeds { @has_separate_files(folders) }
 
-  for benchmark in benchmarks {
-    refuse_repeats(benchmark.old_runs.names, old_folders, benchmark.name)
-    refuse_repeats(benchmark.new_runs.names, new_folders, benchmark.name)
+  for build in Build.all {
+    refuse_repeats(@runs.of(build).names, folders.of(build), @name)
   }
 }

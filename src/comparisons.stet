@@ -8,8 +8,9 @@ pub data Finding { benchmark: Benchmark, ruling: Ruling }
 pub type Comparison { pub readonly policy: Policy, pub readonly findings: List<Finding> }
   // Each ruling is its own benchmark's, so all that's proved of a ruling holds here too.
   claim every finding in @findings {
-    (old_runs, new_runs) = (finding.benchmark.old_runs, finding.benchmark.new_runs)
-    finding.ruling == Ruling.of(old_runs.summaries, new_runs.summaries, @policy)
+    (old_runs, new_runs) =
+      (finding.benchmark.summaries(:old_build), finding.benchmark.summaries(:new_build))
+    finding.ruling == Ruling.of(old_runs, new_runs, @policy)
   }
 
 pub fn Comparison.of(take benchmarks: List<Benchmark>, policy: Policy) -> Comparison {
@@ -24,11 +25,11 @@ pub fn Comparison.of(take benchmarks: List<Benchmark>, policy: Policy) -> Compar
 fn Finding.of(take benchmark: Benchmark, policy: Policy) -> Finding {
   // The builds aren't mixed up on their way to the judge.
   claim if result.ruling.verdict == :slower {
-    judge.mean(result.benchmark.new_runs.summaries)
-      > judge.mean(result.benchmark.old_runs.summaries)
+    judge.mean(result.benchmark.summaries(:new_build))
+      > judge.mean(result.benchmark.summaries(:old_build))
   }
 
-  ruling = Ruling.of(benchmark.old_runs.summaries, benchmark.new_runs.summaries, policy)
+  ruling = Ruling.of(benchmark.summaries(:old_build), benchmark.summaries(:new_build), policy)
   Finding { benchmark, ruling }
 }
 

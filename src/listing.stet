@@ -1,12 +1,27 @@
-// Finds the benchmarks and runs in a build's folders, and skips the names that start with a dot.
+// Finds the benchmarks and runs in the builds' folders, and skips the names that start with a dot.
 import io
-import ./builds { Build, RunName }
+import ./builds { Build, Folders, RunName }
 
 pub data RunFile { build: Build, benchmark: Text, name: RunName }
 
-// Lists a build's runs in the order of its folders, and adds its benchmarks, including any that has
-// no runs.
+// Lists the old build's runs and then the new one's, in the order of their folders. It adds their
+// benchmarks, including any that has no runs.
 pub fn find_runs(
+  folders: Folders,
+  edit benchmarks: Set<Text>,
+  edit skipped: Set<Text>,
+) -> List<RunFile> {
+  claim if succeeds {
+    every build: Build {
+      every at, folder in folders.of(build) { are_listed(benchmarks, result, build, folder, at) }
+    }
+  }
+
+  find_in_build(:old_build, folders.of(:old_build), edit benchmarks, edit skipped)
+    + find_in_build(:new_build, folders.of(:new_build), edit benchmarks, edit skipped)
+}
+
+fn find_in_build(
   build: Build,
   folders: [Path],
   edit benchmarks: Set<Text>,

@@ -5,7 +5,7 @@ import cli
 import io
 import system
 import ./benchmarks
-import ./builds { BadInput }
+import ./builds { BadInput, PerBuild }
 import ./comparisons { Comparison }
 import ./judge { Confidence, Policy, Tolerance }
 import ./report
@@ -63,10 +63,13 @@ fn report_skipped(paths: Set<Text>) {
 
 fn main() -> u8 {
   options = cli.read<Options>("slowdown") catch e { return cli.report(e) }
-  old_folders = [options.old_folder.path()] + options.more_old.map(folder => folder.path())
-  new_folders = [options.new_folder.path()] + options.more_new.map(folder => folder.path())
+  folders = PerBuild(
+    [options.old_folder.path()] + options.more_old.map(folder => folder.path()),
+    [options.new_folder.path()] + options.more_new.map(folder => folder.path()),
+  )
+
   var skipped = Set<Text>()
-  found = benchmarks.read(old_folders, new_folders, edit skipped) catch e {
+  found = benchmarks.read(folders, edit skipped) catch e {
     report_skipped(skipped)  // They may be why neither build has a benchmark.
     return match e {
       BadInput(bad) => report_error(bad.message)

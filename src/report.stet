@@ -1,10 +1,12 @@
 // Lays out the results as tables.
 import unicode
-import ./benchmarks { Benchmark, Runs }
+import ./benchmarks { Benchmark }
+import ./builds { Build }
 import ./comparisons { Comparison, Finding }
 import ./judge { Policy }
 import ./odd_runs
 import ./plans { Counts, Plan, Planner }
+import ./runs { Run }
 
 // One row for each benchmark.
 pub fn verdicts(comparison: Comparison) -> Text {
@@ -13,7 +15,7 @@ pub fn verdicts(comparison: Comparison) -> Text {
   ]
 
   for Finding { benchmark, ruling } in comparison.findings {
-    (old_runs, new_runs) = (benchmark.old_runs, benchmark.new_runs)
+    (old_runs, new_runs) = (benchmark.summaries(:old_build), benchmark.summaries(:new_build))
     (change, margin) = change_cells(benchmark, comparison.policy)
     rows.push([
       benchmark.name,
@@ -22,7 +24,7 @@ pub fn verdicts(comparison: Comparison) -> Text {
       margin,
       mean_cell(old_runs),
       mean_cell(new_runs),
-      "{old_runs.names.size}+{new_runs.names.size}",
+      "{old_runs.size}+{new_runs.size}",
     ])
   }
 
@@ -31,7 +33,7 @@ pub fn verdicts(comparison: Comparison) -> Text {
 
 // The change and its margin, as percentages of the old mean. If that's 0, they're in units.
 fn change_cells(benchmark: Benchmark, policy: Policy) -> (Text, Text) {
-  (old_runs, new_runs) = (benchmark.old_runs.summaries, benchmark.new_runs.summaries)
+  (old_runs, new_runs) = (benchmark.summaries(:old_build), benchmark.summaries(:new_build))
   change = judge.change(old_runs, new_runs, policy.confidence) else return ("-", "-")
   old_mean = judge.mean(old_runs)
   (scale, suffix) = if old_mean > 0.0 { (100.0 / old_mean, "%") } else { (1.0, "") }
@@ -42,8 +44,8 @@ fn change_cells(benchmark: Benchmark, policy: Policy) -> (Text, Text) {
   )
 }
 
-fn mean_cell(runs: Runs) -> Text {
-  if runs.summaries.is_empty() { "-" } else { judge.mean(runs.summaries).to_fixed(2) }
+fn mean_cell(runs: [Run]) -> Text {
+  if runs.is_empty() { "-" } else { judge.mean(runs).to_fixed(2) }
 }
 
 // One line for each reason that a verdict was withheld.
@@ -51,7 +53,8 @@ pub fn doubts(comparison: Comparison) -> Text {
   var rows = List<List<Text>>()
   for Finding { benchmark, ruling } in comparison.findings {
     for doubt in ruling.doubts {
-      means = doubt.mean_kind.means(benchmark.old_runs.summaries, benchmark.new_runs.summaries)
+      means =
+        doubt.mean_kind.means(benchmark.summaries(:old_build), benchmark.summaries(:new_build))
       figures = "{means.before.to_fixed(2)} to {means.after.to_fixed(2)}"
       rows.push(["{benchmark.name}: {doubt.label}, {doubt.mean_kind.label} {figures}"])
     }
@@ -70,12 +73,11 @@ pub fn plan(comparison: Comparison) -> Text {
   var rows: List<List<Text>> = [["benchmark", "more for a verdict", "more for precision"]]
   var odd_lines = List<List<Text>>()
   for Finding { benchmark, ruling } in comparison.findings {
-    found =
-      planner.plan(benchmark.old_runs.summaries, benchmark.new_runs.summaries, ruling) else continue
+    (old_runs, new_runs) = (benchmark.summaries(:old_build), benchmark.summaries(:new_build))
+    found = planner.plan(old_runs, new_runs, ruling) else continue
     (for_verdict, for_precision) = plan_cells(found)
     rows.push([benchmark.name, for_verdict, for_precision])
-    odd_lines.append(odd_rows(benchmark.name, "old", benchmark.old_runs))
-    odd_lines.append(odd_rows(benchmark.name, "new", benchmark.new_runs))
+    for build in Build.all { odd_lines.append(odd_rows(benchmark, build)) }
   }
 
   counts = unicode.format_table(rows, [:left, :right, :right])
@@ -94,12 +96,13 @@ fn counts_cell(counts: Counts?) -> Text {
   if counts is some(more) { "{more.of_old}+{more.of_new}" } else { "too many" }
 }
 
-fn odd_rows(benchmark: Str, build: Str, runs: Runs) -> List<List<Text>> {
+fn odd_rows(benchmark: Benchmark, build: Build) -> List<List<Text>> {
+  runs = benchmark.runs.of(build)
   var rows = List<List<Text>>()
   for at in odd_runs.find(runs.summaries) {
     (name, mean) = (runs.names[at].label(), runs.summaries[at].mean.to_fixed(2))
     others = judge.mean(odd_runs.others(runs.summaries, at)).to_fixed(2)
-    rows.push(["{benchmark}: {build} run {name} is odd, mean {mean} against {others}"])
+    rows.push(["{benchmark.name}: {build.label} run {name} is odd, mean {mean} against {others}"])
   }
 
   rows
@@ -112,19 +115,19 @@ pub fn details(comparison: Comparison) -> Text {
   ]
 
   for Finding { benchmark, .. } in comparison.findings {
-    rows.append(run_rows(benchmark.name, "old", benchmark.old_runs))
-    rows.append(run_rows(benchmark.name, "new", benchmark.new_runs))
+    for build in Build.all { rows.append(run_rows(benchmark, build)) }
   }
 
   unicode.format_table(rows, [:left, :left, :left, :right, :right, :right, :right, :right, :right])
 }
 
-fn run_rows(benchmark: Str, build: Str, runs: Runs) -> List<List<Text>> {
+fn run_rows(benchmark: Benchmark, build: Build) -> List<List<Text>> {
+  runs = benchmark.runs.of(build)
   var rows = List<List<Text>>()
   for at, run in runs.summaries {
     rows.push([
-      benchmark,
-      build,
+      benchmark.name,
+      build.label,
       runs.names[at].label(),
       "{run.warm_up}",
       "{run.capped}",
