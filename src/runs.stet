@@ -28,7 +28,7 @@ pub fn Run.of(timings: [Timing]) -> Run {
   claim model.is_summary(result, timings)
 
   // The second half is never warm-up, so it can set the caps first. Then a spike can neither pass
-  // for warm-up nor hide it, and one pass over the timings is enough.
+  // for warm-up nor hide it, and each block only has to be tallied once.
   caps = Caps.around(timings[timings.size / 2..])
   block_size = block_size_for(timings.size)
   blocks = tally_blocks(timings, block_size, caps)
@@ -37,23 +37,10 @@ pub fn Run.of(timings: [Timing]) -> Run {
   first_steady = end_of_warm_up(sums)
   warm_up = first_steady * block_size
 
-  var steady = Tally {}
-  for at in first_steady..blocks.size {
-    invariant steady.is_of(timings[warm_up..min(at * block_size, timings.size)], caps)
+  steady = tally_from(first_steady, blocks, proof_only(timings), proof_only(caps))
+  late = tally_from(sums.size * 3 / 4, blocks, proof_only(timings), proof_only(caps))
 
-    steady.add(blocks[at])
-  }
-
-  last_quarter = sums.size * 3 / 4
-  var late = Tally {}
-  for at in last_quarter..blocks.size {
-    spec end = min(at * block_size, timings.size)
-
-    invariant late.is_of(timings[last_quarter * block_size..end], caps)
-
-    late.add(blocks[at])
-  }
-
+  // A tally only sums timings up to the caps, so the uncapped mean takes a pass of its own.
   second_half = timings[sums.size / 2 * block_size..]
 
   prove sums.size / 2 * block_size == model.end_of_quarters(timings.size, 2)
@@ -79,14 +66,42 @@ pub fn block_size_for(timing_count: Size) -> Size { (timing_count / 100).clamp(1
 fn tally_blocks(timings: [Timing], block_size: Size, caps: Caps) -> List<Tally> {
   require 1 <= block_size <= max_block_size
 
-  claim result.size == timings.size.ceil_div(block_size)
-  claim every at, tally in result {
-    tally.is_of(timings[at * block_size..min((at + 1) * block_size, timings.size)], caps)
-  }
+  claim are_tallies_of(result, timings, block_size, caps)
 
   List.filled_by(timings.size.ceil_div(block_size), at => {
     Tally.of_block(timings[at * block_size..min((at + 1) * block_size, timings.size)], caps)
   })
+}
+
+spec fn are_tallies_of(blocks: [Tally], timings: [Int], block_size: Int, caps: Caps) -> Bool {
+  block_size >= 1
+    and blocks.size == timings.size.ceil_div(block_size)
+    and every at, tally in blocks {
+      tally.is_of(timings[at * block_size..min((at + 1) * block_size, timings.size)], caps)
+    }
+}
+
+// Adds up the blocks from one on, to the end of the run.
+fn tally_from(
+  first: Size,
+  blocks: [Tally],
+  timings: ProofOnly<List<Timing>>,
+  caps: ProofOnly<Caps>,
+) -> Tally {
+  spec block_size = model.block_size_of(timings.size)
+  proved require are_tallies_of(blocks, timings, block_size, caps)
+  proved require first * block_size <= timings.size
+
+  claim result.is_of(timings[first * block_size..], caps)
+
+  var total = Tally {}
+  for at in first..blocks.size {
+    invariant total.is_of(timings[first * block_size..min(at * block_size, timings.size)], caps)
+
+    total.add(blocks[at])
+  }
+
+  total
 }
 
 // Returns how many blocks to discard, up to half of them. This is the marginal standard error rule

@@ -28,8 +28,8 @@ const usual_held_per_word = 6
 // A bit for each timing in a block.
 type BlockBits = [u64; words_per_block]
 
-// The core is below this, so that a sieved timing is below 2^28, and a block's sums fit their
-// lanes.
+// The core is below this, so that no sieved timing is above `largest_sieved`, and a block's sums
+// fit their lanes.
 pub const core_limit = 100_000_000
 
 const largest_sieved = (1 << 28) - 1

@@ -56,6 +56,8 @@ pub simd fn Tally.of_block(block: [Timing], caps: Caps) -> Tally {
 
   // None of these can wrap: the largest is 2^8 squares of 27 bits each.
   var steps: u64 = 0, squared_steps: u64 = 0, remainders: u64 = 0
+
+  // Knowing how many were capped at each end gives the ordinary sum, without another wide lane.
   var capped = 0, too_high = 0
   for at, timing in block {
     invariant steps <= at << 27 and squared_steps <= at << 54 and remainders <= at << 36

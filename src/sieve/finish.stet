@@ -65,6 +65,9 @@ fn Sieve.hold_rest(edit self, rest: [u32]) {
   @held.grow_by(lanes, 0)
 }
 
+// The held timings from a place on, with `rest` but without the spare row.
+fn Sieve.held_to_end(self, start: Size) -> [u32] { @held[start..@held.size - lanes] }
+
 fn Sieve.capped_sums(self, range: Range) -> List<Int> {
   proved require @is_covered_by(range.as_caps())
 
@@ -94,7 +97,7 @@ fn Sieve.tally_from(self, block: Size, sums: [Int], rest: [u32], range: Range) -
   claim result.squared_steps == model.capped_squares(timings, range.as_caps())
   claim result.ordinary_sum == model.ordinary_sum(timings, range.as_caps())
 
-  held = @held[start_of(@held_ends, block)..@held.size - lanes]
+  held = @held_to_end(start_of(@held_ends, block))
   prove held == @held_from(block) + rest
   proof blocks_add_up(self, block, range.as_caps())
   proof sums_add_up(sums, @seen, range.as_caps(), block)
@@ -117,7 +120,7 @@ fn Sieve.uncapped_sum_from(self, block: Size, rest: [u32], large: [Timing]) -> i
   claim narrow.count(timing => timing == u32.max_value()) <= large.size
   claim result == restored_sum(narrow, large)
 
-  held = @held[start_of(@held_ends, block)..@held.size - lanes]
+  held = @held_to_end(start_of(@held_ends, block))
   prove held == @held_from(block) + rest
   proof uncapped_blocks_add_up(self, block)
   large_count = ranks.count_above(held, u32.max_value() - 1)
@@ -144,7 +147,7 @@ pub spec fn restored_sum(narrow: [Int], large: [Int]) -> Int {
 // Adds each block's held timings to its sum, once they're capped. `held` has a spare row at its
 // end.
 simd fn add_held_sums(edit block_sums: [Int], held: [u32], held_ends: [Size], caps: Range) {
-  require block_sums.size == held_ends.size, caps.high < 1 << 28
+  require block_sums.size == held_ends.size, caps.high <= largest_sieved
   proved require are_ends_within(held_ends, held.size)
 
   claim every block, end in held_ends {
@@ -190,7 +193,7 @@ inline fn sum_capped(held: [u32], start: Size, end: Size, caps: Range) -> Int {
 }
 
 simd fn count_capped_and_sum_squares(timings: [u32], caps: Range) -> (Size, i128) {
-  require caps.high < 1 << 28
+  require caps.high <= largest_sieved
 
   claim result.0 == model.count_outside(timings, caps.as_caps())
   claim result.1 == model.capped_squares(timings, caps.as_caps())
@@ -226,7 +229,7 @@ fn Sieve.caps(self, rest: [u32]) -> Caps? {
 
   count = @sums.size * block_size + rest.size
   middle = count / 2
-  held = @held[(try @held_start_at(middle))..@held.size - lanes]
+  held = @held_to_end(try @held_start_at(middle))
   prove held == @core.outside(@seen[middle..]) + rest
 
   // Ties in the middle block are left out, so these are lower bounds.
