@@ -9,14 +9,14 @@ fn read_all(text: [u8], piece_size: Size) -> (List<u32>, List<Timing>) {
   while at < text.size {
     piece = text[at..].first_items(piece_size).list() + List.filled(padding, u8(0))
     at += reader.read(piece)
-    if reader.found().size >= batch_size {
-      found.extend(reader.found()[..batch_size])
-      reader.drop_first(batch_size)
+    if reader.batch.size >= batch_size {
+      found.extend(reader.batch.timings()[..batch_size])
+      reader.batch.drop_first(batch_size)
     }
   }
 
-  found.extend(reader.found())
-  (found, reader.large)
+  found.extend(reader.batch.timings())
+  (found, reader.batch.large)
 }
 
 test "a text reads back the same, wherever it's cut" (seed: u64) {
@@ -25,15 +25,6 @@ test "a text reads back the same, wherever it's cut" (seed: u64) {
   (found, large) = read_all(text, 80 + rng.below(1 << rng.between(4, 16)))
   expect found == expected.map(timing => u32(min(timing, (1 << 32) - 1)))
   expect large == expected.filter(timing => timing >= (1 << 32) - 1)
-}
-
-test "only large timings that were dropped are forgotten" {
-  var reader = Reader()
-  _ = reader.read("5000000000\n4294967294\n4294967295\n4294967296\n")
-  reader.drop_first(2)
-  expect reader.large == [5_000_000_000, 4_294_967_295, 4_294_967_296]
-  reader.forget_dropped()
-  expect reader.large == [4_294_967_295, 4_294_967_296]
 }
 
 test "lines of one digit don't overrun a batch" (extra: u8) {

@@ -7,49 +7,24 @@ part proofs/lines, proofs/mixed_lines
 import masks
 import ./bit_lists { positions }
 import ./line_model { digit_at, is_bare, spells, timings_in }
-import ./timings { Timing }
+import ./narrowing { Batch, batch_size }
+import ./timings
 
-// A reader stops when there's less than this much text left, or less room for timings.
+// A reader stops when there's less than this much text left.
 pub const text_margin = 128
-pub const room_margin = 48
 
-// A place in the text, which is the start of a line, and how many timings have been stored.
-pub data Cursor { at: Size, count: Size }
-
-pub spec fn narrowed(timings: [Int]) -> [Int] {
-  timings.map(timing => min(timing, u32.max_value()))
-}
-
-// A timing is *large* if narrowing makes it the largest u32.
-pub spec fn large_among(timings: [Int]) -> [Int] {
-  timings.filter(timing => timing >= u32.max_value())
-}
-
-// The text is whole lines that `parse_line` accepts. `found` is their timings, narrowed, and
-// `large` is the large ones as written.
-pub spec fn has_read(text: [u8], found: [Int], large: [Int]) -> Bool {
+// The text is whole lines that `parse_line` accepts.
+pub spec fn are_lines(text: [u8]) -> Bool {
   opaque
 
   spells(text, timings_in(text))
-    and found == narrowed(timings_in(text))
-    and large == large_among(timings_in(text))
 }
 
-// A reader has added the timings of the lines that it passed over, and has kept the earlier ones.
-pub spec fn Cursor.follows(
-  self,
-  from: Cursor,
-  text: [u8],
-  before: [u32],
-  out: [u32],
-  large_before: [Int],
-  large: [Int],
-) -> Bool {
-  from.at <= @at <= text.size
-    and from.count <= @count <= out.size == before.size
-    and out[..from.count] == before[..from.count]
-    and large_before.is_prefix_of(large)
-    and has_read(text[from.at..@at], out[from.count..@count], large[large_before.size..])
+// A reader has added the timings of these lines to its batch, each once and in order.
+pub spec fn has_read(lines: [u8], before: Batch, after: Batch) -> Bool {
+  are_lines(lines)
+    and after.written == before.written + timings_in(lines)
+    and after.dropped == before.dropped
 }
 
 type Digits = Int where 1 <= it <= 8
@@ -98,122 +73,84 @@ fn lane_size(digits: Digits) -> Int {
   if digits <= 4 { 4 } else { 8 }
 }
 
-// Reads lines until the text or the room runs out, or until they no longer suit vectors.
-pub fn read(text: [u8], edit out: [u32], edit large: List<Timing>, from: Cursor) -> Cursor {
-  require from.at <= text.size, from.count <= out.size
-  require from.at == 0 or text[from.at - 1] == '\n'
+// Reads lines until the text runs out or the batch is full, or until they no longer suit vectors.
+// Like the readers below, it starts at a line, and returns where the next one starts.
+pub fn read(text: [u8], from: Size, edit batch: Batch) -> Size {
+  require from <= text.size, from == 0 or text[from - 1] == '\n'
 
-  claim result.follows(from, text, old out, out, old large, large)
+  claim from <= result <= text.size and has_read(text[from..result], old batch, batch)
 
-  if from.at + text_margin > text.size { return from }
+  proof nothing_is_read()
+  if from + text_margin > text.size { return from }
 
-  usual = Digits.of(leading_digit_count(text, from.at)) else return from
-  cursor = read_uniform(text, edit out, edit large, from, usual)
-  if cursor.at <= 8 or cursor.count + room_margin > out.size { return cursor }
+  usual = Digits.of(leading_digit_count(text, from)) else return from
+  at = read_uniform(text, from, edit batch, usual)
+  if at <= 8 or batch.size > batch_size { return at }
 
-  spec (between, large_between) = (out, large)
-  end = read_mixed(text, edit out, edit large, cursor)
-  proof cursors_follow(
-    text,
-    from,
-    cursor,
-    end,
-    old out,
-    between,
-    out,
-    old large,
-    large_between,
-    large,
-  )
+  end = read_mixed(text, at, edit batch)
+  proof lines_join(text, from, at, end)
   end
 }
 
 // Reads lines for as long as nearly all of them have this many digits.
-simd fn read_uniform(
-  text: [u8],
-  edit out: [u32],
-  edit large: List<Timing>,
-  from: Cursor,
-  digits: Digits,
-) -> Cursor {
-  proved require from.at <= text.size and from.count <= out.size
+simd fn read_uniform(text: [u8], from: Size, edit batch: Batch, digits: Digits) -> Size {
+  proved require from <= text.size
 
-  claim result.follows(from, text, old out, out, old large, large)
+  claim from <= result <= text.size and has_read(text[from..result], old batch, batch)
 
   if digits <= 4 {
-    read_uniform_lanes<16>(text, edit out, edit large, from, digits)
+    read_uniform_lanes<16>(text, from, edit batch, digits)
   } else {
-    read_uniform_lanes<8>(text, edit out, edit large, from, digits)
+    read_uniform_lanes<8>(text, from, edit batch, digits)
   }
 }
 
 inline fn read_uniform_lanes<lanes>(
   text: [u8],
-  edit out: [u32],
-  edit large: List<Timing>,
-  from: Cursor,
+  from: Size,
+  edit batch: Batch,
   digits: Digits,
-) -> Cursor {
-  proved require from.at <= text.size and from.count <= out.size
-  proved require lanes * lane_size(digits) == 64
+) -> Size {
+  proved require from <= text.size and lanes * lane_size(digits) == 64
 
-  claim result.follows(from, text, old out, out, old large, large)
+  claim from <= result <= text.size and has_read(text[from..result], old batch, batch)
 
   layout = layouts[digits - 1]
   proof layout_is_right(digits)
+  proof nothing_is_read()
   (least, spread, order, lines) = (layout.least, layout.spread, layout.order, layout.lines)
-  var at = from.at, count = from.count, due: Size = 0
-  while at + text_margin <= text.size and count + room_margin <= out.size {
-    invariant Cursor { at, count }.follows(from, text, old out, out, old large, large)
+  var at = from, due: Size = 0
+  while at + text_margin <= text.size and batch.size <= batch_size {
+    invariant from <= at <= text.size and has_read(text[from..at], old batch, batch)
 
-    spec (earlier, kept) = (out[from.count..count], large[old large.size..])
     text.prefetch(at + 512)
     var row = [u8(0); 64]
     for k in 0..64 { row[k] = text[at + k] -% least[k] }
     shuffled = shuffle(row, order)
-    store_numbers<lanes>(shuffled, edit out, count)
+    numbers = numbers_in<lanes>(shuffled)
     misfits = masks.bitmask_x64(k => row[k] > spread[k])
-    spec fit = if misfits == 0 {
-      layout.lines
-    } else {
-      layout.lines_before[masks.first_set_bit(misfits)]
-    }
-
-    spec end = at + fit * (digits + 1)
     proof {
-      uniform_window(text, at, layout, row, shuffled, misfits, out[count..count + lanes])
-      reading_goes_on(text, from.at, at, end, earlier, out[count..count + fit], kept, [])
+      uniform_window(text, at, layout, row, shuffled, misfits, numbers)
+      lines_join(text, from, at, at + layout.fitting_lines(misfits) * (digits + 1))
     }
 
     if misfits == 0 {
+      batch.add_row(numbers, lines)
       at += lines * (digits + 1)
-      count += lines
       continue
     }
 
     fitting = layout.lines_before[masks.first_set_bit(misfits)]
+    batch.add_row(numbers, fitting)
     at += fitting * (digits + 1)
-    count += fitting
-    if is_too_often(edit due, count, uniform_irregular_one_in) { break }
+    if is_too_often(edit due, batch.size, uniform_irregular_one_in) { break }
 
-    (timing, size) = irregular_line(text, at, edit large) else break
-    spec so_far = out[from.count..count]
-    proof reading_goes_on(
-      text,
-      from.at,
-      at,
-      at + size,
-      so_far,
-      [timing],
-      kept,
-      large[old large.size + kept.size..],
-    )
-    out[count] = timing
-    at += size
-    count += 1
+    end = read_irregular_line(text, at, edit batch) else break
+    proof lines_join(text, from, at, end)
+    at = end
   }
 
-  Cursor { at, count }
+  at
 }
 
 // A window of 64 bytes has all of any line of up to eight digits that follows a newline in its
@@ -223,65 +160,38 @@ const max_words = 256
 
 // Reads lines of different lengths, at about a quarter of the speed. It first gathers the eight
 // bytes before each newline as a word, and then converts the words together.
-simd fn read_mixed(text: [u8], edit out: [u32], edit large: List<Timing>, from: Cursor) -> Cursor {
-  require from.at > 8
-  proved require from.at <= text.size and from.count <= out.size and text[from.at - 1] == '\n'
+simd fn read_mixed(text: [u8], from: Size, edit batch: Batch) -> Size {
+  require from > 8
+  proved require from <= text.size and text[from - 1] == '\n'
 
-  claim result.follows(from, text, old out, out, old large, large)
+  claim from <= result <= text.size and has_read(text[from..result], old batch, batch)
 
   var words = [u64(0); max_words + 32]
-  var at: Size = from.at - 1, count = from.count, due: Size = 0, most_lines = 0
-  while at + text_margin <= text.size and count + room_margin <= out.size {
+  var at: Size = from - 1, due: Size = 0, most_lines = 0
+  proof nothing_is_read()
+  while at + text_margin <= text.size and batch.size <= batch_size {
     // A newline is always close ahead, so a window never starts in a line that's too long.
-    invariant from.at - 1 <= at and is_near_newline(text, at)
-    invariant from.count <= count <= out.size and out[..from.count] == (old out)[..from.count]
+    invariant from - 1 <= at and is_near_newline(text, at)
 
     // `at` may be inside the last line that was read.
-    invariant has_read(
-      text[from.at..next_line(text, at)],
-      out[from.count..count],
-      large[old large.size..],
-    )
+    invariant has_read(text[from..next_line(text, at)], old batch, batch)
 
-    spec (start, earlier) = (next_line(text, at), out[from.count..count])
-    spec kept = large[old large.size..]
-    wanted = min(max_words, out.size - room_margin - count + 1)
+    spec start = next_line(text, at)
+    wanted = min(max_words, batch_size - batch.size + 1)
     (found, is_at_irregular_line) = gather_lines(text, edit at, wanted, edit words, edit most_lines)
-    store_words(words, found, edit out, count)
-    proof reading_goes_on(
-      text,
-      from.at,
-      start,
-      next_line(text, at),
-      earlier,
-      out[count..count + found],
-      kept,
-      [],
-    )
-    count += found
+    add_words(words, found, edit batch)
+    proof lines_join(text, from, start, next_line(text, at))
     if not is_at_irregular_line { continue }
-    if is_too_often(edit due, count, mixed_irregular_one_in) { break }
+    if is_too_often(edit due, batch.size, mixed_irregular_one_in) { break }
 
-    (timing, size) = irregular_line(text, at + 1, edit large) else break
-    spec so_far = out[from.count..count]
-    proof reading_goes_on(
-      text,
-      from.at,
-      at + 1,
-      at + 1 + size,
-      so_far,
-      [timing],
-      kept,
-      large[old large.size + kept.size..],
-    )
-    out[count] = timing
-    at += size
-    count += 1
+    end = read_irregular_line(text, at + 1, edit batch) else break
+    proof lines_join(text, from, at + 1, end)
+    at = end - 1
   }
 
   // The next newline ends the last line that was read.
   proof unfold next_line(text, at)
-  Cursor { at: at + text[at..].find_or_end('\n') + 1, count }
+  at + text[at..].find_or_end('\n') + 1
 }
 
 // Gathers a word for each line, until it has about as many as are wanted. Returns how many, and
@@ -364,18 +274,21 @@ inline fn gather_window(
   (fitting.count_ones() - 1, fitting.bit_width() - 1, true)
 }
 
-// Stores the numbers of the first `count` words, and up to seven more.
-inline fn store_words(words: [u64], count: Size, edit out: [u32], at: Size) {
-  require count <= words.size, at + count <= out.size
+// Adds the numbers of the first `count` words, and loads up to seven more.
+inline fn add_words(words: [u64], count: Size, edit batch: Batch) {
+  require count <= words.size
   proved require every word in words[..count] { is_digit_word(word) }
 
-  claim out[..at] == (old out)[..at]
-  claim out[at..at + count] == words[..count].map(word => word_number(word))
+  claim batch.written == old batch.written + words[..count].map(word => word_number(word))
+  claim batch.dropped == old batch.dropped
 
   for group in 0..(count + 7) / 8 {
+    invariant batch.written
+      == old batch.written + words[..min(8 * group, count)].map(word => word_number(word))
+
     start = 8 * group
-    row = digits_in(words[start..start + 8])
-    store_numbers<8>(row, edit out, at + start)
+    numbers = numbers_in<8>(digits_in(words[start..start + 8]))
+    batch.add_row(numbers, min(count - start, 8))
   }
 }
 
@@ -459,33 +372,21 @@ inline fn is_too_often(edit due: Size, count: Size, one_in: Size) -> Bool {
   due > count + irregular_lines_in_a_row * one_in
 }
 
-// Reads a line of 1 to 16 digits, and returns its timing and its size.
-inline fn irregular_line(text: [u8], at: Size, edit large: List<Timing>) -> (u32, Size)? {
+// Reads a line of 1 to 16 digits, and returns where the next one starts.
+inline fn read_irregular_line(text: [u8], at: Size, edit batch: Batch) -> Size? {
   require at + 17 <= text.size
 
-  claim if result is some((timing, size)) {
-    2 <= size <= 17
-      and (old large).is_prefix_of(large)
-      and has_read(text[at..at + size], [timing], large[old large.size..])
+  claim if result is some(end) {
+    at + 2 <= end <= at + 17 and text[end - 1] == '\n' and has_read(text[at..end], old batch, batch)
   } else {
-    large == old large
+    identical(batch, old batch)
   }
 
   digits = leading_digit_count(text, at)
   if digits == 0 or text[at + digits] != '\n' { return none }
   proof bare_line_is_read(text, at, at + digits)
-  (narrow(timings.bare_number(text, at, digits), edit large), digits + 1)
-}
-
-// A sieve caps a timing that doesn't fit just as it does the largest that fits. Only the uncapped
-// mean needs the rest of its bits, so it's kept in `large` for that.
-pub inline fn narrow(timing: Timing, edit large: List<Timing>) -> u32 {
-  claim result == min(timing, u32.max_value()) and large == old large + large_among([timing])
-
-  if timing < u32.max_value() { return u32(timing) }
-
-  large.push(timing)
-  u32.max_value()
+  batch.push(timings.bare_number(text, at, digits))
+  at + digits + 1
 }
 
 inline fn leading_digit_count(text: [u8], at: Size) -> Int {
@@ -521,22 +422,25 @@ spec fn are_numbers_in(numbers: [u32], row: Row, size: Int) -> Bool {
   }
 }
 
-// Stores the number that each lane's digits spell. A lane that has other bytes gets any number.
-inline fn store_numbers<lanes>(digits: Row, edit out: [u32], at: Size) {
-  require at + lanes <= out.size
+// The number that each lane's digits spell. A lane that has other bytes gets any number.
+inline fn numbers_in<lanes>(digits: Row) -> [u32; lanes] {
+  proved require lanes == 8 or lanes == 16
 
-  claim out[..at] == (old out)[..at] and are_numbers_in(out[at..at + lanes], digits, 64 / lanes)
+  claim are_numbers_in(result, digits, 64 / lanes)
 
   fours = join_fours(digits)
+  var numbers = [u32(0); lanes]
   if lanes == 16 {
-    for k in 0..16 { out[at + k] = u32.wrap(fours[k]) }
+    for k in 0..lanes { numbers[k] = u32.wrap(fours[k]) }
   } else {
     var packed = [i16(0); 16]
     for k in 0..16 { packed[k] = i16.wrap(fours[k]) }
     for k in 0..8 {
-      out[at + k] = u32.wrap(i32(packed[2 * k]) * 10_000 + i32(packed[2 * k + 1]))
+      numbers[k] = u32.wrap(i32(packed[2 * k]) * 10_000 + i32(packed[2 * k + 1]))
     }
   }
+
+  numbers
 }
 
 inline fn join_fours(digits: Row) -> [i32; 16] {

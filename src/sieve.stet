@@ -13,10 +13,10 @@ import masks
 import ./bit_lists { positions }
 import ./caps { Caps }
 import ./model
+import ./narrowing { Batch, count_large, narrowed }
 import ./ranks
 import ./runs { Run }
 import ./tally { Tally }
-import ./timings { Timing }
 
 pub const block_size = tally.max_block_size
 const lanes = 16
@@ -77,8 +77,7 @@ spec fn Range.is_marked_by(self, bits: BlockBits, block: [u32]) -> Bool {
 
 spec fn Range.as_caps(self) -> Caps { Caps { low: @low, high: @high } }
 
-// Takes timings as u32s. It only answers if the high cap fits in one, so the caller may pass the
-// largest u32 for any timing above that, and give `finish` those *large* timings as written.
+// Takes narrowed timings, a block at a time.
 pub type Sieve {
   core: Core,
   has_ties: Bool,

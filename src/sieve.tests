@@ -1,14 +1,19 @@
 import random
+import ./timings { Timing }
 
 // Sieves a run, whose strict blocks start at the block that has the timing at `strict_from`.
 fn sieved(timings: [Timing], core: Core, strict_from: Size, has_ties: Bool = true) -> Run? {
-  narrow = timings.map(timing => u32.of(timing) else u32.max_value())
-  (strict, end) = (strict_from - strict_from % block_size, narrow.size - narrow.size % block_size)
-  var sieve = Sieve(core, has_ties)
-  sieve.add_blocks(narrow[..strict])
-  sieve.begin_strict_blocks()
-  sieve.add_blocks(narrow[strict..end])
-  sieve.finish(narrow[end..], timings.filter(timing => timing >= u32.max_value()))
+  var sieve = Sieve(core, has_ties), batch = Batch()
+  for at, block in timings.chunks(block_size).list() {
+    if at == strict_from / block_size { sieve.begin_strict_blocks() }
+    batch.extend(block)
+    if batch.size < block_size { break }
+
+    sieve.add_blocks(batch.timings())
+    batch.drop_first(block_size)
+  }
+
+  sieve.finish(batch)
 }
 
 // The range that's left of the second half without this many timings at each end.

@@ -1,17 +1,16 @@
 // Summarizes a long run in one pass over its file, without holding its timings.
-part proofs/stream
-
 import io
-import ./batches { Reader, batch_size }
+import ./batches { Reader }
 import ./caps { Caps }
 import ./line_model { timings_in }
-import ./lines { has_read, large_among, narrowed }
+import ./lines { are_lines }
 import ./model
+import ./narrowing { Batch, batch_size }
 import ./ranks
 import ./runs { Run }
-import ./sieve { Core, Range, Sieve, block_size, core_limit, has_restored_mean, restored_sum }
+import ./sieve { Core, Range, Sieve, block_size, core_limit }
 import ./tally
-import ./timings { Problem, Timing }
+import ./timings { Problem }
 
 // A shorter file may have too few timings for a sieve, and takes little memory to read whole.
 const min_file_size = 256 * 1024
@@ -62,146 +61,109 @@ fn sieve_file(file: io.File, size: Size, attempt: Attempt) -> Run? {
   var buffer = List.filled(piece_size + batches.padding, u8(0))
   var reader = Reader(), at: Size = 0
   spec var text: [u8] = []
-  spec var forgotten: [Timing] = []
   proof lines.nothing_is_read()
   while at < size {
     invariant at <= size + 1 and buffer.size == piece_size + batches.padding
-    invariant has_read(text, sieve.seen + reader.found(), forgotten + reader.large)
+    invariant are_lines(text) and reader.batch.written == timings_in(text)
+    invariant sieve.seen == reader.batch.dropped
     invariant every contents: List<u8> {
       if io.holds(file.name, contents) and contents.size == size {
         text == (contents + ['\n'])[..at]
       }
     }
 
-    spec kept = reader.large
     if at + piece_size > size / 100 * attempt.strict_percent {
       sieve.begin_strict_blocks()
     } else {
-      reader.forget_dropped()  // A warm-up can have any number of large timings.
+      reader.batch.forget_dropped()  // The uncapped mean only needs those of strict blocks.
     }
-
-    spec forgotten = forgotten + kept[..kept.size - reader.large.size]
 
     // A line that's cut off is read again, at the start of the next piece.
     end = min(piece_size, size - at)
     if file.read_at(at, edit buffer[..end]) < end { return none }
     spec piece = buffer[..end] + if at + end == size { ['\n'] } else { [] }
 
-    used = try pour_piece(
-      edit buffer[..end + batches.padding],
-      at + end == size,
-      edit reader,
-      edit sieve,
-      proof_only(text),
-      proof_only(forgotten),
-    )
+    padded_size = end + batches.padding
+    used = try pour_piece(edit buffer[..padded_size], at + end == size, edit reader, edit sieve)
+    proof lines.lines_go_on(text, piece[..used])
     spec text = text + piece[..used]
     at += used
   }
 
-  rest = reader.found()
-  whole = rest.size - rest.size % block_size
-  spec found = sieve.seen + rest
-  sieve.add_blocks(rest[..whole])
-  prove sieve.seen + rest[whole..] == found
-  run = try sieve.finish(rest[whole..], reader.large)
+  pour_blocks(reader.batch.size / block_size, edit reader.batch, edit sieve)
+  proof lines.reading_ends_a_line(text)
   prove every contents: List<u8> {
     if io.holds(file.name, contents) and contents.size == size {
-      model.is_summary_of_file(run, contents)
+      line_model.is_readable(contents) and timings_in(contents) == timings_in(text)
     }
   } by {
-    summary_is_the_files(run, found, forgotten, reader.large, text, contents)
+    line_model.last_newline_is_optional(contents)
   }
 
-  run
+  sieve.finish(reader.batch)
 }
 
 // Pads a piece of the file, and pours it. Returns none if it has a bad line, or no whole one.
-fn pour_piece(
-  edit padded: [u8],
-  is_last: Bool,
-  edit reader: Reader,
-  edit sieve: Sieve,
-  earlier_text: ProofOnly<List<u8>>,
-  forgotten: ProofOnly<List<Timing>>,
-) -> Size? {
+fn pour_piece(edit padded: [u8], is_last: Bool, edit reader: Reader, edit sieve: Sieve) -> Size? {
   require padded.size >= batches.padding
-  proved require has_read(earlier_text, sieve.seen + reader.found(), forgotten + reader.large)
+  proved require sieve.seen == reader.batch.dropped
 
   spec piece = (old padded)[..old padded.size - batches.padding] + if is_last { ['\n'] } else { [] }
   claim if result is some(used) {
-    0 < used <= piece.size
-      and has_read(
-        earlier_text + piece[..used],
-        sieve.seen + reader.found(),
-        forgotten + reader.large,
-      )
+    0 < used <= piece.size and has_poured(piece[..used], old reader.batch, reader.batch, sieve)
   }
 
   end = padded.size - batches.padding
   padded[end..].fill(0)
   if is_last { padded[end] = '\n' }  // The last line needs no newline.
 
-  spec earlier = sieve.seen + reader.found()
   used = pour(padded, edit reader, edit sieve) catch Problem(_) { return none }
   if used == 0 { return none }
 
-  spec added = (sieve.seen + reader.found())[earlier.size..]
-  proof {
-    lines.readings_join(
-      earlier_text,
-      earlier,
-      piece[..used],
-      added,
-      forgotten + old reader.large,
-      reader.large[old reader.large.size..],
-    )
-  }
-
+  proof lines.reading_ends_a_line(padded[..used])
+  prove used <= piece.size and padded[..used] == piece[..used]
   used
 }
 
-// Reads the text's whole lines, and returns how many bytes they took. Each batch goes to the sieve,
-// and the reader keeps what's left over.
+// Reads the text's whole lines, and returns how many bytes they took. Each full batch goes to the
+// sieve, and the reader keeps what's left over.
 fn pour(text: [u8], edit reader: Reader, edit sieve: Sieve) -> Size {
-  spec earlier = (old sieve).seen + (old reader).found()
+  proved require sieve.seen == reader.batch.dropped
+
   claim if succeeds {
-    all = sieve.seen + reader.found()
     result <= text.size
-      and earlier.is_prefix_of(all)
-      and (old reader.large).is_prefix_of(reader.large)
-      and has_read(text[..result], all[earlier.size..], reader.large[old reader.large.size..])
+      and has_poured(text[..result], old reader.batch, reader.batch, sieve)
       and not text[result..].has('\n')
   }
 
   var used: Size = 0
+  proof lines.nothing_is_read()
   loop {
-    spec so_far = sieve.seen + reader.found()
+    invariant used <= text.size and has_poured(text[..used], old reader.batch, reader.batch, sieve)
 
-    invariant used <= text.size
-      and earlier.is_prefix_of(so_far)
-      and (old reader.large).is_prefix_of(reader.large)
-      and has_read(text[..used], so_far[earlier.size..], reader.large[old reader.large.size..])
-
-    spec (before, kept, large) = (sieve.seen + reader.found(), reader.found(), reader.large)
     size = reader.read(text[used..])
-    spec added = reader.found()[kept.size..]
-    proof lines.reading_goes_on(
-      text,
-      0,
-      used,
-      used + size,
-      before[earlier.size..],
-      added,
-      large[old reader.large.size..],
-      reader.large[large.size..],
-    )
+    proof lines.lines_join(text, 0, used, used + size)
     used += size
-    if reader.found().size < batch_size { return used }
+    if reader.batch.size < batch_size { return used }
 
-    sieve.add_blocks(reader.found()[..batch_size])
-    reader.drop_first(batch_size)
+    pour_blocks(batch_size / block_size, edit reader.batch, edit sieve)
   }
+}
+
+// The batch has been given the timings of these lines, and the sieve has all that it has dropped.
+spec fn has_poured(text: [u8], before: Batch, after: Batch, sieve: Sieve) -> Bool {
+  are_lines(text)
+    and after.written == before.written + timings_in(text)
+    and sieve.seen == after.dropped
+}
+
+fn pour_blocks(count: Size, edit batch: Batch, edit sieve: Sieve) {
+  proved require sieve.seen == batch.dropped
+
+  claim sieve.seen == batch.dropped and batch.written == old batch.written
+
+  sieve.add_blocks(batch.timings()[..count * block_size])
+  batch.drop_first(count * block_size)
 }
 
 // Reads timings from places that are spread evenly over the second half of the file.
@@ -215,8 +177,8 @@ fn take_sample(file: io.File, size: Size) -> List<u32>? {
 
     (_, some(text)) = buffer.cut('\n') else continue
     _ = reader.read(text) catch Problem(_) { return none }
-    found.extend(reader.found())
-    reader.drop_first(reader.found().size)
+    found.extend(reader.batch.timings())
+    reader.batch.drop_first(reader.batch.size)
   }
 
   found

@@ -1,87 +1,47 @@
 // Why the vector readers read what `parse_line` does.
 part of lines
 
-pub proof fn nothing_is_read() { claim has_read([], [], []) }
+pub proof fn nothing_is_read() {
+  claim are_lines([]) and timings_in([]) == []
+
+  line_model.nothing_is_spelled()
+}
 
 pub proof fn spelled_is_read(text: [u8], timings: [Int]) {
   require spells(text, timings)
 
-  claim has_read(text, narrowed(timings), large_among(timings))
+  claim are_lines(text) and timings_in(text) == timings
 }
 
-pub proof fn readings_join(
-  text: [u8],
-  found: [Int],
-  more: [u8],
-  others: [Int],
-  large: [Int],
-  more_large: [Int],
-) {
-  require has_read(text, found, large), has_read(more, others, more_large)
+// What has been read is whole lines.
+pub proof fn reading_ends_a_line(text: [u8]) {
+  require are_lines(text)
 
-  claim has_read(text + more, found + others, large + more_large)
+  claim text.size == 0 or text[text.size - 1] == '\n'
+  claim line_model.is_readable(text)
+}
+
+pub proof fn lines_go_on(text: [u8], more: [u8]) {
+  require are_lines(text), are_lines(more)
+
+  claim are_lines(text + more) and timings_in(text + more) == timings_in(text) + timings_in(more)
 
   line_model.spellings_join(text, timings_in(text), more, timings_in(more))
 }
 
-// What has been read is whole lines.
-pub proof fn reading_ends_a_line(text: [u8], found: [Int], large: [Int]) {
-  require has_read(text, found, large)
+// The same, for two stretches of one text.
+pub proof fn lines_join(text: [u8], from: Int, at: Int, to: Int) {
+  require 0 <= from <= at <= to <= text.size, are_lines(text[from..at]), are_lines(text[at..to])
 
-  claim text.size == 0 or text[text.size - 1] == '\n'
-  claim line_model.is_readable(text) and found == narrowed(timings_in(text))
+  spec (first, second) = (text[from..at], text[at..to])
+  claim are_lines(text[from..to])
+  claim timings_in(text[from..to]) == timings_in(first) + timings_in(second)
+
+  lines_go_on(first, second)
 }
 
-// The same as `readings_join`, for two stretches of one text.
-pub proof fn reading_goes_on(
-  text: [u8],
-  from: Int,
-  at: Int,
-  to: Int,
-  found: [Int],
-  more: [Int],
-  large: [Int],
-  more_large: [Int],
-) {
-  require 0 <= from <= at <= to <= text.size
-  require has_read(text[from..at], found, large), has_read(text[at..to], more, more_large)
-
-  claim has_read(text[from..to], found + more, large + more_large)
-
-  readings_join(text[from..at], found, text[at..to], more, large, more_large)
-}
-
-pub proof fn cursors_follow(
-  text: [u8],
-  a: Cursor,
-  b: Cursor,
-  c: Cursor,
-  at_a: [u32],
-  at_b: [u32],
-  at_c: [u32],
-  large_at_a: [Int],
-  large_at_b: [Int],
-  large_at_c: [Int],
-) {
-  require b.follows(a, text, at_a, at_b, large_at_a, large_at_b)
-  require c.follows(b, text, at_b, at_c, large_at_b, large_at_c)
-
-  claim c.follows(a, text, at_a, at_c, large_at_a, large_at_c)
-
-  reading_goes_on(
-    text,
-    a.at,
-    b.at,
-    c.at,
-    at_b[a.count..b.count],
-    at_c[b.count..c.count],
-    large_at_b[large_at_a.size..],
-    large_at_c[large_at_b.size..],
-  )
-}
-
-pub proof fn bad_line_follows(text: [u8], at: Int, end: Int, found: [Int], large: [Int]) {
-  require 0 <= at <= end < text.size, has_read(text[..at], found, large)
+pub proof fn bad_line_follows(text: [u8], at: Int, end: Int) {
+  require 0 <= at <= end < text.size, are_lines(text[..at])
   require text[end] == '\n', not text[at..end].has('\n'), not line_model.is_valid(text[at..end])
 
   claim line_model.has_bad_line(text)
@@ -92,10 +52,17 @@ pub proof fn bad_line_follows(text: [u8], at: Int, end: Int, found: [Int], large
 proof fn bare_line_is_read(text: [u8], start: Int, end: Int) {
   require 0 <= start <= end < text.size, is_bare(text[start..end]), text[end] == '\n'
 
-  spec timing = value_of_digits(text[start..end], 10)
-  claim has_read(text[start..end + 1], [min(timing, u32.max_value())], large_among([timing]))
+  spec line = text[start..end + 1]
+  claim are_lines(line) and timings_in(line) == [value_of_digits(text[start..end], 10)]
 
   line_model.bare_line(text[start..end])
+}
+
+// These are the lines' timings, and none has more than eight digits.
+spec fn are_numbers_of(lines: [u8], numbers: [Int]) -> Bool {
+  are_lines(lines)
+    and timings_in(lines) == numbers
+    and every number in numbers { number < 100_000_000 }
 }
 
 // All that the reader relies on.
@@ -168,7 +135,7 @@ proof fn uniform_lines(window: [u8], layout: Layout, row: Row, shuffled: Row, fo
   require are_numbers_in(found, shuffled, lane_size(layout.digits))
   decreases found.size
 
-  claim has_read(window[..found.size * (layout.digits + 1)], found, [])
+  claim are_numbers_of(window[..found.size * (layout.digits + 1)], found)
 
   if found.size > 0 {
     line = found.size - 1
@@ -178,8 +145,12 @@ proof fn uniform_lines(window: [u8], layout: Layout, row: Row, shuffled: Row, fo
     uniform_line(window, layout, row, shuffled, line)
     line_model.value_by_digits(window[start..end])
     bare_line_is_read(window, start, end)
-    reading_goes_on(window, 0, start, end + 1, found[..line], [found[line]], [], [])
+    lines_join(window, 0, start, end + 1)
   }
+}
+
+spec fn Layout.fitting_lines(self, misfits: u64) -> Int {
+  if misfits == 0 { @lines } else { @lines_before[masks.first_set_bit(misfits)] }
 }
 
 // The lines before the first byte that doesn't fit the layout are read right.
@@ -199,16 +170,11 @@ proof fn uniform_window(
   require every k in 0..64 { has_bit(misfits, k) == (row[k] > layout.spread[k]) }
   require are_numbers_in(numbers, shuffled, lane_size(layout.digits))
 
-  spec fit = if misfits == 0 {
-    layout.lines
-  } else {
-    layout.lines_before[masks.first_set_bit(misfits)]
-  }
-
+  spec fit = layout.fitting_lines(misfits)
   spec size = fit * (layout.digits + 1)
   claim 0 <= fit <= numbers.size
     and 0 <= size <= 64
-    and has_read(text[at..at + size], numbers[..fit], [])
+    and are_numbers_of(text[at..at + size], numbers[..fit])
 
   uniform_lines(text[at..at + 64], layout, row, shuffled, numbers[..fit])
 }

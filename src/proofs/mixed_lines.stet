@@ -41,7 +41,8 @@ spec fn word_number(word: u64) -> Int { line_model.number_of(power => word_digit
 
 spec fn are_words_of(lines: [u8], words: [u64]) -> Bool {
   (every word in words { is_digit_word(word) })
-    and has_read(lines, words.map(word => word_number(word)), [])
+    and are_lines(lines)
+    and timings_in(lines) == words.map(word => word_number(word))
 }
 
 // The words are the lines between the next newline from one place, and the next from another.
@@ -56,6 +57,8 @@ proof fn no_words(lines: [u8], words: [u64]) {
   require lines.size == 0, words.size == 0
 
   claim are_words_of(lines, words)
+
+  nothing_is_read()
 }
 
 proof fn words_go_on(text: [u8], from: Int, at: Int, to: Int, words: [u64], more: [u64]) {
@@ -64,16 +67,7 @@ proof fn words_go_on(text: [u8], from: Int, at: Int, to: Int, words: [u64], more
 
   claim are_words_of(text[from..to], words + more)
 
-  reading_goes_on(
-    text,
-    from,
-    at,
-    to,
-    words.map(word => word_number(word)),
-    more.map(word => word_number(word)),
-    [],
-    [],
-  )
+  lines_join(text, from, at, to)
 }
 
 proof fn word_ends_with_digits(word: u64, count: Int) {

@@ -73,8 +73,7 @@ proof fn uncapped_blocks_add_up(sieve: Sieve, from: Int) {
 
   spec (seen, held) = (sieve.seen[from * block_size..], sieve.held_from(from))
   claim seen.sum() == sieve.sums[from..].sum() + held.sum()
-  claim seen.count(timing => timing == u32.max_value())
-    == held.count(timing => timing == u32.max_value())
+  claim count_large(seen) == count_large(held)
 
   if from < sieve.sums.size {
     uncapped_blocks_add_up(sieve, from + 1)
@@ -93,8 +92,7 @@ proof fn uncapped_held_make_up_the_rest(range: Range, block: [u32]) {
 
   spec held = range.outside(block)
   claim block.sum() == range.inside_sum(block) + held.sum()
-  claim block.count(timing => timing == u32.max_value())
-    == held.count(timing => timing == u32.max_value())
+  claim count_large(block) == count_large(held)
 
   if block.size > 0 {
     uncapped_held_make_up_the_rest(range, block[..block.size - 1])

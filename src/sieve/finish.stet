@@ -1,19 +1,19 @@
 // Works out the caps from the held timings, and then the rest of the summary.
 part of sieve
 
-// Takes the timings after the last whole block, and the large timings, from the first strict block
-// or earlier. Returns what `Run.of` would for the whole run, or none if the run is short, its caps
-// are too far apart, or the core or the strict blocks were wrong.
-pub fn Sieve.finish(take self, rest: [u32], large: [Timing]) -> Run? {
-  require rest.size < block_size
+// Takes the batch that the blocks came from, which still has the timings after the last whole one,
+// and has forgotten no large timing of a strict block. Returns what `Run.of` would for the whole
+// run, or none if the run is short, its caps are too far apart, or the core or the strict blocks
+// were wrong.
+pub fn Sieve.finish(take self, batch: Batch) -> Run? {
+  require batch.size < block_size
+  proved require @seen == batch.dropped
 
   claim if result is some(run) {
-    model.is_capped_summary(run, @seen + rest)
-      and model.counts_each_once(run, @seen + rest)
-      and run.caps.high <= largest_sieved
-      and has_restored_mean(run, @seen + rest, large)
+    model.is_summary(run, batch.written) and model.counts_each_once(run, batch.written)
   }
 
+  rest = batch.timings()
   count = @sums.size * block_size + rest.size
   if runs.block_size_for(count) != block_size { return none }
 
@@ -36,9 +36,9 @@ pub fn Sieve.finish(take self, rest: [u32], large: [Timing]) -> Run? {
   proof variance_ignores_the_low_cap(all[warm_up..], caps)
   prove all[warm_up..] == @seen[warm_up..] + rest
   prove model.block_size_of(all.size) == block_size
-  prove all[model.end_of_quarters(all.size, 2)..] == @seen[middle * block_size..] + rest
+  prove model.end_of_quarters(all.size, 2) == middle * block_size
   prove all[model.end_of_quarters(all.size, 3)..] == @seen[last_quarter * block_size..] + rest
-  Run {
+  run = Run {
     warm_up,
     capped: steady.capped,
     ordinary: steady.ordinary,
@@ -46,9 +46,18 @@ pub fn Sieve.finish(take self, rest: [u32], large: [Timing]) -> Run? {
     mean: steady.mean(),
     variance: steady.variance(caps),
     late_mean: @tally_from(last_quarter, sums, rest, range).mean(),
-    uncapped_mean: F64(@uncapped_sum_from(middle, rest, large)) / F64(count - middle * block_size),
+    uncapped_mean: F64(@uncapped_sum_from(middle, batch)) / F64(count - middle * block_size),
     ordinary_mean: steady.ordinary_mean(),
   }
+
+  prove all == narrowed(batch.written)
+  prove steady.size() == all.size - warm_up
+    and steady.steps == model.capped_sum(all[warm_up..], caps)
+  prove steady.squared_steps == model.capped_squares(all[warm_up..], caps)
+  prove identical(run.variance, model.variance_of(all[warm_up..], caps))
+  prove model.is_capped_summary(run, all)
+  proof narrowing.narrowing_keeps_the_summary(run, batch.written)
+  run
 }
 
 // After the blocks' held timings come `rest` and a spare row.
@@ -112,36 +121,20 @@ fn Sieve.tally_from(self, block: Size, sums: [Int], rest: [u32], range: Range) -
 }
 
 // Sums the timings as they were written, from a block to the end of the run.
-fn Sieve.uncapped_sum_from(self, block: Size, rest: [u32], large: [Timing]) -> i128 {
+fn Sieve.uncapped_sum_from(self, block: Size, batch: Batch) -> i128 {
   require block <= @sums.size
-  proved require @holds_rest(rest)
+  proved require @seen == batch.dropped and @holds_rest(batch.timings())
 
-  spec narrow = @seen[block * block_size..] + rest
-  claim narrow.count(timing => timing == u32.max_value()) <= large.size
-  claim result == restored_sum(narrow, large)
+  claim result == batch.written[block * block_size..].sum()
 
   held = @held_to_end(start_of(@held_ends, block))
-  prove held == @held_from(block) + rest
+  prove held == @held_from(block) + batch.timings()
+  prove narrowed(batch.written)[block * block_size..]
+    == @seen[block * block_size..] + batch.timings()
   proof uncapped_blocks_add_up(self, block)
-  large_count = ranks.count_above(held, u32.max_value() - 1)
   @sums[block..].sum(block_sum => i128(block_sum))
     + held.sum(timing => i128(timing))
-    + large[large.size - large_count..].sum(timing => i128(timing) - u32.max_value())
-}
-
-pub spec fn has_restored_mean(run: Run, narrow: [Int], large: [Int]) -> Bool {
-  half = narrow[model.end_of_quarters(narrow.size, 2)..]
-  half.count(timing => timing == u32.max_value()) <= large.size
-    and identical(
-      run.uncapped_mean,
-      model.float(restored_sum(half, large)) / model.float(half.size),
-    )
-}
-
-// The sum of a run's last timings, with what narrowing took from the large ones.
-pub spec fn restored_sum(narrow: [Int], large: [Int]) -> Int {
-  count = narrow.count(timing => timing == u32.max_value())
-  narrow.sum() + large[max(large.size - count, 0)..].sum(timing => timing - u32.max_value())
+    + batch.excess_in(held, proof_only(block * block_size))
 }
 
 // Adds each block's held timings to its sum, once they're capped. `held` has a spare row at its

@@ -1,5 +1,5 @@
 // Why it does no harm that a sieve is given the largest u32 in place of any larger timing.
-part of stream
+part of narrowing
 
 proof fn narrowing_keeps_sums(timings: [Int], caps: Caps) {
   require caps.high < u32.max_value()
@@ -40,7 +40,7 @@ proof fn narrowing_keeps_caps(half: [Int], caps: Caps) {
   narrowing_keeps_ranks(half, low_rank, first)
 }
 
-proof fn narrowing_keeps_the_summary(run: Run, timings: [Int]) {
+pub proof fn narrowing_keeps_the_summary(run: Run, timings: [Int]) {
   require model.is_capped_summary(run, narrowed(timings)), run.caps.high < u32.max_value()
 
   claim model.is_capped_summary(run, timings)
@@ -62,43 +62,23 @@ proof fn narrowing_keeps_the_summary(run: Run, timings: [Int]) {
 }
 
 // The large timings from any place on are the last ones, so they restore the sum from there.
-proof fn large_ones_restore_the_sum(written: [Int], from: Int, forgotten: [Int], large: [Int]) {
-  require 0 <= from <= written.size, forgotten + large == large_among(written)
-  require narrowed(written)[from..].count(timing => timing == u32.max_value()) <= large.size
+proof fn large_ones_restore_the_sum(written: [Int], from: Int, last: [Int]) {
+  require 0 <= from <= written.size, last == large_among(written).last_items(last.size)
+  require last.size == count_large(narrowed(written)[from..])
 
-  claim restored_sum(narrowed(written)[from..], large) == written[from..].sum()
+  spec excess = last.sum(timing => timing - u32.max_value())
+  claim narrowed(written)[from..].sum() + excess == written[from..].sum()
 
-  own = large_among(written[from..])
   narrowing_takes_from_large_ones(written[from..])
-  prove large[large.size - own.size..] == own
+  prove last == large_among(written[from..])
 }
 
 proof fn narrowing_takes_from_large_ones(written: [Int]) {
   decreases written.size
 
   spec (narrow, large) = (narrowed(written), large_among(written))
-  claim narrow.count(timing => timing == u32.max_value()) == large.size
+  claim count_large(narrow) == large.size
   claim narrow.sum() + large.sum(timing => timing - u32.max_value()) == written.sum()
 
   if written.size > 0 { narrowing_takes_from_large_ones(written[..written.size - 1]) }
-}
-
-proof fn summary_is_the_files(
-  run: Run,
-  found: [Int],
-  forgotten: [Int],
-  large: [Int],
-  text: [u8],
-  contents: [u8],
-) {
-  require has_read(text, found, forgotten + large), text == contents or text == contents + ['\n']
-  require model.is_capped_summary(run, found), run.caps.high < u32.max_value()
-  require has_restored_mean(run, found, large)
-
-  claim model.is_summary_of_file(run, contents)
-
-  line_model.last_newline_is_optional(contents)
-  written = timings_in(contents)
-  narrowing_keeps_the_summary(run, written)
-  large_ones_restore_the_sum(written, model.end_of_quarters(written.size, 2), forgotten, large)
 }
