@@ -282,13 +282,16 @@ inline fn add_words(words: [u64], count: Size, edit batch: Batch) {
   claim batch.written == old batch.written + words[..count].map(word => word_number(word))
   claim batch.dropped == old batch.dropped
 
-  for group in 0..(count + 7) / 8 {
-    invariant batch.written
-      == old batch.written + words[..min(8 * group, count)].map(word => word_number(word))
+  // Only the last row can be short, and giving the others a fixed count makes their loop quicker.
+  full = count - count % 8
+  for group in 0..count / 8 {
+    invariant batch.written == old batch.written + words[..8 * group].map(word => word_number(word))
 
-    start = 8 * group
-    numbers = numbers_in<8>(digits_in(words[start..start + 8]))
-    batch.add_row(numbers, min(count - start, 8))
+    batch.add_row(numbers_in<8>(digits_in(words[8 * group..8 * group + 8])), 8)
+  }
+
+  if full < count {
+    batch.add_row(numbers_in<8>(digits_in(words[full..full + 8])), count - full)
   }
 }
 
