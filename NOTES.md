@@ -27,7 +27,6 @@
 - Blank lines, lines that start with `#`, and white space around a timing are skipped. The last line
   needs no newline. A timing is from 0 to 2^63 - 1. A fraction or a byte-order mark makes a bad
   line.
-- Every file in a benchmark's folder is a run, unless it's skipped.
 - A skipped folder isn't entered. Skipped names come in the folders' order, all of the old build's
   first, and ahead of any error. A path is named once, even if its folder is given twice.
 - A file in place of a benchmark is an error, and so are a folder or a pipe in place of a run, a run
@@ -36,9 +35,7 @@
 - The error for two names of one run, such as a `latest` link or a hard link, gives the earlier
   run's path if it's in another folder, and else its file's name. The two builds may share a folder.
 - A run is read up to the size that its file had when it was opened. One that shrinks is an error.
-  An unfinished run is read as it is, even if it's cut off inside a number.
 - A benchmark that one build lacks has no runs there, so it needs more runs.
-- The confidence is for each benchmark, and isn't raised when there are many.
 - Benchmarks are printed in order of name, and a build's runs by folder number and then by name.
 - The tolerance is a share of the faster build's mean, so that it doesn't depend on which is old.
   The printed change is a share of the old mean, or in units if that's 0.
@@ -47,5 +44,5 @@
 - Each timing is given an extra variance of 1/12 for being a whole number, so builds whose timings
   are all 0 need more runs.
 - If a run's caps are 2^27 units apart or more, its variance and its block sums use only the top 27
-  bits of each timing's distance from the low cap. Its counts and its four means use every bit.
+  bits of each timing's distance from the low cap.
 - No margin is 0, so precision takes `too many` runs if the tolerance or either mean is 0.

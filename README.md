@@ -1,13 +1,25 @@
 # slowdown
 
-Compares raw benchmark timings from two builds. It discards each run's warm-up, caps its extreme
-timings, and calls each benchmark **faster**, **slower**, **equivalent** or **needs more runs**.
+slowdown tells you whether a new build of your program is really slower than the old one, or whether
+the test machine was just busy. You run your benchmarks several times on each build, and save the
+time of every iteration. It then calls each benchmark **faster**, **slower**, **equivalent** or
+**needs more runs**, and its exit code can fail a nightly job.
 
-## Running it
-Build it with `stet build -o tmp/slowdown`, and give it a folder for each build. Each run is a
-file, `BUILD/BENCHMARK/RUN`, with one timing on each line, in the order they were taken. Timings
-are whole numbers, all in one unit, such as nanoseconds.
+Comparing two averages isn't enough for that, for three reasons. A program is often slow when it
+starts, so slowdown finds that *warm-up* in each run and discards it. One interruption can outweigh
+thousands of timings, so it *caps* the extreme ones at a limit that it takes from the run. And two
+runs of the same build differ, so it only reports a change that's larger than their differences can
+explain.
 
+## A first comparison
+Give each build a folder, with a folder inside it for each benchmark. Each run is a file there,
+`BUILD/BENCHMARK/RUN`, with one timing on each line, in the order they were taken. Timings are whole
+numbers, all in one unit, such as nanoseconds. Each build needs at least two runs.
+
+From the top of this project, these commands build the program, make up three runs of each build,
+and compare them:
+
+    stet build -o tmp/slowdown
     mkdir -p tmp/old/parse tmp/new/parse
     for run in 1 2 3; do
       { seq 3000 -100 2100; yes 100$run | head -n 990; } > tmp/old/parse/$run
@@ -20,6 +32,18 @@ benchmark  verdict  change  margin  old mean  new mean  runs
 parse      slower   +9.98%  ±0.81%   1002.00   1102.00   3+3
 ```
 
+The new build takes 9.98% longer, give or take a *margin* of 0.81% of the old time. That's beyond
+both the margin and the *tolerance*, which is 2%, so it's slower. The ten slow timings that start
+each run were discarded as warm-up.
+
+The command exits with 1 if any benchmark is slower, or else with 3 if any needs more runs, or else
+with 0. An error exits with 2.
+
+When you take real runs, start a new process for each, and alternate the builds. Give every run
+thousands of timings, make it more than twice as long as its warm-up, and make both builds' runs
+about equally long. Let them finish, and keep other files out of their folders. [Limits](#limits)
+says what goes wrong otherwise.
+
 | Option | Meaning |
 |-|-|
 | `--more-old FOLDER`, `--more-new FOLDER` | A further folder of that build's runs. Each may be given any number of times. |
@@ -28,22 +52,8 @@ parse      slower   +9.98%  ±0.81%   1002.00   1102.00   3+3
 | `-p`, `--plan` | Also print how many more runs to take, and which runs are odd. |
 | `-r`, `--runs` | Also print each run's warm-up, capped and ordinary counts, caps, mean and variance. |
 
-It exits with 1 if any benchmark is slower, or else with 3 if any needs more runs, or else with 0.
-An error exits with 2.
-
 A benchmark or a run whose name starts with a dot is skipped, and named on standard error, as in
 `slowdown: skipped old/.NET startup`. That doesn't change the exit code.
-
-For a verdict that you can trust:
-- Start a new process for each run, and alternate the builds. If the machine was busy for all of one
-  build's runs and none of the other's, no statistic can tell that from a slowdown.
-- Make each run more than twice as long as its warm-up. A longer warm-up counts in the mean, and so
-  can one that's small beside the noise.
-- Take thousands of timings in a run. In a short one, the caps can keep a stall out of the mean even
-  if it's much more common than 1 in 100.
-- Make both builds' runs about equally long, since the caps hide more of a short one. If both take
-  1000, and 10000 in every 20th timing, runs of 2,000 timings are 45% "slower" than runs of 40.
-- Let the runs finish first, and keep copies of them elsewhere. A copy counts as another run.
 
 ## When a verdict is withheld
 A verdict that would mislead becomes "needs more runs", for the exit code too. A line after the
@@ -67,21 +77,6 @@ help.
   machine was busy, run both builds again on a quiet one. If one build still has more, they're its
   own: fix them, or count them as a cost of that build.
 
-These can still mislead, with no line:
-- Warm-up or spikes that make up at most half of a change, which can still tip it.
-- Warm-up that reaches the last quarter of a run.
-- Spikes in runs whose warm-up passes the middle. The late mean includes the capped spikes, and the
-  ordinary mean what's left of the warm-up, so both can bear out a change that isn't there.
-- Stalls that vary too much between runs to be told from noise. With three runs, a fifth either way
-  is too much.
-- Rare stalls that come only in the first half of a run.
-- Stalls in about 1 timing in 100, which the caps may hide in one build and not in the other. Rare
-  spikes count toward that share, so they can widen the caps to take in a rare slow path.
-- A burst of spikes that fills more than 1% of a run's second half. It isn't capped, so it counts as
-  ordinary, even if it's under 1% of the whole run.
-- Stalls that use up the whole gain, since "faster" then stands. A build that goes from 1000 to 900,
-  but adds a stall of 2000 to 2 of its 40 timings, takes as long as before, and is "faster".
-
 ## How many more runs to take
 `--plan` adds a row for each benchmark that needs more runs. The counts are further runs, old+new.
 
@@ -104,26 +99,17 @@ whichever is greater.
 Where no goal will do, the cell is `too many`. There's no estimate for a verdict that's `withheld`,
 or if a build has fewer than two runs. Then `at least 2+0` gives what brings both to two.
 
-**Take the planned runs in one go,** and then ask once. If you add a run and ask again until there's
-a verdict, each try is another chance for noise to pass as a change, and unchanged benchmarks are
-called faster or slower much more often than the confidence says.
-
-**Leave them in a fresh folder,** laid out like the first, and name it with `--more-old` or
-`--more-new`. They may be numbered from 1 again.
+**Take the planned runs in one go,** on the same day and machine as the first ones if you can, and
+then ask once. Leave them in a fresh folder, laid out like the first, and name it with `--more-old`
+or `--more-new`. They may be numbered from 1 again.
 
     slowdown mon/old mon/new --more-old tue/old --more-new tue/new
-
-**Only combine runs from different days or machines if each day or machine has as many runs of one
-build as of the other,** whatever the plan says. Otherwise a slow day counts against the build that
-ran more on it: taking a plan's `0+7` on a day that's 10% slower can make an unchanged build
-"slower" by 7%. So take an uneven plan's runs on the same day and machine as the first ones, or else
-start again with as many of each build.
 
 A build's runs are those in all of its folders, and they all weigh the same. A folder may have
 benchmarks that the others lack, or none at all. A build's first folder is number 1, and its further
 ones follow in the order given. A run in a further folder is called by that number, a slash and its
-name, such as `2/1`, in `--runs` and in a line on an odd run. It's an error if two of a build's
-folders lead to the same run, as when one is given twice.
+name, such as `2/1`, in `--runs` and in a line on an odd run. It's an error if two of a build's runs
+of a benchmark are the same file, as through a link, or when a folder is given twice.
 
 **Find out why a run is odd before you replace it.** In a build with five or more runs, a run is
 *odd* if the spread of the others is less than a tenth of the spread with it. Its line gives its
@@ -131,7 +117,61 @@ mean and theirs, and it still counts in everything. The machine may have been bu
 may really be slow now and then, and replacing the run would hide that. If the two means are close,
 it's the run's own variance that's odd, which `--runs` shows.
 
-A plan has its limits:
+## Limits
+In each of these cases the program follows its rules, and can still mislead you. It prints no
+warning unless one is mentioned.
+
+### How the runs were taken
+- If the machine was busy for all of one build's runs and none of the other's, no statistic can tell
+  that from a slowdown.
+- Runs from different days or machines can only be combined if each day or machine has as many runs
+  of one build as of the other, whatever a plan says. Otherwise a slow day counts against the build
+  that ran more on it: taking a plan's `0+7` on a day that's 10% slower can make an unchanged build
+  "slower" by 7%. So take an uneven plan's runs on the same day and machine as the first ones, or
+  else start again with as many of each build.
+- The caps hide more of a short run, and can keep a stall out of its mean even if that's much more
+  common than 1 in 100. So runs of different lengths don't compare. If both builds take 1000, and
+  10000 in every 20th timing, runs of 2,000 timings are 45% "slower" than runs of 40.
+- A unit that's coarser than the tolerance still gets a verdict. Timings that are all 10 in both
+  builds are "equivalent", though in whole milliseconds they may stand for 10.0 and 10.9.
+- Every file in a benchmark's folder counts as a run, unless its name starts with a dot. That goes
+  for a copy of a run, and for a stray file that holds a number, such as a `pid` file.
+- An unfinished run is read as it is, even if it's cut off inside a number.
+
+### Confidence
+- Runs that fall into two speeds beat the confidence, most of all with two or three runs a build.
+  When each run took 1000 or 1100 at random, about 1 unchanged benchmark in 10 was called faster or
+  slower with two runs a build, and 1 in 30 with three.
+- The confidence is for each benchmark, and isn't raised when there are many.
+- If you add a run and ask again until there's a verdict, each try is another chance for noise to
+  pass as a change. Unchanged benchmarks are then called faster or slower much more often than the
+  confidence says.
+
+### Warm-up
+- A warm-up that's longer than half of its run counts in the mean, and so can one that's small
+  beside the noise. If it reaches the last quarter of the run, it can decide the verdict.
+- Warm-up or spikes that make up at most half of a change can still tip it.
+- A slow stretch in the first half of a run passes for warm-up, even after a fast start.
+
+### Spikes and stalls
+- If the timings vary widely, so that the caps are far from the mean, even rare spikes can move the
+  mean a lot.
+- Spikes can decide a verdict in runs whose warm-up passes the middle. The late mean includes the
+  capped spikes, and the ordinary mean what's left of the warm-up, so both can bear out a change
+  that isn't there.
+- The caps may hide stalls in about 1 timing in 100 in one build, and not in the other. Rare spikes
+  count toward that share, so they can widen the caps to take in a rare slow path.
+- A burst of spikes that fills more than 1% of a run's second half isn't capped. So it counts as
+  ordinary, even if it's under 1% of the whole run.
+- Stalls are missed if they vary too much between runs to be told from noise. With three runs, a
+  fifth either way is too much.
+- Rare stalls are missed if they come only in the first half of a run.
+- "Faster" stands even if stalls use up the whole gain. A build that goes from 1000 to 900, but adds
+  a stall of 2000 to 2 of its 40 timings, takes as long as before, and is "faster".
+- The "stalls" line can appear when nothing is capped, as when one build is slower for just the
+  third quarter of each run. `--runs` then shows no capped timings to look into.
+
+### Plans
 - The counts suppose that the means and spreads stay put. New runs move them, so the count for a
   verdict often falls short.
 - A verdict can still be withheld once the runs are taken.
@@ -140,8 +180,7 @@ A plan has its limits:
 ## How it decides
 1. **Caps.** It sets aside the fastest and slowest 1% of a run's second half, rounded up, leaving
    at least one timing. The caps are the range of the rest, widened on each side by its own width
-   plus 1. A timing outside them counts as the nearer cap, and shows in the `capped` count. If the
-   timings vary widely, so that the caps are far from the mean, even rare spikes can move it a lot.
+   plus 1. A timing outside them counts as the nearer cap, and shows in the `capped` count.
 2. **Warm-up.** It sums the capped timings in blocks of a hundredth of the run, from 1 to 256
    timings each. Warm-up ends at the earliest block that minimizes the variance of the remaining
    sums divided by their count (the MSER rule), and is at most half of the run. A short last block
@@ -184,13 +223,18 @@ Each core takes one run at a time, and reads it in one of two ways, which give t
 - **Streamed.** A sample of the file says where the percentiles are likely to be. Vector code then
   reads 8 or 16 lines at a time (src/lines.stet), sums the timings that are sure to be ordinary, and
   holds the other few percent until the caps are known (src/sieve.stet). A timing beyond 32 bits is
-  also kept in full, for the uncapped mean. The sample only affects the speed: if it misled, the run
-  is streamed again with more held, and failing that is read whole.
+  also kept in full, for the uncapped mean (src/narrowing.stet). The sample only affects the speed:
+  if it misled, the run is streamed again with more held, and failing that is read whole.
 - **Whole,** at a little over 8 bytes a timing and a quarter of the speed. That's for a file under
   256 KB, a run of under 25,600 timings, and one whose timings are often 100 million or more, or
   whose caps are 2^27 apart.
 
 ## What's proved, and what's tested
+In short, it's proved that every timing is counted once, that one run of a build never yields a
+verdict, and that swapping the builds only swaps faster with slower. The statistics behind a margin,
+the options and the printed text are only tested. `stet prove` checks the proofs, and
+`stet test --scripts` runs the tests.
+
 The proofs below are about following the rules on this page, and not about whether those rules reach
 the true answer. They suppose that no file changes while the command runs. Means and margins are
 floating-point numbers, good to about 15 digits, and the proofs are about those numbers as rounded.
@@ -225,8 +269,7 @@ from the program. Working those out from the runs, which is step 3, is only test
   the tolerance.
 - It's withheld for each reason just when step 5 says. So no verdict stands that the late means or
   the ordinary means fail to bear out, where "half" allows for rounding in their 15th digit. That
-  doesn't catch every long warm-up, stall or spike: "When a verdict is withheld" lists what can
-  still mislead.
+  doesn't catch every long warm-up, stall or spike, as [Limits](#limits) says.
 - Withholding only ever turns a verdict into "needs more runs", and a verdict has a reason just when
   it was withheld.
 - "Slower" always has the higher mean, and "faster" the lower. Builds whose means differ by more
@@ -274,3 +317,17 @@ timings are sorted instead.
 - A file that shrinks or grows while it's read, and the line number and wording of an error.
 - The options, the printed tables, run names and reasons, their order, and the exit codes of the
   whole command.
+
+## Where the code is
+Each row is a step on the way from the folders to the output. The files are in src/, where x.tests
+has the tests of x.stet, and main.tests and command/ have those of the whole command. NOTES.md has
+the rules that a change must keep.
+
+| Step | Modules |
+|-|-|
+| Find the runs, and group them by benchmark | builds, listing, repeats, benchmarks |
+| Summarize a run that's read whole | run_files, timings, runs, caps, tally |
+| Summarize a run that's streamed | stream, batches, lines, narrowing, sieve, ranks |
+| Reach a verdict, or withhold it | judge, student, means, rulings, comparisons |
+| Plan more runs | plans, odd_runs |
+| Print the tables, and exit | report, main |
