@@ -33,7 +33,6 @@ pub fn Reader.read(edit self, text: [u8]) -> Size {
   }
 
   var at: Size = 0, next_try: Size = 0
-  proof lines.nothing_is_read()
   while @batch.size < batch_size {
     // Every line before `at` has given its timing, once.
     invariant at <= text.size and has_read(text[..at], old @batch, @batch)
@@ -82,7 +81,6 @@ simd fn read_step(text: [u8], from: Size, edit batch: Batch, edit bare: List<Tim
 
   bare.clear()
   size = timings.read_bare_numbers(text[from..].first_items(step_size), edit bare)
-  proof lines.spelled_is_read(text[from..from + size], bare)
   batch.extend(bare)
   from + size
 }
@@ -95,6 +93,5 @@ inline fn read_line(line: [u8], edit batch: Batch) {
 
   found = timings.parse_line(line)
   proof line_model.one_line(line)
-  proof lines.spelled_is_read(line + ['\n'], line_model.timings_on(line))
   if found is some(timing) { batch.push(timing) }
 }

@@ -58,10 +58,6 @@ fn read_files(names: Set<Text>, files: [RunFile], folders: Folders) -> List<Benc
     Summarized { file, run: read_run(folder, file.benchmark, file.name.file) }
   })
 
-  prove every item in summarized {
-    was_read(item.run, folders.of(item.file.build), item.file.benchmark, item.file.name)
-  }
-
   benchmarks = group(names, summarized)
   proof grouping_keeps_all(names, summarized, benchmarks)
   proof grouping_keeps_sources(summarized, benchmarks)

@@ -80,7 +80,6 @@ pub fn read(text: [u8], from: Size, edit batch: Batch) -> Size {
 
   claim from <= result <= text.size and has_read(text[from..result], old batch, batch)
 
-  proof nothing_is_read()
   if from + text_margin > text.size { return from }
 
   usual = Digits.of(leading_digit_count(text, from)) else return from
@@ -117,7 +116,6 @@ inline fn read_uniform_lanes<lanes>(
 
   layout = layouts[digits - 1]
   proof layout_is_right(digits)
-  proof nothing_is_read()
   (least, spread, order, lines) = (layout.least, layout.spread, layout.order, layout.lines)
   var at = from, due: Size = 0
   while at + text_margin <= text.size and batch.size <= batch_size {
@@ -168,7 +166,6 @@ simd fn read_mixed(text: [u8], from: Size, edit batch: Batch) -> Size {
 
   var words = [u64(0); max_words + 32]
   var at: Size = from - 1, due: Size = 0, most_lines = 0
-  proof nothing_is_read()
   while at + text_margin <= text.size and batch.size <= batch_size {
     // A newline is always close ahead, so a window never starts in a line that's too long.
     invariant from - 1 <= at and is_near_newline(text, at)

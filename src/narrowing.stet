@@ -67,8 +67,9 @@ pub inline fn Batch.extend(edit self, timings: [Timing]) {
 
   edit room = @slots[@size..@size + timings.size]
   for at, timing in timings {
+    // The two lists keep in step.
     invariant room[..at] == narrowed(timings[..at])
-    invariant @large == old @large + large_among(timings[..at])
+      and @large == old @large + large_among(timings[..at])
 
     room[at] = narrow(timing, edit @large)
   }

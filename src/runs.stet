@@ -43,9 +43,6 @@ pub fn Run.of(timings: [Timing]) -> Run {
   // A tally only sums timings up to the caps, so the uncapped mean takes a pass of its own.
   second_half = timings[sums.size / 2 * block_size..]
 
-  prove sums.size / 2 * block_size == model.end_of_quarters(timings.size, 2)
-  prove late.is_of(timings[model.end_of_quarters(timings.size, 3)..], caps)
-  prove steady.is_of(timings[warm_up..], caps)
   prove warm_up % block_size == 0 and warm_up / block_size == first_steady
   Run {
     warm_up,

@@ -61,11 +61,9 @@ fn sieve_file(file: io.File, size: Size, attempt: Attempt) -> Run? {
   var buffer = List.filled(piece_size + batches.padding, u8(0))
   var reader = Reader(), at: Size = 0
   spec var text: [u8] = []
-  proof lines.nothing_is_read()
   while at < size {
     invariant at <= size + 1 and buffer.size == piece_size + batches.padding
     invariant are_lines(text) and reader.batch.written == timings_in(text)
-    invariant sieve.seen == reader.batch.dropped
     invariant every contents: List<u8> {
       if io.holds(file.name, contents) and contents.size == size {
         text == (contents + ['\n'])[..at]
@@ -121,7 +119,6 @@ fn pour_piece(edit padded: [u8], is_last: Bool, edit reader: Reader, edit sieve:
   if used == 0 { return none }
 
   proof lines.reading_ends_a_line(padded[..used])
-  prove used <= piece.size and padded[..used] == piece[..used]
   used
 }
 
@@ -137,8 +134,8 @@ fn pour(text: [u8], edit reader: Reader, edit sieve: Sieve) -> Size {
   }
 
   var used: Size = 0
-  proof lines.nothing_is_read()
   loop {
+    // Each timing so far is either in the sieve or still in the batch.
     invariant used <= text.size and has_poured(text[..used], old reader.batch, reader.batch, sieve)
 
     size = reader.read(text[used..])

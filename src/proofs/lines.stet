@@ -1,18 +1,6 @@
 // Why the vector readers read what `parse_line` does.
 part of lines
 
-pub proof fn nothing_is_read() {
-  claim are_lines([]) and timings_in([]) == []
-
-  line_model.nothing_is_spelled()
-}
-
-pub proof fn spelled_is_read(text: [u8], timings: [Int]) {
-  require spells(text, timings)
-
-  claim are_lines(text) and timings_in(text) == timings
-}
-
 // What has been read is whole lines.
 pub proof fn reading_ends_a_line(text: [u8]) {
   require are_lines(text)

@@ -57,8 +57,6 @@ proof fn no_words(lines: [u8], words: [u64]) {
   require lines.size == 0, words.size == 0
 
   claim are_words_of(lines, words)
-
-  nothing_is_read()
 }
 
 proof fn words_go_on(text: [u8], from: Int, at: Int, to: Int, words: [u64], more: [u64]) {

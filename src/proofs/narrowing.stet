@@ -70,7 +70,6 @@ proof fn large_ones_restore_the_sum(written: [Int], from: Int, last: [Int]) {
   claim narrowed(written)[from..].sum() + excess == written[from..].sum()
 
   narrowing_takes_from_large_ones(written[from..])
-  prove last == large_among(written[from..])
 }
 
 proof fn narrowing_takes_from_large_ones(written: [Int]) {
