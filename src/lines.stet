@@ -23,7 +23,7 @@ pub spec fn are_lines(text: [u8]) -> Bool {
 // A reader has added the timings of these lines to its batch, each once and in order.
 pub spec fn has_read(lines: [u8], before: Batch, after: Batch) -> Bool {
   are_lines(lines)
-    and after.written == before.written + timings_in(lines)
+    and after.has_gained(before, timings_in(lines))
     and after.dropped == before.dropped
 }
 
@@ -276,7 +276,7 @@ inline fn add_words(words: [u64], count: Size, edit batch: Batch) {
   require count <= words.size
   proved require every word in words[..count] { is_digit_word(word) }
 
-  claim batch.written == old batch.written + words[..count].map(word => word_number(word))
+  claim batch.has_gained(old batch, words[..count].map(word => word_number(word)))
   claim batch.dropped == old batch.dropped
 
   // Only the last row can be short, and giving the others a fixed count makes their loop quicker.

@@ -33,13 +33,20 @@ pub type Batch {
   pub readonly size: Size = 0,
   pub readonly large: List<Timing> = [],  // The latest large timings, even if they were dropped.
 
-  // Every timing that it has been given, as written, and those that it has dropped, as narrowed.
+  // Every timing that it has been given, as written, those that it has dropped, as narrowed, and
+  // the large ones that it has forgotten.
   pub readonly written: ProofOnly<List<Int>> = proof_only([]),
   pub readonly dropped: ProofOnly<List<u32>> = proof_only([]),
+  pub readonly forgotten: ProofOnly<List<Int>> = proof_only([]),
 }
   claim @size <= @slots.size
   claim narrowed(@written) == @dropped + @slots[..@size]
-  claim @large == large_among(@written).last_items(@large.size)
+  claim large_among(@written) == @forgotten + @large
+
+// It has been given just these timings since, and has forgotten no large one.
+pub spec fn Batch.has_gained(self, before: Batch, timings: [Int]) -> Bool {
+  @written == before.written + timings and @forgotten == before.forgotten
+}
 
 pub fn Batch.new() -> Batch {
   claim result.size == 0 and result.written == [] and result.dropped == []
@@ -55,7 +62,7 @@ pub fn Batch.timings(self) -> [u32] {
 }
 
 pub inline fn Batch.push(edit self, timing: Timing) {
-  claim @written == old @written + [timing] and @size == old @size + 1
+  claim @has_gained(old self, [timing]) and @size == old @size + 1
 
   @slots[@size] = narrow(timing, edit @large)
   @size += 1
@@ -63,7 +70,7 @@ pub inline fn Batch.push(edit self, timing: Timing) {
 }
 
 pub inline fn Batch.extend(edit self, timings: [Timing]) {
-  claim @written == old @written + timings and @size == old @size + timings.size
+  claim @has_gained(old self, timings) and @size == old @size + timings.size
 
   edit room = @slots[@size..@size + timings.size]
   for at, timing in timings {
@@ -83,7 +90,7 @@ pub inline fn Batch.extend(edit self, timings: [Timing]) {
 pub inline fn Batch.add_row<lanes>(edit self, row: [u32; lanes], count: Size) {
   proved require count <= lanes and every timing in row[..count] { timing < u32.max_value() }
 
-  claim @written == old @written + row[..count] and @size == old @size + count
+  claim @has_gained(old self, row[..count]) and @size == old @size + count
 
   start = @size
   edit room = @slots[start..start + lanes]
@@ -105,6 +112,7 @@ pub fn Batch.drop_first(edit self, count: Size) {
   require count <= @size
 
   claim @dropped == old @dropped + (old self).timings()[..count] and @size == old @size - count
+  claim @large == old @large
 
   @dropped = proof_only(@dropped + @slots[..count])
   @size -= count
@@ -115,7 +123,9 @@ pub fn Batch.drop_first(edit self, count: Size) {
 pub fn Batch.forget_dropped(edit self) {
   claim @timings() == (old self).timings()
 
-  @large.remove_range(0, max(@large.size - @size, 0))
+  count = max(@large.size - @size, 0)
+  @forgotten = proof_only(@forgotten + @large[..count])
+  @large.remove_range(0, count)
 }
 
 // What narrowing took from all the timings from a place on, given some that include every large one

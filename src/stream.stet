@@ -149,15 +149,13 @@ fn pour(text: [u8], edit reader: Reader, edit sieve: Sieve) -> Size {
 
 // The batch has been given the timings of these lines, and the sieve has all that it has dropped.
 spec fn has_poured(text: [u8], before: Batch, after: Batch, sieve: Sieve) -> Bool {
-  are_lines(text)
-    and after.written == before.written + timings_in(text)
-    and sieve.seen == after.dropped
+  are_lines(text) and after.has_gained(before, timings_in(text)) and sieve.seen == after.dropped
 }
 
 fn pour_blocks(count: Size, edit batch: Batch, edit sieve: Sieve) {
   proved require sieve.seen == batch.dropped
 
-  claim sieve.seen == batch.dropped and batch.written == old batch.written
+  claim sieve.seen == batch.dropped and batch.has_gained(old batch, [])
 
   sieve.add_blocks(batch.timings()[..count * block_size])
   batch.drop_first(count * block_size)
